@@ -1,0 +1,103 @@
+// A rebate contract, and what it pays on a year's purchases.
+import ./line { Line }
+import ./money { Amount, Cents, Percent, hundred_percent, percent_of }
+import ./name { Name }
+
+pub type Basis = spend | share
+
+// The threshold is in dollars for a contract on spending, and in percent for one on share.
+pub data Tier { threshold: Amount, rate: Percent }
+
+pub data Contract {
+  name: Name,
+  supplier: Name,
+  basis: Basis,
+  // The category that's measured. With none, all that's bought from the supplier counts.
+  category: Name?,
+  // A bundled rebate is earned in one category, and paid on all that's bought from the supplier.
+  is_bundled: Bool,
+  tiers: List<Tier>,
+}
+  where basis == :spend or category is not none and are_shares(tiers),
+    "a share needs a category, and is at most 100%",
+    are_rising(tiers), "each tier needs a higher threshold and rebate than the one before"
+
+pub fn are_rising(tiers: [Tier]) -> Bool {
+  for at in 1..tiers.size {
+    if tiers[at].threshold <= tiers[at - 1].threshold { return false }
+    if tiers[at].rate <= tiers[at - 1].rate { return false }
+  }
+
+  not tiers.is_empty()
+}
+
+pub fn are_shares(tiers: [Tier]) -> Bool { tiers.all(tier => tier.threshold <= 100) }
+
+// All that a contract needs to know about a year's purchases.
+pub data Tally {
+  counted: Cents,  // Spent with its supplier, in its category.
+  whole: Cents,    // Spent with anyone, in its category.
+  rebated: Cents,  // What its rebate is paid on.
+}
+
+pub fn Contract.tally(self, lines: [Line]) -> Tally {
+  Tally {
+    counted: lines.sum(line => @counted(line)),
+    whole: lines.sum(line => @whole(line)),
+    rebated: lines.sum(line => @rebated(line)),
+  }
+}
+
+fn Contract.covers(self, line: Line) -> Bool {
+  if @category is some(category) { category.matches(line.category) } else { true }
+}
+
+pub fn Contract.counted(self, line: Line) -> Cents {
+  if @covers(line) { line.spend_with(@supplier) } else { 0 }
+}
+
+pub fn Contract.whole(self, line: Line) -> Cents {
+  if @covers(line) { line.spend() } else { 0 }
+}
+
+pub fn Contract.rebated(self, line: Line) -> Cents {
+  if @is_bundled { line.spend_with(@supplier) } else { @counted(line) }
+}
+
+// Meeting a threshold exactly is enough. A share is compared without dividing, so 79.999% isn't
+// 80%, and there's no share of a category in which nothing is bought.
+pub fn Contract.reaches(self, tier: Tier, tally: Tally) -> Bool {
+  match @basis {
+    :spend => tally.counted >= tier.threshold.units
+    :share =>
+      tally.whole > 0 and tally.counted * hundred_percent >= tier.threshold.units * tally.whole
+  }
+}
+
+// The best rate among the tiers that are reached.
+pub fn Contract.rate(self, tally: Tally) -> Percent {
+  claim every tier in @tiers {
+    if @reaches(tier, tally) { result >= tier.rate }
+  }
+
+  claim result == 0 or any tier in @tiers { @reaches(tier, tally) and result == tier.rate }
+
+  var best: Percent = 0
+  for tier in @tiers {
+    if @reaches(tier, tally) and tier.rate > best { best = tier.rate }
+  }
+
+  best
+}
+
+// The rate is paid from the first dollar, which is why a missed threshold costs so much.
+pub fn Contract.rebate(self, tally: Tally) -> Cents {
+  // No rebate is counted unless a threshold is met, and none is more than what was spent.
+  claim if result != 0 {
+    any tier in @tiers { @reaches(tier, tally) }
+  }
+
+  claim if tally.rebated >= 0 { 0 <= result <= tally.rebated }
+
+  percent_of(tally.rebated, @rate(tally))
+}
