@@ -1,0 +1,39 @@
+// What's known about a product before any choice is made: how it's bought now, and what's offered
+// in its place.
+import ./money { Amount, Cents }
+import ./name { Name }
+
+// With the board's limit on products, this keeps every sum well within an Int.
+pub const max_yearly_spend: Cents = 1_000_000_000_00
+
+pub type Quantity = Int where 0 <= it <= 1_000_000_000, "must be from 0 to 1,000,000,000"
+
+// The price is for the same unit as the product's own.
+pub data Offer { supplier: Name, item: Name, price: Amount, switching_cost: Amount }
+
+// A product that has no offer can't be switched, but still counts toward thresholds.
+pub data Details {
+  name: Name,
+  category: Name,
+  quantity: Quantity,
+  unit: Text,
+  supplier: Name,
+  price: Amount,
+  offer: Offer?,
+}
+  where is_within_limit(quantity, price) and is_within_limit(quantity, offer?.price else 0),
+    "can't cost over $1,000,000,000 a year"
+
+pub fn is_within_limit(quantity: Quantity, price: Amount) -> Bool {
+  quantity == 0 or price.units <= max_yearly_spend / quantity
+}
+
+pub fn Details.yearly_spend(self) -> Cents { @quantity * @price.units }
+
+// What clinicians approve is one item, from one supplier, in place of one product.
+pub data Substitution { product: Text, supplier: Text, item: Text }
+
+pub fn Details.substitution(self) -> Substitution? {
+  offer = try @offer
+  Substitution { product: @name.key, supplier: offer.supplier.key, item: offer.item.key }
+}

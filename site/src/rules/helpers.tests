@@ -1,0 +1,45 @@
+// Short ways to write the data that the rules' tests need.
+import time { Date }
+import ./details { Details, Offer, Quantity }
+import ./money { Amount }
+import ./name { named }
+import ./product { Approval, Product }
+
+pub fn day(text: Str) -> Date { Date.parse(text) else panic("that isn't a date") }
+
+// A product that Acme supplies, and that Bolt offers to replace.
+pub fn supply(
+  name: Str,
+  quantity: Quantity,
+  price: Amount,
+  offered: Amount,
+  switching_cost: Amount = 0,
+  category: Str = "Gloves",
+) -> Details {
+  Details {
+    name: named(name),
+    category: named(category),
+    quantity,
+    unit: "box",
+    supplier: named("Acme"),
+    price,
+    offer: Offer {
+      supplier: named("Bolt"),
+      item: named("Bolt's {name}"),
+      price: offered,
+      switching_cost,
+    },
+  }
+}
+
+pub fn approval_of(details: Details, on: Str = "2026-01-01") -> Approval {
+  covers = details.substitution() else panic("there's nothing to approve")
+  Approval { by: named("Dr. Okafor"), on: day(on), reference: "", covers }
+}
+
+pub fn switched(id: Int, details: Details, on: Str) -> Product {
+  var product = Product(id, details, day(on))
+  product.approve(approval_of(details), day("2027-01-01"))
+  product.move(:switched, day(on))
+  product
+}

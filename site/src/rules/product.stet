@@ -1,0 +1,119 @@
+// A product's card, and the rule that it can't be switched without its clinical approval.
+import time { Date }
+import ./details { Details, Substitution }
+import ./name { Name }
+
+pub table Stage | label: Str | needs_approval: Bool {
+  staying       | "Staying"  | false
+  on_trial      | "On trial" | false
+  approved      | "Approved" | true
+  switched      | "Switched" | true
+}
+
+pub data Approval { by: Name, on: Date, reference: Text, covers: Substitution }
+
+pub type Refusal =
+  | no_offer
+  | not_approved
+  | before_approval(approved_on: Date)
+  | approval_in_future
+  | approval_for_another
+  | already_approved
+
+// Only this file can change a product, and a saved one is tested against these claims as it's read.
+pub type Product {
+  pub readonly id: Int,
+  pub readonly details: Details,
+  pub readonly stage: Stage,
+  // Until the product is switched, this is only the date that's planned.
+  pub readonly switch_on: Date,
+  pub readonly approval: Approval?,
+}
+  claim if @stage == :approved or @stage == :switched { @approval is not none }
+  // An approval is for the replacement that's on the card now, and not for an earlier one.
+  claim if @approval is some(approval) { @details.substitution() == approval.covers }
+  // No patient gets the replacement before the day that it was approved.
+  claim if @stage == :switched and @approval is some(approval) { approval.on <= @switch_on }
+  claim @stage == :staying or @details.offer is not none
+
+pub fn Product.new(id: Int, details: Details, switch_on: Date) -> Product {
+  Product { id, details, stage: :staying, switch_on, approval: none }
+}
+
+pub fn Product.name(self) -> Str { @details.name.text }
+
+// The day of the switch, if it's been made.
+pub fn Product.switched_on(self) -> Date? {
+  if @stage == :switched { @switch_on } else { none }
+}
+
+// The day to assume when asking what a switch would save. A plan that has slipped starts today.
+pub fn Product.expected_on(self, today: Date) -> Date {
+  if @stage == :switched { return @switch_on }
+  later(later(@switch_on, today), @approval?.on else today)
+}
+
+fn later(one: Date, other: Date) -> Date {
+  if one < other { other } else { one }
+}
+
+pub fn Product.is_in_progress(self) -> Bool { @stage == :on_trial or @stage == :approved }
+
+// Says why the product can't go to this stage with this switch date, if it can't.
+pub fn Product.refusal(self, stage: Stage, switch_on: Date) -> Refusal? {
+  if stage != :staying and @details.offer is none { return :no_offer }
+  if not stage.needs_approval { return none }
+  approval = @approval else return :not_approved
+  if stage == :switched and switch_on < approval.on { return :before_approval(approval.on) }
+  none
+}
+
+pub fn Product.move(edit self, stage: Stage, switch_on: Date) {
+  claim if fails { identical(self, old self) }
+  claim if succeeds { identical(self, Product { ..old self, stage, switch_on }) }
+
+  // An approved product is never held back, from the day of its approval on.
+  claim if old @approval is some(approval) and approval.on <= switch_on { never fails }
+
+  if @refusal(stage, switch_on) is some(refusal) { fail refusal }
+  @stage = stage
+  @switch_on = switch_on
+}
+
+pub fn Product.approve(edit self, approval: Approval, today: Date) {
+  claim if fails { identical(self, old self) }
+  claim if succeeds {
+    identical(self, Product { ..old self, approval }) and approval.on <= today
+  }
+
+  if @approval is not none { fail Refusal.already_approved }
+  if @details.substitution() != approval.covers { fail Refusal.approval_for_another }
+  if approval.on > today { fail Refusal.approval_in_future }
+  @approval = approval
+}
+
+// A product that relied on the approval goes back on trial.
+pub fn Product.withdraw_approval(edit self) {
+  claim @approval is none and @id == old @id
+
+  @approval = none
+  if @stage.needs_approval { @stage = :on_trial }
+}
+
+// Whether these details would make the product's approval void.
+pub fn Product.would_lose_approval(self, details: Details) -> Bool {
+  @approval is some(approval) and details.substitution() != approval.covers
+}
+
+pub fn Product.revise(edit self, details: Details) {
+  claim identical(@details, details) and @id == old @id
+
+  // A new price or quantity costs a product neither its approval nor its place.
+  claim if details.substitution() == old @details.substitution() {
+    identical(self, Product { ..old self, details })
+  }
+
+  if @would_lose_approval(details) { @withdraw_approval() }
+  if details.offer is none { @stage = :staying }
+  @details = details
+}
