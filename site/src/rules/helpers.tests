@@ -1,8 +1,9 @@
 // Short ways to write the data that the rules' tests need.
 import time { Date }
+import ./contract { Basis, Contract, Tier }
 import ./details { Details, Offer, Quantity }
 import ./money { Amount }
-import ./name { named }
+import ./name { Name, named }
 import ./product { Approval, Product }
 
 pub fn day(text: Str) -> Date { Date.parse(text) else panic("that isn't a date") }
@@ -42,4 +43,22 @@ pub fn switched(id: Int, details: Details, on: Str) -> Product {
   product.approve(approval_of(details), day("2027-01-01"))
   product.move(:switched, day(on))
   product
+}
+
+pub fn deal(
+  supplier: Str,
+  tiers: List<Tier>,
+  basis: Basis = :spend,
+  category: Str = "",
+  is_bundled: Bool = false,
+) -> Contract {
+  name = named("{supplier} deal")
+  Contract {
+    name,
+    supplier: named(supplier),
+    basis,
+    category: Name.of(category),
+    is_bundled,
+    tiers,
+  }
 }
