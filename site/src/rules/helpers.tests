@@ -4,7 +4,9 @@ import ./contract { Basis, Contract, Tier }
 import ./details { Details, Offer, Quantity }
 import ./money { Amount }
 import ./name { Name, named }
+import ./plan { Plan }
 import ./product { Approval, Product }
+import ./year { FirstDay }
 
 pub fn day(text: Str) -> Date { Date.parse(text) else panic("that isn't a date") }
 
@@ -61,4 +63,18 @@ pub fn deal(
     is_bundled,
     tiers,
   }
+}
+
+pub fn first_day(text: Str) -> FirstDay { FirstDay.of(day(text)) else panic("that's out of range") }
+
+// A plan for 2027. Its products have ids from 1, and are staying, though each has its approval.
+pub fn plan_of(products: [Details], contracts: [Contract]) -> Plan {
+  var plan = Plan(first_day("2027-01-01"))
+  for details in products {
+    id = plan.add(details, day("2027-01-01"))
+    if details.offer is not none { plan.approve(id, approval_of(details), day("2027-01-01")) }
+  }
+
+  for contract in contracts { plan.put_contract(contract) }
+  plan
 }

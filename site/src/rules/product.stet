@@ -1,5 +1,7 @@
 // A product's card, and the rule that it can't be switched without its clinical approval.
+import json { Json }
 import time { Date }
+import ./choice { Choice }
 import ./details { Details, Substitution }
 import ./name { Name }
 
@@ -36,15 +38,23 @@ pub type Product {
   claim if @stage == :switched and @approval is some(approval) { approval.on <= @switch_on }
   claim @stage == :staying or @details.offer is not none
 
+pub Product is Json
+
 pub fn Product.new(id: Int, details: Details, switch_on: Date) -> Product {
   Product { id, details, stage: :staying, switch_on, approval: none }
 }
 
 pub fn Product.name(self) -> Str { @details.name.text }
 
-// The day of the switch, if it's been made.
-pub fn Product.switched_on(self) -> Date? {
-  if @stage == :switched { @switch_on } else { none }
+// Only a card that's under Switched counts toward the total.
+pub fn Product.choice(self) -> Choice {
+  claim identical(result.details, @details)
+  claim (result.switched_on is none) == (@stage != :switched)
+  claim if result.switched_on is some(day) {
+    day == @switch_on and @approval is some(approval) and approval.on <= day
+  }
+
+  Choice { details: @details, switched_on: if @stage == :switched { @switch_on } else { none } }
 }
 
 // The day to assume when asking what a switch would save. A plan that has slipped starts today.
@@ -68,9 +78,17 @@ pub fn Product.refusal(self, stage: Stage, switch_on: Date) -> Refusal? {
   none
 }
 
+pub spec fn Product.is_moved(self, from: Product, stage: Stage, switch_on: Date) -> Bool {
+  @stage == stage
+    and @switch_on == switch_on
+    and @id == from.id
+    and identical(@details, from.details)
+    and identical(@approval, from.approval)
+}
+
 pub fn Product.move(edit self, stage: Stage, switch_on: Date) {
   claim if fails { identical(self, old self) }
-  claim if succeeds { identical(self, Product { ..old self, stage, switch_on }) }
+  claim if succeeds { @is_moved(old self, stage, switch_on) }
 
   // An approved product is never held back, from the day of its approval on.
   claim if old @approval is some(approval) and approval.on <= switch_on { never fails }

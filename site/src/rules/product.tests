@@ -12,7 +12,7 @@ test "a product is switched only from the day of its approval" {
   product.approve(approval_of(gloves(), on: "2027-02-10"), day("2027-02-10"))
   expect product.move(:switched, day("2027-02-09")) fails :before_approval(_)
   product.move(:switched, day("2027-02-10"))
-  expect product.switched_on() == day("2027-02-10")
+  expect product.choice().switched_on == day("2027-02-10")
 }
 
 test "an approval can't be for tomorrow, for another product, or written over" {

@@ -1,10 +1,7 @@
 import ./contract { Tier }
-import ./helpers { day, deal, supply }
-import ./year { FirstDay }
+import ./helpers { day, deal, first_day, supply }
 
-fn year_from(first_day: Str) -> Year {
-  Year(FirstDay.of(day(first_day)) else panic("out of range"))
-}
+fn year_from(text: Str) -> Year { Year(first_day(text)) }
 
 // Acme sells $10,000 of gloves and $90,000 of gowns, and pays 3% on $95,000 or more.
 fn saving_if_gloves_go(on: Str) -> (Cents, Cents, Cents, Cents) {

@@ -1,0 +1,140 @@
+// Everything on one board. This is the value that's saved, undone and put in a file.
+import json { Json }
+import time { Date }
+import ./choice { Choice }
+import ./contract { Contract }
+import ./details { Details }
+import ./name { Name }
+import ./product { Approval, Product, Stage }
+import ./saving { Saving }
+import ./year { FirstDay, Year }
+
+pub const max_products = 500
+
+pub type Problem = gone | full | name_taken(name: Text)
+
+pub type Plan {
+  pub first_day: FirstDay,
+  // These are in the order of their cards.
+  pub readonly products: List<Product>,
+  pub readonly contracts: List<Contract>,
+  next_id: Int,
+}
+  claim @products.size <= max_products
+  claim every product in @products { product.id < @next_id }
+  // allow(slow-guard): the first claim has already limited the list's size.
+  claim every later in 0..@products.size {
+    every earlier in 0..later { @products[earlier].id != @products[later].id }
+  }
+
+pub Plan is Json
+
+pub fn Plan.new(first_day: FirstDay) -> Plan {
+  Plan { first_day, products: [], contracts: [], next_id: 1 }
+}
+
+pub fn Plan.year(self) -> Year { Year(@first_day) }
+
+pub fn Plan.choices(self) -> List<Choice> { @products.map(product => product.choice()) }
+
+// The board's total, for the contract year.
+pub fn Plan.saving(self) -> Saving { Saving.of(@choices(), @contracts, @year()) }
+
+pub proof fn same_choices_give_same_total(one: Plan, other: Plan) {
+  require identical(one.first_day, other.first_day) and identical(one.contracts, other.contracts)
+  require is_permutation(one.choices(), other.choices())
+
+  claim if one.saving() returns first {
+    if other.saving() returns second { first == second }
+  }
+
+  if one.year() returns year {
+    saving.order_is_ignored(one.choices(), other.choices(), one.contracts, year)
+  }
+}
+
+pub fn Plan.product(self, id: Int) -> read Product? {
+  @products.first_where(product => product.id == id)
+}
+
+pub fn Plan.product_named(self, name: Name) -> read Product? {
+  @products.first_where(product => product.details.name.matches(name))
+}
+
+// Another tab may have removed a product that this one still shows.
+fn Plan.position(self, id: Int) -> Size {
+  @products.find_where(product => product.id == id) else fail Problem.gone
+}
+
+pub fn Plan.add(edit self, details: Details, switch_on: Date) -> Int {
+  if @products.size >= max_products { fail Problem.full }
+  if @product_named(details.name) is not none { fail Problem.name_taken(details.name.text) }
+  @products.push(Product(@next_id, details, switch_on))
+  @next_id += 1
+  @next_id - 1
+}
+
+pub fn Plan.revise(edit self, id: Int, details: Details) {
+  at = @position(id)
+  if @product_named(details.name) is some(other) and other.id != id {
+    fail Problem.name_taken(details.name.text)
+  }
+
+  @products[at].revise(details)
+}
+
+pub fn Plan.remove(edit self, id: Int) { _ = @products.remove(@position(id)) }
+
+pub fn Plan.approve(edit self, id: Int, approval: Approval, today: Date) {
+  @products[@position(id)].approve(approval, today)
+}
+
+pub fn Plan.withdraw_approval(edit self, id: Int) { @products[@position(id)].withdraw_approval() }
+
+pub fn Plan.move(edit self, id: Int, stage: Stage, switch_on: Date) {
+  // A move sets one card's stage and date, and leaves no other trace.
+  claim if fails { identical(self, old self) }
+  claim identical(self, Plan { ..old self, products: @products })
+  claim @products.size == old @products.size
+  claim if succeeds {
+    every at, product in old @products {
+      if product.id == id {
+        @products[at].is_moved(product, stage, switch_on)
+      } else {
+        identical(@products[at], product)
+      }
+    }
+  }
+
+  @products[@position(id)].move(stage, switch_on)
+}
+
+// Puts a card just before another, or last.
+pub fn Plan.reorder(edit self, id: Int, before: Int?) {
+  claim is_permutation(@products, old @products)
+  claim identical(self, Plan { ..old self, products: @products })
+
+  product = @products.remove(@position(id))
+  at = @products.find_where(other => other.id == before) else @products.size
+  @products.insert(at, product)
+}
+
+// Adds a contract, or puts it in place of the one with the given name. No two may share a name,
+// since a contract that was entered twice would pay twice.
+pub fn Plan.put_contract(edit self, contract: Contract, replacing: Name? = none) {
+  at = if replacing is some(name) { @contract_position(name) } else { @contracts.size }
+  if @contracts.find_where(other => other.name.matches(contract.name)) is some(found)
+      and found != at {
+    fail Problem.name_taken(contract.name.text)
+  }
+
+  if at < @contracts.size { @contracts[at] = contract } else { @contracts.push(contract) }
+}
+
+pub fn Plan.remove_contract(edit self, name: Name) {
+  _ = @contracts.remove(@contract_position(name))
+}
+
+fn Plan.contract_position(self, name: Name) -> Size {
+  @contracts.find_where(contract => contract.name.matches(name)) else fail Problem.gone
+}

@@ -1,0 +1,93 @@
+import ./contract { Tier }
+import ./helpers { day, deal, plan_of, supply }
+import ./name { named }
+
+fn three_products() -> Plan {
+  plan_of(
+    [
+      supply("Exam gloves", 1003, 10.07, 8.01, switching_cost: 150),
+      supply("Sterile gloves", 777, 31.99, 33.33),
+      supply("Gowns", 2500, 4.45, 4.10, switching_cost: 75.50, category: "Apparel"),
+    ],
+    [
+      deal("Acme", [
+        Tier { threshold: 20_000, rate: 1.25 },
+        Tier { threshold: 40_000, rate: 3.33 },
+      ]),
+      deal("Bolt", [Tier { threshold: 45, rate: 7.5 }], basis: :share, category: "Gloves"),
+    ],
+  )
+}
+
+type Id = Int where 1 <= it <= 3
+data Drag { id: Id, stage: Stage, day: u8, before: Id? }
+
+test "any drags give the total of going straight to where they ended" (drags: List<Drag>) {
+  var dragged = three_products()
+  for drag in drags {
+    dragged.move(drag.id, drag.stage, dragged.year().day(drag.day))
+    dragged.reorder(drag.id, drag.before.map(id => Int(id)))
+  }
+
+  var direct = three_products()
+  for product in dragged.products {
+    if product.stage == :switched { direct.move(product.id, :switched, product.switch_on) }
+  }
+
+  expect dragged.saving() == direct.saving()
+}
+
+test "a card goes before another, or last" {
+  var plan = three_products()
+  plan.reorder(3, 1)
+  expect plan.products.map(product => product.id) == [3, 1, 2]
+  plan.reorder(1, none)
+  expect plan.products.map(product => product.id) == [3, 2, 1]
+}
+
+test "names aren't shared, however they're spelled" {
+  var plan = three_products()
+  expect plan.add(supply("GOWNS ", 1, 1, 1), day("2027-01-01")) fails Problem.name_taken(_)
+  expect plan.revise(1, supply("gowns", 1, 1, 1)) fails Problem.name_taken(_)
+  plan.revise(3, supply("gowns", 1, 1, 1))
+
+  acme = deal("ACME", [Tier { threshold: 1, rate: 1 }])
+  expect plan.put_contract(acme) fails Problem.name_taken(_)
+  expect plan.put_contract(acme, replacing: named("Bolt deal")) fails Problem.name_taken(_)
+  plan.put_contract(acme, replacing: named("Acme deal"))
+  expect plan.contracts.map(contract => contract.name.text) == ["ACME deal", "Bolt deal"]
+}
+
+test "what's been removed can't be changed" {
+  var plan = three_products()
+  plan.remove(2)
+  plan.remove_contract(named("Acme deal"))
+  expect plan.move(2, :on_trial, day("2027-01-01")) fails Problem.gone
+  expect plan.remove_contract(named("Acme deal")) fails Problem.gone
+}
+
+test "a saved plan reads back, unless it's been changed to skip an approval" {
+  var plan = three_products()
+  plan.move(1, :switched, day("2027-04-01"))
+  saved = json.encode(plan)
+  expect json.try_decode<Plan>(saved) == plan
+
+  for (honest, forged) in [
+    (`"approval":`, `"ignored":`),
+    (`"on":"2026-01-01"`, `"on":"2027-04-02"`),
+    (`"item":"Bolt's Exam gloves"`, `"item":"Untested gloves"`),
+    (`"id":2`, `"id":1`),
+  ] {
+    expect saved.contains(honest) and json.try_decode<Plan>(saved.replace(honest, forged)) is none
+  }
+}
+
+test "the largest plan adds up without overflow" {
+  products = List.filled_by(max_products, at => supply("{at}", 1, 1_000_000_000, 0.01))
+  everything = deal("Acme", [Tier { threshold: 100, rate: 100 }], basis: :share, category: "Gloves")
+  var plan = plan_of(products, [everything])
+  expect plan.add(supply("One more", 1, 1, 1), day("2027-01-01")) fails Problem.full
+
+  plan.move(1, :switched, day("2027-01-01"))
+  expect plan.saving().net() == 1_000_000_000_00 - 1 - 500 * 1_000_000_000_00
+}
