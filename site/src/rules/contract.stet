@@ -40,6 +40,14 @@ pub data Tally {
   rebated: Cents,  // What its rebate is paid on.
 }
 
+pub fn Tally.plus(self, change: Tally, times: Int) -> Tally {
+  Tally {
+    counted: @counted + times * change.counted,
+    whole: @whole + times * change.whole,
+    rebated: @rebated + times * change.rebated,
+  }
+}
+
 pub fn Contract.tally(self, lines: [Line]) -> Tally {
   Tally {
     counted: lines.sum(line => @counted(line)),

@@ -27,6 +27,17 @@ pub fn Books.of(lines: [Line], contracts: [Contract]) -> Books {
   }
 }
 
+// Books are only sums, so one switch can be tried by adding its difference to them.
+pub fn Books.plus(self, change: Books, times: Int = 1) -> Books {
+  Books {
+    invoices: @invoices + times * change.invoices,
+    switching_costs: @switching_costs + times * change.switching_costs,
+    tallies: List.filled_by(@tallies.size, at => @tallies[at].plus(change.tallies[at], times)),
+  }
+}
+
+pub fn Books.minus(self, change: Books) -> Books { @plus(change, times: -1) }
+
 fn Books.rebates(self, contracts: [Contract]) -> Cents {
   claim result == rebates_on(@tallies, contracts)
 

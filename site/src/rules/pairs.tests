@@ -1,0 +1,67 @@
+import time
+import ./contract { Tier }
+import ./helpers { day, deal, plan_of, supply }
+import ./model { board_from, model_saving, model_today, with_only }
+import ./plan { Plan }
+
+fn pairs_in(plan: Plan, today: time.Date) -> List<(Int, Int, Int, Int, Int)> {
+  outlook = Outlook.of(plan)
+  find_pairs(outlook, outlook.switches(plan.products, today)).map(pair => {
+    (
+      pair.first.id,
+      pair.second.id,
+      pair.first_alone.net(),
+      pair.second_alone.net(),
+      pair.together.net(),
+    )
+  })
+}
+
+test "two switches that unlock a rebate are a pair, before, between and after" {
+  today = day("2027-01-01")
+  var plan = plan_of(
+    [
+      supply("Pumps", 100, 10, 10, switching_cost: 30),
+      supply("Tubes", 100, 10, 10.20),
+      supply("Caps", 10, 10, 9),
+    ],
+    [deal("Bolt", [Tier { threshold: 2000, rate: 5 }])],
+  )
+
+  expected = [(1, 2, -30_00, -20_00, 51_00)]
+  expect pairs_in(plan, today) == expected
+  plan.move(2, :switched, today)
+  expect pairs_in(plan, today) == expected
+  plan.move(1, :switched, today)
+  expect pairs_in(plan, today) == expected
+}
+
+fn model_pairs(plan: Plan) -> List<(Int, Int, Int, Int, Int)> {
+  var found = List<(Int, Int, Int, Int, Int)>()
+  for second in 1..=6 {
+    for first in 1..second {
+      both = [first, second]
+      neither = model_saving(plan, with_only(plan, [], both))
+      first_alone = model_saving(plan, with_only(plan, [first], both)) - neither
+      second_alone = model_saving(plan, with_only(plan, [second], both)) - neither
+      together = model_saving(plan, with_only(plan, both, both)) - neither
+      if first_alone <= 0 and second_alone <= 0 and together > 0 {
+        found.push((first, second, first_alone, second_alone, together))
+      }
+    }
+  }
+
+  found.sorted_by(pair => -pair.4)
+}
+
+test "the pairs are those that trying every two products finds" {
+  var pairs_seen = 0
+  for seed in 0..800 {
+    plan = board_from(u32(seed))
+    expected = model_pairs(plan)
+    expect pairs_in(plan, model_today()) == expected
+    pairs_seen += expected.size
+  }
+
+  expect pairs_seen >= 30
+}
