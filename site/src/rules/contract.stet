@@ -109,3 +109,45 @@ pub fn Contract.rebate(self, tally: Tally) -> Cents {
 
   percent_of(tally.rebated, @rate(tally))
 }
+
+// The highest tier that's reached.
+pub fn Contract.tier(self, tally: Tally) -> Tier? {
+  @tiers.last_where(tier => @reaches(tier, tally))
+}
+
+pub fn Contract.next_tier(self, tally: Tally) -> Tier? {
+  @tiers.first_where(tier => not @reaches(tier, tally))
+}
+
+// How much spending can move to another supplier, at the same price, before this tier is lost. If
+// it's negative, that much has to move to this supplier to reach it.
+pub fn Contract.room(self, tier: Tier, tally: Tally) -> Cents {
+  claim if @basis == :spend or tally.whole > 0 {
+    @reaches(tier, Tally { ..tally, counted: tally.counted - result })
+      and not @reaches(tier, Tally { ..tally, counted: tally.counted - result - 1 })
+  }
+
+  needed = match @basis {
+    :spend => tier.threshold.units
+    :share => (tier.threshold.units * tally.whole).ceil_div(hundred_percent)
+  }
+
+  tally.counted - needed
+}
+
+// Where a tally stands, in the units of the thresholds. A share is rounded down, so that it never
+// looks as if it meets a threshold that it misses.
+pub fn Contract.measure(self, tally: Tally) -> Int {
+  claim if @basis == :spend or tally.whole > 0 {
+    every tier in @tiers { (result >= tier.threshold.units) == @reaches(tier, tally) }
+  }
+
+  match @basis {
+    :spend => tally.counted
+    :share => if tally.whole > 0 {
+      (tally.counted * hundred_percent).floor_div(tally.whole)
+    } else {
+      0
+    }
+  }
+}
