@@ -69,7 +69,7 @@ pub fn first_day(text: Str) -> FirstDay { FirstDay.of(day(text)) else panic("tha
 
 // A plan for 2027. Its products have ids from 1, and are staying, though each has its approval.
 pub fn plan_of(products: [Details], contracts: [Contract]) -> Plan {
-  var plan = Plan(first_day("2027-01-01"))
+  var plan = Plan("Test", first_day("2027-01-01"))
   for details in products {
     id = plan.add(details, day("2027-01-01"))
     if details.offer is not none { plan.approve(id, approval_of(details), day("2027-01-01")) }

@@ -14,6 +14,7 @@ pub const max_products = 500
 pub type Problem = gone | full | name_taken(name: Text)
 
 pub type Plan {
+  pub title: Text,
   pub first_day: FirstDay,
   // These are in the order of their cards.
   pub readonly products: List<Product>,
@@ -29,8 +30,8 @@ pub type Plan {
 
 pub Plan is Json
 
-pub fn Plan.new(first_day: FirstDay) -> Plan {
-  Plan { first_day, products: [], contracts: [], next_id: 1 }
+pub fn Plan.new(title: Str, first_day: FirstDay) -> Plan {
+  Plan { title, first_day, products: [], contracts: [], next_id: 1 }
 }
 
 pub fn Plan.year(self) -> Year { Year(@first_day) }

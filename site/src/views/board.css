@@ -1,0 +1,17 @@
+.board { display: grid; grid-template-columns: repeat(4, minmax(13rem, 1fr)); gap: 0.6rem; overflow-x: auto }
+
+.column {
+  display: flex;
+  flex-direction: column;
+  padding: 0.45rem;
+  border-radius: 12px;
+  background: color-mix(in oklab, var(--stage) 9%, var(--canvas));
+}
+
+header { display: flex; flex-wrap: wrap; align-items: center; gap: 0 0.45rem; padding: 0.25rem 0.4rem 0.55rem }
+header::before { content: ""; width: 0.55rem; height: 0.55rem; border-radius: 50%; background: var(--stage) }
+h2 { margin: 0; font-size: 0.92rem; font-weight: 650 }
+.count, header small { font-size: 0.78rem; color: var(--muted-foreground) }
+header small { width: 100% }
+
+.cards { flex: 1; min-height: 8rem; align-content: start }

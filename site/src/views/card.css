@@ -1,0 +1,26 @@
+.product { display: grid; flex: 1; gap: 0.3rem; min-width: 0; overflow-wrap: anywhere }
+header { display: flex; align-items: start; justify-content: space-between; gap: 0.25rem }
+h3 { margin: 0; font-size: 0.92rem; font-weight: 650; line-height: 1.5rem }
+p { margin: 0 }
+
+.route { margin-top: -0.35rem; font-size: 0.78rem; color: var(--muted-foreground) }
+.net { display: flex; flex-wrap: wrap; align-items: baseline; gap: 0 0.4rem; font-size: 1.1rem; font-weight: 700 }
+.net small { font-size: 0.72rem; font-weight: 400; color: var(--muted-foreground) }
+
+.flag {
+  display: flex;
+  gap: 0.35rem;
+  padding: 0.25rem 0.4rem;
+  border-radius: 6px;
+  font-size: 0.75rem;
+  font-weight: 500;
+  line-height: 1.3;
+}
+
+.flag :global(svg) { flex: none; width: 0.85rem; height: 0.95rem }
+.loses { background: var(--loss-wash); color: var(--loss) }
+
+footer { display: flex; flex-wrap: wrap; gap: 0.1rem 0.7rem; font-size: 0.75rem; color: var(--muted-foreground) }
+footer > * { display: inline-flex; align-items: center; gap: 0.25rem }
+footer :global(svg) { flex: none; width: 0.85rem; height: 0.85rem }
+.approval :global(svg) { color: var(--gain) }

@@ -1,0 +1,30 @@
+import ../rules/money { signed }
+import ../rules/outlook { three_year_saving }
+import ../session
+import ./figures { Signed }
+
+// The board's total, and the sum that gives it.
+pub view Summary() {
+  live saving = session.plan.saving()
+
+  <section class="summary" aria-label="Savings">
+    <dl class="sum">
+      <div class="total">
+        <dt>"True saving this contract year"</dt><dd><Signed amount={@saving.net()}/></dd>
+      </div>
+      <div class="part"><dt>"Price changes"</dt><dd>{signed(@saving.prices)}</dd></div>
+      <div class="part"><dt>"Rebate changes"</dt><dd>{signed(@saving.rebates)}</dd></div>
+      <div class="part"><dt>"Switching costs"</dt><dd>{signed(-@saving.switching_costs)}</dd></div>
+    </dl>
+    <dl class="outlook">
+      <div>
+        <dt>"If all that's on trial or approved goes ahead"</dt>
+        <dd>{signed(session.outlook.saving_with(session.forecast).net())}</dd>
+      </div>
+      <div>
+        <dt>"What's switched, over three years"</dt>
+        <dd>{signed(three_year_saving(session.plan).net())}</dd>
+      </div>
+    </dl>
+  </section>
+}
