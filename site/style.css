@@ -41,6 +41,8 @@ body { background: var(--canvas) }
 .workspace { display: grid; grid-template-columns: minmax(0, 1fr) 22rem; gap: 1.1rem; align-items: start }
 .workspace > .stack { --gap: 0.8rem; min-width: 0 }
 
+.fields { display: grid; grid-template-columns: repeat(auto-fit, minmax(9rem, 1fr)); gap: 0.8rem; align-items: start }
+
 @media (width < 79rem) {
   .workspace { grid-template-columns: minmax(0, 1fr) }
 }

@@ -1,7 +1,10 @@
 import icons { Icon }
 import locale
+import widgets/dialog
+import widgets/toasts
 import ./session
 import ./views/board { Board }
+import ./views/open_popup { OpenPopup }
 import ./views/summary { Summary }
 
 view Page() {
@@ -20,5 +23,8 @@ view Page() {
     <main class="workspace">
       <div class="stack"><Summary/><Board/></div>
     </main>
+    <OpenPopup/>
+    <dialog.ConfirmDialog/>
+    <toasts.ToastList/>
   </div>
 }

@@ -2,9 +2,11 @@
 import locale
 import storage
 import time { Date }
+import widgets/toasts
 import ./example { example }
 import ./rules/outlook { Outlook }
-import ./rules/plan { Plan }
+import ./rules/plan { Plan, Problem }
+import ./rules/product { Refusal }
 
 fn local_today() -> Date { locale.local_date(Clock.now()) else time.date(Clock.now()) }
 
@@ -17,6 +19,14 @@ pub live plan: Plan = @store.value
 pub live outlook = Outlook.of(@plan)
 pub live switches = @outlook.switches(@plan.products, @today)
 pub live forecast = @outlook.forecast(@switches)
+
+// Every change goes through here. It's made to the newest saved plan, whole or not at all.
+pub fn change<E>(make_change: pure fn(edit Plan) fails E) fails E { @store.change(make_change) }
+
+// Makes a change that has no form to show a refusal in.
+pub fn change_or_warn(make_change: pure fn(edit Plan) fails Problem | Refusal) {
+  change(make_change) catch error { toasts.show("{error}", kind: :warning) }
+}
 
 // A board may be left open overnight.
 task follow_calendar {

@@ -13,6 +13,16 @@ pub const max_products = 500
 
 pub type Problem = gone | full | name_taken(name: Text)
 
+pub Problem is Shown {
+  fn text(self) -> Text {
+    match self {
+      :gone => "That has been removed, perhaps in another tab."
+      :full => "A board holds up to {max_products} products."
+      :name_taken(name) => "“{name}” is already on the board."
+    }
+  }
+}
+
 pub type Plan {
   pub title: Text,
   pub first_day: FirstDay,

@@ -17,10 +17,23 @@ pub data Approval { by: Name, on: Date, reference: Text, covers: Substitution }
 pub type Refusal =
   | no_offer
   | not_approved
-  | before_approval(approved_on: Date)
+  | before_approval
   | approval_in_future
   | approval_for_another
   | already_approved
+
+pub Refusal is Shown {
+  fn text(self) -> Text { explain(self) }
+}
+
+table explain(refusal: Refusal) -> Str {
+  :no_offer             => "This product has no replacement on offer. Edit it to add one."
+  :not_approved         => "This product's clinical approval has to be recorded first."
+  :before_approval      => "A switch can't be dated before its clinical approval."
+  :approval_in_future   => "An approval can't be dated in the future."
+  :approval_for_another => "The replacement has changed since this approval was begun."
+  :already_approved     => "This product already has an approval."
+}
 
 // Only this file can change a product, and a saved one is tested against these claims as it's read.
 pub type Product {
@@ -74,7 +87,7 @@ pub fn Product.refusal(self, stage: Stage, switch_on: Date) -> Refusal? {
   if stage != :staying and @details.offer is none { return :no_offer }
   if not stage.needs_approval { return none }
   approval = @approval else return :not_approved
-  if stage == :switched and switch_on < approval.on { return :before_approval(approval.on) }
+  if stage == :switched and switch_on < approval.on { return :before_approval }
   none
 }
 

@@ -10,7 +10,7 @@ test "a product is switched only from the day of its approval" {
   expect product.move(:switched, day("2027-03-01")) fails :not_approved
 
   product.approve(approval_of(gloves(), on: "2027-02-10"), day("2027-02-10"))
-  expect product.move(:switched, day("2027-02-09")) fails :before_approval(_)
+  expect product.move(:switched, day("2027-02-09")) fails :before_approval
   product.move(:switched, day("2027-02-10"))
   expect product.choice().switched_on == day("2027-02-10")
 }

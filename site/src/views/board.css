@@ -15,3 +15,7 @@ h2 { margin: 0; font-size: 0.92rem; font-weight: 650 }
 header small { width: 100% }
 
 .cards { flex: 1; min-height: 8rem; align-content: start }
+
+/* The handle sits beside a card's title, so that the figures get the card's whole width. */
+.cards > :global(li) { position: relative; padding: 0.45rem 0.65rem 0.55rem; border-radius: 9px; background: var(--surface) }
+.cards > :global(li > button) { position: absolute; inset: 0.45rem auto auto 0.2rem; width: 1.5rem; height: 1.5rem; min-height: 0; padding: 0 }

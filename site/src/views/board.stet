@@ -1,17 +1,22 @@
 import extra/sortable
+import ../moves { Landing }
 import ../rules/product { Stage }
 import ../session
 import ./card { Card }
 
 live columns = Stage.all.map(stage => session.plan.products.filter(it => it.stage == stage))
 
-live board =
-  sortable.board(@columns, product => product.id, product => product.details.name.text, on.move: {})
+live board = sortable.board(
+  @columns,
+  product => product.id,
+  product => product.details.name.text,
+  on.move: moves.ask(value.id, Landing { stage: Stage.all[value.to.list], before: value.before }),
+)
 
 table hint(stage: Stage) -> Str {
   :staying  => "Bought as before"
   :on_trial => "Being tried by clinicians"
-  :approved => "Needs a clinical approval"
+  :approved => "Cleared by clinicians"
   :switched => "Counts toward the saving"
 }
 

@@ -1,5 +1,6 @@
 .product { display: grid; flex: 1; gap: 0.3rem; min-width: 0; overflow-wrap: anywhere }
-header { display: flex; align-items: start; justify-content: space-between; gap: 0.25rem }
+header { display: flex; align-items: start; justify-content: space-between; gap: 0.25rem; padding-inline-start: 1.05rem }
+.more { width: 1.5rem; height: 1.5rem; min-height: 0; margin-inline-end: -0.3rem; padding: 0 }
 h3 { margin: 0; font-size: 0.92rem; font-weight: 650; line-height: 1.5rem }
 p { margin: 0 }
 
@@ -21,6 +22,7 @@ p { margin: 0 }
 .loses { background: var(--loss-wash); color: var(--loss) }
 
 footer { display: flex; flex-wrap: wrap; gap: 0.1rem 0.7rem; font-size: 0.75rem; color: var(--muted-foreground) }
-footer > * { display: inline-flex; align-items: center; gap: 0.25rem }
+footer button { display: inline-flex; align-items: center; gap: 0.25rem; min-height: 1.5rem; color: inherit; font: inherit; text-align: start; text-decoration: none }
+footer button:hover { color: var(--primary-text); text-decoration: underline }
 footer :global(svg) { flex: none; width: 0.85rem; height: 0.85rem }
 .approval :global(svg) { color: var(--gain) }

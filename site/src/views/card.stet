@@ -1,8 +1,11 @@
 import icons { Icon }
 import locale
+import widgets/menus
+import ../moves { Landing }
+import ../popups
 import ../rules/money { dollars, percent }
 import ../rules/outlook { Switch }
-import ../rules/product { Product }
+import ../rules/product { Product, Stage }
 import ../rules/warnings { drops_between }
 import ../session
 import ./figures { Parts, Signed }
@@ -11,14 +14,26 @@ pub view Card(product: Product) {
   live switch = session.switches.first_where(it => it.product.id == product.id)
 
   <article class="product" id="product-{product.id}">
-    <header><h3>{product.name()}</h3></header>
+    <header><h3>{product.name()}</h3><CardMenu product={product}/></header>
     if @switch is some(switch) and product.details.offer is some(offer) {
       <p class="route">"{product.details.supplier.text} → {offer.supplier.text}"</p>
       <Figures switch={switch}/>
       <footer>
-        <span><Icon name={icons.calendar}/>{locale.date(switch.on)}</span>
+        <button
+          class="link"
+          aria-label="Change the date for {product.name()}"
+          on.click={popups.show(:timing(product.id, none))}
+        >
+          <Icon name={icons.calendar}/>{locale.date(switch.on)}
+        </button>
         if product.approval is some(approval) {
-          <span class="approval"><Icon name={icons.badge_check}/>{approval.by.text}</span>
+          <button
+            class="link approval"
+            aria-label="Approval of {product.name()}"
+            on.click={popups.show(:approval(product.id, none))}
+          >
+            <Icon name={icons.badge_check}/>{approval.by.text}
+          </button>
         }
       </footer>
     } else {
@@ -45,4 +60,18 @@ view Figures(switch: Switch) {
       "Loses {drop.contract.name.text}'s {percent(drop.from.units)}"
     </p>
   }
+}
+
+view CardMenu(product: Product) {
+  <menus.Menu class="ghost icon small more" aria-label="More for {product.name()}">
+    view label() { <Icon name={icons.ellipsis}/> }
+    if product.details.offer is not none {
+      for stage in Stage.all key stage {
+        if stage == product.stage { continue }
+        <menus.MenuItem on.click={moves.ask(product.id, Landing { stage, before: none })}>
+          "Move to {stage.label}"
+        </menus.MenuItem>
+      }
+    }
+  </menus.Menu>
 }

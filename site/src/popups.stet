@@ -1,0 +1,11 @@
+// Which dialog is open. There's one at a time.
+import ./moves { Landing }
+
+// A dialog that has a landing was opened by moving a card, and finishes that move.
+pub type Popup = approval(id: Int, landing: Landing?) | timing(id: Int, landing: Landing?)
+
+pub var current: Popup? = none
+
+pub fn show(popup: Popup) { @current = popup }
+
+pub fn close() { @current = none }

@@ -1,0 +1,99 @@
+import icons { Icon }
+import locale
+import time { Date }
+import widgets/dialog
+import ../moves { Landing }
+import ../popups
+import ../rules/name { Name }
+import ../rules/product { Approval, Product }
+import ../session
+import ./form { FormDialog, Mistake }
+
+// Shows a product's approval, or asks for one.
+pub view ApprovalDialog(product: Product, landing: Landing?) {
+  if product.approval is some(approval) {
+    <Recorded product={product} approval={approval}/>
+  } else {
+    <ApprovalForm product={product} landing={landing}/>
+  }
+}
+
+view Subject(product: Product) {
+  if product.details.offer is some(offer) {
+    <p class="subject">
+      <Icon name={icons.stethoscope}/>
+      <span>
+        <b>{offer.item.text}</b>" from {offer.supplier.text}, in place of {product.name()}"
+      </span>
+    </p>
+  }
+}
+
+view ApprovalForm(product: Product, landing: Landing?) {
+  var approver = ""
+  var approved_on: Date? = session.today
+  var reference = ""
+  var problem: Text? = none
+
+  // Another tab may change the replacement while this form is being filled in.
+  var subject = product.details.substitution()
+
+  fn record() {
+    by = Name.of(@approver) else fail Mistake("Say who gave the approval.")
+    day = @approved_on else fail Mistake("Give the date of the approval.")
+    approval = Approval { by, on: day, reference: @reference.trim(), covers: @subject else return }
+    (id, today) = (product.id, copy session.today)
+    approved = Landing { stage: :approved, before: landing?.before }
+    session.change(plan => {
+      plan.approve(id, approval, today)
+      approved.apply(edit plan, id)
+    })
+
+    if landing?.stage == :switched { popups.show(:timing(id, landing)) } else { popups.close() }
+  }
+
+  <FormDialog
+    title="Record the clinical approval"
+    problem={@problem}
+    on.submit={record() catch error { @problem = "{error}" }}
+  >
+    <Subject product={product}/>
+    <label>
+      "Approved by"
+      <input autofocus placeholder="A clinician or a committee" value={edit @approver}/>
+    </label>
+    <div class="fields">
+      <label>"Date of approval" <input type="date" value={edit @approved_on}/></label>
+      <label>
+        "Reference (optional)" <input placeholder="Minute or form number" value={edit @reference}/>
+      </label>
+    </div>
+    view buttons() { <button class="primary">"Record approval"</button> }
+  </FormDialog>
+}
+
+view Recorded(product: Product, approval: Approval) {
+  fn withdraw() {
+    popups.close()
+    id = product.id
+    session.change_or_warn(plan => plan.withdraw_approval(id))
+  }
+
+  <dialog.Dialog aria-label="Clinical approval" on.close={popups.close()}>
+    <form on.submit={popups.close()}>
+      <h2>"Clinical approval"</h2>
+      <Subject product={product}/>
+      <p class="record">
+        "Approved by {approval.by.text} on {locale.date(approval.on)}."
+        if not approval.reference.is_empty() { " Reference: {approval.reference}" }
+      </p>
+      if product.stage.needs_approval {
+        <small class="muted">"Withdrawing it puts the product back on trial."</small>
+      }
+      <footer>
+        <button type="button" class="danger" on.click={withdraw()}>"Withdraw approval"</button>
+        <button autofocus>"Close"</button>
+      </footer>
+    </form>
+  </dialog.Dialog>
+}

@@ -1,0 +1,17 @@
+import ../popups
+import ../session
+import ./approval_dialog { ApprovalDialog }
+import ./timing_dialog { TimingDialog }
+
+// Draws the dialog that's open. One about a product goes if another tab removes that product.
+pub view OpenPopup() {
+  match popups.current {
+    some(:approval(id, landing)) => if session.plan.product(id) is some(product) {
+      <ApprovalDialog key={id} product={product} landing={landing}/>
+    }
+    some(:timing(id, landing)) => if session.plan.product(id) is some(product) {
+      <TimingDialog key={id} product={product} landing={landing}/>
+    }
+    none => {}
+  }
+}
