@@ -41,6 +41,10 @@ body { background: var(--canvas) }
 .workspace { display: grid; grid-template-columns: minmax(0, 1fr) 22rem; gap: 1.1rem; align-items: start }
 .workspace > .stack { --gap: 0.8rem; min-width: 0 }
 
+.rail { display: grid; grid-template-columns: repeat(auto-fit, minmax(min(19rem, 100%), 1fr)); gap: 1.1rem; align-items: start }
+.rail > section { display: grid; gap: 0.45rem }
+.rail h2 { margin: 0; font-size: 0.75rem; font-weight: 650; letter-spacing: 0.06em; text-transform: uppercase; color: var(--muted-foreground) }
+
 .fields { display: grid; grid-template-columns: repeat(auto-fit, minmax(9rem, 1fr)); gap: 0.8rem; align-items: start }
 
 @media (width < 79rem) {

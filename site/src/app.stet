@@ -3,6 +3,7 @@ import locale
 import widgets/dialog
 import widgets/toasts
 import ./session
+import ./views/advice { Pairs, Warnings }
 import ./views/board { Board }
 import ./views/open_popup { OpenPopup }
 import ./views/summary { Summary }
@@ -22,6 +23,7 @@ view Page() {
     </header>
     <main class="workspace">
       <div class="stack"><Summary/><Board/></div>
+      <aside class="rail"><Warnings/><Pairs/></aside>
     </main>
     <OpenPopup/>
     <dialog.ConfirmDialog/>

@@ -5,8 +5,10 @@ import time { Date }
 import widgets/toasts
 import ./example { example }
 import ./rules/outlook { Outlook }
+import ./rules/pairs { find_pairs }
 import ./rules/plan { Plan, Problem }
 import ./rules/product { Refusal }
+import ./rules/warnings { find_warnings }
 
 fn local_today() -> Date { locale.local_date(Clock.now()) else time.date(Clock.now()) }
 
@@ -19,6 +21,9 @@ pub live plan: Plan = @store.value
 pub live outlook = Outlook.of(@plan)
 pub live switches = @outlook.switches(@plan.products, @today)
 pub live forecast = @outlook.forecast(@switches)
+pub live next_year = Outlook.of(@plan, offset: 1)
+pub live warnings = find_warnings(@outlook, @next_year, @switches)
+pub live pairs = find_pairs(@outlook, @switches)
 
 // Every change goes through here. It's made to the newest saved plan, whole or not at all.
 pub fn change<E>(make_change: pure fn(edit Plan) fails E) fails E { @store.change(make_change) }

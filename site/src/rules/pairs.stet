@@ -15,6 +15,12 @@ pub type Pair {
 }
   claim @first_alone.net() <= 0 and @second_alone.net() <= 0 and @together.net() > 0
 
+// The name of the pair's other half, if this product is in it.
+pub fn Pair.partner_of(self, id: Int) -> Text? {
+  if id == @first.id { return Text(@second.name()) }
+  if id == @second.id { Text(@first.name()) } else { none }
+}
+
 // Lists the pairs, with the best first. Neither the list nor a pair follows the order of the cards.
 pub fn find_pairs(outlook: Outlook, switches: [Switch]) -> List<Pair> {
   by_id = switches.sorted_by(switch => switch.product.id)

@@ -20,6 +20,7 @@ p { margin: 0 }
 
 .flag :global(svg) { flex: none; width: 0.85rem; height: 0.95rem }
 .loses { background: var(--loss-wash); color: var(--loss) }
+.pairs { background: var(--pair-wash); color: var(--pair) }
 
 footer { display: flex; flex-wrap: wrap; gap: 0.1rem 0.7rem; font-size: 0.75rem; color: var(--muted-foreground) }
 footer button { display: inline-flex; align-items: center; gap: 0.25rem; min-height: 1.5rem; color: inherit; font: inherit; text-align: start; text-decoration: none }

@@ -9,6 +9,7 @@ import ../rules/product { Product, Stage }
 import ../rules/warnings { drops_between }
 import ../session
 import ./figures { Parts, Signed }
+import ./words { some_of }
 
 pub view Card(product: Product) {
   live switch = session.switches.first_where(it => it.product.id == product.id)
@@ -45,6 +46,7 @@ pub view Card(product: Product) {
 }
 
 view Figures(switch: Switch) {
+  live partners = session.pairs.filter_map(pair => pair.partner_of(switch.product.id))
   live drops = drops_between(session.plan.contracts, switch.without, switch.books_with())
 
   <p class="net">
@@ -57,7 +59,12 @@ view Figures(switch: Switch) {
   for at, drop in @drops key at {
     <p class="flag loses">
       <Icon name={icons.triangle_alert}/>
-      "Loses {drop.contract.name.text}'s {percent(drop.from.units)}"
+      "Loses the {percent(drop.from.units)} tier of {drop.contract.name.text}"
+    </p>
+  }
+  if not @partners.is_empty() {
+    <p class="flag pairs">
+      <Icon name={icons.link}/>"Pays together with {some_of(@partners, :disjunction)}"
     </p>
   }
 }

@@ -1,0 +1,104 @@
+// The warnings and the pairs, beside the board.
+import icons { Icon }
+import ../rules/money { dollars, percent }
+import ../rules/pairs { Pair }
+import ../rules/warnings { Warning }
+import ../session
+import ./figures { Signed }
+import ./words { some_of }
+
+const shown_at_first = 4
+
+pub view Warnings() {
+  var limit = shown_at_first
+
+  <section aria-label="Thresholds">
+    <h2>"Thresholds"</h2>
+    for at, warning in session.warnings[..min(@limit, session.warnings.size)] key at {
+      <div class="note warning-note" class.lost={warning.cause == :lost}>
+        <Icon
+          name={if warning.cause == :lost { icons.trending_down } else { icons.triangle_alert }}
+        />
+        <div><b>{headline(warning)}</b><p>{explanation(warning)}</p></div>
+      </div>
+    }
+    if session.warnings.is_empty() { <p class="calm">"No threshold is lost, or close to it."</p> }
+    <ShowMore hidden={session.warnings.size - @limit} limit={edit @limit}/>
+  </section>
+}
+
+fn headline(warning: Warning) -> Text {
+  verdict = match warning.cause {
+    :lost => "is lost"
+    :by_one(_) | :by_several(_) => "is at risk"
+    :next_year => "goes next year"
+    :thin_margin(_) => "is close"
+  }
+
+  "{warning.drop.contract.name.text}: {percent(warning.drop.from.units)} {verdict}"
+}
+
+fn explanation(warning: Warning) -> Text {
+  drop = warning.drop
+  fall = if drop.to == 0 { "nothing" } else { percent(drop.to.units) }
+
+  // A lower rate can still pay more, if more is bought from the supplier.
+  less = if drop.cost >= 0 { "{dollars(drop.cost)} less" } else { "{dollars(-drop.cost)} more" }
+  match warning.cause {
+    :lost => "After the switches so far it pays {fall}, which is {less}."
+    :by_one(product) => "Switch {product} as planned and it pays {fall}, which is {less}."
+    :by_several(products) =>
+      "Switch {some_of(products, :conjunction)} as planned and it pays {fall}, which is {less}."
+    :next_year =>
+      "Once the switches run for a whole year it pays {fall}, which is {less} than this year."
+    :thin_margin(room) =>
+      "There's {dollars(room)} to spare. Past that it pays {fall}, which is {less}."
+  }
+}
+
+pub view Pairs() {
+  var limit = shown_at_first
+
+  <section aria-label="Only pay together">
+    <h2>"Only pay together"</h2>
+    for at, pair in session.pairs[..min(@limit, session.pairs.size)] key at {
+      <PairNote pair={pair}/>
+    }
+    if session.pairs.is_empty() { <p class="calm">"No two switches depend on each other."</p> }
+    <ShowMore hidden={session.pairs.size - @limit} limit={edit @limit}/>
+  </section>
+}
+
+view PairNote(pair: Pair) {
+  <div class="note pair-note">
+    <Icon name={icons.link}/>
+    <div>
+      <b>"{pair.first.name()} + {pair.second.name()}"</b>
+      <dl>
+        <div>
+          <dt>"{pair.first.name()} alone"</dt><dd><Signed amount={pair.first_alone.net()}/></dd>
+        </div>
+        <div>
+          <dt>"{pair.second.name()} alone"</dt><dd><Signed amount={pair.second_alone.net()}/></dd>
+        </div>
+        <div class="both"><dt>"Together"</dt><dd><Signed amount={pair.together.net()}/></dd></div>
+      </dl>
+      if progress(pair) is some(text) { <p>{text}</p> }
+    </div>
+  </div>
+}
+
+fn progress(pair: Pair) -> Text? {
+  match (pair.first.stage, pair.second.stage) {
+    (:switched, :switched) => "Both are switched. Keep them that way."
+    (:switched, _) => "Switch {pair.second.name()} to finish the pair."
+    (_, :switched) => "Switch {pair.first.name()} to finish the pair."
+    else => none
+  }
+}
+
+view ShowMore(hidden: Int, edit limit: Int) {
+  if hidden > 0 {
+    <button class="link" on.click={@limit += 20}>"Show more ({hidden} hidden)"</button>
+  }
+}
