@@ -5,6 +5,7 @@ import widgets/toasts
 import ./session
 import ./views/advice { Pairs, Warnings }
 import ./views/board { Board }
+import ./views/meter { Meters }
 import ./views/open_popup { OpenPopup }
 import ./views/summary { Summary }
 
@@ -23,7 +24,7 @@ view Page() {
     </header>
     <main class="workspace">
       <div class="stack"><Summary/><Board/></div>
-      <aside class="rail"><Warnings/><Pairs/></aside>
+      <aside class="rail"><Warnings/><Pairs/><Meters/></aside>
     </main>
     <OpenPopup/>
     <dialog.ConfirmDialog/>

@@ -18,4 +18,4 @@ header small { width: 100% }
 
 /* The handle sits beside a card's title, so that the figures get the card's whole width. */
 .cards > :global(li) { position: relative; padding: 0.45rem 0.65rem 0.55rem; border-radius: 9px; background: var(--surface) }
-.cards > :global(li > button) { position: absolute; inset: 0.45rem auto auto 0.2rem; width: 1.5rem; height: 1.5rem; min-height: 0; padding: 0 }
+.cards > :global(li > button) { position: absolute; inset: 0.45rem auto auto 0.15rem; width: 24px; height: 24px; min-height: 0; padding: 3px 6px; opacity: 0.6 }

@@ -1,6 +1,8 @@
 import extra/sortable
 import ../moves { Landing }
+import ../rules/outlook { Switch }
 import ../rules/product { Stage }
+import ../rules/saving { Books }
 import ../session
 import ./card { Card }
 
@@ -12,6 +14,17 @@ live board = sortable.board(
   product => product.details.name.text,
   on.move: moves.ask(value.id, Landing { stage: Stage.all[value.to.list], before: value.before }),
 )
+
+// The books as they'd be if the card that's being dragged were dropped where it is. It's none
+// unless that would change them.
+pub live preview: Books? = if @board.planned is some(move) { books_after(move, session.switches) } else { none }
+
+fn books_after(move: sortable.Move<Int>, switches: [Switch]) -> Books? {
+  switch = try switches.first_where(it => it.product.id == move.id)
+  is_switched = Stage.all[move.to.list] == :switched
+  if is_switched == switch.is_made() { return none }
+  if is_switched { switch.books_with() } else { switch.without }
+}
 
 table hint(stage: Stage) -> Str {
   :staying  => "Bought as before"

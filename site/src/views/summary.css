@@ -7,6 +7,8 @@
   color: #f2fbfa;
 }
 
+.previewing { outline: 2px dashed #7ee8bd; outline-offset: -6px }
+
 dl, dd { margin: 0 }
 dt { font-size: 0.8rem; font-weight: 400; color: #b5d8d5 }
 dd { font-variant-numeric: tabular-nums; white-space: nowrap; color: inherit }

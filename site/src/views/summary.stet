@@ -1,16 +1,18 @@
 import ../rules/money { signed }
 import ../rules/outlook { three_year_saving }
 import ../session
+import ./board
 import ./figures { Signed }
 
 // The board's total, and the sum that gives it.
 pub view Summary() {
-  live saving = session.plan.saving()
+  live total = session.plan.saving()
+  live saving = if board.preview is some(books) { session.outlook.saving_with(books) } else { @total }
 
-  <section class="summary" aria-label="Savings">
+  <section class="summary" class.previewing={board.preview is not none} aria-label="Savings">
     <dl class="sum">
       <div class="total">
-        <dt>"True saving this contract year"</dt><dd><Signed amount={@saving.net()}/></dd>
+        <dt>if board.preview is none { "True saving this contract year" } else { "If you drop it here" }</dt><dd><Signed amount={@saving.net()}/></dd>
       </div>
       <div class="part"><dt>"Price changes"</dt><dd>{signed(@saving.prices)}</dd></div>
       <div class="part"><dt>"Rebate changes"</dt><dd>{signed(@saving.rebates)}</dd></div>

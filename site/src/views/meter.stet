@@ -1,0 +1,93 @@
+// Where each contract stands against its thresholds.
+import ../rules/contract { Contract, Tally }
+import ../rules/money { dollars, hundred_percent, percent }
+import ../session
+import ./board
+import ./figures { Signed }
+import ./words { level }
+
+pub view Meters() {
+  <section aria-label="Contracts">
+    <h2>"Rebates this year"</h2>
+    for at, contract in session.plan.contracts key at { <Standing contract={contract} at={at}/> }
+    if session.plan.contracts.is_empty() {
+      <p class="status-line">"There are no contracts yet, so no rebates are counted."</p>
+    } else {
+      <Legend/>
+    }
+  </section>
+}
+
+view Standing(contract: Contract, at: Size) {
+  live before = session.outlook.before.tallies[at]
+  live now = (board.preview else session.outlook.now).tallies[at]
+
+  <div class="standing">
+    <header>
+      <h3>{contract.name.text}</h3>
+      <b>{dollars(contract.rebate(@now))}</b>
+    </header>
+    <Meter contract={contract} before={@before} now={@now} forecast={session.forecast.tallies[at]}/>
+    <p class="status-line">
+      <span>{status(contract, @now)}</span>
+      <Signed amount={contract.rebate(@now) - contract.rebate(@before)}/>
+    </p>
+  </div>
+}
+
+fn status(contract: Contract, now: Tally) -> Text {
+  if contract.basis == :share and now.whole == 0 { return "Nothing is bought in its category" }
+  if contract.tier(now) is some(tier) {
+    return "Pays {percent(tier.rate.units)}, with {dollars(contract.room(tier, now))} to spare"
+  }
+
+  lowest = contract.tiers[0]
+  "{dollars(-contract.room(lowest, now))} short of the {percent(lowest.rate.units)} tier"
+}
+
+pub view Meter(contract: Contract, before: Tally, now: Tally, forecast: Tally) {
+  live scale = scale_for(contract, [before, now, forecast])
+  live has_dropped = contract.rate(now) < contract.rate(before)
+  live reading = level(contract, contract.measure(now))
+
+  <div class="meter" role="img" aria-label="{contract.name.text} stands at {@reading}">
+    <div class="track">
+      <div class="was" style.width="{place(contract.measure(before), @scale)}%"></div>
+      <div
+        class="now"
+        class.dropped={@has_dropped}
+        class.unmet={contract.tier(now) is none}
+        style.width="{place(contract.measure(now), @scale)}%"
+      ></div>
+    </div>
+    for at, tier in contract.tiers key at {
+      <div
+        class="tick"
+        class.reached={contract.reaches(tier, now)}
+        style.left="{place(tier.threshold.units, @scale)}%"
+      >
+        <span>{percent(tier.rate.units)}</span>
+      </div>
+    }
+    <div class="ahead" style.left="{place(contract.measure(forecast), @scale)}%"></div>
+  </div>
+}
+
+// The level at a meter's right end.
+fn scale_for(contract: Contract, tallies: [Tally]) -> Int {
+  if contract.basis == :share { return hundred_percent }
+  levels = tallies.map(tally => tally.counted) + contract.tiers.map(tier => tier.threshold.units)
+  highest = levels.max() else 0
+  highest + highest / 10 + 1
+}
+
+// How far along a meter a level is, in percent.
+fn place(units: Int, scale: Int) -> F64 { (F64(units) * 1000.0 / F64(scale)).round() / 10.0 }
+
+pub view Legend() {
+  <p class="legend" aria-hidden="true">
+    <span><i class="now"></i>"Now"</span>
+    <span><i class="was"></i>"Before any switch"</span>
+    <span><i class="ahead"></i>"If all goes ahead"</span>
+  </p>
+}

@@ -1,0 +1,45 @@
+import test_tabs { BrowserTab, css }
+import ../clinic { cards, open_clinic, switch, totals }
+
+with test_tabs
+
+fn standings(tab: BrowserTab) -> List<Text> {
+  tab.texts(css(".standing :is(b, .status-line > span)"))
+}
+
+fn style(tab: BrowserTab, contract: Int, part: Str) -> Text {
+  tab.attribute(css(".standing:nth-of-type({contract}) {part}"), "style") else ""
+}
+
+test "every contract is recalculated after a switch" {
+  tab = open_clinic()
+  expect standings(tab) == [
+    "$10,000.00", "Pays 10%, with $20,000.00 to spare", "$0.00",
+    "$0.00", "$13,176.00 short of the 25% tier", "$0.00",
+  ]
+
+  // Bolt gets $7,686 of a category that's now $15,006, and needs 90% of that, or $13,505.40.
+  switch(tab, "Tubes")
+  expect standings(tab) == [
+    "$9,268.00", "Pays 10%, with $12,680.00 to spare", "−$732.00",
+    "$0.00", "$5,819.40 short of the 25% tier", "$0.00",
+  ]
+
+  // Acme's meter runs to $110,000, and the gloves would take it down to $56,080.
+  expect style(tab, 1, ".was") == "width: 90.9%;" and style(tab, 1, ".now") == "width: 84.3%;"
+  expect style(tab, 1, ".ahead") == "left: 51%;"
+    and style(tab, 1, ".tick + .tick") == "left: 72.7%;"
+  expect style(tab, 2, ".now") == "width: 51.2%;" and style(tab, 2, ".tick") == "left: 90%;"
+}
+
+test "a card that's held over Switched shows what would happen, until it's put back" {
+  tab = open_clinic()
+  tab.press_in("Move Gloves", "space")
+  tab.press("right")
+  expect tab.is_visible("If you drop it here") and totals(tab)[0] == "−$5,572.00"
+  expect standings(tab)[..3] == ["$1,268.00", "Pays 2%, with $13,400.00 to spare", "−$8,732.00"]
+
+  tab.press("escape")
+  expect not tab.is_visible("If you drop it here") and totals(tab)[0] == "$0.00"
+  expect cards(tab, "approved") == ["Gloves"] and standings(tab)[0] == "$10,000.00"
+}
