@@ -45,6 +45,23 @@ body { background: var(--canvas) }
 .rail > section { display: grid; gap: 0.45rem }
 .rail h2 { margin: 0; font-size: 0.75rem; font-weight: 650; letter-spacing: 0.06em; text-transform: uppercase; color: var(--muted-foreground) }
 
+.flag {
+  display: flex;
+  margin: 0;
+  gap: 0.35rem;
+  padding: 0.25rem 0.4rem;
+  border-radius: 6px;
+  font-size: 0.75rem;
+  font-weight: 500;
+  line-height: 1.3;
+}
+
+.flag svg { flex: none; width: 0.85rem; height: 0.95rem }
+.flag.loses { background: var(--loss-wash); color: var(--loss) }
+.flag.pairs { background: var(--pair-wash); color: var(--pair) }
+
+/* It hangs from the top, so that its fields stay still when a warning appears below them. */
+dialog.roomy { width: min(40rem, 100vw - 1.5rem); max-width: none; max-height: 90dvh; margin-top: 7dvh }
 .fields { display: grid; grid-template-columns: repeat(auto-fit, minmax(9rem, 1fr)); gap: 0.8rem; align-items: start }
 
 @media (width < 79rem) {

@@ -120,6 +120,10 @@ pub fn Plan.move(edit self, id: Int, stage: Stage, switch_on: Date) {
   @products[@position(id)].move(stage, switch_on)
 }
 
+pub fn Plan.redate(edit self, id: Int, switch_on: Date) {
+  @move(id, @products[@position(id)].stage, switch_on)
+}
+
 // Puts a card just before another, or last.
 pub fn Plan.reorder(edit self, id: Int, before: Int?) {
   claim is_permutation(@products, old @products)

@@ -2,7 +2,6 @@
 import ./contract { Contract, Tally }
 import ./money { Cents, Percent }
 import ./outlook { Outlook, Switch }
-import ./saving { Books }
 
 // A contract's rate before and after some change, and how much less it then pays.
 pub data Drop { contract: Contract, from: Percent, to: Percent, cost: Cents }
@@ -15,8 +14,9 @@ fn drop_between(contract: Contract, before: Tally, after: Tally) -> Drop? {
   Drop { contract, from, to, cost: contract.rebate(before) - contract.rebate(after) }
 }
 
-// The contracts whose rates are lower in the second books than in the first.
-pub fn drops_between(contracts: [Contract], before: Books, after: Books) -> List<Drop> {
+// The contracts whose rates are lower with this switch than without it.
+pub fn drops_caused(switch: Switch, contracts: [Contract]) -> List<Drop> {
+  (before, after) = (switch.without, switch.books_with())
   var drops = List<Drop>()
   for at, contract in contracts {
     if drop_between(contract, before.tallies[at], after.tallies[at]) is some(drop) {

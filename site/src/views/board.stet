@@ -17,7 +17,11 @@ live board = sortable.board(
 
 // The books as they'd be if the card that's being dragged were dropped where it is. It's none
 // unless that would change them.
-pub live preview: Books? = if @board.planned is some(move) { books_after(move, session.switches) } else { none }
+pub live preview: Books? = if @board.planned is some(move) {
+  books_after(move, session.switches)
+} else {
+  none
+}
 
 fn books_after(move: sortable.Move<Int>, switches: [Switch]) -> Books? {
   switch = try switches.first_where(it => it.product.id == move.id)

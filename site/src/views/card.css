@@ -8,20 +8,6 @@ p { margin: 0 }
 .net { display: flex; flex-wrap: wrap; align-items: baseline; gap: 0 0.4rem; font-size: 1.1rem; font-weight: 700 }
 .net small { font-size: 0.72rem; font-weight: 400; color: var(--muted-foreground) }
 
-.flag {
-  display: flex;
-  gap: 0.35rem;
-  padding: 0.25rem 0.4rem;
-  border-radius: 6px;
-  font-size: 0.75rem;
-  font-weight: 500;
-  line-height: 1.3;
-}
-
-.flag :global(svg) { flex: none; width: 0.85rem; height: 0.95rem }
-.loses { background: var(--loss-wash); color: var(--loss) }
-.pairs { background: var(--pair-wash); color: var(--pair) }
-
 footer { display: flex; flex-wrap: wrap; gap: 0.1rem 0.7rem; font-size: 0.75rem; color: var(--muted-foreground) }
 footer button { display: inline-flex; align-items: center; gap: 0.25rem; min-height: 1.5rem; color: inherit; font: inherit; text-align: start; text-decoration: none }
 footer button:hover { color: var(--primary-text); text-decoration: underline }

@@ -3,12 +3,12 @@ import locale
 import widgets/menus
 import ../moves { Landing }
 import ../popups
-import ../rules/money { dollars, percent }
+import ../rules/money { dollars }
 import ../rules/outlook { Switch }
 import ../rules/product { Product, Stage }
-import ../rules/warnings { drops_between }
+import ../rules/warnings { drops_caused }
 import ../session
-import ./figures { Parts, Signed }
+import ./figures { LostTiers, Parts, Signed }
 import ./words { some_of }
 
 pub view Card(product: Product) {
@@ -47,7 +47,7 @@ pub view Card(product: Product) {
 
 view Figures(switch: Switch) {
   live partners = session.pairs.filter_map(pair => pair.partner_of(switch.product.id))
-  live drops = drops_between(session.plan.contracts, switch.without, switch.books_with())
+  live drops = drops_caused(switch, session.plan.contracts)
 
   <p class="net">
     <Signed amount={switch.saving.net()}/>
@@ -56,12 +56,7 @@ view Figures(switch: Switch) {
     </small>
   </p>
   <Parts saving={switch.saving}/>
-  for at, drop in @drops key at {
-    <p class="flag loses">
-      <Icon name={icons.triangle_alert}/>
-      "Loses the {percent(drop.from.units)} tier of {drop.contract.name.text}"
-    </p>
-  }
+  <LostTiers drops={@drops}/>
   if not @partners.is_empty() {
     <p class="flag pairs">
       <Icon name={icons.link}/>"Pays together with {some_of(@partners, :disjunction)}"

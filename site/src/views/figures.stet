@@ -1,6 +1,8 @@
 // The small pieces that show money.
-import ../rules/money { Cents, signed }
+import icons { Icon }
+import ../rules/money { Cents, percent, signed }
 import ../rules/saving { Saving }
+import ../rules/warnings { Drop }
 
 pub view Signed(amount: Cents) {
   <span class="signed" class.gain={amount > 0} class.loss={amount < 0}>{signed(amount)}</span>
@@ -13,4 +15,13 @@ pub view Parts(saving: Saving) {
     <div><dt>"Rebates"</dt><dd>{signed(saving.rebates)}</dd></div>
     <div><dt>"Switching"</dt><dd>{signed(-saving.switching_costs)}</dd></div>
   </dl>
+}
+
+pub view LostTiers(drops: [Drop], when: Str = "") {
+  for at, drop in drops key at {
+    <p class="flag loses">
+      <Icon name={icons.triangle_alert}/>
+      "Loses the {percent(drop.from.units)} tier of {drop.contract.name.text}{when}"
+    </p>
+  }
 }

@@ -7,12 +7,23 @@ import ./figures { Signed }
 // The board's total, and the sum that gives it.
 pub view Summary() {
   live total = session.plan.saving()
-  live saving = if board.preview is some(books) { session.outlook.saving_with(books) } else { @total }
+  live saving = if board.preview is some(books) {
+    session.outlook.saving_with(books)
+  } else {
+    @total
+  }
 
   <section class="summary" class.previewing={board.preview is not none} aria-label="Savings">
     <dl class="sum">
       <div class="total">
-        <dt>if board.preview is none { "True saving this contract year" } else { "If you drop it here" }</dt><dd><Signed amount={@saving.net()}/></dd>
+        <dt>
+          if board.preview is none {
+            "True saving this contract year"
+          } else {
+            "If you drop it here"
+          }
+        </dt>
+        <dd><Signed amount={@saving.net()}/></dd>
       </div>
       <div class="part"><dt>"Price changes"</dt><dd>{signed(@saving.prices)}</dd></div>
       <div class="part"><dt>"Rebate changes"</dt><dd>{signed(@saving.rebates)}</dd></div>

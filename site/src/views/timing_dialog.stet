@@ -1,48 +1,97 @@
+import locale
 import time { Date }
 import ../moves { Landing }
 import ../popups
+import ../rules/outlook { Outlook }
 import ../rules/product { Product }
+import ../rules/saving { Saving }
+import ../rules/timing { best_from, options }
+import ../rules/warnings { drops_caused }
 import ../session
-import ./figures { Parts, Signed }
+import ./figures { LostTiers, Parts, Signed }
 import ./form { FormDialog, Mistake }
+import ./timing_chart { TimingChart }
 
 // Asks for the date of a switch. With a landing it makes the switch, and otherwise it only redates.
 pub view TimingDialog(product: Product, landing: Landing?) {
   var switch_on: Date? = product.expected_on(session.today)
   var problem: Text? = none
 
-  live title = if landing is none {
-    "When is {product.name()} switched?"
-  } else {
-    "Switch {product.name()}"
-  }
+  live all_options = options(session.outlook, product)
+  live title = if landing is none { "Date for {product.name()}" } else { "Switch {product.name()}" }
 
   fn save() {
     day = @switch_on else fail Mistake("Give the date of the switch.")
-    (id, stage, place) = (product.id, product.stage, copy landing)
+    if landing is none and product.stage != :switched and day < session.today {
+      fail Mistake("A planned date can't be in the past.")
+    }
+
+    (id, place) = (product.id, copy landing)
     session.change(plan => match place {
       some(it) => it.apply(edit plan, id, switch_on: day)
-      none => plan.move(id, stage, day)
+      none => plan.redate(id, day)
     })
 
     popups.close()
   }
 
   <FormDialog
+    class="roomy"
     title={@title}
     problem={@problem}
     on.submit={save() catch error { @problem = "{error}" }}
   >
-    <label>"Date of the switch" <input type="date" autofocus value={edit @switch_on}/></label>
-    if @switch_on is some(day) {
-      switch = session.outlook.switch(product, day)
-      <p class="net"><Signed amount={switch.saving.net()}/></p>
-      <Parts saving={switch.saving}/>
-    }
+    <div class="when">
+      <label>"Date of the switch" <input type="date" autofocus value={edit @switch_on}/></label>
+      if best_from(@all_options, session.today) is some(best) {
+        <button type="button" on.click={@switch_on = best.day}>
+          "Best for this year: {locale.date(best.day, style: :month_and_day)}"
+        </button>
+      }
+    </div>
+    <TimingChart
+      options={@all_options}
+      chosen={@switch_on}
+      today={session.today}
+      on.choose={@switch_on = value}
+    />
+    if @switch_on is some(day) { <Consequences product={product} day={day}/> }
     view buttons() {
       <button class="primary">
         if landing is none { "Save date" } else { "Switch" }
       </button>
     }
   </FormDialog>
+}
+
+view Consequences(product: Product, day: Date) {
+  live this_year = session.outlook.switch(product, day)
+  live next_year = session.next_year.switch(product, day)
+  live third_year = Outlook.of(session.plan, offset: 2)
+  live three_years = @this_year.saving
+    .and_later(@next_year.saving)
+    .and_later(@third_year.switch(product, day).saving)
+  live drops = drops_caused(@this_year, session.plan.contracts)
+  live later_drops = drops_caused(@next_year, session.plan.contracts).filter(
+    later => not @drops.any(drop => drop.contract == later.contract and drop.to <= later.to)
+  )
+
+  <div class="consequences">
+    <Span title="This contract year" saving={@this_year.saving}/>
+    <Span title="Three years in all" saving={@three_years}/>
+  </div>
+  <LostTiers drops={@drops}/>
+  <LostTiers drops={@later_drops} when=" next year"/>
+  if day >= session.outlook.year.next_starts {
+    <small class="muted">
+      "That's after this contract year, which still bears the switching cost."
+    </small>
+  }
+}
+
+view Span(title: Str, saving: Saving) {
+  <div class="span">
+    <p>{title}<Signed amount={saving.net()}/></p>
+    <Parts saving={saving}/>
+  </div>
 }

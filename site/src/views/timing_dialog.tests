@@ -1,0 +1,56 @@
+import test_tabs { BrowserTab, css }
+import ../clinic { alerts, open_clinic, totals }
+
+with test_tabs
+
+fn open_gloves() -> BrowserTab {
+  tab = open_clinic()
+  tab.click("Change the date for Gloves")
+  tab
+}
+
+fn figures(tab: BrowserTab) -> List<Text> { tab.texts(css(".span :is(.signed, dd)")) }
+
+test "the dialog shows this year and three years, and the tier that goes" {
+  tab = open_gloves()
+  expect figures(tab) == [
+    "−$5,572.00", "+$3,660.00", "−$8,732.00", "−$500.00",
+    "−$15,716.00", "+$10,980.00", "−$26,196.00", "−$500.00",
+  ]
+  expect tab.texts(css("dialog .flag")) == ["Loses the 10% tier of Acme deal"]
+
+  tab.type("Date of the switch", "2027-08-14")
+  expect figures(tab)[0] == "−$500.00" and figures(tab)[4] == "−$10,644.00"
+  expect tab.texts(css("dialog .flag")) == ["Loses the 10% tier of Acme deal next year"]
+}
+
+test "the best date is the first that keeps the tier, and planning it switches nothing" {
+  tab = open_gloves()
+  tab.click("Best for this year: Aug 14")
+  expect tab.value("Date of the switch") == "2027-08-14"
+  tab.click("Save date")
+  expect tab.texts(css("#product-1 .signed")) == ["−$500.00"] and totals(tab)[0] == "$0.00"
+}
+
+test "the chart has its cliff between August 13 and 14" {
+  tab = open_gloves()
+
+  // On August 13, 2,010 boxes move, and Acme pays 2% of $79,900: 2,010 − 8,402 − 500.
+  expect tab.texts(css(".range")) == ["−$6,892.00 to −$500.00"]
+  outline = tab.attribute(css(".losses"), "points") else ""
+  expect outline.starts_with("0,0 0,113.2 ") and outline.contains(" 271.2,140 272.9,10.2 ")
+
+  tab.point_at(css("figure svg"), 272.9, 70.0)
+  tab.pointer_down()
+  tab.pointer_up()
+  tab.point_at(css("figure svg"), 500.0, 70.0)
+  expect tab.value("Date of the switch") == "2027-08-14"
+  expect tab.attribute(css("figure circle"), "cy") == "10.2"
+}
+
+test "a switch can't be planned for yesterday" {
+  tab = open_gloves()
+  tab.type("Date of the switch", "2027-02-28")
+  tab.click("Save date")
+  expect alerts(tab) == ["A planned date can't be in the past."]
+}
