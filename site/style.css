@@ -28,6 +28,8 @@ body { background: var(--canvas) }
 .top hgroup { display: grid; flex: 1; gap: 0; min-width: 12rem }
 .top hgroup p { margin: 0; font-size: 0.8rem; color: var(--muted-foreground) }
 
+.tools { display: flex; align-items: center; gap: 0.25rem }
+
 .logo {
   display: grid;
   place-items: center;

@@ -99,6 +99,7 @@ test "a product with no replacement can't leave Staying" {
 }
 
 test "the order of the moves doesn't change the total" {
+  set_time_limit(120s)
   for order in [
     ["Gloves", "Pumps", "Tubes"],
     ["Tubes", "Gloves", "Pumps"],

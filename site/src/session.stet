@@ -2,6 +2,7 @@
 import locale
 import storage
 import time { Date }
+import extra/undo { History }
 import widgets/toasts
 import ./example { example }
 import ./rules/outlook { Outlook }
@@ -15,9 +16,14 @@ fn local_today() -> Date { locale.local_date(Clock.now()) else time.date(Clock.n
 pub var today = local_today()
 var first_plan = example(local_today())
 
-live store = storage.slot("plan", @first_plan)
+var history = History<Plan>.new(max_steps: 100)
+
+// Undoing past another tab's change would erase it, so the history ends there.
+live store = storage.slot("plan", @first_plan, on.outside_change: @history.clear())
 
 pub live plan: Plan = @store.value
+pub live can_undo = @history.can_undo()
+pub live can_redo = @history.can_redo()
 pub live outlook = Outlook.of(@plan)
 pub live switches = @outlook.switches(@plan.products, @today)
 pub live forecast = @outlook.forecast(@switches)
@@ -26,11 +32,31 @@ pub live warnings = find_warnings(@outlook, @next_year, @switches)
 pub live pairs = find_pairs(@outlook, @switches)
 
 // Every change goes through here. It's made to the newest saved plan, whole or not at all.
-pub fn change<E>(make_change: pure fn(edit Plan) fails E) fails E { @store.change(make_change) }
+pub fn change<E>(make_change: pure fn(edit Plan) fails E) fails E {
+  before = @store.change(plan => {
+    before = copy plan
+    make_change(edit plan)
+    before
+  })
+
+  if before != @store.value { @history.record(before) }
+}
 
 // Makes a change that has no form to show a refusal in.
 pub fn change_or_warn(make_change: pure fn(edit Plan) fails Problem | Refusal) {
   change(make_change) catch error { toasts.show("{error}", kind: :warning) }
+}
+
+pub fn undo() {
+  @store.read_again()
+  var restored = copy @store.value
+  if @history.undo(edit restored) { @store.set(restored) }
+}
+
+pub fn redo() {
+  @store.read_again()
+  var restored = copy @store.value
+  if @history.redo(edit restored) { @store.set(restored) }
 }
 
 // A board may be left open overnight.
