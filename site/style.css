@@ -66,6 +66,10 @@ body { background: var(--canvas) }
 dialog.roomy { width: min(40rem, 100vw - 1.5rem); max-width: none; max-height: 90dvh; margin-top: 7dvh }
 .fields { display: grid; grid-template-columns: repeat(auto-fit, minmax(9rem, 1fr)); gap: 0.8rem; align-items: start }
 
+dialog fieldset { display: grid; gap: 0.7rem; margin: 0; padding: 0.6rem 0.85rem 0.85rem; border: 1px solid var(--border); border-radius: 10px }
+dialog legend { margin: 0; padding-inline: 0.35rem }
+input:user-invalid { border-color: var(--loss) }
+
 @media (width < 79rem) {
   .workspace { grid-template-columns: minmax(0, 1fr) }
 }

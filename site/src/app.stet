@@ -4,6 +4,7 @@ import widgets/dialog
 import widgets/shortcuts
 import widgets/toasts
 import widgets/tooltips
+import ./popups
 import ./session
 import ./views/advice { Pairs, Warnings }
 import ./views/board { Board }
@@ -29,7 +30,10 @@ view Page() {
   var listener = shortcuts.Listener()
   live year = session.plan.year()
 
-  <div class="app" on.keydown={if @listener.press(event, commands) is some(command) { run(command) }}>
+  <div
+    class="app"
+    on.keydown={if @listener.press(event, commands) is some(command) { run(command) }}
+  >
     <header class="top">
       <span class="logo"><Icon name={icons.arrow_right_left}/></span>
       <hgroup>
@@ -39,8 +43,27 @@ view Page() {
         </p>
       </hgroup>
       <div class="tools">
-        <button class="ghost icon" aria-label="Undo" data-tip="Undo" disabled={not session.can_undo} on.click={session.undo()}><Icon name={icons.undo_2}/></button>
-        <button class="ghost icon" aria-label="Redo" data-tip="Redo" disabled={not session.can_redo} on.click={session.redo()}><Icon name={icons.redo_2}/></button>
+        <button
+          class="ghost icon"
+          aria-label="Undo"
+          data-tip="Undo"
+          disabled={not session.can_undo}
+          on.click={session.undo()}
+        >
+          <Icon name={icons.undo_2}/>
+        </button>
+        <button
+          class="ghost icon"
+          aria-label="Redo"
+          data-tip="Redo"
+          disabled={not session.can_redo}
+          on.click={session.redo()}
+        >
+          <Icon name={icons.redo_2}/>
+        </button>
+        <button class="primary" on.click={popups.show(:new_product)}>
+          <Icon name={icons.plus}/>"Add product"
+        </button>
       </div>
     </header>
     <main class="workspace">

@@ -2,7 +2,11 @@
 import ./moves { Landing }
 
 // A dialog that has a landing was opened by moving a card, and finishes that move.
-pub type Popup = approval(id: Int, landing: Landing?) | timing(id: Int, landing: Landing?)
+pub type Popup =
+  | approval(id: Int, landing: Landing?)
+  | timing(id: Int, landing: Landing?)
+  | new_product
+  | product(id: Int)
 
 pub var current: Popup? = none
 

@@ -16,6 +16,13 @@ pub fn named(text: Str) -> Name { Name.of(text) else panic("a name can't be blan
 
 pub fn Name.matches(self, other: Name) -> Bool { @key == other.key }
 
+// One spelling of each name, in alphabetical order.
+pub fn distinct_texts(names: [Name]) -> List<Text> {
+  var spellings = Map<Text, Text>()
+  for name in names.sorted_by(name => name.key) { _ = spellings.get_or_insert(name.key, name.text) }
+  spellings.values()
+}
+
 pub Name is StandIn {
   fn stand_in(self) -> Text { @text }
 
@@ -28,3 +35,4 @@ expect named(" acme   MEDICAL ").matches(named("Acme Medical"))
 expect not named("Acme").matches(named("Acme Medical"))
 expect named(" Acme   Medical ").text == "Acme Medical"
 expect Name.of(" \u{a0}") is none
+expect distinct_texts([named("bolt"), named("Acme"), named("BOLT")]) == ["Acme", "bolt"]

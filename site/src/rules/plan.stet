@@ -4,7 +4,7 @@ import time { Date }
 import ./choice { Choice }
 import ./contract { Contract }
 import ./details { Details }
-import ./name { Name }
+import ./name { Name, distinct_texts }
 import ./product { Approval, Product, Stage }
 import ./saving { Saving }
 import ./year { FirstDay, Year }
@@ -70,6 +70,21 @@ pub fn Plan.product(self, id: Int) -> read Product? {
 
 pub fn Plan.product_named(self, name: Name) -> read Product? {
   @products.first_where(product => product.details.name.matches(name))
+}
+
+pub fn Plan.suppliers(self) -> List<Text> {
+  distinct_texts(
+    @products.map(product => product.details.supplier)
+      + @products.filter_map(product => product.details.offer?.supplier)
+      + @contracts.map(contract => contract.supplier)
+  )
+}
+
+pub fn Plan.categories(self) -> List<Text> {
+  distinct_texts(
+    @products.map(product => product.details.category)
+      + @contracts.filter_map(contract => contract.category)
+  )
 }
 
 // Another tab may have removed a product that this one still shows.

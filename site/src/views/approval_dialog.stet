@@ -4,10 +4,11 @@ import time { Date }
 import widgets/dialog
 import ../moves { Landing }
 import ../popups
+import ../rules/mistake { Mistake }
 import ../rules/name { Name }
 import ../rules/product { Approval, Product }
 import ../session
-import ./form { FormDialog, Mistake }
+import ./form { FormDialog }
 
 // Shows a product's approval, or asks for one.
 pub view ApprovalDialog(product: Product, landing: Landing?) {

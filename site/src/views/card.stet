@@ -1,6 +1,7 @@
 import icons { Icon }
 import locale
 import widgets/menus
+import widgets/toasts
 import ../moves { Landing }
 import ../popups
 import ../rules/money { dollars }
@@ -64,7 +65,7 @@ view Figures(switch: Switch) {
   }
 }
 
-view CardMenu(product: Product) {
+pub view CardMenu(product: Product) {
   <menus.Menu class="ghost icon small more" aria-label="More for {product.name()}">
     view label() { <Icon name={icons.ellipsis}/> }
     if product.details.offer is not none {
@@ -75,5 +76,12 @@ view CardMenu(product: Product) {
         </menus.MenuItem>
       }
     }
+    <menus.MenuItem on.click={popups.show(:product(product.id))}>"Edit"</menus.MenuItem>
+    <menus.MenuItem on.click={remove(product.id, product.name())}>"Remove"</menus.MenuItem>
   </menus.Menu>
+}
+
+fn remove(id: Int, name: Str) {
+  toasts.show("Removed {name}. Undo brings it back.")
+  session.change_or_warn(plan => plan.remove(id))
 }

@@ -1,15 +1,8 @@
 // What the dialogs' forms have in common.
+import text_search
+import widgets/combobox { Combobox }
 import widgets/dialog
 import ../popups
-
-// Something that has to be put right before a form can be saved.
-pub type Mistake { advice: Text }
-
-pub fn Mistake.new(advice: Str) -> Mistake { Mistake { advice } }
-
-pub Mistake is Shown {
-  fn text(self) -> Text { @advice }
-}
 
 // A click outside doesn't close it, since that would lose what's been typed.
 pub view FormDialog(
@@ -31,4 +24,25 @@ pub view FormDialog(
       </footer>
     </form>
   </dialog.AlertDialog>
+}
+
+// A field for a supplier or a category. It offers those on the board, since a contract only finds
+// its products if they use the same name.
+pub view NameField(label: Str, edit text: Text, known: [Text], hint: Str = "") {
+  live matches = known.filter(name => text_search.contains(name, @text.trim()) and name != @text)
+
+  <label>
+    {label}
+    <Combobox
+      aria-label={label}
+      text={@text}
+      options={@matches}
+      no_options=""
+      placeholder={hint}
+      on.input={@text = value}
+      on.pick={@text = value}
+    >
+      view row(name) { {name} }
+    </Combobox>
+  </label>
 }

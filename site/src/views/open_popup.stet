@@ -1,6 +1,7 @@
 import ../popups
 import ../session
 import ./approval_dialog { ApprovalDialog }
+import ./product_dialog { ProductDialog }
 import ./timing_dialog { TimingDialog }
 
 // Draws the dialog that's open. One about a product goes if another tab removes that product.
@@ -11,6 +12,10 @@ pub view OpenPopup() {
     }
     some(:timing(id, landing)) => if session.plan.product(id) is some(product) {
       <TimingDialog key={id} product={product} landing={landing}/>
+    }
+    some(:new_product) => <ProductDialog product={none}/>
+    some(:product(id)) => if session.plan.product(id) is some(product) {
+      <ProductDialog key={id} product={product}/>
     }
     none => {}
   }

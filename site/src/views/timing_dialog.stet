@@ -2,6 +2,7 @@ import locale
 import time { Date }
 import ../moves { Landing }
 import ../popups
+import ../rules/mistake { Mistake }
 import ../rules/outlook { Outlook }
 import ../rules/product { Product }
 import ../rules/saving { Saving }
@@ -9,7 +10,7 @@ import ../rules/timing { best_from, options }
 import ../rules/warnings { drops_caused }
 import ../session
 import ./figures { LostTiers, Parts, Signed }
-import ./form { FormDialog, Mistake }
+import ./form { FormDialog }
 import ./timing_chart { TimingChart }
 
 // Asks for the date of a switch. With a landing it makes the switch, and otherwise it only redates.

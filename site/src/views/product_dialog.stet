@@ -1,0 +1,92 @@
+import ../popups
+import ../rules/product { Product }
+import ../rules/product_draft { ProductDraft }
+import ../session
+import ./form { FormDialog, NameField }
+
+// Edits a product, or adds one if it's given none.
+pub view ProductDialog(product: Product?) {
+  var draft = if product is some(known) { ProductDraft.of(known.details) } else { ProductDraft {} }
+  var problem: Text? = none
+
+  live suppliers = session.plan.suppliers()
+  live voids_approval = product is some(known) and would_void(known, @draft)
+
+  fn save() {
+    details = @draft.finish()
+    (id, today) = (product?.id, copy session.today)
+    session.change(plan => match id {
+      some(known) => plan.revise(known, details)
+      none => _ = plan.add(details, today)
+    })
+
+    popups.close()
+  }
+
+  <FormDialog
+    class="roomy"
+    title={if product is none { "Add a product" } else { "Edit product" }}
+    problem={@problem}
+    on.submit={save() catch error { @problem = "{error}" }}
+  >
+    <div class="fields">
+      <label>"Name" <input autofocus placeholder="Exam gloves" value={edit @draft.name}/></label>
+      <NameField label="Category" text={edit @draft.category} known={session.plan.categories()}/>
+    </div>
+    <div class="fields">
+      <label>"Yearly quantity" <input inputmode="numeric" value={edit @draft.quantity}/></label>
+      <label>"Unit (optional)" <input placeholder="box" value={edit @draft.unit}/></label>
+    </div>
+    <div class="fields">
+      <NameField label="Current supplier" text={edit @draft.supplier} known={@suppliers}/>
+      <label>
+        "Current price per unit ($)" <input inputmode="decimal" value={edit @draft.price}/>
+      </label>
+    </div>
+    <fieldset>
+      <legend>
+        <label>
+          <input type="checkbox" checked={edit @draft.has_offer}/>"A replacement is on offer"
+        </label>
+      </legend>
+      if @draft.has_offer {
+        <OfferFields draft={edit @draft} suppliers={@suppliers}/>
+      } else {
+        <small class="muted">
+          "It can't be switched, but its spending counts toward thresholds."
+        </small>
+      }
+    </fieldset>
+    if @voids_approval {
+      <p class="alert warning" role="status">
+        "The approval on record is for another product or replacement. Saving withdraws it, along with any switch."
+      </p>
+    }
+    view buttons() { <button class="primary">"Save product"</button> }
+  </FormDialog>
+}
+
+view OfferFields(edit draft: ProductDraft, suppliers: [Text]) {
+  <div class="fields">
+    <NameField label="New supplier" text={edit @draft.new_supplier} known={suppliers}/>
+    <label>"Replacement item" <input value={edit @draft.new_item}/></label>
+  </div>
+  <div class="fields">
+    <label>
+      "New price per unit ($)" <input inputmode="decimal" value={edit @draft.new_price}/>
+    </label>
+    <label>
+      "Switching cost ($)"
+      <input
+        inputmode="decimal"
+        placeholder="Training, stock written off"
+        value={edit @draft.switching_cost}
+      />
+    </label>
+  </div>
+}
+
+fn would_void(product: Product, draft: ProductDraft) -> Bool {
+  details = draft.finish() catch _ { return false }
+  product.would_lose_approval(details)
+}

@@ -1,0 +1,76 @@
+import test_tabs { BrowserTab, css }
+import ../clinic { alerts, cards, open_clinic, pick, switch, totals }
+
+with test_tabs
+
+fn fill_in_masks(tab: BrowserTab) {
+  tab.click("Add product")
+  for (field, text) in [
+    ("Name", "Masks"),
+    ("Category", "Apparel"),
+    ("Yearly quantity", "1,000"),
+    ("Current supplier", " ACME"),
+    ("Current price per unit ($)", "5.25"),
+    ("New supplier", "Cole"),
+    ("Replacement item", "Earloop"),
+    ("New price per unit ($)", "4"),
+  ] {
+    tab.type(field, text)
+  }
+}
+
+test "a new product counts toward its supplier's contract, however that's spelled" {
+  tab = open_clinic()
+  fill_in_masks(tab)
+  tab.click("Save product")
+  expect alerts(tab) == ["Give the switching cost, even if it's 0."]
+  tab.type("Switching cost ($)", "100")
+  tab.click("Save product")
+  expect tab.texts(css("#product-5 :is(h3, .signed, dd)"))
+    == ["Masks", "+$625.00", "+$1,250.00", "−$525.00", "−$100.00"]
+}
+
+test "a name that's taken, a fraction of a cent and an absurd total are refused" {
+  tab = open_clinic()
+  fill_in_masks(tab)
+  tab.type("Switching cost ($)", "0")
+  tab.type("Name", "gloves")
+  tab.click("Save product")
+  expect alerts(tab) == ["“gloves” is already on the board."]
+
+  tab.type("Name", "Masks")
+  tab.type("Yearly quantity", "1000000000")
+  tab.click("Save product")
+  expect alerts(tab)
+    == ["That comes to over $1,000,000,000 a year. Check the quantity and the prices."]
+
+  tab.type("Yearly quantity", "10")
+  tab.type("New price per unit ($)", "4.0051")
+  tab.click("Save product")
+  tab.click("Cancel")
+  expect cards(tab, "staying") == ["Pumps", "Tubes", "Packs"]
+}
+
+test "a new price keeps a switch, and a new replacement warns and then undoes it" {
+  tab = open_clinic()
+  switch(tab, "Gloves")
+  pick(tab, "Gloves", "Edit")
+  tab.type("New price per unit ($)", "7")
+  expect tab.count(css("dialog .warning")) == 0
+  tab.click("Save product")
+  expect totals(tab) == ["+$1,748.00", "+$10,980.00", "−$8,732.00", "−$500.00"]
+
+  pick(tab, "Gloves", "Edit")
+  tab.type("Replacement item", "Latex gloves")
+  expect tab.count(css("dialog .warning")) == 1
+  tab.click("Save product")
+  expect cards(tab, "on_trial") == ["Gloves"] and totals(tab)[0] == "$0.00"
+}
+
+test "a removed product stops counting, and Undo brings it back" {
+  tab = open_clinic()
+  pick(tab, "Packs", "Remove")
+  expect tab.texts(css(".standing b")) == ["$1,024.80", "$0.00"]
+  tab.click("Undo")
+  expect tab.texts(css(".standing b")) == ["$10,000.00", "$0.00"]
+}
