@@ -23,23 +23,6 @@ body { background: var(--canvas) }
 
 .app { max-width: 104rem; margin-inline: auto; padding: 0 1.25rem 3rem }
 
-.top { display: flex; flex-wrap: wrap; align-items: center; gap: 0.5rem 0.75rem; padding-block: 0.8rem }
-.top h1 { margin: 0; font-size: 1.05rem; line-height: 1.25 }
-.top hgroup { display: grid; flex: 1; gap: 0; min-width: 12rem }
-.top hgroup p { margin: 0; font-size: 0.8rem; color: var(--muted-foreground) }
-
-.tools { display: flex; align-items: center; gap: 0.25rem }
-
-.logo {
-  display: grid;
-  place-items: center;
-  width: 2.3rem;
-  height: 2.3rem;
-  border-radius: 10px;
-  background: #0f5a5b;
-  color: #7ee8bd;
-}
-
 .workspace { display: grid; grid-template-columns: minmax(0, 1fr) 22rem; gap: 1.1rem; align-items: start }
 .workspace > .stack { --gap: 0.8rem; min-width: 0 }
 

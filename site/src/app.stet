@@ -1,16 +1,16 @@
-import icons { Icon }
-import locale
 import widgets/dialog
 import widgets/shortcuts
+import widgets/tabs
 import widgets/toasts
 import widgets/tooltips
-import ./popups
 import ./session
 import ./views/advice { Pairs, Warnings }
 import ./views/board { Board }
+import ./views/contracts { Contracts }
 import ./views/meter { Meters }
 import ./views/open_popup { OpenPopup }
 import ./views/summary { Summary }
+import ./views/top_bar { Screen, TopBar }
 
 type Command = undo | redo
 
@@ -28,51 +28,31 @@ fn run(command: Command) {
 
 view Page() {
   var listener = shortcuts.Listener()
-  live year = session.plan.year()
+  var screen = Screen.board
 
   <div
     class="app"
     on.keydown={if @listener.press(event, commands) is some(command) { run(command) }}
   >
-    <header class="top">
-      <span class="logo"><Icon name={icons.arrow_right_left}/></span>
-      <hgroup>
-        <h1>"Supplier Conversion Board"</h1>
-        <p>
-          "{session.plan.title} · {locale.date(@year.starts)} to {locale.date(@year.last_day())}"
-        </p>
-      </hgroup>
-      <div class="tools">
-        <button
-          class="ghost icon"
-          aria-label="Undo"
-          data-tip="Undo"
-          disabled={not session.can_undo}
-          on.click={session.undo()}
-        >
-          <Icon name={icons.undo_2}/>
-        </button>
-        <button
-          class="ghost icon"
-          aria-label="Redo"
-          data-tip="Redo"
-          disabled={not session.can_redo}
-          on.click={session.redo()}
-        >
-          <Icon name={icons.redo_2}/>
-        </button>
-        <button class="primary" on.click={popups.show(:new_product)}>
-          <Icon name={icons.plus}/>"Add product"
-        </button>
-      </div>
-    </header>
-    <main class="workspace">
-      <div class="stack"><Summary/><Board/></div>
-      <aside class="rail"><Warnings/><Pairs/><Meters/></aside>
+    <TopBar screen={edit @screen}/>
+    <main>
+      <tabs.Panel id="screens" class="stack">
+        match @screen {
+          :board => <Workspace/>
+          :contracts => <Contracts/>
+        }
+      </tabs.Panel>
     </main>
     <OpenPopup/>
     <dialog.ConfirmDialog/>
     <toasts.ToastList/>
     <tooltips.Tooltips/>
+  </div>
+}
+
+view Workspace() {
+  <div class="workspace">
+    <div class="stack"><Summary/><Board/></div>
+    <aside class="rail"><Warnings/><Pairs/><Meters/></aside>
   </div>
 }

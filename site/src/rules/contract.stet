@@ -56,16 +56,16 @@ pub fn Contract.tally(self, lines: [Line]) -> Tally {
   }
 }
 
-fn Contract.covers(self, line: Line) -> Bool {
-  if @category is some(category) { category.matches(line.category) } else { true }
+pub fn Contract.covers(self, category: Name) -> Bool {
+  if @category is some(own) { own.matches(category) } else { true }
 }
 
 pub fn Contract.counted(self, line: Line) -> Cents {
-  if @covers(line) { line.spend_with(@supplier) } else { 0 }
+  if @covers(line.category) { line.spend_with(@supplier) } else { 0 }
 }
 
 pub fn Contract.whole(self, line: Line) -> Cents {
-  if @covers(line) { line.spend() } else { 0 }
+  if @covers(line.category) { line.spend() } else { 0 }
 }
 
 pub fn Contract.rebated(self, line: Line) -> Cents {

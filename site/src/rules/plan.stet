@@ -87,6 +87,17 @@ pub fn Plan.categories(self) -> List<Text> {
   )
 }
 
+// Whether anything is bought or offered that this contract would count. If not, a name in it is
+// probably misspelled.
+pub fn Plan.has_products_for(self, contract: Contract) -> Bool {
+  @products.any(product => {
+    details = product.details
+    is_offered = details.offer is some(offer) and offer.supplier.matches(contract.supplier)
+    contract.covers(details.category)
+      and (is_offered or details.supplier.matches(contract.supplier))
+  })
+}
+
 // Another tab may have removed a product that this one still shows.
 fn Plan.position(self, id: Int) -> Size {
   @products.find_where(product => product.id == id) else fail Problem.gone

@@ -16,3 +16,17 @@ pub fn some_of(names: [Text], joined_by: messages.ListType) -> Text {
 pub fn level(contract: Contract, units: Int) -> Text {
   if contract.basis == :share { percent(units) } else { round_dollars(units) }
 }
+
+// A contract's terms, in a sentence.
+pub fn terms(contract: Contract) -> Text {
+  supplier = contract.supplier.text
+  category =
+    contract.category?.text else return "Earned by all spending with {supplier}, and paid on it."
+  earned_by = match contract.basis {
+    :spend => "spending with {supplier} on {category}"
+    :share => "{supplier}'s share of the spending on {category}"
+  }
+
+  paid_on = if contract.is_bundled { "in every category" } else { "in that category" }
+  "Earned by {earned_by}. Paid on what's bought from {supplier} {paid_on}."
+}

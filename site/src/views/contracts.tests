@@ -1,0 +1,32 @@
+import test_tabs { BrowserTab, css }
+import ../clinic { open_clinic, switch }
+
+with test_tabs
+
+fn working(tab: BrowserTab, contract: Int) -> List<Text> {
+  cells = tab.texts(css(".contract:nth-child({contract}) tbody :is(th, td)"))
+  cells.chunks(5).map(row => row.join(" | "))
+}
+
+test "each contract shows its terms and its working" {
+  tab = open_clinic()
+
+  // Half the year is left, so half the tubes move.
+  switch(tab, "Tubes", on: "2027-08-31")
+  tab.click("Contracts")
+  expect tab.texts(css(".terms")) == [
+    "Earned by all spending with Acme, and paid on it.",
+    "Earned by Bolt's share of the spending on Infusion. Paid on what's bought from Bolt in that category.",
+  ]
+  expect tab.texts(css(".tiers li")) == ["2% from $50,000", "10% from $80,000", "25% from 90%"]
+  expect tab.texts(css(".tiers .success")) == ["10% from $80,000"]
+  expect working(tab, 1) == [
+    "Before any switch | $100,000.00 | 10% | $100,000.00 | $10,000.00",
+    "Now | $96,340.00 | 10% | $96,340.00 | $9,634.00",
+    "If all goes ahead | $59,740.00 | 2% | $59,740.00 | $1,194.80",
+    "Next year, as switched | $92,680.00 | 10% | $92,680.00 | $9,268.00",
+  ]
+
+  // $3,843 of $14,823 is 25.9259%, which is rounded down.
+  expect working(tab, 2)[1] == "Now | 25.92% | 0% | $3,843.00 | $0.00"
+}

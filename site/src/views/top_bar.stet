@@ -1,0 +1,58 @@
+import icons { Icon }
+import locale
+import widgets/tabs
+import ../popups
+import ../session
+
+pub table Screen | label: Str {
+  board          | "Board"
+  contracts      | "Contracts"
+}
+
+pub view TopBar(edit screen: Screen) {
+  live year = session.plan.year()
+
+  <header class="top">
+    <span class="logo"><Icon name={icons.arrow_right_left}/></span>
+    <hgroup>
+      <h1>"Supplier Conversion Board"</h1>
+      <p>"{session.plan.title} · {locale.date(@year.starts)} to {locale.date(@year.last_day())}"</p>
+    </hgroup>
+    <tabs.Tabs
+      id="screens"
+      aria-label="Screens"
+      items={Screen.all}
+      selected={@screen}
+      on.select={@screen = value}
+    >
+      view label(tab) { {tab.label} }
+    </tabs.Tabs>
+    <div class="tools">
+      <History/>
+      <button class="primary" on.click={popups.show(:new_product)}>
+        <Icon name={icons.plus}/>"Add product"
+      </button>
+    </div>
+  </header>
+}
+
+view History() {
+  <button
+    class="ghost icon"
+    aria-label="Undo"
+    data-tip="Undo"
+    disabled={not session.can_undo}
+    on.click={session.undo()}
+  >
+    <Icon name={icons.undo_2}/>
+  </button>
+  <button
+    class="ghost icon"
+    aria-label="Redo"
+    data-tip="Redo"
+    disabled={not session.can_redo}
+    on.click={session.redo()}
+  >
+    <Icon name={icons.redo_2}/>
+  </button>
+}
