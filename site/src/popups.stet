@@ -1,5 +1,6 @@
 // Which dialog is open. There's one at a time.
 import ./moves { Landing }
+import ./rules/contract { Contract }
 
 // A dialog that has a landing was opened by moving a card, and finishes that move.
 pub type Popup =
@@ -7,6 +8,7 @@ pub type Popup =
   | timing(id: Int, landing: Landing?)
   | new_product
   | product(id: Int)
+  | contract(original: Contract?)
 
 pub var current: Popup? = none
 

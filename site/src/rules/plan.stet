@@ -37,6 +37,11 @@ pub type Plan {
   claim every later in 0..@products.size {
     every earlier in 0..later { @products[earlier].id != @products[later].id }
   }
+  // A contract that was entered twice would pay twice.
+  // allow(slow-guard): a hospital group has tens of contracts.
+  claim every later in 0..@contracts.size {
+    every earlier in 0..later { not @contracts[earlier].name.matches(@contracts[later].name) }
+  }
 
 pub Plan is Json
 
@@ -160,8 +165,7 @@ pub fn Plan.reorder(edit self, id: Int, before: Int?) {
   @products.insert(at, product)
 }
 
-// Adds a contract, or puts it in place of the one with the given name. No two may share a name,
-// since a contract that was entered twice would pay twice.
+// Adds a contract, or puts it in place of the one with the given name.
 pub fn Plan.put_contract(edit self, contract: Contract, replacing: Name? = none) {
   at = if replacing is some(name) { @contract_position(name) } else { @contracts.size }
   if @contracts.find_where(other => other.name.matches(contract.name)) is some(found)

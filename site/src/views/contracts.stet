@@ -2,8 +2,11 @@
 import fields
 import icons { Icon }
 import extra/data_table
+import widgets/toasts
+import ../popups
 import ../rules/contract { Contract, Tally }
 import ../rules/money { dollars, percent }
+import ../rules/name { Name }
 import ../session
 import ./meter { Legend, Meter }
 import ./words { level, terms }
@@ -17,7 +20,9 @@ pub view Contracts() {
     </div>
   } else {
     <div class="contracts">
-      for at, contract in session.plan.contracts key at { <Sheet contract={contract} at={at}/> }
+      for at, contract in session.plan.contracts key contract.name.key {
+        <Sheet contract={contract} at={at}/>
+      }
     </div>
     <Legend/>
   }
@@ -38,12 +43,31 @@ view Sheet(contract: Contract, at: Size) {
   live table = data_table.table(@rows, row => row.when, @columns)
 
   <article class="contract">
-    <header><h2>{contract.name.text}</h2></header>
+    <header>
+      <h2>{contract.name.text}</h2>
+      <button
+        class="ghost icon"
+        aria-label="Edit {contract.name.text}"
+        data-tip="Edit"
+        on.click={popups.show(:contract(contract))}
+      >
+        <Icon name={icons.pencil}/>
+      </button>
+      <button
+        class="ghost icon"
+        aria-label="Remove {contract.name.text}"
+        data-tip="Remove"
+        on.click={remove(contract.name)}
+      >
+        <Icon name={icons.trash_2}/>
+      </button>
+    </header>
     <p class="terms">{terms(contract)}</p>
     <ul class="tiers" aria-label="Tiers">
       for index, tier in contract.tiers key index {
         <li class="badge" class.success={contract.tier(@now) == tier}>
           "{percent(tier.rate.units)} from {level(contract, tier.threshold.units)}"
+          if contract.basis == :share { " share" }
         </li>
       }
     </ul>
@@ -55,6 +79,11 @@ view Sheet(contract: Contract, at: Size) {
     <Meter contract={contract} before={@before} now={@now} forecast={@forecast}/>
     <data_table.Table table={@table} label="Working for {contract.name.text}" cards={false}/>
   </article>
+}
+
+fn remove(name: Name) {
+  toasts.show("Removed {name.text}. Undo brings it back.")
+  session.change_or_warn(plan => plan.remove_contract(name))
 }
 
 data Row { when: Text, measure: Text, rate: Text, paid_on: Text, rebate: Text }

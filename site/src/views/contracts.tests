@@ -18,7 +18,8 @@ test "each contract shows its terms and its working" {
     "Earned by all spending with Acme, and paid on it.",
     "Earned by Bolt's share of the spending on Infusion. Paid on what's bought from Bolt in that category.",
   ]
-  expect tab.texts(css(".tiers li")) == ["2% from $50,000", "10% from $80,000", "25% from 90%"]
+  expect tab.texts(css(".tiers li"))
+    == ["2% from $50,000", "10% from $80,000", "25% from 90% share"]
   expect tab.texts(css(".tiers .success")) == ["10% from $80,000"]
   expect working(tab, 1) == [
     "Before any switch | $100,000.00 | 10% | $100,000.00 | $10,000.00",

@@ -1,6 +1,7 @@
 import ../popups
 import ../session
 import ./approval_dialog { ApprovalDialog }
+import ./contract_dialog { ContractDialog }
 import ./product_dialog { ProductDialog }
 import ./timing_dialog { TimingDialog }
 
@@ -17,6 +18,7 @@ pub view OpenPopup() {
     some(:product(id)) => if session.plan.product(id) is some(product) {
       <ProductDialog key={id} product={product}/>
     }
+    some(:contract(original)) => <ContractDialog contract={original}/>
     none => {}
   }
 }

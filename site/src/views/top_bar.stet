@@ -29,9 +29,15 @@ pub view TopBar(edit screen: Screen) {
     </tabs.Tabs>
     <div class="tools">
       <History/>
-      <button class="primary" on.click={popups.show(:new_product)}>
-        <Icon name={icons.plus}/>"Add product"
-      </button>
+      if @screen == :contracts {
+        <button class="primary" on.click={popups.show(:contract(none))}>
+          <Icon name={icons.plus}/>"Add contract"
+        </button>
+      } else {
+        <button class="primary" on.click={popups.show(:new_product)}>
+          <Icon name={icons.plus}/>"Add product"
+        </button>
+      }
     </div>
   </header>
 }

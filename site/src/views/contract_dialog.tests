@@ -1,0 +1,58 @@
+import test_tabs { BrowserTab, css }
+import ../clinic { alerts, open_clinic, switch, totals }
+
+with test_tabs
+
+fn save(tab: BrowserTab, entries: [(Str, Str)]) -> List<Text> {
+  for (field, text) in entries { tab.type(field, text) }
+  tab.click("Save contract")
+  alerts(tab)
+}
+
+test "a bundled rebate from the new supplier makes the gloves pay" {
+  tab = open_clinic()
+  switch(tab, "Gloves")
+  switch(tab, "Pumps")
+  tab.click("Contracts")
+  tab.click("Add contract")
+  tab.type("Rebate depends on", "Share of a category")
+  expect save(tab, [("Name", "Glove bonus"), ("Supplier", "bolt")])
+    == ["Name the category that the share is of."]
+  expect save(tab, [("Category", "Gloves")]) == ["Give at least one tier."]
+  expect save(tab, [("Threshold 1", "101")]) == ["Each tier needs both a threshold and a rebate."]
+  expect save(tab, [("Rebate 1", "20")]) == ["A share can't be over 100%."]
+  tab.click("It's paid on everything from this supplier, and not just this category")
+  expect save(tab, [("Threshold 1", "100")]).is_empty()
+
+  // Acme pays 2% of $56,080 in place of $10,000, and Bolt pays 20% of $32,940 + $7,320.
+  tab.click("Board")
+  expect totals(tab) == ["+$2,233.60", "+$3,660.00", "−$826.40", "−$600.00"]
+}
+
+test "tiers are put in order, and have to pay more as they rise" {
+  tab = open_clinic()
+  tab.click("Contracts")
+  tab.click("Edit Acme deal")
+  tab.click("Add a tier")
+  tab.click("Add a tier")
+  expect save(tab, [("Threshold 3", "60,000"), ("Rebate 3", "1")])
+    == ["Each tier needs its own threshold, and a higher one has to pay more."]
+  tab.click("Remove tier 1")
+  expect save(tab, [("Name", "Bolt deal")]) == ["“Bolt deal” is already on the board."]
+  expect save(tab, [("Name", "Acme 2027")]).is_empty()
+  expect tab.texts(css(".contract h2")) == ["Acme 2027", "Bolt deal"]
+  expect tab.texts(css(".tiers li"))
+    == ["1% from $60,000", "10% from $80,000", "25% from 90% share"]
+}
+
+test "a contract that matches no product says so, and can be removed" {
+  tab = open_clinic()
+  tab.click("Contracts")
+  expect tab.count(css(".contract .warning")) == 0
+  tab.click("Edit Bolt deal")
+  expect save(tab, [("Category", "Infusoin")]).is_empty()
+  expect tab.count(css(".contract .warning")) == 1
+  tab.click("Remove Acme deal")
+  tab.click("Remove Bolt deal")
+  expect tab.is_visible("No contracts yet")
+}
