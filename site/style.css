@@ -14,7 +14,7 @@
   --pair-wash: color-mix(in oklab, var(--pair) 10%, var(--surface));
 }
 
-body { background: var(--canvas) }
+html, body { background: var(--canvas) }
 
 [data-stage="staying"] { --stage: #74848c }
 [data-stage="on_trial"] { --stage: #e09a1a }

@@ -9,6 +9,7 @@ import ./views/board { Board }
 import ./views/contracts { Contracts }
 import ./views/meter { Meters }
 import ./views/open_popup { OpenPopup }
+import ./views/products { Products }
 import ./views/summary { Summary }
 import ./views/top_bar { Screen, TopBar }
 
@@ -39,6 +40,7 @@ view Page() {
       <tabs.Panel id="screens" class="stack">
         match @screen {
           :board => <Workspace/>
+          :products => <Products/>
           :contracts => <Contracts/>
         }
       </tabs.Panel>

@@ -6,6 +6,7 @@ import ../session
 
 pub table Screen | label: Str {
   board          | "Board"
+  products       | "Products"
   contracts      | "Contracts"
 }
 

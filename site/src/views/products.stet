@@ -1,0 +1,92 @@
+// Every product in one table, to sort, search and filter.
+import fields
+import extra/data_table { DataTable }
+import ../rules/money { Cents, dollars }
+import ../rules/outlook { Switch }
+import ../rules/product { Product }
+import ../session
+import ./card { CardMenu }
+import ./figures { Signed }
+
+data Row {
+  id: Int,
+  name: Text,
+  category: Text,
+  stage: Text,
+  quantity: Int,
+  unit: Text,
+  supplier: Text,
+  price: Cents,
+  spend: Cents,
+  new_supplier: Text?,
+  new_item: Text?,
+  new_price: Cents?,
+  saving: Cents?,
+}
+
+Row is fields.Fields
+
+fn row_for(product: Product, switches: [Switch]) -> Row {
+  details = product.details
+  Row {
+    id: product.id,
+    name: product.name(),
+    category: details.category.text,
+    stage: product.stage.label,
+    quantity: details.quantity,
+    unit: details.unit,
+    supplier: details.supplier.text,
+    price: details.price.units,
+    spend: details.yearly_spend(),
+    new_supplier: details.offer?.supplier.text,
+    new_item: details.offer?.item.text,
+    new_price: details.offer?.price.units,
+    saving: switches.first_where(switch => switch.product.id == product.id)?.saving.net(),
+  }
+}
+
+live columns = [
+  data_table.column("name", "Product", cell_class: "card-top"),
+  data_table.column("category", "Category", filter: true),
+  data_table.column("stage", "Stage", filter: true),
+  data_table.column("supplier", "Supplier", filter: true),
+  data_table.column("quantity", "Yearly quantity"),
+  data_table.column("price", "Price", searchable: false),
+  data_table.column("spend", "Yearly spending", searchable: false),
+  data_table.column("new_supplier", "Replacement", also_shows: ["new_item"]),
+  data_table.column("new_price", "New price", searchable: false),
+  data_table.column("saving", "True saving", searchable: false),
+  data_table.actions_column("Actions"),
+]
+
+pub view Products() {
+  live rows = session.plan.products.map(product => row_for(product, session.switches))
+  live table = data_table.table(@rows, row => "{row.id}", @columns, default_sort: "name")
+
+  <div class="sheet">
+    <DataTable table={@table} label="Products" empty="There are no products yet.">
+      view cell(row, field) {
+        match field {
+          "name" => <b>{row.name}</b>
+          "quantity" => {
+            "{row.quantity.with_commas()} " <small class="muted">{row.unit}</small>
+          }
+          "price" => "{dollars(row.price)}"
+          "spend" => "{dollars(row.spend)}"
+          "new_supplier" => {
+            {row.new_supplier else ""} " " <small class="muted">{row.new_item else ""}</small>
+          }
+          "new_price" => if row.new_price is some(price) { {dollars(price)} }
+          "saving" => if row.saving is some(saving) { <Signed amount={saving}/> }
+          "actions" => if session.plan.product(row.id) is some(product) {
+            <CardMenu product={product}/>
+          }
+          else => "{@table.cell_text(row, field)}"
+        }
+      }
+    </DataTable>
+    <small class="muted">
+      "A true saving is what one switch adds this year, after rebates and its switching cost, with every other product as it is. Products share thresholds, so these needn't add up to the total."
+    </small>
+  </div>
+}
