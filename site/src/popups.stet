@@ -9,6 +9,7 @@ pub type Popup =
   | new_product
   | product(id: Int)
   | contract(original: Contract?)
+  | import_products
 
 pub var current: Popup? = none
 

@@ -32,14 +32,14 @@ pub live warnings = find_warnings(@outlook, @next_year, @switches)
 pub live pairs = find_pairs(@outlook, @switches)
 
 // Every change goes through here. It's made to the newest saved plan, whole or not at all.
-pub fn change<E>(make_change: pure fn(edit Plan) fails E) fails E {
-  before = @store.change(plan => {
+pub fn change<R: Owned, E>(make_change: pure fn(edit Plan) -> R fails E) -> R fails E {
+  (before, answer) = @store.change(plan => {
     before = copy plan
-    make_change(edit plan)
-    before
+    (before, make_change(edit plan))
   })
 
   if before != @store.value { @history.record(before) }
+  answer
 }
 
 // Makes a change that has no form to show a refusal in.

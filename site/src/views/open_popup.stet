@@ -2,6 +2,7 @@ import ../popups
 import ../session
 import ./approval_dialog { ApprovalDialog }
 import ./contract_dialog { ContractDialog }
+import ./file_dialog { ImportDialog }
 import ./product_dialog { ProductDialog }
 import ./timing_dialog { TimingDialog }
 
@@ -19,6 +20,7 @@ pub view OpenPopup() {
       <ProductDialog key={id} product={product}/>
     }
     some(:contract(original)) => <ContractDialog contract={original}/>
+    some(:import_products) => <ImportDialog/>
     none => {}
   }
 }

@@ -1,6 +1,9 @@
 // Every product in one table, to sort, search and filter.
 import fields
+import icons { Icon }
 import extra/data_table { DataTable }
+import ../files
+import ../popups
 import ../rules/money { Cents, dollars }
 import ../rules/outlook { Switch }
 import ../rules/product { Product }
@@ -83,6 +86,14 @@ pub view Products() {
           }
           else => "{@table.cell_text(row, field)}"
         }
+      }
+      view buttons() {
+        <button on.click={popups.show(:import_products)}>
+          <Icon name={icons.upload}/>"Import CSV"
+        </button>
+        <button on.click={files.download_products()}>
+          <Icon name={icons.download}/>"Export CSV"
+        </button>
       }
     </DataTable>
     <small class="muted">

@@ -1,0 +1,26 @@
+// The files that the page writes and reads.
+import browser
+import widgets/toasts
+import ./rules/price_list
+import ./session
+
+// Excel reads a CSV file as UTF-8 only if it starts with this mark.
+const byte_order_mark = "\u{feff}"
+
+pub fn download_products() {
+  text = price_list.write(session.plan.products.map(product => product.details))
+  Files.download(File(["{byte_order_mark}{text}"], "products.csv"))
+}
+
+pub fn import_products(text: Str) {
+  (products, today) = (price_list.read(text), copy session.today)
+  merged = session.change(plan => price_list.merge(edit plan, products, today))
+  toasts.show(
+    "Added {merged.added.with_noun("product", "products")} and updated {merged.updated}.",
+    kind: :success,
+  )
+  if merged.approvals_lost > 0 {
+    lost = merged.approvals_lost.with_noun("approval", "approvals")
+    toasts.show("Withdrew {lost}, since the replacement changed.", kind: :warning, duration: 0s)
+  }
+}

@@ -1,0 +1,57 @@
+import test_tabs { BrowserTab, css }
+import ./clinic { alerts, cards, open_clinic, switch, totals }
+
+with test_tabs
+
+fn give_file(tab: BrowserTab, name: Str, text: Str) {
+  tab.add_file(name, "text/plain", text.bytes)
+  tab.drop_files(css(".drop-zone"), [name])
+}
+
+fn last_download(tab: BrowserTab) -> Text { tab.downloads().last()?.text() else "" }
+
+test "an edited export updates prices, adds products and voids a changed approval, in one step" {
+  tab = open_clinic()
+  switch(tab, "Gloves")
+  switch(tab, "Pumps")
+  tab.click("Products")
+  tab.click("Export CSV")
+  edited =
+    last_download(tab).replace("9.00,500.00", "7.00,500.00").replace("Bolt's Pumps", "Other pumps")
+  tab.click("Import CSV")
+  give_file(tab, "prices.csv", "{edited}Masks,Apparel,10,box,Cole,1,,,,\r\n")
+  expect tab.is_visible("Added 1 product and updated 4.")
+  expect tab.is_visible("Withdrew 1 approval, since the replacement changed.")
+
+  tab.click("Board")
+  expect totals(tab)[0] == "+$1,748.00" and cards(tab, "on_trial") == ["Pumps"]
+  tab.click("Undo")
+  expect cards(tab, "switched") == ["Gloves", "Pumps"] and not cards(tab, "staying").has("Masks")
+}
+
+test "an import with one bad row changes nothing" {
+  tab = open_clinic()
+  tab.click("Products")
+  tab.click("Export CSV")
+  tab.click("Import CSV")
+  give_file(
+    tab,
+    "prices.csv",
+    "{last_download(tab)}Masks,Apparel,10,box,Cole,1,,,,\r\nCaps,,1,,Cole,1,,,,",
+  )
+  expect alerts(tab) == ["Line 7: Give the product a category."]
+  tab.click("Cancel")
+  expect tab.is_disabled("Undo") and tab.count(css("tbody tr")) == 4
+}
+
+test "an import that would overfill the board changes nothing" {
+  tab = open_clinic()
+  tab.click("Products")
+  tab.click("Export CSV")
+  tab.click("Import CSV")
+  rows = List.filled_by(497, at => "Item {at},Other,1,,Cole,1,,,,")
+  give_file(tab, "prices.csv", "{last_download(tab)}{rows.join("\n")}")
+  expect alerts(tab) == ["A board holds up to 500 products."]
+  tab.click("Cancel")
+  expect tab.is_disabled("Undo") and tab.count(css("tbody tr")) == 4
+}

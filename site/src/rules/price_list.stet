@@ -1,0 +1,114 @@
+// Products as the rows of a spreadsheet. A row has no stage and no approval, so an import can't
+// switch anything.
+import csv
+import time { Date }
+import ./details { Details, Quantity }
+import ./mistake { Mistake }
+import ./money { Amount, Usd }
+import ./plan { Plan }
+import ./product_draft { ProductDraft }
+
+pub const headings: List<Text> = [
+  "Name", "Category", "Yearly quantity", "Unit", "Supplier", "Price",
+  "New supplier", "Replacement item", "New price", "Switching cost",
+]
+
+pub fn write(products: [Details]) -> Text {
+  var sheet = csv.Writer.for_people(',')
+  sheet.write_row(headings)
+  for it in products {
+    sheet.write_row([
+      it.name.text, it.category.text, "{it.quantity}", it.unit, it.supplier.text, it.price.text(),
+      it.offer?.supplier.text else "", it.offer?.item.text else "",
+      it.offer?.price.text() else "", it.offer?.switching_cost.text() else "",
+    ])
+  }
+
+  sheet.take_text()
+}
+
+pub fn read(text: Str) -> List<Details> {
+  var rows = csv.named_reader(text, ',')
+  rows.rename_columns(name => name.trim().lower_ascii())
+  if headings.first_where(heading => not rows.names.has(heading.lower_ascii())) is some(missing) {
+    fail Mistake("The file has no column called “{missing}”.")
+  }
+
+  var products = List<Details>(), names = Set<Text>()
+  while rows.next() {
+    if rows.row.all(cell => cell.is_blank()) { continue }
+    details = read_row(rows) catch mistake { fail Mistake("Line {rows.line}: {mistake}") }
+    if not names.add(details.name.key) {
+      fail Mistake("Line {rows.line}: “{details.name.text}” is in the file twice.")
+    }
+
+    products.push(details)
+  }
+
+  if products.is_empty() { fail Mistake("The file has no products in it.") }
+  products
+}
+
+fn read_row(row: csv.Reader) -> Details {
+  offer_cells = ["new supplier", "replacement item", "new price", "switching cost"]
+  draft = ProductDraft {
+    name: cell(row, "name"),
+    category: cell(row, "category"),
+    quantity: quantity(cell(row, "yearly quantity")),
+    unit: cell(row, "unit"),
+    supplier: cell(row, "supplier"),
+    price: amount(cell(row, "price")),
+    has_offer: offer_cells.any(column => not cell(row, column).is_empty()),
+    new_supplier: cell(row, "new supplier"),
+    new_item: cell(row, "replacement item"),
+    new_price: amount(cell(row, "new price")),
+    switching_cost: amount(cell(row, "switching cost")),
+  }
+
+  draft.finish()
+}
+
+fn cell(row: csv.Reader, column: Str) -> Text {
+  csv.unescape_formula(row.get(column) else panic("the columns were checked")).trim()
+}
+
+fn quantity(text: Str) -> Quantity? {
+  if text.is_empty() { return none }
+  if ungrouped(text).to_int() is some(number) and Quantity.of(number) is some(valid) {
+    return valid
+  }
+
+  fail Mistake("“{text}” isn't a whole quantity from 0 to 1,000,000,000.")
+}
+
+fn amount(text: Str) -> Amount? {
+  if text.is_empty() { return none }
+  digits = ungrouped(text.strip_prefix("$") else text)
+  if Usd.read(digits) is some(number) and Amount.of(number) is some(valid) { return valid }
+  fail Mistake("“{text}” isn't an amount in dollars and whole cents, such as 8.40.")
+}
+
+// Takes out commas only if they mark thousands, so that 8,40 is refused and isn't read as 840.
+fn ungrouped(number: Str) -> Text {
+  plain = number.replace(",", "")
+  if plain.with_commas() == number { plain } else { number }
+}
+
+pub data Merged { added: Int = 0, updated: Int = 0, approvals_lost: Int = 0 }
+
+// Updates the products that have the same names, and adds the rest.
+pub fn merge(edit plan: Plan, products: [Details], today: Date) -> Merged {
+  var merged = Merged {}
+  for details in products {
+    if plan.product_named(details.name) is some(known) {
+      if known.would_lose_approval(details) { merged.approvals_lost += 1 }
+      plan.revise(known.id, details)
+      merged.updated += 1
+    } else {
+      _ = plan.add(details, today)
+      merged.added += 1
+    }
+  }
+
+  merged
+}

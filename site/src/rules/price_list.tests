@@ -1,0 +1,39 @@
+import ./helpers { supply }
+import ./model { board_from }
+
+fn advice(rows: Str) -> Text {
+  _ = read("{headings.join(",")}\n{rows}") catch error { return "{error}" }
+  "It was read."
+}
+
+test "what's written reads back" (seed: u32) {
+  awkward = [supply(`=Gloves, "XL"`, 1, 2, 3), Details { ..supply("007", 0, 0, 0), offer: none }]
+  products = board_from(seed).products.map(product => product.details) + awkward
+  expect read("\u{feff}{write(products)}") == products
+}
+
+test "a spreadsheet's dollar signs, commas, capitals and empty rows are understood" {
+  row = `Gloves,Gloves,"52,000",box,Acme,"$1,008.40",Bolt,Bolt's Gloves, 7.4500 ,0`
+  expect read("{headings.join(", ").upper_ascii()}\n{row}\n,,,,,,,,,\n")
+    == [supply("Gloves", 52_000, 1008.40, 7.45)]
+}
+
+test "a row that can't be trusted is refused, with its line" {
+  expect advice("A,B,1,,C,2,,,,") == "It was read."
+  expect advice("") == "The file has no products in it."
+  expect advice(`A,B,1,,C,"8,40",,,,`).starts_with("Line 2: “8,40” isn't an amount")
+  expect advice("A,B,1,,C,0.071,,,,").starts_with("Line 2: “0.071” isn't an amount")
+  expect advice("A,B,1,,C,-2,,,,").starts_with("Line 2: “-2” isn't an amount")
+  expect advice("A,B,1.5,,C,2,,,,").starts_with("Line 2: “1.5” isn't a whole quantity")
+  expect advice("A,B,1,,C,2,D,E,1,") == "Line 2: Give the switching cost, even if it's 0."
+  expect advice("A,B,1,,C,2,,,,\na,B,1,,C,2,,,,") == "Line 3: “a” is in the file twice."
+  expect read("Name,Price\nA,1") fails Mistake {
+    advice: "The file has no column called “Category”.",
+  }
+}
+
+test "no text makes the reader panic" (text: Text, cell: Text) {
+  _ = advice(text)
+  _ = advice("A,B,\"{cell}\",,C,1,,,,")
+  _ = advice("A,B,1,,C,\"{cell}\",,,,")
+}
