@@ -5,9 +5,10 @@ import widgets/toasts
 import widgets/tooltips
 import ./session
 import ./views/advice { Pairs, Warnings }
-import ./views/board { Board }
+import ./views/board { Board, Welcome }
 import ./views/contracts { Contracts }
 import ./views/meter { Meters }
+import ./views/notices { Notices }
 import ./views/open_popup { OpenPopup }
 import ./views/products { Products }
 import ./views/summary { Summary }
@@ -38,6 +39,7 @@ view Page() {
     <TopBar screen={edit @screen}/>
     <main>
       <tabs.Panel id="screens" class="stack">
+        <Notices/>
         match @screen {
           :board => <Workspace/>
           :products => <Products/>
@@ -54,7 +56,10 @@ view Page() {
 
 view Workspace() {
   <div class="workspace">
-    <div class="stack"><Summary/><Board/></div>
+    <div class="stack">
+      <Summary/>
+      if session.plan.products.is_empty() { <Welcome/> } else { <Board/> }
+    </div>
     <aside class="rail"><Warnings/><Pairs/><Meters/></aside>
   </div>
 }

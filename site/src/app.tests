@@ -1,4 +1,5 @@
-import test_tabs { css, open_tab }
+import test_tabs { css, open_blank_tab, open_tab }
+import ./clinic { alerts, from_file_menu, open_clinic, switch, totals }
 
 with test_tabs
 
@@ -10,4 +11,45 @@ test "a first visit shows the example, with gloves that are cheaper but lose mon
   expect tab.texts(css("[data-stage=approved] h3")) == ["Exam gloves", "Film dressings"]
   expect tab.texts(css("[data-stage=approved] .loses"))
     == ["Loses the 4% tier of Northstar portfolio"]
+}
+
+test "an empty board can be started, and the example loaded again" {
+  tab = open_tab("/")
+  tab.click("Start your own board")
+  tab.click("Start")
+  expect alerts(tab) == ["Give the board a name."]
+  tab.type("Name", "Hillside")
+  tab.type("Contract year starts", "2027-01-01")
+  tab.click("Start")
+  tab.reload()
+  expect tab.is_visible("Hillside · Jan 1, 2027 to Dec 31, 2027")
+  expect tab.is_visible("Start with what you buy") and not tab.is_visible("Start your own board")
+  expect totals(tab) == ["$0.00", "$0.00", "$0.00", "$0.00"]
+
+  from_file_menu(tab, "Load the example…")
+  tab.click("Load it")
+  expect totals(tab)[0] == "+$25,766.80"
+}
+
+test "another contract year changes how much of a switch counts, and one that's over says so" {
+  tab = open_clinic()
+  switch(tab, "Gloves")
+  from_file_menu(tab, "Name and contract year…")
+  tab.type("Contract year starts", "2026-05-13")
+  tab.click("Save")
+
+  // The 73 days from March 1 to May 12 are a fifth of that year, or 732 boxes.
+  expect totals(tab) == ["−$500.00", "+$732.00", "−$732.00", "−$500.00"]
+  expect not tab.is_visible("Change the year")
+  from_file_menu(tab, "Name and contract year…")
+  tab.type("Contract year starts", "2026-03-01")
+  tab.click("Save")
+  expect tab.is_visible("Change the year")
+}
+
+test "a saved board that can't be read is reported" {
+  tab = open_blank_tab()
+  tab.store(:local, "plan", `{"title":`)
+  tab.visit("/")
+  expect tab.has_text(css("[role=alert].notice"), "can't be read")
 }

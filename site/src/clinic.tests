@@ -64,3 +64,8 @@ pub fn switch(tab: BrowserTab, product: Str, on: Str = "2027-03-01") {
   tab.type("Date of the switch", on)
   tab.click("Switch")
 }
+
+pub fn from_file_menu(tab: BrowserTab, item: Str) {
+  tab.click("File")
+  tab.click(item)
+}

@@ -1,6 +1,9 @@
 // The files that the page writes and reads.
 import browser
+import json
 import widgets/toasts
+import ./rules/mistake { Mistake }
+import ./rules/plan { Plan }
 import ./rules/price_list
 import ./session
 
@@ -23,4 +26,16 @@ pub fn import_products(text: Str) {
     lost = merged.approvals_lost.with_noun("approval", "approvals")
     toasts.show("Withdrew {lost}, since the replacement changed.", kind: :warning, duration: 0s)
   }
+}
+
+pub fn download_board() {
+  Files.download(File([json.encode(session.plan)], "conversion-board-{session.today}.json"))
+}
+
+pub fn open_board(text: Str) {
+  plan = json.try_decode<Plan>(text) else fail Mistake(
+    "That isn't a saved board, or it's been changed so that it breaks the board's rules."
+  )
+  session.replace_plan(plan)
+  toasts.show("Opened {plan.title}.", kind: :success)
 }

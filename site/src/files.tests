@@ -1,5 +1,5 @@
-import test_tabs { BrowserTab, css }
-import ./clinic { alerts, cards, open_clinic, switch, totals }
+import test_tabs { BrowserTab, css, open_tab }
+import ./clinic { alerts, cards, from_file_menu, open_clinic, switch, totals }
 
 with test_tabs
 
@@ -54,4 +54,19 @@ test "an import that would overfill the board changes nothing" {
   expect alerts(tab) == ["A board holds up to 500 products."]
   tab.click("Cancel")
   expect tab.is_disabled("Undo") and tab.count(css("tbody tr")) == 4
+}
+
+test "a board that's saved to a file opens in another browser, unless an approval was cut out" {
+  tab = open_clinic()
+  switch(tab, "Gloves")
+  from_file_menu(tab, "Save to a file")
+  saved = last_download(tab)
+
+  other = open_tab("/", browser: "laptop")
+  from_file_menu(other, "Open a saved board…")
+  give_file(other, "forged.json", saved.replace(`"approval":`, `"note":`))
+  expect alerts(other)
+    == ["That isn't a saved board, or it's been changed so that it breaks the board's rules."]
+  give_file(other, "board.json", saved)
+  expect totals(other)[0] == "−$5,572.00" and cards(other, "switched") == ["Gloves"]
 }

@@ -10,6 +10,9 @@ pub type Popup =
   | product(id: Int)
   | contract(original: Contract?)
   | import_products
+  | open_board
+  | new_board
+  | settings
 
 pub var current: Popup? = none
 

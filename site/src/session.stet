@@ -22,6 +22,8 @@ var history = History<Plan>.new(max_steps: 100)
 live store = storage.slot("plan", @first_plan, on.outside_change: @history.clear())
 
 pub live plan: Plan = @store.value
+pub live is_first_visit = @store.found is none
+pub live is_unreadable = @store.is_unreadable
 pub live can_undo = @history.can_undo()
 pub live can_redo = @history.can_redo()
 pub live outlook = Outlook.of(@plan)
@@ -46,6 +48,9 @@ pub fn change<R: Owned, E>(make_change: pure fn(edit Plan) -> R fails E) -> R fa
 pub fn change_or_warn(make_change: pure fn(edit Plan) fails Problem | Refusal) {
   change(make_change) catch error { toasts.show("{error}", kind: :warning) }
 }
+
+// Puts another board in this one's place, as a step that can be undone.
+pub fn replace_plan(other: Plan) { change(plan => plan = other) }
 
 pub fn undo() {
   @store.read_again()

@@ -19,3 +19,7 @@ header small { width: 100% }
 /* The handle sits beside a card's title, so that the figures get the card's whole width. */
 .cards > :global(li) { position: relative; padding: 0.45rem 0.65rem 0.55rem; border-radius: 9px; background: var(--surface) }
 .cards > :global(li > button) { position: absolute; inset: 0.45rem auto auto 0.15rem; width: 24px; height: 24px; min-height: 0; padding: 3px 6px; opacity: 0.6 }
+
+.welcome { padding-block: 4rem; border: 1px dashed var(--border); border-radius: 12px; background: var(--surface) }
+.welcome h2 { font-size: 1.1rem }
+.welcome .row { justify-content: center }

@@ -1,5 +1,7 @@
+import icons { Icon }
 import extra/sortable
 import ../moves { Landing }
+import ../popups
 import ../rules/outlook { Switch }
 import ../rules/product { Stage }
 import ../rules/saving { Books }
@@ -51,5 +53,21 @@ pub view Board() {
         </sortable.Column>
       </section>
     }
+  </div>
+}
+
+// What an empty board shows in place of its columns.
+pub view Welcome() {
+  <div class="empty welcome">
+    <Icon name={icons.package_open}/>
+    <h2>"Start with what you buy"</h2>
+    <p>
+      "Add the products that you might switch, and the rest of what you buy from the same suppliers, since that counts toward their thresholds. Then add your contracts."
+    </p>
+    <div class="row">
+      <button on.click={popups.show(:new_product)}>"Add a product"</button>
+      <button on.click={popups.show(:import_products)}>"Import a CSV file"</button>
+      <button on.click={popups.show(:contract(none))}>"Add a contract"</button>
+    </div>
   </div>
 }

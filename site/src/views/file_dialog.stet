@@ -33,6 +33,26 @@ pub view ImportDialog() {
   </FormDialog>
 }
 
+pub view OpenDialog() {
+  var problem: Text? = none
+
+  fn use(text: Str) {
+    files.open_board(text)
+    popups.close()
+  }
+
+  <FormDialog title="Open a saved board" problem={@problem} on.submit={}>
+    <p>
+      "It takes the place of the board that's here now. Undo brings that back until you reload."
+    </p>
+    <Chooser
+      accept=".json,application/json"
+      problem={edit @problem}
+      on.read={use(value) catch error { @problem = "{error}" }}
+    />
+  </FormDialog>
+}
+
 view Chooser(accept: Str, edit problem: Text?, on.read: Text) {
   action read(chosen: List<File>) {
     skip if running
@@ -41,7 +61,7 @@ view Chooser(accept: Str, edit problem: Text?, on.read: Text) {
     if await Files.read_text(file) is some(text) {
       await on.read(text)
     } else {
-      @problem = "That file isn't UTF-8 text. In Excel, save it as “CSV UTF-8”."
+      @problem = "That file isn't UTF-8 text. From Excel, save a sheet as “CSV UTF-8”."
     }
   }
 

@@ -2,8 +2,9 @@ import ../popups
 import ../session
 import ./approval_dialog { ApprovalDialog }
 import ./contract_dialog { ContractDialog }
-import ./file_dialog { ImportDialog }
+import ./file_dialog { ImportDialog, OpenDialog }
 import ./product_dialog { ProductDialog }
+import ./settings_dialog { SettingsDialog }
 import ./timing_dialog { TimingDialog }
 
 // Draws the dialog that's open. One about a product goes if another tab removes that product.
@@ -21,6 +22,9 @@ pub view OpenPopup() {
     }
     some(:contract(original)) => <ContractDialog contract={original}/>
     some(:import_products) => <ImportDialog/>
+    some(:open_board) => <OpenDialog/>
+    some(:new_board) => <SettingsDialog is_new/>
+    some(:settings) => <SettingsDialog is_new={false}/>
     none => {}
   }
 }

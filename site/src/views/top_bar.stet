@@ -1,6 +1,10 @@
 import icons { Icon }
 import locale
+import widgets/dialog
+import widgets/menus { Menu, MenuItem }
 import widgets/tabs
+import ../example { example }
+import ../files
 import ../popups
 import ../session
 
@@ -30,6 +34,7 @@ pub view TopBar(edit screen: Screen) {
     </tabs.Tabs>
     <div class="tools">
       <History/>
+      <FileMenu/>
       if @screen == :contracts {
         <button class="primary" on.click={popups.show(:contract(none))}>
           <Icon name={icons.plus}/>"Add contract"
@@ -62,4 +67,25 @@ view History() {
   >
     <Icon name={icons.redo_2}/>
   </button>
+}
+
+view FileMenu() {
+  action show_example() {
+    skip if running
+
+    detail = "It takes the place of the board that's here now."
+    if await dialog.confirm("Load the example?", detail: detail, accept: "Load it") {
+      session.replace_plan(example(session.today))
+    }
+  }
+
+  <Menu class="ghost">
+    view label() { "File"<Icon name={icons.chevron_down}/> }
+    <MenuItem on.click={popups.show(:settings)}>"Name and contract year…"</MenuItem>
+    <MenuItem on.click={files.download_board()}>"Save to a file"</MenuItem>
+    <MenuItem on.click={popups.show(:open_board)}>"Open a saved board…"</MenuItem>
+    <hr/>
+    <MenuItem on.click={popups.show(:new_board)}>"Start an empty board…"</MenuItem>
+    <MenuItem on.click={show_example()}>"Load the example…"</MenuItem>
+  </Menu>
 }

@@ -1,0 +1,51 @@
+import time { Date }
+import ../popups
+import ../rules/mistake { Mistake }
+import ../rules/name { Name }
+import ../rules/plan { Plan }
+import ../rules/year { FirstDay }
+import ../session
+import ./form { FormDialog }
+
+// Names a board and sets its year. With `is_new`, it's an empty one in place of the current one.
+pub view SettingsDialog(is_new: Bool) {
+  var title = if is_new { "" } else { copy session.plan.title }
+  var starts: Date? = session.plan.first_day
+  var problem: Text? = none
+
+  fn save() {
+    name = Name.of(@title) else fail Mistake("Give the board a name.")
+    day = @starts else fail Mistake("Give the day that the contract year starts.")
+    first_day = FirstDay.of(day) else fail Mistake("That date's year looks wrong.")
+    if is_new {
+      session.replace_plan(Plan(name.text, first_day))
+    } else {
+      session.change(plan => (plan.title, plan.first_day) = (name.text, first_day))
+    }
+
+    popups.close()
+  }
+
+  <FormDialog
+    title={if is_new { "Start an empty board" } else { "Name and contract year" }}
+    problem={@problem}
+    on.submit={save() catch error { @problem = "{error}" }}
+  >
+    <label>"Name" <input autofocus placeholder="Your hospital group" value={edit @title}/></label>
+    <label>
+      "Contract year starts"
+      <input type="date" aria-label="Contract year starts" value={edit @starts}/>
+      <small>"Every contract is measured over the twelve months from this day."</small>
+    </label>
+    if is_new and not session.is_first_visit {
+      <p class="alert warning">
+        "This takes the place of “{session.plan.title}”. To keep that, cancel and save it to a file first."
+      </p>
+    }
+    view buttons() {
+      <button class="primary">
+        if is_new { "Start" } else { "Save" }
+      </button>
+    }
+  </FormDialog>
+}
