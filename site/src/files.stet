@@ -5,14 +5,18 @@ import widgets/toasts
 import ./rules/mistake { Mistake }
 import ./rules/plan { Plan }
 import ./rules/price_list
+import ./rules/statement
 import ./session
 
-// Excel reads a CSV file as UTF-8 only if it starts with this mark.
-const byte_order_mark = "\u{feff}"
+// Excel reads a CSV file as UTF-8 only if it starts with a byte-order mark.
+fn download_sheet(name: Str, text: Str) { Files.download(File(["\u{feff}{text}"], name)) }
+
+pub fn download_statement() {
+  download_sheet("savings-{session.today}.csv", statement.write(session.plan))
+}
 
 pub fn download_products() {
-  text = price_list.write(session.plan.products.map(product => product.details))
-  Files.download(File(["{byte_order_mark}{text}"], "products.csv"))
+  download_sheet("products.csv", price_list.write(session.plan.products.map(it => it.details)))
 }
 
 pub fn import_products(text: Str) {

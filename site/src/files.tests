@@ -1,3 +1,4 @@
+import csv
 import test_tabs { BrowserTab, css, open_tab }
 import ./clinic { alerts, cards, from_file_menu, open_clinic, switch, totals }
 
@@ -69,4 +70,17 @@ test "a board that's saved to a file opens in another browser, unless an approva
     == ["That isn't a saved board, or it's been changed so that it breaks the board's rules."]
   give_file(other, "board.json", saved)
   expect totals(other)[0] == "−$5,572.00" and cards(other, "switched") == ["Gloves"]
+}
+
+test "the statement shows every line of the total" {
+  tab = open_clinic()
+  switch(tab, "Gloves", on: "2027-08-31")
+  from_file_menu(tab, "Download a savings statement")
+  expect csv.rows(last_download(tab), ',')[1..].map(row => row.join(" | ")) == [
+    "Price change | Gloves | 1,830 from Bolt at $9.00 in place of $10.00, from 2027-08-31 | 1830.00",
+    "Switching cost | Gloves | Approved by Dr. Okafor on 2027-02-15 | -500.00",
+    "Rebate change | Acme deal | Was 10% of $100,000.00, and is now 10% of $81,700.00 | -1830.00",
+    "Rebate change | Bolt deal | Was 0% of $0.00, and is now 0% of $0.00 | 0.00",
+    "True saving | Clinic | 2027-03-01 to 2028-02-29 | -500.00",
+  ]
 }

@@ -13,6 +13,7 @@ pub type Popup =
   | open_board
   | new_board
   | settings
+  | help
 
 pub var current: Popup? = none
 

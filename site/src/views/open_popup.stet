@@ -3,6 +3,7 @@ import ../session
 import ./approval_dialog { ApprovalDialog }
 import ./contract_dialog { ContractDialog }
 import ./file_dialog { ImportDialog, OpenDialog }
+import ./help_dialog { HelpDialog }
 import ./product_dialog { ProductDialog }
 import ./settings_dialog { SettingsDialog }
 import ./timing_dialog { TimingDialog }
@@ -25,6 +26,7 @@ pub view OpenPopup() {
     some(:open_board) => <OpenDialog/>
     some(:new_board) => <SettingsDialog is_new/>
     some(:settings) => <SettingsDialog is_new={false}/>
+    some(:help) => <HelpDialog/>
     none => {}
   }
 }

@@ -19,8 +19,10 @@ dd { font-variant-numeric: tabular-nums; white-space: nowrap; color: inherit }
 .part { padding-inline-start: 0.9rem; border-inline-start: 1px solid #ffffff2e; margin-bottom: 0.2rem }
 .part dd { font-size: 1.2rem; font-weight: 600 }
 
-.outlook {
+footer {
   display: flex;
+  justify-content: space-between;
+  align-items: baseline;
   flex-wrap: wrap;
   gap: 0.2rem 2rem;
   margin-top: 0.7rem;
@@ -28,6 +30,8 @@ dd { font-variant-numeric: tabular-nums; white-space: nowrap; color: inherit }
   border-top: 1px solid #ffffff2e;
 }
 
+footer button { font-size: 0.8rem; color: #b5d8d5 }
+.outlook { display: flex; flex-wrap: wrap; gap: 0.2rem 2rem }
 .outlook div { display: flex; align-items: baseline; gap: 0.5rem }
 .outlook dd { font-size: 0.88rem; font-weight: 600 }
 

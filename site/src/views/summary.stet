@@ -1,3 +1,4 @@
+import ../popups
 import ../rules/money { signed }
 import ../rules/outlook { three_year_saving }
 import ../session
@@ -29,15 +30,18 @@ pub view Summary() {
       <div class="part"><dt>"Rebate changes"</dt><dd>{signed(@saving.rebates)}</dd></div>
       <div class="part"><dt>"Switching costs"</dt><dd>{signed(-@saving.switching_costs)}</dd></div>
     </dl>
-    <dl class="outlook">
-      <div>
-        <dt>"If all that's on trial or approved goes ahead"</dt>
-        <dd>{signed(session.outlook.saving_with(session.forecast).net())}</dd>
-      </div>
-      <div>
-        <dt>"What's switched, over three years"</dt>
-        <dd>{signed(three_year_saving(session.plan).net())}</dd>
-      </div>
-    </dl>
+    <footer>
+      <dl class="outlook">
+        <div>
+          <dt>"If all that's on trial or approved goes ahead"</dt>
+          <dd>{signed(session.outlook.saving_with(session.forecast).net())}</dd>
+        </div>
+        <div>
+          <dt>"What's switched, over three years"</dt>
+          <dd>{signed(three_year_saving(session.plan).net())}</dd>
+        </div>
+      </dl>
+      <button class="link" on.click={popups.show(:help)}>"How it's worked out"</button>
+    </footer>
   </section>
 }

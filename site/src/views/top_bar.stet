@@ -84,6 +84,7 @@ view FileMenu() {
     <MenuItem on.click={popups.show(:settings)}>"Name and contract year…"</MenuItem>
     <MenuItem on.click={files.download_board()}>"Save to a file"</MenuItem>
     <MenuItem on.click={popups.show(:open_board)}>"Open a saved board…"</MenuItem>
+    <MenuItem on.click={files.download_statement()}>"Download a savings statement"</MenuItem>
     <hr/>
     <MenuItem on.click={popups.show(:new_board)}>"Start an empty board…"</MenuItem>
     <MenuItem on.click={show_example()}>"Load the example…"</MenuItem>
