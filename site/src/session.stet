@@ -6,7 +6,7 @@ import extra/undo { History }
 import widgets/toasts
 import ./example { example }
 import ./rules/outlook { Outlook }
-import ./rules/pairs { find_pairs }
+import ./rules/pairs { find_pairs, partners_in }
 import ./rules/plan { Plan, Problem }
 import ./rules/product { Refusal }
 import ./rules/warnings { find_warnings }
@@ -32,6 +32,7 @@ pub live forecast = @outlook.forecast(@switches)
 pub live next_year = Outlook.of(@plan, offset: 1)
 pub live warnings = find_warnings(@outlook, @next_year, @switches)
 pub live pairs = find_pairs(@outlook, @switches)
+pub live partners = partners_in(@pairs)
 
 // Every change goes through here. It's made to the newest saved plan, whole or not at all.
 pub fn change<R: Owned, E>(make_change: pure fn(edit Plan) -> R fails E) -> R fails E {

@@ -1,24 +1,25 @@
 // Pairs of switches that only pay together.
 import ./contract { Tally }
 import ./outlook { Outlook, Switch }
-import ./product { Product }
 import ./saving { Saving }
+
+// One product of a pair, and what it saves without the other.
+pub data Half { id: Int, name: Text, is_made: Bool, alone: Saving }
 
 // Each saving is measured from the board with neither product switched, so a pair is still found
 // when one half of it has been made, or both have.
-pub type Pair {
-  pub readonly first: Product,
-  pub readonly second: Product,
-  pub readonly first_alone: Saving,
-  pub readonly second_alone: Saving,
-  pub readonly together: Saving,
-}
-  claim @first_alone.net() <= 0 and @second_alone.net() <= 0 and @together.net() > 0
+pub type Pair { pub readonly first: Half, pub readonly second: Half, pub readonly together: Saving }
+  claim @first.alone.net() <= 0 and @second.alone.net() <= 0 and @together.net() > 0
 
-// The name of the pair's other half, if this product is in it.
-pub fn Pair.partner_of(self, id: Int) -> Text? {
-  if id == @first.id { return Text(@second.name()) }
-  if id == @second.id { Text(@first.name()) } else { none }
+// The names that each product is paired with, by its id.
+pub fn partners_in(pairs: [Pair]) -> Map<Int, List<Text>> {
+  var partners = Map<Int, List<Text>>()
+  for pair in pairs {
+    partners.get_or_insert(pair.first.id, []).push(pair.second.name)
+    partners.get_or_insert(pair.second.id, []).push(pair.first.name)
+  }
+
+  partners
 }
 
 // Lists the pairs, with the best first. Neither the list nor a pair follows the order of the cards.
@@ -60,5 +61,9 @@ fn pair_of(outlook: Outlook, first: Switch, second: Switch) -> Pair? {
   if together.net() <= 0 { return none }
   second_alone = Saving.between(neither, neither.plus(second.change), outlook.contracts)
   if second_alone.net() > 0 { return none }
-  Pair { first: first.product, second: second.product, first_alone, second_alone, together }
+  Pair { first: half(first, first_alone), second: half(second, second_alone), together }
+}
+
+fn half(switch: Switch, alone: Saving) -> Half {
+  Half { id: switch.product.id, name: switch.product.name(), is_made: switch.is_made(), alone }
 }

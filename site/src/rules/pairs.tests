@@ -10,8 +10,8 @@ fn pairs_in(plan: Plan, today: time.Date) -> List<(Int, Int, Int, Int, Int)> {
     (
       pair.first.id,
       pair.second.id,
-      pair.first_alone.net(),
-      pair.second_alone.net(),
+      pair.first.alone.net(),
+      pair.second.alone.net(),
       pair.together.net(),
     )
   })

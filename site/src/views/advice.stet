@@ -73,13 +73,13 @@ view PairNote(pair: Pair) {
   <div class="note pair-note">
     <Icon name={icons.link}/>
     <div>
-      <b>"{pair.first.name()} + {pair.second.name()}"</b>
+      <b>"{pair.first.name} + {pair.second.name}"</b>
       <dl>
         <div>
-          <dt>"{pair.first.name()} alone"</dt><dd><Signed amount={pair.first_alone.net()}/></dd>
+          <dt>"{pair.first.name} alone"</dt><dd><Signed amount={pair.first.alone.net()}/></dd>
         </div>
         <div>
-          <dt>"{pair.second.name()} alone"</dt><dd><Signed amount={pair.second_alone.net()}/></dd>
+          <dt>"{pair.second.name} alone"</dt><dd><Signed amount={pair.second.alone.net()}/></dd>
         </div>
         <div class="both"><dt>"Together"</dt><dd><Signed amount={pair.together.net()}/></dd></div>
       </dl>
@@ -89,11 +89,11 @@ view PairNote(pair: Pair) {
 }
 
 fn progress(pair: Pair) -> Text? {
-  match (pair.first.stage, pair.second.stage) {
-    (:switched, :switched) => "Both are switched. Keep them that way."
-    (:switched, _) => "Switch {pair.second.name()} to finish the pair."
-    (_, :switched) => "Switch {pair.first.name()} to finish the pair."
-    else => none
+  match (pair.first.is_made, pair.second.is_made) {
+    (true, true) => "Both are switched. Keep them that way."
+    (true, false) => "Switch {pair.second.name} to finish the pair."
+    (false, true) => "Switch {pair.first.name} to finish the pair."
+    (false, false) => none
   }
 }
 

@@ -47,7 +47,7 @@ pub view Card(product: Product) {
 }
 
 view Figures(switch: Switch) {
-  live partners = session.pairs.filter_map(pair => pair.partner_of(switch.product.id))
+  live partners = session.partners.get(switch.product.id) else []
   live drops = drops_caused(switch, session.plan.contracts)
 
   <p class="net">

@@ -1,0 +1,45 @@
+// The largest board that's allowed, with every product crossing several contracts.
+import json
+import test_tabs { css, open_blank_tab }
+import ./clinic { pick, totals }
+import ./rules/contract { Contract, Tier }
+import ./rules/helpers { day, deal, first_day, plan_of, supply }
+import ./rules/money { Amount, signed }
+import ./rules/name { named }
+import ./rules/plan { Plan, max_products }
+import ./rules/product { Stage }
+
+fn largest_plan() -> Plan {
+  products = List.filled_by(max_products, at => {
+    offered: Amount = if at % 3 == 0 { 10.10 } else { 9.50 }
+    supply("Item {at}", 1000 + at, 10, offered, switching_cost: 300, category: "Group {at % 25}")
+  })
+
+  var contracts: List<Contract> = [
+    deal("Acme", [Tier { threshold: 3_000_000, rate: 2 }, Tier { threshold: 4_900_000, rate: 4 }]),
+  ]
+  for group in 0..25 {
+    share =
+      deal("Bolt", [Tier { threshold: 30, rate: 8 }], basis: :share, category: "Group {group}")
+    contracts.push(Contract { ..share, name: named("Bolt group {group}") })
+  }
+
+  var plan = plan_of(products, contracts)
+  plan.first_day = first_day("2027-03-01")
+  for id in 1..=max_products { plan.move(id, Stage.all[id % 4], day("2027-04-01")) }
+  plan
+}
+
+test "the largest board opens, and a card can be switched on it" with test_tabs {
+  set_time_limit(180s)
+  var plan = largest_plan()
+  tab = open_blank_tab()
+  tab.store(:local, "plan", json.encode(plan))
+  tab.visit("/")
+  expect tab.count(css(".product")) == max_products
+  pick(tab, "Item 1", "Move to Switched")
+  tab.click("Switch")
+
+  plan.move(2, :switched, day("2027-04-01"))
+  expect totals(tab)[0] == signed(plan.saving().net())
+}
