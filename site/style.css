@@ -16,6 +16,9 @@
 
 html, body { background: var(--canvas) }
 
+/* A control that gets the focus is scrolled clear of the total, which sticks to the top. */
+html { scroll-padding-top: 10rem }
+
 [data-stage="staying"] { --stage: #74848c }
 [data-stage="on_trial"] { --stage: #e09a1a }
 [data-stage="approved"] { --stage: #3b82d6 }
@@ -23,6 +26,7 @@ html, body { background: var(--canvas) }
 
 .app { max-width: 104rem; margin-inline: auto; padding: 0 1.25rem 3rem }
 
+main > .stack { --gap: 0.8rem }
 .workspace { display: grid; grid-template-columns: minmax(0, 1fr) 22rem; gap: 1.1rem; align-items: start }
 .workspace > .stack { --gap: 0.8rem; min-width: 0 }
 
@@ -49,9 +53,14 @@ html, body { background: var(--canvas) }
 dialog.roomy { width: min(40rem, 100vw - 1.5rem); max-width: none; max-height: 90dvh; margin-top: 7dvh }
 .fields { display: grid; grid-template-columns: repeat(auto-fit, minmax(9rem, 1fr)); gap: 0.8rem; align-items: start }
 
+dialog form > :is(p, ul) { margin-block: 0 }
 dialog fieldset { display: grid; gap: 0.7rem; margin: 0; padding: 0.6rem 0.85rem 0.85rem; border: 1px solid var(--border); border-radius: 10px }
 dialog legend { margin: 0; padding-inline: 0.35rem }
 input:user-invalid { border-color: var(--loss) }
+
+@media (width >= 79rem) {
+  .rail { position: sticky; top: 0.4rem; max-height: calc(100dvh - 0.8rem); overflow-y: auto; scrollbar-width: thin }
+}
 
 @media (width < 79rem) {
   .workspace { grid-template-columns: minmax(0, 1fr) }

@@ -53,3 +53,21 @@ test "a saved board that can't be read is reported" {
   tab.visit("/")
   expect tab.has_text(css("[role=alert].notice"), "can't be read")
 }
+
+test "every screen fits a phone" {
+  tab = open_tab("/")
+  tab.resize(360, 740)
+  for screen in ["Products", "Contracts", "Board"] {
+    tab.click(screen)
+    expect not tab.overflows_horizontally(css("html"))
+  }
+
+  tab.click("Change the date for Surgical gloves")
+  expect not tab.overflows_horizontally(css("dialog"))
+}
+
+test "clicking and typing at random breaks nothing" {
+  set_time_limit(180s)
+  tab = open_clinic()
+  tab.run_random_steps(80)
+}

@@ -22,4 +22,4 @@ header small { width: 100% }
 
 .welcome { padding-block: 4rem; border: 1px dashed var(--border); border-radius: 12px; background: var(--surface) }
 .welcome h2 { font-size: 1.1rem }
-.welcome .row { justify-content: center }
+.welcome .row { justify-content: center; margin-top: 1rem }

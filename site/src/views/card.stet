@@ -18,7 +18,11 @@ pub view Card(product: Product) {
   <article class="product" id="product-{product.id}">
     <header><h3>{product.name()}</h3><CardMenu product={product}/></header>
     if @switch is some(switch) and product.details.offer is some(offer) {
-      <p class="route">"{product.details.supplier.text} → {offer.supplier.text}"</p>
+      <p class="route">
+        <span>"{product.details.supplier.text} {dollars(product.details.price.units)}"</span>
+        " → "
+        <span>"{offer.supplier.text} {dollars(offer.price.units)}"</span>
+      </p>
       <Figures switch={switch}/>
       <footer>
         <button
@@ -40,7 +44,7 @@ pub view Card(product: Product) {
       </footer>
     } else {
       <p class="route">
-        "{product.details.supplier.text} · {dollars(product.details.yearly_spend())}"
+        "{product.details.supplier.text} · {dollars(product.details.yearly_spend())} a year"
       </p>
     }
   </article>
@@ -53,7 +57,7 @@ view Figures(switch: Switch) {
   <p class="net">
     <Signed amount={switch.saving.net()}/>
     <small>
-      if switch.is_made() { "in the total" } else { "if switched" }
+      if switch.is_made() { "as switched" } else { "if switched" }
     </small>
   </p>
   <Parts saving={switch.saving}/>

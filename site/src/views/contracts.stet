@@ -77,7 +77,7 @@ view Sheet(contract: Contract, at: Size) {
       </p>
     }
     <Meter contract={contract} before={@before} now={@now} forecast={@forecast}/>
-    <data_table.Table table={@table} label="Working for {contract.name.text}" cards={false}/>
+    <data_table.Table table={@table} label="Working for {contract.name.text}"/>
   </article>
 }
 
@@ -105,7 +105,7 @@ fn row(contract: Contract, when: Str, tally: Tally) -> Row {
 
 fn columns_for(contract: Contract) -> List<data_table.Column> {
   [
-    data_table.column("when", "When", sortable: false),
+    data_table.column("when", "When", sortable: false, cell_class: "card-top"),
     figure_column("measure", if contract.basis == :share { "Share" } else { "Spending" }),
     figure_column("rate", "Rate"),
     figure_column("paid_on", "Paid on"),

@@ -1,4 +1,5 @@
 import ../popups
+import ../rules/product { Product }
 import ../session
 import ./approval_dialog { ApprovalDialog }
 import ./contract_dialog { ContractDialog }
@@ -12,14 +13,14 @@ import ./timing_dialog { TimingDialog }
 pub view OpenPopup() {
   match popups.current {
     some(:approval(id, landing)) => if session.plan.product(id) is some(product) {
-      <ApprovalDialog key={id} product={product} landing={landing}/>
+      <ApprovalDialog key={identity(product)} product={product} landing={landing}/>
     }
     some(:timing(id, landing)) => if session.plan.product(id) is some(product) {
-      <TimingDialog key={id} product={product} landing={landing}/>
+      <TimingDialog key={identity(product)} product={product} landing={landing}/>
     }
     some(:new_product) => <ProductDialog product={none}/>
     some(:product(id)) => if session.plan.product(id) is some(product) {
-      <ProductDialog key={id} product={product}/>
+      <ProductDialog key={identity(product)} product={product}/>
     }
     some(:contract(original)) => <ContractDialog contract={original}/>
     some(:import_products) => <ImportDialog/>
@@ -30,3 +31,6 @@ pub view OpenPopup() {
     none => {}
   }
 }
+
+// Another tab may open a different board, in which the same id is another product.
+fn identity(product: Product) -> Text { "{product.id} {product.details.name.key}" }

@@ -35,6 +35,11 @@ footer button { font-size: 0.8rem; color: #b5d8d5 }
 .outlook div { display: flex; align-items: baseline; gap: 0.5rem }
 .outlook dd { font-size: 0.88rem; font-weight: 600 }
 
+/* Where there's room, the total stays in sight while a card is dragged far down the board. */
+@media (width >= 60rem) and (height >= 45rem) {
+  .summary { position: sticky; top: 0.4rem; z-index: 2; box-shadow: 0 -0.3rem 0 0.3rem var(--canvas) }
+}
+
 @media (width < 44rem) {
   .summary { padding-inline: 1rem }
   .sum { gap: 0.2rem }

@@ -3,6 +3,8 @@ h1 { margin: 0; font-size: 1.05rem; line-height: 1.25 }
 hgroup { display: grid; flex: 1; gap: 0; min-width: 12rem }
 hgroup p { margin: 0; font-size: 0.8rem; color: var(--muted-foreground) }
 
+hgroup span { white-space: nowrap }
+
 .tools { display: flex; align-items: center; gap: 0.25rem }
 
 .logo {

@@ -21,7 +21,10 @@ pub view TopBar(edit screen: Screen) {
     <span class="logo"><Icon name={icons.arrow_right_left}/></span>
     <hgroup>
       <h1>"Supplier Conversion Board"</h1>
-      <p>"{session.plan.title} · {locale.date(@year.starts)} to {locale.date(@year.last_day())}"</p>
+      <p>
+        "{session.plan.title} · "
+        <span>"{locale.date(@year.starts)} to {locale.date(@year.last_day())}"</span>
+      </p>
     </hgroup>
     <tabs.Tabs
       id="screens"
