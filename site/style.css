@@ -47,6 +47,7 @@ main > .stack { --gap: 0.8rem }
 
 .flag svg { flex: none; width: 0.85rem; height: 0.95rem }
 .flag.loses { background: var(--loss-wash); color: var(--loss) }
+.flag.close { background: var(--caution-wash); color: var(--caution) }
 .flag.pairs { background: var(--pair-wash); color: var(--pair) }
 
 /* It hangs from the top, so that its fields stay still when a warning appears below them. */

@@ -83,6 +83,19 @@ fn threats_to(contract: Contract, now: Tally, changes: [(Str, Tally)]) -> List<W
   threats
 }
 
+// The thresholds that this switch would take spending from, and leave only just met. Yearly
+// quantities are estimates, so a date that's best on paper may be one to keep clear of.
+pub fn close_calls(switch: Switch, contracts: [Contract]) -> List<Warning> {
+  after = switch.books_with()
+  var warnings = List<Warning>()
+  for at, contract in contracts {
+    if switch.change.tallies[at].counted >= 0 { continue }
+    if thin_margin(contract, after.tallies[at]) is some(warning) { warnings.push(warning) }
+  }
+
+  warnings
+}
+
 fn thin_margin(contract: Contract, now: Tally) -> Warning? {
   room = contract.room(try contract.tier(now), now)
   if room * close_fraction >= now.counted { return none }

@@ -64,7 +64,9 @@ pub view Pairs() {
     for at, pair in session.pairs[..min(@limit, session.pairs.size)] key at {
       <PairNote pair={pair}/>
     }
-    if session.pairs.is_empty() { <p class="calm">"There's no such pair on the planned dates."</p> }
+    if session.pairs.is_empty() {
+      <p class="calm">"There's no such pair on the planned dates."</p>
+    }
     <ShowMore hidden={session.pairs.size - @limit} limit={edit @limit}/>
   </section>
 }

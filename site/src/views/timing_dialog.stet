@@ -1,13 +1,15 @@
+import icons { Icon }
 import locale
 import time { Date }
 import ../moves { Landing }
 import ../popups
 import ../rules/mistake { Mistake }
+import ../rules/money { dollars, percent }
 import ../rules/outlook { Outlook }
 import ../rules/product { Product }
 import ../rules/saving { Saving }
 import ../rules/timing { best_from, options }
-import ../rules/warnings { drops_caused }
+import ../rules/warnings { close_calls, drops_caused }
 import ../session
 import ./figures { LostTiers, Parts, Signed }
 import ./form { FormDialog }
@@ -82,6 +84,13 @@ view Consequences(product: Product, day: Date) {
     <Span title="Three years in all" saving={@three_years}/>
   </div>
   <LostTiers drops={@drops}/>
+  for at, warning in close_calls(@this_year, session.plan.contracts) key at {
+    :thin_margin(room) = warning.cause else continue
+    <p class="flag close">
+      <Icon name={icons.gauge}/>
+      "Keeps the {percent(warning.drop.from.units)} tier of {warning.drop.contract.name.text} with only {dollars(room)} to spare"
+    </p>
+  }
   <LostTiers drops={@later_drops} when=" next year"/>
   if day >= session.outlook.year.next_starts {
     <small class="muted">

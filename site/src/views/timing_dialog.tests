@@ -21,6 +21,12 @@ test "the dialog shows this year and three years, and the tier that goes" {
 
   tab.type("Date of the switch", "2027-08-14")
   expect figures(tab)[0] == "−$500.00" and figures(tab)[4] == "−$10,644.00"
+  expect tab.texts(css("dialog .flag")) == [
+    "Keeps the 10% tier of Acme deal with only $0.00 to spare",
+    "Loses the 10% tier of Acme deal next year",
+  ]
+
+  tab.type("Date of the switch", "2027-12-01")
   expect tab.texts(css("dialog .flag")) == ["Loses the 10% tier of Acme deal next year"]
 }
 
