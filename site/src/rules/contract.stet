@@ -100,6 +100,10 @@ pub fn Contract.rate(self, tally: Tally) -> Percent {
 
 // The rate is paid from the first dollar, which is why a missed threshold costs so much.
 pub fn Contract.rebate(self, tally: Tally) -> Cents {
+  // It's within half a cent of the exact amount.
+  spec error = result * hundred_percent - tally.rebated * @rate(tally).units
+  claim -hundred_percent < 2 * error <= hundred_percent
+
   // No rebate is counted unless a threshold is met, and none is more than what was spent.
   claim if result != 0 {
     any tier in @tiers { @reaches(tier, tally) }

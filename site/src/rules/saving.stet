@@ -87,18 +87,24 @@ pub spec fn true_cost(lines: [Line], contracts: [Contract]) -> Int {
 }
 
 pub fn Saving.of(choices: [Choice], contracts: [Contract], year: Year) -> Saving {
+  spec with_switches = lines_with_switches(choices, year)
+  spec without_switches = lines_without_switches(choices, year)
+
   // The saving is exactly how much better off the hospital is, to the cent.
-  claim result.net()
-    == true_cost(lines_without_switches(choices, year), contracts)
-      - true_cost(lines_with_switches(choices, year), contracts)
+  claim result.net() == true_cost(without_switches, contracts) - true_cost(with_switches, contracts)
+
+  // Its parts are what they're called, which leaves the rebates as the rest.
+  claim result.prices
+    == without_switches.sum(line => line.spend()) - with_switches.sum(line => line.spend())
+  claim result.switching_costs == with_switches.sum(line => line.switching_cost)
 
   // Nothing is claimed for doing nothing.
   claim if choices.all(choice => choice.switched_on is none) { result.net() == 0 }
 
   before = Books.of(lines_without_switches(choices, year), contracts)
   after = Books.of(lines_with_switches(choices, year), contracts)
-  proof rebates_add_up(lines_without_switches(choices, year), before.tallies, contracts)
-  proof rebates_add_up(lines_with_switches(choices, year), after.tallies, contracts)
+  proof rebates_add_up(without_switches, before.tallies, contracts)
+  proof rebates_add_up(with_switches, after.tallies, contracts)
   Saving.between(before, after, contracts)
 }
 
@@ -115,4 +121,21 @@ pub proof fn order_is_ignored(one: [Choice], other: [Choice], contracts: [Contra
     lines_without_switches(other, year),
     contracts,
   )
+}
+
+// Changing one line and adding everything up again gives the same books as adding its difference.
+// The figures on the cards, the forecast and the pairs all take that short cut.
+pub proof fn differences_add_up(
+  lines: [Line],
+  at: Size,
+  line: Line,
+  changed: [Line],
+  contracts: [Contract],
+) {
+  require at < lines.size and identical(changed, lines.with_item_at(at, line))
+
+  claim if Books.of(lines, contracts)
+      .plus(Books.of([line], contracts).minus(Books.of([lines[at]], contracts))) returns short {
+    if Books.of(changed, contracts) returns long { short == long }
+  }
 }
