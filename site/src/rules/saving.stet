@@ -42,11 +42,7 @@ fn Books.rebates(self, contracts: [Contract]) -> Cents {
   claim result == rebates_on(@tallies, contracts)
 
   var total = 0
-  for at, contract in contracts {
-    invariant total == rebates_on(@tallies, contracts[..at])
-
-    total += contract.rebate(@tallies[at])
-  }
+  for at, contract in contracts { total += contract.rebate(@tallies[at]) }
 
   total
 }

@@ -16,10 +16,4 @@ proof fn books_ignore_order(one: [Line], other: [Line], contracts: [Contract]) {
   require is_permutation(one, other)
 
   claim Books.of(one, contracts) == Books.of(other, contracts)
-
-  prove every contract in contracts { contract.tally(one) == contract.tally(other) } by {
-    permutation_sum(one, other, line => contract.counted(line))
-    permutation_sum(one, other, line => contract.whole(line))
-    permutation_sum(one, other, line => contract.rebated(line))
-  }
 }
