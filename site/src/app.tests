@@ -1,5 +1,5 @@
 import test_tabs { css, open_blank_tab, open_tab }
-import ./clinic { alerts, from_file_menu, open_clinic, switch, totals }
+import ./clinic { alerts, from_file_menu, open_clinic, pick, switch, totals }
 
 with test_tabs
 
@@ -70,4 +70,16 @@ test "clicking and typing at random breaks nothing" {
   set_time_limit(180s)
   tab = open_clinic()
   tab.run_random_steps(80)
+}
+
+test "the forecast counts what's on trial or approved, and the cards show what's bought" {
+  tab = open_clinic()
+  expect tab.texts(css(".outlook dd")) == ["−$5,572.00", "$0.00"]
+  expect tab.texts(css(".count")) == ["3", "0", "1", "0"]
+  expect tab.texts(css(".route"))[1..]
+    == ["Acme $10.00 → Bolt $10.50", "Acme · $48,760.00 a year", "Acme $10.00 → Bolt $9.00"]
+
+  // With the tubes too, Acme pays 2% of $56,080, and the prices fall by $3,660 − $366.
+  pick(tab, "Tubes", "Move to On trial")
+  expect tab.texts(css(".outlook dd")) == ["−$6,084.40", "$0.00"]
 }

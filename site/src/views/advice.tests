@@ -53,3 +53,30 @@ test "a card shows what its own switch adds, given the others" {
   expect tab.texts(css("#product-2 :is(.signed, dd)"))
     == ["+$2,919.50", "$0.00", "+$3,019.50", "−$100.00"]
 }
+
+test "a threshold can be close, or at risk from two switches together" {
+  set_time_limit(120s)
+  tab = open_clinic()
+  pick(tab, "Gloves", "Move to Staying")
+  tab.click("Contracts")
+  tab.click("Edit Acme deal")
+  tab.type("Threshold 2", "90000")
+  tab.click("Save contract")
+  tab.click("Board")
+  pick(tab, "Pumps", "Move to On trial")
+  pick(tab, "Tubes", "Move to On trial")
+
+  // Acme would pay 2% of $85,360.
+  expect warnings(tab) == [
+    "Acme deal: 10% is at risk",
+    "Switch Pumps and Tubes as planned and it pays 2%, which is $8,292.80 less.",
+  ]
+
+  // It pays $9,268 now, and would pay 2% of $89,999.99.
+  pick(tab, "Tubes", "Move to Staying")
+  switch(tab, "Pumps")
+  expect warnings(tab) == [
+    "Acme deal: 10% is close",
+    "There's $2,680.00 to spare. Past that it pays 2%, which is $7,468.00 less.",
+  ]
+}

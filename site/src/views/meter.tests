@@ -43,3 +43,16 @@ test "a card that's held over Switched shows what would happen, until it's put b
   expect not tab.is_visible("If you drop it here") and totals(tab)[0] == "$0.00"
   expect cards(tab, "approved") == ["Gloves"] and standings(tab)[0] == "$10,000.00"
 }
+
+test "a lost tier turns its meter red, and holding the card over Approved shows it coming back" {
+  tab = open_clinic()
+  expect tab.count(css(".dropped")) == 0
+  switch(tab, "Gloves")
+  expect tab.count(css(".standing:nth-of-type(1) .dropped")) == 1
+  expect tab.texts(css(".tick.reached")) == ["2%"]
+
+  tab.press_in("Move Gloves", "space")
+  tab.press("left")
+  expect totals(tab)[0] == "$0.00" and tab.count(css(".dropped")) == 0
+  expect tab.texts(css(".tick.reached")) == ["2%", "10%"]
+}

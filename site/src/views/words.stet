@@ -30,3 +30,8 @@ pub fn terms(contract: Contract) -> Text {
   paid_on = if contract.is_bundled { "in every category" } else { "in that category" }
   "Earned by {earned_by}. Paid on what's bought from {supplier} {paid_on}."
 }
+
+test "a long list of names is cut short" with Intl = messages.English {} {
+  expect some_of(["A", "B"], :disjunction) == "A or B"
+  expect some_of(["A", "B", "C", "D", "E"], :conjunction) == "A, B, C, and 2 others"
+}
