@@ -22,8 +22,8 @@ downloads a statement of the total, line by line.
 4. Choose each switch's date on a chart of its saving, where a threshold shows as a cliff.
 
 Beside the board are the thresholds that are lost, at risk, close or going next year, and the pairs
-of switches that only pay together. Every change can be undone until the page is reloaded, or another
-tab changes the board.
+of switches that only pay together. The last 100 changes can be undone, until the page is reloaded or
+another tab changes the board.
 
 ## The rules that it keeps
 

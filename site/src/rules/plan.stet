@@ -148,6 +148,13 @@ pub fn Plan.move(edit self, id: Int, stage: Stage, switch_on: Date) {
     }
   }
 
+  // An approved product is never held back, from the day of its approval on.
+  spec is_cleared = any product in old @products {
+    product.id == id and product.approval is some(approval) and approval.on <= switch_on
+  }
+
+  claim if is_cleared { never fails }
+
   @products[@position(id)].move(stage, switch_on)
 }
 
