@@ -4,70 +4,113 @@ import random
 import time { Date }
 import ./contract { Basis, Contract, Tier }
 import ./details { Details, Offer }
-import ./helpers { day, plan_of }
+import ./helpers { approval_of, day, first_day }
 import ./money { Amount, Percent, Usd }
-import ./name { named }
+import ./name { Name, named }
 import ./plan { Plan }
 import ./product { Stage }
 
-pub type Supplier = acme | bolt
-pub type Category = gloves | gowns
+// A page test's clock starts on this day too.
+pub fn model_today() -> Date { day("2027-03-01") }
 
-pub fn model_today() -> Date { day("2027-01-20") }
+// Years that are under way, begin today, are still to come or are over, with and without
+// February 29.
+const first_days: List<Text> = [
+  "2027-01-01", "2027-02-10", "2027-03-01", "2027-03-01", "2026-12-31", "2026-07-15", "2027-05-31",
+  "2028-02-29", "2026-02-01",
+]
 
-// Makes a board of six products and up to three contracts.
+// Some boards have only round numbers, so that thresholds are met exactly and savings tie.
+data Dice { rng: random.Rng, is_round: Bool }
+
+fn Dice.pick<T: Copy>(edit self, choices: [T]) -> T { choices[@rng.below(choices.size)] }
+
+fn Dice.is_one_in(edit self, times: Int) -> Bool { @rng.below(times) == 0 }
+
+// On a round board, it's a whole number of steps above `from`.
+fn Dice.number(edit self, from: Int, to: Int, step: Int) -> Int {
+  above = @rng.below(to - from)
+  from + if @is_round { above / step * step } else { above }
+}
+
+fn Dice.cents(edit self, from: Int, to: Int, step: Int) -> Amount {
+  Amount.of(Usd.units(@number(from, to, step))) else panic("that's in range")
+}
+
+fn Dice.spelling(edit self, names: [Str]) -> Name {
+  name = @pick(names)
+  named(if @is_one_in(4) { " {name.upper_ascii()}" } else { name })
+}
+
+fn Dice.category(edit self) -> Name { @spelling(["Gloves", "Gloves", "Gowns"]) }
+
+// Makes a board of seven products and up to three contracts. Its ids have a gap, and its cards are
+// out of their order.
 pub fn board_from(seed: u32) -> Plan {
-  var dice = random.new(seed)
-  products = List.filled_by(6, at => some_product(edit dice, at))
-  contracts = List.filled_by(1 + dice.below(3), at => some_contract(edit dice, at))
-  var plan = plan_of(products, contracts)
-  for id in 1..=6 {
-    on = plan.year().day([-30, 0, 0, 45, 200, 400][dice.below(6)])
-    plan.move(id, Stage.all[dice.below(4)], on)
+  var dice = Dice { rng: random.new(seed), is_round: seed % 3 == 0 }
+  var plan = Plan("Generated", first_day(dice.pick(first_days)))
+  for at in 0..8 { add_product(edit plan, edit dice, at) }
+  plan.reorder(1 + dice.rng.below(8), 1)
+  plan.reorder(1 + dice.rng.below(8), none)
+  plan.remove(1 + dice.rng.below(8))
+  for at in 0..dice.pick([0, 1, 1, 2, 2, 2, 3, 3, 3]) {
+    plan.put_contract(some_contract(edit dice, at))
   }
 
   plan
 }
 
-fn cents(edit dice: random.Rng, from: Int, to: Int) -> Amount {
-  Amount.of(Usd.units(from + dice.below(to - from))) else panic("that's in range")
+fn add_product(edit plan: Plan, edit dice: Dice, at: Int) {
+  details = some_details(edit dice, at)
+  on = plan.year().day(dice.pick([-30, 0, 0, 0, 45, 200, 364, 365, 400, 800]))
+  id = plan.add(details, on)
+  if details.offer is none { return }
+
+  stage = dice.pick(Stage.all)
+  if stage != :switched and dice.is_one_in(8) {
+    // It was recorded on a device whose clock is ahead.
+    plan.approve(id, approval_of(details, on: "2027-04-01"), day("2027-04-01"))
+  } else if stage.needs_approval or dice.is_one_in(2) {
+    plan.approve(id, approval_of(details), model_today())
+  }
+
+  plan.move(id, stage, on)
 }
 
-fn some_product(edit dice: random.Rng, at: Int) -> Details {
-  (old_supplier, new_supplier) =
-    [("acme", "bolt"), ("acme", "bolt"), ("bolt", "acme"), ("acme", "acme")][dice.below(4)]
+fn some_details(edit dice: Dice, at: Int) -> Details {
+  offer = Offer {
+    supplier: dice.spelling(["Bolt", "Bolt", "Bolt", "Acme", "Cole"]),
+    item: named("Item {at}"),
+    price: if dice.is_one_in(20) { 0 } else { dice.cents(9_00, 11_01, 1_00) },
+    switching_cost: dice.cents(0, 40_00, 20_00),
+  }
+
   Details {
     name: named("Product {at}"),
-    category: named(Category.all[dice.below(2)].name),
-    quantity: 80 + dice.below(40),
+    category: dice.category(),
+    quantity: if dice.is_one_in(20) { 0 } else { dice.number(100, 140, 40) },
     unit: "",
-    supplier: named(old_supplier),
-    price: cents(edit dice, 9_50, 10_50),
-    offer: Offer {
-      supplier: named(new_supplier),
-      item: named("Item {at}"),
-      price: cents(edit dice, 9_00, 11_00),
-      switching_cost: cents(edit dice, 0, 40_00),
-    },
+    supplier: dice.spelling(["Acme", "Acme", "Acme", "Acme", "Bolt", "Cole"]),
+    price: dice.cents(10_00, 10_60, 1_00),
+    offer: if dice.is_one_in(7) { none } else { offer },
   }
 }
 
-fn some_contract(edit dice: random.Rng, at: Int) -> Contract {
-  basis = Basis.all[dice.below(2)]
-  step = if basis == :share { 50_00 } else { 2500_00 }
-  tiers = List.filled_by(1 + dice.below(2), level => Tier {
-    threshold: cents(edit dice, level * step, (level + 1) * step),
-    rate: Percent.of(cents(edit dice, level * 10_00 + 1, (level + 1) * 10_00))
+fn some_contract(edit dice: Dice, at: Int) -> Contract {
+  basis = dice.pick(Basis.all)
+  (span, step) = if basis == :share { (33_00, 25_00) } else { (2000_00, 1000_00) }
+  tiers = List.filled_by(1 + dice.rng.below(3), level => Tier {
+    threshold: dice.cents(level * span, (level + 1) * span, step),
+    rate: Percent.of(dice.cents(level * 10_00, (level + 1) * 10_00, 2_50))
       else panic("that's in range"),
   })
 
-  has_category = basis == :share or dice.below(2) == 0
   Contract {
     name: named("Contract {at}"),
-    supplier: named(Supplier.all[dice.below(2)].name),
+    supplier: dice.spelling(["Acme", "Acme", "Bolt", "Bolt", "Cole"]),
     basis,
-    category: if has_category { named(Category.all[dice.below(2)].name) } else { none },
-    is_bundled: dice.below(2) == 0,
+    category: if basis == :share or dice.is_one_in(2) { dice.category() } else { none },
+    is_bundled: dice.is_one_in(2),
     tiers,
   }
 }
@@ -81,8 +124,17 @@ pub fn dates_of(plan: Plan) -> Dates {
   Map.of(plan.products.filter(it => it.stage == :switched), it => (it.id, it.switch_on))
 }
 
+// The generated names differ only in their case.
+fn plain(name: Name) -> Text { name.text.lower_ascii() }
+
+fn anniversary(first: Date, years: Int) -> Date {
+  Date.of(first.year + years, first.month, first.day) else day("{first.year + years}-02-28")
+}
+
+// `year` is 0 for the contract year, and 1 for the next.
 fn invoices(plan: Plan, dates: Dates, year: Int) -> List<Invoice> {
-  calendar = day("{year}-01-01").through(day("{year}-12-31"))
+  var calendar = anniversary(plan.first_day, year).through(anniversary(plan.first_day, year + 1))
+  _ = calendar.pop()
   var found = List<Invoice>()
   for product in plan.products {
     it = product.details
@@ -90,11 +142,11 @@ fn invoices(plan: Plan, dates: Dates, year: Int) -> List<Invoice> {
     if dates.get(product.id) is some(on) and it.offer is some(offer) {
       moved = it.quantity * calendar.count(each_day => each_day >= on) / calendar.size
       cents = moved * offer.price.units
-      found.push(Invoice { supplier: offer.supplier.text, category: it.category.text, cents })
+      found.push(Invoice { supplier: plain(offer.supplier), category: plain(it.category), cents })
     }
 
     cents = (it.quantity - moved) * it.price.units
-    found.push(Invoice { supplier: it.supplier.text, category: it.category.text, cents })
+    found.push(Invoice { supplier: plain(it.supplier), category: plain(it.category), cents })
   }
 
   found
@@ -103,8 +155,8 @@ fn invoices(plan: Plan, dates: Dates, year: Int) -> List<Invoice> {
 // Returns a contract's rate, in hundredths of a percent, and its rebate.
 fn earned(contract: Contract, bills: [Invoice]) -> (Int, Int) {
   category =
-    bills.filter(bill => contract.category is none or contract.category?.text == bill.category)
-  ours = category.filter(bill => bill.supplier == contract.supplier.text).sum(bill => bill.cents)
+    bills.filter(bill => contract.category is none or contract.category.map(plain) == bill.category)
+  ours = category.filter(bill => bill.supplier == plain(contract.supplier)).sum(bill => bill.cents)
   everyone = category.sum(bill => bill.cents)
   measure = if contract.basis == :spend {
     ours
@@ -115,12 +167,12 @@ fn earned(contract: Contract, bills: [Invoice]) -> (Int, Int) {
   }
 
   rate = contract.tiers.last_where(tier => tier.threshold.units <= measure)?.rate.units else 0
-  all_ours = bills.filter(bill => bill.supplier == contract.supplier.text).sum(bill => bill.cents)
+  all_ours = bills.filter(bill => bill.supplier == plain(contract.supplier)).sum(bill => bill.cents)
   base = if contract.is_bundled { all_ours } else { ours }
   (rate, (base * rate * 2 / 10_000 + 1) / 2)
 }
 
-pub fn model_rates(plan: Plan, dates: Dates, year: Int = 2027) -> List<Int> {
+pub fn model_rates(plan: Plan, dates: Dates, year: Int = 0) -> List<Int> {
   bills = invoices(plan, dates, year)
   plan.contracts.map(contract => earned(contract, bills).0)
 }
@@ -132,7 +184,7 @@ fn year_cost(plan: Plan, dates: Dates, year: Int) -> Int {
 
 pub fn model_saving(plan: Plan, dates: Dates, years: Int = 1) -> Int {
   var total = 0
-  for year in 2027..2027 + years {
+  for year in 0..years {
     total += year_cost(plan, Map(), year) - year_cost(plan, dates, year)
   }
 
@@ -150,9 +202,19 @@ pub fn with_only(plan: Plan, switched: [Int], among: [Int]) -> Dates {
     if not among.has(product.id) { continue }
     _ = dates.swap_remove(product.id)
     if not switched.has(product.id) { continue }
-    has_slipped = product.stage != :switched and product.switch_on < model_today()
-    dates[product.id] = if has_slipped { model_today() } else { product.switch_on }
+    var on = product.switch_on
+    if product.stage != :switched {
+      if on < model_today() { on = model_today() }
+      if product.approval is some(approval) and on < approval.on { on = approval.on }
+    }
+
+    dates[product.id] = on
   }
 
   dates
+}
+
+// The ids of the products that could be switched, in order.
+pub fn offered_ids(plan: Plan) -> List<Int> {
+  plan.products.filter(it => it.details.offer is not none).map(it => it.id).sorted()
 }

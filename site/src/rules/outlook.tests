@@ -1,4 +1,4 @@
-import ./model { board_from, dates_of, model_saving, model_today, with_only }
+import ./model { board_from, dates_of, model_saving, model_today, offered_ids, with_only }
 
 test "the total and the three-year total match the model" (seed: u32) {
   plan = board_from(seed)
@@ -8,7 +8,9 @@ test "the total and the three-year total match the model" (seed: u32) {
 
 test "a card's figure is what its switch adds to the total" (seed: u32) {
   plan = board_from(seed)
-  for switch in Outlook.of(plan).switches(plan.products, model_today()) {
+  switches = Outlook.of(plan).switches(plan.products, model_today())
+  expect switches.map(switch => switch.product.id).sorted() == offered_ids(plan)
+  for switch in switches {
     ids = [switch.product.id]
     made = model_saving(plan, with_only(plan, ids, ids))
     expect switch.saving.net() == made - model_saving(plan, with_only(plan, [], ids))

@@ -1,7 +1,7 @@
 import time
 import ./contract { Tier }
 import ./helpers { day, deal, plan_of, supply }
-import ./model { board_from, model_saving, model_today, with_only }
+import ./model { board_from, model_saving, model_today, offered_ids, with_only }
 import ./plan { Plan }
 
 fn pairs_in(plan: Plan, today: time.Date) -> List<(Int, Int, Int, Int, Int)> {
@@ -38,8 +38,9 @@ test "two switches that unlock a rebate are a pair, before, between and after" {
 
 fn model_pairs(plan: Plan) -> List<(Int, Int, Int, Int, Int)> {
   var found = List<(Int, Int, Int, Int, Int)>()
-  for second in 1..=6 {
-    for first in 1..second {
+  ids = offered_ids(plan)
+  for at, second in ids {
+    for first in ids[..at] {
       both = [first, second]
       neither = model_saving(plan, with_only(plan, [], both))
       first_alone = model_saving(plan, with_only(plan, [first], both)) - neither
@@ -55,8 +56,9 @@ fn model_pairs(plan: Plan) -> List<(Int, Int, Int, Int, Int)> {
 }
 
 test "the pairs are those that trying every two products finds" {
+  set_time_limit(120s)
   var pairs_seen = 0
-  for seed in 0..800 {
+  for seed in 0..3000 {
     plan = board_from(u32(seed))
     expected = model_pairs(plan)
     expect pairs_in(plan, model_today()) == expected

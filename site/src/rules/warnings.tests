@@ -62,7 +62,7 @@ test "a warning is given just when the model's rate falls" (seed: u32) {
     own = warnings.filter(it => it.drop.contract == contract)
     expect own.any(it => it.cause == :lost) == (now[at] < model_rates(plan, Map())[at])
     expect own.any(it => it.cause == :next_year)
-      == (model_rates(plan, dates_of(plan), year: 2028)[at] < now[at])
+      == (model_rates(plan, dates_of(plan), year: 1)[at] < now[at])
     for product in pending {
       alone = model_rates(plan, with_only(plan, [product.id], [product.id]))[at]
       expect own.any(it => it.cause == :by_one(product.name())) == (alone < now[at])
