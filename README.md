@@ -73,6 +73,9 @@ keys, mistakes in forms, files, two tabs at once, a phone's width and the larges
   quantities and contracts. Changing the contract year doesn't make a switch the new baseline.
 - An approval can't be entered with a future date. Changing a product's name, or its replacement's
   supplier or item, withdraws the approval and puts the card back on trial.
+- A tier is at risk if it's met now, and would be missed this year if any one or more of the cards on
+  trial or approved were switched as planned. The rest may fall through, so none is counted on to
+  make up for them.
 - A threshold is close when less than 5% of the spending that meets it is spare.
 - Names match whatever their case or spacing. Money is in US dollars, and a price is in whole cents,
   so enter gloves by the box. A board holds 500 products, of up to $1 billion a year each.

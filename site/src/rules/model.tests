@@ -177,6 +177,11 @@ pub fn model_rates(plan: Plan, dates: Dates, year: Int = 0) -> List<Int> {
   plan.contracts.map(contract => earned(contract, bills).0)
 }
 
+pub fn model_rebates(plan: Plan, dates: Dates, year: Int = 0) -> List<Int> {
+  bills = invoices(plan, dates, year)
+  plan.contracts.map(contract => earned(contract, bills).1)
+}
+
 fn year_cost(plan: Plan, dates: Dates, year: Int) -> Int {
   bills = invoices(plan, dates, year)
   bills.sum(bill => bill.cents) - plan.contracts.sum(contract => earned(contract, bills).1)

@@ -1,6 +1,6 @@
 // Thresholds that have been lost, or are about to be.
-import ./contract { Contract, Tally }
-import ./money { Cents, Percent }
+import ./contract { Contract, Tally, Tier }
+import ./money { Cents, Percent, hundred_percent }
 import ./outlook { Outlook, Switch }
 
 // A contract's rate before and after some change, and how much less it then pays.
@@ -49,8 +49,7 @@ pub fn find_warnings(outlook: Outlook, next_year: Outlook, switches: [Switch]) -
       warnings.push(Warning { cause: :lost, drop })
     }
 
-    var threats =
-      threats_to(contract, now, pending.map(it => (it.product.name(), it.change.tallies[at])))
+    var threats = threats_to(contract, at, now, pending)
     if drop_between(contract, now, next_year.now.tallies[at]) is some(drop) {
       threats.push(Warning { cause: :next_year, drop })
     }
@@ -63,24 +62,49 @@ pub fn find_warnings(outlook: Outlook, next_year: Outlook, switches: [Switch]) -
   warnings
 }
 
-// Each of `changes` is a product's name, and what its switch would do to this contract's tally.
-fn threats_to(contract: Contract, now: Tally, changes: [(Str, Tally)]) -> List<Warning> {
-  var threats = List<Warning>(), after_all = now, lowest = contract.rate(now)
-  for (name, change) in changes {
-    after_all = after_all.plus(change, 1)
-    drop = drop_between(contract, now, now.plus(change, 1)) else continue
-    threats.push(Warning { cause: :by_one(name), drop })
+// A tier is at risk if it would be lost by making some of the pending switches. Any of the others
+// may fall through, so none of them is counted on to make up for it.
+fn threats_to(contract: Contract, at: Size, now: Tally, pending: [Switch]) -> List<Warning> {
+  var threats = List<Warning>(), lowest = contract.rate(now)
+  for switch in pending {
+    drop = drop_between(contract, now, now.plus(switch.change.tallies[at], 1)) else continue
+    threats.push(Warning { cause: :by_one(switch.product.name()), drop })
     if drop.to < lowest { lowest = drop.to }
   }
 
-  if drop_between(contract, now, after_all) is some(drop) and drop.to < lowest {
-    involved = changes.filter(
-      ((_, change)) => change.counted != 0 or contract.basis == :share and change.whole != 0
-    )
-    threats.push(Warning { cause: :by_several(involved.map(((name, _)) => Text(name))), drop })
+  if worst_group(contract, at, now, pending) is some(warning) and warning.drop.to < lowest {
+    threats.push(warning)
   }
 
   threats
+}
+
+// The ways to lose a tier. There's no share of a category in which nothing is spent.
+type Danger = falls_below(Tier) | nothing_spent
+
+fn Danger.is_brought_nearer(self, contract: Contract, change: Tally) -> Bool {
+  match (self, contract.basis) {
+    (:falls_below(_), :spend) => change.counted < 0
+    (:falls_below(tier), :share) =>
+      change.counted * hundred_percent < tier.threshold.units * change.whole
+    (:nothing_spent, basis) => basis == :share and change.whole < 0
+  }
+}
+
+// The switches that leave the lowest rate. Changes add up, so no group comes nearer to a danger
+// than all of those that each bring it nearer, and no other group has to be tried.
+fn worst_group(contract: Contract, at: Size, now: Tally, pending: [Switch]) -> Warning? {
+  var worst: Warning? = none
+  for danger in contract.tiers.map(tier => Danger.falls_below(tier)) + [Danger.nothing_spent] {
+    group = pending.filter(it => danger.is_brought_nearer(contract, it.change.tallies[at]))
+    var after = now
+    for switch in group { after = after.plus(switch.change.tallies[at], 1) }
+    drop = drop_between(contract, now, after) else continue
+    if worst is some(so_far) and so_far.drop.to <= drop.to { continue }
+    worst = Warning { cause: :by_several(group.map(it => Text(it.product.name()))), drop }
+  }
+
+  worst
 }
 
 // The thresholds that this switch would take spending from, and leave only just met. Yearly

@@ -1,7 +1,9 @@
 import time
 import ./contract { Tier }
+import ./details { Details, Offer }
 import ./helpers { day, deal, plan_of, supply }
-import ./model { board_from, dates_of, model_rates, model_today, with_only }
+import ./model { board_from, dates_of, model_rates, model_rebates, model_today, with_only }
+import ./name { named }
 import ./plan { Plan }
 
 fn warnings_of(plan: Plan, today: time.Date) -> List<Warning> {
@@ -40,6 +42,56 @@ test "two small switches can lose what neither does alone" {
   expect causes(plan) == [(:by_several(["Masks", "Caps"]), 500_00)]
 }
 
+// The same product, bought from Bolt now and offered by Acme.
+fn coming_to_acme(details: Details) -> Details {
+  offer = details.offer.map(it => Offer { ..it, supplier: named("Acme") })
+  Details { ..details, supplier: named("Bolt"), offer }
+}
+
+test "a trial that would bring spending back doesn't hide the risk, since it may fail" {
+  var plan = plan_of(
+    [
+      supply("Gloves", 1500, 10, 9),
+      supply("Masks", 1500, 10, 9),
+      supply("Gowns", 7000, 10, 9),
+      coming_to_acme(supply("Caps", 1900, 11, 10)),
+    ],
+    [deal("Acme", [Tier { threshold: 80_000, rate: 10 }])],
+  )
+  plan.move(1, :approved, day("2027-01-01"))
+  plan.move(2, :approved, day("2027-01-01"))
+  plan.move(4, :on_trial, day("2027-01-01"))
+  expect causes(plan) == [(:by_several(["Gloves", "Masks"]), 10_000_00)]
+}
+
+test "a share is put at risk by a rival's higher price, and not by its lower one" {
+  rival = Details { ..supply("Masks", 100, 10, 19), supplier: named("Cole") }
+  cheaper = Details { ..supply("Caps", 100, 10, 2), supplier: named("Cole") }
+  var plan = plan_of(
+    [supply("Gloves", 100, 10, 10), rival, cheaper, supply("Gowns", 700, 10, 10)],
+    [deal("Acme", [Tier { threshold: 68, rate: 10 }], basis: :share, category: "Gloves")],
+  )
+  for id in 1..=3 { plan.move(id, :on_trial, day("2027-01-01")) }
+
+  // Acme would have $7,000 of $10,900, or 64%. With the caps too, it's $7,000 of $10,100, or 69%.
+  expect causes(plan) == [(:by_several(["Gloves", "Masks"]), 800_00)]
+}
+
+test "a share is at risk if nothing would be spent in its category" {
+  free = ["Gloves", "Masks"].map(name => supply(name, 100, 10, 0))
+  var plan = plan_of(free + [supply("Gowns", 100, 10, 10, category: "Apparel")], [
+    deal(
+      "Acme",
+      [Tier { threshold: 0, rate: 10 }],
+      basis: :share,
+      category: "Gloves",
+      is_bundled: true,
+    ),
+  ])
+  for id in 1..=2 { plan.move(id, :on_trial, day("2027-01-01")) }
+  expect causes(plan) == [(:by_several(["Gloves", "Masks"]), 300_00)]
+}
+
 test "a late switch keeps the threshold this year, and loses it next year" {
   var plan = hospital()
   plan.move(1, :switched, day("2027-10-20"))  // 73 days are a fifth of the year, or $600.
@@ -57,7 +109,6 @@ test "a warning is given just when the model's rate falls" (seed: u32) {
   warnings = warnings_of(plan, model_today())
   now = model_rates(plan, dates_of(plan))
   pending = plan.products.filter(it => it.stage is :on_trial | :approved)
-  ids = pending.map(it => it.id)
   for at, contract in plan.contracts {
     own = warnings.filter(it => it.drop.contract == contract)
     expect own.any(it => it.cause == :lost) == (now[at] < model_rates(plan, Map())[at])
@@ -67,12 +118,56 @@ test "a warning is given just when the model's rate falls" (seed: u32) {
       alone = model_rates(plan, with_only(plan, [product.id], [product.id]))[at]
       expect own.any(it => it.cause == :by_one(product.name())) == (alone < now[at])
     }
+  }
+}
 
-    after_all = model_rates(plan, with_only(plan, ids, ids))[at]
-    if after_all < now[at] {
-      expect own.any(
-        it => it.cause is :by_one(_) | :by_several(_) and it.drop.to.units <= after_all
+fn subsets(ids: [Int]) -> List<List<Int>> {
+  var found: List<List<Int>> = [[]]
+  for id in ids { found.append(found.map(others => others + [id])) }
+  found
+}
+
+test "the worst that any of the switches in progress can do together gets its warning" {
+  set_time_limit(120s)
+  var groups_seen = 0
+  for seed in 0..2000 {
+    plan = board_from(u32(seed))
+    warnings = warnings_of(plan, model_today())
+    pending = plan.products.filter(it => it.stage is :on_trial | :approved).map(it => it.id)
+    outcomes = subsets(pending).map(ids => model_rates(plan, with_only(plan, ids, ids)))
+    for at, contract in plan.contracts {
+      risks = warnings.filter(
+        it => it.drop.contract == contract and it.cause is :by_one(_) | :by_several(_)
       )
+      warned = risks.map(it => it.drop.to.units).min() else outcomes[0][at]
+      expect warned == outcomes.map(rates => rates[at]).min()
+      groups_seen += risks.count(it => it.cause is :by_several(_))
+    }
+  }
+
+  expect groups_seen >= 30
+}
+
+test "switching the products that a warning names does just what it says" {
+  for seed in 0..2000 {
+    plan = board_from(u32(seed))
+    for warning in warnings_of(plan, model_today()) {
+      names: List<Text> = match warning.cause {
+        :by_one(name) => [name]
+        :by_several(several) => several
+        else => continue
+      }
+
+      ids = plan.products
+        .filter(it => it.stage is :on_trial | :approved and names.has(it.name()))
+        .map(it => it.id)
+      expect ids.size == names.size
+
+      (now, after) = (dates_of(plan), with_only(plan, ids, ids))
+      at = plan.contracts.find(warning.drop.contract) else panic("it's the plan's own")
+      expect warning.drop.from.units == model_rates(plan, now)[at]
+      expect warning.drop.to.units == model_rates(plan, after)[at]
+      expect warning.drop.cost == model_rebates(plan, now)[at] - model_rebates(plan, after)[at]
     }
   }
 }
