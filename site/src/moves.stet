@@ -1,19 +1,7 @@
 // What happens when a card is moved, whether by dragging, by the keys or from its menu.
-import time { Date }
 import ./popups
-import ./rules/plan { Plan, Problem }
-import ./rules/product { Stage }
+import ./rules/landing { Landing }
 import ./session
-
-// The column that a card is going to, and the card that it will be above.
-pub data Landing { stage: Stage, before: Int? }
-
-// The card keeps its date unless it's given another.
-pub fn Landing.apply(self, edit plan: Plan, id: Int, switch_on: Date? = none) {
-  planned = plan.product(id)?.switch_on else fail Problem.gone
-  plan.move(id, @stage, switch_on else planned)
-  plan.reorder(id, @before)
-}
 
 // Moves a card, or opens the dialog that asks for what the move still needs.
 pub fn ask(id: Int, landing: Landing) {

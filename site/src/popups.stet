@@ -1,6 +1,6 @@
 // Which dialog is open. There's one at a time.
-import ./moves { Landing }
 import ./rules/contract { Contract }
+import ./rules/landing { Landing }
 
 // A dialog that has a landing was opened by moving a card, and finishes that move.
 pub type Popup =

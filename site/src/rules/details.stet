@@ -34,6 +34,11 @@ pub fn Details.yearly_spend(self) -> Cents { @quantity * @price.units }
 pub data Substitution { product: Text, supplier: Text, item: Text }
 
 pub fn Details.substitution(self) -> Substitution? {
+  claim (result is none) == (@offer is none)
+  claim if result is some(it) and @offer is some(offer) {
+    it.product == @name.key and it.supplier == offer.supplier.key and it.item == offer.item.key
+  }
+
   offer = try @offer
   Substitution { product: @name.key, supplier: offer.supplier.key, item: offer.item.key }
 }

@@ -42,8 +42,40 @@ pub type Plan {
   claim every later in 0..@contracts.size {
     every earlier in 0..later { not @contracts[earlier].name.matches(@contracts[later].name) }
   }
+  // There's one way to approve a product and one to switch it, whatever methods are added later.
+  claim every method except [approve] { has_no_new_approval(@products, old @products) }
+  claim every method except [move, redate] { has_no_new_switch(@products, old @products) }
 
 pub Plan is Json
+
+pub spec fn Plan.has_terms_of(self, was: Plan) -> Bool {
+  @title == was.title and @first_day == was.first_day and identical(@contracts, was.contracts)
+}
+
+// Nothing is different but the card that has this id.
+pub spec fn Plan.differs_only_in(self, was: Plan, id: Int) -> Bool {
+  @has_terms_of(was)
+    and @products.size == was.products.size
+    and every at, product in was.products { product.id == id or identical(@products[at], product) }
+}
+
+spec fn has_no_new_approval(now: [Product], was: [Product]) -> Bool {
+  every product in now {
+    product.approval is none or any earlier in was {
+      earlier.id == product.id and identical(earlier.approval, product.approval)
+    }
+  }
+}
+
+spec fn has_no_new_switch(now: [Product], was: [Product]) -> Bool {
+  every product in now {
+    product.stage != :switched or any earlier in was {
+      earlier.id == product.id
+        and earlier.stage == :switched
+        and earlier.switch_on == product.switch_on
+    }
+  }
+}
 
 pub fn Plan.new(title: Str, first_day: FirstDay) -> Plan {
   Plan { title, first_day, products: [], contracts: [], next_id: 1 }
@@ -109,6 +141,12 @@ fn Plan.position(self, id: Int) -> Size {
 }
 
 pub fn Plan.add(edit self, details: Details, switch_on: Date) -> Int {
+  claim if fails { identical(self, old self) }
+  claim @has_terms_of(old self)
+  claim if succeeds {
+    identical(@products, old @products + [Product(result, details, switch_on)])
+  }
+
   if @products.size >= max_products { fail Problem.full }
   if @product_named(details.name) is not none { fail Problem.name_taken(details.name.text) }
   @products.push(Product(@next_id, details, switch_on))
@@ -117,6 +155,14 @@ pub fn Plan.add(edit self, details: Details, switch_on: Date) -> Int {
 }
 
 pub fn Plan.revise(edit self, id: Int, details: Details) {
+  claim if fails { identical(self, old self) }
+  claim @differs_only_in(old self, id)
+  claim if succeeds {
+    every at, product in old @products {
+      if product.id == id { @products[at].is_revised(product, details) }
+    }
+  }
+
   at = @position(id)
   if @product_named(details.name) is some(other) and other.id != id {
     fail Problem.name_taken(details.name.text)
@@ -125,13 +171,35 @@ pub fn Plan.revise(edit self, id: Int, details: Details) {
   @products[at].revise(details)
 }
 
-pub fn Plan.remove(edit self, id: Int) { _ = @products.remove(@position(id)) }
+pub fn Plan.remove(edit self, id: Int) {
+  claim @has_terms_of(old self)
+  claim identical(@products, (old @products).filter(product => product.id != id))
+
+  _ = @products.remove(@position(id))
+}
 
 pub fn Plan.approve(edit self, id: Int, approval: Approval, today: Date) {
+  claim if fails { identical(self, old self) }
+  claim @differs_only_in(old self, id)
+  claim if succeeds {
+    every at, product in old @products {
+      if product.id == id {
+        @products[at].is_approved(product, approval) and approval.on <= today
+      }
+    }
+  }
+
   @products[@position(id)].approve(approval, today)
 }
 
-pub fn Plan.withdraw_approval(edit self, id: Int) { @products[@position(id)].withdraw_approval() }
+pub fn Plan.withdraw_approval(edit self, id: Int) {
+  claim @differs_only_in(old self, id)
+  claim every at, product in old @products {
+    if product.id == id { @products[at].is_withdrawn(product) }
+  }
+
+  @products[@position(id)].withdraw_approval()
+}
 
 pub fn Plan.move(edit self, id: Int, stage: Stage, switch_on: Date) {
   // A move sets one card's stage and date, and leaves no other trace.
@@ -159,6 +227,14 @@ pub fn Plan.move(edit self, id: Int, stage: Stage, switch_on: Date) {
 }
 
 pub fn Plan.redate(edit self, id: Int, switch_on: Date) {
+  claim if fails { identical(self, old self) }
+  claim @differs_only_in(old self, id)
+  claim if succeeds {
+    every at, product in old @products {
+      if product.id == id { @products[at].is_moved(product, product.stage, switch_on) }
+    }
+  }
+
   @move(id, @products[@position(id)].stage, switch_on)
 }
 
@@ -174,6 +250,8 @@ pub fn Plan.reorder(edit self, id: Int, before: Int?) {
 
 // Adds a contract, or puts it in place of the one with the given name.
 pub fn Plan.put_contract(edit self, contract: Contract, replacing: Name? = none) {
+  claim identical(self, Plan { ..old self, contracts: @contracts })
+
   at = if replacing is some(name) { @contract_position(name) } else { @contracts.size }
   if @contracts.find_where(other => other.name.matches(contract.name)) is some(found)
       and found != at {
@@ -184,6 +262,8 @@ pub fn Plan.put_contract(edit self, contract: Contract, replacing: Name? = none)
 }
 
 pub fn Plan.remove_contract(edit self, name: Name) {
+  claim identical(self, Plan { ..old self, contracts: @contracts })
+
   _ = @contracts.remove(@contract_position(name))
 }
 

@@ -6,6 +6,7 @@ import ./details { Details, Quantity }
 import ./mistake { Mistake }
 import ./money { Amount, Usd }
 import ./plan { Plan }
+import ./product { Product }
 import ./product_draft { ProductDraft }
 
 pub const headings: List<Text> = [
@@ -96,10 +97,40 @@ fn ungrouped(number: Str) -> Text {
 
 pub data Merged { added: Int = 0, updated: Int = 0, approvals_lost: Int = 0 }
 
+// All that these rows may have done to a plan.
+spec fn is_merged(plan: Plan, was: Plan, rows: [Details]) -> Bool {
+  plan.has_terms_of(was)
+    and plan.products.size >= was.products.size
+    and every at, product in plan.products {
+      if at < was.products.size {
+        is_updated(product, was.products[at], rows)
+      } else {
+        product.stage == :staying and product.approval is none
+      }
+    }
+}
+
+// A card is only changed by a row that has its name, and only set back by one that has another
+// replacement.
+spec fn is_updated(product: Product, was: Product, rows: [Details]) -> Bool {
+  name = was.details.name.key
+  product.details.name.key == name
+    and (identical(product, was) or any row in rows { row.name.key == name })
+    and (product.stands_as(was) and product.details.substitution() == was.details.substitution()
+      or product.is_set_back(was) and any row in rows {
+        row.name.key == name and row.substitution() != was.details.substitution()
+      })
+}
+
 // Updates the products that have the same names, and adds the rest.
 pub fn merge(edit plan: Plan, products: [Details], today: Date) -> Merged {
+  // An import never approves or switches anything, or changes a date.
+  claim is_merged(plan, old plan, products)
+
   var merged = Merged {}
   for details in products {
+    invariant is_merged(plan, old plan, products)
+
     if plan.product_named(details.name) is some(known) {
       if known.would_lose_approval(details) { merged.approvals_lost += 1 }
       plan.revise(known.id, details)

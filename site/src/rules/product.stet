@@ -123,9 +123,25 @@ pub fn Product.approve(edit self, approval: Approval, today: Date) {
   @approval = approval
 }
 
+pub spec fn Product.is_approved(self, from: Product, approval: Approval) -> Bool {
+  identical(@approval, some(approval))
+    and @id == from.id
+    and @stage == from.stage
+    and @switch_on == from.switch_on
+    and identical(@details, from.details)
+}
+
+pub spec fn Product.is_withdrawn(self, from: Product) -> Bool {
+  @approval is none
+    and @id == from.id
+    and @stage == (if from.stage == :staying { Stage.staying } else { Stage.on_trial })
+    and @switch_on == from.switch_on
+    and identical(@details, from.details)
+}
+
 // A product that relied on the approval goes back on trial.
 pub fn Product.withdraw_approval(edit self) {
-  claim @approval is none and @id == old @id
+  claim @is_withdrawn(old self)
 
   @approval = none
   if @stage.needs_approval { @stage = :on_trial }
@@ -136,8 +152,26 @@ pub fn Product.would_lose_approval(self, details: Details) -> Bool {
   @approval is some(approval) and details.substitution() != approval.covers
 }
 
+// The same card, with the same stage, date and approval.
+pub spec fn Product.stands_as(self, from: Product) -> Bool {
+  @id == from.id
+    and @stage == from.stage
+    and @switch_on == from.switch_on
+    and identical(@approval, from.approval)
+}
+
+// The same card, with no approval and so no switch.
+pub spec fn Product.is_set_back(self, from: Product) -> Bool {
+  @id == from.id and @switch_on == from.switch_on and @approval is none
+}
+
+pub spec fn Product.is_revised(self, from: Product, details: Details) -> Bool {
+  is_same_swap = details.substitution() == from.details.substitution()
+  identical(@details, details) and if is_same_swap { @stands_as(from) } else { @is_set_back(from) }
+}
+
 pub fn Product.revise(edit self, details: Details) {
-  claim identical(@details, details) and @id == old @id
+  claim @is_revised(old self, details)
 
   // A new price or quantity costs a product neither its approval nor its place.
   claim if details.substitution() == old @details.substitution() {

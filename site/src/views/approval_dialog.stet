@@ -2,8 +2,8 @@ import icons { Icon }
 import locale
 import time { Date }
 import widgets/dialog
-import ../moves { Landing }
 import ../popups
+import ../rules/landing { Landing }
 import ../rules/mistake { Mistake }
 import ../rules/name { Name }
 import ../rules/product { Approval, Product }

@@ -1,7 +1,8 @@
 import icons { Icon }
 import extra/sortable
-import ../moves { Landing }
+import ../moves
 import ../popups
+import ../rules/landing { Landing }
 import ../rules/outlook { Switch }
 import ../rules/product { Stage }
 import ../rules/saving { Books }

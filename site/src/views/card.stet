@@ -2,8 +2,9 @@ import icons { Icon }
 import locale
 import widgets/menus
 import widgets/toasts
-import ../moves { Landing }
+import ../moves
 import ../popups
+import ../rules/landing { Landing }
 import ../rules/money { dollars }
 import ../rules/outlook { Switch }
 import ../rules/product { Product, Stage }

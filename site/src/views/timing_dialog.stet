@@ -1,8 +1,8 @@
 import icons { Icon }
 import locale
 import time { Date }
-import ../moves { Landing }
 import ../popups
+import ../rules/landing { Landing }
 import ../rules/mistake { Mistake }
 import ../rules/money { dollars, percent }
 import ../rules/outlook { Outlook }

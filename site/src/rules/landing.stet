@@ -1,0 +1,40 @@
+// Where a card is put down, whether by dragging, by the keys or from its menu.
+import time { Date }
+import ./plan { Plan, Problem }
+import ./product { Stage }
+
+// The column that a card is going to, and the card that it will be above.
+pub data Landing { stage: Stage, before: Int? }
+
+// The card keeps its date unless it's given another.
+pub fn Landing.apply(self, edit plan: Plan, id: Int, switch_on: Date? = none) {
+  spec was = old plan
+  claim if fails { identical(plan, was) }
+  claim plan.has_terms_of(was) and plan.products.size == was.products.size
+
+  // That card gets its stage and date, and every other card is just as it was.
+  claim if succeeds {
+    every product in was.products {
+      if product.id == id {
+        any now in plan.products {
+          now.is_moved(product, @stage, switch_on else product.switch_on)
+        }
+      } else {
+        any now in plan.products { identical(now, product) }
+      }
+    }
+  }
+
+  // An approved product is never held back, from the day of its approval on.
+  spec is_cleared = any product in was.products {
+    product.id == id
+      and product.approval is some(approval)
+      and approval.on <= (switch_on else product.switch_on)
+  }
+
+  claim if is_cleared { never fails }
+
+  planned = plan.product(id)?.switch_on else fail Problem.gone
+  plan.move(id, @stage, switch_on else planned)
+  plan.reorder(id, @before)
+}
