@@ -1,7 +1,10 @@
 // A rebate contract, and what it pays on a year's purchases.
+import ./choice { Choice }
 import ./line { Line }
 import ./money { Amount, Cents, Percent, hundred_percent, percent_of }
 import ./name { Name }
+import ./truth
+import ./year { Year }
 
 pub type Basis = spend | share
 
@@ -23,6 +26,15 @@ pub data Contract {
     are_rising(tiers), "each tier needs a higher threshold and rebate than the one before"
 
 pub fn are_rising(tiers: [Tier]) -> Bool {
+  claim if result {
+    every later in 0..tiers.size {
+      every earlier in 0..later {
+        tiers[earlier].threshold < tiers[later].threshold
+          and tiers[earlier].rate < tiers[later].rate
+      }
+    }
+  }
+
   for at in 1..tiers.size {
     if tiers[at].threshold <= tiers[at - 1].threshold { return false }
     if tiers[at].rate <= tiers[at - 1].rate { return false }
@@ -40,6 +52,12 @@ pub data Tally {
   rebated: Cents,  // What its rebate is paid on.
 }
 
+pub spec fn Tally.is_for(self, contract: Contract, board: [Choice], year: Year) -> Bool {
+  @counted == truth.all_counted(contract, board, year)
+    and @whole == truth.all_whole(contract, board, year)
+    and @rebated == truth.all_rebated(contract, board, year)
+}
+
 pub fn Tally.plus(self, change: Tally, times: Int) -> Tally {
   Tally {
     counted: @counted + times * change.counted,
@@ -48,7 +66,24 @@ pub fn Tally.plus(self, change: Tally, times: Int) -> Tally {
   }
 }
 
+// A proof can't add up calls that might overflow, so these say the same in numbers that can't.
+pub spec fn Contract.exact_counted(self, line: Line) -> Int {
+  if @covers(line.category) { line.exact_spend_with(@supplier) } else { 0 }
+}
+
+pub spec fn Contract.exact_whole(self, line: Line) -> Int {
+  if @covers(line.category) { line.kept.amount + line.moved.amount } else { 0 }
+}
+
+pub spec fn Contract.exact_rebated(self, line: Line) -> Int {
+  if @is_bundled { line.exact_spend_with(@supplier) } else { @exact_counted(line) }
+}
+
 pub fn Contract.tally(self, lines: [Line]) -> Tally {
+  claim result.counted == lines.sum(line => @exact_counted(line))
+  claim result.whole == lines.sum(line => @exact_whole(line))
+  claim result.rebated == lines.sum(line => @exact_rebated(line))
+
   Tally {
     counted: lines.sum(line => @counted(line)),
     whole: lines.sum(line => @whole(line)),
@@ -75,6 +110,8 @@ pub fn Contract.rebated(self, line: Line) -> Cents {
 // Meeting a threshold exactly is enough. A share is compared without dividing, so 79.999% isn't
 // 80%, and there's no share of a category in which nothing is bought.
 pub fn Contract.reaches(self, tier: Tier, tally: Tally) -> Bool {
+  claim result == truth.meets(self, tier, tally.counted, tally.whole)
+
   match @basis {
     :spend => tally.counted >= tier.threshold.units
     :share =>
@@ -84,6 +121,7 @@ pub fn Contract.reaches(self, tier: Tier, tally: Tally) -> Bool {
 
 // The best rate among the tiers that are reached.
 pub fn Contract.rate(self, tally: Tally) -> Percent {
+  claim result.units == truth.rate_at(self, tally.counted, tally.whole)
   claim every tier in @tiers {
     if @reaches(tier, tally) { result >= tier.rate }
   }
@@ -100,6 +138,8 @@ pub fn Contract.rate(self, tally: Tally) -> Percent {
 
 // The rate is paid from the first dollar, which is why a missed threshold costs so much.
 pub fn Contract.rebate(self, tally: Tally) -> Cents {
+  claim result == truth.rebate_at(self, tally.counted, tally.whole, tally.rebated)
+
   // It's within half a cent of the exact amount.
   spec error = result * hundred_percent - tally.rebated * @rate(tally).units
   claim -hundred_percent < 2 * error <= hundred_percent

@@ -1,5 +1,8 @@
+import ./choice { Choice }
 import ./money { Cents }
 import ./name { Name }
+import ./truth
+import ./year { Year }
 
 pub data Purchase { supplier: Name, amount: Cents }
 
@@ -7,9 +10,23 @@ pub data Purchase { supplier: Name, amount: Cents }
 // supplier that it's switched to.
 pub data Line { category: Name, kept: Purchase, moved: Purchase, switching_cost: Cents }
 
+pub spec fn Line.is_for(self, choice: Choice, year: Year) -> Bool {
+  @category.key == choice.details.category.key
+    and @kept.supplier.key == choice.details.supplier.key
+    and @kept.amount == truth.paid_as_before(choice, year)
+    and @moved.amount == truth.paid_for_replacement(choice, year)
+    and (@moved.amount == 0
+      or choice.details.offer is some(offer) and @moved.supplier.key == offer.supplier.key)
+    and @switching_cost == truth.switching_cost(choice)
+}
+
 pub fn Line.spend(self) -> Cents { @kept.amount + @moved.amount }
 
 pub fn Line.spend_with(self, supplier: Name) -> Cents {
+  @kept.paid_to(supplier) + @moved.paid_to(supplier)
+}
+
+pub spec fn Line.exact_spend_with(self, supplier: Name) -> Int {
   @kept.paid_to(supplier) + @moved.paid_to(supplier)
 }
 

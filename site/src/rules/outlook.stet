@@ -5,7 +5,7 @@ import ./contract { Contract }
 import ./details { Details }
 import ./plan { Plan }
 import ./product { Product }
-import ./saving { Books, Saving, lines_with_switches, lines_without_switches }
+import ./saving { Books, Saving, undone }
 import ./year { Year }
 
 // One year's books, before any switch and with the switches that have been made.
@@ -18,8 +18,8 @@ pub fn Outlook.of(plan: Plan, offset: u8 = 0) -> Outlook {
   Outlook {
     year,
     contracts: plan.contracts,
-    before: Books.of(lines_without_switches(choices, year), plan.contracts),
-    now: Books.of(lines_with_switches(choices, year), plan.contracts),
+    before: Books.of(undone(choices), plan.contracts, year),
+    now: Books.of(choices, plan.contracts, year),
   }
 }
 
@@ -38,8 +38,8 @@ pub fn three_year_saving(plan: Plan) -> Saving {
 // The difference that switching one product on this day makes to the books.
 pub fn Outlook.change(self, details: Details, on: Date) -> Books {
   choice = Choice { details, switched_on: on }
-  switched = Books.of([choice.line(@year)], @contracts)
-  switched.minus(Books.of([choice.undone().line(@year)], @contracts))
+  switched = Books.of([choice], @contracts, @year)
+  switched.minus(Books.of([choice.undone()], @contracts, @year))
 }
 
 // A switch that has been made or could be, and what it adds to the total with every other card left

@@ -3,6 +3,7 @@ import ./choice { Choice }
 import ./contract { Contract, Tally }
 import ./line { Line }
 import ./money { Cents }
+import ./truth
 import ./year { Year }
 
 part proofs/saving
@@ -16,10 +17,56 @@ pub type Saving {
 
 pub fn Saving.net(self) -> Cents { @prices + @rebates - @switching_costs }
 
+// Each of its parts is exactly what changes from one board to the other.
+pub spec fn Saving.is_between(
+  self,
+  before: [Choice],
+  after: [Choice],
+  contracts: [Contract],
+  year: Year,
+) -> Bool {
+  @prices == truth.invoices(before, year) - truth.invoices(after, year)
+    and @rebates == truth.rebates(after, contracts, year) - truth.rebates(before, contracts, year)
+    and @switching_costs == truth.switching_costs(after) - truth.switching_costs(before)
+}
+
+// Such a saving is exactly how much better off the hospital is, to the cent.
+pub proof fn net_is_true(
+  saving: Saving,
+  before: [Choice],
+  after: [Choice],
+  contracts: [Contract],
+  year: Year,
+) {
+  require saving.is_between(before, after, contracts, year)
+
+  claim if saving.net() returns net {
+    net == truth.cost(before, contracts, year) - truth.cost(after, contracts, year)
+  }
+}
+
 // A year's purchases, added up. There's a tally for each contract, in the contracts' order.
 pub data Books { invoices: Cents, switching_costs: Cents, tallies: List<Tally> }
 
-pub fn Books.of(lines: [Line], contracts: [Contract]) -> Books {
+pub spec fn Books.are_for(self, board: [Choice], contracts: [Contract], year: Year) -> Bool {
+  @invoices == truth.invoices(board, year)
+    and @switching_costs == truth.switching_costs(board)
+    and @tallies.size == contracts.size
+    and every at, contract in contracts { @tallies[at].is_for(contract, board, year) }
+}
+
+pub fn Books.of(board: [Choice], contracts: [Contract], year: Year) -> Books {
+  claim result.are_for(board, contracts, year)
+
+  lines = board.map(choice => choice.line(year))
+  prove every at, choice in board { lines[at].is_for(choice, year) }
+  prove every contract in contracts {
+    if contract.tally(lines) returns tally { tally.is_for(contract, board, year) }
+  } by {
+    lines_add_up(lines, board, contract, year)
+  }
+
+  proof invoices_add_up(lines, board, year)
   Books {
     invoices: lines.sum(line => line.spend()),
     switching_costs: lines.sum(line => line.switching_cost),
@@ -47,14 +94,26 @@ fn Books.rebates(self, contracts: [Contract]) -> Cents {
   total
 }
 
-spec fn rebates_on(tallies: [Tally], contracts: [Contract]) -> Int {
+pub spec fn rebates_on(tallies: [Tally], contracts: [Contract]) -> Int {
   last = contracts.last() else return 0
   at = contracts.size - 1
   rebates_on(tallies, contracts[..at])
-    + if at < tallies.size { last.rebate(tallies[at]) } else { 0 }
+    + if at < tallies.size { rebate_on(last, tallies[at]) } else { 0 }
+}
+
+pub spec fn rebate_on(contract: Contract, tally: Tally) -> Int {
+  truth.rebate_at(contract, tally.counted, tally.whole, tally.rebated)
+}
+
+pub spec fn Saving.is_from(self, before: Books, after: Books, contracts: [Contract]) -> Bool {
+  @prices == before.invoices - after.invoices
+    and @rebates == rebates_on(after.tallies, contracts) - rebates_on(before.tallies, contracts)
+    and @switching_costs == after.switching_costs - before.switching_costs
 }
 
 pub fn Saving.between(before: Books, after: Books, contracts: [Contract]) -> Saving {
+  claim result.is_from(before, after, contracts)
+
   Saving {
     prices: before.invoices - after.invoices,
     rebates: after.rebates(contracts) - before.rebates(contracts),
@@ -67,40 +126,23 @@ pub fn Saving.and_later(self, later: Saving) -> Saving {
   Saving { ..self, prices: @prices + later.prices, rebates: @rebates + later.rebates }
 }
 
-pub fn lines_with_switches(choices: [Choice], year: Year) -> List<Line> {
-  choices.map(choice => choice.line(year))
-}
+pub fn undone(board: [Choice]) -> List<Choice> {
+  claim identical(result, truth.unswitched(board))
 
-pub fn lines_without_switches(choices: [Choice], year: Year) -> List<Line> {
-  choices.map(choice => choice.undone().line(year))
-}
-
-// The money that leaves the hospital in a year, less the money that comes back.
-pub spec fn true_cost(lines: [Line], contracts: [Contract]) -> Int {
-  lines.sum(line => line.spend())
-    + lines.sum(line => line.switching_cost)
-    - contracts.sum(contract => contract.rebate(contract.tally(lines)))
+  board.map(choice => choice.undone())
 }
 
 pub fn Saving.of(choices: [Choice], contracts: [Contract], year: Year) -> Saving {
-  spec with_switches = lines_with_switches(choices, year)
-  spec without_switches = lines_without_switches(choices, year)
-
-  // The saving is exactly how much better off the hospital is, to the cent.
-  claim result.net() == true_cost(without_switches, contracts) - true_cost(with_switches, contracts)
-
-  // Its parts are what they're called, which leaves the rebates as the rest.
-  claim result.prices
-    == without_switches.sum(line => line.spend()) - with_switches.sum(line => line.spend())
-  claim result.switching_costs == with_switches.sum(line => line.switching_cost)
+  claim result.is_between(truth.unswitched(choices), choices, contracts, year)
+  claim result.switching_costs == truth.switching_costs(choices)
 
   // Nothing is claimed for doing nothing.
   claim if choices.all(choice => choice.switched_on is none) { result.net() == 0 }
 
-  before = Books.of(lines_without_switches(choices, year), contracts)
-  after = Books.of(lines_with_switches(choices, year), contracts)
-  proof rebates_add_up(without_switches, before.tallies, contracts)
-  proof rebates_add_up(with_switches, after.tallies, contracts)
+  before = Books.of(undone(choices), contracts, year)
+  after = Books.of(choices, contracts, year)
+  proof rebates_add_up(before, truth.unswitched(choices), contracts, year)
+  proof rebates_add_up(after, choices, contracts, year)
   Saving.between(before, after, contracts)
 }
 
@@ -111,27 +153,6 @@ pub proof fn order_is_ignored(one: [Choice], other: [Choice], contracts: [Contra
     if Saving.of(other, contracts, year) returns second { first == second }
   }
 
-  books_ignore_order(lines_with_switches(one, year), lines_with_switches(other, year), contracts)
-  books_ignore_order(
-    lines_without_switches(one, year),
-    lines_without_switches(other, year),
-    contracts,
-  )
-}
-
-// Changing one line and adding everything up again gives the same books as adding its difference.
-// The figures on the cards, the forecast and the pairs all take that short cut.
-pub proof fn differences_add_up(
-  lines: [Line],
-  at: Size,
-  line: Line,
-  changed: [Line],
-  contracts: [Contract],
-) {
-  require at < lines.size and identical(changed, lines.with_item_at(at, line))
-
-  claim if Books.of(lines, contracts)
-      .plus(Books.of([line], contracts).minus(Books.of([lines[at]], contracts))) returns short {
-    if Books.of(changed, contracts) returns long { short == long }
-  }
+  cost_ignores_order(one, other, contracts, year)
+  cost_ignores_order(truth.unswitched(one), truth.unswitched(other), contracts, year)
 }

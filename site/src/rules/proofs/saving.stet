@@ -1,19 +1,53 @@
 part of saving
 
-proof fn rebates_add_up(lines: [Line], tallies: [Tally], contracts: [Contract]) {
-  require contracts.size <= tallies.size
-  require every at, contract in contracts { tallies[at] == contract.tally(lines) }
+pub proof fn rebates_add_up(books: Books, board: [Choice], contracts: [Contract], year: Year) {
+  require books.are_for(board, contracts, year)
 
-  claim rebates_on(tallies, contracts)
-    == contracts.sum(contract => contract.rebate(contract.tally(lines)))
+  claim rebates_on(books.tallies, contracts) == truth.rebates(board, contracts, year)
+
+  tallies_add_up(books.tallies, board, contracts, year)
+}
+
+proof fn tallies_add_up(tallies: [Tally], board: [Choice], contracts: [Contract], year: Year) {
+  require contracts.size <= tallies.size
+  require every at, contract in contracts { tallies[at].is_for(contract, board, year) }
+
+  claim rebates_on(tallies, contracts) == truth.rebates(board, contracts, year)
 
   if contracts.size > 0 {
-    rebates_add_up(lines, tallies, contracts[..contracts.size - 1])
+    tallies_add_up(tallies, board, contracts[..contracts.size - 1], year)
   }
 }
 
-proof fn books_ignore_order(one: [Line], other: [Line], contracts: [Contract]) {
+pub proof fn cost_ignores_order(one: [Choice], other: [Choice], contracts: [Contract], year: Year) {
   require is_permutation(one, other)
 
-  claim Books.of(one, contracts) == Books.of(other, contracts)
+  claim truth.invoices(one, year) == truth.invoices(other, year)
+  claim truth.switching_costs(one) == truth.switching_costs(other)
+  claim truth.rebates(one, contracts, year) == truth.rebates(other, contracts, year)
+}
+
+proof fn invoices_add_up(lines: [Line], board: [Choice], year: Year) {
+  require lines.size == board.size
+  require every at, choice in board { lines[at].is_for(choice, year) }
+
+  claim lines.sum(line => line.kept.amount + line.moved.amount) == truth.invoices(board, year)
+  claim lines.sum(line => line.switching_cost) == truth.switching_costs(board)
+
+  if lines.size > 0 {
+    invoices_add_up(lines[..lines.size - 1], board[..board.size - 1], year)
+  }
+}
+
+proof fn lines_add_up(lines: [Line], board: [Choice], contract: Contract, year: Year) {
+  require lines.size == board.size
+  require every at, choice in board { lines[at].is_for(choice, year) }
+
+  claim lines.sum(line => contract.exact_counted(line)) == truth.all_counted(contract, board, year)
+  claim lines.sum(line => contract.exact_whole(line)) == truth.all_whole(contract, board, year)
+  claim lines.sum(line => contract.exact_rebated(line)) == truth.all_rebated(contract, board, year)
+
+  if lines.size > 0 {
+    lines_add_up(lines[..lines.size - 1], board[..board.size - 1], contract, year)
+  }
 }
