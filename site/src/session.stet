@@ -27,7 +27,7 @@ pub live is_unreadable = @store.is_unreadable
 pub live can_undo = @history.can_undo()
 pub live can_redo = @history.can_redo()
 pub live outlook = Outlook.of(@plan)
-pub live switches = @outlook.switches(@plan.products, @today)
+pub live switches = @outlook.switches(@today)
 pub live forecast = @outlook.forecast(@switches)
 pub live next_year = Outlook.of(@plan, offset: 1)
 pub live warnings = find_warnings(@outlook, @next_year, @switches)

@@ -58,6 +58,24 @@ pub spec fn Tally.is_for(self, contract: Contract, board: [Choice], year: Year) 
     and @rebated == truth.all_rebated(contract, board, year)
 }
 
+pub spec fn Tally.is_change(
+  self,
+  contract: Contract,
+  from: Choice,
+  to: Choice,
+  year: Year,
+) -> Bool {
+  @counted == truth.counted(contract, to, year) - truth.counted(contract, from, year)
+    and @whole == truth.whole(contract, to, year) - truth.whole(contract, from, year)
+    and @rebated == truth.rebated(contract, to, year) - truth.rebated(contract, from, year)
+}
+
+pub spec fn Tally.is_sum(self, tally: Tally, change: Tally, times: Int) -> Bool {
+  @counted == tally.counted + times * change.counted
+    and @whole == tally.whole + times * change.whole
+    and @rebated == tally.rebated + times * change.rebated
+}
+
 pub fn Tally.plus(self, change: Tally, times: Int) -> Tally {
   Tally {
     counted: @counted + times * change.counted,

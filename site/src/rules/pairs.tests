@@ -6,7 +6,7 @@ import ./plan { Plan }
 
 fn pairs_in(plan: Plan, today: time.Date) -> List<(Int, Int, Int, Int, Int)> {
   outlook = Outlook.of(plan)
-  find_pairs(outlook, outlook.switches(plan.products, today)).map(pair => {
+  find_pairs(outlook, outlook.switches(today)).map(pair => {
     (
       pair.first.id,
       pair.second.id,

@@ -7,6 +7,7 @@ import ./details { Details }
 import ./name { Name, distinct_texts }
 import ./product { Approval, Product, Stage }
 import ./saving { Saving }
+import ./truth
 import ./year { FirstDay, Year }
 
 pub const max_products = 500
@@ -83,10 +84,19 @@ pub fn Plan.new(title: Str, first_day: FirstDay) -> Plan {
 
 pub fn Plan.year(self) -> Year { Year(@first_day) }
 
-pub fn Plan.choices(self) -> List<Choice> { @products.map(product => product.choice()) }
+pub fn Plan.choices(self) -> List<Choice> {
+  claim identical(result, truth.board(@products))
+
+  @products.map(product => product.choice())
+}
 
 // The board's total, for the contract year.
-pub fn Plan.saving(self) -> Saving { Saving.of(@choices(), @contracts, @year()) }
+pub fn Plan.saving(self) -> Saving {
+  spec board = truth.board(@products)
+  claim result.is_between(truth.unswitched(board), board, @contracts, Year(@first_day))
+
+  Saving.of(@choices(), @contracts, @year())
+}
 
 pub proof fn same_choices_give_same_total(one: Plan, other: Plan) {
   require identical(one.first_day, other.first_day) and identical(one.contracts, other.contracts)

@@ -4,6 +4,7 @@ import time { Date }
 import ./choice { Choice }
 import ./details { Details, Substitution }
 import ./name { Name }
+import ./truth
 
 pub table Stage | label: Str | needs_approval: Bool {
   staying       | "Staying"  | false
@@ -72,6 +73,8 @@ pub fn Product.choice(self) -> Choice {
 
 // The day to assume when asking what a switch would save. A plan that has slipped starts today.
 pub fn Product.expected_on(self, today: Date) -> Date {
+  claim result == truth.expected_day(self, today)
+
   if @stage == :switched { return @switch_on }
   later(later(@switch_on, today), @approval?.on else today)
 }

@@ -1,6 +1,8 @@
 // The true saving: what a year costs with no switches, less what it costs with them.
+import time { Date }
 import ./choice { Choice }
 import ./contract { Contract, Tally }
+import ./details { Details }
 import ./line { Line }
 import ./money { Cents }
 import ./truth
@@ -74,8 +76,33 @@ pub fn Books.of(board: [Choice], contracts: [Contract], year: Year) -> Books {
   }
 }
 
+// These books are what changes when a product is switched on this day.
+pub spec fn Books.are_change(
+  self,
+  details: Details,
+  on: Date,
+  contracts: [Contract],
+  year: Year,
+) -> Bool {
+  (from, to) = (Choice { details, switched_on: none }, Choice { details, switched_on: on })
+  @invoices == truth.paid(to, year) - truth.paid(from, year)
+    and @switching_costs == truth.switching_cost(to)
+    and @tallies.size == contracts.size
+    and every at, contract in contracts { @tallies[at].is_change(contract, from, to, year) }
+}
+
+pub spec fn Books.are_sum(self, books: Books, change: Books, times: Int) -> Bool {
+  @invoices == books.invoices + times * change.invoices
+    and @switching_costs == books.switching_costs + times * change.switching_costs
+    and @tallies.size == books.tallies.size
+    and @tallies.size <= change.tallies.size
+    and every at, tally in @tallies { tally.is_sum(books.tallies[at], change.tallies[at], times) }
+}
+
 // Books are only sums, so one switch can be tried by adding its difference to them.
 pub fn Books.plus(self, change: Books, times: Int = 1) -> Books {
+  claim result.are_sum(self, change, times)
+
   Books {
     invoices: @invoices + times * change.invoices,
     switching_costs: @switching_costs + times * change.switching_costs,
@@ -119,6 +146,21 @@ pub fn Saving.between(before: Books, after: Books, contracts: [Contract]) -> Sav
     rebates: after.rebates(contracts) - before.rebates(contracts),
     switching_costs: after.switching_costs - before.switching_costs,
   }
+}
+
+// Prices and rebates count in each of the years, and switching costs once.
+pub spec fn Saving.is_over(
+  self,
+  before: [Choice],
+  after: [Choice],
+  contracts: [Contract],
+  years: [Year],
+) -> Bool {
+  @prices == years.sum(year => truth.invoices(before, year) - truth.invoices(after, year))
+    and @rebates == years.sum(
+      year => truth.rebates(after, contracts, year) - truth.rebates(before, contracts, year)
+    )
+    and @switching_costs == truth.switching_costs(after) - truth.switching_costs(before)
 }
 
 // Adds a later year. A switch is paid for once, so that year's switching costs are these again.

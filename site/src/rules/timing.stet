@@ -1,14 +1,28 @@
 // How much a switch's date matters.
-import time { Date }
+import time { Date, epoch_day }
 import ./money { Cents }
 import ./outlook { Outlook }
 import ./product { Product }
+import ./truth
 
 pub data Option { day: Date, net: Cents }
 
 // What the switch would add to this year's total, for each day of the year that it could be made
 // on.
 pub fn options(outlook: Outlook, product: Product) -> List<Option> {
+  spec year = outlook.year
+  spec without = truth.board_with(outlook.products, product.id, none)
+  claim result.size == epoch_day(year.next_starts) - epoch_day(year.starts)
+  claim every at, option in result { epoch_day(option.day) == epoch_day(year.starts) + at }
+  claim if outlook.has(product) {
+    every option in result {
+      with_it = truth.board_with(outlook.products, product.id, option.day)
+      option.net
+        == truth.cost(without, outlook.contracts, year)
+          - truth.cost(with_it, outlook.contracts, year)
+    }
+  }
+
   List.filled_by(outlook.year.days(), index => {
     day = outlook.year.day(index)
     Option { day, net: outlook.switch(product, day).saving.net() }

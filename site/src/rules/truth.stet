@@ -5,6 +5,7 @@ import time { Date, epoch_day }
 import ./choice { Choice }
 import ./contract { Contract, Tier }
 import ./name { Name }
+import ./product { Product }
 import ./year { Year }
 
 // How many of the year's days fall on or after this one.
@@ -123,4 +124,39 @@ pub spec fn cost(board: [Choice], contracts: [Contract], year: Year) -> Int {
 
 pub spec fn unswitched(board: [Choice]) -> [Choice] {
   board.map(choice => Choice { details: choice.details, switched_on: none })
+}
+
+// These are the boards that the page asks about.
+
+pub spec fn as_it_stands(product: Product) -> Choice {
+  choice_of(product, if product.stage == :switched { some(product.switch_on) } else { none })
+}
+
+pub spec fn choice_of(product: Product, on: Date?) -> Choice {
+  Choice { details: product.details, switched_on: on }
+}
+
+pub spec fn board(products: [Product]) -> [Choice] { products.map(it => as_it_stands(it)) }
+
+// With this product switched on that day, or with none, not switched.
+pub spec fn board_with(products: [Product], id: Int, on: Date?) -> [Choice] {
+  products.map(it => if it.id == id { choice_of(it, on) } else { as_it_stands(it) })
+}
+
+// A switch that's still to be made is on its planned day, but not before today or its approval.
+pub spec fn expected_day(product: Product, today: Date) -> Date {
+  if product.stage == :switched { return product.switch_on }
+  day = if product.switch_on < today { today } else { product.switch_on }
+  if product.approval is some(approval) and day < approval.on { approval.on } else { day }
+}
+
+pub spec fn goes_ahead(product: Product, dropped: [Int]) -> Bool {
+  (product.stage == :on_trial or product.stage == :approved) and not dropped.has(product.id)
+}
+
+// With everything that's on trial or approved switched too, but for the products that are dropped.
+pub spec fn board_ahead(products: [Product], today: Date, dropped: [Int]) -> [Choice] {
+  products.map(it => {
+    if goes_ahead(it, dropped) { choice_of(it, expected_day(it, today)) } else { as_it_stands(it) }
+  })
 }

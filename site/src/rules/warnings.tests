@@ -8,7 +8,7 @@ import ./plan { Plan }
 
 fn warnings_of(plan: Plan, today: time.Date) -> List<Warning> {
   outlook = Outlook.of(plan)
-  find_warnings(outlook, Outlook.of(plan, offset: 1), outlook.switches(plan.products, today))
+  find_warnings(outlook, Outlook.of(plan, offset: 1), outlook.switches(today))
 }
 
 fn causes(plan: Plan) -> List<(Cause, Cents)> {

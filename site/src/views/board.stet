@@ -3,7 +3,6 @@ import extra/sortable
 import ../moves
 import ../popups
 import ../rules/landing { Landing }
-import ../rules/outlook { Switch }
 import ../rules/product { Stage }
 import ../rules/saving { Books }
 import ../session
@@ -20,17 +19,11 @@ live board = sortable.board(
 
 // The books as they'd be if the card that's being dragged were dropped where it is. It's none
 // unless that would change them.
-pub live preview: Books? = if @board.planned is some(move) {
-  books_after(move, session.switches)
+pub live preview: Books? = if @board.planned is some(move)
+    and session.switches.first_where(it => it.product.id == move.id) is some(switch) {
+  session.outlook.preview(switch, Stage.all[move.to.list])
 } else {
   none
-}
-
-fn books_after(move: sortable.Move<Int>, switches: [Switch]) -> Books? {
-  switch = try switches.first_where(it => it.product.id == move.id)
-  is_switched = Stage.all[move.to.list] == :switched
-  if is_switched == switch.is_made() { return none }
-  if is_switched { switch.books_with() } else { switch.without }
 }
 
 table hint(stage: Stage) -> Str {

@@ -71,9 +71,7 @@ view Consequences(product: Product, day: Date) {
   live this_year = session.outlook.switch(product, day)
   live next_year = session.next_year.switch(product, day)
   live third_year = Outlook.of(session.plan, offset: 2)
-  live three_years = @this_year.saving
-    .and_later(@next_year.saving)
-    .and_later(@third_year.switch(product, day).saving)
+  live three_years = session.outlook.three_years_of(product, day, session.next_year, @third_year)
   live drops = drops_caused(@this_year, session.plan.contracts)
   live later_drops = drops_caused(@next_year, session.plan.contracts).filter(
     later => not @drops.any(drop => drop.contract == later.contract and drop.to <= later.to)
