@@ -4,16 +4,47 @@ import ./money { Cents, Usd, dollars, percent }
 import ./outlook { Outlook }
 import ./plan { Plan }
 import ./product { Product }
+import ./truth
 import ./year { Year }
 
 data Entry { kind: Text, item: Text, note: Text, amount: Cents }
 
 // Rebates are listed by contract and not by product, which is why these add up to the total.
 fn entries(plan: Plan) -> List<Entry> {
+  spec year = Year(plan.first_day)
+  spec board = truth.board(plan.products)
+  spec unswitched = truth.unswitched(board)
+  claim result.sum(entry => entry.amount)
+    == truth.cost(unswitched, plan.contracts, year) - truth.cost(board, plan.contracts, year)
+
+  // It ends with each contract's change.
+  claim result.size >= plan.contracts.size
+  claim every at, contract in plan.contracts {
+    entry = result[result.size - plan.contracts.size + at]
+    entry.item == contract.name.text
+      and entry.amount
+        == truth.rebate(contract, board, year) - truth.rebate(contract, unswitched, year)
+  }
+
   outlook = Outlook.of(plan)
   by_name = plan.products.sorted_by(product => product.details.name.key)
   var found = by_name.flat_map(product => product_entries(product, outlook.year))
+  prove found.sum(entry => entry.amount) == by_name.sum(product => own_saving(product, year))
+  proof own_savings_add_up(plan.products, year)
+  spec start = found.size
   for at, contract in plan.contracts {
+    invariant found.size == start + at
+    invariant found.sum(entry => entry.amount)
+      == by_name.sum(product => own_saving(product, year))
+        + truth.rebates(board, plan.contracts[..at], year)
+        - truth.rebates(unswitched, plan.contracts[..at], year)
+    invariant every done in 0..at {
+      found[start + done].item == plan.contracts[done].name.text
+        and found[start + done].amount
+          == truth.rebate(plan.contracts[done], board, year)
+            - truth.rebate(plan.contracts[done], unswitched, year)
+    }
+
     (before, now) = (outlook.before.tallies[at], outlook.now.tallies[at])
     was = "{percent(contract.rate(before).units)} of {dollars(before.rebated)}"
     note = "Was {was}, and is now {percent(contract.rate(now).units)} of {dollars(now.rebated)}"
@@ -25,6 +56,15 @@ fn entries(plan: Plan) -> List<Entry> {
 }
 
 fn product_entries(product: Product, year: Year) -> List<Entry> {
+  spec choice = truth.as_it_stands(product)
+  spec price_change = truth.paid(truth.choice_of(product, none), year) - truth.paid(choice, year)
+  claim result.size == if product.stage == :switched { 2 } else { 0 }
+  claim if result.size == 2 {
+    result[0].amount == price_change and result[1].amount == -truth.switching_cost(choice)
+  }
+
+  claim result.sum(entry => entry.amount) == own_saving(product, year)
+
   if product.stage != :switched { return [] }
   details = product.details
   (some(offer), some(approval)) = (details.offer, product.approval) else panic("it's switched")
@@ -45,6 +85,24 @@ fn product_entries(product: Product, year: Year) -> List<Entry> {
       amount: -line.switching_cost,
     },
   ]
+}
+
+// What a product saves before any rebate.
+spec fn own_saving(product: Product, year: Year) -> Int {
+  choice = truth.as_it_stands(product)
+  truth.paid(truth.choice_of(product, none), year)
+    - truth.paid(choice, year)
+    - truth.switching_cost(choice)
+}
+
+proof fn own_savings_add_up(products: [Product], year: Year) {
+  spec board = truth.board(products)
+  spec unswitched = truth.unswitched(board)
+  claim truth.switching_costs(unswitched) == 0
+  claim products.sum(product => own_saving(product, year))
+    == truth.invoices(unswitched, year) - truth.invoices(board, year) - truth.switching_costs(board)
+
+  if products.size > 0 { own_savings_add_up(products[..products.size - 1], year) }
 }
 
 pub fn write(plan: Plan) -> Text {
