@@ -141,8 +141,19 @@ pub spec fn Outlook.lists(self, switches: [Switch], today: Date) -> Bool {
   }
 }
 
+// What a search needs to know of such a list, whatever the day.
+pub spec fn Outlook.has_priced_all(self, switches: [Switch]) -> Bool {
+  (every switch in switches {
+    @has_priced(switch)
+      and (switch.product.stage != :switched or switch.on == switch.product.switch_on)
+  })
+    and every later in 0..switches.size {
+      every earlier in 0..later { switches[earlier].product.id != switches[later].product.id }
+    }
+}
+
 pub fn Outlook.switches(self, today: Date) -> List<Switch> {
-  claim @lists(result, today)
+  claim @lists(result, today) and @has_priced_all(result)
 
   offered = @products.filter(product => product.details.offer is not none)
   offered.map(product => @switch(product, product.expected_on(today)))

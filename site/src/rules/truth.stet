@@ -143,6 +143,24 @@ pub spec fn board_with(products: [Product], id: Int, on: Date?) -> [Choice] {
   products.map(it => if it.id == id { choice_of(it, on) } else { as_it_stands(it) })
 }
 
+pub spec fn board_with_two(
+  products: [Product],
+  id: Int,
+  on: Date?,
+  other: Int,
+  other_on: Date?,
+) -> [Choice] {
+  products.map(it => {
+    if it.id == id {
+      choice_of(it, on)
+    } else if it.id == other {
+      choice_of(it, other_on)
+    } else {
+      as_it_stands(it)
+    }
+  })
+}
+
 // A switch that's still to be made is on its planned day, but not before today or its approval.
 pub spec fn expected_day(product: Product, today: Date) -> Date {
   if product.stage == :switched { return product.switch_on }

@@ -31,9 +31,7 @@ pub proof fn one_switch(
 
   if outlook.products.find_where(it => it.id == product.id) is some(at) {
     prove identical(outlook.products[at], product)
-    one_choice(
-      off, made, at, product.details, on, outlook.contracts, outlook.year, change, without, with_it,
-    )
+    one_choice(off, made, at, product.details, on, outlook.contracts, outlook.year, change)
   }
 }
 
@@ -46,26 +44,12 @@ pub proof fn one_choice(
   contracts: [Contract],
   year: Year,
   change: Books,
-  without: Books,
-  with_it: Books,
 ) {
   require at < off.size and identical(off[at], Choice { details, switched_on: none })
   require identical(made, off.with_item_at(at, Choice { details, switched_on: on }))
   require change.are_change(details, on, contracts, year)
-  require with_it.are_sum(without, change, 1) or without.are_sum(with_it, change, -1)
 
-  claim without.are_for(off, contracts, year) == with_it.are_for(made, contracts, year)
-
-  prove truth.invoices(made, year) == truth.invoices(off, year) + change.invoices
-  prove truth.switching_costs(made) == truth.switching_costs(off) + change.switching_costs
-  prove every index, contract in contracts {
-    truth.all_counted(contract, made, year)
-        == truth.all_counted(contract, off, year) + change.tallies[index].counted
-      and truth.all_whole(contract, made, year)
-        == truth.all_whole(contract, off, year) + change.tallies[index].whole
-      and truth.all_rebated(contract, made, year)
-        == truth.all_rebated(contract, off, year) + change.tallies[index].rebated
-  }
+  claim change.are_between(off, made, contracts, year)
 }
 
 pub spec fn Switch.tally(self, at: Int) -> Tally {

@@ -1,5 +1,26 @@
 part of saving
 
+// These books are the difference between two boards.
+pub spec fn Books.are_between(
+  self,
+  from: [Choice],
+  to: [Choice],
+  contracts: [Contract],
+  year: Year,
+) -> Bool {
+  @invoices == truth.invoices(to, year) - truth.invoices(from, year)
+    and @switching_costs == truth.switching_costs(to) - truth.switching_costs(from)
+    and @tallies.size == contracts.size
+    and every at, contract in contracts {
+      @tallies[at].counted
+          == truth.all_counted(contract, to, year) - truth.all_counted(contract, from, year)
+        and @tallies[at].whole
+          == truth.all_whole(contract, to, year) - truth.all_whole(contract, from, year)
+        and @tallies[at].rebated
+          == truth.all_rebated(contract, to, year) - truth.all_rebated(contract, from, year)
+    }
+}
+
 pub proof fn rebates_add_up(books: Books, board: [Choice], contracts: [Contract], year: Year) {
   require books.are_for(board, contracts, year)
 
