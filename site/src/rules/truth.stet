@@ -100,6 +100,14 @@ pub spec fn all_rebated(contract: Contract, board: [Choice], year: Year) -> Int 
   board.sum(choice => rebated(contract, choice, year))
 }
 
+pub spec fn is_met(contract: Contract, tier: Tier, board: [Choice], year: Year) -> Bool {
+  meets(contract, tier, all_counted(contract, board, year), all_whole(contract, board, year))
+}
+
+pub spec fn rate(contract: Contract, board: [Choice], year: Year) -> Int {
+  rate_at(contract, all_counted(contract, board, year), all_whole(contract, board, year))
+}
+
 pub spec fn rebate(contract: Contract, board: [Choice], year: Year) -> Int {
   rebate_at(
     contract,

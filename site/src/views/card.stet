@@ -53,7 +53,7 @@ pub view Card(product: Product) {
 
 view Figures(switch: Switch) {
   live partners = session.partners.get(switch.product.id) else []
-  live drops = drops_caused(switch, session.plan.contracts)
+  live drops = drops_caused(session.outlook, switch)
 
   <p class="net">
     <Signed amount={switch.saving.net()}/>

@@ -72,8 +72,8 @@ view Consequences(product: Product, day: Date) {
   live next_year = session.next_year.switch(product, day)
   live third_year = Outlook.of(session.plan, offset: 2)
   live three_years = session.outlook.three_years_of(product, day, session.next_year, @third_year)
-  live drops = drops_caused(@this_year, session.plan.contracts)
-  live later_drops = drops_caused(@next_year, session.plan.contracts).filter(
+  live drops = drops_caused(session.outlook, @this_year)
+  live later_drops = drops_caused(session.next_year, @next_year).filter(
     later => not @drops.any(drop => drop.contract == later.contract and drop.to <= later.to)
   )
 

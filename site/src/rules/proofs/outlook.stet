@@ -29,6 +29,18 @@ pub proof fn one_switch(
   claim without.are_for(off, outlook.contracts, outlook.year)
     == with_it.are_for(made, outlook.contracts, outlook.year)
 
+  switch_differs(outlook, product, on, change)
+}
+
+pub proof fn switch_differs(outlook: Outlook, product: Product, on: Date, change: Books) {
+  spec off = truth.board_with(outlook.products, product.id, none)
+  spec made = truth.board_with(outlook.products, product.id, on)
+
+  require outlook.has(product)
+  require change.are_change(product.details, on, outlook.contracts, outlook.year)
+
+  claim change.are_between(off, made, outlook.contracts, outlook.year)
+
   if outlook.products.find_where(it => it.id == product.id) is some(at) {
     prove identical(outlook.products[at], product)
     one_choice(off, made, at, product.details, on, outlook.contracts, outlook.year, change)

@@ -1,0 +1,256 @@
+part of warnings
+
+spec fn rate_on(contract: Contract, tally: Tally) -> Int {
+  truth.rate_at(contract, tally.counted, tally.whole)
+}
+
+spec fn Drop.is_from(self, contract: Contract, before: Tally, after: Tally) -> Bool {
+  identical(@contract, contract)
+    and @to < @from
+    and @from.units == rate_on(contract, before)
+    and @to.units == rate_on(contract, after)
+    and @cost == rebate_on(contract, before) - rebate_on(contract, after)
+}
+
+spec fn Warning.is_group(self, contract: Contract, now: Tally) -> Bool {
+  @cause is :by_several(_)
+    and identical(@drop.contract, contract)
+    and @drop.to < @drop.from
+    and @drop.from.units == rate_on(contract, now)
+}
+
+spec fn Warning.is_single(
+  self,
+  contract: Contract,
+  now: Tally,
+  switch: Switch,
+  change: Tally,
+) -> Bool {
+  (ours, everyone) = (now.counted + change.counted, now.whole + change.whole)
+  @cause is :by_one(name)
+    and name == switch.product.details.name.text
+    and identical(@drop.contract, contract)
+    and @drop.to < @drop.from
+    and @drop.from.units == rate_on(contract, now)
+    and @drop.to.units == truth.rate_at(contract, ours, everyone)
+    and @drop.cost
+      == rebate_on(contract, now)
+        - truth.rebate_at(contract, ours, everyone, now.rebated + change.rebated)
+}
+
+spec fn Warning.is_threat(
+  self,
+  contract: Contract,
+  at: Int,
+  now: Tally,
+  pending: [Switch],
+) -> Bool {
+  @is_group(contract, now)
+    or any switch in pending { @is_single(contract, now, switch, switch.tally(at)) }
+}
+
+proof fn threats_are_true(
+  threats: [Warning],
+  at: Size,
+  outlook: Outlook,
+  next_year: Year,
+  pending: [Switch],
+) {
+  require at < outlook.contracts.size
+
+  spec contract = outlook.contracts[at]
+  spec now = outlook.now.tallies[at]
+
+  require every switch in pending {
+    truth.goes_ahead(switch.product, []) and outlook.has_priced(switch)
+  }
+
+  require every warning in threats { warning.is_threat(contract, at, now, pending) }
+
+  claim every warning in threats {
+    warning.is_true(contract, outlook, next_year, pending) and warning.is_risk_to(contract)
+  }
+
+  prove every warning in threats {
+    every switch in pending {
+      if warning.is_single(contract, now, switch, switch.tally(at)) {
+        warning.is_about(switch, contract, outlook)
+      }
+    }
+  } by {
+    unchanged(outlook, switch.product)
+    switch_differs(outlook, switch.product, switch.on, switch.change)
+  }
+}
+
+spec fn dangers_to(contract: Contract) -> [Danger] {
+  contract.tiers.map(tier => Danger.falls_below(tier)) + [Danger.nothing_spent]
+}
+
+spec fn Danger.has(self, contract: Contract, at: Int, switch: Switch) -> Bool {
+  change = switch.tally(at)
+  truth.goes_ahead(switch.product, []) and match self {
+    :falls_below(tier) => if contract.basis == :spend {
+      change.counted < 0
+    } else {
+      change.counted * 10_000 < tier.threshold.units * change.whole
+    }
+    :nothing_spent => contract.basis == :share and change.whole < 0
+  }
+}
+
+spec fn Danger.counted(self, contract: Contract, at: Int, switches: [Switch]) -> Int {
+  switches.sum(it => if @has(contract, at, it) { it.tally(at).counted } else { 0 })
+}
+
+spec fn Danger.whole(self, contract: Contract, at: Int, switches: [Switch]) -> Int {
+  switches.sum(it => if @has(contract, at, it) { it.tally(at).whole } else { 0 })
+}
+
+// The rate once all of this danger's group are switched.
+spec fn Danger.rate(self, contract: Contract, at: Int, now: Tally, switches: [Switch]) -> Int {
+  truth.rate_at(
+    contract,
+    now.counted + @counted(contract, at, switches),
+    now.whole + @whole(contract, at, switches),
+  )
+}
+
+spec fn rate_left(worst: Warning?, contract: Contract, now: Tally) -> Int {
+  if worst is some(warning) { warning.drop.to.units } else { rate_on(contract, now) }
+}
+
+// If this rate is a fall, one of the warnings goes at least as low.
+spec fn covers(warnings: [Warning], contract: Contract, now: Tally, rate: Int) -> Bool {
+  rate >= rate_on(contract, now)
+    or any it in warnings { it.is_risk_to(contract) and it.drop.to.units <= rate }
+}
+
+spec fn cover_dangers(
+  warnings: [Warning],
+  contract: Contract,
+  at: Int,
+  now: Tally,
+  switches: [Switch],
+) -> Bool {
+  every danger in dangers_to(contract) {
+    covers(warnings, contract, now, danger.rate(contract, at, now, switches))
+  }
+}
+
+proof fn only_pending_count(
+  warnings: [Warning],
+  contract: Contract,
+  at: Int,
+  now: Tally,
+  pending: [Switch],
+  switches: [Switch],
+) {
+  require is_permutation(pending, switches.filter(it => it.product.is_in_progress()))
+  require cover_dangers(warnings, contract, at, now, pending)
+
+  claim cover_dangers(warnings, contract, at, now, switches)
+
+  prove every danger in dangers_to(contract) {
+    danger.counted(contract, at, pending) == danger.counted(contract, at, switches)
+      and danger.whole(contract, at, pending) == danger.whole(contract, at, switches)
+  } by {
+    same_group(danger, contract, at, pending, switches)
+  }
+}
+
+proof fn same_group(
+  danger: Danger,
+  contract: Contract,
+  at: Int,
+  pending: [Switch],
+  switches: [Switch],
+) {
+  spec kept = switches.filter(it => it.product.is_in_progress())
+
+  require is_permutation(pending, kept)
+
+  claim danger.counted(contract, at, pending) == danger.counted(contract, at, switches)
+  claim danger.whole(contract, at, pending) == danger.whole(contract, at, switches)
+
+  prove danger.counted(contract, at, kept) == danger.counted(contract, at, switches)
+  prove danger.whole(contract, at, kept) == danger.whole(contract, at, switches)
+}
+
+// No choice of switches comes nearer to a danger than its own group does.
+proof fn group_is_worst(
+  contract: Contract,
+  at: Int,
+  switches: [Switch],
+  dropped: [Int],
+  tier: Tier,
+) {
+  spec below = Danger.falls_below(tier)
+  spec counted = added_counted(switches, at, dropped)
+  spec whole = added_whole(switches, at, dropped)
+  spec share = tier.threshold.units
+
+  claim if contract.basis == :spend { below.counted(contract, at, switches) <= counted }
+  claim if contract.basis == :share {
+    below.counted(contract, at, switches) * 10_000 - share * below.whole(contract, at, switches)
+      <= counted * 10_000 - share * whole
+  }
+
+  claim if contract.basis == :share { Danger.nothing_spent.whole(contract, at, switches) <= whole }
+
+  if switches.size > 0 {
+    group_is_worst(contract, at, switches[..switches.size - 1], dropped, tier)
+  }
+}
+
+// Tiers rise, so a contract pays at least a tier's rate just when that tier is met.
+proof fn rate_follows_tier(contract: Contract, tier: Tier, ours: Int, everyone: Int) {
+  require contract.tiers.has(tier) and tier.rate > 0
+
+  claim truth.meets(contract, tier, ours, everyone)
+    == (truth.rate_at(contract, ours, everyone) >= tier.rate.units)
+}
+
+proof fn some_danger_is_met(
+  contract: Contract,
+  at: Int,
+  now: Tally,
+  switches: [Switch],
+  dropped: [Int],
+  tier: Tier,
+) {
+  spec below = Danger.falls_below(tier)
+  spec empty = Danger.nothing_spent
+
+  require contract.tiers.has(tier) and tier.rate > 0
+  require truth.meets(contract, tier, now.counted, now.whole)
+  require not truth.meets(
+    contract,
+    tier,
+    now.counted + added_counted(switches, at, dropped),
+    now.whole + added_whole(switches, at, dropped),
+  )
+
+  claim tier.rate.units <= rate_on(contract, now)
+  claim any danger in dangers_to(contract) {
+    danger.rate(contract, at, now, switches) < tier.rate.units
+  }
+
+  group_is_worst(contract, at, switches, dropped, tier)
+  rate_follows_tier(contract, tier, now.counted, now.whole)
+  rate_follows_tier(
+    contract,
+    tier,
+    now.counted + below.counted(contract, at, switches),
+    now.whole + below.whole(contract, at, switches),
+  )
+  rate_follows_tier(
+    contract,
+    tier,
+    now.counted + empty.counted(contract, at, switches),
+    now.whole + empty.whole(contract, at, switches),
+  )
+  prove dangers_to(contract).has(below) and dangers_to(contract).has(empty)
+  prove below.rate(contract, at, now, switches) < tier.rate.units
+    or empty.rate(contract, at, now, switches) < tier.rate.units
+}
