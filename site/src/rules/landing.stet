@@ -1,7 +1,8 @@
 // Where a card is put down, whether by dragging, by the keys or from its menu.
 import time { Date }
 import ./plan { Plan, Problem }
-import ./product { Stage }
+import ./product { Product, Stage }
+import ./truth
 
 // The column that a card is going to, and the card that it will be above.
 pub data Landing { stage: Stage, before: Int? }
@@ -25,6 +26,15 @@ pub fn Landing.apply(self, edit plan: Plan, id: Int, switch_on: Date? = none) {
     }
   }
 
+  // So the choices are those that its figure and its preview were worked out for, in some order.
+  claim if succeeds {
+    every product in was.products {
+      on = if @stage == :switched { some(switch_on else product.switch_on) } else { none }
+      product.id != id
+        or is_permutation(truth.board(plan.products), truth.board_with(was.products, id, on))
+    }
+  }
+
   // An approved product is never held back, from the day of its approval on.
   spec is_cleared = any product in was.products {
     product.id == id
@@ -36,5 +46,15 @@ pub fn Landing.apply(self, edit plan: Plan, id: Int, switch_on: Date? = none) {
 
   planned = plan.product(id)?.switch_on else fail Problem.gone
   plan.move(id, @stage, switch_on else planned)
+  spec made_on = if @stage == :switched { some(switch_on else planned) } else { none }
+  prove identical(truth.board(plan.products), truth.board_with(was.products, id, made_on))
+  spec moved = plan.products
   plan.reorder(id, @before)
+  proof board_follows_cards(plan.products, moved)
+}
+
+proof fn board_follows_cards(one: [Product], other: [Product]) {
+  require is_permutation(one, other)
+
+  claim is_permutation(truth.board(one), truth.board(other))
 }

@@ -1,5 +1,6 @@
 import ./contract { Tier }
 import ./helpers { day, deal, plan_of, supply }
+import ./landing { Landing }
 import ./name { named }
 
 fn three_products() -> Plan {
@@ -20,13 +21,13 @@ fn three_products() -> Plan {
 }
 
 type Id = Int where 1 <= it <= 3
-data Drag { id: Id, stage: Stage, day: u8, before: Id? }
+data Drag { id: Id, stage: Stage, day: u8?, before: Id? }
 
 test "any drags give the total of going straight to where they ended" (drags: List<Drag>) {
   var dragged = three_products()
   for drag in drags {
-    dragged.move(drag.id, drag.stage, dragged.year().day(drag.day))
-    dragged.reorder(drag.id, drag.before.map(id => Int(id)))
+    landing = Landing { stage: drag.stage, before: drag.before.map(id => Int(id)) }
+    landing.apply(edit dragged, drag.id, switch_on: drag.day.map(at => dragged.year().day(at)))
   }
 
   var direct = three_products()
