@@ -32,9 +32,11 @@ pub fn clinic() -> Plan {
   plan
 }
 
-pub fn open_clinic() -> BrowserTab {
+pub fn open_clinic() -> BrowserTab { open_plan(clinic()) }
+
+pub fn open_plan(plan: Plan) -> BrowserTab {
   tab = open_blank_tab()
-  tab.store(:local, "plan", json.encode(clinic()))
+  tab.store(:local, "plan", json.encode(plan))
   tab.visit("/")
   tab
 }

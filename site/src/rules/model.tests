@@ -223,3 +223,23 @@ pub fn with_only(plan: Plan, switched: [Int], among: [Int]) -> Dates {
 pub fn offered_ids(plan: Plan) -> List<Int> {
   plan.products.filter(it => it.details.offer is not none).map(it => it.id).sorted()
 }
+
+// Each pair's two ids, its figures for each alone, and its figure for both.
+pub fn model_pairs(plan: Plan) -> List<(Int, Int, Int, Int, Int)> {
+  var found = List<(Int, Int, Int, Int, Int)>()
+  ids = offered_ids(plan)
+  for at, second in ids {
+    for first in ids[..at] {
+      both = [first, second]
+      neither = model_saving(plan, with_only(plan, [], both))
+      first_alone = model_saving(plan, with_only(plan, [first], both)) - neither
+      second_alone = model_saving(plan, with_only(plan, [second], both)) - neither
+      together = model_saving(plan, with_only(plan, both, both)) - neither
+      if first_alone <= 0 and second_alone <= 0 and together > 0 {
+        found.push((first, second, first_alone, second_alone, together))
+      }
+    }
+  }
+
+  found.sorted_by(pair => -pair.4)
+}

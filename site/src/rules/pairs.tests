@@ -1,7 +1,7 @@
 import time
 import ./contract { Tier }
 import ./helpers { day, deal, plan_of, supply }
-import ./model { board_from, model_saving, model_today, offered_ids, with_only }
+import ./model { board_from, model_pairs, model_today }
 import ./plan { Plan }
 
 fn pairs_in(plan: Plan, today: time.Date) -> List<(Int, Int, Int, Int, Int)> {
@@ -34,25 +34,6 @@ test "two switches that unlock a rebate are a pair, before, between and after" {
   expect pairs_in(plan, today) == expected
   plan.move(1, :switched, today)
   expect pairs_in(plan, today) == expected
-}
-
-fn model_pairs(plan: Plan) -> List<(Int, Int, Int, Int, Int)> {
-  var found = List<(Int, Int, Int, Int, Int)>()
-  ids = offered_ids(plan)
-  for at, second in ids {
-    for first in ids[..at] {
-      both = [first, second]
-      neither = model_saving(plan, with_only(plan, [], both))
-      first_alone = model_saving(plan, with_only(plan, [first], both)) - neither
-      second_alone = model_saving(plan, with_only(plan, [second], both)) - neither
-      together = model_saving(plan, with_only(plan, both, both)) - neither
-      if first_alone <= 0 and second_alone <= 0 and together > 0 {
-        found.push((first, second, first_alone, second_alone, together))
-      }
-    }
-  }
-
-  found.sorted_by(pair => -pair.4)
 }
 
 test "the pairs are those that trying every two products finds" {
