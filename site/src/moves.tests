@@ -1,5 +1,7 @@
+import json
 import test_tabs { BrowserTab, css, open_tab, wait }
 import ./clinic { alerts, cards, open_clinic, pick, switch, totals }
+import ./rules/helpers { plan_of, supply }
 
 with test_tabs
 
@@ -123,4 +125,38 @@ test "an approval that's withdrawn in another tab stops a switch that was under 
   tab.click("Switch")
   expect alerts(tab) == ["This product's clinical approval has to be recorded first."]
   expect cards(tab, "switched").is_empty() and cards(other, "switched").is_empty()
+}
+
+test "an approval keeps the day that's given, and allows a switch from then" {
+  tab = open_clinic()
+  pick(tab, "Pumps", "Move to Switched")
+  tab.type("Approved by", "Dr. Lund")
+  tab.type("Date of approval", "2027-02-03")
+  tab.click("Record approval")
+  tab.type("Date of the switch", "2027-02-03")
+  tab.click("Switch")
+  expect cards(tab, "switched") == ["Pumps"]
+  tab.click("Approval of Pumps")
+  expect tab.texts(css(".record")) == ["Approved by Dr. Lund on Feb 3, 2027."]
+}
+
+test "an approval isn't recorded for a replacement that another tab put in meanwhile" {
+  tab = open_clinic()
+  pick(tab, "Pumps", "Move to Approved")
+  tab.type("Approved by", "Dr. Lund")
+  other = open_tab("/")
+  pick(other, "Pumps", "Edit")
+  other.type("Replacement item", "Untested pumps")
+  other.click("Save product")
+  tab.click("Record approval")
+  expect alerts(tab) == ["The replacement has changed since this approval was begun."]
+  expect cards(other, "approved") == ["Gloves"]
+}
+
+test "a form starts over if another tab opens a board where its id is another product" {
+  tab = open_clinic()
+  pick(tab, "Gloves", "Edit")
+  expect tab.value("Name") == "Gloves"
+  tab.store(:local, "plan", json.encode(plan_of([supply("Gowns", 1, 2, 3)], [])))
+  expect tab.value("Name") == "Gowns"
 }

@@ -104,6 +104,21 @@ test "a thin margin is pointed out with nothing in progress" {
   expect causes(plan) == [(:thin_margin(300_00), 415_00)]
 }
 
+test "a date is a close call only for a threshold that the switch takes spending from" {
+  var plan = hospital()
+  plan.put_contract(Contract {
+    ..deal("Acme", [Tier { threshold: 990, rate: 5 }], category: "Surgery"),
+    name: named("Packs"),
+  })
+
+  _ = plan.add(supply("Packs", 100, 10, 9, category: "Surgery"), day("2027-01-01"))
+  outlook = Outlook.of(plan)
+
+  // The gloves leave Acme exactly $8,000. The packs are close too, but not for this reason.
+  calls = close_calls(outlook.switch(plan.products[0], day("2027-01-01")), plan.contracts)
+  expect calls.map(it => (it.cause, it.drop.cost)) == [(:thin_margin(0), 400_00)]
+}
+
 test "a warning is given just when the model's rate falls" (seed: u32) {
   plan = board_from(seed)
   warnings = warnings_of(plan, model_today())

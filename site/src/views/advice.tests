@@ -1,5 +1,9 @@
 import test_tabs { BrowserTab, css }
-import ../clinic { open_clinic, pick, switch }
+import ../clinic { clinic, open_clinic, open_plan, pick, switch }
+import ../rules/contract { Contract, Tier }
+import ../rules/details { Details, Offer }
+import ../rules/helpers { day, deal, supply }
+import ../rules/name { named }
 
 with test_tabs
 
@@ -43,15 +47,19 @@ test "a pair is pointed out, and followed until both halves are switched" {
   expect tab.texts(css(".pair-note p")) == ["Both are switched. Keep them that way."]
   expect tab.texts(css(".pair-note dd")) == figures
   expect tab.texts(css(".total dd")) == ["+$1,821.50"]
+  pick(tab, "Tubes", "Move to Approved")
+  expect tab.texts(css(".pair-note p")) == ["Switch Tubes to finish the pair."]
 }
 
 test "a card shows what its own switch adds, given the others" {
   tab = open_clinic()
+  expect tab.count(css("#product-2 .loss")) == 1 and tab.count(css("#product-2 .gain")) == 0
   expect tab.texts(css("#product-2 :is(.signed, dd)"))
     == ["−$832.00", "$0.00", "−$732.00", "−$100.00"]
   switch(tab, "Tubes")
   expect tab.texts(css("#product-2 :is(.signed, dd)"))
     == ["+$2,919.50", "$0.00", "+$3,019.50", "−$100.00"]
+  expect tab.count(css("#product-2 .loss")) == 0 and tab.count(css("#product-2 .gain")) == 1
 }
 
 test "a threshold can be close, or at risk from two switches together" {
@@ -79,4 +87,59 @@ test "a threshold can be close, or at risk from two switches together" {
     "Acme deal: 10% is close",
     "There's $2,680.00 to spare. Past that it pays 2%, which is $7,468.00 less.",
   ]
+}
+
+test "what's lost comes first, then the most that's at stake, and the rest can be shown" {
+  var plan = clinic()
+  for (name, tier) in [
+    ("A", Tier { threshold: 70_000, rate: 3 }),
+    ("B", Tier { threshold: 99_000, rate: 1 }),
+    ("C", Tier { threshold: 70_000, rate: 20 }),
+    ("D", Tier { threshold: 70_000, rate: 2 }),
+  ] {
+    plan.put_contract(Contract { ..deal("Acme", [tier]), name: named(name) })
+  }
+
+  tab = open_plan(plan)
+  switch(tab, "Pumps")
+  first: List<Text> = [
+    "B: 1% is lost",
+    "C: 20% is at risk",
+    "Acme deal: 10% is at risk",
+    "A: 3% is at risk",
+  ]
+  expect tab.texts(css(".warning-note b")) == first
+  tab.click("Show more (1 hidden)")
+  expect tab.texts(css(".warning-note b")) == first + ["D: 2% is at risk"]
+}
+
+test "a lower rate that pays more says so" {
+  var plan = clinic()
+  plan.remove_contract(named("Acme deal"))
+  tiers: List<Tier> = [Tier { threshold: 0, rate: 9 }, Tier { threshold: 90, rate: 10 }]
+  plan.put_contract(
+    deal("Bolt", tiers, basis: :share, category: "Apparel", is_bundled: true),
+    replacing: named("Bolt deal"),
+  )
+  for (name, quantity) in [("Masks", 100), ("Caps", 50)] {
+    details = Details {
+      ..supply(name, quantity, 10, 10, category: "Apparel"),
+      supplier: named("Bolt"),
+    }
+
+    _ = plan.add(
+      Details {
+        ..details,
+        offer: details.offer.map(it => Offer { ..it, supplier: named("Cole") }),
+      },
+      day("2027-03-01"),
+    )
+  }
+
+  tab = open_plan(plan)
+  for product in ["Caps", "Gloves"] { switch(tab, product) }
+
+  // Bolt paid 10% of $1,500. It has lost a third of the apparel, and pays 9% of $1,000 + $32,940.
+  expect warnings(tab)
+    == ["Bolt deal: 10% is lost", "After the switches so far it pays 9%, which is $2,904.60 more."]
 }

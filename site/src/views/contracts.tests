@@ -1,5 +1,8 @@
 import test_tabs { BrowserTab, css }
-import ../clinic { open_clinic, switch }
+import ../clinic { clinic, open_clinic, open_plan, switch }
+import ../rules/contract { Tier }
+import ../rules/helpers { deal }
+import ../rules/name { named }
 
 with test_tabs
 
@@ -30,4 +33,16 @@ test "each contract shows its terms and its working" {
 
   // $3,843 of $14,823 is 25.9259%, which is rounded down.
   expect working(tab, 2)[1] == "Now | 25.92% | 0% | $3,843.00 | $0.00"
+}
+
+test "a bundled contract is measured on its category, and paid on everything" {
+  var plan = clinic()
+  bundled =
+    deal("Acme", [Tier { threshold: 30_000, rate: 3 }], category: "Gloves", is_bundled: true)
+  plan.put_contract(bundled, replacing: named("Acme deal"))
+  tab = open_plan(plan)
+  tab.click("Contracts")
+  expect tab.texts(css(".terms"))[0]
+    == "Earned by spending with Acme on Gloves. Paid on what's bought from Acme in every category."
+  expect working(tab, 1)[1] == "Now | $36,600.00 | 3% | $100,000.00 | $3,000.00"
 }

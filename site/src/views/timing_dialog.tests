@@ -1,5 +1,6 @@
 import test_tabs { BrowserTab, css }
-import ../clinic { alerts, open_clinic, totals }
+import ../clinic { alerts, clinic, open_clinic, open_plan, switch, totals }
+import ../rules/helpers { day, first_day }
 
 with test_tabs
 
@@ -59,4 +60,37 @@ test "a switch can't be planned for yesterday" {
   tab.type("Date of the switch", "2027-02-28")
   tab.click("Save date")
   expect alerts(tab) == ["A planned date can't be in the past."]
+}
+
+test "a switch that has been made can be given the earlier day that it really happened" {
+  tab = open_clinic()
+  switch(tab, "Gloves")
+  tab.click("Change the date for Gloves")
+  tab.type("Date of the switch", "2027-02-20")
+  tab.click("Save date")
+  expect alerts(tab).is_empty()
+  expect tab.texts(css("#product-1 footer button"))[0] == "Feb 20, 2027"
+}
+
+test "neither the date that's offered nor the best one has passed" {
+  var plan = clinic()
+  plan.first_day = first_day("2026-07-01")
+  plan.redate(1, day("2027-02-16"))
+  tab = open_plan(plan)
+  tab.click("Change the date for Gloves")
+  expect tab.value("Date of the switch") == "2027-03-01"
+
+  // Every day since the middle of December would have done as well.
+  expect tab.is_visible("Best for this year: Mar 1")
+}
+
+test "a rate that falls this year, and further next year, is flagged for both" {
+  tab = open_clinic()
+  for product in ["Pumps", "Tubes"] { switch(tab, product) }
+  tab.click("Change the date for Gloves")
+
+  // Acme keeps $67,060 this year, which earns 2%, and $48,760 next year, which earns nothing.
+  tab.type("Date of the switch", "2027-08-31")
+  expect tab.texts(css("dialog .flag"))
+    == ["Loses the 10% tier of Acme deal", "Loses the 10% tier of Acme deal next year"]
 }
