@@ -98,6 +98,8 @@ pub fn Outlook.switch(self, product: Product, on: Date) -> Switch {
   change = @change(product.details, on)
   with_it = without.plus(change)
   saving = Saving.between(without, with_it, @contracts)
+
+  // The books without it are today's, less its own change if it has been made.
   prove if @has(product) {
     without.are_for(truth.board_with(@products, product.id, none), @contracts, @year)
   } by {
@@ -115,6 +117,7 @@ pub fn Outlook.switch(self, product: Product, on: Date) -> Switch {
     unchanged(self, product)
   }
 
+  // Adding its change gives the books with it, and true books give true rebates.
   prove if @has(product) {
     saving.is_between(
       truth.board_with(@products, product.id, none),
@@ -216,6 +219,7 @@ pub proof fn saving_with_is_true(outlook: Outlook, books: Books, board: [Choice]
     saving.is_between(before, board, outlook.contracts, outlook.year)
   }
 
+  // True books give true rebates, on both sides.
   rebates_add_up(outlook.before, before, outlook.contracts, outlook.year)
   rebates_add_up(books, board, outlook.contracts, outlook.year)
 }

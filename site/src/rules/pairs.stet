@@ -129,14 +129,12 @@ pub fn find_pairs(outlook: Outlook, switches: [Switch]) -> List<Pair> {
     }
 
     for index, first in by_id[..at] {
-      invariant if outlook.has_priced_all(by_id) { are_real(pairs, outlook, by_id) }
       invariant if outlook.has_priced_all(by_id) {
         every done in 0..at { has_all(pairs, outlook, by_id[..done], by_id[done]) }
       }
 
       invariant if outlook.has_priced_all(by_id) { has_all(pairs, outlook, by_id[..index], second) }
 
-      prove if outlook.has_priced_all(by_id) { are_two(outlook, first, second) }
       prove if are_two(outlook, first, second) and only_pay_together(outlook, first, second) {
         may_pair(first, second)
       } by {

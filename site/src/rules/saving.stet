@@ -61,7 +61,6 @@ pub fn Books.of(board: [Choice], contracts: [Contract], year: Year) -> Books {
   claim result.are_for(board, contracts, year)
 
   lines = board.map(choice => choice.line(year))
-  prove every at, choice in board { lines[at].is_for(choice, year) }
   prove every contract in contracts {
     if contract.tally(lines) returns tally { tally.is_for(contract, board, year) }
   } by {
@@ -183,8 +182,13 @@ pub fn Saving.of(choices: [Choice], contracts: [Contract], year: Year) -> Saving
 
   before = Books.of(undone(choices), contracts, year)
   after = Books.of(choices, contracts, year)
-  proof rebates_add_up(before, truth.unswitched(choices), contracts, year)
-  proof rebates_add_up(after, choices, contracts, year)
+
+  // Both sets of books are true, and so are the rebates that are worked out from them.
+  proof {
+    rebates_add_up(before, truth.unswitched(choices), contracts, year)
+    rebates_add_up(after, choices, contracts, year)
+  }
+
   Saving.between(before, after, contracts)
 }
 

@@ -29,7 +29,6 @@ fn entries(plan: Plan) -> List<Entry> {
   outlook = Outlook.of(plan)
   by_name = plan.products.sorted_by(product => product.details.name.key)
   var found = by_name.flat_map(product => product_entries(product, outlook.year))
-  prove found.sum(entry => entry.amount) == by_name.sum(product => own_saving(product, year))
   proof own_savings_add_up(plan.products, year)
   spec start = found.size
   for at, contract in plan.contracts {

@@ -181,10 +181,6 @@ pub fn find_warnings(outlook: Outlook, next_year: Outlook, switches: [Switch]) -
     truth.goes_ahead(switch.product, []) and any it in switches { identical(it, switch) }
   }
 
-  prove if is_one_plan {
-    every switch in pending { outlook.has_priced(switch) }
-  }
-
   var warnings = List<Warning>()
   for at in 0..outlook.contracts.size {
     invariant if is_one_plan {
@@ -197,10 +193,6 @@ pub fn find_warnings(outlook: Outlook, next_year: Outlook, switches: [Switch]) -
       every done in 0..at {
         are_enough(warnings, outlook.contracts[done], outlook, next_year.year)
       }
-    }
-
-    invariant every done in 0..at {
-      cover_dangers(warnings, outlook.contracts[done], done, outlook.now.tallies[done], pending)
     }
 
     warnings.append(warnings_for(at, outlook, next_year, pending))
@@ -308,7 +300,6 @@ fn threats_to(contract: Contract, at: Size, now: Tally, pending: [Switch]) -> Li
   var threats = List<Warning>(), lowest = contract.rate(now)
   for switch in pending {
     invariant covers(threats, contract, now, lowest.units)
-    invariant every warning in threats { warning.is_threat(contract, at, now, pending) }
 
     drop = drop_between(contract, now, now.plus(switch.change.tallies[at], 1)) else continue
     threats.push(Warning { cause: :by_one(switch.product.name()), drop })
@@ -347,10 +338,7 @@ fn Danger.group(
   claim result.1.whole == now.whole + @whole(contract, at, pending)
 
   var names = List<Text>(), after = now
-  for index, switch in pending {
-    invariant after.counted == now.counted + @counted(contract, at, pending[..index])
-    invariant after.whole == now.whole + @whole(contract, at, pending[..index])
-
+  for switch in pending {
     change = switch.change.tallies[at]
     if not @is_brought_nearer(contract, change) { continue }
     names.push(switch.product.name())

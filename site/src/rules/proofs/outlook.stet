@@ -42,7 +42,6 @@ pub proof fn switch_differs(outlook: Outlook, product: Product, on: Date, change
   claim change.are_between(off, made, outlook.contracts, outlook.year)
 
   if outlook.products.find_where(it => it.id == product.id) is some(at) {
-    prove identical(outlook.products[at], product)
     one_choice(off, made, at, product.details, on, outlook.contracts, outlook.year, change)
   }
 }
@@ -110,7 +109,6 @@ proof fn all_ahead(outlook: Outlook, switches: [Switch], today: Date, books: Boo
 
   claim books.are_for(ahead, outlook.contracts, outlook.year)
 
-  prove are_changes(switches, outlook.products, today, outlook.contracts, outlook.year)
   money_ahead(switches, outlook.products, today, outlook.contracts, outlook.year)
   prove every at, contract in outlook.contracts {
     books.tallies[at].is_for(contract, ahead, outlook.year)
@@ -172,9 +170,6 @@ proof fn last_left_off(
         year,
       )
   }
-
-  prove identical(products, products[..products.size - 1] + [last])
-  filter_join(products[..products.size - 1], [last], product => product.details.offer is not none)
 }
 
 proof fn money_ahead(

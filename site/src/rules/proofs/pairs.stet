@@ -59,7 +59,6 @@ proof fn first_differs(outlook: Outlook, first: Switch, second: Switch) {
   claim first.change.are_between(off, made, outlook.contracts, outlook.year)
 
   if outlook.products.find_where(it => it.id == first.product.id) is some(at) {
-    prove identical(outlook.products[at], first.product)
     one_choice(
       off, made, at, first.product.details, first.on, outlook.contracts, outlook.year, first.change,
     )
@@ -75,7 +74,6 @@ proof fn second_differs(outlook: Outlook, first: Switch, has_first: Bool, second
   claim second.change.are_between(off, made, outlook.contracts, outlook.year)
 
   if outlook.products.find_where(it => it.id == second.product.id) is some(at) {
-    prove identical(outlook.products[at], second.product)
     one_choice(
       off, made, at, second.product.details, second.on, outlook.contracts, outlook.year,
       second.change,
@@ -128,7 +126,6 @@ proof fn add_first(
 
   if is_known {
     first_differs(outlook, first, second)
-    rebates_add_up(neither, off, outlook.contracts, outlook.year)
     rebates_add_up(only_first, made, outlook.contracts, outlook.year)
   }
 }

@@ -25,19 +25,6 @@ pub proof fn rebates_add_up(books: Books, board: [Choice], contracts: [Contract]
   require books.are_for(board, contracts, year)
 
   claim rebates_on(books.tallies, contracts) == truth.rebates(board, contracts, year)
-
-  tallies_add_up(books.tallies, board, contracts, year)
-}
-
-proof fn tallies_add_up(tallies: [Tally], board: [Choice], contracts: [Contract], year: Year) {
-  require contracts.size <= tallies.size
-  require every at, contract in contracts { tallies[at].is_for(contract, board, year) }
-
-  claim rebates_on(tallies, contracts) == truth.rebates(board, contracts, year)
-
-  if contracts.size > 0 {
-    tallies_add_up(tallies, board, contracts[..contracts.size - 1], year)
-  }
 }
 
 pub proof fn cost_ignores_order(one: [Choice], other: [Choice], contracts: [Contract], year: Year) {

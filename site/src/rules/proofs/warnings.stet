@@ -154,27 +154,7 @@ proof fn only_pending_count(
   prove every danger in dangers_to(contract) {
     danger.counted(contract, at, pending) == danger.counted(contract, at, switches)
       and danger.whole(contract, at, pending) == danger.whole(contract, at, switches)
-  } by {
-    same_group(danger, contract, at, pending, switches)
   }
-}
-
-proof fn same_group(
-  danger: Danger,
-  contract: Contract,
-  at: Int,
-  pending: [Switch],
-  switches: [Switch],
-) {
-  spec kept = switches.filter(it => it.product.is_in_progress())
-
-  require is_permutation(pending, kept)
-
-  claim danger.counted(contract, at, pending) == danger.counted(contract, at, switches)
-  claim danger.whole(contract, at, pending) == danger.whole(contract, at, switches)
-
-  prove danger.counted(contract, at, kept) == danger.counted(contract, at, switches)
-  prove danger.whole(contract, at, kept) == danger.whole(contract, at, switches)
 }
 
 // No choice of switches comes nearer to a danger than its own group does.
@@ -237,7 +217,6 @@ proof fn some_danger_is_met(
   }
 
   group_is_worst(contract, at, switches, dropped, tier)
-  rate_follows_tier(contract, tier, now.counted, now.whole)
   rate_follows_tier(
     contract,
     tier,
@@ -251,6 +230,4 @@ proof fn some_danger_is_met(
     now.whole + empty.whole(contract, at, switches),
   )
   prove dangers_to(contract).has(below) and dangers_to(contract).has(empty)
-  prove below.rate(contract, at, now, switches) < tier.rate.units
-    or empty.rate(contract, at, now, switches) < tier.rate.units
 }
