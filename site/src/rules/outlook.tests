@@ -1,4 +1,12 @@
+import csv
+import ./contract { Tier }
+import ./helpers { day, deal, plan_of, supply }
 import ./model { board_from, dates_of, model_saving, model_today, offered_ids, with_only }
+import ./pairs { find_pairs }
+import ./plan { max_products }
+import ./statement
+import ./timing
+import ./warnings { find_warnings }
 
 test "the total and the three-year total match the model" (seed: u32) {
   plan = board_from(seed)
@@ -23,4 +31,30 @@ test "the forecast is the total with all that's in progress switched" (seed: u32
   forecast = outlook.forecast(outlook.switches(model_today()))
   ids = plan.products.filter(it => it.stage is :on_trial | :approved).map(it => it.id)
   expect outlook.saving_with(forecast).net() == model_saving(plan, with_only(plan, ids, ids))
+}
+
+// The proofs only cover calls that return.
+test "no figure overflows with every price, cost, threshold and rate at its limit" {
+  set_time_limit(120s)
+  (today, billion) = (day("2027-01-01"), 1_000_000_000_00)
+  products = List.filled_by(max_products, at => {
+    supply("{at}", 1_000_000_000, 1, 1, switching_cost: 1_000_000_000)
+  })
+
+  var plan = plan_of(products, [
+    deal("Acme", [Tier { threshold: 99.8, rate: 100 }], basis: :share, category: "Gloves"),
+    deal("Cole", [Tier { threshold: 1_000_000_000, rate: 100 }]),
+    deal("Bolt", [Tier { threshold: 100, rate: 100 }], basis: :share, category: "Gloves"),
+  ])
+  plan.move(1, :switched, today)
+  for id in 2..=max_products { plan.move(id, :approved, today) }
+
+  outlook = Outlook.of(plan)
+  switches = outlook.switches(today)
+  expect outlook.saving_with(outlook.forecast(switches)).net() == -500 * billion
+  expect three_year_saving(plan).net() == -4 * billion
+  expect timing.options(outlook, plan.products[1])[0].net == -500 * billion
+  expect find_warnings(outlook, Outlook.of(plan, offset: 1), switches).size == max_products - 1
+  expect find_pairs(outlook, switches).is_empty()
+  expect csv.rows(statement.write(plan), ',').map(row => row[3]).last() == "-2000000000.00"
 }
