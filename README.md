@@ -27,42 +27,63 @@ another tab changes the board.
 
 ## The rules that it keeps
 
-The proofs are about the code in site/src/rules, and about calls that return. That no sum overflows
-rests on the limits below, and is only tested. So is all that the page draws.
+The proofs are about the code in site/src/rules, and about calls that return. They measure each figure
+against truth.stet, a plain statement of what a year costs, which calls none of the code that it
+judges. Three things are only tested throughout: that no sum overflows within the limits below, that
+two spellings of a name match, and all that the page does, which includes reading forms and CSV
+files, passing the rules the right board and day, and drawing their answers.
 
 **A reported saving includes rebate changes and switching costs, to the cent.**
 - Proved: the year's total is its cost with no switches less its cost with them, where a cost is
-  invoices plus switching costs less every contract's rebate. With nothing switched, it's zero.
-- Proved: each unit is bought once, at its supplier's price, and a switch bears its whole cost.
-- Proved: a rebate is the best rate among the tiers that are met, rounded to the nearest cent. None
-  is paid unless a tier is met, and none is more than the spending that it's paid on.
-- Only tested: counting a year's days, which purchases come under a contract, and whether they meet
-  a tier. The claims share that code, so it's checked against hand-worked cases and a separate model.
-- Only tested, against that model: the figures on the cards, the forecast, the three-year total and
-  the statement's lines.
+  invoices plus switching costs less every contract's rebate. Each of those parts is right too. With
+  nothing switched, the total is zero.
+- Proved: so is all that goes into a cost. That's a year's dates and days, how many units move, which
+  purchases come under a contract, and whether they meet a tier. A rebate is the highest such tier's
+  rate, rounded to the nearest cent, and is never more than the spending that it's paid on.
+- Proved: a card's figure, each day on its chart, the drag preview, the forecast, both three-year
+  totals and a pair's figures are each the true difference between the boards that they compare.
+- Proved: the amounts on the statement's lines are true, and add up to the total. Its notes, and
+  writing it as CSV, are only tested.
 
 **A product can't be switched without its recorded clinical approval.**
-- Proved: every approved or switched product has an approval for the replacement that's on its card
-  now, and no switch is dated before its approval. An approved product is never refused a switch from
-  that day on. A saved board is checked against the same rules as it's read.
+- Proved: every approved or switched product has an approval for the product, supplier and item that
+  are on its card now, and no switch is dated before its approval. An approved product is never
+  refused a switch from that day on.
+- Proved: within a board, only recording an approval adds one, and only moving or redating a card
+  makes a switch. An import never approves, switches or redates anything. It only changes the cards
+  that it names, and only withdraws an approval if the replacement has changed.
+- Checked at run time: a saved board is held to the first of those rules as it's read, and is refused
+  if it breaks it. Opening a file, Undo and Redo put a whole board in place, with its approvals.
 - The page records who approved, as it's typed. It can't know that they really did.
 
 **The same choices and dates give the same total, in whatever order the cards were moved.**
-- Proved: a move sets one card's stage and date and changes no other card, reordering changes no
-  card, and two boards with the same year, contracts and choices have the same total.
+- Proved: putting a card down sets its stage and date, and changes nothing else but the cards' order.
+  If it's refused, nothing changes. Two boards with the same year, contracts and choices have the
+  same total.
+- Proved: approving, withdrawing, redating, editing, adding or removing a product leaves every other
+  card as it was, and changing a contract leaves them all.
 
 **Warnings and pairs.**
-- Proved: in every pair that's shown, neither half's figure is a gain and their joint figure is.
-- Only tested, against the model: that those figures are right, that no pair is missed, and that a
-  tier that's lost or at risk gets its warning. Margins that are close have hand-worked cases.
+- Proved: a contract gets a warning if its rate has fallen, or falls next year, or if a tier that
+  pays something is at risk or close, as those are defined below. A card is flagged for just the
+  contracts whose rates its switch lowers.
+- Proved: the rates and the amount are true in a warning of a tier that's lost, goes next year or is
+  at risk from one switch. So are the rates and the spare spending for one that's close.
+- Only tested: the names, lower rate and amount in a warning about several switches, the amount for a
+  tier that's close, the date dialog's close calls, and the order of both lists.
+- Proved: every two switches that only pay together are listed as a pair, and no others are.
 
-The page tests use a small board whose figures were worked out by hand. They cover dragging, the
-keys, mistakes in forms, files, two tabs at once, a phone's width and the largest board.
+The rules are also compared with a separate model, on generated boards that have various contract
+years, three suppliers, products with no offer, and thresholds that are met exactly. The page's
+figures are read back against that model, and against a small board that was worked out by hand. The
+page tests also cover dragging, the keys, mistakes in forms, files, two tabs at once, a phone's width
+and the largest board.
 
 ## What the brief left open
 
 - All contracts share one contract year. Supplies are used evenly through it, and the whole units
   that fall on or after a switch's date go to the new supplier.
+- A year that starts on February 29 has its anniversaries on February 28.
 - The highest tier that's met is paid from the first dollar, and half a cent rounds up. Meeting a
   threshold exactly is enough. A share is of dollars, not units. Contracts with one supplier add up.
 - Only cards under Switched count in the total, even if their dates are still to come. Another
@@ -75,8 +96,10 @@ keys, mistakes in forms, files, two tabs at once, a phone's width and the larges
   supplier or item, withdraws the approval and puts the card back on trial.
 - A tier is at risk if it's met now, and would be missed this year if any one or more of the cards on
   trial or approved were switched as planned. The rest may fall through, so none is counted on to
-  make up for them.
-- A threshold is close when less than 5% of the spending that meets it is spare.
+  make up for them. If such a switch would only lose the tier next year, its date dialog says so, and
+  the warning beside the board comes once it's switched.
+- A threshold is close when less than 5% of the spending that meets it is spare. That isn't said
+  of a contract that's already at risk or going next year.
 - Names match whatever their case or spacing. Money is in US dollars, and a price is in whole cents,
   so enter gloves by the box. A board holds 500 products, of up to $1 billion a year each.
 
@@ -84,7 +107,8 @@ keys, mistakes in forms, files, two tabs at once, a phone's width and the larges
 
 | In site/src | |
 |-|-|
-| rules/ | The types, the sums and their claims, with no page in them. Start at saving.stet and product.stet |
+| rules/ | The types, the sums and their claims, with no page in them. Start at truth.stet, saving.stet and product.stet |
+| rules/proofs/ | The lemmas behind those claims |
 | session.stet, moves.stet, files.stet, popups.stet | The page's state, and what changes it |
 | views/ | What's drawn, each with its styles and tests |
 
