@@ -27,10 +27,10 @@ another tab changes the board.
 
 ## The rules that it keeps
 
-The proofs are about the code in site/src/rules, and about calls that return. They measure each figure
-against truth.stet, a plain statement of what a year costs, which calls none of the code that it
-judges. Three things are only tested throughout: that no sum overflows within the limits below, that
-two spellings of a name match, and all that the page does, which includes reading forms and CSV
+The proofs are about the code in site/src/rules, and about calls that return. They measure each
+figure against truth.stet, a plain statement of what a year costs, which calls none of the code that
+it judges. Three things are only tested throughout: that no sum overflows within the limits below,
+that two spellings of a name match, and all that the page does, which includes reading forms and CSV
 files, passing the rules the right board and day, and drawing their answers.
 
 **A reported saving includes rebate changes and switching costs, to the cent.**
