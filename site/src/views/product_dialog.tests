@@ -1,5 +1,7 @@
 import test_tabs { BrowserTab, css }
-import ../clinic { alerts, cards, open_clinic, pick, switch, totals }
+import ../clinic { alerts, cards, open_clinic, open_plan, pick, switch, totals }
+import ../rules/contract { Tier }
+import ../rules/helpers { deal, plan_of }
 
 with test_tabs
 
@@ -28,6 +30,16 @@ test "a new product counts toward its supplier's contract, however that's spelle
   tab.click("Save product")
   expect tab.texts(css("#product-5 :is(h3, .signed, dd)"))
     == ["Masks", "+$625.00", "+$1,250.00", "−$525.00", "−$100.00"]
+}
+
+test "a supplier that's pasted with a no-break space still loses its rebate" {
+  tab = open_plan(plan_of([], [deal("Acme Medical", [Tier { threshold: 5_000, rate: 10 }])]))
+  fill_in_masks(tab)
+  tab.type("Current supplier", "Acme\u{a0}Medical")
+  tab.type("Switching cost ($)", "0")
+  tab.click("Save product")
+  expect tab.texts(css(".standing b")) == ["$525.00"]
+  expect tab.texts(css("#product-1 .loses")) == ["Loses the 10% tier of Acme Medical deal"]
 }
 
 test "a name that's taken, a fraction of a cent and an absurd total are refused" {
