@@ -18,6 +18,13 @@ test "a spreadsheet's dollar signs, commas, capitals and empty rows are understo
     == [supply("Gloves", 52_000, 1008.40, 7.45)]
 }
 
+test "any kind of space around a heading or a cell is ignored" {
+  pad = each(" ", "\t", "\u{a0}", "\u{202f}", "\u{3000}")
+  lines = [headings.join(","), "Gloves,Gloves,5,box,Acme,8.40,,,,", ",,,,,,,,,"]
+  padded = lines.map(line => pad + line.replace(",", "{pad},{pad}") + pad)
+  expect read(padded.join("\n")) == [Details { ..supply("Gloves", 5, 8.40, 0), offer: none }]
+}
+
 test "a row that can't be trusted is refused, with its line" {
   expect advice("A,B,1,,C,2,,,,") == "It was read."
   expect advice("") == "The file has no products in it."
