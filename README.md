@@ -100,8 +100,10 @@ and the largest board.
   the warning beside the board comes once it's switched.
 - A threshold is close when less than 5% of the spending that meets it is spare. That isn't said
   of a contract that's already at risk or going next year.
-- Names match whatever their case or spacing. Money is in US dollars, and a price is in whole cents,
-  so enter gloves by the box. A board holds 500 products, of up to $1 billion a year each.
+- Names match whatever their case, the spaces between their words, or any invisible marks that were
+  pasted with them. Punctuation and accents count, and "Med Line" isn't "Medline".
+- Money is in US dollars, and a price is in whole cents, so enter gloves by the box. A board holds
+  500 products, of up to $1 billion a year each.
 
 ## The code
 

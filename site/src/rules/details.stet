@@ -1,7 +1,8 @@
 // What's known about a product before any choice is made: how it's bought now, and what's offered
 // in its place.
+import json { Json }
 import ./money { Amount, Cents }
-import ./name { Name }
+import ./name { Name, as_seen }
 
 // With the board's limit on products, this keeps every sum well within an Int.
 pub const max_yearly_spend: Cents = 1_000_000_000_00
@@ -32,6 +33,22 @@ pub fn Details.yearly_spend(self) -> Cents { @quantity * @price.units }
 
 // What clinicians approve is one item, from one supplier, in place of one product.
 pub data Substitution { product: Text, supplier: Text, item: Text }
+
+pub Substitution is Json {
+  version = 2
+
+  fn upgrade(take old: SubstitutionV1) -> Substitution {
+    Substitution {
+      product: as_seen(old.product),
+      supplier: as_seen(old.supplier),
+      item: as_seen(old.item),
+    }
+  }
+}
+
+// These keys may have odd spaces or invisible marks, and so not match those on their card.
+data SubstitutionV1 { product: Text, supplier: Text, item: Text }
+pub SubstitutionV1 is Json
 
 pub fn Details.substitution(self) -> Substitution? {
   claim (result is none) == (@offer is none)

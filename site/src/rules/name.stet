@@ -1,18 +1,35 @@
 import unicode
 
 // A name that someone typed. Contracts find their products by supplier and category, so a stray
-// capital or space mustn't make two suppliers out of one. Names are matched by their keys.
+// capital, space or invisible mark mustn't make two suppliers out of one. Names are matched by
+// their keys.
 pub type Name { pub readonly text: Text, pub readonly key: Text }
 
 // Returns none for a blank.
 pub fn Name.of(typed: Str) -> Name? {
   text = unicode.trim(typed).words().list().join(" ")
   if text.is_empty() { return none }
-  Name { key: unicode.name_key(text), text }
+  Name { key: key_of(text), text }
+}
+
+fn key_of(text: Str) -> Text { as_seen(unicode.name_key(text)) }
+
+// The words that show, with one plain space between them.
+pub fn as_seen(text: Str) -> Text {
+  unicode.words(text)
+    .map(word => unicode.split_where(word, unicode.is_default_ignorable).join(""))
+    .filter(word => not word.is_empty())
+    .join(" ")
 }
 
 // For a name that's written in the source.
 pub fn named(text: Str) -> Name { Name.of(text) else panic("a name can't be blank") }
+
+// Another name, for something whose own is taken.
+pub fn Name.again(self) -> Name {
+  text = "{@text} (again)"
+  Name { key: key_of(text), text }
+}
 
 pub fn Name.matches(self, other: Name) -> Bool { @key == other.key }
 

@@ -47,7 +47,44 @@ pub type Plan {
   claim every method except [approve] { has_no_new_approval(@products, old @products) }
   claim every method except [move, redate] { has_no_new_switch(@products, old @products) }
 
-pub Plan is Json
+pub Plan is Json {
+  is_saved = true
+  version = 2
+
+  fn upgrade(take old: PlanV1) -> Plan {
+    var contracts = List<Contract>()
+    for contract in old.contracts {
+      var name = copy contract.name
+      while contracts.any(other => other.name.matches(name)) { name = name.again() }
+      contracts.push(Contract { ..contract, name })
+    }
+
+    Plan {
+      title: old.title,
+      first_day: old.first_day,
+      products: old.products,
+      contracts,
+      next_id: old.next_id,
+    }
+  }
+}
+
+// Two of its contracts may have names that differ only by an odd space or an invisible mark.
+type PlanV1 {
+  title: Text,
+  first_day: FirstDay,
+  products: List<Product>,
+  contracts: List<Contract>,
+  next_id: Int,
+}
+  claim @products.size <= max_products
+  claim every product in @products { product.id < @next_id }
+  // allow(slow-guard): the first claim has already limited the list's size.
+  claim every later in 0..@products.size {
+    every earlier in 0..later { @products[earlier].id != @products[later].id }
+  }
+
+pub PlanV1 is Json
 
 pub spec fn Plan.has_terms_of(self, was: Plan) -> Bool {
   @title == was.title and @first_day == was.first_day and identical(@contracts, was.contracts)

@@ -83,6 +83,42 @@ test "a saved plan reads back, unless it's been changed to skip an approval" {
   }
 }
 
+// A board as the first version saved it, with this between the words of its names.
+fn first_version(space: Str) -> Text {
+  tiers = `"basis":"spend","is_bundled":false,"tiers":[{"threshold":1.00,"rate":10.00}]`
+  [
+    `{"title":"Old","first_day":"2027-01-01","next_id":2,"products":[{"id":1,"details":{`,
+    `"name":"Exam~gloves","category":"Gloves","quantity":100,"unit":"","supplier":"Acme~Co",`,
+    `"price":10.00,"offer":{"supplier":"Bolt~Co","item":"Soft~Grip","price":9.00,`,
+    `"switching_cost":5.00}},"stage":"switched","switch_on":"2027-01-01","approval":{"by":"Lund",`,
+    `"on":"2026-01-01","reference":"",`,
+    `"covers":{"product":"exam~gloves","supplier":"bolt~co","item":"soft~grip"}}}],`,
+    `"contracts":[{"name":"The deal","supplier":"Acme Co",`,
+    tiers,
+    `},`,
+    `{"name":"The~deal","supplier":"Bolt Co",`,
+    tiers,
+    `}]}`,
+  ].join("").replace("~", space)
+}
+
+test "a first version's board keeps its approvals and contracts, whatever spaces it has" {
+  space = each("\u{a0}", " \u{202f}", "\u{200b} ", " \u{200e} ", "\u{feff}")
+  plan = json.try_decode<Plan>(first_version(space)) else panic("it was refused")
+  expect plan.contracts[1].name.matches(named("The deal (again)"))
+
+  // The price saves $100, Acme's $100 becomes Bolt's $90, and switching costs $5.
+  expect plan.saving().net() == 85_00
+  expect json.try_decode<Plan>(json.encode(plan)) == plan
+  expect json.try_decode<Plan>(first_version(space).replace("soft", "other")) is none
+}
+
+test "a board reads back, whatever its approved product is called" (name: Text) {
+  if Name.of(name) is none { return }
+  plan = plan_of([supply(name, 1, 2, 3)], [])
+  expect json.try_decode<Plan>(json.encode(plan)) == plan
+}
+
 test "the largest plan adds up without overflow" {
   products = List.filled_by(max_products, at => supply("{at}", 1, 1_000_000_000, 0.01))
   everything = deal("Acme", [Tier { threshold: 100, rate: 100 }], basis: :share, category: "Gloves")

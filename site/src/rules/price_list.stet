@@ -2,9 +2,11 @@
 // switch anything.
 import csv
 import time { Date }
+import unicode
 import ./details { Details, Quantity }
 import ./mistake { Mistake }
 import ./money { Amount, Usd }
+import ./name { as_seen }
 import ./plan { Plan }
 import ./product { Product }
 import ./product_draft { ProductDraft }
@@ -30,14 +32,14 @@ pub fn write(products: [Details]) -> Text {
 
 pub fn read(text: Str) -> List<Details> {
   var rows = csv.named_reader(text, ',')
-  rows.rename_columns(name => name.trim().lower_ascii())
+  rows.rename_columns(name => as_seen(name).lower_ascii())
   if headings.first_where(heading => not rows.names.has(heading.lower_ascii())) is some(missing) {
     fail Mistake("The file has no column called “{missing}”.")
   }
 
   var products = List<Details>(), names = Set<Text>()
   while rows.next() {
-    if rows.row.all(cell => cell.is_blank()) { continue }
+    if rows.row.all(cell => unicode.trim(cell).is_empty()) { continue }
     details = read_row(rows) catch mistake { fail Mistake("Line {rows.line}: {mistake}") }
     if not names.add(details.name.key) {
       fail Mistake("Line {rows.line}: “{details.name.text}” is in the file twice.")
@@ -70,7 +72,7 @@ fn read_row(row: csv.Reader) -> Details {
 }
 
 fn cell(row: csv.Reader, column: Str) -> Text {
-  csv.unescape_formula(row.get(column) else panic("the columns were checked")).trim()
+  unicode.trim(csv.unescape_formula(row.get(column) else panic("the columns were checked")))
 }
 
 fn quantity(text: Str) -> Quantity? {
