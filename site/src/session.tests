@@ -1,5 +1,5 @@
 import test_tabs { css, open_tab, wait }
-import ./clinic { cards, open_clinic, pick, switch, totals }
+import ./clinic { alerts, cards, open_clinic, pick, switch, totals }
 
 with test_tabs
 
@@ -37,4 +37,20 @@ test "a planned date slips along with the calendar" {
   tab = open_clinic()
   wait(16h)
   expect tab.texts(css("#product-2 footer")) == ["Mar 2, 2027"]
+}
+
+test "a form that was left open doesn't put back a price that another tab has changed" {
+  tab = open_clinic()
+  switch(tab, "Gloves")
+  pick(tab, "Gloves", "Edit")
+  other = open_tab("/")
+  pick(other, "Gloves", "Edit")
+  other.type("New price per unit ($)", "7")
+  other.click("Save product")
+  tab.type("Unit (optional)", "case")
+  tab.click("Save product")
+  expect totals(other)[0] == "+$1,748.00"
+  expect alerts(tab)
+    == ["Another tab has changed this since you opened it. Cancel, and open it again."]
+  expect tab.value("Unit (optional)") == "case"
 }
