@@ -3,7 +3,7 @@ import json
 import test_tabs { css, open_blank_tab }
 import ./clinic { pick, totals }
 import ./rules/contract { Contract, Tier }
-import ./rules/helpers { day, deal, first_day, plan_of, supply }
+import ./rules/helpers { day, deal, plan_of, start_year, supply }
 import ./rules/money { Amount, signed }
 import ./rules/name { named }
 import ./rules/plan { Plan, max_products }
@@ -25,7 +25,7 @@ fn largest_plan() -> Plan {
   }
 
   var plan = plan_of(products, contracts)
-  plan.first_day = first_day("2027-03-01")
+  start_year(edit plan, "2027-03-01")
   for id in 1..=max_products { plan.move(id, Stage.all[id % 4], day("2027-04-01")) }
   plan
 }

@@ -4,7 +4,7 @@ import ./contract { Basis, Contract, Tier }
 import ./details { Details, Offer, Quantity }
 import ./money { Amount }
 import ./name { Name, named }
-import ./plan { Plan }
+import ./plan { Heading, Plan }
 import ./product { Approval, Product }
 import ./year { FirstDay }
 
@@ -66,6 +66,10 @@ pub fn deal(
 }
 
 pub fn first_day(text: Str) -> FirstDay { FirstDay.of(day(text)) else panic("that's out of range") }
+
+pub fn start_year(edit plan: Plan, on: Str) {
+  plan.set_heading(plan.heading(), Heading { title: plan.title, first_day: first_day(on) })
+}
 
 // A plan for 2027. Its products have ids from 1, and are staying, though each has its approval.
 pub fn plan_of(products: [Details], contracts: [Contract]) -> Plan {

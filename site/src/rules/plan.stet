@@ -24,9 +24,12 @@ pub Problem is Shown {
   }
 }
 
+// A board's name, and the day that its contract year starts.
+pub data Heading { title: Text, first_day: FirstDay }
+
 pub type Plan {
-  pub title: Text,
-  pub first_day: FirstDay,
+  pub readonly title: Text,
+  pub readonly first_day: FirstDay,
   // These are in the order of their cards.
   pub readonly products: List<Product>,
   pub readonly contracts: List<Contract>,
@@ -119,6 +122,20 @@ pub fn Plan.new(title: Str, first_day: FirstDay) -> Plan {
   Plan { title, first_day, products: [], contracts: [], next_id: 1 }
 }
 
+pub fn Plan.heading(self) -> Heading { Heading { title: @title, first_day: @first_day } }
+
+// A form saves all of its fields, and another tab may have changed one since it was opened. So this
+// and the other edits are given what was `seen` then, and never write over anything else.
+pub fn Plan.set_heading(edit self, seen: Heading, heading: Heading) {
+  claim succeeds == (old @title == seen.title and old @first_day == seen.first_day)
+  claim if fails { identical(self, old self) }
+  claim if succeeds {
+    identical(self, Plan { ..old self, title: heading.title, first_day: heading.first_day })
+  }
+
+  (@title, @first_day) = (heading.title, heading.first_day)
+}
+
 pub fn Plan.year(self) -> Year { Year(@first_day) }
 
 pub fn Plan.choices(self) -> List<Choice> {
@@ -201,12 +218,14 @@ pub fn Plan.add(edit self, details: Details, switch_on: Date) -> Int {
   @next_id - 1
 }
 
-pub fn Plan.revise(edit self, id: Int, details: Details) {
+pub fn Plan.revise(edit self, id: Int, seen: Details, details: Details) {
   claim if fails { identical(self, old self) }
   claim @differs_only_in(old self, id)
   claim if succeeds {
     every at, product in old @products {
-      if product.id == id { @products[at].is_revised(product, details) }
+      if product.id == id {
+        product.details == seen and @products[at].is_revised(product, details)
+      }
     }
   }
 
@@ -295,11 +314,15 @@ pub fn Plan.reorder(edit self, id: Int, before: Int?) {
   @products.insert(at, product)
 }
 
-// Adds a contract, or puts it in place of the one with the given name.
-pub fn Plan.put_contract(edit self, contract: Contract, replacing: Name? = none) {
+// Adds a contract, or puts it in place of one that was seen.
+pub fn Plan.put_contract(edit self, contract: Contract, replacing: Contract? = none) {
   claim identical(self, Plan { ..old self, contracts: @contracts })
+  claim if fails { identical(self, old self) } else { @contracts.has(contract) }
 
-  at = if replacing is some(name) { @contract_position(name) } else { @contracts.size }
+  // No terms are lost but those that were seen.
+  claim every at, was in old @contracts { replacing == was or identical(@contracts[at], was) }
+
+  at = if replacing is some(seen) { @contract_position(seen.name) } else { @contracts.size }
   if @contracts.find_where(other => other.name.matches(contract.name)) is some(found)
       and found != at {
     fail Problem.name_taken(contract.name.text)

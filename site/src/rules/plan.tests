@@ -49,13 +49,17 @@ test "a card goes before another, or last" {
 test "names aren't shared, however they're spelled" {
   var plan = three_products()
   expect plan.add(supply("GOWNS ", 1, 1, 1), day("2027-01-01")) fails Problem.name_taken(_)
-  expect plan.revise(1, supply("gowns", 1, 1, 1)) fails Problem.name_taken(_)
-  plan.revise(3, supply("gowns", 1, 1, 1))
+  expect plan.revise(
+    1,
+    plan.products[0].details,
+    supply("gowns", 1, 1, 1),
+  ) fails Problem.name_taken(_)
+  plan.revise(3, plan.products[2].details, supply("gowns", 1, 1, 1))
 
   acme = deal("ACME", [Tier { threshold: 1, rate: 1 }])
   expect plan.put_contract(acme) fails Problem.name_taken(_)
-  expect plan.put_contract(acme, replacing: named("Bolt deal")) fails Problem.name_taken(_)
-  plan.put_contract(acme, replacing: named("Acme deal"))
+  expect plan.put_contract(acme, replacing: plan.contracts[1]) fails Problem.name_taken(_)
+  plan.put_contract(acme, replacing: plan.contracts[0])
   expect plan.contracts.map(contract => contract.name.text) == ["ACME deal", "Bolt deal"]
 }
 

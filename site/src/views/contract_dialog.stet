@@ -11,7 +11,7 @@ pub view ContractDialog(contract: Contract?) {
   var problem: Text? = none
 
   fn save() {
-    (finished, replacing) = (@draft.finish(), contract?.name)
+    (finished, replacing) = (@draft.finish(), copy contract)
     session.change(plan => plan.put_contract(finished, replacing: replacing))
     popups.close()
   }

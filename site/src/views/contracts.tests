@@ -2,7 +2,6 @@ import test_tabs { BrowserTab, css }
 import ../clinic { clinic, open_clinic, open_plan, switch }
 import ../rules/contract { Tier }
 import ../rules/helpers { deal }
-import ../rules/name { named }
 
 with test_tabs
 
@@ -39,7 +38,7 @@ test "a bundled contract is measured on its category, and paid on everything" {
   var plan = clinic()
   bundled =
     deal("Acme", [Tier { threshold: 30_000, rate: 3 }], category: "Gloves", is_bundled: true)
-  plan.put_contract(bundled, replacing: named("Acme deal"))
+  plan.put_contract(bundled, replacing: plan.contracts[0])
   tab = open_plan(plan)
   tab.click("Contracts")
   expect tab.texts(css(".terms"))[0]

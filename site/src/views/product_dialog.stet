@@ -7,6 +7,7 @@ import ./form { FormDialog, NameField }
 // Edits a product, or adds one if it's given none.
 pub view ProductDialog(product: Product?) {
   var draft = if product is some(known) { ProductDraft.of(known.details) } else { ProductDraft {} }
+  var opened = copy product
   var problem: Text? = none
 
   live suppliers = session.plan.suppliers()
@@ -14,9 +15,9 @@ pub view ProductDialog(product: Product?) {
 
   fn save() {
     details = @draft.finish()
-    (id, today) = (product?.id, copy session.today)
-    session.change(plan => match id {
-      some(known) => plan.revise(known, details)
+    (original, today) = (copy @opened, copy session.today)
+    session.change(plan => match original {
+      some(seen) => plan.revise(seen.id, seen.details, details)
       none => _ = plan.add(details, today)
     })
 

@@ -2,7 +2,7 @@ import time { Date }
 import ../popups
 import ../rules/mistake { Mistake }
 import ../rules/name { Name }
-import ../rules/plan { Plan }
+import ../rules/plan { Heading, Plan }
 import ../rules/year { FirstDay }
 import ../session
 import ./form { FormDialog }
@@ -11,6 +11,7 @@ import ./form { FormDialog }
 pub view SettingsDialog(is_new: Bool) {
   var title = if is_new { "" } else { copy session.plan.title }
   var starts: Date? = session.plan.first_day
+  var opened = session.plan.heading()
   var problem: Text? = none
 
   fn save() {
@@ -20,7 +21,8 @@ pub view SettingsDialog(is_new: Bool) {
     if is_new {
       session.replace_plan(Plan(name.text, first_day))
     } else {
-      session.change(plan => (plan.title, plan.first_day) = (name.text, first_day))
+      seen = copy @opened
+      session.change(plan => plan.set_heading(seen, Heading { title: name.text, first_day }))
     }
 
     popups.close()

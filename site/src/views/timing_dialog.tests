@@ -1,6 +1,6 @@
 import test_tabs { BrowserTab, css }
 import ../clinic { alerts, clinic, open_clinic, open_plan, switch, totals }
-import ../rules/helpers { day, first_day }
+import ../rules/helpers { day, start_year }
 
 with test_tabs
 
@@ -74,7 +74,7 @@ test "a switch that has been made can be given the earlier day that it really ha
 
 test "neither the date that's offered nor the best one has passed" {
   var plan = clinic()
-  plan.first_day = first_day("2026-07-01")
+  start_year(edit plan, "2026-07-01")
   plan.redate(1, day("2027-02-16"))
   tab = open_plan(plan)
   tab.click("Change the date for Gloves")
