@@ -23,7 +23,8 @@ downloads a statement of the total, line by line.
 
 Beside the board are the thresholds that are lost, at risk, close or going next year, and the pairs
 of switches that only pay together. The last 100 changes can be undone, until the page is reloaded or
-another tab changes the board.
+another tab changes the board. If another tab edits what you're editing, your form is refused, and
+has to be opened again.
 
 ## The rules that it keeps
 

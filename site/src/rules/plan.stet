@@ -12,12 +12,13 @@ import ./year { FirstDay, Year }
 
 pub const max_products = 500
 
-pub type Problem = gone | full | name_taken(name: Text)
+pub type Problem = gone | changed | full | name_taken(name: Text)
 
 pub Problem is Shown {
   fn text(self) -> Text {
     match self {
       :gone => "That has been removed, perhaps in another tab."
+      :changed => "Another tab has changed this since you opened it. Cancel, and open it again."
       :full => "A board holds up to {max_products} products."
       :name_taken(name) => "“{name}” is already on the board."
     }
@@ -133,6 +134,7 @@ pub fn Plan.set_heading(edit self, seen: Heading, heading: Heading) {
     identical(self, Plan { ..old self, title: heading.title, first_day: heading.first_day })
   }
 
+  if @heading() != seen { fail Problem.changed }
   (@title, @first_day) = (heading.title, heading.first_day)
 }
 
@@ -230,6 +232,7 @@ pub fn Plan.revise(edit self, id: Int, seen: Details, details: Details) {
   }
 
   at = @position(id)
+  if @products[at].details != seen { fail Problem.changed }
   if @product_named(details.name) is some(other) and other.id != id {
     fail Problem.name_taken(details.name.text)
   }
@@ -323,6 +326,7 @@ pub fn Plan.put_contract(edit self, contract: Contract, replacing: Contract? = n
   claim every at, was in old @contracts { replacing == was or identical(@contracts[at], was) }
 
   at = if replacing is some(seen) { @contract_position(seen.name) } else { @contracts.size }
+  if replacing is some(seen) and @contracts[at] != seen { fail Problem.changed }
   if @contracts.find_where(other => other.name.matches(contract.name)) is some(found)
       and found != at {
     fail Problem.name_taken(contract.name.text)
