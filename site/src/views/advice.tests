@@ -32,6 +32,18 @@ test "a threshold is at risk, then lost, then put off until next year" {
   expect warnings(tab).is_empty() and tab.is_visible("No threshold is lost, or close to it.")
 }
 
+test "a switch that's partway through next year isn't said to have run for all of it" {
+  tab = open_clinic()
+  for product in ["Pumps", "Tubes"] { switch(tab, product) }
+  switch(tab, "Gloves", on: "2028-09-01")
+
+  // Acme keeps $67,220 next year, which earns 2%. A whole year would leave it earning nothing.
+  expect warnings(tab) == [
+    "Acme deal: 10% goes next year",
+    "Next year it pays 2%, which is $7,191.60 less than this year.",
+  ]
+}
+
 test "a pair is pointed out, and followed until both halves are switched" {
   tab = open_clinic()
 
