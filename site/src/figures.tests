@@ -149,3 +149,38 @@ test "the date dialog has the model's figures, for a day in any of the three yea
     tab.close()
   }
 }
+
+// What should be said of each rate that falls next year, from the model's figures for that year.
+fn next_years_notes(plan: Plan) -> List<Text> {
+  dates = dates_of(plan)
+  (rates, next_rates) = (model_rates(plan, dates), model_rates(plan, dates, year: 1))
+  (rebates, next_rebates) = (model_rebates(plan, dates), model_rebates(plan, dates, year: 1))
+  var notes = List<Text>()
+  for at, contract in plan.contracts {
+    if next_rates[at] >= rates[at] { continue }
+    rate = if next_rates[at] == 0 { "nothing" } else { percent(next_rates[at]) }
+    loss = rebates[at] - next_rebates[at]
+    change = if loss < 0 { "{dollars(-loss)} more" } else { "{dollars(loss)} less" }
+    headline = "{contract.name.text}: {percent(rates[at])} goes next year"
+    notes.push("{headline} Next year it pays {rate}, which is {change} than this year.")
+  }
+
+  notes
+}
+
+test "a warning about next year says what the model does, whichever year its switches are in" {
+  set_time_limit(180s)
+  warned = List
+    .filled_by(400, seed => board_from(u32(seed)))
+    .filter(plan => not next_years_notes(plan).is_empty())
+  for plan in warned[..8] {
+    tab = open_plan(plan)
+    if tab.count(css("[aria-label=Thresholds] button")) > 0 {
+      tab.click(css("[aria-label=Thresholds] button"))
+    }
+
+    notes = tab.texts(css(".warning-note")).filter(note => note.contains("goes next year"))
+    expect notes.sorted() == next_years_notes(plan).sorted()
+    tab.close()
+  }
+}
