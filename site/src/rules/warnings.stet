@@ -77,7 +77,7 @@ pub type Cause =
   | lost  // By the switches that have been made.
   | by_one(product: Text)  // If this product, which is on trial or approved, is switched.
   | by_several(products: List<Text>)  // If all of these are, though none of them does it alone.
-  | next_year  // Once the switches that have been made count for a whole year.
+  | next_year  // By the switches that have been made, when more of them count.
   | thin_margin(room: Cents)  // If this much more spending moves.
 
 pub data Warning { cause: Cause, drop: Drop }

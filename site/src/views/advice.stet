@@ -49,8 +49,7 @@ fn explanation(warning: Warning) -> Text {
     :by_one(product) => "Switch {product} as planned and it pays {fall}, which is {less}."
     :by_several(products) =>
       "Switch {some_of(products, :conjunction)} as planned and it pays {fall}, which is {less}."
-    :next_year =>
-      "Once the switches run for a whole year it pays {fall}, which is {less} than this year."
+    :next_year => "Next year it pays {fall}, which is {less} than this year."
     :thin_margin(room) =>
       "There's {dollars(room)} to spare. Past that it pays {fall}, which is {less}."
   }

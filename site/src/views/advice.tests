@@ -25,7 +25,7 @@ test "a threshold is at risk, then lost, then put off until next year" {
   tab.click("Save date")
   expect warnings(tab) == [
     "Acme deal: 10% goes next year",
-    "Once the switches run for a whole year it pays 2%, which is $6,732.00 less than this year.",
+    "Next year it pays 2%, which is $6,732.00 less than this year.",
   ]
 
   pick(tab, "Gloves", "Move to Staying")
