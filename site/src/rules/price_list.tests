@@ -39,6 +39,11 @@ test "a row that can't be trusted is refused, with its line" {
   }
 }
 
+test "a decimal comma after a zero isn't taken for a thousands mark" {
+  expect advice(`A,B,1,,C,"0,071",,,,`).starts_with("Line 2: “0,071” isn't an amount")
+  expect advice(`A,B,"0,500",,C,1,,,,`).starts_with("Line 2: “0,500” isn't a whole quantity")
+}
+
 test "no text makes the reader panic" (text: Text, cell: Text) {
   _ = advice(text)
   _ = advice("A,B,\"{cell}\",,C,1,,,,")
