@@ -44,6 +44,18 @@ test "a decimal comma after a zero isn't taken for a thousands mark" {
   expect advice(`A,B,"0,500",,C,1,,,,`).starts_with("Line 2: “0,500” isn't a whole quantity")
 }
 
+test "a number with commas is read just if that's how its thousands are written" {
+  starts = ["", "0", "00", "000", "07", "7", "70", "700", "7000"]
+  text = each(starts) + each(",", ",5", ",50", ",000", ",050", ",500", ",5000", ",000,500")
+  number = text.replace(",", "").to_int() else 0
+  if number.with_commas() == text {
+    expect quantity(text) == number and amount("${text}.25")?.units == number * 100 + 25
+  } else {
+    expect quantity(text) fails _
+    expect amount("${text}.25") fails _
+  }
+}
+
 test "no text makes the reader panic" (text: Text, cell: Text) {
   _ = advice(text)
   _ = advice("A,B,\"{cell}\",,C,1,,,,")
