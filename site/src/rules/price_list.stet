@@ -91,10 +91,11 @@ fn amount(text: Str) -> Amount? {
   fail Mistake("“{text}” isn't an amount in dollars and whole cents, such as 8.40.")
 }
 
-// Takes out commas only if they mark thousands, so that 8,40 is refused and isn't read as 840.
+// Takes out commas only if they mark thousands, so that 8,40 and 0,071 are refused.
 fn ungrouped(number: Str) -> Text {
   plain = number.replace(",", "")
-  if plain.with_commas() == number { plain } else { number }
+  is_grouped = plain.with_commas() == number and number.bytes.first() is some('1'..='9')
+  if is_grouped { plain } else { number }
 }
 
 pub data Merged { added: Int = 0, updated: Int = 0, approvals_lost: Int = 0 }

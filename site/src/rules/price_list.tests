@@ -45,7 +45,7 @@ test "a decimal comma after a zero isn't taken for a thousands mark" {
 }
 
 test "a number with commas is read just if that's how its thousands are written" {
-  starts = ["", "0", "00", "000", "07", "7", "70", "700", "7000"]
+  starts = ["", "0", "+0", "00", "000", "07", "7", "70", "700", "7000"]
   text = each(starts) + each(",", ",5", ",50", ",000", ",050", ",500", ",5000", ",000,500")
   number = text.replace(",", "").to_int() else 0
   if number.with_commas() == text {
