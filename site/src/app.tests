@@ -66,6 +66,15 @@ test "every screen fits a phone" {
   expect not tab.overflows_horizontally(css("dialog"))
 }
 
+test "every tooltip can be reached by the keys" {
+  tab = open_clinic()
+  for screen in ["Board", "Products", "Contracts"] {
+    tab.click(screen)
+    expect tab.count(css("[data-tip]")) > 0
+    expect tab.texts(css("[data-tip]:not(button, input, a[href], [tabindex='0'])")).is_empty()
+  }
+}
+
 test "clicking and typing at random breaks nothing" {
   set_time_limit(180s)
   tab = open_clinic()
