@@ -30,7 +30,7 @@ view Standing(contract: Contract, at: Size) {
     <Meter contract={contract} before={@before} now={@now} forecast={session.forecast.tallies[at]}/>
     <p class="status-line">
       <span>{status(contract, @now)}</span>
-      <span data-tip="The change since before any switch">
+      <span tabindex="0" data-tip="The change since before any switch">
         <Signed amount={contract.rebate(@now) - contract.rebate(@before)}/>
       </span>
     </p>
