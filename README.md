@@ -6,6 +6,25 @@ lose money if buying them forfeits a rebate on everything else, and this page sh
 It runs in the browser, with no server, and keeps your board there. It's written in Stet, whose
 pages are experimental. It has been tried only in Chromium.
 
+## Questions for the owner
+
+- **Should warnings look further ahead?** An approved switch that's planned late in the year may
+  lose a tier only next year. Its date dialog says so, but its card doesn't, and the board says "No
+  threshold is lost, or close to it" until it's switched. A switch that's dated well into next year
+  may lose one only the year after. Nothing warns of that, though the three-year totals count it.
+- **Should a new contract year start afresh?** If you move the year on, last year's switches are
+  counted again, savings and switching costs both, until you edit those products.
+- **Should withdrawing an approval keep a record?** It erases the approval, and takes the whole
+  switch out of the total, even if the replacement has been bought for months.
+- **Should the date dialog flag every close call?** It only flags a switch that takes spending from
+  the contract's supplier. A share can also thin because a rival's replacement costs more, and the
+  board says that's close only once it's switched.
+- **Should a year from February 29 end on February 28?** It ends on the 27th, and has 365 days.
+- **Should an export guard codes such as 007 and 3-4?** They're written as they are, and a
+  spreadsheet may turn them into a number or a date. Imported again, such a product would be added
+  twice, and such a replacement would lose its approval. A guard would show in Excel as a leading
+  apostrophe.
+
 ## Using it
 
     stet run --watch    # serves it at http://127.0.0.1:8080
@@ -38,13 +57,13 @@ files, passing the rules the right board and day, and drawing their answers.
 - Proved: the year's total is its cost with no switches less its cost with them, where a cost is
   invoices plus switching costs less every contract's rebate. Each of those parts is right too. With
   nothing switched, the total is zero.
-- Proved: so is all that goes into a cost. That's a year's dates and days, how many units move, which
-  purchases come under a contract, and whether they meet a tier. A rebate is the highest such tier's
-  rate, rounded to the nearest cent, and is never more than the spending that it's paid on.
+- Proved: so is all that goes into a cost. That's a year's dates and days, how many units move,
+  which purchases come under a contract, and whether they meet a tier. A rebate is the highest such
+  tier's rate, rounded to the nearest cent, and is never more than the spending that it's paid on.
 - Proved: a card's figure, each day on its chart, the drag preview, the forecast, both three-year
   totals and a pair's figures are each the true difference between the boards that they compare.
-- Proved: the amounts on the statement's lines are true, and add up to the total. Its notes, and
-  writing it as CSV, are only tested.
+- Proved: the amounts on the statement's lines are true, and add up to the total. Which product a
+  line is put down to, its notes, and writing it as CSV are only tested.
 
 **A product can't be switched without its recorded clinical approval.**
 - Proved: every approved or switched product has an approval for the product, supplier and item that
@@ -52,26 +71,31 @@ files, passing the rules the right board and day, and drawing their answers.
   refused a switch from that day on.
 - Proved: within a board, only recording an approval adds one, and only moving or redating a card
   makes a switch. An import never approves, switches or redates anything. It only changes the cards
-  that it names, and only withdraws an approval if the replacement has changed.
-- Checked at run time: a saved board is held to the first of those rules as it's read, and is refused
-  if it breaks it. Opening a file, Undo and Redo put a whole board in place, with its approvals.
+  that it names, and only withdraws an approval if the replacement has changed. That it does take in
+  each row's figures is only tested.
+- Checked at run time: a saved board is held to the first of those rules as it's read, and is
+  refused if it breaks it. Opening a file, Undo and Redo put a whole board in place, with its
+  approvals.
 - The page records who approved, as it's typed. It can't know that they really did.
 
 **The same choices and dates give the same total, in whatever order the cards were moved.**
-- Proved: putting a card down sets its stage and date, and changes nothing else but the cards' order.
-  If it's refused, nothing changes. Two boards with the same year, contracts and choices have the
-  same total.
+- Proved: putting a card down sets its stage and date, and changes nothing else but the cards'
+  order. If it's refused, nothing changes. Two boards with the same year, contracts and choices have
+  the same total.
 - Proved: approving, withdrawing, redating, editing, adding or removing a product leaves every other
   card as it was, and changing a contract leaves them all.
+- Proved: an edit of a product, a contract, or the board's name and year never writes over anything
+  but what its form began with.
 
 **Warnings and pairs.**
 - Proved: a contract gets a warning if its rate has fallen, or falls next year, or if a tier that
   pays something is at risk or close, as those are defined below. A card is flagged for just the
-  contracts whose rates its switch lowers.
+  contracts whose rates its switch lowers this year.
 - Proved: the rates and the amount are true in a warning of a tier that's lost, goes next year or is
   at risk from one switch. So are the rates and the spare spending for one that's close.
-- Only tested: the names, lower rate and amount in a warning about several switches, the amount for a
-  tier that's close, the date dialog's close calls, and the order of both lists.
+- Only tested: the names, lower rate and amount in a warning about several switches, the amount for
+  a tier that's close, the date dialog's close calls, the partners that a card names, and the order
+  of both lists.
 - Proved: every two switches that only pay together are listed as a pair, and no others are.
 
 The rules are also compared with a separate model, on generated boards that have various contract
@@ -95,10 +119,10 @@ and the largest board.
   quantities and contracts. Changing the contract year doesn't make a switch the new baseline.
 - An approval can't be entered with a future date. Changing a product's name, or its replacement's
   supplier or item, withdraws the approval and puts the card back on trial.
-- A tier is at risk if it's met now, and would be missed this year if any one or more of the cards on
-  trial or approved were switched as planned. The rest may fall through, so none is counted on to
-  make up for them. If such a switch would only lose the tier next year, its date dialog says so, and
-  the warning beside the board comes once it's switched.
+- A tier is at risk if it's met now, and would be missed this year if any one or more of the cards
+  on trial or approved were switched as planned. The rest may fall through, so none is counted on to
+  make up for them. If such a switch would only lose the tier next year, its date dialog says so,
+  and the warning beside the board comes once it's switched.
 - A threshold is close when less than 5% of the spending that meets it is spare. That isn't said
   of a contract that's already at risk or going next year.
 - Names match whatever their case, the spaces between their words, or any invisible marks that were
