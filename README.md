@@ -6,25 +6,6 @@ lose money if buying them forfeits a rebate on everything else, and this page sh
 It runs in the browser, with no server, and keeps your board there. It's written in Stet, whose
 pages are experimental. It has been tried only in Chromium.
 
-## Questions for the owner
-
-- **Should warnings look further ahead?** An approved switch that's planned late in the year may
-  lose a tier only next year. Its date dialog says so, but its card doesn't, and the board says "No
-  threshold is lost, or close to it" until it's switched. A switch that's dated well into next year
-  may lose one only the year after. Nothing warns of that, though the three-year totals count it.
-- **Should a new contract year start afresh?** If you move the year on, last year's switches are
-  counted again, savings and switching costs both, until you edit those products.
-- **Should withdrawing an approval keep a record?** It erases the approval, and takes the whole
-  switch out of the total, even if the replacement has been bought for months.
-- **Should the date dialog flag every close call?** It only flags a switch that takes spending from
-  the contract's supplier. A share can also thin because a rival's replacement costs more, and the
-  board says that's close only once it's switched.
-- **Should a year from February 29 end on February 28?** It ends on the 27th, and has 365 days.
-- **Should an export guard codes such as 007 and 3-4?** They're written as they are, and a
-  spreadsheet may turn them into a number or a date. Imported again, such a product would be added
-  twice, and such a replacement would lose its approval. A guard would show in Excel as a leading
-  apostrophe.
-
 ## Using it
 
     stet run --watch    # serves it at http://127.0.0.1:8080
@@ -40,10 +21,10 @@ downloads a statement of the total, line by line.
    card's menu. While you hold a card over Switched, the total and the meters show what it would do.
 4. Choose each switch's date on a chart of its saving, where a threshold shows as a cliff.
 
-Beside the board are the thresholds that are lost, at risk, close or going next year, and the pairs
-of switches that only pay together. The last 100 changes can be undone, until the page is reloaded or
-another tab changes the board. If another tab edits what you're editing, your form is refused, and
-has to be opened again.
+Beside the board are the thresholds that are lost, close, at risk or going, over the three years that
+the totals count, and the pairs of switches that only pay together. The last 100 changes can be
+undone, until the page is reloaded or another tab changes the board. If another tab edits what
+you're editing, your form is refused, and has to be opened again.
 
 ## The rules that it keeps
 
@@ -108,7 +89,8 @@ and the largest board.
 
 - All contracts share one contract year. Supplies are used evenly through it, and the whole units
   that fall on or after a switch's date go to the new supplier.
-- A year that starts on February 29 has its anniversaries on February 28.
+- A year that starts on February 29 has its anniversaries on February 28, so it ends on the 27th and
+  has 365 days.
 - The highest tier that's met is paid from the first dollar, and half a cent rounds up. Meeting a
   threshold exactly is enough. A share is of dollars, not units. Contracts with one supplier add up.
 - Only cards under Switched count in the total, even if their dates are still to come. Another
@@ -116,17 +98,36 @@ and the largest board.
 - A card's figure is what its switch adds with the other cards as they are, so the cards needn't add
   up to the total. Pairs are judged on this year, and on their planned dates.
 - Switching costs fall in the first year, whatever the date. Later years assume the same prices,
-  quantities and contracts. Changing the contract year doesn't make a switch the new baseline.
+  quantities and contracts.
+- Changing the contract year doesn't start afresh. Earlier switches are counted again, savings and
+  switching costs both, until you edit those products. When you move the start to a later day, the
+  form says how many switches are dated before that day, and you can still save.
 - An approval can't be entered with a future date. Changing a product's name, or its replacement's
   supplier or item, withdraws the approval and puts the card back on trial.
-- A tier is at risk if it's met now, and would be missed this year if any one or more of the cards
-  on trial or approved were switched as planned. The rest may fall through, so none is counted on to
-  make up for them. If such a switch would only lose the tier next year, its date dialog says so,
-  and the warning beside the board comes once it's switched.
-- A threshold is close when less than 5% of the spending that meets it is spare. That isn't said
-  of a contract that's already at risk or going next year.
+- Withdrawing an approval erases it and undoes the switch, even if the replacement has been bought
+  for months.
+- Warnings and flags cover this year, next year and the year after next. Nothing is warned of beyond
+  the third year.
+- A tier is lost if the switched cards lower this year's rate. It goes next year, or the year after
+  next, if that year's rate is lower than the year before's.
+- A tier is at risk in a year if it's met then with only the switched cards, and would be missed if
+  any one or more of the cards on trial or approved were switched as planned. The rest may fall
+  through, so none is counted on to make up for them. The rates and the amount are that year's.
+- A risk from one card is left out if an earlier year's risk from that card, on that contract, falls
+  as low. A risk from several is left out if another risk that's shown for that contract, in that
+  year or an earlier one, falls as low.
+- Tiers that are lost come first, and then the rest, by their amounts.
+- A card and its date dialog flag each tier that the switch loses, in any of the three years. A later
+  year's flag is left out if an earlier one for that contract falls as low.
+- A threshold is close when less than 5% of the spending that meets it this year is spare. That isn't
+  said of a contract that's at risk this year or going next year. No other warning hides it.
+- The date dialog flags a tier that the switch leaves close, if the switch takes spending from the
+  contract's supplier, or keeps the same tier with less to spare.
 - Names match whatever their case, the spaces between their words, or any invisible marks that were
   pasted with them. Punctuation and accents count, and "Med Line" isn't "Medline".
+- An export writes codes such as 007 and 3-4 as they are, and a spreadsheet may turn them into a
+  number or a date. Imported again, such a product would be added twice, and such a replacement would
+  lose its approval.
 - Money is in US dollars, and a price is in whole cents, so enter gloves by the box. A board holds
   500 products, of up to $1 billion a year each.
 
