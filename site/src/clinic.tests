@@ -3,8 +3,8 @@
 import json
 import test_tabs { BrowserTab, css, open_blank_tab }
 import ./rules/contract { Tier }
-import ./rules/details { Details }
-import ./rules/helpers { approval_of, day, deal, first_day, supply }
+import ./rules/details { Details, Quantity }
+import ./rules/helpers { approval_of, day, deal, first_day, plan_of, start_year, supply }
 import ./rules/plan { Plan }
 
 // Acme sells $100,000 a year: $36,600 of gloves, $7,320 each of pumps and tubes, and the rest in
@@ -29,6 +29,20 @@ pub fn clinic() -> Plan {
   plan.put_contract(
     deal("Bolt", [Tier { threshold: 90, rate: 25 }], basis: :share, category: "Infusion")
   )
+  plan
+}
+
+// A plainer board for the same year. Acme sells $100,000 at $10 a unit, and pays 10% from $80,000.
+// Bolt offers these products at $8, with no switching cost, and the rest is in packs, which have no
+// offer. The products have ids from 1, and are staying, though each has its approval.
+pub fn ward(offered: [(Str, Quantity)] = [("Gloves", 3660)]) -> Plan {
+  packs = supply("Packs", 10_000 - offered.sum(it => Int(it.1)), 10, 0)
+  var plan = plan_of(
+    offered.map(((name, quantity)) => supply(name, quantity, 10, 8))
+      + [Details { ..packs, offer: none }],
+    [deal("Acme", [Tier { threshold: 80_000, rate: 10 }])],
+  )
+  start_year(edit plan, "2027-03-01")
   plan
 }
 

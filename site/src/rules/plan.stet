@@ -338,6 +338,10 @@ pub fn Plan.put_contract(edit self, contract: Contract, replacing: Contract? = n
 pub fn Plan.remove_contract(edit self, name: Name) {
   claim identical(self, Plan { ..old self, contracts: @contracts })
 
+  // The contract of that name goes, and the others keep their terms and their order.
+  claim identical(@contracts, (old @contracts).filter(contract => contract.name.key != name.key))
+  claim succeeds == (old @contracts).any(contract => contract.name.key == name.key)
+
   _ = @contracts.remove(@contract_position(name))
 }
 

@@ -1,7 +1,7 @@
 import test_tabs { BrowserTab, css }
-import ../clinic { clinic, open_clinic, open_plan, switch }
+import ../clinic { clinic, open_clinic, open_plan, switch, totals, ward }
 import ../rules/contract { Tier }
-import ../rules/helpers { deal }
+import ../rules/helpers { day, deal }
 
 with test_tabs
 
@@ -44,4 +44,19 @@ test "a bundled contract is measured on its category, and paid on everything" {
   expect tab.texts(css(".terms"))[0]
     == "Earned by spending with Acme on Gloves. Paid on what's bought from Acme in every category."
   expect working(tab, 1)[1] == "Now | $36,600.00 | 3% | $100,000.00 | $3,000.00"
+}
+
+test "removing the second contract leaves the first as it was, and its rebate in the total" {
+  var plan = ward()
+  plan.put_contract(deal("Bolt", [Tier { threshold: 1000, rate: 5 }]))
+  plan.move(1, :switched, day("2027-03-01"))
+  tab = open_plan(plan)
+  expect totals(tab)[0] == "−$1,216.00"
+
+  tab.click("Contracts")
+  tab.click("Remove Bolt deal")
+  expect tab.texts(css(".contract :is(h2, .terms, .tiers li)"))
+    == ["Acme deal", "Earned by all spending with Acme, and paid on it.", "10% from $80,000"]
+  tab.click("Board")
+  expect totals(tab)[0] == "−$2,680.00"
 }
