@@ -182,6 +182,31 @@ pub fn model_rebates(plan: Plan, dates: Dates, year: Int = 0) -> List<Int> {
   plan.contracts.map(contract => earned(contract, bills).1)
 }
 
+// What this year's invoices would have under a contract, with its supplier.
+pub fn model_spending(plan: Plan, dates: Dates, contract: Contract) -> Int {
+  invoices(plan, dates, 0)
+    .filter(bill => contract.category is none or contract.category.map(plain) == bill.category)
+    .filter(bill => bill.supplier == plain(contract.supplier))
+    .sum(bill => bill.cents)
+}
+
+// The most of that which could go to a rival with the rate as it is, found by trying amounts.
+pub fn model_spare(plan: Plan, dates: Dates, contract: Contract) -> Int {
+  bills = invoices(plan, dates, 0)
+  category = contract.category.map(plain) else ""
+  var kept = 0, lost = model_spending(plan, dates, contract) + 1
+  while lost - kept > 1 {
+    cents = (kept + lost) / 2
+    moved = bills + [
+      Invoice { supplier: plain(contract.supplier), category, cents: -cents },
+      Invoice { supplier: "a rival", category, cents },
+    ]
+    if earned(contract, moved).0 == earned(contract, bills).0 { kept = cents } else { lost = cents }
+  }
+
+  kept
+}
+
 fn year_cost(plan: Plan, dates: Dates, year: Int) -> Int {
   bills = invoices(plan, dates, year)
   bills.sum(bill => bill.cents) - plan.contracts.sum(contract => earned(contract, bills).1)

@@ -374,17 +374,25 @@ fn worst_group(contract: Contract, at: Size, now: Tally, pending: [Switch]) -> W
   worst
 }
 
-// The thresholds that this switch would take spending from, and leave only just met. Yearly
-// quantities are estimates, so a date that's best on paper may be one to keep clear of.
+// The thresholds that this switch would leave only just met, by taking spending from their supplier
+// or by thinning a share. Yearly quantities are estimates, so a date that's best on paper may be
+// one to keep clear of.
 pub fn close_calls(switch: Switch, contracts: [Contract]) -> List<Warning> {
-  after = switch.books_with()
+  books = switch.books_with()
   var warnings = List<Warning>()
   for at, contract in contracts {
-    if switch.change.tallies[at].counted >= 0 { continue }
-    if thin_margin(contract, after.tallies[at]) is some(warning) { warnings.push(warning) }
+    (before, after) = (switch.without.tallies[at], books.tallies[at])
+    if after.counted >= before.counted and not is_thinner(contract, before, after) { continue }
+    if thin_margin(contract, after) is some(warning) { warnings.push(warning) }
   }
 
   warnings
+}
+
+// The same tier is met, with less to spare.
+fn is_thinner(contract: Contract, before: Tally, after: Tally) -> Bool {
+  tier = contract.tier(after) else return false
+  contract.tier(before) == tier and contract.room(tier, after) < contract.room(tier, before)
 }
 
 fn thin_margin(contract: Contract, now: Tally) -> Warning? {

@@ -2,7 +2,11 @@ import time
 import ./contract { Tier }
 import ./details { Details, Offer }
 import ./helpers { day, deal, plan_of, supply }
-import ./model { board_from, dates_of, model_rates, model_rebates, model_today, with_only }
+import ./model {
+  board_from, dates_of, model_rates, model_rebates, model_spare, model_spending, model_today,
+  with_only,
+}
+import ./money { Usd }
 import ./name { named }
 import ./plan { Plan }
 
@@ -104,7 +108,7 @@ test "a thin margin is pointed out with nothing in progress" {
   expect causes(plan) == [(:thin_margin(300_00), 415_00)]
 }
 
-test "a date is a close call only for a threshold that the switch takes spending from" {
+test "a date isn't a close call for a threshold that the switch leaves alone" {
   var plan = hospital()
   plan.put_contract(Contract {
     ..deal("Acme", [Tier { threshold: 990, rate: 5 }], category: "Surgery"),
@@ -117,6 +121,46 @@ test "a date is a close call only for a threshold that the switch takes spending
   // The gloves leave Acme exactly $8,000. The packs are close too, but not for this reason.
   calls = close_calls(outlook.switch(plan.products[0], day("2027-01-01")), plan.contracts)
   expect calls.map(it => (it.cause, it.drop.cost)) == [(:thin_margin(0), 400_00)]
+}
+
+// A share with a tier every five points, so that most boards are close to one.
+fn ladder() -> Contract {
+  tiers = List.filled_by(19, at => {
+    level = Percent.of(Usd.units(5_00 * (at + 1))) else panic("that's in range")
+    Tier { threshold: level, rate: level }
+  })
+
+  deal("Acme", tiers, basis: :share, category: "Gloves")
+}
+
+test "the close calls are the model's" {
+  set_time_limit(120s)
+  var thinned_shares = 0
+  for seed in 0..1000 {
+    var plan = board_from(u32(seed))
+    plan.put_contract(ladder())
+    for switch in Outlook.of(plan).switches(model_today()) {
+      ids = [switch.product.id]
+      (without, with_it) = (with_only(plan, [], ids), with_only(plan, ids, ids))
+      (before, after) = (model_rates(plan, without), model_rates(plan, with_it))
+      var calls = List<(Contract, Int, Cause)>()
+      for at, contract in plan.contracts {
+        (spending, spare) =
+          (model_spending(plan, with_it, contract), model_spare(plan, with_it, contract))
+        if spare * 100 >= spending * 5 { continue }
+        takes_spending = spending < model_spending(plan, without, contract)
+        thins = before[at] == after[at] and spare < model_spare(plan, without, contract)
+        if takes_spending or thins { calls.push((contract, after[at], :thin_margin(spare))) }
+        if thins and not takes_spending { thinned_shares += 1 }
+      }
+
+      expect close_calls(switch, plan.contracts)
+          .map(it => (it.drop.contract, it.drop.from.units, it.cause))
+        == calls
+    }
+  }
+
+  expect thinned_shares >= 30
 }
 
 test "a warning is given just when the model's rate falls" (seed: u32) {

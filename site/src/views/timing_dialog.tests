@@ -1,6 +1,10 @@
 import test_tabs { BrowserTab, css }
 import ../clinic { alerts, clinic, open_clinic, open_plan, switch, totals }
-import ../rules/helpers { day, start_year }
+import ../rules/contract { Contract, Tier }
+import ../rules/details { Details, Offer }
+import ../rules/helpers { day, deal, plan_of, start_year, supply }
+import ../rules/money { Amount }
+import ../rules/name { named }
 
 with test_tabs
 
@@ -93,4 +97,35 @@ test "a rate that falls this year, and further next year, is flagged for both" {
   tab.type("Date of the switch", "2027-08-31")
   expect tab.texts(css("dialog .flag"))
     == ["Loses the 10% tier of Acme deal", "Loses the 10% tier of Acme deal next year"]
+}
+
+// Acme has $81,000 of a category, and needs 80%. Cole offers the 1,000 masks that Bolt sells.
+fn flags_for_masks(price: Amount, offered: Amount) -> List<Text> {
+  masks = supply("Masks", 1000, price, offered)
+  offer = masks.offer.map(it => Offer { ..it, supplier: named("Cole") })
+  share = deal("Acme", [Tier { threshold: 80, rate: 10 }], basis: :share, category: "Gloves")
+  var plan = plan_of(
+    [
+      Details { ..supply("Packs", 8100, 10, 0), offer: none },
+      Details { ..masks, supplier: named("Bolt"), offer },
+    ],
+    [Contract { ..share, name: named("Acme share") }],
+  )
+  start_year(edit plan, "2027-03-01")
+  tab = open_plan(plan)
+  tab.click("Change the date for Masks")
+  tab.type("Date of the switch", "2027-03-01")
+  flags = tab.texts(css("dialog .flag"))
+  tab.close()
+  flags
+}
+
+test "a share that a rival's dearer replacement thins is a close call" {
+  expect flags_for_masks(10, 19)
+    == ["Keeps the 10% tier of Acme share with only $1,000.00 to spare"]
+}
+
+test "a close share isn't flagged if the switch leaves as much to spare, or wins its tier" {
+  prices: List<Amount> = [19, 20, 30]
+  for price in prices { expect flags_for_masks(price, 19).is_empty() }
 }
