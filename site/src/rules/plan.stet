@@ -138,6 +138,16 @@ pub fn Plan.set_heading(edit self, seen: Heading, heading: Heading) {
   (@title, @first_day) = (heading.title, heading.first_day)
 }
 
+// Moving the year on doesn't start afresh. This is how many switches would be counted again, if the
+// year started on this day.
+pub fn Plan.counted_again(self, starts: Date) -> Int {
+  spec earlier = truth.board(@products).count(it => it.switched_on is some(day) and day < starts)
+  claim result == (if starts > @first_day { earlier } else { 0 })
+
+  if starts <= @first_day { return 0 }
+  @products.count(product => product.stage == :switched and product.switch_on < starts)
+}
+
 pub fn Plan.year(self) -> Year { Year(@first_day) }
 
 pub fn Plan.choices(self) -> List<Choice> {

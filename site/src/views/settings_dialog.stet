@@ -14,6 +14,12 @@ pub view SettingsDialog(is_new: Bool) {
   var opened = session.plan.heading()
   var problem: Text? = none
 
+  live counted_again = if not is_new and @starts is some(day) {
+    session.plan.counted_again(day)
+  } else {
+    0
+  }
+
   fn save() {
     name = Name.of(@title) else fail Mistake("Give the board a name.")
     day = @starts else fail Mistake("Give the day that the contract year starts.")
@@ -39,6 +45,15 @@ pub view SettingsDialog(is_new: Bool) {
       <input type="date" aria-label="Contract year starts" value={edit @starts}/>
       <small>"Every contract is measured over the twelve months from this day."</small>
     </label>
+    if @counted_again > 0 {
+      <p class="alert warning" role="status">
+        if @counted_again == 1 {
+          "1 switch dated before this day will be counted again, with its switching cost."
+        } else {
+          "{@counted_again} switches dated before this day will be counted again, with their switching costs."
+        }
+      </p>
+    }
     if is_new and not session.is_first_visit {
       <p class="alert warning">
         "This takes the place of “{session.plan.title}”. To keep that, cancel and save it to a file first."

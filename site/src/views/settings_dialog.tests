@@ -1,0 +1,45 @@
+import test_tabs { BrowserTab, css }
+import ../clinic { from_file_menu, open_plan, totals, ward }
+import ../rules/helpers { day }
+
+with test_tabs
+
+fn notes_for(tab: BrowserTab, starts: Str) -> List<Text> {
+  tab.type("Contract year starts", starts)
+  tab.texts(css("dialog [role=status]"))
+}
+
+const one = "1 switch dated before this day will be counted again, with its switching cost."
+
+test "a later year says that a switch will be counted again, and can still be saved" {
+  var plan = ward()
+  plan.move(1, :switched, day("2027-11-01"))
+  tab = open_plan(plan)
+  from_file_menu(tab, "Name and contract year…")
+  expect notes_for(tab, "2027-11-01").is_empty()
+  expect notes_for(tab, "").is_empty()
+  expect notes_for(tab, "2028-03-01") == [one]
+  tab.click("Save")
+  expect totals(tab)[0] == "−$2,680.00"
+}
+
+test "only switched cards are counted, and only when the year is moved on" {
+  var plan = ward(offered: [("Gloves", 100), ("Masks", 100), ("Caps", 100)])
+  plan.move(1, :switched, day("2027-01-01"))
+  plan.move(2, :switched, day("2027-11-01"))
+  plan.move(3, :approved, day("2027-04-01"))
+  tab = open_plan(plan)
+  from_file_menu(tab, "Name and contract year…")
+  for starts in ["2027-03-01", "2027-02-28"] { expect notes_for(tab, starts).is_empty() }
+  expect notes_for(tab, "2027-03-02") == [one]
+  expect notes_for(tab, "2027-11-02")
+    == ["2 switches dated before this day will be counted again, with their switching costs."]
+}
+
+test "an empty board has nothing to count again" {
+  var plan = ward()
+  plan.move(1, :switched, day("2027-11-01"))
+  tab = open_plan(plan)
+  from_file_menu(tab, "Start an empty board…")
+  expect notes_for(tab, "2028-03-01").is_empty()
+}
