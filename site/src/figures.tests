@@ -3,7 +3,8 @@
 import test_tabs { BrowserTab, css }
 import ./clinic { open_plan, totals }
 import ./rules/model {
-  Dates, board_from, dates_of, model_pairs, model_rates, model_rebates, model_saving, with_only,
+  Dates, board_from, dates_of, model_losses, model_pairs, model_rates, model_rebates, model_saving,
+  with_only,
 }
 import ./rules/money { dollars, percent, signed }
 import ./rules/plan { Plan }
@@ -36,16 +37,11 @@ fn ahead(plan: Plan) -> Dates {
   with_only(plan, ids, ids)
 }
 
-fn lost_tiers(plan: Plan, from: Dates, to: Dates) -> List<Text> {
-  (before, after) = (model_rates(plan, from), model_rates(plan, to))
-  var lost = List<Text>()
-  for at, contract in plan.contracts {
-    if after[at] < before[at] {
-      lost.push("Loses the {percent(before[at])} tier of {contract.name.text}")
-    }
-  }
+const year_words: List<Text> = ["", " next year", " the year after next"]
 
-  lost
+fn lost_tiers(plan: Plan, from: Dates, to: Dates) -> List<Text> {
+  model_losses(plan, from, to)
+    .map(it => "Loses the {percent(it.from)} tier of {it.contract.name.text}{year_words[it.year]}")
 }
 
 // Each contract's rebate, and its change since before any switch.
@@ -144,6 +140,7 @@ test "the date dialog has the model's figures, for a day in any of the three yea
       tab.type("Date of the switch", "{plan.year().day(days)}")
       expect tab.texts(css(".span :is(.signed, dd)"))
         == parts(plan, without, with_it) + parts(plan, without, with_it, years: 3)
+      expect tab.texts(css("dialog .loses")) == lost_tiers(plan, without, with_it)
     }
 
     tab.close()

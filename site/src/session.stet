@@ -5,7 +5,7 @@ import time { Date }
 import extra/undo { History }
 import widgets/toasts
 import ./example { example }
-import ./rules/outlook { Outlook }
+import ./rules/horizon { Horizon }
 import ./rules/pairs { find_pairs, partners_in }
 import ./rules/plan { Plan, Problem }
 import ./rules/product { Refusal }
@@ -26,10 +26,11 @@ pub live is_first_visit = @store.found is none
 pub live is_unreadable = @store.is_unreadable
 pub live can_undo = @history.can_undo()
 pub live can_redo = @history.can_redo()
-pub live outlook = Outlook.of(@plan)
+pub live horizon = Horizon.of(@plan)
+pub live outlook = @horizon.this_year
 pub live switches = @outlook.switches(@today)
 pub live forecast = @outlook.forecast(@switches)
-pub live next_year = Outlook.of(@plan, offset: 1)
+pub live next_year = @horizon.next_year
 pub live warnings = find_warnings(@outlook, @next_year, @switches)
 pub live pairs = find_pairs(@outlook, @switches)
 pub live partners = partners_in(@pairs)

@@ -182,6 +182,28 @@ pub fn model_rebates(plan: Plan, dates: Dates, year: Int = 0) -> List<Int> {
   plan.contracts.map(contract => earned(contract, bills).1)
 }
 
+// A contract's rate falling in one of the years, and how much less it pays.
+pub data Fall { contract: Contract, year: Int, from: Int, to: Int, cost: Int }
+
+// Each rate that's lower with the second set of switches than with the first.
+pub fn model_falls(plan: Plan, from: Dates, to: Dates, year: Int) -> List<Fall> {
+  (before, after) = (invoices(plan, from, year), invoices(plan, to, year))
+  plan.contracts
+    .map(contract => {
+      (was, now) = (earned(contract, before), earned(contract, after))
+      Fall { contract, year, from: was.0, to: now.0, cost: was.1 - now.1 }
+    })
+    .filter(fall => fall.to < fall.from)
+}
+
+// Those of all three years, but for one where an earlier year's falls as low.
+pub fn model_losses(plan: Plan, from: Dates, to: Dates) -> List<Fall> {
+  falls = [0, 1, 2].flat_map(year => model_falls(plan, from, to, year))
+  falls.filter(fall => {
+    not falls.any(it => it.contract == fall.contract and it.year < fall.year and it.to <= fall.to)
+  })
+}
+
 // What this year's invoices would have under a contract, with its supplier.
 pub fn model_spending(plan: Plan, dates: Dates, contract: Contract) -> Int {
   invoices(plan, dates, 0)

@@ -2,10 +2,12 @@
 import time { Date }
 import ./choice { Choice }
 import ./contract { Contract, Tally, Tier }
+import ./horizon { Horizon, When }
 import ./money { Cents, Percent, hundred_percent }
 import ./outlook {
   Outlook, Switch, added_counted, added_whole, one_switch, switch_differs, tally_ahead, unchanged,
 }
+import ./product { Product }
 import ./saving { rebate_on }
 import ./truth
 import ./year { Year }
@@ -42,7 +44,7 @@ fn drop_between(contract: Contract, before: Tally, after: Tally) -> Drop? {
 }
 
 // The contracts whose rates are lower with this switch than without it.
-pub fn drops_caused(outlook: Outlook, switch: Switch) -> List<Drop> {
+fn drops_caused(outlook: Outlook, switch: Switch) -> List<Drop> {
   spec year = outlook.year
   spec without = truth.board_with(outlook.products, switch.product.id, none)
   spec with_it = truth.board_with(outlook.products, switch.product.id, switch.on)
@@ -71,6 +73,58 @@ pub fn drops_caused(outlook: Outlook, switch: Switch) -> List<Drop> {
   }
 
   drops
+}
+
+// A tier that one switch loses, and the year in which it does.
+pub data Loss { when: When, drop: Drop }
+
+// What a card and its date dialog flag. A later year's loss is left out if an earlier one for that
+// contract falls as low.
+pub fn tiers_lost(horizon: Horizon, product: Product, on: Date) -> List<Loss> {
+  spec without = truth.board_with(horizon.this_year.products, product.id, none)
+  spec with_it = truth.board_with(horizon.this_year.products, product.id, on)
+  claim if horizon.this_year.has(product) {
+    every loss in result {
+      year = horizon.outlook(loss.when).year
+      loss.drop.is_between(loss.drop.contract, without, year, with_it, year)
+    }
+  }
+
+  // A rate never falls before a flag says so, or further than one says.
+  claim if horizon.this_year.has(product) {
+    every when: When {
+      year = horizon.outlook(when).year
+      every contract in horizon.this_year.contracts {
+        rate = truth.rate(contract, with_it, year)
+        if rate < truth.rate(contract, without, year) {
+          any loss in result {
+            loss.drop.contract == contract
+              and loss.when.offset <= when.offset
+              and loss.drop.to.units <= rate
+          }
+        }
+      }
+    }
+  }
+
+  claim every loss in result {
+    every earlier in result {
+      if earlier.when.offset < loss.when.offset and earlier.drop.contract == loss.drop.contract {
+        loss.drop.to < earlier.drop.to
+      }
+    }
+  }
+
+  var losses = List<Loss>()
+  for when in When.all {
+    outlook = horizon.outlook(when)
+    drops = drops_caused(outlook, outlook.switch(product, on)).filter(
+      drop => not losses.any(it => it.drop.contract == drop.contract and it.drop.to <= drop.to)
+    )
+    losses.append(drops.map(drop => Loss { when, drop }))
+  }
+
+  losses
 }
 
 pub type Cause =

@@ -3,8 +3,8 @@ import ./contract { Tier }
 import ./details { Details, Offer }
 import ./helpers { day, deal, plan_of, supply }
 import ./model {
-  board_from, dates_of, model_rates, model_rebates, model_spare, model_spending, model_today,
-  with_only,
+  Fall, board_from, dates_of, model_losses, model_rates, model_rebates, model_spare, model_spending,
+  model_today, with_only,
 }
 import ./money { Usd }
 import ./name { named }
@@ -121,6 +121,34 @@ test "a date isn't a close call for a threshold that the switch leaves alone" {
   // The gloves leave Acme exactly $8,000. The packs are close too, but not for this reason.
   calls = close_calls(outlook.switch(plan.products[0], day("2027-01-01")), plan.contracts)
   expect calls.map(it => (it.cause, it.drop.cost)) == [(:thin_margin(0), 400_00)]
+}
+
+fn as_fall(drop: Drop, when: When) -> Fall {
+  Fall {
+    contract: drop.contract,
+    year: Int(when),
+    from: drop.from.units,
+    to: drop.to.units,
+    cost: drop.cost,
+  }
+}
+
+test "each switch's flags are the model's, in all three years" {
+  set_time_limit(120s)
+  var seen = [0, 0, 0]
+  for seed in 0..500 {
+    plan = board_from(u32(seed))
+    horizon = Horizon.of(plan)
+    for switch in horizon.this_year.switches(model_today()) {
+      ids = [switch.product.id]
+      losses = tiers_lost(horizon, switch.product, switch.on)
+      expect losses.map(it => as_fall(it.drop, it.when))
+        == model_losses(plan, with_only(plan, [], ids), with_only(plan, ids, ids))
+      for loss in losses { seen[Int(loss.when)] += 1 }
+    }
+  }
+
+  expect seen.all(count => count >= 30)
 }
 
 // A share with a tier every five points, so that most boards are close to one.

@@ -8,7 +8,7 @@ import ../rules/landing { Landing }
 import ../rules/money { dollars }
 import ../rules/outlook { Switch }
 import ../rules/product { Product, Stage }
-import ../rules/warnings { drops_caused }
+import ../rules/warnings { tiers_lost }
 import ../session
 import ./figures { LostTiers, Parts, Signed }
 import ./words { some_of }
@@ -53,7 +53,7 @@ pub view Card(product: Product) {
 
 view Figures(switch: Switch) {
   live partners = session.partners.get(switch.product.id) else []
-  live drops = drops_caused(session.outlook, switch)
+  live losses = tiers_lost(session.horizon, switch.product, switch.on)
 
   <p class="net">
     <Signed amount={switch.saving.net()}/>
@@ -62,7 +62,7 @@ view Figures(switch: Switch) {
     </small>
   </p>
   <Parts saving={switch.saving}/>
-  <LostTiers drops={@drops}/>
+  <LostTiers losses={@losses}/>
   if not @partners.is_empty() {
     <p class="flag pairs">
       <Icon name={icons.link}/>"Pays together with {some_of(@partners, :disjunction)}"

@@ -2,7 +2,8 @@
 import icons { Icon }
 import ../rules/money { Cents, percent, signed }
 import ../rules/saving { Saving }
-import ../rules/warnings { Drop }
+import ../rules/warnings { Loss }
+import ./words { in_year }
 
 pub view Signed(amount: Cents) {
   <span class="signed" class.gain={amount > 0} class.loss={amount < 0}>{signed(amount)}</span>
@@ -17,11 +18,11 @@ pub view Parts(saving: Saving) {
   </dl>
 }
 
-pub view LostTiers(drops: [Drop], when: Str = "") {
-  for at, drop in drops key at {
+pub view LostTiers(losses: [Loss]) {
+  for at, loss in losses key at {
     <p class="flag loses">
       <Icon name={icons.triangle_alert}/>
-      "Loses the {percent(drop.from.units)} tier of {drop.contract.name.text}{when}"
+      "Loses the {percent(loss.drop.from.units)} tier of {loss.drop.contract.name.text}{in_year(loss.when)}"
     </p>
   }
 }

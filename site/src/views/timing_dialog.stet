@@ -5,11 +5,10 @@ import ../popups
 import ../rules/landing { Landing }
 import ../rules/mistake { Mistake }
 import ../rules/money { dollars, percent }
-import ../rules/outlook { Outlook }
 import ../rules/product { Product }
 import ../rules/saving { Saving }
 import ../rules/timing { best_from, options }
-import ../rules/warnings { close_calls, drops_caused }
+import ../rules/warnings { close_calls, tiers_lost }
 import ../session
 import ./figures { LostTiers, Parts, Signed }
 import ./form { FormDialog }
@@ -69,19 +68,15 @@ pub view TimingDialog(product: Product, landing: Landing?) {
 
 view Consequences(product: Product, day: Date) {
   live this_year = session.outlook.switch(product, day)
-  live next_year = session.next_year.switch(product, day)
-  live third_year = Outlook.of(session.plan, offset: 2)
-  live three_years = session.outlook.three_years_of(product, day, session.next_year, @third_year)
-  live drops = drops_caused(session.outlook, @this_year)
-  live later_drops = drops_caused(session.next_year, @next_year).filter(
-    later => not @drops.any(drop => drop.contract == later.contract and drop.to <= later.to)
-  )
+  live three_years =
+    session.outlook.three_years_of(product, day, session.next_year, session.horizon.year_after_next)
+  live losses = tiers_lost(session.horizon, product, day)
 
   <div class="consequences">
     <Span title="This contract year" saving={@this_year.saving}/>
     <Span title="Three years in all" saving={@three_years}/>
   </div>
-  <LostTiers drops={@drops}/>
+  <LostTiers losses={@losses.filter(it => it.when == :this_year)}/>
   for at, warning in close_calls(@this_year, session.plan.contracts) key at {
     :thin_margin(room) = warning.cause else continue
     <p class="flag close">
@@ -89,7 +84,7 @@ view Consequences(product: Product, day: Date) {
       "Keeps the {percent(warning.drop.from.units)} tier of {warning.drop.contract.name.text} with only {dollars(room)} to spare"
     </p>
   }
-  <LostTiers drops={@later_drops} when=" next year"/>
+  <LostTiers losses={@losses.filter(it => it.when != :this_year)}/>
   if day >= session.outlook.year.next_starts {
     <small class="muted">
       "That's after this contract year, which still bears the switching cost."

@@ -1,5 +1,5 @@
 import test_tabs { BrowserTab, css }
-import ../clinic { alerts, clinic, open_clinic, open_plan, switch, totals }
+import ../clinic { alerts, clinic, open_clinic, open_plan, switch, totals, ward }
 import ../rules/contract { Contract, Tier }
 import ../rules/details { Details, Offer }
 import ../rules/helpers { day, deal, plan_of, start_year, supply }
@@ -97,6 +97,26 @@ test "a rate that falls this year, and further next year, is flagged for both" {
   tab.type("Date of the switch", "2027-08-31")
   expect tab.texts(css("dialog .flag"))
     == ["Loses the 10% tier of Acme deal", "Loses the 10% tier of Acme deal next year"]
+}
+
+test "a card and its dialog flag a tier once, for the first year that loses it" {
+  for (on, flag) in [
+    ("2027-03-01", "Loses the 10% tier of Acme deal"),
+    ("2027-11-01", "Loses the 10% tier of Acme deal next year"),
+    ("2028-11-01", "Loses the 10% tier of Acme deal the year after next"),
+  ] {
+    var plan = ward()
+    plan.move(1, :approved, day(on))
+    tab = open_plan(plan)
+    expect tab.texts(css("#product-1 .flag")) == [flag]
+    tab.click("Change the date for Gloves")
+    expect tab.texts(css("dialog .flag")) == [flag]
+
+    // This one only loses it in the fourth year.
+    tab.type("Date of the switch", "2029-11-01")
+    expect tab.texts(css("dialog .flag")).is_empty()
+    tab.close()
+  }
 }
 
 // Acme has $81,000 of a category, and needs 80%. Cole offers the 1,000 masks that Bolt sells.

@@ -2,6 +2,7 @@
 import locale
 import messages
 import ../rules/contract { Contract }
+import ../rules/horizon { When }
 import ../rules/money { percent, round_dollars }
 
 const most_named = 3
@@ -10,6 +11,13 @@ const most_named = 3
 pub fn some_of(names: [Text], joined_by: messages.ListType) -> Text {
   if names.size <= most_named + 1 { return locale.list(names, list_type: joined_by) }
   locale.list(names[..most_named] + ["{names.size - most_named} others"], list_type: joined_by)
+}
+
+// What follows a verb to say which year it's about. This year goes without saying.
+pub table in_year(when: When) -> Str {
+  :this_year => ""
+  :next_year => " next year"
+  :year_after_next => " the year after next"
 }
 
 // A threshold, or where a contract stands, in dollars or as a share.
