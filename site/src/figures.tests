@@ -147,37 +147,47 @@ test "the date dialog has the model's figures, for a day in any of the three yea
   }
 }
 
-// What should be said of each rate that falls next year, from the model's figures for that year.
-fn next_years_notes(plan: Plan) -> List<Text> {
+// What should be said of each rate that falls in a later year, from the model's figures for that
+// year and the one before.
+fn later_notes(plan: Plan, year: Int) -> List<Text> {
   dates = dates_of(plan)
-  (rates, next_rates) = (model_rates(plan, dates), model_rates(plan, dates, year: 1))
-  (rebates, next_rebates) = (model_rebates(plan, dates), model_rebates(plan, dates, year: 1))
+  (rates, next_rates) =
+    (model_rates(plan, dates, year: year - 1), model_rates(plan, dates, year: year))
+  (rebates, next_rebates) =
+    (model_rebates(plan, dates, year: year - 1), model_rebates(plan, dates, year: year))
+  (later, earlier) = if year == 1 {
+    ("Next year", "this year")
+  } else {
+    ("The year after next", "next year")
+  }
+
   var notes = List<Text>()
   for at, contract in plan.contracts {
     if next_rates[at] >= rates[at] { continue }
     rate = if next_rates[at] == 0 { "nothing" } else { percent(next_rates[at]) }
     loss = rebates[at] - next_rebates[at]
     change = if loss < 0 { "{dollars(-loss)} more" } else { "{dollars(loss)} less" }
-    headline = "{contract.name.text}: {percent(rates[at])} goes next year"
-    notes.push("{headline} Next year it pays {rate}, which is {change} than this year.")
+    headline = "{contract.name.text}: {percent(rates[at])} goes{year_words[year]}"
+    notes.push("{headline} {later} it pays {rate}, which is {change} than {earlier}.")
   }
 
   notes
 }
 
-test "a warning about next year says what the model does, whichever year its switches are in" {
+test "a warning about a later year says what the model does, whichever year its switches are in" {
   set_time_limit(180s)
+  year = each(1, 2)
   warned = List
-    .filled_by(400, seed => board_from(u32(seed)))
-    .filter(plan => not next_years_notes(plan).is_empty())
+    .filled_by(1000, seed => board_from(u32(seed)))
+    .filter(plan => not later_notes(plan, year).is_empty())
   for plan in warned[..8] {
     tab = open_plan(plan)
     if tab.count(css("[aria-label=Thresholds] button")) > 0 {
       tab.click(css("[aria-label=Thresholds] button"))
     }
 
-    notes = tab.texts(css(".warning-note")).filter(note => note.contains("goes next year"))
-    expect notes.sorted() == next_years_notes(plan).sorted()
+    notes = tab.texts(css(".warning-note")).filter(note => note.contains("goes{year_words[year]}"))
+    expect notes.sorted() == later_notes(plan, year).sorted()
     tab.close()
   }
 }

@@ -132,6 +132,7 @@ pub type Cause =
   | by_one(product: Text)  // If this product, which is on trial or approved, is switched.
   | by_several(products: List<Text>)  // If all of these are, though none of them does it alone.
   | next_year  // By the switches that have been made, when more of them count.
+  | year_after_next  // Likewise, from next year's rate.
   | thin_margin(room: Cents)  // If this much more spending moves.
 
 pub data Warning { cause: Cause, drop: Drop }
@@ -140,17 +141,14 @@ pub data Warning { cause: Cause, drop: Drop }
 const close_fraction = 20
 
 // What a warning says is so. The figures for a group are only tested.
-spec fn Warning.is_true(
-  self,
-  contract: Contract,
-  outlook: Outlook,
-  next_year: Year,
-  switches: [Switch],
-) -> Bool {
+spec fn Warning.is_true(self, contract: Contract, horizon: Horizon, switches: [Switch]) -> Bool {
+  (outlook, next_year) = (horizon.this_year, horizon.next_year.year)
   (now, year) = (truth.board(outlook.products), outlook.year)
   match @cause {
     :lost => @drop.is_between(contract, truth.unswitched(now), year, now, year)
     :next_year => @drop.is_between(contract, now, year, now, next_year)
+    :year_after_next =>
+      @drop.is_between(contract, now, next_year, now, horizon.year_after_next.year)
     :by_one(_) => any switch in switches { @is_about(switch, contract, outlook) }
     :by_several(_) => identical(@drop.contract, contract)
       and @drop.to < @drop.from
@@ -188,14 +186,10 @@ spec fn Drop.is_close(self, room: Cents, contract: Contract, ours: Int, everyone
     and @to < @from
 }
 
-// The contract has a warning if its rate has fallen, falls next year, or would fall if a twentieth
-// of its spending went to a rival.
-spec fn are_enough(
-  warnings: [Warning],
-  contract: Contract,
-  outlook: Outlook,
-  next_year: Year,
-) -> Bool {
+// The contract has a warning if its rate has fallen, falls in a later year, or would fall if a
+// twentieth of its spending went to a rival.
+spec fn are_enough(warnings: [Warning], contract: Contract, horizon: Horizon) -> Bool {
+  (outlook, next_year) = (horizon.this_year, horizon.next_year.year)
   (now, year) = (truth.board(outlook.products), outlook.year)
   (ours, everyone) = (truth.all_counted(contract, now, year), truth.all_whole(contract, now, year))
   rate = truth.rate(contract, now, year)
@@ -207,27 +201,33 @@ spec fn are_enough(
         it.cause == :next_year and identical(it.drop.contract, contract)
       }
     })
+    and (if truth.rate(contract, now, horizon.year_after_next.year)
+        < truth.rate(contract, now, next_year) {
+          any it in warnings {
+            it.cause == :year_after_next and identical(it.drop.contract, contract)
+          }
+        })
     and (if ours > 0 and truth.rate_at(contract, ours - ours.ceil_div(20), everyone) < rate {
-      any it in warnings { it.cause != :lost and identical(it.drop.contract, contract) }
+      any it in warnings {
+        it.cause is not :lost | :year_after_next and identical(it.drop.contract, contract)
+      }
     })
 }
 
 // Lists every contract's warnings, with what's already lost first, and then by what's at stake.
-pub fn find_warnings(outlook: Outlook, next_year: Outlook, switches: [Switch]) -> List<Warning> {
-  spec is_one_plan = next_year.has_plan_of(outlook) and outlook.has_priced_all(switches)
+pub fn find_warnings(horizon: Horizon, switches: [Switch]) -> List<Warning> {
+  spec is_one_plan = horizon.this_year.has_priced_all(switches)
   claim if is_one_plan {
-    every warning in result {
-      warning.is_true(warning.drop.contract, outlook, next_year.year, switches)
-    }
+    every warning in result { warning.is_true(warning.drop.contract, horizon, switches) }
   }
 
   claim if is_one_plan {
-    every contract in outlook.contracts { are_enough(result, contract, outlook, next_year.year) }
+    every contract in horizon.this_year.contracts { are_enough(result, contract, horizon) }
   }
 
   // `risk_is_warned`, below, says what follows from this.
-  claim every at, contract in outlook.contracts {
-    cover_dangers(result, contract, at, outlook.now.tallies[at], switches)
+  claim every at, contract in horizon.this_year.contracts {
+    cover_dangers(result, contract, at, horizon.this_year.now.tallies[at], switches)
   }
 
   pending = switches.filter(it => it.product.is_in_progress()).sorted_by(it => it.product.id)
@@ -236,26 +236,24 @@ pub fn find_warnings(outlook: Outlook, next_year: Outlook, switches: [Switch]) -
   }
 
   var warnings = List<Warning>()
-  for at in 0..outlook.contracts.size {
+  for at in 0..horizon.this_year.contracts.size {
     invariant if is_one_plan {
-      every warning in warnings {
-        warning.is_true(warning.drop.contract, outlook, next_year.year, pending)
-      }
+      every warning in warnings { warning.is_true(warning.drop.contract, horizon, pending) }
     }
 
     invariant if is_one_plan {
       every done in 0..at {
-        are_enough(warnings, outlook.contracts[done], outlook, next_year.year)
+        are_enough(warnings, horizon.this_year.contracts[done], horizon)
       }
     }
 
-    warnings.append(warnings_for(at, outlook, next_year, pending))
+    warnings.append(warnings_for(at, horizon, pending))
   }
 
-  prove every at, contract in outlook.contracts {
-    cover_dangers(warnings, contract, at, outlook.now.tallies[at], switches)
+  prove every at, contract in horizon.this_year.contracts {
+    cover_dangers(warnings, contract, at, horizon.this_year.now.tallies[at], switches)
   } by {
-    only_pending_count(warnings, contract, at, outlook.now.tallies[at], pending, switches)
+    only_pending_count(warnings, contract, at, horizon.this_year.now.tallies[at], pending, switches)
   }
 
   warnings.sort_by(warning => (warning.cause != :lost, -warning.drop.cost))
@@ -265,72 +263,74 @@ pub fn find_warnings(outlook: Outlook, next_year: Outlook, switches: [Switch]) -
 // Whichever of the pending switches are made and whichever are dropped, a tier that would be lost
 // has a warning that it's at risk.
 pub proof fn risk_is_warned(
-  outlook: Outlook,
-  next_year: Outlook,
+  horizon: Horizon,
   switches: [Switch],
   today: Date,
   dropped: [Int],
   at: Size,
   tier: Tier,
 ) {
-  require outlook.lists(switches, today)
-  require at < outlook.contracts.size and outlook.contracts[at].tiers.has(tier) and tier.rate > 0
+  require horizon.this_year.lists(switches, today)
+  require at < horizon.this_year.contracts.size
+    and horizon.this_year.contracts[at].tiers.has(tier)
+    and tier.rate > 0
 
-  spec contract = outlook.contracts[at]
-  spec ahead = truth.board_ahead(outlook.products, today, dropped)
+  spec contract = horizon.this_year.contracts[at]
+  spec ahead = truth.board_ahead(horizon.this_year.products, today, dropped)
 
-  require truth.is_met(contract, tier, truth.board(outlook.products), outlook.year)
-  require not truth.is_met(contract, tier, ahead, outlook.year)
+  require truth.is_met(
+    contract,
+    tier,
+    truth.board(horizon.this_year.products),
+    horizon.this_year.year,
+  )
+  require not truth.is_met(contract, tier, ahead, horizon.this_year.year)
 
-  claim if find_warnings(outlook, next_year, switches) returns warnings {
+  claim if find_warnings(horizon, switches) returns warnings {
     any it in warnings { it.is_risk_to(contract) and it.drop.to < tier.rate }
   }
 
-  tally_ahead(switches, outlook.products, today, outlook.contracts, outlook.year, at, dropped)
-  some_danger_is_met(contract, at, outlook.now.tallies[at], switches, dropped, tier)
+  tally_ahead(
+    switches, horizon.this_year.products, today, horizon.this_year.contracts,
+    horizon.this_year.year, at, dropped,
+  )
+  some_danger_is_met(contract, at, horizon.this_year.now.tallies[at], switches, dropped, tier)
 }
 
 spec fn Warning.is_risk_to(self, contract: Contract) -> Bool {
   @cause is :by_one(_) | :by_several(_) and identical(@drop.contract, contract)
 }
 
-fn warnings_for(
-  at: Size,
-  outlook: Outlook,
-  next_year: Outlook,
-  pending: [Switch],
-) -> List<Warning> {
-  proved require at < outlook.contracts.size
+fn warnings_for(at: Size, horizon: Horizon, pending: [Switch]) -> List<Warning> {
+  proved require at < horizon.this_year.contracts.size
   proved require every switch in pending { truth.goes_ahead(switch.product, []) }
-  spec own = outlook.contracts[at]
-  spec is_one_plan = next_year.has_plan_of(outlook)
-    and every switch in pending { outlook.has_priced(switch) }
+  spec own = horizon.this_year.contracts[at]
+  spec is_one_plan = every switch in pending { horizon.this_year.has_priced(switch) }
   claim if is_one_plan {
     every warning in result {
-      warning.is_true(own, outlook, next_year.year, pending)
-        and identical(warning.drop.contract, own)
+      warning.is_true(own, horizon, pending) and identical(warning.drop.contract, own)
     }
   }
 
-  claim if is_one_plan { are_enough(result, own, outlook, next_year.year) }
-  claim cover_dangers(result, own, at, outlook.now.tallies[at], pending)
+  claim if is_one_plan { are_enough(result, own, horizon) }
+  claim cover_dangers(result, own, at, horizon.this_year.now.tallies[at], pending)
 
-  (contract, now) = (outlook.contracts[at], outlook.now.tallies[at])
+  (contract, now) = (horizon.this_year.contracts[at], horizon.this_year.now.tallies[at])
   var warnings = List<Warning>()
-  if drop_between(contract, outlook.before.tallies[at], now) is some(drop) {
+  if drop_between(contract, horizon.this_year.before.tallies[at], now) is some(drop) {
     warnings.push(Warning { cause: :lost, drop })
   }
 
   var threats = threats_to(contract, at, now, pending)
   prove if is_one_plan {
     every warning in threats {
-      warning.is_true(own, outlook, next_year.year, pending) and warning.is_risk_to(own)
+      warning.is_true(own, horizon, pending) and warning.is_risk_to(own)
     }
   } by {
-    threats_are_true(threats, at, outlook, next_year.year, pending)
+    threats_are_true(threats, at, horizon, pending)
   }
 
-  if drop_between(contract, now, next_year.now.tallies[at]) is some(drop) {
+  if drop_between(contract, now, horizon.next_year.now.tallies[at]) is some(drop) {
     threats.push(Warning { cause: :next_year, drop })
   }
 
@@ -339,6 +339,11 @@ fn warnings_for(
   warnings.extend(threats)
   prove if is_one_plan and threats.size > 0 {
     warnings[start].cause != :lost and identical(warnings[start].drop.contract, own)
+  }
+
+  (next, last) = (horizon.next_year.now.tallies[at], horizon.year_after_next.now.tallies[at])
+  if drop_between(contract, next, last) is some(drop) {
+    warnings.push(Warning { cause: :year_after_next, drop })
   }
 
   warnings

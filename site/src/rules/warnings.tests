@@ -11,8 +11,8 @@ import ./name { named }
 import ./plan { Plan }
 
 fn warnings_of(plan: Plan, today: time.Date) -> List<Warning> {
-  outlook = Outlook.of(plan)
-  find_warnings(outlook, Outlook.of(plan, offset: 1), outlook.switches(today))
+  horizon = Horizon.of(plan)
+  find_warnings(horizon, horizon.this_year.switches(today))
 }
 
 fn causes(plan: Plan) -> List<(Cause, Cents)> {
@@ -201,6 +201,9 @@ test "a warning is given just when the model's rate falls" (seed: u32) {
     expect own.any(it => it.cause == :lost) == (now[at] < model_rates(plan, Map())[at])
     expect own.any(it => it.cause == :next_year)
       == (model_rates(plan, dates_of(plan), year: 1)[at] < now[at])
+    expect own.any(it => it.cause == :year_after_next)
+      == (model_rates(plan, dates_of(plan), year: 2)[at]
+        < model_rates(plan, dates_of(plan), year: 1)[at])
     for product in pending {
       alone = model_rates(plan, with_only(plan, [product.id], [product.id]))[at]
       expect own.any(it => it.cause == :by_one(product.name())) == (alone < now[at])

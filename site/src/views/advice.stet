@@ -32,6 +32,7 @@ fn headline(warning: Warning) -> Text {
     :lost => "is lost"
     :by_one(_) | :by_several(_) => "is at risk"
     :next_year => "goes next year"
+    :year_after_next => "goes the year after next"
     :thin_margin(_) => "is close"
   }
 
@@ -50,6 +51,7 @@ fn explanation(warning: Warning) -> Text {
     :by_several(products) =>
       "Switch {some_of(products, :conjunction)} as planned and it pays {fall}, which is {less}."
     :next_year => "Next year it pays {fall}, which is {less} than this year."
+    :year_after_next => "The year after next it pays {fall}, which is {less} than next year."
     :thin_margin(room) =>
       "There's {dollars(room)} to spare. Past that it pays {fall}, which is {less}."
   }

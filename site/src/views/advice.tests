@@ -1,5 +1,5 @@
 import test_tabs { BrowserTab, css }
-import ../clinic { clinic, open_clinic, open_plan, pick, switch }
+import ../clinic { clinic, open_clinic, open_plan, pick, switch, ward }
 import ../rules/contract { Contract, Tier }
 import ../rules/details { Details, Offer }
 import ../rules/helpers { day, deal, supply }
@@ -37,10 +37,23 @@ test "a switch that's partway through next year isn't said to have run for all o
   for product in ["Pumps", "Tubes"] { switch(tab, product) }
   switch(tab, "Gloves", on: "2028-09-01")
 
-  // Acme keeps $67,220 next year, which earns 2%. A whole year would leave it earning nothing.
+  // Acme keeps $67,220 next year, which earns 2%. A whole year leaves it earning nothing.
   expect warnings(tab) == [
     "Acme deal: 10% goes next year",
     "Next year it pays 2%, which is $7,191.60 less than this year.",
+    "Acme deal: 2% goes the year after next",
+    "The year after next it pays nothing, which is $1,344.40 less than next year.",
+  ]
+}
+
+test "a switch that's made late in next year loses its tier the year after" {
+  var plan = ward()
+  plan.move(1, :switched, day("2028-11-01"))
+  tab = open_plan(plan)
+  expect tab.texts(css(".outlook dd"))[1] == "−$1,477.00"
+  expect warnings(tab) == [
+    "Acme deal: 10% goes the year after next",
+    "The year after next it pays nothing, which is $8,797.00 less than next year.",
   ]
 }
 

@@ -49,13 +49,9 @@ spec fn Warning.is_threat(
     or any switch in pending { @is_single(contract, now, switch, switch.tally(at)) }
 }
 
-proof fn threats_are_true(
-  threats: [Warning],
-  at: Size,
-  outlook: Outlook,
-  next_year: Year,
-  pending: [Switch],
-) {
+proof fn threats_are_true(threats: [Warning], at: Size, horizon: Horizon, pending: [Switch]) {
+  spec outlook = horizon.this_year
+
   require at < outlook.contracts.size
 
   spec contract = outlook.contracts[at]
@@ -68,7 +64,7 @@ proof fn threats_are_true(
   require every warning in threats { warning.is_threat(contract, at, now, pending) }
 
   claim every warning in threats {
-    warning.is_true(contract, outlook, next_year, pending) and warning.is_risk_to(contract)
+    warning.is_true(contract, horizon, pending) and warning.is_risk_to(contract)
   }
 
   prove every warning in threats {
