@@ -31,7 +31,7 @@ pub live outlook = @horizon.this_year
 pub live switches = @outlook.switches(@today)
 pub live forecast = @outlook.forecast(@switches)
 pub live next_year = @horizon.next_year
-pub live warnings = find_warnings(@horizon, @switches)
+pub live warnings = find_warnings(@horizon, @today)
 pub live pairs = find_pairs(@outlook, @switches)
 pub live partners = partners_in(@pairs)
 

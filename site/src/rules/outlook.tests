@@ -55,7 +55,7 @@ test "no figure overflows with every price, cost, threshold and rate at its limi
   expect outlook.saving_with(outlook.forecast(switches)).net() == -500 * billion
   expect three_year_saving(plan).net() == -4 * billion
   expect timing.options(outlook, plan.products[1])[0].net == -500 * billion
-  expect find_warnings(Horizon.of(plan), switches).size == max_products - 1
+  expect find_warnings(Horizon.of(plan), today).size == max_products - 1
   expect find_pairs(outlook, switches).is_empty()
   expect csv.rows(statement.write(plan), ',').map(row => row[3]).last() == "-2000000000.00"
 }

@@ -129,10 +129,12 @@ pub fn tiers_lost(horizon: Horizon, product: Product, on: Date) -> List<Loss> {
 
 pub type Cause =
   | lost  // By the switches that have been made.
-  | by_one(product: Text)  // If this product, which is on trial or approved, is switched.
-  | by_several(products: List<Text>)  // If all of these are, though none of them does it alone.
-  | next_year  // By the switches that have been made, when more of them count.
-  | year_after_next  // Likewise, from next year's rate.
+  // In that year, if this product, which is on trial or approved, is switched.
+  | by_one(when: When, id: Int, product: Text)
+  // In that year, if all of these are, though none of them does it alone.
+  | by_several(when: When, products: List<Text>)
+  | next_year                 // By the switches that have been made, when more of them count.
+  | year_after_next           // Likewise, from next year's rate.
   | thin_margin(room: Cents)  // If this much more spending moves.
 
 pub data Warning { cause: Cause, drop: Drop }
@@ -141,7 +143,7 @@ pub data Warning { cause: Cause, drop: Drop }
 const close_fraction = 20
 
 // What a warning says is so. The figures for a group are only tested.
-spec fn Warning.is_true(self, contract: Contract, horizon: Horizon, switches: [Switch]) -> Bool {
+spec fn Warning.is_true(self, contract: Contract, horizon: Horizon, today: Date) -> Bool {
   (outlook, next_year) = (horizon.this_year, horizon.next_year.year)
   (now, year) = (truth.board(outlook.products), outlook.year)
   match @cause {
@@ -149,10 +151,8 @@ spec fn Warning.is_true(self, contract: Contract, horizon: Horizon, switches: [S
     :next_year => @drop.is_between(contract, now, year, now, next_year)
     :year_after_next =>
       @drop.is_between(contract, now, next_year, now, horizon.year_after_next.year)
-    :by_one(_) => any switch in switches { @is_about(switch, contract, outlook) }
-    :by_several(_) => identical(@drop.contract, contract)
-      and @drop.to < @drop.from
-      and @drop.from.units == truth.rate(contract, now, year)
+    :by_one(when, _, _) | :by_several(when, _) =>
+      @is_true_risk(contract, horizon.outlook(when), when, today)
     :thin_margin(room) => @drop.is_close(
       room,
       contract,
@@ -162,18 +162,28 @@ spec fn Warning.is_true(self, contract: Contract, horizon: Horizon, switches: [S
   }
 }
 
-spec fn Warning.is_about(self, switch: Switch, contract: Contract, outlook: Outlook) -> Bool {
-  with_it = truth.board_with(outlook.products, switch.product.id, switch.on)
-  truth.goes_ahead(switch.product, [])
-    and @cause is :by_one(name)
-    and name == switch.product.details.name.text
-    and @drop.is_between(
-      contract,
-      truth.board(outlook.products),
-      outlook.year,
-      with_it,
-      outlook.year,
-    )
+spec fn Warning.is_true_risk(
+  self,
+  contract: Contract,
+  outlook: Outlook,
+  when: When,
+  today: Date,
+) -> Bool {
+  (now, year) = (truth.board(outlook.products), outlook.year)
+  match @cause {
+    :by_one(said, id, name) => said == when and any product in outlook.products {
+      with_it = truth.board_with(outlook.products, id, truth.expected_day(product, today))
+      product.id == id
+        and product.details.name.text == name
+        and truth.goes_ahead(product, [])
+        and @drop.is_between(contract, now, year, with_it, year)
+    }
+    :by_several(said, _) => said == when
+      and identical(@drop.contract, contract)
+      and @drop.to < @drop.from
+      and @drop.from.units == truth.rate(contract, now, year)
+    else => false
+  }
 }
 
 // The rate is kept if `room` goes to a rival, and falls with one cent more.
@@ -214,46 +224,48 @@ spec fn are_enough(warnings: [Warning], contract: Contract, horizon: Horizon) ->
     })
 }
 
+// Whichever of the pending switches are made and whichever are dropped, a rate that would fall in
+// this outlook's year has a warning that goes as low, for that year or an earlier one.
+spec fn cover_risks(
+  warnings: [Warning],
+  contract: Contract,
+  outlook: Outlook,
+  when: When,
+  today: Date,
+) -> Bool {
+  every dropped: [Int] {
+    rate = truth.rate(contract, truth.board_ahead(outlook.products, today, dropped), outlook.year)
+    if rate < truth.rate(contract, truth.board(outlook.products), outlook.year) {
+      any it in warnings { it.is_risk_to(contract, when) and it.drop.to.units <= rate }
+    }
+  }
+}
+
+// It's a risk to this contract, in that year or an earlier one.
+spec fn Warning.is_risk_to(self, contract: Contract, latest: When) -> Bool {
+  @cause is :by_one(when, _, _) | :by_several(when, _)
+    and when.offset <= latest.offset
+    and identical(@drop.contract, contract)
+}
+
 // Lists every contract's warnings, with what's already lost first, and then by what's at stake.
-pub fn find_warnings(horizon: Horizon, switches: [Switch]) -> List<Warning> {
-  spec is_one_plan = horizon.this_year.has_priced_all(switches)
-  claim if is_one_plan {
-    every warning in result { warning.is_true(warning.drop.contract, horizon, switches) }
+pub fn find_warnings(horizon: Horizon, today: Date) -> List<Warning> {
+  spec contracts = horizon.this_year.contracts
+  claim every warning in result { warning.is_true(warning.drop.contract, horizon, today) }
+  claim every contract in contracts { are_enough(result, contract, horizon) }
+  claim every contract in contracts {
+    every when: When {
+      cover_risks(result, contract, horizon.outlook(when), when, today)
+    }
   }
 
-  claim if is_one_plan {
-    every contract in horizon.this_year.contracts { are_enough(result, contract, horizon) }
-  }
-
-  // `risk_is_warned`, below, says what follows from this.
-  claim every at, contract in horizon.this_year.contracts {
-    cover_dangers(result, contract, at, horizon.this_year.now.tallies[at], switches)
-  }
-
-  pending = switches.filter(it => it.product.is_in_progress()).sorted_by(it => it.product.id)
-  prove every switch in pending {
-    truth.goes_ahead(switch.product, []) and any it in switches { identical(it, switch) }
-  }
-
+  this_year = risks_in(horizon.this_year, :this_year, today)
+  next_year = risks_in(horizon.next_year, :next_year, today)
+  year_after = risks_in(horizon.year_after_next, :year_after_next, today)
   var warnings = List<Warning>()
   for at in 0..horizon.this_year.contracts.size {
-    invariant if is_one_plan {
-      every warning in warnings { warning.is_true(warning.drop.contract, horizon, pending) }
-    }
-
-    invariant if is_one_plan {
-      every done in 0..at {
-        are_enough(warnings, horizon.this_year.contracts[done], horizon)
-      }
-    }
-
-    warnings.append(warnings_for(at, horizon, pending))
-  }
-
-  prove every at, contract in horizon.this_year.contracts {
-    cover_dangers(warnings, contract, at, horizon.this_year.now.tallies[at], switches)
-  } by {
-    only_pending_count(warnings, contract, at, horizon.this_year.now.tallies[at], pending, switches)
+    own = warnings_for(at, horizon, this_year[at])
+    warnings.append(with_later(with_later(own, next_year[at]), year_after[at]))
   }
 
   warnings.sort_by(warning => (warning.cause != :lost, -warning.drop.cost))
@@ -261,87 +273,48 @@ pub fn find_warnings(horizon: Horizon, switches: [Switch]) -> List<Warning> {
 }
 
 // Whichever of the pending switches are made and whichever are dropped, a tier that would be lost
-// has a warning that it's at risk.
+// in any of the years has a warning that it's at risk by then.
 pub proof fn risk_is_warned(
   horizon: Horizon,
-  switches: [Switch],
+  when: When,
   today: Date,
   dropped: [Int],
   at: Size,
   tier: Tier,
 ) {
-  require horizon.this_year.lists(switches, today)
-  require at < horizon.this_year.contracts.size
-    and horizon.this_year.contracts[at].tiers.has(tier)
-    and tier.rate > 0
+  spec outlook = horizon.outlook(when)
 
-  spec contract = horizon.this_year.contracts[at]
-  spec ahead = truth.board_ahead(horizon.this_year.products, today, dropped)
+  require at < outlook.contracts.size and outlook.contracts[at].tiers.has(tier) and tier.rate > 0
 
-  require truth.is_met(
-    contract,
-    tier,
-    truth.board(horizon.this_year.products),
-    horizon.this_year.year,
-  )
-  require not truth.is_met(contract, tier, ahead, horizon.this_year.year)
+  spec contract = outlook.contracts[at]
+  spec ahead = truth.board_ahead(outlook.products, today, dropped)
 
-  claim if find_warnings(horizon, switches) returns warnings {
-    any it in warnings { it.is_risk_to(contract) and it.drop.to < tier.rate }
+  require truth.is_met(contract, tier, truth.board(outlook.products), outlook.year)
+  require not truth.is_met(contract, tier, ahead, outlook.year)
+
+  claim if find_warnings(horizon, today) returns warnings {
+    any it in warnings { it.is_risk_to(contract, when) and it.drop.to < tier.rate }
   }
-
-  tally_ahead(
-    switches, horizon.this_year.products, today, horizon.this_year.contracts,
-    horizon.this_year.year, at, dropped,
-  )
-  some_danger_is_met(contract, at, horizon.this_year.now.tallies[at], switches, dropped, tier)
 }
 
-spec fn Warning.is_risk_to(self, contract: Contract) -> Bool {
-  @cause is :by_one(_) | :by_several(_) and identical(@drop.contract, contract)
-}
-
-fn warnings_for(at: Size, horizon: Horizon, pending: [Switch]) -> List<Warning> {
+// One contract's warnings, but for the later years' risks. `risks` are this year's.
+fn warnings_for(at: Size, horizon: Horizon, risks: [Warning]) -> List<Warning> {
   proved require at < horizon.this_year.contracts.size
-  proved require every switch in pending { truth.goes_ahead(switch.product, []) }
-  spec own = horizon.this_year.contracts[at]
-  spec is_one_plan = every switch in pending { horizon.this_year.has_priced(switch) }
-  claim if is_one_plan {
-    every warning in result {
-      warning.is_true(own, horizon, pending) and identical(warning.drop.contract, own)
-    }
-  }
-
-  claim if is_one_plan { are_enough(result, own, horizon) }
-  claim cover_dangers(result, own, at, horizon.this_year.now.tallies[at], pending)
 
   (contract, now) = (horizon.this_year.contracts[at], horizon.this_year.now.tallies[at])
+  (next, last) = (horizon.next_year.now.tallies[at], horizon.year_after_next.now.tallies[at])
   var warnings = List<Warning>()
   if drop_between(contract, horizon.this_year.before.tallies[at], now) is some(drop) {
     warnings.push(Warning { cause: :lost, drop })
   }
 
-  var threats = threats_to(contract, at, now, pending)
-  prove if is_one_plan {
-    every warning in threats {
-      warning.is_true(own, horizon, pending) and warning.is_risk_to(own)
-    }
-  } by {
-    threats_are_true(threats, at, horizon, pending)
+  warnings.extend(risks)
+  if drop_between(contract, now, next) is some(drop) {
+    warnings.push(Warning { cause: :next_year, drop })
+  } else if risks.is_empty() and thin_margin(contract, now) is some(warning) {
+    warnings.push(warning)
   }
 
-  if drop_between(contract, now, horizon.next_year.now.tallies[at]) is some(drop) {
-    threats.push(Warning { cause: :next_year, drop })
-  }
-
-  if threats.is_empty() and thin_margin(contract, now) is some(warning) { threats.push(warning) }
-  spec start = warnings.size
-  warnings.extend(threats)
-  prove if is_one_plan and threats.size > 0 {
-    warnings[start].cause != :lost and identical(warnings[start].drop.contract, own)
-  }
-
-  (next, last) = (horizon.next_year.now.tallies[at], horizon.year_after_next.now.tallies[at])
   if drop_between(contract, next, last) is some(drop) {
     warnings.push(Warning { cause: :year_after_next, drop })
   }
@@ -349,23 +322,58 @@ fn warnings_for(at: Size, horizon: Horizon, pending: [Switch]) -> List<Warning> 
   warnings
 }
 
+// Adds a later year's risks to one contract's warnings, but for those that say nothing new.
+fn with_later(shown: [Warning], risks: [Warning]) -> List<Warning> {
+  shown + risks.filter(risk => not shown.any(earlier => risk.repeats(earlier)))
+}
+
+// One card's risk only repeats that card's, and a group's repeats any risk that falls as low.
+fn Warning.repeats(self, earlier: Warning) -> Bool {
+  is_alike = match @cause {
+    :by_one(_, id, _) => earlier.cause is :by_one(_, other, _) and other == id
+    else => earlier.cause is :by_one(_, _, _) | :by_several(_, _)
+  }
+
+  is_alike and earlier.drop.to <= @drop.to
+}
+
+// What's at risk in one year, for each contract in turn.
+fn risks_in(outlook: Outlook, when: When, today: Date) -> List<List<Warning>> {
+  claim result.size == outlook.contracts.size
+
+  switches = outlook.switches(today)
+  pending = switches.filter(it => it.product.is_in_progress()).sorted_by(it => it.product.id)
+  var risks = List<List<Warning>>()
+  for at, contract in outlook.contracts {
+    risks.push(threats_to(contract, at, outlook.now.tallies[at], pending, when))
+  }
+
+  risks
+}
+
 // A tier is at risk if it would be lost by making some of the pending switches. Any of the others
 // may fall through, so none of them is counted on to make up for it.
-fn threats_to(contract: Contract, at: Size, now: Tally, pending: [Switch]) -> List<Warning> {
+fn threats_to(
+  contract: Contract,
+  at: Size,
+  now: Tally,
+  pending: [Switch],
+  when: When,
+) -> List<Warning> {
   proved require every switch in pending { truth.goes_ahead(switch.product, []) }
   claim cover_dangers(result, contract, at, now, pending)
-  claim every warning in result { warning.is_threat(contract, at, now, pending) }
+  claim every warning in result { warning.is_threat(contract, at, now, pending, when) }
 
   var threats = List<Warning>(), lowest = contract.rate(now)
   for switch in pending {
     invariant covers(threats, contract, now, lowest.units)
 
     drop = drop_between(contract, now, now.plus(switch.change.tallies[at], 1)) else continue
-    threats.push(Warning { cause: :by_one(switch.product.name()), drop })
+    threats.push(Warning { cause: :by_one(when, switch.product.id, switch.product.name()), drop })
     if drop.to < lowest { lowest = drop.to }
   }
 
-  if worst_group(contract, at, now, pending) is some(warning) and warning.drop.to < lowest {
+  if worst_group(contract, at, now, pending, when) is some(warning) and warning.drop.to < lowest {
     threats.push(warning)
   }
 
@@ -409,9 +417,15 @@ fn Danger.group(
 
 // The switches that leave the lowest rate. Changes add up, so no group comes nearer to a danger
 // than all of those that each bring it nearer, and no other group has to be tried.
-fn worst_group(contract: Contract, at: Size, now: Tally, pending: [Switch]) -> Warning? {
+fn worst_group(
+  contract: Contract,
+  at: Size,
+  now: Tally,
+  pending: [Switch],
+  when: When,
+) -> Warning? {
   proved require every switch in pending { truth.goes_ahead(switch.product, []) }
-  claim if result is some(warning) { warning.is_group(contract, now) }
+  claim if result is some(warning) { warning.is_group(contract, now, when) }
   claim every danger in dangers_to(contract) {
     rate_left(result, contract, now) <= danger.rate(contract, at, now, pending)
   }
@@ -419,7 +433,7 @@ fn worst_group(contract: Contract, at: Size, now: Tally, pending: [Switch]) -> W
   dangers = contract.tiers.map(tier => Danger.falls_below(tier)) + [Danger.nothing_spent]
   var worst: Warning? = none
   for index, danger in dangers {
-    invariant if worst is some(warning) { warning.is_group(contract, now) }
+    invariant if worst is some(warning) { warning.is_group(contract, now, when) }
     invariant every done in dangers[..index] {
       rate_left(worst, contract, now) <= done.rate(contract, at, now, pending)
     }
@@ -427,7 +441,7 @@ fn worst_group(contract: Contract, at: Size, now: Tally, pending: [Switch]) -> W
     (names, after) = danger.group(contract, at, now, pending)
     drop = drop_between(contract, now, after) else continue
     if worst is some(so_far) and so_far.drop.to <= drop.to { continue }
-    worst = Warning { cause: :by_several(names), drop }
+    worst = Warning { cause: :by_several(when, names), drop }
   }
 
   worst

@@ -1,18 +1,18 @@
+import json
 import time
 import ./contract { Tier }
 import ./details { Details, Offer }
 import ./helpers { day, deal, plan_of, supply }
 import ./model {
-  Fall, board_from, dates_of, model_losses, model_rates, model_rebates, model_spare, model_spending,
-  model_today, with_only,
+  Fall, board_from, dates_of, model_falls, model_losses, model_rates, model_rebates, model_spare,
+  model_spending, model_today, with_only,
 }
 import ./money { Usd }
 import ./name { named }
 import ./plan { Plan }
 
 fn warnings_of(plan: Plan, today: time.Date) -> List<Warning> {
-  horizon = Horizon.of(plan)
-  find_warnings(horizon, horizon.this_year.switches(today))
+  find_warnings(Horizon.of(plan), today)
 }
 
 fn causes(plan: Plan) -> List<(Cause, Cents)> {
@@ -34,7 +34,7 @@ test "a threshold is threatened by a trial, and then lost by its switch" {
   var plan = hospital()
   expect causes(plan).is_empty()
   plan.move(1, :on_trial, day("2027-01-01"))
-  expect causes(plan) == [(:by_one("Gloves"), 500_00)]
+  expect causes(plan) == [(:by_one(:this_year, 1, "Gloves"), 500_00)]
   plan.move(1, :switched, day("2027-01-01"))
   expect causes(plan) == [(:lost, 500_00)]
 }
@@ -43,7 +43,7 @@ test "two small switches can lose what neither does alone" {
   var plan = hospital()
   plan.move(3, :approved, day("2027-01-01"))
   plan.move(2, :on_trial, day("2027-01-01"))
-  expect causes(plan) == [(:by_several(["Masks", "Caps"]), 500_00)]
+  expect causes(plan) == [(:by_several(:this_year, ["Masks", "Caps"]), 500_00)]
 }
 
 // The same product, bought from Bolt now and offered by Acme.
@@ -65,7 +65,7 @@ test "a trial that would bring spending back doesn't hide the risk, since it may
   plan.move(1, :approved, day("2027-01-01"))
   plan.move(2, :approved, day("2027-01-01"))
   plan.move(4, :on_trial, day("2027-01-01"))
-  expect causes(plan) == [(:by_several(["Gloves", "Masks"]), 10_000_00)]
+  expect causes(plan) == [(:by_several(:this_year, ["Gloves", "Masks"]), 10_000_00)]
 }
 
 test "a share is put at risk by a rival's higher price, and not by its lower one" {
@@ -78,7 +78,7 @@ test "a share is put at risk by a rival's higher price, and not by its lower one
   for id in 1..=3 { plan.move(id, :on_trial, day("2027-01-01")) }
 
   // Acme would have $7,000 of $10,900, or 64%. With the caps too, it's $7,000 of $10,100, or 69%.
-  expect causes(plan) == [(:by_several(["Gloves", "Masks"]), 800_00)]
+  expect causes(plan) == [(:by_several(:this_year, ["Gloves", "Masks"]), 800_00)]
 }
 
 test "a share is at risk if nothing would be spent in its category" {
@@ -93,13 +93,22 @@ test "a share is at risk if nothing would be spent in its category" {
     ),
   ])
   for id in 1..=2 { plan.move(id, :on_trial, day("2027-01-01")) }
-  expect causes(plan) == [(:by_several(["Gloves", "Masks"]), 300_00)]
+  expect causes(plan) == [(:by_several(:this_year, ["Gloves", "Masks"]), 300_00)]
 }
 
 test "a late switch keeps the threshold this year, and loses it next year" {
   var plan = hospital()
   plan.move(1, :switched, day("2027-10-20"))  // 73 days are a fifth of the year, or $600.
   expect causes(plan) == [(:next_year, 470_00)]
+}
+
+test "one card's risk doesn't hide another's later one, even if a file gave them one name" {
+  var plan = hospital()
+  plan.move(1, :approved, day("2027-01-01"))
+  plan.move(4, :approved, day("2028-01-01"))
+  edited = json.encode(plan).replace("Gowns", "Gloves").replace("gowns", "gloves")
+  expect causes(json.decode<Plan>(edited))
+    == [(:by_one(:this_year, 1, "Gloves"), 500_00), (:by_one(:next_year, 4, "Gloves"), 500_00)]
 }
 
 test "a thin margin is pointed out with nothing in progress" {
@@ -206,7 +215,8 @@ test "a warning is given just when the model's rate falls" (seed: u32) {
         < model_rates(plan, dates_of(plan), year: 1)[at])
     for product in pending {
       alone = model_rates(plan, with_only(plan, [product.id], [product.id]))[at]
-      expect own.any(it => it.cause == :by_one(product.name())) == (alone < now[at])
+      expect own.any(it => it.cause == :by_one(:this_year, product.id, product.name()))
+        == (alone < now[at])
     }
   }
 }
@@ -217,47 +227,95 @@ fn subsets(ids: [Int]) -> List<List<Int>> {
   found
 }
 
+// A risk's year, and the products that it names.
+fn risk_of(warning: Warning) -> (When, List<Text>)? {
+  match warning.cause {
+    :by_one(when, _, name) => (when, [name])
+    :by_several(when, names) => (when, names)
+    else => none
+  }
+}
+
 test "the worst that any of the switches in progress can do together gets its warning" {
   set_time_limit(120s)
+  when = each(When.all)
   var groups_seen = 0
   for seed in 0..2000 {
     plan = board_from(u32(seed))
     warnings = warnings_of(plan, model_today())
     pending = plan.products.filter(it => it.stage is :on_trial | :approved).map(it => it.id)
-    outcomes = subsets(pending).map(ids => model_rates(plan, with_only(plan, ids, ids)))
+    outcomes =
+      subsets(pending).map(ids => model_rates(plan, with_only(plan, ids, ids), year: Int(when)))
     for at, contract in plan.contracts {
-      risks = warnings.filter(
-        it => it.drop.contract == contract and it.cause is :by_one(_) | :by_several(_)
-      )
+      own = warnings.filter(it => it.drop.contract == contract)
+      earlier = own.filter(it => risk_of(it) is some((year, _)) and Int(year) < Int(when))
+      risks = own.filter(it => risk_of(it) is some((year, _)) and year == when)
+      worst = outcomes.map(rates => rates[at]).min() else panic("there's always the empty set")
       warned = risks.map(it => it.drop.to.units).min() else outcomes[0][at]
-      expect warned == outcomes.map(rates => rates[at]).min()
-      groups_seen += risks.count(it => it.cause is :by_several(_))
+      is_repeat = earlier.any(it => it.drop.to.units <= worst)
+      expect warned == worst or is_repeat
+
+      // A group is only named if nothing else that's shown falls as low.
+      for group in risks.filter(it => it.cause is :by_several(_, _)) {
+        expect (earlier + risks).count(it => it.drop.to <= group.drop.to) == 1
+        groups_seen += 1
+      }
     }
   }
 
-  expect groups_seen >= 30
+  expect groups_seen >= if when == :this_year { 30 } else { 5 }
+}
+
+test "a card's risks are those of the model, with no repeats" {
+  set_time_limit(120s)
+  for seed in 0..1000 {
+    plan = board_from(u32(seed))
+    warnings = warnings_of(plan, model_today())
+    for product in plan.products {
+      ids = if product.stage is :on_trial | :approved { [product.id][..] } else { [] }
+      risks = warnings.filter_map(it => {
+        :by_one(when, id, _) = it.cause else return none
+        if id == product.id { some(as_fall(it.drop, when)) } else { none }
+      })
+
+      expect risks.sorted_by(it => (it.year, it.contract.name.text[..]))
+        == model_losses(plan, dates_of(plan), with_only(plan, ids, ids))
+    }
+  }
 }
 
 test "switching the products that a warning names does just what it says" {
+  set_time_limit(120s)
   for seed in 0..2000 {
     plan = board_from(u32(seed))
     for warning in warnings_of(plan, model_today()) {
-      names: List<Text> = match warning.cause {
-        :by_one(name) => [name]
-        :by_several(several) => several
-        else => continue
-      }
-
+      (when, names) = risk_of(warning) else continue
       ids = plan.products
         .filter(it => it.stage is :on_trial | :approved and names.has(it.name()))
         .map(it => it.id)
       expect ids.size == names.size
-
-      (now, after) = (dates_of(plan), with_only(plan, ids, ids))
-      at = plan.contracts.find(warning.drop.contract) else panic("it's the plan's own")
-      expect warning.drop.from.units == model_rates(plan, now)[at]
-      expect warning.drop.to.units == model_rates(plan, after)[at]
-      expect warning.drop.cost == model_rebates(plan, now)[at] - model_rebates(plan, after)[at]
+      expect model_falls(plan, dates_of(plan), with_only(plan, ids, ids), Int(when))
+        .has(as_fall(warning.drop, when))
     }
   }
+}
+
+test "a tier is close just when the model says so, whatever comes in the later years" {
+  set_time_limit(120s)
+  var with_later_warnings = 0
+  for seed in 0..1000 {
+    var plan = board_from(u32(seed))
+    plan.put_contract(ladder())
+    (warnings, dates) = (warnings_of(plan, model_today()), dates_of(plan))
+    for contract in plan.contracts {
+      own = warnings.filter(it => it.drop.contract == contract and it.cause != :lost)
+      is_hidden = own.any(it => it.cause == :next_year or risk_of(it) is some((:this_year, _)))
+      spare = model_spare(plan, dates, contract)
+      is_close = spare * 100 < model_spending(plan, dates, contract) * 5 and not is_hidden
+      expect own.any(it => it.cause == :thin_margin(spare)) == is_close
+      if is_close and own.size > 1 { with_later_warnings += 1 }
+    }
+  }
+
+  expect with_later_warnings >= 30
 }

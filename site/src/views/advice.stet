@@ -5,7 +5,7 @@ import ../rules/pairs { Pair }
 import ../rules/warnings { Warning }
 import ../session
 import ./figures { Signed }
-import ./words { some_of }
+import ./words { in_year, some_of }
 
 const shown_at_first = 4
 
@@ -30,7 +30,7 @@ pub view Warnings() {
 fn headline(warning: Warning) -> Text {
   verdict = match warning.cause {
     :lost => "is lost"
-    :by_one(_) | :by_several(_) => "is at risk"
+    :by_one(when, _, _) | :by_several(when, _) => "is at risk{in_year(when)}"
     :next_year => "goes next year"
     :year_after_next => "goes the year after next"
     :thin_margin(_) => "is close"
@@ -47,9 +47,9 @@ fn explanation(warning: Warning) -> Text {
   less = if drop.cost >= 0 { "{dollars(drop.cost)} less" } else { "{dollars(-drop.cost)} more" }
   match warning.cause {
     :lost => "After the switches so far it pays {fall}, which is {less}."
-    :by_one(product) => "Switch {product} as planned and it pays {fall}, which is {less}."
-    :by_several(products) =>
-      "Switch {some_of(products, :conjunction)} as planned and it pays {fall}, which is {less}."
+    :by_one(when, _, product) =>
+      "Switch {product} as planned and{in_year(when)} it pays {fall}, which is {less}."
+    :by_several(when, products) => "Switch {some_of(products, :conjunction)} as planned and{in_year(when)} it pays {fall}, which is {less}."
     :next_year => "Next year it pays {fall}, which is {less} than this year."
     :year_after_next => "The year after next it pays {fall}, which is {less} than next year."
     :thin_margin(room) =>

@@ -57,6 +57,88 @@ test "a switch that's made late in next year loses its tier the year after" {
   ]
 }
 
+test "a switch that's planned late is a risk to next year, which goes once it's switched" {
+  var plan = ward()
+  plan.move(1, :approved, day("2027-11-01"))
+  tab = open_plan(plan)
+  flags: List<Text> = ["Loses the 10% tier of Acme deal next year"]
+  expect tab.texts(css("#product-1 .signed")) == ["+$1,210.00"]
+  expect tab.texts(css("#product-1 .flag")) == flags
+  expect warnings(tab) == [
+    "Acme deal: 10% is at risk next year",
+    "Switch Gloves as planned and next year it pays nothing, which is $10,000.00 less.",
+  ]
+
+  switch(tab, "Gloves", on: "2027-11-01")
+  expect tab.texts(css("#product-1 .flag")) == flags
+  expect warnings(tab) == [
+    "Acme deal: 10% goes next year",
+    "Next year it pays nothing, which is $8,790.00 less than this year.",
+  ]
+}
+
+fn warnings_if_approved_for(on: Str) -> List<Text> {
+  var plan = ward()
+  plan.move(1, :approved, day(on))
+  tab = open_plan(plan)
+  shown = warnings(tab)
+  tab.close()
+  shown
+}
+
+test "a risk is given once, for its first year, and not beyond the third" {
+  expect warnings_if_approved_for("2027-03-01") == [
+    "Acme deal: 10% is at risk",
+    "Switch Gloves as planned and it pays nothing, which is $10,000.00 less.",
+  ]
+  expect warnings_if_approved_for("2028-11-01") == [
+    "Acme deal: 10% is at risk the year after next",
+    "Switch Gloves as planned and the year after next it pays nothing, which is $10,000.00 less.",
+  ]
+  expect warnings_if_approved_for("2029-11-01").is_empty()
+}
+
+test "two late switches are a risk to next year, though neither card is flagged" {
+  var plan = ward(offered: [("Gloves", 1500), ("Masks", 1500)])
+  plan.move(1, :approved, day("2027-11-01"))
+  plan.move(2, :on_trial, day("2027-11-01"))
+  tab = open_plan(plan)
+  expect tab.count(css(".product .flag")) == 0
+  expect warnings(tab) == [
+    "Acme deal: 10% is at risk next year",
+    "Switch Gloves and Masks as planned and next year it pays nothing, which is $10,000.00 less.",
+  ]
+}
+
+test "a later year's risk takes its place by amount, and doesn't hide that a tier is close" {
+  var plan = ward(offered: [("Gloves", 1700), ("Masks", 1000)])
+  plan.move(1, :switched, day("2027-03-01"))
+  plan.move(2, :approved, day("2028-03-01"))
+  expect warnings(open_plan(plan)) == [
+    "Acme deal: 10% is close",
+    "There's $3,000.00 to spare. Past that it pays nothing, which is $8,300.00 less.",
+    "Acme deal: 10% is at risk next year",
+    "Switch Masks as planned and next year it pays nothing, which is $8,300.00 less.",
+  ]
+
+  plan.put_contract(Contract {
+    ..deal("Acme", [Tier { threshold: 90_000, rate: 1 }]),
+    name: named("A"),
+  })
+
+  plan.put_contract(Contract {
+    ..deal("Acme", [Tier { threshold: 75_000, rate: 20 }]),
+    name: named("B"),
+  })
+
+  expect open_plan(plan).texts(css(".warning-note b")) == [
+    "A: 1% is lost",
+    "B: 20% is at risk next year",
+    "Acme deal: 10% is close",
+    "Acme deal: 10% is at risk next year",
+  ]
+}
+
 test "a pair is pointed out, and followed until both halves are switched" {
   tab = open_clinic()
 

@@ -12,8 +12,9 @@ spec fn Drop.is_from(self, contract: Contract, before: Tally, after: Tally) -> B
     and @cost == rebate_on(contract, before) - rebate_on(contract, after)
 }
 
-spec fn Warning.is_group(self, contract: Contract, now: Tally) -> Bool {
-  @cause is :by_several(_)
+spec fn Warning.is_group(self, contract: Contract, now: Tally, when: When) -> Bool {
+  @cause is :by_several(said, _)
+    and said == when
     and identical(@drop.contract, contract)
     and @drop.to < @drop.from
     and @drop.from.units == rate_on(contract, now)
@@ -25,9 +26,12 @@ spec fn Warning.is_single(
   now: Tally,
   switch: Switch,
   change: Tally,
+  when: When,
 ) -> Bool {
   (ours, everyone) = (now.counted + change.counted, now.whole + change.whole)
-  @cause is :by_one(name)
+  @cause is :by_one(said, id, name)
+    and said == when
+    and id == switch.product.id
     and name == switch.product.details.name.text
     and identical(@drop.contract, contract)
     and @drop.to < @drop.from
@@ -44,33 +48,39 @@ spec fn Warning.is_threat(
   at: Int,
   now: Tally,
   pending: [Switch],
+  when: When,
 ) -> Bool {
-  @is_group(contract, now)
-    or any switch in pending { @is_single(contract, now, switch, switch.tally(at)) }
+  @is_group(contract, now, when)
+    or any switch in pending { @is_single(contract, now, switch, switch.tally(at), when) }
 }
 
-proof fn threats_are_true(threats: [Warning], at: Size, horizon: Horizon, pending: [Switch]) {
-  spec outlook = horizon.this_year
-
+proof fn threats_are_true(
+  threats: [Warning],
+  at: Size,
+  outlook: Outlook,
+  pending: [Switch],
+  when: When,
+  today: Date,
+) {
   require at < outlook.contracts.size
 
   spec contract = outlook.contracts[at]
   spec now = outlook.now.tallies[at]
 
   require every switch in pending {
-    truth.goes_ahead(switch.product, []) and outlook.has_priced(switch)
+    truth.goes_ahead(switch.product, [])
+      and outlook.has_priced(switch)
+      and switch.on == truth.expected_day(switch.product, today)
   }
 
-  require every warning in threats { warning.is_threat(contract, at, now, pending) }
+  require every warning in threats { warning.is_threat(contract, at, now, pending, when) }
 
-  claim every warning in threats {
-    warning.is_true(contract, horizon, pending) and warning.is_risk_to(contract)
-  }
+  claim every warning in threats { warning.is_true_risk(contract, outlook, when, today) }
 
   prove every warning in threats {
     every switch in pending {
-      if warning.is_single(contract, now, switch, switch.tally(at)) {
-        warning.is_about(switch, contract, outlook)
+      if warning.is_single(contract, now, switch, switch.tally(at), when) {
+        warning.is_true_risk(contract, outlook, when, today)
       }
     }
   } by {
@@ -118,8 +128,7 @@ spec fn rate_left(worst: Warning?, contract: Contract, now: Tally) -> Int {
 
 // If this rate is a fall, one of the warnings goes at least as low.
 spec fn covers(warnings: [Warning], contract: Contract, now: Tally, rate: Int) -> Bool {
-  rate >= rate_on(contract, now)
-    or any it in warnings { it.is_risk_to(contract) and it.drop.to.units <= rate }
+  rate >= rate_on(contract, now) or any it in warnings { it.drop.to.units <= rate }
 }
 
 spec fn cover_dangers(
