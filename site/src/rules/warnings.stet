@@ -83,48 +83,92 @@ pub data Loss { when: When, drop: Drop }
 pub fn tiers_lost(horizon: Horizon, product: Product, on: Date) -> List<Loss> {
   spec without = truth.board_with(horizon.this_year.products, product.id, none)
   spec with_it = truth.board_with(horizon.this_year.products, product.id, on)
-  claim if horizon.this_year.has(product) {
-    every loss in result {
-      year = horizon.outlook(loss.when).year
-      loss.drop.is_between(loss.drop.contract, without, year, with_it, year)
-    }
-  }
+  claim if horizon.this_year.has(product) { are_real(result, horizon, without, with_it) }
 
   // A rate never falls before a flag says so, or further than one says.
   claim if horizon.this_year.has(product) {
-    every when: When {
-      year = horizon.outlook(when).year
-      every contract in horizon.this_year.contracts {
-        rate = truth.rate(contract, with_it, year)
-        if rate < truth.rate(contract, without, year) {
-          any loss in result {
-            loss.drop.contract == contract
-              and loss.when.offset <= when.offset
-              and loss.drop.to.units <= rate
-          }
-        }
+    every when: When { cover_losses(result, horizon, when, without, with_it) }
+  }
+
+  claim has_no_repeats(result)
+
+  var losses = List<Loss>()
+  for years_done, when in When.all {
+    invariant has_no_repeats(losses) and every loss in losses { loss.when.offset < years_done }
+    invariant if horizon.this_year.has(product) { are_real(losses, horizon, without, with_it) }
+    invariant if horizon.this_year.has(product) {
+      every done: When {
+        if done.offset < years_done { cover_losses(losses, horizon, done, without, with_it) }
       }
     }
+
+    outlook = horizon.outlook(when)
+    drops = drops_caused(outlook, outlook.switch(product, on))
+    losses = with_losses(losses, drops, when)
+  }
+
+  losses
+}
+
+fn with_losses(earlier: [Loss], drops: [Drop], when: When) -> List<Loss> {
+  proved require has_no_repeats(earlier) and every it in earlier { it.when.offset < when.offset }
+  claim has_no_repeats(result)
+  claim every loss in earlier {
+    any it in result { identical(it, loss) }
   }
 
   claim every loss in result {
-    every earlier in result {
+    (any it in earlier { identical(it, loss) })
+      or loss.when == when and any drop in drops { identical(drop, loss.drop) }
+  }
+
+  claim every drop in drops {
+    any it in result {
+      it.drop.contract == drop.contract and it.when.offset <= when.offset and it.drop.to <= drop.to
+    }
+  }
+
+  earlier
+    + drops
+      .filter(
+        drop => not earlier.any(it => it.drop.contract == drop.contract and it.drop.to <= drop.to)
+      )
+      .map(drop => Loss { when, drop })
+}
+
+spec fn are_real(losses: [Loss], horizon: Horizon, without: [Choice], with_it: [Choice]) -> Bool {
+  every loss in losses {
+    year = horizon.outlook(loss.when).year
+    loss.drop.is_between(loss.drop.contract, without, year, with_it, year)
+  }
+}
+
+spec fn cover_losses(
+  losses: [Loss],
+  horizon: Horizon,
+  when: When,
+  without: [Choice],
+  with_it: [Choice],
+) -> Bool {
+  year = horizon.outlook(when).year
+  every contract in horizon.this_year.contracts {
+    rate = truth.rate(contract, with_it, year)
+    if rate < truth.rate(contract, without, year) {
+      any it in losses {
+        it.drop.contract == contract and it.when.offset <= when.offset and it.drop.to.units <= rate
+      }
+    }
+  }
+}
+
+spec fn has_no_repeats(losses: [Loss]) -> Bool {
+  every loss in losses {
+    every earlier in losses {
       if earlier.when.offset < loss.when.offset and earlier.drop.contract == loss.drop.contract {
         loss.drop.to < earlier.drop.to
       }
     }
   }
-
-  var losses = List<Loss>()
-  for when in When.all {
-    outlook = horizon.outlook(when)
-    drops = drops_caused(outlook, outlook.switch(product, on)).filter(
-      drop => not losses.any(it => it.drop.contract == drop.contract and it.drop.to <= drop.to)
-    )
-    losses.append(drops.map(drop => Loss { when, drop }))
-  }
-
-  losses
 }
 
 pub type Cause =
@@ -241,6 +285,17 @@ spec fn cover_risks(
   }
 }
 
+spec fn cover_years(
+  warnings: [Warning],
+  contract: Contract,
+  horizon: Horizon,
+  today: Date,
+) -> Bool {
+  cover_risks(warnings, contract, horizon.this_year, :this_year, today)
+    and cover_risks(warnings, contract, horizon.next_year, :next_year, today)
+    and cover_risks(warnings, contract, horizon.year_after_next, :year_after_next, today)
+}
+
 // It's a risk to this contract, in that year or an earlier one.
 spec fn Warning.is_risk_to(self, contract: Contract, latest: When) -> Bool {
   @cause is :by_one(when, _, _) | :by_several(when, _)
@@ -253,19 +308,26 @@ pub fn find_warnings(horizon: Horizon, today: Date) -> List<Warning> {
   spec contracts = horizon.this_year.contracts
   claim every warning in result { warning.is_true(warning.drop.contract, horizon, today) }
   claim every contract in contracts { are_enough(result, contract, horizon) }
-  claim every contract in contracts {
-    every when: When {
-      cover_risks(result, contract, horizon.outlook(when), when, today)
-    }
-  }
+  claim every contract in contracts { cover_years(result, contract, horizon, today) }
 
   this_year = risks_in(horizon.this_year, :this_year, today)
   next_year = risks_in(horizon.next_year, :next_year, today)
   year_after = risks_in(horizon.year_after_next, :year_after_next, today)
   var warnings = List<Warning>()
   for at in 0..horizon.this_year.contracts.size {
-    own = warnings_for(at, horizon, this_year[at])
-    warnings.append(with_later(with_later(own, next_year[at]), year_after[at]))
+    invariant every warning in warnings { warning.is_true(warning.drop.contract, horizon, today) }
+    invariant every done in 0..at { are_enough(warnings, contracts[done], horizon) }
+    invariant every done in 0..at { cover_years(warnings, contracts[done], horizon, today) }
+
+    first = warnings_for(at, horizon, this_year[at])
+    second = with_later(first, next_year[at])
+    own = with_later(second, year_after[at])
+    proof {
+      later_is_covered(first, next_year[at], second, contracts[at], horizon, :next_year, today)
+      later_is_covered(second, year_after[at], own, contracts[at], horizon, :year_after_next, today)
+    }
+
+    warnings.append(own)
   }
 
   warnings.sort_by(warning => (warning.cause != :lost, -warning.drop.cost))
@@ -295,11 +357,58 @@ pub proof fn risk_is_warned(
   claim if find_warnings(horizon, today) returns warnings {
     any it in warnings { it.is_risk_to(contract, when) and it.drop.to < tier.rate }
   }
+
+  (now, year) = (truth.board(outlook.products), outlook.year)
+  rate_follows_tier(
+    contract,
+    tier,
+    truth.all_counted(contract, now, year),
+    truth.all_whole(contract, now, year),
+  )
+  rate_follows_tier(
+    contract,
+    tier,
+    truth.all_counted(contract, ahead, year),
+    truth.all_whole(contract, ahead, year),
+  )
+}
+
+// If the switched cards lower a contract's rate in any of the years, it's lost or going.
+pub proof fn loss_is_warned(horizon: Horizon, when: When, today: Date, contract: Contract) {
+  spec now = truth.board(horizon.this_year.products)
+  spec year = horizon.outlook(when).year
+
+  require any own in horizon.this_year.contracts { identical(own, contract) }
+  require truth.rate(contract, now, year) < truth.rate(contract, truth.unswitched(now), year)
+
+  claim if find_warnings(horizon, today) returns warnings {
+    any it in warnings {
+      it.cause is :lost | :next_year | :year_after_next and identical(it.drop.contract, contract)
+    }
+  }
+
+  years_are_alike(contract, now, year, horizon.this_year.year)
 }
 
 // One contract's warnings, but for the later years' risks. `risks` are this year's.
 fn warnings_for(at: Size, horizon: Horizon, risks: [Warning]) -> List<Warning> {
   proved require at < horizon.this_year.contracts.size
+  spec own = horizon.this_year.contracts[at]
+  claim every today: Date {
+    if are_true(risks, own, horizon, today) { are_true(result, own, horizon, today) }
+  }
+
+  claim if every risk in risks { risk.is_by(:this_year) } {
+    every it in result { it.is_by(:this_year) }
+  }
+
+  claim every risk in risks {
+    any it in result { identical(it, risk) }
+  }
+
+  claim if every risk in risks { risk.is_risk_to(own, :this_year) } {
+    are_enough(result, own, horizon)
+  }
 
   (contract, now) = (horizon.this_year.contracts[at], horizon.this_year.now.tallies[at])
   (next, last) = (horizon.next_year.now.tallies[at], horizon.year_after_next.now.tallies[at])
@@ -308,6 +417,7 @@ fn warnings_for(at: Size, horizon: Horizon, risks: [Warning]) -> List<Warning> {
     warnings.push(Warning { cause: :lost, drop })
   }
 
+  spec start = warnings.size
   warnings.extend(risks)
   if drop_between(contract, now, next) is some(drop) {
     warnings.push(Warning { cause: :next_year, drop })
@@ -319,6 +429,7 @@ fn warnings_for(at: Size, horizon: Horizon, risks: [Warning]) -> List<Warning> {
     warnings.push(Warning { cause: :year_after_next, drop })
   }
 
+  prove if risks.size > 0 { identical(warnings[start], risks[0]) }
   warnings
 }
 
@@ -340,12 +451,30 @@ fn Warning.repeats(self, earlier: Warning) -> Bool {
 // What's at risk in one year, for each contract in turn.
 fn risks_in(outlook: Outlook, when: When, today: Date) -> List<List<Warning>> {
   claim result.size == outlook.contracts.size
+  claim every at, contract in outlook.contracts {
+    every risk in result[at] { risk.is_true_risk(contract, outlook, when, today) }
+  }
+
+  claim every at, contract in outlook.contracts {
+    cover_risks(result[at], contract, outlook, when, today)
+  }
 
   switches = outlook.switches(today)
   pending = switches.filter(it => it.product.is_in_progress()).sorted_by(it => it.product.id)
+  prove every switch in pending {
+    truth.goes_ahead(switch.product, []) and any it in switches { identical(it, switch) }
+  }
+
   var risks = List<List<Warning>>()
   for at, contract in outlook.contracts {
-    risks.push(threats_to(contract, at, outlook.now.tallies[at], pending, when))
+    threats = threats_to(contract, at, outlook.now.tallies[at], pending, when)
+    proof {
+      threats_are_true(threats, at, outlook, pending, when, today)
+      only_pending_count(threats, contract, at, outlook.now.tallies[at], pending, switches)
+      risks_are_covered(threats, at, outlook, switches, when, today)
+    }
+
+    risks.push(threats)
   }
 
   risks

@@ -15,8 +15,8 @@ pub fn some_of(names: [Text], joined_by: messages.ListType) -> Text {
 
 // What follows a verb to say which year it's about. This year goes without saying.
 pub table in_year(when: When) -> Str {
-  :this_year => ""
-  :next_year => " next year"
+  :this_year       => ""
+  :next_year       => " next year"
   :year_after_next => " the year after next"
 }
 

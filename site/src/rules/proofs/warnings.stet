@@ -80,12 +80,25 @@ proof fn threats_are_true(
   prove every warning in threats {
     every switch in pending {
       if warning.is_single(contract, now, switch, switch.tally(at), when) {
-        warning.is_true_risk(contract, outlook, when, today)
+        with_it = truth.board_with(outlook.products, switch.product.id, switch.on)
+        warning.drop.is_between(
+          contract,
+          truth.board(outlook.products),
+          outlook.year,
+          with_it,
+          outlook.year,
+        )
       }
     }
   } by {
     unchanged(outlook, switch.product)
     switch_differs(outlook, switch.product, switch.on, switch.change)
+  }
+}
+
+spec fn are_true(warnings: [Warning], contract: Contract, horizon: Horizon, today: Date) -> Bool {
+  every warning in warnings {
+    identical(warning.drop.contract, contract) and warning.is_true(contract, horizon, today)
   }
 }
 
@@ -235,4 +248,96 @@ proof fn some_danger_is_met(
     now.whole + empty.whole(contract, at, switches),
   )
   prove dangers_to(contract).has(below) and dangers_to(contract).has(empty)
+}
+
+// Any choice of switches that lowers the rate misses the first tier that pays more than it leaves.
+proof fn some_danger_is_as_low(
+  contract: Contract,
+  at: Int,
+  now: Tally,
+  switches: [Switch],
+  dropped: [Int],
+) {
+  spec ours = now.counted + added_counted(switches, at, dropped)
+  spec everyone = now.whole + added_whole(switches, at, dropped)
+  spec rate = truth.rate_at(contract, ours, everyone)
+
+  claim if rate < rate_on(contract, now) {
+    any danger in dangers_to(contract) { danger.rate(contract, at, now, switches) <= rate }
+  }
+
+  if rate < rate_on(contract, now)
+      and contract.tiers.first_where(it => it.rate.units > rate) is some(tier) {
+    rate_follows_tier(contract, tier, ours, everyone)
+    rate_follows_tier(contract, tier, now.counted, now.whole)
+    some_danger_is_met(contract, at, now, switches, dropped, tier)
+  }
+}
+
+proof fn risks_are_covered(
+  threats: [Warning],
+  at: Size,
+  outlook: Outlook,
+  switches: [Switch],
+  when: When,
+  today: Date,
+) {
+  require at < outlook.contracts.size and outlook.lists(switches, today)
+
+  spec contract = outlook.contracts[at]
+  spec now = outlook.now.tallies[at]
+
+  require every threat in threats { threat.is_true_risk(contract, outlook, when, today) }
+  require cover_dangers(threats, contract, at, now, switches)
+
+  claim cover_risks(threats, contract, outlook, when, today)
+
+  prove every dropped: [Int] {
+    ahead = truth.board_ahead(outlook.products, today, dropped)
+    covers(threats, contract, now, truth.rate(contract, ahead, outlook.year))
+  } by {
+    tally_ahead(switches, outlook.products, today, outlook.contracts, outlook.year, at, dropped)
+    some_danger_is_as_low(contract, at, now, switches, dropped)
+  }
+}
+
+spec fn Warning.is_by(self, latest: When) -> Bool {
+  if @cause is :by_one(when, _, _) | :by_several(when, _) { when.offset <= latest.offset }
+}
+
+// A risk is only left out for one that falls as low, and no later.
+proof fn later_is_covered(
+  shown: [Warning],
+  risks: [Warning],
+  all: [Warning],
+  contract: Contract,
+  horizon: Horizon,
+  when: When,
+  today: Date,
+) {
+  require identical(
+    all,
+    shown + risks.filter(risk => not shown.any(earlier => risk.repeats(earlier))),
+  )
+  require are_true(shown, contract, horizon, today) and every it in shown { it.is_by(when) }
+  require every risk in risks {
+    risk.is_true_risk(contract, horizon.outlook(when), when, today)
+  }
+
+  require cover_risks(risks, contract, horizon.outlook(when), when, today)
+
+  claim are_true(all, contract, horizon, today) and every it in all { it.is_by(when) }
+  claim cover_risks(all, contract, horizon.outlook(when), when, today)
+
+  prove every risk in risks {
+    any it in all { it.is_risk_to(contract, when) and it.drop.to <= risk.drop.to }
+  }
+}
+
+// With nothing switched, every year has the same purchases.
+proof fn years_are_alike(contract: Contract, board: [Choice], one: Year, other: Year) {
+  spec before = truth.unswitched(board)
+
+  claim truth.all_counted(contract, before, one) == truth.all_counted(contract, before, other)
+  claim truth.all_whole(contract, before, one) == truth.all_whole(contract, before, other)
 }
