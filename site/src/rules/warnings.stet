@@ -5,7 +5,8 @@ import ./contract { Contract, Tally, Tier }
 import ./horizon { Horizon, When }
 import ./money { Cents, Percent, hundred_percent }
 import ./outlook {
-  Outlook, Switch, added_counted, added_whole, one_switch, switch_differs, tally_ahead, unchanged,
+  Outlook, Switch, added_counted, added_rebated, added_whole, one_switch, switch_differs,
+  tally_ahead, unchanged,
 }
 import ./product { Product }
 import ./saving { rebate_on }
@@ -186,7 +187,7 @@ pub data Warning { cause: Cause, drop: Drop }
 // A threshold is close when less than a twentieth of the spending that meets it is spare.
 const close_fraction = 20
 
-// What a warning says is so. The figures for a group are only tested.
+// What a warning says is so.
 spec fn Warning.is_true(self, contract: Contract, horizon: Horizon, today: Date) -> Bool {
   (outlook, next_year) = (horizon.this_year, horizon.next_year.year)
   (now, year) = (truth.board(outlook.products), outlook.year)
@@ -222,12 +223,30 @@ spec fn Warning.is_true_risk(
         and truth.goes_ahead(product, [])
         and @drop.is_between(contract, now, year, with_it, year)
     }
-    :by_several(said, _) => said == when
-      and identical(@drop.contract, contract)
-      and @drop.to < @drop.from
-      and @drop.from.units == truth.rate(contract, now, year)
+    :by_several(said, names) => said == when and any dropped: [Int] {
+      are_names_of(names, outlook.products, dropped)
+        and @drop.is_between(
+          contract,
+          now,
+          year,
+          truth.board_ahead(outlook.products, today, dropped),
+          year,
+        )
+    }
     else => false
   }
+}
+
+// These are the names of the pending switches that aren't dropped.
+spec fn are_names_of(names: [Text], products: [Product], dropped: [Int]) -> Bool {
+  (every it in products {
+    if truth.goes_ahead(it, dropped) { names.has(it.details.name.text) }
+  })
+    and every name in names {
+      any it in products {
+        truth.goes_ahead(it, dropped) and it.details.name.text == name
+      }
+    }
 }
 
 // The rate is kept if `room` goes to a rival, and falls with one cent more.
@@ -469,7 +488,7 @@ fn risks_in(outlook: Outlook, when: When, today: Date) -> List<List<Warning>> {
   for at, contract in outlook.contracts {
     threats = threats_to(contract, at, outlook.now.tallies[at], pending, when)
     proof {
-      threats_are_true(threats, at, outlook, pending, when, today)
+      threats_are_true(threats, at, outlook, pending, switches, when, today)
       only_pending_count(threats, contract, at, outlook.now.tallies[at], pending, switches)
       risks_are_covered(threats, at, outlook, switches, when, today)
     }
@@ -532,6 +551,8 @@ fn Danger.group(
   proved require every switch in pending { truth.goes_ahead(switch.product, []) }
   claim result.1.counted == now.counted + @counted(contract, at, pending)
   claim result.1.whole == now.whole + @whole(contract, at, pending)
+  claim result.1.rebated == now.rebated + @rebated(contract, at, pending)
+  claim result.0 == @names(contract, at, pending)
 
   var names = List<Text>(), after = now
   for switch in pending {
@@ -554,7 +575,7 @@ fn worst_group(
   when: When,
 ) -> Warning? {
   proved require every switch in pending { truth.goes_ahead(switch.product, []) }
-  claim if result is some(warning) { warning.is_group(contract, now, when) }
+  claim if result is some(warning) { warning.is_group(contract, at, now, pending, when) }
   claim every danger in dangers_to(contract) {
     rate_left(result, contract, now) <= danger.rate(contract, at, now, pending)
   }
@@ -562,7 +583,7 @@ fn worst_group(
   dangers = contract.tiers.map(tier => Danger.falls_below(tier)) + [Danger.nothing_spent]
   var worst: Warning? = none
   for index, danger in dangers {
-    invariant if worst is some(warning) { warning.is_group(contract, now, when) }
+    invariant if worst is some(warning) { warning.is_group(contract, at, now, pending, when) }
     invariant every done in dangers[..index] {
       rate_left(worst, contract, now) <= done.rate(contract, at, now, pending)
     }

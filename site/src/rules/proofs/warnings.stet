@@ -12,12 +12,37 @@ spec fn Drop.is_from(self, contract: Contract, before: Tally, after: Tally) -> B
     and @cost == rebate_on(contract, before) - rebate_on(contract, after)
 }
 
-spec fn Warning.is_group(self, contract: Contract, now: Tally, when: When) -> Bool {
-  @cause is :by_several(said, _)
+spec fn Warning.is_group(
+  self,
+  contract: Contract,
+  at: Int,
+  now: Tally,
+  pending: [Switch],
+  when: When,
+) -> Bool {
+  any danger in dangers_to(contract) { @is_group_for(danger, contract, at, now, pending, when) }
+}
+
+spec fn Warning.is_group_for(
+  self,
+  danger: Danger,
+  contract: Contract,
+  at: Int,
+  now: Tally,
+  pending: [Switch],
+  when: When,
+) -> Bool {
+  ours = now.counted + danger.counted(contract, at, pending)
+  everyone = now.whole + danger.whole(contract, at, pending)
+  paid_on = now.rebated + danger.rebated(contract, at, pending)
+  @cause is :by_several(said, names)
     and said == when
+    and names == danger.names(contract, at, pending)
     and identical(@drop.contract, contract)
     and @drop.to < @drop.from
     and @drop.from.units == rate_on(contract, now)
+    and @drop.to.units == truth.rate_at(contract, ours, everyone)
+    and @drop.cost == rebate_on(contract, now) - truth.rebate_at(contract, ours, everyone, paid_on)
 }
 
 spec fn Warning.is_single(
@@ -50,7 +75,7 @@ spec fn Warning.is_threat(
   pending: [Switch],
   when: When,
 ) -> Bool {
-  @is_group(contract, now, when)
+  @is_group(contract, at, now, pending, when)
     or any switch in pending { @is_single(contract, now, switch, switch.tally(at), when) }
 }
 
@@ -59,10 +84,13 @@ proof fn threats_are_true(
   at: Size,
   outlook: Outlook,
   pending: [Switch],
+  switches: [Switch],
   when: When,
   today: Date,
 ) {
   require at < outlook.contracts.size
+  require outlook.lists(switches, today) and outlook.has_priced_all(switches)
+  require is_permutation(pending, switches.filter(it => it.product.is_in_progress()))
 
   spec contract = outlook.contracts[at]
   spec now = outlook.now.tallies[at]
@@ -80,19 +108,173 @@ proof fn threats_are_true(
   prove every warning in threats {
     every switch in pending {
       if warning.is_single(contract, now, switch, switch.tally(at), when) {
-        with_it = truth.board_with(outlook.products, switch.product.id, switch.on)
-        warning.drop.is_between(
-          contract,
-          truth.board(outlook.products),
-          outlook.year,
-          with_it,
-          outlook.year,
-        )
+        warning.is_true_risk(contract, outlook, when, today)
       }
     }
   } by {
-    unchanged(outlook, switch.product)
-    switch_differs(outlook, switch.product, switch.on, switch.change)
+    single_is_true(warning, switch, at, outlook, when, today)
+  }
+
+  prove every warning in threats {
+    every danger in dangers_to(contract) {
+      if warning.is_group_for(danger, contract, at, now, pending, when) {
+        warning.is_true_risk(contract, outlook, when, today)
+      }
+    }
+  } by {
+    group_is_true(warning, danger, at, outlook, pending, switches, when, today)
+  }
+}
+
+proof fn single_is_true(
+  warning: Warning,
+  switch: Switch,
+  at: Size,
+  outlook: Outlook,
+  when: When,
+  today: Date,
+) {
+  require at < outlook.contracts.size and outlook.has_priced(switch)
+  require truth.goes_ahead(switch.product, [])
+    and switch.on == truth.expected_day(switch.product, today)
+
+  spec contract = outlook.contracts[at]
+  spec with_it = truth.board_with(outlook.products, switch.product.id, switch.on)
+  spec is_single =
+    warning.is_single(contract, outlook.now.tallies[at], switch, switch.tally(at), when)
+
+  claim if is_single { warning.is_true_risk(contract, outlook, when, today) }
+
+  unchanged(outlook, switch.product)
+  switch_differs(outlook, switch.product, switch.on, switch.change)
+  prove if is_single {
+    warning.drop.is_between(
+      contract,
+      truth.board(outlook.products),
+      outlook.year,
+      with_it,
+      outlook.year,
+    )
+  }
+}
+
+// A danger's group is what goes ahead if all the other switches are dropped.
+proof fn group_is_true(
+  warning: Warning,
+  danger: Danger,
+  at: Size,
+  outlook: Outlook,
+  pending: [Switch],
+  switches: [Switch],
+  when: When,
+  today: Date,
+) {
+  require at < outlook.contracts.size
+  require outlook.lists(switches, today) and outlook.has_priced_all(switches)
+  require is_permutation(pending, switches.filter(it => it.product.is_in_progress()))
+
+  spec contract = outlook.contracts[at]
+  spec dropped = switches.filter(it => not danger.has(contract, at, it)).map(it => it.product.id)
+
+  claim if warning.is_group_for(danger, contract, at, outlook.now.tallies[at], pending, when) {
+    warning.is_true_risk(contract, outlook, when, today)
+  }
+
+  others_are_dropped(danger, contract, at, switches, dropped)
+  group_adds_up(danger, contract, at, pending, switches, dropped)
+  group_is_named(danger, contract, at, outlook.products, pending, switches, dropped)
+  tally_ahead(switches, outlook.products, today, outlook.contracts, outlook.year, at, dropped)
+  prove if warning.is_group_for(danger, contract, at, outlook.now.tallies[at], pending, when) {
+    warning.cause is :by_several(_, names)
+      and are_names_of(names, outlook.products, dropped)
+      and warning.drop.is_between(
+        contract,
+        truth.board(outlook.products),
+        outlook.year,
+        truth.board_ahead(outlook.products, today, dropped),
+        outlook.year,
+      )
+  }
+}
+
+proof fn others_are_dropped(
+  danger: Danger,
+  contract: Contract,
+  at: Int,
+  switches: [Switch],
+  dropped: [Int],
+) {
+  require dropped
+    == switches.filter(it => not danger.has(contract, at, it)).map(it => it.product.id)
+  require every later in 0..switches.size {
+    every earlier in 0..later { switches[earlier].product.id != switches[later].product.id }
+  }
+
+  claim every it in switches {
+    truth.goes_ahead(it.product, dropped) == danger.has(contract, at, it)
+  }
+}
+
+proof fn group_adds_up(
+  danger: Danger,
+  contract: Contract,
+  at: Int,
+  pending: [Switch],
+  switches: [Switch],
+  dropped: [Int],
+) {
+  require is_permutation(pending, switches.filter(it => it.product.is_in_progress()))
+  require every it in switches {
+    truth.goes_ahead(it.product, dropped) == danger.has(contract, at, it)
+  }
+
+  claim danger.counted(contract, at, pending) == added_counted(switches, at, dropped)
+  claim danger.whole(contract, at, pending) == added_whole(switches, at, dropped)
+  claim danger.rebated(contract, at, pending) == added_rebated(switches, at, dropped)
+
+  prove danger.counted(contract, at, pending) == danger.counted(contract, at, switches)
+  prove danger.whole(contract, at, pending) == danger.whole(contract, at, switches)
+  prove danger.rebated(contract, at, pending) == danger.rebated(contract, at, switches)
+}
+
+proof fn group_is_named(
+  danger: Danger,
+  contract: Contract,
+  at: Int,
+  products: [Product],
+  pending: [Switch],
+  switches: [Switch],
+  dropped: [Int],
+) {
+  spec offered = products.filter(product => product.details.offer is not none)
+
+  require switches.size == offered.size
+    and every index, it in switches { identical(it.product, offered[index]) }
+  require is_permutation(pending, switches.filter(it => it.product.is_in_progress()))
+  require every it in switches {
+    truth.goes_ahead(it.product, dropped) == danger.has(contract, at, it)
+  }
+
+  claim are_names_of(danger.names(contract, at, pending), products, dropped)
+
+  prove every it in pending {
+    any switch in switches { identical(switch, it) }
+  }
+
+  prove every it in switches {
+    any product in products { identical(product, it.product) }
+  }
+
+  prove every product in products {
+    if truth.goes_ahead(product, dropped) {
+      any it in switches { identical(it.product, product) }
+    }
+  }
+
+  prove every switch in switches {
+    if danger.has(contract, at, switch) {
+      any it in pending { identical(it, switch) }
+    }
   }
 }
 
@@ -124,6 +306,14 @@ spec fn Danger.counted(self, contract: Contract, at: Int, switches: [Switch]) ->
 
 spec fn Danger.whole(self, contract: Contract, at: Int, switches: [Switch]) -> Int {
   switches.sum(it => if @has(contract, at, it) { it.tally(at).whole } else { 0 })
+}
+
+spec fn Danger.rebated(self, contract: Contract, at: Int, switches: [Switch]) -> Int {
+  switches.sum(it => if @has(contract, at, it) { it.tally(at).rebated } else { 0 })
+}
+
+spec fn Danger.names(self, contract: Contract, at: Int, switches: [Switch]) -> [Text] {
+  switches.filter(it => @has(contract, at, it)).map(it => it.product.details.name.text)
 }
 
 // The rate once all of this danger's group are switched.
