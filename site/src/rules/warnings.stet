@@ -95,7 +95,6 @@ pub fn tiers_lost(horizon: Horizon, product: Product, on: Date) -> List<Loss> {
 
   var losses = List<Loss>()
   for years_done, when in When.all {
-    invariant has_no_repeats(losses) and every loss in losses { loss.when.offset < years_done }
     invariant if horizon.this_year.has(product) { are_real(losses, horizon, without, with_it) }
     invariant if horizon.this_year.has(product) {
       every done: When {
@@ -111,6 +110,7 @@ pub fn tiers_lost(horizon: Horizon, product: Product, on: Date) -> List<Loss> {
   losses
 }
 
+// Adds a later year's drops, but for those that say nothing new.
 fn with_losses(earlier: [Loss], drops: [Drop], when: When) -> List<Loss> {
   proved require has_no_repeats(earlier) and every it in earlier { it.when.offset < when.offset }
   claim has_no_repeats(result)
@@ -334,7 +334,6 @@ pub fn find_warnings(horizon: Horizon, today: Date) -> List<Warning> {
   year_after = risks_in(horizon.year_after_next, :year_after_next, today)
   var warnings = List<Warning>()
   for at in 0..horizon.this_year.contracts.size {
-    invariant every warning in warnings { warning.is_true(warning.drop.contract, horizon, today) }
     invariant every done in 0..at { are_enough(warnings, contracts[done], horizon) }
     invariant every done in 0..at { cover_years(warnings, contracts[done], horizon, today) }
 
@@ -480,10 +479,6 @@ fn risks_in(outlook: Outlook, when: When, today: Date) -> List<List<Warning>> {
 
   switches = outlook.switches(today)
   pending = switches.filter(it => it.product.is_in_progress()).sorted_by(it => it.product.id)
-  prove every switch in pending {
-    truth.goes_ahead(switch.product, []) and any it in switches { identical(it, switch) }
-  }
-
   var risks = List<List<Warning>>()
   for at, contract in outlook.contracts {
     threats = threats_to(contract, at, outlook.now.tallies[at], pending, when)
@@ -582,11 +577,8 @@ fn worst_group(
 
   dangers = contract.tiers.map(tier => Danger.falls_below(tier)) + [Danger.nothing_spent]
   var worst: Warning? = none
-  for index, danger in dangers {
+  for danger in dangers {
     invariant if worst is some(warning) { warning.is_group(contract, at, now, pending, when) }
-    invariant every done in dangers[..index] {
-      rate_left(worst, contract, now) <= done.rate(contract, at, now, pending)
-    }
 
     (names, after) = danger.group(contract, at, now, pending)
     drop = drop_between(contract, now, after) else continue

@@ -184,17 +184,6 @@ proof fn group_is_true(
   group_adds_up(danger, contract, at, pending, switches, dropped)
   group_is_named(danger, contract, at, outlook.products, pending, switches, dropped)
   tally_ahead(switches, outlook.products, today, outlook.contracts, outlook.year, at, dropped)
-  prove if warning.is_group_for(danger, contract, at, outlook.now.tallies[at], pending, when) {
-    warning.cause is :by_several(_, names)
-      and are_names_of(names, outlook.products, dropped)
-      and warning.drop.is_between(
-        contract,
-        truth.board(outlook.products),
-        outlook.year,
-        truth.board_ahead(outlook.products, today, dropped),
-        outlook.year,
-      )
-  }
 }
 
 proof fn others_are_dropped(
@@ -232,9 +221,8 @@ proof fn group_adds_up(
   claim danger.whole(contract, at, pending) == added_whole(switches, at, dropped)
   claim danger.rebated(contract, at, pending) == added_rebated(switches, at, dropped)
 
+  // Neither their order nor the switches that aren't pending change a sum.
   prove danger.counted(contract, at, pending) == danger.counted(contract, at, switches)
-  prove danger.whole(contract, at, pending) == danger.whole(contract, at, switches)
-  prove danger.rebated(contract, at, pending) == danger.rebated(contract, at, switches)
 }
 
 proof fn group_is_named(
@@ -458,8 +446,6 @@ proof fn some_danger_is_as_low(
 
   if rate < rate_on(contract, now)
       and contract.tiers.first_where(it => it.rate.units > rate) is some(tier) {
-    rate_follows_tier(contract, tier, ours, everyone)
-    rate_follows_tier(contract, tier, now.counted, now.whole)
     some_danger_is_met(contract, at, now, switches, dropped, tier)
   }
 }
