@@ -21,8 +21,8 @@ downloads a statement of the total, line by line.
    card's menu. While you hold a card over Switched, the total and the meters show what it would do.
 4. Choose each switch's date on a chart of its saving, where a threshold shows as a cliff.
 
-Beside the board are the thresholds that are lost, close, at risk or going, over the three years that
-the totals count, and the pairs of switches that only pay together. The last 100 changes can be
+Beside the board are the thresholds that are lost, close, at risk or going, over the three years
+that the totals count, and the pairs of switches that only pay together. The last 100 changes can be
 undone, until the page is reloaded or another tab changes the board. If another tab edits what
 you're editing, your form is refused, and has to be opened again.
 
@@ -45,6 +45,7 @@ files, passing the rules the right board and day, and drawing their answers.
   totals and a pair's figures are each the true difference between the boards that they compare.
 - Proved: the amounts on the statement's lines are true, and add up to the total. Which product a
   line is put down to, its notes, and writing it as CSV are only tested.
+- Proved: the number of switches that a later contract year would count again is right.
 
 **A product can't be switched without its recorded clinical approval.**
 - Proved: every approved or switched product has an approval for the product, supplier and item that
@@ -65,18 +66,25 @@ files, passing the rules the right board and day, and drawing their answers.
   the same total.
 - Proved: approving, withdrawing, redating, editing, adding or removing a product leaves every other
   card as it was, and changing a contract leaves them all.
+- Proved: removing a contract removes that one, and leaves the others as they were.
 - Proved: an edit of a product, a contract, or the board's name and year never writes over anything
   but what its form began with.
 
 **Warnings and pairs.**
-- Proved: a contract gets a warning if its rate has fallen, or falls next year, or if a tier that
-  pays something is at risk or close, as those are defined below. A card is flagged for just the
-  contracts whose rates its switch lowers this year.
-- Proved: the rates and the amount are true in a warning of a tier that's lost, goes next year or is
-  at risk from one switch. So are the rates and the spare spending for one that's close.
-- Only tested: the names, lower rate and amount in a warning about several switches, the amount for
-  a tier that's close, the date dialog's close calls, the partners that a card names, and the order
-  of both lists.
+- Proved: if the switched cards lower a contract's rate in any of the three years, it has a warning.
+  It has one for a rate that's lost this year, and for each that's lower than the year before's.
+- Proved: if any of the cards on trial or approved, alone or together, would lower a rate in one of
+  those years, the contract has a warning that falls as low, for that year or an earlier one.
+- Proved: the year, the rates and the amount are true in every warning of a tier that's lost, going
+  or at risk, and a risk's figures are those of switching the products that it names.
+- Proved: a contract with a tier that's close has a warning of that, or of a risk, or of a fall next
+  year. The rates and the spare spending are true in one that says it's close.
+- Proved: the tiers that a card and its date dialog flag as lost are really lost, in the year that's
+  named. Every fall in the three years has a flag that goes as low, for that year or an earlier one,
+  and no flag repeats an earlier one.
+- Only tested: that each card gets its own risks, that no warning repeats another, that a later
+  year's risk doesn't hide a tier that's close, the amount for such a tier, the date dialog's close
+  calls, the partners that a card names, and the order of both lists.
 - Proved: every two switches that only pay together are listed as a pair, and no others are.
 
 The rules are also compared with a separate model, on generated boards that have various contract
@@ -117,17 +125,17 @@ and the largest board.
   as low. A risk from several is left out if another risk that's shown for that contract, in that
   year or an earlier one, falls as low.
 - Tiers that are lost come first, and then the rest, by their amounts.
-- A card and its date dialog flag each tier that the switch loses, in any of the three years. A later
-  year's flag is left out if an earlier one for that contract falls as low.
-- A threshold is close when less than 5% of the spending that meets it this year is spare. That isn't
-  said of a contract that's at risk this year or going next year. No other warning hides it.
+- A card and its date dialog flag each tier that the switch loses, in any of the three years. A
+  later year's flag is left out if an earlier one for that contract falls as low.
+- A threshold is close when less than 5% of the spending that meets it this year is spare. That
+  isn't said of a contract that's at risk this year or going next year. No other warning hides it.
 - The date dialog flags a tier that the switch leaves close, if the switch takes spending from the
   contract's supplier, or keeps the same tier with less to spare.
 - Names match whatever their case, the spaces between their words, or any invisible marks that were
   pasted with them. Punctuation and accents count, and "Med Line" isn't "Medline".
 - An export writes codes such as 007 and 3-4 as they are, and a spreadsheet may turn them into a
-  number or a date. Imported again, such a product would be added twice, and such a replacement would
-  lose its approval.
+  number or a date. Imported again, such a product would be added twice, and such a replacement
+  would lose its approval.
 - Money is in US dollars, and a price is in whole cents, so enter gloves by the box. A board holds
   500 products, of up to $1 billion a year each.
 
