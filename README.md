@@ -26,6 +26,28 @@ that the totals count, and the pairs of switches that only pay together. The las
 undone, until the page is reloaded or another tab changes the board. If another tab edits what
 you're editing, your form is refused, and has to be opened again.
 
+## Best plan
+
+**Best plan** finds the set of switches that saves the most, since a card's own figure holds only
+while the others stay put.
+
+- You choose the goal (three years, or this year), which columns' cards are considered, whether each
+  of those is open, included or left out, and at most how many new switches there may be, counting
+  those included. If more than that are included, there's no plan.
+- Switched cards stay as they are, and count in every total. Each other card takes the date that its
+  own figure assumes.
+- The plan is the set that keeps your choices and has the highest total for the goal. A tie goes to
+  fewer switches, and then to the set whose sorted names come first alphabetically, ignoring case.
+- **That's exact for up to 16 open cards.** With more, it says "This may not be the best plan." Even
+  then, no change to one or two cards that your choices allow improves it, and nor does switching
+  every open card, if that's allowed.
+- It shows the whole board's totals, the tiers that the plan loses, and what adding or dropping each
+  card alone would change, even where your choices forbid that. It follows the board, in any tab.
+- "Make these switches" is offered only if every card in the plan has its approval. Otherwise "Start
+  the trials" moves the plan's Staying cards that need approval to On trial. One Undo takes either
+  back.
+- Your choices last until the page is reloaded or another board is opened. They aren't saved.
+
 ## The rules that it keeps
 
 The proofs are about the code in site/src/rules, and about calls that return. They measure each
