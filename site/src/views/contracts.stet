@@ -37,6 +37,11 @@ view Sheet(contract: Contract, at: Size) {
     row(contract, "Now", @now),
     row(contract, "If all goes ahead", @forecast),
     row(contract, "Next year, as switched", session.next_year.now.tallies[at]),
+    row(
+      contract,
+      "The year after next, as switched",
+      session.horizon.year_after_next.now.tallies[at],
+    ),
   ]
 
   live columns = columns_for(contract)

@@ -28,10 +28,21 @@ test "each contract shows its terms and its working" {
     "Now | $96,340.00 | 10% | $96,340.00 | $9,634.00",
     "If all goes ahead | $59,740.00 | 2% | $59,740.00 | $1,194.80",
     "Next year, as switched | $92,680.00 | 10% | $92,680.00 | $9,268.00",
+    "The year after next, as switched | $92,680.00 | 10% | $92,680.00 | $9,268.00",
   ]
 
   // $3,843 of $14,823 is 25.9259%, which is rounded down.
   expect working(tab, 2)[1] == "Now | 25.92% | 0% | $3,843.00 | $0.00"
+}
+
+test "a switch that's dated two years ahead shows only in the last row" {
+  tab = open_plan(ward())
+  switch(tab, "Gloves", on: "2029-03-01")
+  tab.click("Contracts")
+  expect working(tab, 1)[3..] == [
+    "Next year, as switched | $100,000.00 | 10% | $100,000.00 | $10,000.00",
+    "The year after next, as switched | $63,400.00 | 0% | $63,400.00 | $0.00",
+  ]
 }
 
 test "a bundled contract is measured on its category, and paid on everything" {
