@@ -1,4 +1,5 @@
 import ../popups
+import ../rules/money { Amount }
 import ../rules/product { Product }
 import ../rules/product_draft { ProductDraft }
 import ../session
@@ -40,9 +41,7 @@ pub view ProductDialog(product: Product?) {
     </div>
     <div class="fields">
       <NameField label="Current supplier" text={edit @draft.supplier} known={@suppliers}/>
-      <label>
-        "Current price per unit ($)" <input inputmode="decimal" value={edit @draft.price}/>
-      </label>
+      <AmountField id="price" label="Current price per unit ($)" amount={edit @draft.price}/>
     </div>
     <fieldset>
       <legend>
@@ -73,18 +72,41 @@ view OfferFields(edit draft: ProductDraft, suppliers: [Text]) {
     <label>"Replacement item" <input value={edit @draft.new_item}/></label>
   </div>
   <div class="fields">
-    <label>
-      "New price per unit ($)" <input inputmode="decimal" value={edit @draft.new_price}/>
-    </label>
-    <label>
-      "Switching cost ($)"
-      <input
-        inputmode="decimal"
-        placeholder="Training, stock written off"
-        value={edit @draft.switching_cost}
-      />
-    </label>
+    <AmountField id="new-price" label="New price per unit ($)" amount={edit @draft.new_price}/>
+    <AmountField
+      id="switching-cost"
+      label="Switching cost ($)"
+      placeholder="Training, stock written off"
+      amount={edit @draft.switching_cost}
+    />
   </div>
+}
+
+// Text that isn't an amount stops the form before it's sent, and the browser would only say that it
+// isn't valid.
+view AmountField(id: HtmlName, label: Str, edit amount: Amount?, ...input) {
+  var is_refused = false
+
+  <label>
+    {label}
+    <input
+      id={id}
+      inputmode="decimal"
+      aria-label={label}
+      value={edit @amount}
+      on.invalid.prevent={
+        @is_refused = true
+        Window.focus(id)
+      }
+      on.input={@is_refused = false}
+      ...
+    />
+    if @is_refused {
+      <small class="danger" role="alert">
+        "Enter dollars and whole cents, such as 8.40, with no $ sign and at most two decimal places. It can be from 0 to 1,000,000,000."
+      </small>
+    }
+  </label>
 }
 
 fn would_void(product: Product, draft: ProductDraft) -> Bool {

@@ -63,6 +63,29 @@ test "a name that's taken, a fraction of a cent and an absurd total are refused"
   expect cards(tab, "staying") == ["Pumps", "Tubes", "Packs"]
 }
 
+test "a price that's refused says what form is wanted, until it's put right" {
+  set_time_limit(120s)
+  tab = open_clinic()
+  fill_in_masks(tab)
+  tab.type("Switching cost ($)", "0")
+  for field in ["Current price per unit ($)", "New price per unit ($)", "Switching cost ($)"] {
+    for text in ["0.0745", "$8.40", "-1"] {
+      tab.type(field, text)
+      tab.click("Save product")
+      expect tab.value(field) == text and tab.is_focused(field)
+      expect alerts(tab) == [
+        "Enter dollars and whole cents, such as 8.40, with no $ sign and at most two decimal places. It can be from 0 to 1,000,000,000.",
+      ]
+    }
+
+    tab.type(field, "8.40")
+    expect alerts(tab).is_empty()
+  }
+
+  tab.click("Save product")
+  expect tab.texts(css("#product-5 .route")) == ["ACME $8.40 → Cole $8.40"]
+}
+
 test "a new price keeps a switch, and a new replacement warns and then undoes it" {
   tab = open_clinic()
   switch(tab, "Gloves")
