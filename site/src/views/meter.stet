@@ -1,5 +1,5 @@
 // Where each contract stands against its thresholds.
-import ../rules/contract { Contract, Tally }
+import ../rules/contract { Contract, Tally, Tier }
 import ../rules/money { dollars, hundred_percent, percent }
 import ../session
 import ./board
@@ -51,8 +51,14 @@ pub view Meter(contract: Contract, before: Tally, now: Tally, forecast: Tally) {
   live scale = scale_for(contract, [before, now, forecast])
   live has_dropped = contract.rate(now) < contract.rate(before)
   live reading = level(contract, contract.measure(now))
+  live labels = labels_for(contract, @scale)
 
-  <div class="meter" role="img" aria-label="{contract.name.text} stands at {@reading}">
+  <div
+    class="meter"
+    role="img"
+    aria-label="{contract.name.text} stands at {@reading}"
+    style.--top-row="{@labels.map(label => label.row).max() else 0}"
+  >
     <div class="track">
       <div class="was" style.width="{place(contract.measure(before), @scale)}%"></div>
       <div
@@ -62,17 +68,39 @@ pub view Meter(contract: Contract, before: Tally, now: Tally, forecast: Tally) {
         style.width="{place(contract.measure(now), @scale)}%"
       ></div>
     </div>
-    for at, tier in contract.tiers key at {
+    for at, label in @labels key at {
       <div
         class="tick"
-        class.reached={contract.reaches(tier, now)}
-        style.left="{place(tier.threshold.units, @scale)}%"
+        class.reached={contract.reaches(label.tier, now)}
+        style.left="{label.left}%"
       >
-        <span>{percent(tier.rate.units)}</span>
+        <span style.--row="{label.row}">{label.text}</span>
       </div>
     }
     <div class="ahead" style.left="{place(contract.measure(forecast), @scale)}%"></div>
   </div>
+}
+
+// A tier's rate, over its tick. Rows count upward from 0.
+data Label { tier: Tier, text: Text, left: F64, row: Int }
+
+// About how much of the narrowest meter one character takes, in percent.
+const character_width = 3.6
+
+// A label goes above any that it would run into, so the rates of close tiers climb like steps.
+fn labels_for(contract: Contract, scale: Int) -> List<Label> {
+  var labels = List<Label>()
+  for tier in contract.tiers {
+    (text, left) = (percent(tier.rate.units), place(tier.threshold.units, scale))
+    in_the_way = labels.filter(earlier => {
+      left - earlier.left < F64(text.size + earlier.text.size + 1) * character_width / 2.0
+    })
+
+    row = in_the_way.map(earlier => earlier.row + 1).max() else 0
+    labels.push(Label { tier, text, left, row })
+  }
+
+  labels
 }
 
 // The level at a meter's right end.

@@ -1,5 +1,7 @@
 import test_tabs { BrowserTab, css }
-import ../clinic { cards, open_clinic, switch, totals }
+import ../clinic { cards, open_clinic, open_plan, switch, totals }
+import ../rules/contract { Tier }
+import ../rules/helpers { deal, plan_of, supply }
 
 with test_tabs
 
@@ -55,4 +57,25 @@ test "a lost tier turns its meter red, and holding the card over Approved shows 
   tab.press("left")
   expect totals(tab)[0] == "$0.00" and tab.count(css(".dropped")) == 0
   expect tab.texts(css(".tick.reached")) == ["2%", "10%"]
+}
+
+test "the labels of close tiers keep clear of each other, and of what's above the meter" {
+  set_time_limit(120s)
+  tiers: List<Tier> = [
+    Tier { threshold: 1_250_000, rate: 1 },
+    Tier { threshold: 1_600_000, rate: 1.25 },
+    Tier { threshold: 2_000_000, rate: 10.25 },
+    Tier { threshold: 2_050_000, rate: 10.5 },
+    Tier { threshold: 2_100_000, rate: 20.75 },
+  ]
+  tab = open_plan(plan_of([supply("Gloves", 206_000, 10, 9)], [deal("Acme", tiers)]))
+  for width in [1280, 320] {
+    tab.resize(width, 800)
+    for (screen, above) in [("Contracts", ".tiers"), ("Board", ".standing header")] {
+      tab.click(screen)
+      expect tab.texts(css(".tick span")) == ["1%", "1.25%", "10.25%", "10.5%", "20.75%"]
+      boxes = tab.bounding_boxes(css(".tick span, {above}"))
+      for at, box in boxes { expect not boxes[..at].any(other => other.overlaps(box)) }
+    }
+  }
 }
