@@ -2,6 +2,7 @@
 // boards to compare it on. Their thresholds sit where a switch or two will cross them.
 import random
 import time { Date }
+import ./brief { Brief, Goal, Scope, Wish }
 import ./contract { Basis, Contract, Tier }
 import ./details { Details, Offer }
 import ./helpers { approval_of, day, first_day }
@@ -289,4 +290,58 @@ pub fn model_pairs(plan: Plan) -> List<(Int, Int, Int, Int, Int)> {
   }
 
   found.sorted_by(pair => -pair.4)
+}
+
+// Some choices for the best plan, which may name cards that aren't considered.
+pub fn brief_from(seed: u32, plan: Plan) -> Brief {
+  var dice = Dice { rng: random.new(Int(seed) + 1), is_round: false }
+  var brief = Brief {
+    goal: dice.pick(Goal.all),
+    scope: dice.pick([Scope.every_offer, :every_offer, :in_progress, :approved_only]),
+    at_most: if dice.is_one_in(2) { dice.rng.below(plan.products.size / 2 + 1) } else { none },
+  }
+
+  for id in plan.products.map(it => it.id).sorted() {
+    if dice.is_one_in(4) { brief.wishes[id] = dice.pick(Wish.all) }
+  }
+
+  brief
+}
+
+pub fn model_considered(plan: Plan, brief: Brief) -> List<Int> {
+  columns: List<Stage> = match brief.scope {
+    :every_offer => [:staying, :on_trial, :approved]
+    :in_progress => [:on_trial, :approved]
+    :approved_only => [:approved]
+  }
+
+  offered_ids(plan).filter(id => plan.products.any(it => it.id == id and columns.has(it.stage)))
+}
+
+pub fn model_keeps(plan: Plan, brief: Brief, set: [Int]) -> Bool {
+  considered = model_considered(plan, brief)
+  set.size <= (brief.at_most else set.size)
+    and set.all(id => considered.has(id) and brief.wishes.get(id) != :leave_out)
+    and considered.all(id => set.has(id) or brief.wishes.get(id) != :include)
+}
+
+// The whole board's total for the goal, with these switched too.
+pub fn model_total(plan: Plan, goal: Goal, set: [Int]) -> Int {
+  model_saving(plan, with_only(plan, set, set), years: if goal == :this_year { 1 } else { 3 })
+}
+
+// The better of two sets has the lower rank.
+pub fn model_rank(plan: Plan, goal: Goal, set: [Int]) -> (Int, Int, List<Text>) {
+  names = plan.products.filter(it => set.has(it.id)).map(it => plain(it.details.name))
+  (-model_total(plan, goal, set), set.size, names.sorted())
+}
+
+pub fn model_best(plan: Plan, brief: Brief) -> List<Int>? {
+  var sets: List<List<Int>> = [[]]
+  for id in model_considered(plan, brief) { sets = sets + sets.map(set => set + [id]) }
+  sets.filter(set => model_keeps(plan, brief, set)).min_by(set => model_rank(plan, brief.goal, set))
+}
+
+pub fn toggled(set: [Int], id: Int) -> List<Int> {
+  if set.has(id) { set.filter(it => it != id) } else { set + [id] }
 }

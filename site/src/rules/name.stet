@@ -1,3 +1,4 @@
+import text_search
 import unicode
 
 // A name that someone typed. Contracts find their products by supplier and category, so a stray
@@ -32,6 +33,9 @@ pub fn Name.again(self) -> Name {
 }
 
 pub fn Name.matches(self, other: Name) -> Bool { @key == other.key }
+
+// What to sort by. Case is ignored, and an accent only settles a tie.
+pub fn Name.alphabetical(self) -> (Text, Text) { (text_search.fold(@key), @key) }
 
 // One spelling of each name, in alphabetical order.
 pub fn distinct_texts(names: [Name]) -> List<Text> {

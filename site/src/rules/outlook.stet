@@ -58,9 +58,7 @@ pub fn three_year_saving(plan: Plan) -> Saving {
 pub fn Outlook.change(self, details: Details, on: Date) -> Books {
   claim result.are_change(details, on, @contracts, @year)
 
-  choice = Choice { details, switched_on: on }
-  switched = Books.of([choice], @contracts, @year)
-  switched.minus(Books.of([choice.undone()], @contracts, @year))
+  Books.change(details, on, @contracts, @year)
 }
 
 // A switch that has been made or could be, and what it adds to the total with every other card left

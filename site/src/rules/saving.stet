@@ -90,6 +90,14 @@ pub spec fn Books.are_change(
     and every at, contract in contracts { @tallies[at].is_change(contract, from, to, year) }
 }
 
+// The difference that switching one product on this day makes to a year's books.
+pub fn Books.change(details: Details, on: Date, contracts: [Contract], year: Year) -> Books {
+  claim result.are_change(details, on, contracts, year)
+
+  choice = Choice { details, switched_on: on }
+  Books.of([choice], contracts, year).minus(Books.of([choice.undone()], contracts, year))
+}
+
 pub spec fn Books.are_sum(self, books: Books, change: Books, times: Int) -> Bool {
   @invoices == books.invoices + times * change.invoices
     and @switching_costs == books.switching_costs + times * change.switching_costs
@@ -111,7 +119,7 @@ pub fn Books.plus(self, change: Books, times: Int = 1) -> Books {
 
 pub fn Books.minus(self, change: Books) -> Books { @plus(change, times: -1) }
 
-fn Books.rebates(self, contracts: [Contract]) -> Cents {
+pub fn Books.rebates(self, contracts: [Contract]) -> Cents {
   claim result == rebates_on(@tallies, contracts)
 
   var total = 0

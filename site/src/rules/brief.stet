@@ -1,0 +1,59 @@
+// What the buyer asks of the best plan.
+import ./product { Product, Stage }
+import ./year { FirstDay, Year }
+
+pub table Goal | label: Str {
+  three_years  | "Three years"
+  this_year    | "This year"
+}
+
+pub fn Goal.years(self, first_day: FirstDay) -> List<Year> {
+  match self {
+    :three_years => [Year(first_day), Year(first_day, offset: 1), Year(first_day, offset: 2)]
+    :this_year => [Year(first_day)]
+  }
+}
+
+pub table Scope | label: Str {
+  every_offer   | "Every offer"
+  in_progress   | "On trial and approved"
+  approved_only | "Approved only"
+}
+
+table takes_in(scope: Scope, stage: Stage) -> Bool {
+  :every_offer                 | :staying  => true
+  :every_offer or :in_progress | :on_trial => true
+  _                            | :approved => true
+  _                            | _         => false
+}
+
+pub table Wish | label: Str {
+  open         | "Open"
+  include      | "Include"
+  leave_out    | "Leave out"
+}
+
+pub data Brief {
+  goal: Goal = :three_years,
+  scope: Scope = :every_offer,
+  // These are by the products' ids. One for a card that isn't considered waits until it is.
+  wishes: Map<Int, Wish> = Map(),
+  // The limit on new switches, counting those that are included.
+  at_most: Int? = none,
+}
+
+pub fn Brief.considers(self, product: Product) -> Bool {
+  product.details.offer is not none and takes_in(@scope, product.stage)
+}
+
+pub fn Brief.wish(self, product: Product) -> Wish {
+  if @considers(product) { @wishes.get(product.id) else :open } else { :leave_out }
+}
+
+pub fn Brief.count(self, products: [Product], wish: Wish) -> Int {
+  products.count(product => @wish(product) == wish)
+}
+
+pub fn Brief.has_room_for(self, switches: Int) -> Bool {
+  if @at_most is some(limit) { switches <= limit } else { true }
+}
