@@ -45,17 +45,17 @@ fn Dice.spelling(edit self, names: [Str]) -> Name {
 
 fn Dice.category(edit self) -> Name { @spelling(["Gloves", "Gloves", "Gowns"]) }
 
-// Makes a board of seven products and up to three contracts. Its ids have a gap, and its cards are
-// out of their order.
-pub fn board_from(seed: u32) -> Plan {
+// Makes a board that has up to three contracts. Its ids have a gap, and its cards are out of their
+// order.
+pub fn board_from(seed: u32, products: Size = 7) -> Plan {
   var dice = Dice { rng: random.new(seed), is_round: seed % 3 == 0 }
   var plan = Plan("Generated", first_day(dice.pick(first_days)))
-  for at in 0..8 { add_product(edit plan, edit dice, at) }
+  for at in 0..=products { add_product(edit plan, edit dice, at) }
   plan.reorder(1 + dice.rng.below(8), 1)
   plan.reorder(1 + dice.rng.below(8), none)
   plan.remove(1 + dice.rng.below(8))
   for at in 0..dice.pick([0, 1, 1, 2, 2, 2, 3, 3, 3]) {
-    plan.put_contract(some_contract(edit dice, at))
+    plan.put_contract(some_contract(edit dice, at, spending: products / 7 * 2000_00))
   }
 
   plan
@@ -97,9 +97,10 @@ fn some_details(edit dice: Dice, at: Int) -> Details {
   }
 }
 
-fn some_contract(edit dice: Dice, at: Int) -> Contract {
+// Its tiers are about `spending` apart, if they're in dollars.
+fn some_contract(edit dice: Dice, at: Int, spending: Int) -> Contract {
   basis = dice.pick(Basis.all)
-  (span, step) = if basis == :share { (33_00, 25_00) } else { (2000_00, 1000_00) }
+  (span, step) = if basis == :share { (33_00, 25_00) } else { (spending, 1000_00) }
   tiers = List.filled_by(1 + dice.rng.below(3), level => Tier {
     threshold: dice.cents(level * span, (level + 1) * span, step),
     rate: Percent.of(dice.cents(level * 10_00, (level + 1) * 10_00, 2_50))

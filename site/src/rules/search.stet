@@ -8,6 +8,13 @@ import ./product { Product }
 import ./saving { Books }
 import ./year { Year }
 
+// Each open card doubles the number of sets. Up to this many, all of them are tried.
+pub const most_for_exact = 16
+
+pub fn is_exact(products: [Product], brief: Brief) -> Bool {
+  brief.count(products, :open) <= most_for_exact
+}
+
 // A card that's considered, and how the goal's total changes if it alone is added or dropped.
 pub data Candidate { product: Product, on: Date, is_picked: Bool, effect: Cents }
 
@@ -88,7 +95,15 @@ fn Search.positions(self, is_wanted: fn(Size) -> Bool) -> List<Size> {
 fn Search.best(self, brief: Brief) -> Trial? {
   fewest = @trial(@products.map(product => brief.wish(product) == :include))
   if not brief.has_room_for(fewest.size) { return none }
-  @best_of_all(fewest, @positions(at => brief.wish(@products[at]) == :open), brief)
+  open = @positions(at => brief.wish(@products[at]) == :open)
+  if is_exact(@products, brief) { return @best_of_all(fewest, open, brief) }
+
+  // Starting from every card finds groups of three or more that only pay together.
+  from_fewest = @improved(fewest, open, brief)
+  most = @trial(@products.map(product => brief.wish(product) != :leave_out))
+  if not brief.has_room_for(most.size) { return from_fewest }
+  from_most = @improved(most, open, brief)
+  if @is_better(from_most, from_fewest) { from_most } else { from_fewest }
 }
 
 // Tries every way of adding some of these cards.
@@ -97,6 +112,34 @@ fn Search.best_of_all(self, take trial: Trial, open: [Size], brief: Brief) -> Tr
   with_it = @best_of_all(@flipped(trial, open[0]), open[1..], brief)
   without = @best_of_all(trial, open[1..], brief)
   if @is_better(with_it, without) { with_it } else { without }
+}
+
+// Changes one or two cards at a time, until no such change is better.
+fn Search.improved(self, take start: Trial, open: [Size], brief: Brief) -> Trial {
+  var best = start
+  loop {
+    var has_changed = false
+    for index, at in open {
+      best = @best_change(best, at, open[index + 1..], brief) else continue
+      has_changed = true
+    }
+
+    if not has_changed { return best }
+  }
+}
+
+// The best change to this card, alone or with one of the others. It's none unless one is better.
+fn Search.best_change(self, trial: Trial, at: Size, others: [Size], brief: Brief) -> Trial? {
+  alone = @flipped(trial, at)
+  var best: Trial? = none
+  if brief.has_room_for(alone.size) and @is_better(alone, trial) { best = alone }
+  for other in others {
+    if not brief.has_room_for(alone.size + if alone.picks[other] { -1 } else { 1 }) { continue }
+    both = @flipped(alone, other)
+    if @is_better(both, best else trial) { best = both }
+  }
+
+  best
 }
 
 fn Search.candidates(self, best: Trial, brief: Brief) -> List<Candidate> {

@@ -1,9 +1,10 @@
+import random
 import ./brief { Goal }
 import ./contract { Tier }
 import ./helpers { day, deal, plan_of, supply }
 import ./model {
-  board_from, brief_from, model_best, model_considered, model_today, model_total, toggled,
-  with_only,
+  board_from, brief_from, model_best, model_considered, model_keeps, model_today, model_total,
+  toggled, with_only,
 }
 
 fn ids_in(cards: [Candidate]) -> List<Int> {
@@ -31,6 +32,65 @@ test "the set, its dates and each card's effect are the model's" (seed: u32) {
     expect card.effect
       == model_total(plan, brief.goal, toggled(best, id)) - model_total(plan, brief.goal, best)
   }
+}
+
+// A board with more open cards than can all be tried, and choices for it.
+fn crowded(seed: u32) -> (Plan, Brief) {
+  plan = board_from(seed, products: 42)
+  (plan, Brief { ..brief_from(seed, plan), scope: :every_offer })
+}
+
+test "with many cards, no change to one or two is better, and nor is switching them all" {
+  set_time_limit(300s)
+  var inexact = 0
+  for seed in u32(0)..12 {
+    (plan, brief) = crowded(seed)
+    if not is_exact(plan.products, brief) { inexact += 1 }
+    best = ids_in(best_set(plan, brief, model_today()) else continue)
+    expect model_keeps(plan, brief, best)
+
+    considered = model_considered(plan, brief)
+    var rivals: List<List<Int>> = [considered.filter(id => brief.wishes.get(id) != :leave_out)]
+    for at, id in considered {
+      rivals.push(toggled(best, id))
+      for other in considered[..at] { rivals.push(toggled(toggled(best, id), other)) }
+    }
+
+    total = model_total(plan, brief.goal, best)
+    for rival in rivals.filter(set => model_keeps(plan, brief, set)) {
+      expect (model_total(plan, brief.goal, rival), -rival.size) <= (total, -best.size)
+    }
+  }
+
+  expect inexact >= 10
+}
+
+test "the set is the same in whatever order the cards were moved" (seed: u32) {
+  set_time_limit(120s)
+  (plan, brief) = if seed % 4 == 0 {
+    crowded(seed)
+  } else {
+    (board_from(seed), brief_from(seed, board_from(seed)))
+  }
+
+  var shuffled = copy plan, ids = plan.products.map(it => it.id), rng = random.new(seed)
+  rng.shuffle(edit ids)
+  for id in ids { shuffled.reorder(id, none) }
+  expect best_set(shuffled, brief, model_today()) == best_set(plan, brief, model_today())
+}
+
+// Three cards that only pay all together, and others that lose money whatever else is switched.
+fn trio_among(others: Size) -> Plan {
+  plan_of(
+    ["Caps", "Gowns", "Masks"].map(name => supply(name, 1000, 10, 10.50, category: "Apparel"))
+      + List.filled_by(others, at => supply("Item {at}", 1000, 10, 12)),
+    [deal("Bolt", [Tier { threshold: 30_000, rate: 10 }], category: "Apparel")],
+  )
+}
+
+test "three that only pay together are found among 16 cards with a limit, or more without one" {
+  expect names_in(trio_among(13), Brief { at_most: 3 }) == ["Caps", "Gowns", "Masks"]
+  expect names_in(trio_among(30), Brief {}) == ["Caps", "Gowns", "Masks"]
 }
 
 test "a tie goes to fewer switches, before it goes to the names" {
