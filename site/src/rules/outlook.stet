@@ -48,8 +48,12 @@ pub fn three_year_saving(plan: Plan) -> Saving {
   spec years = [Year(first), Year(first, offset: 1), Year(first, offset: 2)]
   claim result.is_over(truth.unswitched(board), board, plan.contracts, years)
 
-  choices = plan.choices()
-  plan.saving()
+  three_years_with(plan, plan.choices())
+}
+
+// The same, with these choices in place of the plan's own.
+pub fn three_years_with(plan: Plan, choices: [Choice]) -> Saving {
+  Saving.of(choices, plan.contracts, plan.year())
     .and_later(Saving.of(choices, plan.contracts, Year(plan.first_day, offset: 1)))
     .and_later(Saving.of(choices, plan.contracts, Year(plan.first_day, offset: 2)))
 }

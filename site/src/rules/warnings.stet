@@ -9,7 +9,7 @@ import ./outlook {
   tally_ahead, unchanged,
 }
 import ./product { Product }
-import ./saving { rebate_on }
+import ./saving { Books, rebate_on }
 import ./truth
 import ./year { Year }
 
@@ -66,8 +66,12 @@ fn drops_caused(outlook: Outlook, switch: Switch) -> List<Drop> {
     one_switch(outlook, switch.product, switch.on, switch.change, before, after)
   }
 
+  drops_between(outlook.contracts, before, after)
+}
+
+fn drops_between(contracts: [Contract], before: Books, after: Books) -> List<Drop> {
   var drops = List<Drop>()
-  for at, contract in outlook.contracts {
+  for at, contract in contracts {
     if drop_between(contract, before.tallies[at], after.tallies[at]) is some(drop) {
       drops.push(drop)
     }
@@ -76,7 +80,7 @@ fn drops_caused(outlook: Outlook, switch: Switch) -> List<Drop> {
   drops
 }
 
-// A tier that one switch loses, and the year in which it does.
+// A tier that a switch or a set of them loses, and the year in which it does.
 pub data Loss { when: When, drop: Drop }
 
 // What a card and its date dialog flag. A later year's loss is left out if an earlier one for that
@@ -105,6 +109,18 @@ pub fn tiers_lost(horizon: Horizon, product: Product, on: Date) -> List<Loss> {
     outlook = horizon.outlook(when)
     drops = drops_caused(outlook, outlook.switch(product, on))
     losses = with_losses(losses, drops, when)
+  }
+
+  losses
+}
+
+// The same flags, for going from the board as it stands to another.
+pub fn tiers_lost_with(horizon: Horizon, board: [Choice]) -> List<Loss> {
+  var losses = List<Loss>()
+  for when in When.all {
+    outlook = horizon.outlook(when)
+    after = Books.of(board, outlook.contracts, outlook.year)
+    losses = with_losses(losses, drops_between(outlook.contracts, outlook.now, after), when)
   }
 
   losses
