@@ -5,6 +5,7 @@ import widgets/toasts
 import widgets/tooltips
 import ./session
 import ./views/advice { Pairs, Warnings }
+import ./views/best_plan { BestPlan }
 import ./views/board { Board, Welcome }
 import ./views/contracts { Contracts }
 import ./views/meter { Meters }
@@ -42,6 +43,7 @@ view Page() {
         <Notices/>
         match @screen {
           :board => <Workspace/>
+          :best_plan => <BestPlan/>
           :products => <Products/>
           :contracts => <Contracts/>
         }

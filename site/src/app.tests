@@ -57,7 +57,7 @@ test "a saved board that can't be read is reported" {
 test "every screen fits a phone" {
   tab = open_tab("/")
   tab.resize(360, 740)
-  for screen in ["Products", "Contracts", "Board"] {
+  for screen in ["Best plan", "Products", "Contracts", "Board"] {
     tab.click(screen)
     expect not tab.overflows_horizontally(css("html"))
   }

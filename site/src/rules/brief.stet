@@ -1,4 +1,6 @@
 // What the buyer asks of the best plan.
+import unicode
+import ./mistake { Mistake }
 import ./product { Product, Stage }
 import ./year { FirstDay, Year }
 
@@ -57,3 +59,17 @@ pub fn Brief.count(self, products: [Product], wish: Wish) -> Int {
 pub fn Brief.has_room_for(self, switches: Int) -> Bool {
   if @at_most is some(limit) { switches <= limit } else { true }
 }
+
+// A blank is no limit, and nor is a number that's too large to hold.
+pub fn read_limit(typed: Str) -> Int? {
+  digits = unicode.trim(typed)
+  if not digits.bytes.all(byte => byte.is_digit()) {
+    fail Mistake("“At most” has to be a whole number from 0, such as 3, or else blank.")
+  }
+
+  digits.to_int()
+}
+
+expect read_limit(" 0 ") == 0 and read_limit("12") == 12 and read_limit(" ") is none
+expect read_limit("99999999999999999999") is none
+expect read_limit(each("-1", "2.5", "two", "1e3")) fails Mistake { .. }

@@ -81,7 +81,11 @@ pub fn Product.expected_on(self, today: Date) -> Date {
 
 // Its choice on a board where it may be picked for a switch.
 pub fn Product.choice_if(self, is_picked: Bool, today: Date) -> Choice {
-  if is_picked { Choice { details: @details, switched_on: @expected_on(today) } } else { @choice() }
+  if is_picked {
+    Choice { details: @details, switched_on: @expected_on(today) }
+  } else {
+    @choice()
+  }
 }
 
 fn later(one: Date, other: Date) -> Date {

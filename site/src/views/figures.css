@@ -6,3 +6,6 @@
 .parts div { display: flex; justify-content: space-between; gap: 0.5rem }
 .parts dt { font: inherit; color: inherit }
 .parts dd { margin: 0; font-variant-numeric: tabular-nums; white-space: nowrap }
+
+.span { padding: 0.6rem 0.8rem; border-radius: 9px; background: var(--muted) }
+.span p { display: flex; justify-content: space-between; gap: 0.5rem; margin: 0 0 0.25rem; font-weight: 650 }

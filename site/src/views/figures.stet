@@ -18,6 +18,14 @@ pub view Parts(saving: Saving) {
   </dl>
 }
 
+// A saving over some span of time, with its parts.
+pub view Span(title: Str, saving: Saving) {
+  <div class="span">
+    <p>{title}<Signed amount={saving.net()}/></p>
+    <Parts saving={saving}/>
+  </div>
+}
+
 pub view LostTiers(losses: [Loss]) {
   for at, loss in losses key at {
     <p class="flag loses">

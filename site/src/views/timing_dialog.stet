@@ -6,11 +6,10 @@ import ../rules/landing { Landing }
 import ../rules/mistake { Mistake }
 import ../rules/money { dollars, percent }
 import ../rules/product { Product }
-import ../rules/saving { Saving }
 import ../rules/timing { best_from, options }
 import ../rules/warnings { close_calls, tiers_lost }
 import ../session
-import ./figures { LostTiers, Parts, Signed }
+import ./figures { LostTiers, Span }
 import ./form { FormDialog }
 import ./timing_chart { TimingChart }
 
@@ -90,11 +89,4 @@ view Consequences(product: Product, day: Date) {
       "That's after this contract year, which still bears the switching cost."
     </small>
   }
-}
-
-view Span(title: Str, saving: Saving) {
-  <div class="span">
-    <p>{title}<Signed amount={saving.net()}/></p>
-    <Parts saving={saving}/>
-  </div>
 }

@@ -10,6 +10,7 @@ import ../session
 
 pub table Screen | label: Str {
   board          | "Board"
+  best_plan      | "Best plan"
   products       | "Products"
   contracts      | "Contracts"
 }

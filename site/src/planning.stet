@@ -1,0 +1,14 @@
+// What the buyer has asked of the best plan. It's never saved.
+import ./rules/brief { Brief, Goal, Scope, Wish }
+
+// Its limit is kept apart, as it was typed.
+pub var brief = Brief {}
+pub var at_most = ""
+
+pub fn set_goal(goal: Goal) { @brief.goal = goal }
+
+pub fn set_scope(scope: Scope) { @brief.scope = scope }
+
+pub fn set_wish(id: Int, wish: Wish) { @brief.wishes[id] = wish }
+
+pub fn set_at_most(typed: Str) { @at_most = typed }

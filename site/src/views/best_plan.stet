@@ -1,0 +1,110 @@
+// The best set of switches, beside the choices that it keeps.
+import locale
+import time { Date }
+import ../planning
+import ../rules/brief { Brief, Goal, Scope, read_limit }
+import ../rules/mistake { Mistake }
+import ../rules/plan { Plan }
+import ../rules/proposal { Proposal }
+import ../rules/search { most_for_exact }
+import ../session
+import ./candidates { Candidates }
+import ./figures { LostTiers, Signed, Span }
+
+type Answer = found(Proposal) | refused(Mistake)
+
+pub view BestPlan() {
+  live answer = answer_for(session.plan, planning.brief, planning.at_most, session.today)
+
+  <div class="planner">
+    <Choices/>
+    <section class="panel proposal" aria-label="The plan">
+      <h2>"The plan"</h2>
+      match @answer {
+        :found(proposal) => <Found proposal={proposal}/>
+        :refused(mistake) => <p class="alert warning" role="alert">"{mistake}"</p>
+      }
+    </section>
+    <section class="panel considered" aria-label="Cards considered">
+      <h2>"Cards considered"</h2>
+      <Candidates cards={if @answer is :found(proposal) { proposal.cards } else { [] }}/>
+    </section>
+  </div>
+}
+
+fn answer_for(plan: Plan, asked: Brief, at_most: Str, today: Date) -> Answer {
+  limit = read_limit(at_most) catch mistake { return :refused(mistake) }
+  brief = Brief { ..asked, at_most: limit }
+  if Proposal.of(plan, brief, today) is some(proposal) { return :found(proposal) }
+  included = brief.count(plan.products, :include).with_noun("card", "cards")
+  :refused(
+    Mistake(
+      "There's no plan, since you've included {included} and allowed at most {at_most.trim()}."
+    )
+  )
+}
+
+view Choices() {
+  <section class="panel fields" aria-label="Your choices">
+    <label>
+      "Goal"
+      <select aria-label="Goal" value={planning.brief.goal} on.change={planning.set_goal(value)}>
+        for goal in Goal.all key goal { <option value={goal.name}>{goal.label}</option> }
+      </select>
+    </label>
+    <label>
+      "Cards"
+      <select aria-label="Cards" value={planning.brief.scope} on.change={planning.set_scope(value)}>
+        for scope in Scope.all key scope { <option value={scope.name}>{scope.label}</option> }
+      </select>
+    </label>
+    <label>
+      "At most"
+      <input
+        aria-label="At most"
+        inputmode="numeric"
+        placeholder="Any number"
+        value={planning.at_most}
+        on.input={planning.set_at_most(value)}
+      />
+      <small>"New switches, counting those included"</small>
+    </label>
+  </section>
+}
+
+view Found(proposal: Proposal) {
+  live picked = proposal.picked()
+
+  if not proposal.is_exact {
+    <p class="alert warning" role="status">
+      <span>
+        <b>"This may not be the best plan."</b>
+        " To be sure, include or leave out cards until at most {most_for_exact} are open."
+      </span>
+    </p>
+  }
+  <p class="plan-gain">
+    <Signed amount={proposal.gain}/>
+    <small>"gain over the board as it stands, for {planning.brief.goal.label.lower_ascii()}"</small>
+  </p>
+  <h3>"The whole board's total, with this plan"</h3>
+  <div class="spans">
+    <Span title="This year" saving={proposal.this_year}/>
+    <Span title="Three years" saving={proposal.three_years}/>
+  </div>
+  <LostTiers losses={proposal.losses}/>
+  if @picked.is_empty() {
+    <p>"The plan is to switch nothing more."</p>
+  } else {
+    <h3>{@picked.size.with_noun("new switch", "new switches")}</h3>
+    <ul class="picked">
+      for card in @picked key card.product.id {
+        <li>
+          <b>{card.product.name()}</b>
+          if card.product.approval is none { <span class="badge warning">"Needs approval"</span> }
+          <span class="day">{locale.date(card.on)}</span>
+        </li>
+      }
+    </ul>
+  }
+}
