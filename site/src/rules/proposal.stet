@@ -10,6 +10,7 @@ import ./search { Candidate, best_set, is_exact }
 import ./warnings { Loss, tiers_lost_with }
 
 pub type Proposal {
+  pub readonly brief: Brief,
   // Every card that's considered, by name.
   pub readonly cards: List<Candidate>,
   pub readonly is_exact: Bool,
@@ -33,6 +34,7 @@ pub fn Proposal.of(plan: Plan, brief: Brief, today: Date) -> Proposal? {
   }
 
   Proposal {
+    brief,
     cards,
     is_exact: is_exact(plan.products, brief),
     this_year,

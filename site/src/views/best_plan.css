@@ -1,9 +1,13 @@
 .planner { display: grid; grid-template-columns: minmax(0, 1fr) 32rem; grid-template-rows: auto 1fr; gap: 1rem; align-items: start }
 
 .panel { padding: 1rem 1.2rem; border: 1px solid var(--border); border-radius: 12px; background: var(--surface) }
-.proposal, .considered { display: grid; grid-template-columns: minmax(0, 1fr); gap: 0.6rem }
+.proposal, .answer, .considered { display: grid; grid-template-columns: minmax(0, 1fr); gap: 0.6rem }
 .proposal { grid-area: 1 / 2 / span 2 }
 
+/* The last answer fades while the next is worked out, unless that's too quick to notice. */
+.panel :global([aria-busy="true"]) { opacity: 0.25; transition: opacity 0.1s 0.1s }
+
+header { display: flex; justify-content: space-between; align-items: baseline }
 h2 { margin: 0; font-size: 1.05rem }
 h3 { margin: 0.3rem 0 0; font-size: 0.85rem; color: var(--muted-foreground) }
 p { margin: 0 }

@@ -1,6 +1,7 @@
 // The best set of switches, beside the choices that it keeps.
 import locale
 import time { Date }
+import worker
 import ../planning
 import ../rules/brief { Brief, Goal, Scope, read_limit }
 import ../rules/mistake { Mistake }
@@ -11,35 +12,66 @@ import ../session
 import ./candidates { Candidates }
 import ./figures { LostTiers, Signed, Span }
 
+data Question { plan: Plan, brief: Brief, at_most: Text, today: Date }
 type Answer = found(Proposal) | refused(Mistake)
 
 pub view BestPlan() {
-  live answer = answer_for(session.plan, planning.brief, planning.at_most, session.today)
+  var answered: Question? = none
+  var answer: Answer? = none
+
+  live question = Question {
+    plan: session.plan,
+    brief: planning.brief,
+    at_most: planning.at_most,
+    today: session.today,
+  }
+
+  live is_working = @answered != @question
+
+  // Hundreds of open cards take seconds, and the buyer can go on choosing meanwhile.
+  task find_answer {
+    restart on @question
+
+    asked = copy @question
+    @answer = (await worker.run(() => asked.answer())) else asked.answer()
+    @answered = asked
+  }
 
   <div class="planner">
     <Choices/>
     <section class="panel proposal" aria-label="The plan">
-      <h2>"The plan"</h2>
-      match @answer {
-        :found(proposal) => <Found proposal={proposal}/>
-        :refused(mistake) => <p class="alert warning" role="alert">"{mistake}"</p>
-      }
+      <header>
+        <h2>"The plan"</h2>
+        <small class="muted" role="status">
+          if @is_working { "Working it out…" }
+        </small>
+      </header>
+      <div class="answer" aria-busy={@is_working}>
+        match @answer {
+          some(:found(proposal)) => <Found proposal={proposal}/>
+          some(:refused(mistake)) => <p class="alert warning" role="alert">"{mistake}"</p>
+          none => {}
+        }
+      </div>
     </section>
     <section class="panel considered" aria-label="Cards considered">
       <h2>"Cards considered"</h2>
-      <Candidates cards={if @answer is :found(proposal) { proposal.cards } else { [] }}/>
+      <Candidates
+        cards={if @answer is some(:found(proposal)) { proposal.cards } else { [] }}
+        is_stale={@is_working}
+      />
     </section>
   </div>
 }
 
-fn answer_for(plan: Plan, asked: Brief, at_most: Str, today: Date) -> Answer {
-  limit = read_limit(at_most) catch mistake { return :refused(mistake) }
-  brief = Brief { ..asked, at_most: limit }
-  if Proposal.of(plan, brief, today) is some(proposal) { return :found(proposal) }
-  included = brief.count(plan.products, :include).with_noun("card", "cards")
+fn Question.answer(self) -> Answer {
+  limit = read_limit(@at_most) catch mistake { return :refused(mistake) }
+  brief = Brief { ..@brief, at_most: limit }
+  if Proposal.of(@plan, brief, @today) is some(proposal) { return :found(proposal) }
+  included = brief.count(@plan.products, :include).with_noun("card", "cards")
   :refused(
     Mistake(
-      "There's no plan, since you've included {included} and allowed at most {at_most.trim()}."
+      "There's no plan, since you've included {included} and allowed at most {@at_most.trim()}."
     )
   )
 }
@@ -85,7 +117,7 @@ view Found(proposal: Proposal) {
   }
   <p class="plan-gain">
     <Signed amount={proposal.gain}/>
-    <small>"gain over the board as it stands, for {planning.brief.goal.label.lower_ascii()}"</small>
+    <small>"gain over the board as it stands, for {proposal.brief.goal.label.lower_ascii()}"</small>
   </p>
   <h3>"The whole board's total, with this plan"</h3>
   <div class="spans">

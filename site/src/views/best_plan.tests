@@ -9,10 +9,14 @@ with test_tabs
 
 pub fn planning(tab: BrowserTab) -> BrowserTab {
   tab.click("Best plan")
+  wait(100ms)
   tab
 }
 
-pub fn choose(tab: BrowserTab, field: Str, option: Str) { tab.type(field, option) }
+pub fn choose(tab: BrowserTab, field: Str, option: Str) {
+  tab.type(field, option)
+  wait(100ms)
+}
 
 pub fn picked(tab: BrowserTab) -> List<Text> { tab.texts(css(".picked b")) }
 
@@ -147,4 +151,14 @@ test "the plan follows another tab's changes, and the calendar" {
   switch(other, "Masks")
   wait(1s)
   expect picked(tab).is_empty() and figures(tab) == ["+$1,500.00", "+$4,500.00", "$0.00"]
+}
+
+test "an answer is marked while it's out of date, and the last of several quick choices wins" {
+  tab = planning(open_tab("/"))
+  expect not tab.is_visible("Working it out…") and tab.count(css("[aria-busy=true]")) == 0
+  tab.type("At most", "1")
+  expect tab.is_visible("Working it out…") and tab.count(css("[aria-busy=true]")) == 7
+  choose(tab, "At most", "2")
+  expect picked(tab) == ["IV start kits", "Saline flushes"]
+    and not tab.is_visible("Working it out…")
 }

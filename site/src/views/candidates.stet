@@ -31,7 +31,7 @@ live columns = [
   data_table.column("effect", "Change to the total", searchable: false),
 ]
 
-pub view Candidates(cards: [Candidate]) {
+pub view Candidates(cards: [Candidate], is_stale: Bool) {
   live rows = session.plan.products
     .filter(product => planning.brief.considers(product))
     .map(product => row_for(product, cards))
@@ -43,7 +43,7 @@ pub view Candidates(cards: [Candidate]) {
         "name" => <b>{row.name}</b>
         "wish" => <WishField id={row.id} name={row.name}/>
         "effect" => if row.effect is some(effect) {
-          <span class="effect">
+          <span class="effect" aria-busy={is_stale}>
             <small class="muted">
               if row.is_picked { "If dropped " } else { "If added " }
             </small>
