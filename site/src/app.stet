@@ -43,7 +43,7 @@ view Page() {
         <Notices/>
         match @screen {
           :board => <Workspace/>
-          :best_plan => <BestPlan/>
+          :best_plan => <BestPlan on.act={@screen = :board}/>
           :products => <Products/>
           :contracts => <Contracts/>
         }

@@ -12,13 +12,14 @@ import ./year { FirstDay, Year }
 
 pub const max_products = 500
 
-pub type Problem = gone | changed | full | name_taken(name: Text)
+pub type Problem = gone | changed | plan_outdated | full | name_taken(name: Text)
 
 pub Problem is Shown {
   fn text(self) -> Text {
     match self {
       :gone => "That has been removed, perhaps in another tab."
       :changed => "Another tab has changed this since you opened it. Cancel, and open it again."
+      :plan_outdated => "The board has changed since that plan was worked out, so nothing was moved."
       :full => "A board holds up to {max_products} products."
       :name_taken(name) => "“{name}” is already on the board."
     }

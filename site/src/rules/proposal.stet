@@ -4,12 +4,15 @@ import ./brief { Brief }
 import ./horizon { Horizon }
 import ./money { Cents }
 import ./outlook { three_year_saving, three_years_with }
-import ./plan { Plan }
+import ./plan { Plan, Problem }
+import ./product { Refusal }
 import ./saving { Saving }
 import ./search { Candidate, best_set, is_exact }
 import ./warnings { Loss, tiers_lost_with }
 
 pub type Proposal {
+  // The board and the choices that it's for.
+  pub readonly plan: Plan,
   pub readonly brief: Brief,
   // Every card that's considered, by name.
   pub readonly cards: List<Candidate>,
@@ -34,6 +37,7 @@ pub fn Proposal.of(plan: Plan, brief: Brief, today: Date) -> Proposal? {
   }
 
   Proposal {
+    plan,
     brief,
     cards,
     is_exact: is_exact(plan.products, brief),
@@ -45,3 +49,29 @@ pub fn Proposal.of(plan: Plan, brief: Brief, today: Date) -> Proposal? {
 }
 
 pub fn Proposal.picked(self) -> List<Candidate> { @cards.filter(card => card.is_picked) }
+
+pub fn Proposal.is_approved(self) -> Bool {
+  @cards.all(card => not card.is_picked or card.product.approval is not none)
+}
+
+// The cards whose trials have yet to start.
+pub fn Proposal.untried(self) -> List<Candidate> {
+  @cards.filter(card => {
+    card.is_picked and card.product.stage == :staying and card.product.approval is none
+  })
+}
+
+// It's all or nothing, since half a plan can lose money. So can a plan for another board, and
+// another tab may just have changed this one.
+pub fn Proposal.make_switches(self, edit plan: Plan) {
+  if plan != @plan { fail Problem.plan_outdated }
+  if not @is_approved() { fail Refusal.not_approved }
+  for card in @picked() { plan.move(card.product.id, :switched, card.on) }
+}
+
+pub fn Proposal.start_trials(self, edit plan: Plan) {
+  if plan != @plan { fail Problem.plan_outdated }
+  for card in @untried() {
+    plan.move(card.product.id, :on_trial, card.product.switch_on)
+  }
+}

@@ -17,3 +17,37 @@ test "a plan's totals, gain and flags are the model's" (seed: u32) {
   expect proposal.losses.map(it => (it.drop.contract, Int(it.when.offset), it.drop.from.units))
     == falls.map(it => (it.contract, it.year, it.from))
 }
+
+test "a plan is made whole, with the totals that it promised, or not at all" (seed: u32) {
+  set_time_limit(120s)
+  was = board_from(seed)
+  proposal = Proposal.of(was, brief_from(seed, was), model_today()) else return
+  ids = proposal.picked().map(card => card.product.id)
+  var plan = copy was
+  if was.products.any(it => ids.has(it.id) and it.approval is none) {
+    expect proposal.make_switches(edit plan) fails Refusal.not_approved
+    expect plan == was
+    return
+  }
+
+  proposal.make_switches(edit plan)
+  expect dates_of(plan) == with_only(was, ids, ids)
+  expect plan.saving() == proposal.this_year and three_year_saving(plan) == proposal.three_years
+  for at, product in was.products { expect ids.has(product.id) or plan.products[at] == product }
+}
+
+test "starting the trials changes nothing but some cards' columns" (seed: u32) {
+  set_time_limit(120s)
+  was = board_from(seed)
+  proposal = Proposal.of(was, brief_from(seed, was), model_today()) else return
+  var plan = copy was, wanted = copy was
+  proposal.start_trials(edit plan)
+  for it in was.products {
+    is_picked = proposal.picked().any(card => card.product.id == it.id)
+    if is_picked and it.stage == :staying and it.approval is none {
+      wanted.move(it.id, :on_trial, it.switch_on)
+    }
+  }
+
+  expect plan == wanted
+}

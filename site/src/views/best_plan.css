@@ -17,6 +17,9 @@ p { margin: 0 }
 
 .spans { display: grid; grid-template-columns: repeat(auto-fit, minmax(min(14rem, 100%), 1fr)); gap: 0.6rem }
 
+.actions { display: flex; flex-wrap: wrap; align-items: center; gap: 0.4rem 0.8rem }
+.actions small { flex: 1 1 12rem }
+
 .picked { display: grid; gap: 0; margin: 0; padding: 0; list-style: none; font-size: 0.88rem }
 .picked li { display: flex; flex-wrap: wrap; align-items: center; gap: 0.1rem 0.5rem; margin: 0; padding-block: 0.35rem; border-top: 1px solid var(--border) }
 .picked b { font-weight: 600; overflow-wrap: anywhere }

@@ -2,10 +2,12 @@
 import locale
 import time { Date }
 import worker
+import widgets/toasts
 import ../planning
 import ../rules/brief { Brief, Goal, Scope, read_limit }
 import ../rules/mistake { Mistake }
 import ../rules/plan { Plan }
+import ../rules/product { Stage }
 import ../rules/proposal { Proposal }
 import ../rules/search { most_for_exact }
 import ../session
@@ -15,7 +17,7 @@ import ./figures { LostTiers, Signed, Span }
 data Question { plan: Plan, brief: Brief, at_most: Text, today: Date }
 type Answer = found(Proposal) | refused(Mistake)
 
-pub view BestPlan() {
+pub view BestPlan(on.act) {
   var answered: Question? = none
   var answer: Answer? = none
 
@@ -48,7 +50,11 @@ pub view BestPlan() {
       </header>
       <div class="answer" aria-busy={@is_working}>
         match @answer {
-          some(:found(proposal)) => <Found proposal={proposal}/>
+          some(:found(proposal)) => <Found
+            proposal={proposal}
+            is_stale={@is_working}
+            on.act={on.act()}
+          />
           some(:refused(mistake)) => <p class="alert warning" role="alert">"{mistake}"</p>
           none => {}
         }
@@ -104,7 +110,7 @@ view Choices() {
   </section>
 }
 
-view Found(proposal: Proposal) {
+view Found(proposal: Proposal, is_stale: Bool, on.act) {
   live picked = proposal.picked()
 
   if not proposal.is_exact {
@@ -128,6 +134,7 @@ view Found(proposal: Proposal) {
   if @picked.is_empty() {
     <p>"The plan is to switch nothing more."</p>
   } else {
+    <Actions proposal={proposal} is_stale={is_stale} on.act={on.act()}/>
     <h3>{@picked.size.with_noun("new switch", "new switches")}</h3>
     <ul class="picked">
       for card in @picked key card.product.id {
@@ -139,4 +146,44 @@ view Found(proposal: Proposal) {
       }
     </ul>
   }
+}
+
+view Actions(proposal: Proposal, is_stale: Bool, on.act) {
+  fn act(stage: Stage, moved: Int) {
+    shown = copy proposal
+    session.change(plan => {
+      if stage == :switched {
+        shown.make_switches(edit plan)
+      } else {
+        shown.start_trials(edit plan)
+      }
+    }) catch error {
+      toasts.show("{error}", kind: :warning)
+      return
+    }
+
+    toasts.show("Moved {moved.with_noun("card", "cards")} to {stage.label}.", kind: :success)
+    on.act()
+  }
+
+  <div class="actions">
+    if proposal.is_approved() {
+      <button class="primary" disabled={is_stale} on.click={act(:switched, proposal.picked().size)}>
+        "Make these switches"
+      </button>
+    } else {
+      if not proposal.untried().is_empty() {
+        <button
+          class="primary"
+          disabled={is_stale}
+          on.click={act(:on_trial, proposal.untried().size)}
+        >
+          "Start the trials"
+        </button>
+      }
+      <small class="muted">
+        "Half a plan can lose money, so its switches wait for every approval."
+      </small>
+    }
+  </div>
 }

@@ -1,8 +1,9 @@
+import json
 import test_tabs { BrowserTab, css, open_tab, wait }
-import ../clinic { open_plan, pick, switch, ward }
-import ../rules/contract { Contract }
+import ../clinic { cards, open_plan, pick, switch, totals, ward }
+import ../rules/contract { Contract, Tier }
 import ../rules/details { Details }
-import ../rules/helpers { day, plan_of, start_year, supply }
+import ../rules/helpers { day, deal, plan_of, start_year, supply }
 import ../rules/plan { Plan }
 
 with test_tabs
@@ -28,6 +29,8 @@ pub fn figures(tab: BrowserTab) -> List<Text> {
 fn effects(tab: BrowserTab) -> List<Text> {
   tab.texts(css("tbody :is(b, .effect > *)")).chunks(3).map(row => row.join(" "))
 }
+
+fn offered(tab: BrowserTab) -> List<Text> { tab.texts(css(".proposal button")) }
 
 // A board whose year starts today, and whose products all have their approvals.
 pub fn board_of(products: [Details], contracts: [Contract] = []) -> Plan {
@@ -78,6 +81,7 @@ test "only the chosen columns are considered, even if a card from another was in
   choose(tab, "Cards", "Approved only")
   expect tab.is_visible("The plan is to switch nothing more.") and picked(tab).is_empty()
   expect figures(tab) == ["+$25,766.80", "+$83,700.40", "$0.00"] and effects(tab).size == 2
+  expect offered(tab).is_empty()
 }
 
 test "the limit counts the cards that are included, and there's no plan if they're too many" {
@@ -158,7 +162,67 @@ test "an answer is marked while it's out of date, and the last of several quick 
   expect not tab.is_visible("Working it out…") and tab.count(css("[aria-busy=true]")) == 0
   tab.type("At most", "1")
   expect tab.is_visible("Working it out…") and tab.count(css("[aria-busy=true]")) == 7
+  expect tab.is_disabled("Start the trials")
   choose(tab, "At most", "2")
   expect picked(tab) == ["IV start kits", "Saline flushes"]
     and not tab.is_visible("Working it out…")
+}
+
+test "starting the trials moves only the staying cards that need approval, and is one step" {
+  tab = planning(open_tab("/"))
+  expect offered(tab) == ["Start the trials"]
+  tab.click("Start the trials")
+  expect cards(tab, "on_trial")
+    == ["Surgical gloves", "Saline flushes", "IV start kits", "Foam dressings"]
+  expect cards(tab, "staying") == ["Procedure packs", "Sutures", "Pump sets", "Gauze sponges"]
+  expect cards(tab, "approved") == ["Exam gloves", "Film dressings"]
+  expect totals(tab)[0] == "+$25,766.80"
+
+  // The same cards still need approval, and there's no trial left to start.
+  expect picked(planning(tab)).size == 6 and offered(tab).is_empty()
+  tab.click("Board")
+  tab.click("Undo")
+  expect cards(tab, "staying")[..2] == ["Surgical gloves", "Saline flushes"]
+  expect tab.is_disabled("Undo")
+}
+
+test "making the switches leaves the card that isn't in the plan" {
+  tab = planning(open_plan(rivals()))
+  expect offered(tab) == ["Make these switches"]
+  tab.click("Make these switches")
+  expect cards(tab, "switched") == ["Gloves"] and cards(tab, "approved") == ["Masks"]
+  expect totals(tab)[0] == "+$1,500.00"
+}
+
+test "three cards that only pay together are switched from today, and undone in one step" {
+  names: List<Text> = ["Caps", "Gowns", "Masks"]
+  var plan = board_of(names.map(name => supply(name, 1000, 10, 10.50)), [
+    deal("Bolt", [Tier { threshold: 30_000, rate: 10 }]),
+  ])
+  for id in 1..=3 { plan.move(id, :approved, day("2027-02-01")) }
+  tab = planning(open_plan(plan))
+  expect picked(tab) == names and tab.texts(css(".day")).all(it => it == "Mar 1, 2027")
+  expect figures(tab) == ["+$1,650.00", "+$4,950.00", "+$4,950.00"]
+
+  tab.click("Make these switches")
+  expect cards(tab, "switched") == names
+  expect tab.texts(css(".product footer :first-child:is(button)"))
+    == List.filled(3, Text("Mar 1, 2027"))
+  expect totals(tab)[0] == "+$1,650.00" and tab.texts(css(".outlook dd"))[1] == "+$4,950.00"
+  tab.click("Undo")
+  expect tab.stored(:local, "plan") == json.encode(plan) and tab.is_disabled("Undo")
+}
+
+test "nothing is switched if another tab has just changed the board" {
+  tab = planning(open_plan(rivals()))
+  var changed = rivals()
+  changed.move(1, :switched, day("2027-03-01"))
+  tab.store(:local, "plan", json.encode(changed), is_heard: false)
+  tab.click("Make these switches")
+  expect tab.is_visible(
+    "The board has changed since that plan was worked out, so nothing was moved."
+  )
+  expect tab.stored(:local, "plan") == json.encode(changed)
+  wait(100ms)
+  expect tab.is_visible("The plan is to switch nothing more.")
 }
