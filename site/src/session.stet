@@ -16,11 +16,17 @@ fn local_today() -> Date { locale.local_date(Clock.now()) else time.date(Clock.n
 pub var today = local_today()
 var first_plan = example(local_today())
 
-var history = History<Plan>.new(max_steps: 100)
+data Step { plan: Plan, board_number: Int }
+
+var history = History<Step>.new(max_steps: 100)
 
 // Undoing past another tab's change would erase it, so the history ends there.
 live store = storage.slot("plan", @first_plan, on.outside_change: @history.clear())
 
+// A board has no id, so this is how every tab can tell that another one has been opened.
+live numbering = storage.slot("board_number", 0)
+
+pub live board_number: Int = @numbering.value
 pub live plan: Plan = @store.value
 pub live is_first_visit = @store.found is none
 pub live is_unreadable = @store.is_unreadable
@@ -42,7 +48,10 @@ pub fn change<R: Owned, E>(make_change: pure fn(edit Plan) -> R fails E) -> R fa
     (before, make_change(edit plan))
   })
 
-  if before != @store.value { @history.record(before) }
+  if before != @store.value {
+    @history.record(Step { plan: before, board_number: @board_number })
+  }
+
   answer
 }
 
@@ -52,18 +61,29 @@ pub fn change_or_warn(make_change: pure fn(edit Plan) fails Problem | Refusal) {
 }
 
 // Puts another board in this one's place, as a step that can be undone.
-pub fn replace_plan(other: Plan) { change(plan => plan = other) }
+pub fn replace_plan(other: Plan) {
+  change(plan => plan = other)
+  @numbering.change(number => number += 1)
+}
 
 pub fn undo() {
-  @store.read_again()
-  var restored = copy @store.value
-  if @history.undo(edit restored) { @store.set(restored) }
+  var step = newest_step()
+  if @history.undo(edit step) { restore(step) }
 }
 
 pub fn redo() {
+  var step = newest_step()
+  if @history.redo(edit step) { restore(step) }
+}
+
+fn newest_step() -> Step {
   @store.read_again()
-  var restored = copy @store.value
-  if @history.redo(edit restored) { @store.set(restored) }
+  Step { plan: @store.value, board_number: @board_number }
+}
+
+fn restore(step: Step) {
+  @store.set(step.plan)
+  if step.board_number != @board_number { @numbering.set(step.board_number) }
 }
 
 // A board may be left open overnight.

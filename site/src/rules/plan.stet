@@ -35,7 +35,7 @@ pub type Plan {
   // These are in the order of their cards.
   pub readonly products: List<Product>,
   pub readonly contracts: List<Contract>,
-  next_id: Int,
+  pub readonly next_id: Int,
 }
   claim @products.size <= max_products
   claim every product in @products { product.id < @next_id }
