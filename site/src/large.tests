@@ -1,7 +1,7 @@
 // The largest board that's allowed, with every product crossing several contracts.
 import json
-import test_tabs { css, open_blank_tab }
-import ./clinic { pick, totals }
+import test_tabs { css, open_blank_tab, wait }
+import ./clinic { open_plan, pick, totals }
 import ./rules/contract { Contract, Tier }
 import ./rules/helpers { day, deal, plan_of, start_year, supply }
 import ./rules/money { Amount, signed }
@@ -42,4 +42,23 @@ test "the largest board opens, and a card can be switched on it" with test_tabs 
 
   plan.move(2, :switched, day("2027-04-01"))
   expect totals(tab)[0] == signed(plan.saving().net())
+}
+
+test "the largest board has a best plan for 16 open cards, and for 100" with test_tabs {
+  set_time_limit(300s)
+  for open in [16, 100] {
+    var plan = largest_plan()
+    for id in 1..=max_products {
+      plan.move(id, if id <= open { :approved } else { :switched }, day("2027-04-01"))
+    }
+
+    tab = open_plan(plan)
+    tab.click("Best plan")
+    wait(1s)
+    expect tab.is_visible("This may not be the best plan.") == (open > 16)
+    promised = tab.texts(css(".span .signed"))
+    tab.click("Make these switches")
+    expect promised == [totals(tab)[0], tab.texts(css(".outlook dd"))[1]]
+    tab.close()
+  }
 }
