@@ -44,11 +44,47 @@ pub data Brief {
   at_most: Int? = none,
 }
 
+// The claims judge a plan by these, which call none of the code below.
+pub spec fn Brief.is_about(self, product: Product) -> Bool {
+  product.details.offer is not none and match @scope {
+    :every_offer => product.stage != :switched
+    :in_progress => product.stage == :on_trial or product.stage == :approved
+    :approved_only => product.stage == :approved
+  }
+}
+
+pub spec fn Brief.must_pick(self, product: Product) -> Bool {
+  @is_about(product) and @wishes.get(product.id) == :include
+}
+
+pub spec fn Brief.may_pick(self, product: Product) -> Bool {
+  @is_about(product) and @wishes.get(product.id) != :leave_out
+}
+
+pub spec fn Brief.allows(self, product: Product, is_picked: Bool) -> Bool {
+  if is_picked { @may_pick(product) } else { not @must_pick(product) }
+}
+
+pub spec fn Brief.is_within_limit(self, switches: Int) -> Bool {
+  if @at_most is some(limit) { switches <= limit }
+}
+
+// Switching the products that have these ids keeps all of her choices.
+pub spec fn Brief.is_kept_by(self, ids: [Int], products: [Product]) -> Bool {
+  (every product in products { @allows(product, ids.has(product.id)) })
+    and @is_within_limit(products.count(product => ids.has(product.id)))
+}
+
 pub fn Brief.considers(self, product: Product) -> Bool {
+  claim result == @is_about(product)
+
   product.details.offer is not none and takes_in(@scope, product.stage)
 }
 
 pub fn Brief.wish(self, product: Product) -> Wish {
+  claim (result == :include) == @must_pick(product)
+  claim (result != :leave_out) == @may_pick(product)
+
   if @considers(product) { @wishes.get(product.id) else :open } else { :leave_out }
 }
 

@@ -19,7 +19,8 @@ pub Problem is Shown {
     match self {
       :gone => "That has been removed, perhaps in another tab."
       :changed => "Another tab has changed this since you opened it. Cancel, and open it again."
-      :plan_outdated => "The board has changed since that plan was worked out, so nothing was moved."
+      :plan_outdated =>
+        "The board has changed since that plan was worked out, so nothing was moved."
       :full => "A board holds up to {max_products} products."
       :name_taken(name) => "“{name}” is already on the board."
     }

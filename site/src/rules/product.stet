@@ -81,6 +81,8 @@ pub fn Product.expected_on(self, today: Date) -> Date {
 
 // Its choice on a board where it may be picked for a switch.
 pub fn Product.choice_if(self, is_picked: Bool, today: Date) -> Choice {
+  claim identical(result, truth.picked_or_not(self, is_picked, today))
+
   if is_picked {
     Choice { details: @details, switched_on: @expected_on(today) }
   } else {

@@ -1,17 +1,24 @@
 // Finds the set of switches that leaves the lowest cost.
 import time { Date }
 import ./brief { Brief }
+import ./choice { Choice }
 import ./contract { Contract }
 import ./money { Cents }
+import ./outlook { one_choice }
 import ./plan { Plan }
 import ./product { Product }
-import ./saving { Books }
+import ./saving { Books, cost_ignores_order, rebates_add_up, rebates_on }
+import ./truth
 import ./year { Year }
+
+part proofs/search
 
 // Each open card doubles the number of sets. Up to this many, all of them are tried.
 pub const most_for_exact = 16
 
 pub fn is_exact(products: [Product], brief: Brief) -> Bool {
+  claim result == (products.count(it => brief.may_pick(it) and not brief.must_pick(it)) <= 16)
+
   brief.count(products, :open) <= most_for_exact
 }
 
@@ -38,8 +45,16 @@ type Search {
   today: Date,
   changes: List<List<Books>>,
 }
+  claim @years.size > 0 and @changes.size == @products.size
+  claim every at, product in @products {
+    are_changes(@changes[at], product, @today, @contracts, @years)
+  }
 
 fn Search.new(products: [Product], contracts: [Contract], years: [Year], today: Date) -> Search {
+  proved require years.size > 0
+  claim identical(result.products, products) and identical(result.contracts, contracts)
+  claim identical(result.years, years) and result.today == today
+
   changes = products.map(product => {
     years.map(year => Books.change(product.details, product.expected_on(today), contracts, year))
   })
@@ -51,22 +66,39 @@ fn Search.new(products: [Product], contracts: [Contract], years: [Year], today: 
 data Trial { picks: List<Bool>, size: Int, books: List<Books>, cost: Cents }
 
 fn Search.trial(self, take picks: List<Bool>) -> Trial {
+  proved require picks.size == @products.size
+  claim @has_priced(result) and result.picks == picks
+
   board = List.filled_by(picks.size, at => @products[at].choice_if(picks[at], @today))
   books = @years.map(year => Books.of(board, @contracts, year))
+  prove identical(board, @board(picks))
+  proof costs_add_up(books, @board(picks), @contracts, @years)
   Trial { size: picks.count(it => it), cost: @cost(books), picks, books }
 }
 
 // The same set, with one card added or dropped.
 fn Search.flipped(self, trial: Trial, at: Size) -> Trial {
+  proved require @has_priced(trial) and at < @products.size and @products[at].stage != :switched
+  claim @has_priced(result) and result.picks == flip(trial.picks, at)
+  claim result.size == trial.size + if trial.picks[at] { -1 } else { 1 }
+
   times = if trial.picks[at] { -1 } else { 1 }
   books = List.filled_by(@years.size, year => trial.books[year].plus(@changes[at][year], times))
   var picks = copy trial.picks
   picks[at] = not picks[at]
+  prove every index, year in @years { books[index].are_for(@board(picks), @contracts, year) } by {
+    one_flip(self, trial.picks, at, year, trial.books[index], @changes[at][index], books[index])
+  }
+
+  proof costs_add_up(books, @board(picks), @contracts, @years)
   Trial { picks, size: trial.size + times, cost: @cost(books), books }
 }
 
 // A switch is paid for once, though each year's books have its cost.
 fn Search.cost(self, books: [Books]) -> Cents {
+  proved require books.size > 0
+  claim result == books[0].switching_costs + running_costs(books, @contracts)
+
   var total = books[0].switching_costs
   for it in books { total += it.invoices - it.rebates(@contracts) }
 
@@ -74,41 +106,94 @@ fn Search.cost(self, books: [Books]) -> Cents {
 }
 
 fn Search.is_better(self, one: Trial, other: Trial) -> Bool {
+  claim if result {
+    one.is_as_good_as(other.cost, other.size)
+  } else {
+    other.is_as_good_as(one.cost, one.size)
+  }
+
   if one.cost != other.cost { return one.cost < other.cost }
   if one.size != other.size { return one.size < other.size }
   @names(one.picks) < @names(other.picks)
 }
 
 fn Search.names(self, picks: [Bool]) -> List<(Text, Text)> {
-  @positions(at => picks[at]).map(at => @products[at].details.name.alphabetical())
-}
-
-fn Search.positions(self, is_wanted: fn(Size) -> Bool) -> List<Size> {
-  var found = List<Size>()
-  for at in 0..@products.size {
-    if is_wanted(at) { found.push(at) }
+  var names = List<(Text, Text)>()
+  for at, product in @products {
+    if picks[at] { names.push(product.details.name.alphabetical()) }
   }
 
-  found
+  names
+}
+
+fn Search.open(self, brief: Brief) -> List<Size> {
+  claim @are_open(result, brief)
+
+  var open = List<Size>()
+  for at, product in @products {
+    invariant @are_movable(open)
+      and every it in open { it < at and brief.wish(@products[it]) == :open }
+    invariant every done in 0..at {
+      if brief.wish(@products[done]) == :open { open.has(done) }
+    }
+
+    if brief.wish(product) == :open { open.push(at) }
+  }
+
+  open
 }
 
 fn Search.best(self, brief: Brief) -> Trial? {
+  spec needed = @products.count(product => brief.must_pick(product))
+  claim (result is none) == not brief.is_within_limit(needed)
+  claim if result is some(best) { @is_answer(best, brief) }
+
   fewest = @trial(@products.map(product => brief.wish(product) == :include))
   if not brief.has_room_for(fewest.size) { return none }
-  open = @positions(at => brief.wish(@products[at]) == :open)
+  open = @open(brief)
+  prove every picks: [Bool] {
+    @allows(picks, brief) == differs_only_in(picks, fewest.picks, open)
+  }
+
   if is_exact(@products, brief) { return @best_of_all(fewest, open, brief) }
 
   // Starting from every card finds groups of three or more that only pay together.
   from_fewest = @improved(fewest, open, brief)
+  proof settled_is_best_nearby(self, from_fewest, open, brief)
   most = @trial(@products.map(product => brief.wish(product) != :leave_out))
   if not brief.has_room_for(most.size) { return from_fewest }
   from_most = @improved(most, open, brief)
+  proof settled_is_best_nearby(self, from_most, open, brief)
   if @is_better(from_most, from_fewest) { from_most } else { from_fewest }
 }
 
 // Tries every way of adding some of these cards.
 fn Search.best_of_all(self, take trial: Trial, open: [Size], brief: Brief) -> Trial {
-  if open.is_empty() or not brief.has_room_for(trial.size + 1) { return trial }
+  proved require @has_priced(trial) and brief.is_within_limit(trial.size) and @are_movable(open)
+  proved require every at in open { not trial.picks[at] }
+  claim @has_priced(result) and brief.is_within_limit(result.size)
+  claim differs_only_in(result.picks, trial.picks, open)
+  claim every picks: [Bool] {
+    if differs_only_in(picks, trial.picks, open) { @holds_against(result, picks, brief) }
+  }
+
+  if open.is_empty() or not brief.has_room_for(trial.size + 1) {
+    prove every picks: [Bool] {
+      if differs_only_in(picks, trial.picks, open) { @holds_against(trial, picks, brief) }
+    } by {
+      more_picks(picks, trial.picks)
+    }
+
+    return trial
+  }
+
+  prove every picks: [Bool] {
+    if differs_only_in(picks, trial.picks, open) {
+      differs_only_in(picks, trial.picks, open[1..])
+        or differs_only_in(picks, flip(trial.picks, open[0]), open[1..])
+    }
+  }
+
   with_it = @best_of_all(@flipped(trial, open[0]), open[1..], brief)
   without = @best_of_all(trial, open[1..], brief)
   if @is_better(with_it, without) { with_it } else { without }
@@ -116,10 +201,20 @@ fn Search.best_of_all(self, take trial: Trial, open: [Size], brief: Brief) -> Tr
 
 // Changes one or two cards at a time, until no such change is better.
 fn Search.improved(self, take start: Trial, open: [Size], brief: Brief) -> Trial {
+  proved require @has_priced(start) and brief.is_within_limit(start.size) and @are_movable(open)
+  claim @is_step(result, start, open, brief)
+  claim every index, at in open { @is_settled(result, at, open[index + 1..], brief) }
+
   var best = start
   loop {
+    invariant @is_step(best, old start, open, brief)
+
     var has_changed = false
     for index, at in open {
+      invariant @is_step(best, old start, open, brief)
+      invariant has_changed
+        or every done in 0..index { @is_settled(best, open[done], open[done + 1..], brief) }
+
       best = @best_change(best, at, open[index + 1..], brief) else continue
       has_changed = true
     }
@@ -130,10 +225,25 @@ fn Search.improved(self, take start: Trial, open: [Size], brief: Brief) -> Trial
 
 // The best change to this card, alone or with one of the others. It's none unless one is better.
 fn Search.best_change(self, trial: Trial, at: Size, others: [Size], brief: Brief) -> Trial? {
+  proved require @has_priced(trial)
+    and @is_movable(at)
+    and every other in others { @is_movable(other) }
+  claim if result is some(best) {
+    @is_step(best, trial, [at] + others, brief)
+  } else {
+    @is_settled(trial, at, others, brief)
+  }
+
   alone = @flipped(trial, at)
   var best: Trial? = none
   if brief.has_room_for(alone.size) and @is_better(alone, trial) { best = alone }
-  for other in others {
+  for index, other in others {
+    invariant if best is some(found) {
+      @is_step(found, trial, [at] + others, brief)
+    } else {
+      @is_settled(trial, at, others[..index], brief)
+    }
+
     if not brief.has_room_for(alone.size + if alone.picks[other] { -1 } else { 1 }) { continue }
     both = @flipped(alone, other)
     if @is_better(both, best else trial) { best = both }
@@ -143,10 +253,22 @@ fn Search.best_change(self, trial: Trial, at: Size, others: [Size], brief: Brief
 }
 
 fn Search.candidates(self, best: Trial, brief: Brief) -> List<Candidate> {
-  @positions(at => brief.considers(@products[at])).map(at => Candidate {
-    product: @products[at],
-    on: @products[at].expected_on(@today),
-    is_picked: best.picks[at],
-    effect: best.cost - @flipped(best, at).cost,
-  })
+  proved require @has_priced(best)
+  claim @lists(result, best, brief, @products.size)
+
+  var cards = List<Candidate>()
+  for at, product in @products {
+    invariant @lists(cards, best, brief, at)
+
+    if not brief.considers(product) { continue }
+    effect = best.cost - @flipped(best, at).cost
+    cards.push(Candidate {
+      product,
+      on: product.expected_on(@today),
+      is_picked: best.picks[at],
+      effect,
+    })
+  }
+
+  cards
 }

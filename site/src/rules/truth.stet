@@ -186,3 +186,18 @@ pub spec fn board_ahead(products: [Product], today: Date, dropped: [Int]) -> [Ch
     if goes_ahead(it, dropped) { choice_of(it, expected_day(it, today)) } else { as_it_stands(it) }
   })
 }
+
+// With these products switched too, each on the day that's expected.
+pub spec fn board_with_all(products: [Product], ids: [Int], today: Date) -> [Choice] {
+  products.map(it => picked_or_not(it, ids.has(it.id), today))
+}
+
+pub spec fn picked_or_not(product: Product, is_picked: Bool, today: Date) -> Choice {
+  if is_picked { choice_of(product, expected_day(product, today)) } else { as_it_stands(product) }
+}
+
+// Invoices and rebates count in each of the years, and switching costs once.
+pub spec fn cost_over(board: [Choice], contracts: [Contract], years: [Year]) -> Int {
+  switching_costs(board)
+    + years.sum(year => invoices(board, year) - rebates(board, contracts, year))
+}
