@@ -25,16 +25,126 @@ pub fn is_exact(products: [Product], brief: Brief) -> Bool {
 // A card that's considered, and how the goal's total changes if it alone is added or dropped.
 pub data Candidate { product: Product, on: Date, is_picked: Bool, effect: Cents }
 
+pub spec fn picked_ids(cards: [Candidate]) -> [Int] {
+  cards.filter(card => card.is_picked).map(card => card.product.id)
+}
+
+// What the goal's years really cost, with these products switched too.
+pub spec fn cost_with(ids: [Int], plan: Plan, years: [Year], today: Date) -> Int {
+  opaque
+  truth.cost_over(truth.board_with_all(plan.products, ids, today), plan.contracts, years)
+}
+
+// If the other set keeps her choices, it saves less, or as much with no fewer switches.
+pub spec fn is_unbeaten_by(
+  ids: [Int],
+  other: [Int],
+  plan: Plan,
+  brief: Brief,
+  years: [Year],
+  today: Date,
+) -> Bool {
+  (cost, other_cost) = (cost_with(ids, plan, years, today), cost_with(other, plan, years, today))
+  if brief.is_kept_by(other, plan.products) {
+    cost < other_cost
+      or cost == other_cost
+        and plan.products.count(it => ids.has(it.id)) <= plan.products.count(it => other.has(it.id))
+  }
+}
+
+// A plan is always at least as good as these sets: any at all, if up to 16 cards are open, and
+// otherwise those that differ by one or two cards, and the one that has every open card.
+pub spec fn is_rival(other: [Int], ids: [Int], products: [Product], brief: Brief) -> Bool {
+  products.count(it => brief.may_pick(it) and not brief.must_pick(it)) <= 16
+    or products.count(it => other.has(it.id) != ids.has(it.id)) <= 2
+    or every it in products { other.has(it.id) == brief.may_pick(it) }
+}
+
+pub spec fn is_best(ids: [Int], plan: Plan, brief: Brief, years: [Year], today: Date) -> Bool {
+  brief.is_kept_by(ids, plan.products) and every other: [Int] {
+    if is_rival(other, ids, plan.products, brief) {
+      is_unbeaten_by(ids, other, plan, brief, years, today)
+    }
+  }
+}
+
+// These are just the cards that are considered, each on the day that its own figure assumes.
+pub spec fn are_considered(cards: [Candidate], plan: Plan, brief: Brief, today: Date) -> Bool {
+  (every card in cards {
+    brief.is_about(card.product)
+      and card.on == truth.expected_day(card.product, today)
+      and card.is_picked == picked_ids(cards).has(card.product.id)
+      and any product in plan.products { identical(product, card.product) }
+  })
+    and every product in plan.products {
+      if brief.is_about(product) {
+        any card in cards { identical(card.product, product) }
+      }
+    }
+}
+
+pub spec fn have_true_effects(cards: [Candidate], plan: Plan, years: [Year], today: Date) -> Bool {
+  ids = picked_ids(cards)
+  every card in cards {
+    card.effect
+      == cost_with(ids, plan, years, today)
+        - cost_with(added_or_dropped(ids, card.product.id), plan, years, today)
+  }
+}
+
+pub spec fn added_or_dropped(ids: [Int], id: Int) -> [Int] {
+  if ids.has(id) { ids.filter(it => it != id) } else { ids + [id] }
+}
+
 // Lists the cards that are considered, by name, with the best set picked. It's none if more are
 // included than there's room for.
 pub fn best_set(plan: Plan, brief: Brief, today: Date) -> List<Candidate>? {
-  search = Search(by_name(plan.products), plan.contracts, brief.goal.years(plan.first_day), today)
-  search.candidates(try search.best(brief), brief)
+  spec goal = brief.goal.years(plan.first_day)
+  claim (result is none)
+    == not brief.is_within_limit(plan.products.count(it => brief.must_pick(it)))
+  claim if result is some(cards) { are_considered(cards, plan, brief, today) }
+  claim if result is some(cards) { is_best(picked_ids(cards), plan, brief, goal, today) }
+  claim if result is some(cards) { have_true_effects(cards, plan, goal, today) }
+
+  search =
+    Search(by_name(by_id(plan.products)), plan.contracts, brief.goal.years(plan.first_day), today)
+  best = try search.best(brief)
+  cards = search.candidates(best, brief)
+  proof {
+    cards_are_picks(search, plan, brief, best, cards)
+    answer_is_best(search, plan, brief, best, picked_ids(cards))
+    effects_are_true(search, plan, brief, best, cards)
+  }
+
+  cards
 }
 
-// The search never sees the order of the cards on the board.
-pub fn by_name(products: [Product]) -> List<Product> {
-  products.sorted_by(product => (product.details.name.alphabetical(), product.id))
+// The same cards give the same plan, in whatever order they were moved.
+pub proof fn order_is_ignored(one: Plan, other: Plan, brief: Brief, today: Date) {
+  require identical(one.first_day, other.first_day) and identical(one.contracts, other.contracts)
+  require is_permutation(one.products, other.products)
+
+  claim if best_set(one, brief, today) returns first {
+    if best_set(other, brief, today) returns second { identical(first, second) }
+  }
+
+  if by_id(one.products) returns sorted and by_id(other.products) returns also_sorted {
+    one_order(one, other, sorted, also_sorted)
+  }
+}
+
+// The search never sees the order of the cards on the board, even if two have the same name.
+fn by_id(products: [Product]) -> List<Product> {
+  claim is_permutation(result, products)
+  claim every at in 1..result.size { result[at - 1].id <= result[at].id }
+
+  products.sorted_by(product => product.id)
+}
+
+fn by_name(products: [Product]) -> List<Product> {
+  claim is_permutation(result, products)
+
+  products.sorted_by(product => product.details.name.alphabetical())
 }
 
 // `changes` has what each product's switch does to each year's books.

@@ -260,3 +260,179 @@ spec fn Search.lists(self, cards: [Candidate], best: Trial, brief: Brief, done: 
       }
     }
 }
+
+// The rest carries all that over to the board's own order, and to sets of ids.
+
+spec fn Search.is_for(self, plan: Plan) -> Bool {
+  is_permutation(@products, plan.products) and identical(@contracts, plan.contracts)
+}
+
+spec fn Search.picks(self, ids: [Int]) -> [Bool] { @products.map(it => ids.has(it.id)) }
+
+proof fn same_set(search: Search, plan: Plan, brief: Brief, ids: [Int]) {
+  require search.is_for(plan)
+
+  spec picks = search.picks(ids)
+
+  claim search.true_cost(picks) == cost_with(ids, plan, search.years, search.today)
+  claim size_of(picks) == plan.products.count(it => ids.has(it.id))
+  claim brief.is_kept_by(ids, plan.products)
+    == (search.allows(picks, brief) and brief.is_within_limit(size_of(picks)))
+
+  sorted = truth.board_with_all(search.products, ids, search.today)
+  board = truth.board_with_all(plan.products, ids, search.today)
+  prove identical(search.board(picks), sorted)
+  prove is_permutation(sorted, board)
+  years_ignore_order(sorted, board, plan.contracts, search.years)
+}
+
+proof fn years_ignore_order(one: [Choice], other: [Choice], contracts: [Contract], years: [Year]) {
+  require is_permutation(one, other)
+
+  claim truth.cost_over(one, contracts, years) == truth.cost_over(other, contracts, years)
+
+  if years.last() is some(last) {
+    cost_ignores_order(one, other, contracts, last)
+    years_ignore_order(one, other, contracts, years[..years.size - 1])
+  }
+}
+
+proof fn ids_differ(search: Search, plan: Plan) {
+  require search.is_for(plan)
+
+  claim every later in 0..search.products.size {
+    every earlier in 0..later { search.products[earlier].id != search.products[later].id }
+  }
+}
+
+proof fn cards_are_picks(
+  search: Search,
+  plan: Plan,
+  brief: Brief,
+  best: Trial,
+  cards: [Candidate],
+) {
+  require search.is_for(plan) and search.allows(best.picks, brief)
+  require search.lists(cards, best, brief, search.products.size)
+
+  claim search.picks(picked_ids(cards)) == best.picks
+  claim are_considered(cards, plan, brief, search.today)
+
+  ids_differ(search, plan)
+  prove every at, product in search.products { picked_ids(cards).has(product.id) == best.picks[at] }
+}
+
+proof fn effects_are_true(
+  search: Search,
+  plan: Plan,
+  brief: Brief,
+  best: Trial,
+  cards: [Candidate],
+) {
+  require search.is_for(plan)
+    and search.has_priced(best)
+    and search.picks(picked_ids(cards)) == best.picks
+  require search.lists(cards, best, brief, search.products.size)
+
+  claim have_true_effects(cards, plan, search.years, search.today)
+
+  ids = picked_ids(cards)
+  ids_differ(search, plan)
+  same_set(search, plan, brief, ids)
+  prove every at, product in search.products {
+    search.true_cost(flip(best.picks, at))
+      == cost_with(added_or_dropped(ids, product.id), plan, search.years, search.today)
+  } by {
+    prove search.picks(added_or_dropped(ids, product.id)) == flip(best.picks, at)
+    same_set(search, plan, brief, added_or_dropped(ids, product.id))
+  }
+}
+
+proof fn answer_is_best(search: Search, plan: Plan, brief: Brief, best: Trial, ids: [Int]) {
+  require search.is_for(plan) and search.is_answer(best, brief) and search.picks(ids) == best.picks
+
+  claim is_best(ids, plan, brief, search.years, search.today)
+
+  same_set(search, plan, brief, ids)
+  prove every other: [Int] {
+    if is_rival(other, ids, plan.products, brief) {
+      is_unbeaten_by(ids, other, plan, brief, search.years, search.today)
+    }
+  } by {
+    same_set(search, plan, brief, other)
+    holds_against_rival(search, plan, brief, best, ids, other)
+  }
+}
+
+proof fn holds_against_rival(
+  search: Search,
+  plan: Plan,
+  brief: Brief,
+  best: Trial,
+  ids: [Int],
+  other: [Int],
+) {
+  require search.is_for(plan) and search.is_answer(best, brief) and search.picks(ids) == best.picks
+  require is_rival(other, ids, plan.products, brief)
+
+  spec picks = search.picks(other)
+
+  claim if search.allows(picks, brief) { search.holds_against(best, picks, brief) }
+
+  prove is_rival(other, ids, search.products, brief)
+  if search.products.count(it => other.has(it.id) != ids.has(it.id)) <= 2 {
+    first = search.products.find_where(it => other.has(it.id) != ids.has(it.id))
+    last = search.products.find_last_where(it => other.has(it.id) != ids.has(it.id))
+    if first is some(one) and last is some(two) {
+      prove every at in one + 1..two { picks[at] == best.picks[at] } by {
+        three_differ(search.products, ids, other, one, at, two)
+      }
+
+      prove differs_in_two(picks, best.picks, one, two)
+    } else {
+      prove picks == best.picks
+    }
+  } else if every it in search.products { other.has(it.id) == brief.may_pick(it) } {
+    prove picks == search.products.map(product => brief.may_pick(product))
+  }
+}
+
+proof fn three_differ(
+  products: [Product],
+  ids: [Int],
+  other: [Int],
+  first: Size,
+  second: Size,
+  third: Size,
+) {
+  require first < second < third < products.size
+
+  claim if every at in [first, second, third] {
+    other.has(products[at].id) != ids.has(products[at].id)
+  } {
+    products.count(it => other.has(it.id) != ids.has(it.id)) >= 3
+  }
+
+  count_join(products[..third], products[third..], it => other.has(it.id) != ids.has(it.id))
+  count_join(products[..second], products[second..third], it => other.has(it.id) != ids.has(it.id))
+  prove identical(products[..third] + products[third..], products)
+  prove identical(products[..second] + products[second..third], products[..third])
+  prove identical(products[..second][first], products[first])
+  prove identical(products[second..third][0], products[second])
+  prove identical(products[third..][0], products[third])
+}
+
+// No two products have one id, so there's only one way to sort them.
+proof fn one_order(one: Plan, other: Plan, sorted: [Product], also_sorted: [Product]) {
+  require is_permutation(one.products, other.products)
+  require is_permutation(sorted, one.products) and is_permutation(also_sorted, other.products)
+  require every at in 1..sorted.size { sorted[at - 1].id <= sorted[at].id }
+  require every at in 1..also_sorted.size { also_sorted[at - 1].id <= also_sorted[at].id }
+
+  claim identical(sorted, also_sorted)
+
+  prove every at in 1..sorted.size { sorted[at - 1].id != sorted[at].id }
+  prove every at in 1..also_sorted.size { also_sorted[at - 1].id != also_sorted[at].id }
+
+  permutation_sorted(sorted, also_sorted, (a, b) => a.id < b.id)
+}
