@@ -53,6 +53,10 @@ pub fn three_year_saving(plan: Plan) -> Saving {
 
 // The same, with these choices in place of the plan's own.
 pub fn three_years_with(plan: Plan, choices: [Choice]) -> Saving {
+  spec first = plan.first_day
+  spec years = [Year(first), Year(first, offset: 1), Year(first, offset: 2)]
+  claim result.is_over(truth.unswitched(choices), choices, plan.contracts, years)
+
   Saving.of(choices, plan.contracts, plan.year())
     .and_later(Saving.of(choices, plan.contracts, Year(plan.first_day, offset: 1)))
     .and_later(Saving.of(choices, plan.contracts, Year(plan.first_day, offset: 2)))

@@ -53,11 +53,12 @@ pub spec fn is_unbeaten_by(
 }
 
 // A plan is always at least as good as these sets: any at all, if up to 16 cards are open, and
-// otherwise those that differ by one or two cards, and the one that has every open card.
+// otherwise those that differ by one or two cards, and those that have every open card or none.
 pub spec fn is_rival(other: [Int], ids: [Int], products: [Product], brief: Brief) -> Bool {
   products.count(it => brief.may_pick(it) and not brief.must_pick(it)) <= 16
     or products.count(it => other.has(it.id) != ids.has(it.id)) <= 2
-    or every it in products { other.has(it.id) == brief.may_pick(it) }
+    or (every it in products { other.has(it.id) == brief.may_pick(it) })
+    or every it in products { other.has(it.id) == brief.must_pick(it) }
 }
 
 pub spec fn is_best(ids: [Int], plan: Plan, brief: Brief, years: [Year], today: Date) -> Bool {
@@ -117,6 +118,22 @@ pub fn best_set(plan: Plan, brief: Brief, today: Date) -> List<Candidate>? {
   }
 
   cards
+}
+
+// Unless she includes a card, the plan never costs more than doing nothing.
+pub proof fn never_worse(ids: [Int], plan: Plan, brief: Brief, years: [Year], today: Date) {
+  require is_best(ids, plan, brief, years, today)
+
+  claim if not plan.products.any(it => brief.must_pick(it)) {
+    truth.cost_over(truth.board_with_all(plan.products, ids, today), plan.contracts, years)
+      <= truth.cost_over(truth.board(plan.products), plan.contracts, years)
+  }
+
+  if not plan.products.any(it => brief.must_pick(it)) {
+    prove identical(truth.board_with_all(plan.products, [], today), truth.board(plan.products))
+    prove brief.is_kept_by([], plan.products) and is_rival([], ids, plan.products, brief)
+    prove is_unbeaten_by(ids, [], plan, brief, years, today)
+  }
 }
 
 // The same cards give the same plan, in whatever order they were moved.

@@ -116,14 +116,34 @@ pub fn tiers_lost(horizon: Horizon, product: Product, on: Date) -> List<Loss> {
 
 // The same flags, for going from the board as it stands to another.
 pub fn tiers_lost_with(horizon: Horizon, board: [Choice]) -> List<Loss> {
+  spec now = truth.board(horizon.this_year.products)
+  claim are_losses(result, horizon, now, board)
+
   var losses = List<Loss>()
-  for when in When.all {
+  for years_done, when in When.all {
+    invariant are_real(losses, horizon, now, board)
+    invariant every done: When {
+      if done.offset < years_done { cover_losses(losses, horizon, done, now, board) }
+    }
+
     outlook = horizon.outlook(when)
-    after = Books.of(board, outlook.contracts, outlook.year)
-    losses = with_losses(losses, drops_between(outlook.contracts, outlook.now, after), when)
+    losses = with_losses(losses, drops_with(outlook, board), when)
   }
 
   losses
+}
+
+fn drops_with(outlook: Outlook, board: [Choice]) -> List<Drop> {
+  spec year = outlook.year
+  spec now = truth.board(outlook.products)
+  claim every drop in result { drop.is_between(drop.contract, now, year, board, year) }
+  claim every contract in outlook.contracts {
+    if truth.rate(contract, board, year) < truth.rate(contract, now, year) {
+      any drop in result { drop.is_between(contract, now, year, board, year) }
+    }
+  }
+
+  drops_between(outlook.contracts, outlook.now, Books.of(board, outlook.contracts, outlook.year))
 }
 
 // Adds a later year's drops, but for those that say nothing new.
@@ -151,6 +171,13 @@ fn with_losses(earlier: [Loss], drops: [Drop], when: When) -> List<Loss> {
         drop => not earlier.any(it => it.drop.contract == drop.contract and it.drop.to <= drop.to)
       )
       .map(drop => Loss { when, drop })
+}
+
+// Every flag is true, no fall lacks one, and none repeats another.
+pub spec fn are_losses(losses: [Loss], horizon: Horizon, from: [Choice], to: [Choice]) -> Bool {
+  are_real(losses, horizon, from, to)
+    and (every when: When { cover_losses(losses, horizon, when, from, to) })
+    and has_no_repeats(losses)
 }
 
 spec fn are_real(losses: [Loss], horizon: Horizon, without: [Choice], with_it: [Choice]) -> Bool {

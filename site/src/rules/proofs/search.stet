@@ -233,6 +233,7 @@ spec fn Search.is_answer(self, best: Trial, brief: Brief) -> Bool {
     and brief.is_within_limit(best.size)
     and @is_best_nearby(best, brief)
     and @holds_against(best, @products.map(product => brief.may_pick(product)), brief)
+    and @holds_against(best, @products.map(product => brief.must_pick(product)), brief)
     and if @products.count(it => brief.may_pick(it) and not brief.must_pick(it)) <= 16 {
       every picks: [Bool] {
         if @allows(picks, brief) { @holds_against(best, picks, brief) }
@@ -394,6 +395,8 @@ proof fn holds_against_rival(
     }
   } else if every it in search.products { other.has(it.id) == brief.may_pick(it) } {
     prove picks == search.products.map(product => brief.may_pick(product))
+  } else if every it in search.products { other.has(it.id) == brief.must_pick(it) } {
+    prove picks == search.products.map(product => brief.must_pick(product))
   }
 }
 
