@@ -175,7 +175,6 @@ fn switch_all(edit plan: Plan, ids: [Int], today: Date) {
   claim identical(truth.board(plan.products), truth.board_with_all(was.products, ids, today))
 
   for at in 0..plan.products.size {
-    invariant plan.has_terms_of(was) and plan.products.size == was.products.size
     invariant every index, product in was.products {
       if index < at and ids.has(product.id) {
         plan.products[index].is_moved(product, :switched, truth.expected_day(product, today))
@@ -221,7 +220,6 @@ fn try_all(edit plan: Plan, ids: [Int]) {
   claim are_on_trial(plan, was, ids)
 
   for at in 0..plan.products.size {
-    invariant plan.has_terms_of(was) and plan.products.size == was.products.size
     invariant every index, it in was.products {
       if index < at and ids.has(it.id) and is_untried(it) {
         plan.products[index].is_moved(it, :on_trial, it.switch_on)

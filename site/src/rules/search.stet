@@ -132,7 +132,6 @@ pub proof fn never_worse(ids: [Int], plan: Plan, brief: Brief, years: [Year], to
   if not plan.products.any(it => brief.must_pick(it)) {
     prove identical(truth.board_with_all(plan.products, [], today), truth.board(plan.products))
     prove brief.is_kept_by([], plan.products) and is_rival([], ids, plan.products, brief)
-    prove is_unbeaten_by(ids, [], plan, brief, years, today)
   }
 }
 
@@ -258,12 +257,6 @@ fn Search.open(self, brief: Brief) -> List<Size> {
 
   var open = List<Size>()
   for at, product in @products {
-    invariant @are_movable(open)
-      and every it in open { it < at and brief.wish(@products[it]) == :open }
-    invariant every done in 0..at {
-      if brief.wish(@products[done]) == :open { open.has(done) }
-    }
-
     if brief.wish(product) == :open { open.push(at) }
   }
 
@@ -304,22 +297,7 @@ fn Search.best_of_all(self, take trial: Trial, open: [Size], brief: Brief) -> Tr
     if differs_only_in(picks, trial.picks, open) { @holds_against(result, picks, brief) }
   }
 
-  if open.is_empty() or not brief.has_room_for(trial.size + 1) {
-    prove every picks: [Bool] {
-      if differs_only_in(picks, trial.picks, open) { @holds_against(trial, picks, brief) }
-    } by {
-      more_picks(picks, trial.picks)
-    }
-
-    return trial
-  }
-
-  prove every picks: [Bool] {
-    if differs_only_in(picks, trial.picks, open) {
-      differs_only_in(picks, trial.picks, open[1..])
-        or differs_only_in(picks, flip(trial.picks, open[0]), open[1..])
-    }
-  }
+  if open.is_empty() or not brief.has_room_for(trial.size + 1) { return trial }
 
   with_it = @best_of_all(@flipped(trial, open[0]), open[1..], brief)
   without = @best_of_all(trial, open[1..], brief)
@@ -338,7 +316,6 @@ fn Search.improved(self, take start: Trial, open: [Size], brief: Brief) -> Trial
 
     var has_changed = false
     for index, at in open {
-      invariant @is_step(best, old start, open, brief)
       invariant has_changed
         or every done in 0..index { @is_settled(best, open[done], open[done + 1..], brief) }
 

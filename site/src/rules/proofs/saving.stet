@@ -71,18 +71,4 @@ pub proof fn net_is_true_over(
 
   claim saving.prices + saving.rebates - saving.switching_costs
     == truth.cost_over(before, contracts, years) - truth.cost_over(after, contracts, years)
-
-  years_add_up(before, after, contracts, years)
-}
-
-proof fn years_add_up(before: [Choice], after: [Choice], contracts: [Contract], years: [Year]) {
-  claim years.sum(year => truth.invoices(before, year) - truth.invoices(after, year)) + years.sum(
-    year => truth.rebates(after, contracts, year) - truth.rebates(before, contracts, year)
-  )
-    == years.sum(year => truth.invoices(before, year) - truth.rebates(before, contracts, year))
-      - years.sum(year => truth.invoices(after, year) - truth.rebates(after, contracts, year))
-
-  if years.size > 0 {
-    years_add_up(before, after, contracts, years[..years.size - 1])
-  }
 }

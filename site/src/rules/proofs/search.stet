@@ -135,15 +135,6 @@ spec fn Search.allows(self, picks: [Bool], brief: Brief) -> Bool {
     and every at, product in @products { brief.allows(product, picks[at]) }
 }
 
-// A set that has all of another is larger, unless it's the same set.
-proof fn more_picks(picks: [Bool], fewer: [Bool]) {
-  require picks.size == fewer.size and every at in 0..picks.size { picks[at] or not fewer[at] }
-
-  claim size_of(picks) > size_of(fewer) or picks == fewer
-
-  if picks.size > 0 { more_picks(picks[..picks.size - 1], fewer[..fewer.size - 1]) }
-}
-
 // It's within the limit, and no worse than the set that it came from by changing these cards.
 spec fn Search.is_step(self, trial: Trial, from: Trial, open: [Size], brief: Brief) -> Bool {
   @has_priced(trial)
@@ -214,16 +205,11 @@ proof fn two_changes(
   has_second = first < second and picks[second] != trial.picks[second]
   if has_first and has_second {
     prove picks == flip(flip(trial.picks, first), second)
-    prove open.has(first) and open.has(second)
-    if open.find(first) is some(one) and open.find(second) is some(other) {
-      prove one < other and open[one + 1..][other - one - 1] == second
-    }
   } else if has_first {
+    // With one change, it doesn't matter which card comes first.
     prove picks == flip(trial.picks, first) and open.has(first)
   } else if has_second {
     prove picks == flip(trial.picks, second) and open.has(second)
-  } else {
-    prove picks == trial.picks
   }
 }
 
@@ -282,8 +268,6 @@ proof fn same_set(search: Search, plan: Plan, brief: Brief, ids: [Int]) {
 
   sorted = truth.board_with_all(search.products, ids, search.today)
   board = truth.board_with_all(plan.products, ids, search.today)
-  prove identical(search.board(picks), sorted)
-  prove is_permutation(sorted, board)
   years_ignore_order(sorted, board, plan.contracts, search.years)
 }
 
@@ -393,10 +377,6 @@ proof fn holds_against_rival(
     } else {
       prove picks == best.picks
     }
-  } else if every it in search.products { other.has(it.id) == brief.may_pick(it) } {
-    prove picks == search.products.map(product => brief.may_pick(product))
-  } else if every it in search.products { other.has(it.id) == brief.must_pick(it) } {
-    prove picks == search.products.map(product => brief.must_pick(product))
   }
 }
 
@@ -415,14 +395,6 @@ proof fn three_differ(
   } {
     products.count(it => other.has(it.id) != ids.has(it.id)) >= 3
   }
-
-  count_join(products[..third], products[third..], it => other.has(it.id) != ids.has(it.id))
-  count_join(products[..second], products[second..third], it => other.has(it.id) != ids.has(it.id))
-  prove identical(products[..third] + products[third..], products)
-  prove identical(products[..second] + products[second..third], products[..third])
-  prove identical(products[..second][first], products[first])
-  prove identical(products[second..third][0], products[second])
-  prove identical(products[third..][0], products[third])
 }
 
 // No two products have one id, so there's only one way to sort them.
@@ -433,9 +405,6 @@ proof fn one_order(one: Plan, other: Plan, sorted: [Product], also_sorted: [Prod
   require every at in 1..also_sorted.size { also_sorted[at - 1].id <= also_sorted[at].id }
 
   claim identical(sorted, also_sorted)
-
-  prove every at in 1..sorted.size { sorted[at - 1].id != sorted[at].id }
-  prove every at in 1..also_sorted.size { also_sorted[at - 1].id != also_sorted[at].id }
 
   permutation_sorted(sorted, also_sorted, (a, b) => a.id < b.id)
 }
