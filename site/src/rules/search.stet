@@ -231,7 +231,7 @@ fn Search.cost(self, books: [Books]) -> Cents {
   total
 }
 
-fn Search.is_better(self, one: Trial, other: Trial) -> Bool {
+fn is_better(one: Trial, other: Trial) -> Bool {
   claim if result {
     one.is_as_good_as(other.cost, other.size)
   } else {
@@ -240,16 +240,13 @@ fn Search.is_better(self, one: Trial, other: Trial) -> Bool {
 
   if one.cost != other.cost { return one.cost < other.cost }
   if one.size != other.size { return one.size < other.size }
-  @names(one.picks) < @names(other.picks)
-}
 
-fn Search.names(self, picks: [Bool]) -> List<(Text, Text)> {
-  var names = List<(Text, Text)>()
-  for at, product in @products {
-    if picks[at] { names.push(product.details.name.alphabetical()) }
+  // The products are in the order of their names, so the first that's in only one set settles it.
+  for at, is_picked in one.picks {
+    if is_picked != other.picks[at] { return is_picked }
   }
 
-  names
+  false
 }
 
 fn Search.open(self, brief: Brief) -> List<Size> {
@@ -277,14 +274,15 @@ fn Search.best(self, brief: Brief) -> Trial? {
 
   if is_exact(@products, brief) { return @best_of_all(fewest, open, brief) }
 
-  // Starting from every card finds groups of three or more that only pay together.
   from_fewest = @improved(fewest, open, brief)
   proof settled_is_best_nearby(self, from_fewest, open, brief)
+
+  // Starting again from every card can find three or more that only pay together.
   most = @trial(@products.map(product => brief.wish(product) != :leave_out))
   if not brief.has_room_for(most.size) { return from_fewest }
   from_most = @improved(most, open, brief)
   proof settled_is_best_nearby(self, from_most, open, brief)
-  if @is_better(from_most, from_fewest) { from_most } else { from_fewest }
+  if is_better(from_most, from_fewest) { from_most } else { from_fewest }
 }
 
 // Tries every way of adding some of these cards.
@@ -301,7 +299,7 @@ fn Search.best_of_all(self, take trial: Trial, open: [Size], brief: Brief) -> Tr
 
   with_it = @best_of_all(@flipped(trial, open[0]), open[1..], brief)
   without = @best_of_all(trial, open[1..], brief)
-  if @is_better(with_it, without) { with_it } else { without }
+  if is_better(with_it, without) { with_it } else { without }
 }
 
 // Changes one or two cards at a time, until no such change is better.
@@ -340,7 +338,7 @@ fn Search.best_change(self, trial: Trial, at: Size, others: [Size], brief: Brief
 
   alone = @flipped(trial, at)
   var best: Trial? = none
-  if brief.has_room_for(alone.size) and @is_better(alone, trial) { best = alone }
+  if brief.has_room_for(alone.size) and is_better(alone, trial) { best = alone }
   for index, other in others {
     invariant if best is some(found) {
       @is_step(found, trial, [at] + others, brief)
@@ -350,7 +348,7 @@ fn Search.best_change(self, trial: Trial, at: Size, others: [Size], brief: Brief
 
     if not brief.has_room_for(alone.size + if alone.picks[other] { -1 } else { 1 }) { continue }
     both = @flipped(alone, other)
-    if @is_better(both, best else trial) { best = both }
+    if is_better(both, best else trial) { best = both }
   }
 
   best
