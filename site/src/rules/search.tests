@@ -114,6 +114,11 @@ test "a tie then goes to the names that come first, whatever their case or accen
   expect names_in(plan, Brief { at_most: 4 }) == ["aprons", "Éponges", "Foam", "gauze"]
 }
 
+test "the names settle a tie among more than 16 cards too" {
+  plan = plan_of(List.filled_by(20, at => supply("Item {20 - at}", 100, 10, 9)), [])
+  expect names_in(plan, Brief { at_most: 3 }) == ["Item 1", "Item 10", "Item 11"]
+}
+
 test "a switch that saves nothing isn't picked, and an empty board has an empty plan" {
   expect names_in(plan_of([supply("Gloves", 100, 10, 10)], []), Brief {}).is_empty()
   expect names_in(plan_of([], []), Brief {}).is_empty()
