@@ -20,6 +20,7 @@ downloads a statement of the total, line by line.
 3. Move cards through Staying, On trial, Approved and Switched, by dragging, by the keys or from a
    card's menu. While you hold a card over Switched, the total and the meters show what it would do.
 4. Choose each switch's date on a chart of its saving, where a threshold shows as a cliff.
+5. Or let **Best plan** find the set of switches that saves the most.
 
 Beside the board are the thresholds that are lost, close, at risk or going, over the three years
 that the totals count, and the pairs of switches that only pay together. The last 100 changes can be
@@ -28,8 +29,7 @@ you're editing, your form is refused, and has to be opened again.
 
 ## Best plan
 
-**Best plan** finds the set of switches that saves the most, since a card's own figure holds only
-while the others stay put.
+A card's own figure holds only while the others stay put, so this screen tries them in combination.
 
 - You choose the goal (three years, or this year), which columns' cards are considered, whether each
   of those is open, included or left out, and at most how many new switches there may be, counting
@@ -45,8 +45,11 @@ while the others stay put.
   card alone would change, even where your choices forbid that. It follows the board, in any tab.
 - "Make these switches" is offered only if every card in the plan has its approval. Otherwise "Start
   the trials" moves the plan's Staying cards that need approval to On trial. One Undo takes either
-  back.
-- Your choices last until the page is reloaded or another board is opened. They aren't saved.
+  back. Both return you to the board, and both are refused if another tab has just changed it.
+- Your choices last until the page is reloaded or another board is opened, by any tab or by Undo or
+  Redo. They aren't saved. One for a card that isn't considered is ignored until it is.
+- The search runs in the background, and only while that screen shows. In Chromium, with 500 products
+  and 25 contracts, it took under a second for 16 or 100 open cards, and five seconds for all 500.
 
 ## The rules that it keeps
 
@@ -91,6 +94,22 @@ files, passing the rules the right board and day, and drawing their answers.
 - Proved: removing a contract removes that one, and leaves the others as they were.
 - Proved: an edit of a product, a contract, or the board's name and year never writes over anything
   but what its form began with.
+
+**The best plan keeps your choices, and its totals are the board's.**
+- Proved: a plan picks every included card, none that's left out or not considered, and no more than
+  the limit. There's no plan only if more than that are included.
+- Proved: with up to 16 open cards, no other set that keeps your choices saves more, or as much with
+  fewer switches. With more, it's marked as inexact, and that still holds of each such set that
+  differs by one or two cards, or has every open card. Unless you include a card, its gain is never
+  negative.
+- Proved: its dates, its totals and their parts, its gain and each card's change are true. Its flags
+  are true, complete and not repeated, as a card's are.
+- Proved: the same cards give the same plan, in whatever order they were moved.
+- Proved: on the board that a plan was worked out for, its switches are made just when all its cards
+  have their approvals, and the board's totals are then the plan's. Starting the trials moves just
+  its Staying cards that lack one. Neither changes any other card, or anything if it's refused.
+- Only tested: that the names settle a tie, that the search ends, reading "At most", which button is
+  offered, and when the choices are forgotten.
 
 **Warnings and pairs.**
 - Proved: if the switched cards lower a contract's rate in any of the three years, it has a warning.
@@ -155,6 +174,9 @@ and the largest board.
   contract's supplier, or keeps the same tier with less to spare.
 - Names match whatever their case, the spaces between their words, or any invisible marks that were
   pasted with them. Punctuation and accents count, and "Med Line" isn't "Medline".
+- A tie between plans compares names a character at a time, so "Item 10" comes before "Item 2". An
+  accented letter sorts with its plain one. Two cards of one name, which only a hand-edited or very
+  old file can have, go in the order that they were added.
 - An export writes codes such as 007 and 3-4 as they are, and a spreadsheet may turn them into a
   number or a date. Imported again, such a product would be added twice, and such a replacement
   would lose its approval.
@@ -165,9 +187,9 @@ and the largest board.
 
 | In site/src | |
 |-|-|
-| rules/ | The types, the sums and their claims, with no page in them. Start at truth.stet, saving.stet and product.stet |
+| rules/ | The types, the sums and their claims, with no page in them. Start at truth.stet, saving.stet and product.stet, and for the best plan at proposal.stet |
 | rules/proofs/ | The lemmas behind those claims |
-| session.stet, moves.stet, files.stet, popups.stet | The page's state, and what changes it |
+| session.stet, planning.stet, moves.stet, files.stet, popups.stet | The page's state, and what changes it |
 | views/ | What's drawn, each with its styles and tests |
 
     stet prove --thorough && stet test --thorough --scripts
