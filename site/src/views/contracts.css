@@ -18,3 +18,6 @@ p { margin: 0 }
 .tiers { display: flex; flex-wrap: wrap; gap: 0.35rem; margin: 0; padding: 0; list-style: none }
 .tiers li { margin: 0 }
 .contract :global(tbody tr:nth-child(2) > *) { font-weight: 700 }
+
+/* A row's name wraps, so that its figures aren't cut off. */
+.contract :global(tbody .card-top) { white-space: normal }

@@ -1,4 +1,4 @@
-import test_tabs { BrowserTab, css }
+import test_tabs { BrowserTab, css, open_tab }
 import ../clinic { clinic, open_clinic, open_plan, switch, totals, ward }
 import ../rules/contract { Tier }
 import ../rules/helpers { day, deal }
@@ -43,6 +43,15 @@ test "a switch that's dated two years ahead shows only in the last row" {
     "Next year, as switched | $100,000.00 | 10% | $100,000.00 | $10,000.00",
     "The year after next, as switched | $63,400.00 | 0% | $63,400.00 | $0.00",
   ]
+}
+
+test "no figure is cut off when two contracts are side by side" {
+  tab = open_tab("/")
+  tab.resize(1280, 800)
+  tab.click("Contracts")
+  sheet = tab.bounding_box(css(".contract:first-child"))
+  table = tab.bounding_box(css(".contract:first-child table"))
+  expect sheet.width < 640.0 and table.x + table.width < sheet.x + sheet.width - 9.0
 }
 
 test "a bundled contract is measured on its category, and paid on everything" {
