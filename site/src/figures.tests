@@ -95,7 +95,13 @@ test "the tables of products and contracts have the model's figures" {
     })
 
     tab.click("Contracts")
-    rows = [(Dates(), 0), (dates_of(plan), 0), (ahead(plan), 0), (dates_of(plan), 1)]
+    rows = [
+      (Dates(), 0),
+      (dates_of(plan), 0),
+      (ahead(plan), 0),
+      (dates_of(plan), 1),
+      (dates_of(plan), 2),
+    ]
     for at in 0..plan.contracts.size {
       cells = tab.texts(css(".contract:nth-child({at + 1}) tbody :is(th, td)"))
         .chunks(5)
