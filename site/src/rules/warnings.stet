@@ -70,6 +70,20 @@ fn drops_caused(outlook: Outlook, switch: Switch) -> List<Drop> {
 }
 
 fn drops_between(contracts: [Contract], before: Books, after: Books) -> List<Drop> {
+  require before.tallies.size >= contracts.size and after.tallies.size >= contracts.size
+  claim every drop in result {
+    any at, contract in contracts {
+      drop.is_from(contract, before.tallies[at], after.tallies[at])
+    }
+  }
+
+  claim every at, contract in contracts {
+    (was, now) = (before.tallies[at], after.tallies[at])
+    if rate_on(contract, now) < rate_on(contract, was) {
+      any drop in result { drop.is_from(contract, was, now) }
+    }
+  }
+
   var drops = List<Drop>()
   for at, contract in contracts {
     if drop_between(contract, before.tallies[at], after.tallies[at]) is some(drop) {
