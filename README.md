@@ -27,6 +27,27 @@ that the totals count, and the pairs of switches that only pay together. The las
 undone, until the page is reloaded or another tab changes the board. If another tab edits what
 you're editing, your form is refused, and has to be opened again.
 
+## Splitting a product
+
+To convert one hospital first, or only as much as a tier can spare, choose **Split** from the menu of
+a card whose yearly quantity is 2 or more. Give the new card's name, and the quantity that goes to it.
+
+- The old card keeps its name, its place, any approval, and the rest of the quantity.
+- The new card has the same category, unit, supplier, prices, replacement and date, and goes just
+  below the old one.
+- **The new card has no approval,** since an approval is for one named product. So if the old card is
+  under Approved or Switched, the new one goes under On trial, and what's split off a switched card
+  leaves the total until it's approved and switched too. The form says so beforehand.
+- The switching cost is shared by quantity. The new card's share is rounded to the nearest cent, with
+  half a cent going up, and the old card keeps the rest.
+- From then on, they're two ordinary products. Under Best plan, the old card keeps its choice, and
+  the new one is Open. One Undo takes a split back.
+- The name must be one that isn't on the board, and the quantity a whole number that leaves each card
+  at least 1. A full board is refused, and so is a product that another tab has edited or removed
+  since the form opened. The form then says why, and keeps what was typed.
+- Moving, redating or approving a card isn't an edit. If another tab has done that, the card is split
+  as it now stands.
+
 ## Best plan
 
 A card's own figure holds only while the others stay put, so this screen tries them in combination.
