@@ -1,7 +1,7 @@
 // What's known about a product before any choice is made: how it's bought now, and what's offered
 // in its place.
 import json { Json }
-import ./money { Amount, Cents }
+import ./money { Amount, Cents, share_of }
 import ./name { Name, as_seen }
 
 // With the board's limit on products, this keeps every sum well within an Int.
@@ -30,6 +30,19 @@ pub fn is_within_limit(quantity: Quantity, price: Amount) -> Bool {
 }
 
 pub fn Details.yearly_spend(self) -> Cents { @quantity * @price.units }
+
+// Returns what the old card keeps, and then what the new one gets.
+pub fn Details.split(self, name: Name, quantity: Quantity) -> (Details, Details) {
+  require quantity < @quantity
+
+  cost: Amount = @offer?.switching_cost else 0
+  share = share_of(cost, quantity, @quantity)
+  (@portion(@name, @quantity - quantity, cost - share), @portion(name, quantity, share))
+}
+
+fn Details.portion(self, name: Name, quantity: Quantity, switching_cost: Amount) -> Details {
+  Details { ..self, name, quantity, offer: @offer.map(offer => Offer { ..offer, switching_cost }) }
+}
 
 // What clinicians approve is one item, from one supplier, in place of one product.
 pub data Substitution { product: Text, supplier: Text, item: Text }

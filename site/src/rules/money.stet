@@ -18,6 +18,16 @@ pub fn percent_of(amount: Cents, rate: Percent) -> Cents {
   (amount * rate.units + hundred_percent / 2).floor_div(hundred_percent)
 }
 
+// The share of an amount that falls to a part of a whole, to the nearest cent. Half a cent goes up.
+pub fn share_of(amount: Amount, part: Size, whole: Size) -> Amount {
+  require part < whole
+  claim -whole < 2 * (result.units * whole - amount.units * part) <= whole
+  claim result <= amount
+
+  // A large cost times a large quantity doesn't fit in an Int.
+  Usd.units(Int((2 * i128(amount.units) * part + whole) / (2 * whole)))
+}
+
 // Writes an amount such as $1,234.50 or −$0.05.
 pub fn dollars(amount: Cents) -> Text {
   digits = Usd.units(amount.abs()).text().with_commas()
@@ -40,6 +50,7 @@ pub fn percent(hundredths: Int) -> Text {
 }
 
 expect percent_of(1_00, 2.5) == 3 and percent_of(99, 2.5) == 2 and percent_of(0, 100) == 0
+expect share_of(100.01, 1, 2) == 50.01 and share_of(1, 1, 3) == 0.33 and share_of(1, 2, 3) == 0.67
 expect dollars(1_234_567_05) == "$1,234,567.05" and dollars(-5) == "−$0.05"
 expect signed(1) == "+$0.01" and signed(0) == "$0.00" and signed(-100) == "−$1.00"
 expect round_dollars(1_000_00) == "$1,000" and round_dollars(1_000_50) == "$1,000.50"

@@ -3,7 +3,7 @@ import json { Json }
 import time { Date }
 import ./choice { Choice }
 import ./contract { Contract }
-import ./details { Details }
+import ./details { Details, Quantity }
 import ./name { Name, distinct_texts }
 import ./product { Approval, Product, Stage }
 import ./saving { Saving }
@@ -12,7 +12,13 @@ import ./year { FirstDay, Year }
 
 pub const max_products = 500
 
-pub type Problem = gone | changed | plan_outdated | full | name_taken(name: Text)
+pub type Problem =
+  | gone
+  | changed
+  | plan_outdated
+  | full
+  | name_taken(name: Text)
+  | not_a_part(whole: Quantity)
 
 pub Problem is Shown {
   fn text(self) -> Text {
@@ -23,6 +29,7 @@ pub Problem is Shown {
         "The board has changed since that plan was worked out, so nothing was moved."
       :full => "A board holds up to {max_products} products."
       :name_taken(name) => "“{name}” is already on the board."
+      :not_a_part(whole) => "The quantity must be a whole number from 1 to {(whole - 1).with_commas()}, so that each card has at least 1."
     }
   }
 }
@@ -250,6 +257,19 @@ pub fn Plan.revise(edit self, id: Int, seen: Details, details: Details) {
   }
 
   @products[at].revise(details)
+}
+
+// Gives some of a product's quantity to a new card, which comes just after it.
+pub fn Plan.split(edit self, id: Int, seen: Details, name: Name, quantity: Quantity) {
+  at = @position(id)
+  if @products[at].details != seen { fail Problem.changed }
+  if @products.size >= max_products { fail Problem.full }
+  if @product_named(name) is not none { fail Problem.name_taken(name.text) }
+  if not (1 <= quantity < seen.quantity) { fail Problem.not_a_part(seen.quantity) }
+
+  added = @products[at].split_off(@next_id, name, quantity)
+  @products.insert(at + 1, added)
+  @next_id += 1
 }
 
 pub fn Plan.remove(edit self, id: Int) {

@@ -1,6 +1,7 @@
 import ./contract { Tier }
 import ./helpers { day, deal, plan_of, supply }
 import ./landing { Landing }
+import ./model { board_from }
 import ./name { named }
 
 fn three_products() -> Plan {
@@ -131,4 +132,66 @@ test "the largest plan adds up without overflow" {
 
   plan.move(1, :switched, day("2027-01-01"))
   expect plan.saving().net() == 1_000_000_000_00 - 1 - 500 * 1_000_000_000_00
+}
+
+fn split_first(edit plan: Plan, name: Str, quantity: Quantity) {
+  first = copy plan.products[0]
+  plan.split(first.id, first.details, named(name), quantity)
+}
+
+// Each card's quantity and switching cost.
+fn shares(plan: Plan) -> List<Text> {
+  plan.products.map(it => "{it.details.quantity} for {it.details.offer?.switching_cost else 0}")
+}
+
+test "a split gives half a cent of the switching cost to the new card" {
+  var plan = plan_of([supply("Caps", 2, 10, 8, switching_cost: 100.01)], [])
+  split_first(edit plan, "Caps East", 1)
+  expect shares(plan) == ["1 for 50.00", "1 for 50.01"]
+}
+
+test "the largest quantity and switching cost are split without overflow" {
+  var plan = plan_of([supply("Caps", 1_000_000_000, 1, 1, switching_cost: 1_000_000_000)], [])
+  split_first(edit plan, "Caps East", 999_999_999)
+  expect shares(plan) == ["1 for 1.00", "999999999 for 999999999.00"]
+}
+
+test "a card that's split off has no approval, and the old one keeps its own" {
+  (stage, expected) = each(
+    (Stage.staying, Stage.staying),
+    (Stage.on_trial, Stage.on_trial),
+    (Stage.approved, Stage.on_trial),
+    (Stage.switched, Stage.on_trial),
+  )
+
+  var plan = three_products()
+  plan.move(1, stage, day("2027-04-01"))
+  approval = copy plan.products[0].approval
+  split_first(edit plan, "Exam gloves East", 3)
+  expect plan.products.map(product => product.id) == [1, 4, 2, 3]
+
+  (kept, added) = (plan.products[0], plan.products[1])
+  expect kept.stage == stage and kept.approval == approval and kept.switch_on == day("2027-04-01")
+  expect added.stage == expected and added.approval is none and added.switch_on == kept.switch_on
+}
+
+test "a split that's refused changes nothing" {
+  var plan = three_products()
+  seen = copy plan.products[0].details
+  expect split_first(edit plan, "East", each(0, 1003, 1004)) fails Problem.not_a_part(1003)
+  expect split_first(edit plan, each("exam  GLOVES", "Gowns"), 1) fails Problem.name_taken(_)
+  expect plan.split(1, Details { ..seen, unit: "case" }, named("East"), 1) fails Problem.changed
+  expect plan.split(4, seen, named("East"), 1) fails Problem.gone
+  expect plan == three_products()
+}
+
+test "a split board reads back, and only a switched card's split moves its total" (seed: u32) {
+  whole = board_from(seed)
+  for product in whole.products.filter(it => it.details.quantity >= 2) {
+    var plan = copy whole
+    quantity = 1 + Int(seed) % (product.details.quantity - 1)
+    plan.split(product.id, product.details, named("East"), quantity)
+    expect json.try_decode<Plan>(json.encode(plan)) == plan
+    expect product.stage == :switched or plan.saving() == whole.saving()
+  }
 }

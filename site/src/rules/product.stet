@@ -2,7 +2,7 @@
 import json { Json }
 import time { Date }
 import ./choice { Choice }
-import ./details { Details, Substitution }
+import ./details { Details, Quantity, Substitution }
 import ./name { Name }
 import ./truth
 
@@ -195,4 +195,19 @@ pub fn Product.revise(edit self, details: Details) {
   if @would_lose_approval(details) { @withdraw_approval() }
   if details.offer is none { @stage = :staying }
   @details = details
+}
+
+// An approval is for one named product, so a card that's split off has none. It goes as far as it
+// can without one.
+pub fn Product.stage_for_split(self) -> Stage {
+  if @stage.needs_approval { :on_trial } else { @stage }
+}
+
+// Gives some of the quantity to a new card, and returns that.
+pub fn Product.split_off(edit self, id: Int, name: Name, quantity: Quantity) -> Product {
+  require quantity < @details.quantity
+
+  (kept, details) = @details.split(name, quantity)
+  @details = kept
+  Product { id, details, stage: @stage_for_split(), switch_on: @switch_on, approval: none }
 }
