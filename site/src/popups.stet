@@ -1,6 +1,7 @@
 // Which dialog is open. There's one at a time.
 import ./rules/contract { Contract }
 import ./rules/landing { Landing }
+import ./rules/product { Product }
 
 // A dialog that has a landing was opened by moving a card, and finishes that move.
 pub type Popup =
@@ -8,6 +9,7 @@ pub type Popup =
   | timing(id: Int, landing: Landing?)
   | new_product
   | product(id: Int)
+  | split(original: Product)
   | contract(original: Contract?)
   | import_products
   | open_board

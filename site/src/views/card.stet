@@ -82,6 +82,9 @@ pub view CardMenu(product: Product) {
       }
     }
     <menus.MenuItem on.click={popups.show(:product(product.id))}>"Edit"</menus.MenuItem>
+    if product.details.quantity >= 2 {
+      <menus.MenuItem on.click={popups.show(:split(product))}>"Split"</menus.MenuItem>
+    }
     <menus.MenuItem on.click={remove(product.id, product.name())}>"Remove"</menus.MenuItem>
   </menus.Menu>
 }

@@ -7,9 +7,11 @@ import ./file_dialog { ImportDialog, OpenDialog }
 import ./help_dialog { HelpDialog }
 import ./product_dialog { ProductDialog }
 import ./settings_dialog { SettingsDialog }
+import ./split_dialog { SplitDialog }
 import ./timing_dialog { TimingDialog }
 
-// Draws the dialog that's open. One about a product goes if another tab removes that product.
+// Draws the dialog that's open. One about a product goes if another tab removes that product,
+// except that a split's stays, to say why it's refused.
 pub view OpenPopup() {
   match popups.current {
     some(:approval(id, landing)) => if session.plan.product(id) is some(product) {
@@ -22,6 +24,7 @@ pub view OpenPopup() {
     some(:product(id)) => if session.plan.product(id) is some(product) {
       <ProductDialog key={identity(product)} product={product}/>
     }
+    some(:split(original)) => <SplitDialog product={original}/>
     some(:contract(original)) => <ContractDialog contract={original}/>
     some(:import_products) => <ImportDialog/>
     some(:open_board) => <OpenDialog/>

@@ -1,0 +1,59 @@
+import ../popups
+import ../rules/details { Quantity }
+import ../rules/mistake { Mistake }
+import ../rules/name { Name }
+import ../rules/plan { Problem }
+import ../rules/product { Product }
+import ../session
+import ./form { FormDialog }
+
+// The product is as it was when the form opened.
+pub view SplitDialog(product: Product) {
+  var new_name = ""
+  var new_quantity: Quantity? = none
+  var problem: Text? = none
+
+  live wrong_quantity = Problem.not_a_part(product.details.quantity)
+
+  fn split() {
+    name = Name.of(@new_name) else fail Mistake("Give the new card a name.")
+    quantity = @new_quantity else fail @wrong_quantity
+    seen = copy product
+    session.change(plan => plan.split(seen.id, seen.details, name, quantity))
+    popups.close()
+  }
+
+  <FormDialog
+    title="Split {product.name()}"
+    problem={@problem}
+    on.submit={split() catch error { @problem = "{error}" }}
+  >
+    <label>"New card's name" <input autofocus value={edit @new_name}/></label>
+    <label>
+      "New card's yearly quantity"
+      <input
+        id="split-quantity"
+        inputmode="numeric"
+        value={edit @new_quantity}
+        on.invalid.prevent={
+          @problem = "{@wrong_quantity}"
+          Window.focus("split-quantity")
+        }
+      />
+    </label>
+    <small class="muted">
+      "The old card keeps the rest of its {product.details.quantity.with_commas()} a year. Any switching cost is shared by quantity."
+    </small>
+    if session.plan.product(product.id) is some(now) and now.approval is not none {
+      <ApprovalWarning product={now}/>
+    }
+    view buttons() { <button class="primary">"Split product"</button> }
+  </FormDialog>
+}
+
+view ApprovalWarning(product: Product) {
+  <p class="alert warning" role="status">
+    "The approval stays with the old card. The new one goes under {product.stage_for_split().label}, and needs its own."
+    if product.stage == :switched { " Its share leaves the total until it's switched too." }
+  </p>
+}
