@@ -1,13 +1,14 @@
 // The largest board that's allowed, with every product crossing several contracts.
 import json
 import test_tabs { css, open_blank_tab, wait }
-import ./clinic { open_plan, pick, totals }
+import ./clinic { alerts, cards, open_plan, pick, totals }
 import ./rules/contract { Contract, Tier }
 import ./rules/helpers { day, deal, plan_of, start_year, supply }
 import ./rules/money { Amount, signed }
 import ./rules/name { named }
 import ./rules/plan { Plan, max_products }
 import ./rules/product { Stage }
+import ./views/split_dialog { split_off }
 
 fn largest_plan() -> Plan {
   products = List.filled_by(max_products, at => {
@@ -61,4 +62,18 @@ test "the largest board has a best plan for 16 open cards, and for 100" with tes
     expect promised == [totals(tab)[0], tab.texts(css(".outlook dd"))[1]]
     tab.close()
   }
+}
+
+test "a split can fill the board, and then another is refused" with test_tabs {
+  set_time_limit(180s)
+  var plan = largest_plan()
+  plan.remove(1)
+  tab = open_plan(plan)
+  split_off(tab, "Item 3", "Item 3 East", "100")
+  expect cards(tab, "staying")[..3] == ["Item 3", "Item 3 East", "Item 7"]
+
+  saved = tab.stored(:local, "plan")
+  split_off(tab, "Item 3", "Item 3 West", "100")
+  expect alerts(tab) == ["A board holds up to 500 products."]
+  expect tab.stored(:local, "plan") == saved
 }

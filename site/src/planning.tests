@@ -1,8 +1,9 @@
 import json
 import test_tabs { BrowserTab, open_tab, wait }
-import ./clinic { from_file_menu, open_plan, pick }
+import ./clinic { from_file_menu, open_plan, pick, ward }
 import ./rules/helpers { day, supply }
-import ./views/best_plan { choose, planning, rivals }
+import ./views/best_plan { choose, effects, figures, picked, planning, rivals }
+import ./views/split_dialog { split_off }
 
 with test_tabs
 
@@ -75,4 +76,25 @@ test "a product doesn't inherit the choice for one whose adding was undone" {
     tab.store(:local, "plan", json.encode(rivals()))
     wait(100ms)
   }
+}
+
+test "a card that's split keeps its choice, and the new one is open" {
+  set_time_limit(120s)
+  tab = planning(open_plan(ward()))
+  expect tab.is_visible("The plan is to switch nothing more.")
+  choose(tab, "Choice for Gloves", "Leave out")
+  tab.click("Board")
+  split_off(tab, "Gloves", "Gloves East", "2000")
+  expect picked(planning(tab)) == ["Gloves East"] and figures(tab)[1] == "+$6,000.00"
+  expect tab.value("Choice for Gloves") == "leave_out"
+  expect tab.value("Choice for Gloves East") == "open"
+  expect effects(tab)[0] == "Gloves If added −$14,040.00"
+
+  // The next card to be split off gets the id of one that was undone, but not its choice.
+  choose(tab, "Choice for Gloves East", "Include")
+  tab.click("Board")
+  tab.click("Undo")
+  split_off(tab, "Gloves", "Gloves West", "1000")
+  expect planning(tab).value("Choice for Gloves West") == "open"
+  expect tab.value("Choice for Gloves") == "leave_out"
 }

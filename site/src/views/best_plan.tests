@@ -26,7 +26,7 @@ pub fn figures(tab: BrowserTab) -> List<Text> {
   tab.texts(css(".span .signed")) + tab.texts(css(".plan-gain .signed"))
 }
 
-fn effects(tab: BrowserTab) -> List<Text> {
+pub fn effects(tab: BrowserTab) -> List<Text> {
   tab.texts(css("tbody :is(b, .effect > *)")).chunks(3).map(row => row.join(" "))
 }
 
