@@ -1,9 +1,9 @@
 import icons { Icon }
 import ../popups
-import ../rules/contract { Contract }
-import ../rules/contract_draft { ContractDraft }
+import ../rules/contract { Basis, Contract }
+import ../rules/contract_draft { ContractDraft, TierDraft }
 import ../session
-import ./form { FormDialog, NameField }
+import ./form { Advice, FormDialog, NameField, refuse }
 
 // Edits a contract, or adds one if it's given none.
 pub view ContractDialog(contract: Contract?) {
@@ -53,43 +53,70 @@ pub view ContractDialog(contract: Contract?) {
 }
 
 view Tiers(edit draft: ContractDraft) {
-  live unit = if @draft.basis == :share { "% share" } else { "$ a year" }
-
   <fieldset tabindex="-1">
     <legend>"Tiers"</legend>
     <small class="muted">"The highest tier that's met is paid from the first dollar."</small>
     for at, tier in @draft.tiers {
-      <div class="tier">
-        "From"
-        <div class="input">
-          <input
-            inputmode="decimal"
-            aria-label="Threshold {at + 1}"
-            value={edit @draft.tiers[at].threshold}
-          />
-          <span>{@unit}</span>
-        </div>
-        "pays"
-        <div class="input">
-          <input
-            inputmode="decimal"
-            aria-label="Rebate {at + 1}"
-            value={edit @draft.tiers[at].rate}
-          />
-          <span>"%"</span>
-        </div>
-        <button
-          type="button"
-          class="ghost icon"
-          aria-label="Remove tier {at + 1}"
-          on.click={@draft.tiers.retain(other => other.id != tier.id)}
-        >
-          <Icon name={icons.x}/>
-        </button>
-      </div>
+      <TierFields
+        tier={edit @draft.tiers[at]}
+        number={at + 1}
+        basis={@draft.basis}
+        on.remove={@draft.tiers.retain(other => other.id != tier.id)}
+      />
     }
     <button type="button" class="small" on.click={@draft.add_tier()}>
       <Icon name={icons.plus}/>"Add a tier"
     </button>
   </fieldset>
+}
+
+table threshold_advice(basis: Basis) -> Str {
+  :spend => "Enter the threshold in dollars, such as 80,000, with no $ sign and at most two decimal places. It can be from 0 to 1,000,000,000."
+  :share => "Enter the threshold as a percentage, such as 80, with no % sign and at most two decimal places. It can be from 0 to 100."
+}
+
+const rate_advice = "Enter the rebate as a percentage, such as 2.5, with no % sign and at most two decimal places. It can be from 0 to 100."
+
+view TierFields(edit tier: TierDraft, number: Int, basis: Basis, on.remove) {
+  var is_threshold_refused = false
+  var is_rate_refused = false
+
+  live unit = if basis == :share { "% share" } else { "$ a year" }
+
+  <div class="tier">
+    "From"
+    <div class="input">
+      <input
+        id="threshold-{number}"
+        inputmode="decimal"
+        aria-label="Threshold {number}"
+        value={edit @tier.threshold}
+        on.invalid.prevent={refuse("threshold-{number}", edit @is_threshold_refused)}
+        on.input={@is_threshold_refused = false}
+      />
+      <span>{@unit}</span>
+    </div>
+    "pays"
+    <div class="input">
+      <input
+        id="rebate-{number}"
+        inputmode="decimal"
+        aria-label="Rebate {number}"
+        value={edit @tier.rate}
+        on.invalid.prevent={refuse("rebate-{number}", edit @is_rate_refused)}
+        on.input={@is_rate_refused = false}
+      />
+      <span>"%"</span>
+    </div>
+    <button
+      type="button"
+      class="ghost icon"
+      aria-label="Remove tier {number}"
+      on.click={on.remove()}
+    >
+      <Icon name={icons.x}/>
+    </button>
+  </div>
+  if @is_threshold_refused { <Advice text={threshold_advice(basis)}/> }
+  if @is_rate_refused { <Advice text={rate_advice}/> }
 }

@@ -56,3 +56,44 @@ test "a contract that matches no product says so, and can be removed" {
   tab.click("Remove Bolt deal")
   expect tab.is_visible("No contracts yet")
 }
+
+test "a threshold or a rebate that's refused says what form is wanted, until it's put right" {
+  set_time_limit(120s)
+  tab = open_clinic()
+  tab.click("Contracts")
+  for (contract, field, with_sign, example, advice) in [
+    (
+      "Acme deal",
+      "Threshold 2",
+      "$80,000",
+      "80,000",
+      "Enter the threshold in dollars, such as 80,000, with no $ sign and at most two decimal places. It can be from 0 to 1,000,000,000.",
+    ),
+    (
+      "Acme deal",
+      "Rebate 1",
+      "2.5%",
+      "2.5",
+      "Enter the rebate as a percentage, such as 2.5, with no % sign and at most two decimal places. It can be from 0 to 100.",
+    ),
+    (
+      "Bolt deal",
+      "Threshold 1",
+      "80%",
+      "80",
+      "Enter the threshold as a percentage, such as 80, with no % sign and at most two decimal places. It can be from 0 to 100.",
+    ),
+  ] {
+    tab.click("Edit {contract}")
+    for text in [with_sign, "0.0745", "-1", "1000000001"] {
+      expect save(tab, [(field, text)]) == [advice]
+      expect tab.value(field) == text and tab.is_focused(field)
+    }
+
+    tab.type(field, example)
+    expect alerts(tab).is_empty() and save(tab, []).is_empty()
+  }
+
+  expect tab.texts(css(".tiers li"))
+    == ["2.5% from $50,000", "10% from $80,000", "25% from 80% share"]
+}

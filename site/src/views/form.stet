@@ -46,3 +46,13 @@ pub view NameField(label: Str, edit text: Text, known: [Text], hint: Str = "") {
     </Combobox>
   </label>
 }
+
+// Text that a number's field can't read stops the form before it's sent, and the browser would only
+// say that it isn't valid. So the field calls this in its place, and shows Advice until it's
+// edited.
+pub fn refuse(field: HtmlName, edit is_refused: Bool) {
+  is_refused = true
+  Window.focus(field)
+}
+
+pub view Advice(text: Str) { <small class="danger" role="alert">{text}</small> }

@@ -1,9 +1,10 @@
 import ../popups
+import ../rules/details { Quantity }
 import ../rules/money { Amount }
 import ../rules/product { Product }
 import ../rules/product_draft { ProductDraft }
 import ../session
-import ./form { FormDialog, NameField }
+import ./form { Advice, FormDialog, NameField, refuse }
 
 // Edits a product, or adds one if it's given none.
 pub view ProductDialog(product: Product?) {
@@ -36,7 +37,7 @@ pub view ProductDialog(product: Product?) {
       <NameField label="Category" text={edit @draft.category} known={session.plan.categories()}/>
     </div>
     <div class="fields">
-      <label>"Yearly quantity" <input inputmode="numeric" value={edit @draft.quantity}/></label>
+      <QuantityField quantity={edit @draft.quantity}/>
       <label>"Unit (optional)" <input placeholder="box" value={edit @draft.unit}/></label>
     </div>
     <div class="fields">
@@ -82,8 +83,28 @@ view OfferFields(edit draft: ProductDraft, suppliers: [Text]) {
   </div>
 }
 
-// Text that isn't an amount stops the form before it's sent, and the browser would only say that it
-// isn't valid.
+const quantity_advice =
+  "Enter a whole number, such as 1,200, with no unit. It can be from 0 to 1,000,000,000."
+
+view QuantityField(edit quantity: Quantity?) {
+  var is_refused = false
+
+  <label>
+    "Yearly quantity"
+    <input
+      id="quantity"
+      inputmode="numeric"
+      aria-label="Yearly quantity"
+      value={edit @quantity}
+      on.invalid.prevent={refuse("quantity", edit @is_refused)}
+      on.input={@is_refused = false}
+    />
+    if @is_refused { <Advice text={quantity_advice}/> }
+  </label>
+}
+
+const amount_advice = "Enter dollars and whole cents, such as 8.40, with no $ sign and at most two decimal places. It can be from 0 to 1,000,000,000."
+
 view AmountField(id: HtmlName, label: Str, edit amount: Amount?, ...input) {
   var is_refused = false
 
@@ -94,18 +115,11 @@ view AmountField(id: HtmlName, label: Str, edit amount: Amount?, ...input) {
       inputmode="decimal"
       aria-label={label}
       value={edit @amount}
-      on.invalid.prevent={
-        @is_refused = true
-        Window.focus(id)
-      }
+      on.invalid.prevent={refuse(id, edit @is_refused)}
       on.input={@is_refused = false}
       ...
     />
-    if @is_refused {
-      <small class="danger" role="alert">
-        "Enter dollars and whole cents, such as 8.40, with no $ sign and at most two decimal places. It can be from 0 to 1,000,000,000."
-      </small>
-    }
+    if @is_refused { <Advice text={amount_advice}/> }
   </label>
 }
 

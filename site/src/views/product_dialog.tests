@@ -86,6 +86,23 @@ test "a price that's refused says what form is wanted, until it's put right" {
   expect tab.texts(css("#product-5 .route")) == ["ACME $8.40 → Cole $8.40"]
 }
 
+test "a quantity that's refused says what form is wanted, until it's put right" {
+  tab = open_clinic()
+  pick(tab, "Packs", "Edit")
+  for text in ["2.5", "12 boxes", "-1", "1000000001"] {
+    tab.type("Yearly quantity", text)
+    tab.click("Save product")
+    expect tab.value("Yearly quantity") == text and tab.is_focused("Yearly quantity")
+    expect alerts(tab)
+      == ["Enter a whole number, such as 1,200, with no unit. It can be from 0 to 1,000,000,000."]
+  }
+
+  tab.type("Yearly quantity", "1,200")
+  expect alerts(tab).is_empty()
+  tab.click("Save product")
+  expect tab.texts(css("#product-4 .route")) == ["Acme · $58,512.00 a year"]
+}
+
 test "a new price keeps a switch, and a new replacement warns and then undoes it" {
   tab = open_clinic()
   switch(tab, "Gloves")
