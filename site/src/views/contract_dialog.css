@@ -6,5 +6,5 @@ fieldset > button { justify-self: start }
 @media (width < 36rem) {
   .tier { grid-template-columns: auto minmax(0, 1fr) auto }
   .tier > .input:first-of-type { grid-column: span 2 }
-  .tier + .tier { padding-top: 0.7rem; border-top: 1px solid var(--border) }
+  .tier ~ .tier { padding-top: 0.7rem; border-top: 1px solid var(--border) }
 }
