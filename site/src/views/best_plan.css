@@ -4,6 +4,9 @@
 .proposal, .answer, .considered { display: grid; grid-template-columns: minmax(0, 1fr); gap: 0.6rem }
 .proposal { grid-area: 1 / 2 / span 2 }
 
+/* A row that the pointer is over keeps the highlight that the table gives it. */
+.considered :global(:is(thead tr, tr:not(:hover))) { --row-background: var(--surface) }
+
 /* The last answer fades while the next is worked out, unless that's too quick to notice. */
 .panel :global([aria-busy="true"]) { opacity: 0.25; transition: opacity 0.1s 0.1s }
 
