@@ -1,7 +1,7 @@
 import ../popups
 import ../rules/details { Quantity }
 import ../rules/mistake { Mistake }
-import ../rules/name { Name }
+import ../rules/name { as_seen, named }
 import ../rules/plan { Problem }
 import ../rules/product { Product }
 import ../session
@@ -16,9 +16,9 @@ pub view SplitDialog(product: Product) {
   live wrong_quantity = Problem.not_a_part(product.details.quantity)
 
   fn split() {
-    name = Name.of(@new_name) else fail Mistake("Give the new card a name.")
+    if as_seen(@new_name).is_empty() { fail Mistake("Give the new card a name.") }
     quantity = @new_quantity else fail @wrong_quantity
-    seen = copy product
+    (seen, name) = (copy product, named(@new_name))
     session.change(plan => plan.split(seen.id, seen.details, name, quantity))
     popups.close()
   }

@@ -85,6 +85,7 @@ test "a wrong quantity or name is refused with the reason, and what was typed is
     ("2.5", " ", "Give the new card a name."),
     ("", "Pump  sets ", "“Pump sets” is already on the board."),
     ("-1", "\u{a0}", "Give the new card a name."),
+    ("8,00", "\u{200b}", "Give the new card a name."),
   ] {
     submit(tab, "North", quantity)
     expect alerts(tab)
