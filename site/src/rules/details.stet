@@ -31,9 +31,35 @@ pub fn is_within_limit(quantity: Quantity, price: Amount) -> Bool {
 
 pub fn Details.yearly_spend(self) -> Cents { @quantity * @price.units }
 
+// Nothing differs but the name, the quantity and the switching cost.
+spec fn Details.is_part_of(self, whole: Details) -> Bool {
+  @category == whole.category
+    and @unit == whole.unit
+    and @supplier == whole.supplier
+    and @price == whole.price
+    and @offer?.supplier == whole.offer?.supplier
+    and @offer?.item == whole.offer?.item
+    and @offer?.price == whole.offer?.price
+}
+
+spec fn Details.cost_to_switch(self) -> Int { @offer?.switching_cost.units else 0 }
+
+// No unit and no cent is lost or made up. The new card's cost is the nearest cent to its exact
+// share, or the higher of two that are as near.
+pub spec fn Details.is_split_into(self, kept: Details, added: Details) -> Bool {
+  error = added.cost_to_switch() * @quantity - @cost_to_switch() * added.quantity
+  kept.quantity + added.quantity == @quantity
+    and kept.cost_to_switch() + added.cost_to_switch() == @cost_to_switch()
+    and -@quantity < 2 * error <= @quantity
+    and kept.name == @name
+    and kept.is_part_of(self)
+    and added.is_part_of(self)
+}
+
 // Returns what the old card keeps, and then what the new one gets.
 pub fn Details.split(self, name: Name, quantity: Quantity) -> (Details, Details) {
-  require quantity < @quantity
+  proved require quantity < @quantity
+  claim @is_split_into(result.0, result.1)
 
   cost: Amount = @offer?.switching_cost else 0
   share = share_of(cost, quantity, @quantity)

@@ -20,7 +20,7 @@ pub fn percent_of(amount: Cents, rate: Percent) -> Cents {
 
 // The share of an amount that falls to a part of a whole, to the nearest cent. Half a cent goes up.
 pub fn share_of(amount: Amount, part: Size, whole: Size) -> Amount {
-  require part < whole
+  proved require part < whole
   claim -whole < 2 * (result.units * whole - amount.units * part) <= whole
   claim result <= amount
 

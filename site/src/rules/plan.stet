@@ -261,6 +261,35 @@ pub fn Plan.revise(edit self, id: Int, seen: Details, details: Details) {
 
 // Gives some of a product's quantity to a new card, which comes just after it.
 pub fn Plan.split(edit self, id: Int, seen: Details, name: Name, quantity: Quantity) {
+  spec was = old @products
+  claim succeeds
+    == (was.size < 500
+      and 1 <= quantity < seen.quantity
+      and (any product in was { product.id == id and product.details == seen })
+      and every product in was { product.details.name.key != name.key })
+
+  claim if fails { identical(self, old self) }
+  claim @has_terms_of(old self)
+  claim if succeeds {
+    @products.size == was.size + 1 and every at, product in was {
+      if product.id == id {
+        added = @products[at + 1]
+        product.is_split_into(@products[at], added)
+          and added.details.name == name
+          and added.details.quantity == quantity
+      }
+    }
+  }
+
+  // Every other card is just as it was, and in the same order.
+  claim if succeeds {
+    every at, product in was {
+      if product.id == id {
+        identical(@products[..at], was[..at]) and identical(@products[at + 2..], was[at + 1..])
+      }
+    }
+  }
+
   at = @position(id)
   if @products[at].details != seen { fail Problem.changed }
   if @products.size >= max_products { fail Problem.full }

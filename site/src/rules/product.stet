@@ -203,9 +203,19 @@ pub fn Product.stage_for_split(self) -> Stage {
   if @stage.needs_approval { :on_trial } else { @stage }
 }
 
+// The old card stands as it did, and the new one is neither approved nor switched.
+pub spec fn Product.is_split_into(self, kept: Product, added: Product) -> Bool {
+  @details.is_split_into(kept.details, added.details)
+    and kept.stands_as(self)
+    and added.stage == (if @stage == :staying { Stage.staying } else { Stage.on_trial })
+    and added.switch_on == @switch_on
+    and added.approval is none
+}
+
 // Gives some of the quantity to a new card, and returns that.
 pub fn Product.split_off(edit self, id: Int, name: Name, quantity: Quantity) -> Product {
-  require quantity < @details.quantity
+  proved require quantity < @details.quantity
+  claim (old self).is_split_into(self, result)
 
   (kept, details) = @details.split(name, quantity)
   @details = kept
