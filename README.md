@@ -41,7 +41,7 @@ a card whose yearly quantity is 2 or more. Give the new card's name, and the qua
 - The switching cost is shared by quantity. The new card's share is rounded to the nearest cent, with
   half a cent going up, and the old card keeps the rest.
 - From then on, they're two ordinary products. Under Best plan, the old card keeps its choice, and
-  the new one is Open. One Undo takes a split back.
+  the new one is Open. One Undo takes a split back, along with any choice for the new card.
 - The name must be one that isn't on the board, and the quantity a whole number that leaves each card
   at least 1. A full board is refused, and so is a product that another tab has edited or removed
   since the form opened. The form then says why, and keeps what was typed.
@@ -116,6 +116,18 @@ files, passing the rules the right board and day, and drawing their answers.
 - Proved: an edit of a product, a contract, or the board's name and year never writes over anything
   but what its form began with.
 
+**A split loses nothing, and changes nothing else.**
+- Proved: the two cards' quantities and switching costs add up exactly to what the one card had. The
+  new card has the name and quantity that were given, its share of the cost to the nearest cent, and
+  the old card's other details and date.
+- Proved: the old card keeps its name, column, date and approval. The new one comes next in the
+  cards' order, with no approval. It's under Staying if the old one is, and otherwise On trial.
+- Proved: no other card and no contract changes, and a refused split changes nothing. A split is made
+  just when the product is as its form found it, the board has room, the name is free, and each card
+  gets at least 1.
+- Only tested: which cards offer Split, the reasons that the form gives, Undo, and the two cards'
+  choices under Best plan.
+
 **The best plan keeps your choices, and its totals are the board's.**
 - Proved: a plan picks every included card, none that's left out or not considered, and no more than
   the limit. There's no plan only if more than that are included.
@@ -161,6 +173,8 @@ and the largest board.
   that fall on or after a switch's date go to the new supplier.
 - A year that starts on February 29 has its anniversaries on February 28, so it ends on the 27th and
   has 365 days.
+- Whole units are counted card by card, so the two cards of a split, switched on one day, may move
+  one unit fewer that year than the one card would have.
 - The highest tier that's met is paid from the first dollar, and half a cent rounds up. Meeting a
   threshold exactly is enough. A share is of dollars, not units. Contracts with one supplier add up.
 - Only cards under Switched count in the total, even if their dates are still to come. Another
