@@ -74,24 +74,29 @@ A card's own figure holds only while the others stay put, so this screen tries t
 
 ## The rules that it keeps
 
-The proofs are about the code in site/src/rules, and about calls that return. They measure each
-figure against truth.stet, a plain statement of what a year costs, which calls none of the code that
-it judges. Three things are only tested throughout: that no sum overflows within the limits below,
-that two spellings of a name match, and all that the page does, which includes reading forms and CSV
-files, passing the rules the right board and day, and drawing their answers.
+The proofs are about the code in site/src/rules. They measure each figure against truth.stet, a plain
+statement of what a year costs, which calls none of the code that it judges. They show that an answer
+is right, but not that one always comes. Three things are only tested throughout:
+
+- that no sum overflows within the limits below
+- that two spellings of a name match
+- all that the page does, which includes reading forms and CSV files, passing the rules the right
+  board and day, and drawing their answers. So a figure is proved right for the board as it's saved,
+  but it isn't proved that a form saves all that you typed.
 
 **A reported saving includes rebate changes and switching costs, to the cent.**
 - Proved: the year's total is its cost with no switches less its cost with them, where a cost is
   invoices plus switching costs less every contract's rebate. Each of those parts is right too. With
   nothing switched, the total is zero.
-- Proved: so is all that goes into a cost. That's a year's dates and days, how many units move,
-  which purchases come under a contract, and whether they meet a tier. A rebate is the highest such
-  tier's rate, rounded to the nearest cent, and is never more than the spending that it's paid on.
+- Proved: a cost uses the right dates and days for its year, the right number of units moved, and the
+  right purchases for each contract. A rebate is paid at the highest tier that's met, is rounded to
+  the nearest cent, and is never more than the spending that it's paid on.
 - Proved: a card's figure, each day on its chart, the drag preview, the forecast, both three-year
   totals and a pair's figures are each the true difference between the boards that they compare.
 - Proved: the amounts on the statement's lines are true, and add up to the total. Which product a
   line is put down to, its notes, and writing it as CSV are only tested.
-- Proved: the number of switches that a later contract year would count again is right.
+- Proved: when you move the contract year later, the number of switches that it would count again is
+  right.
 
 **A product can't be switched without its recorded clinical approval.**
 - Proved: every approved or switched product has an approval for the product, supplier and item that
@@ -101,9 +106,9 @@ files, passing the rules the right board and day, and drawing their answers.
   makes a switch. An import never approves, switches or redates anything. It only changes the cards
   that it names, and only withdraws an approval if the replacement has changed. That it does take in
   each row's figures is only tested.
-- Checked at run time: a saved board is held to the first of those rules as it's read, and is
-  refused if it breaks it. Opening a file, Undo and Redo put a whole board in place, with its
-  approvals.
+- Checked as a saved board is read: it's refused if an approved or switched product lacks its
+  approval, or a switch is dated before it. Opening a file, Undo and Redo put a whole board in place,
+  with its approvals.
 - The page records who approved, as it's typed. It can't know that they really did.
 
 **The same choices and dates give the same total, in whatever order the cards were moved.**
@@ -114,17 +119,19 @@ files, passing the rules the right board and day, and drawing their answers.
   card as it was, and changing a contract leaves them all.
 - Proved: removing a contract removes that one, and leaves the others as they were.
 - Proved: an edit of a product, a contract, or the board's name and year never writes over anything
-  but what its form began with.
+  but what its form began with. This doesn't cover the date form, which can write over a date that
+  another tab has just set.
 
-**A split loses nothing, and changes nothing else.**
+**A split keeps the whole quantity and switching cost, and changes no other card.**
 - Proved: the two cards' quantities and switching costs add up exactly to what the one card had. The
   new card has the name and quantity that were given, its share of the cost to the nearest cent, and
   the old card's other details and date.
 - Proved: the old card keeps its name, column, date and approval. The new one comes next in the
-  cards' order, with no approval. It's under Staying if the old one is, and otherwise On trial.
+  cards' order, with no approval. It's under Staying if the old one is, and otherwise On trial. So
+  splitting a switched card can change the board's total.
 - Proved: no other card and no contract changes, and a refused split changes nothing. A split is made
-  just when the product is as its form found it, the board has room, the name is free, and each card
-  gets at least 1.
+  just when the product hasn't been edited or removed since its form opened, the board has room, the
+  name is free, and each card gets at least 1.
 - Only tested: which cards offer Split, the reasons that the form gives, Undo, and the two cards'
   choices under Best plan.
 
@@ -132,11 +139,12 @@ files, passing the rules the right board and day, and drawing their answers.
 - Proved: a plan picks every included card, none that's left out or not considered, and no more than
   the limit. There's no plan only if more than that are included.
 - Proved: with up to 16 open cards, no other set that keeps your choices saves more, or as much with
-  fewer switches. With more, it's marked as inexact, and that still holds of each such set that
-  differs by one or two cards, or has every open card. Unless you include a card, its gain is never
-  negative.
-- Proved: its dates, its totals and their parts, its gain and each card's change are true. Its flags
-  are true, complete and not repeated, as a card's are.
+  fewer switches.
+- Proved: with more open cards, the plan is marked as perhaps not the best. It still can't be
+  improved, within your choices, by changing one or two cards or by switching every open card.
+- Proved: unless you include a card, the plan's gain is never negative.
+- Proved: its dates, its totals and their parts, its gain and each card's change are true. It flags
+  the tiers that it loses, by the same rules as a card.
 - Proved: the same cards give the same plan, in whatever order they were moved.
 - Proved: on the board that a plan was worked out for, its switches are made just when all its cards
   have their approvals, and the board's totals are then the plan's. Starting the trials moves just
@@ -148,18 +156,19 @@ files, passing the rules the right board and day, and drawing their answers.
 - Proved: if the switched cards lower a contract's rate in any of the three years, it has a warning.
   It has one for a rate that's lost this year, and for each that's lower than the year before's.
 - Proved: if any of the cards on trial or approved, alone or together, would lower a rate in one of
-  those years, the contract has a warning that falls as low, for that year or an earlier one.
+  those years, the contract has a warning of that rate or a lower one, for that year or before.
 - Proved: the year, the rates and the amount are true in every warning of a tier that's lost, going
   or at risk, and a risk's figures are those of switching the products that it names.
 - Proved: a contract with a tier that's close has a warning of that, or of a risk, or of a fall next
   year. The rates and the spare spending are true in one that says it's close.
 - Proved: the tiers that a card and its date dialog flag as lost are really lost, in the year that's
-  named. Every fall in the three years has a flag that goes as low, for that year or an earlier one,
-  and no flag repeats an earlier one.
+  named. If its switch lowers a rate in any of the three years, it has a flag for that year or
+  before, for a fall to that rate or a lower one. No flag repeats an earlier one.
+- Proved: every two switches that only pay together this year, on their planned dates, are listed as
+  a pair, and no others are. Two that only pay together over three years aren't listed.
 - Only tested: that each card gets its own risks, that no warning repeats another, that a later
   year's risk doesn't hide a tier that's close, the amount for such a tier, the date dialog's close
   calls, the partners that a card names, and the order of both lists.
-- Proved: every two switches that only pay together are listed as a pair, and no others are.
 
 The rules are also compared with a separate model, on generated boards that have various contract
 years, three suppliers, products with no offer, and thresholds that are met exactly. The page's
