@@ -77,3 +77,63 @@ the limits that earlier tickets settled.
   as "Approved by", which records an approval by nobody. As a contract's category it stops the rebate,
   though the Contracts screen then says that no product comes under it.
 - In dark mode, the Products table still has rows darker than its panel.
+
+## January 9, 2027, a second review, at 9eab065
+
+The code hasn't changed since the review above, so its three bugs stand. I looked where it didn't.
+
+### What I tried
+
+I used the released page in Chromium. The example's year again began on January 1, 2027.
+
+- 120 small generated boards, against a model that I wrote from README.md. It compared the warnings
+  and their order, each card's flags and partners, the pairs, the contracts' tables, the statement's
+  sum, the date dialog's range, best day and close calls, and the best plan with limits and ties.
+  All matched.
+- Exporting and importing 32 awkward names, such as `=SUM(A1)` and `Gauze 4"x4"`. None changed.
+- 500 products with 100 contracts, and with 124,750 pairs. A move took under a second, and Best plan
+  nine seconds at most. Fifteen quick changes of choice didn't pile up searches.
+- The Products table's search, sorting and filters. The chart by mouse and by touch, half-typed and
+  impossible dates, a year that has ended, Undo during a drag and after the Back button, long names,
+  and six browser languages.
+
+I found no wrong sum. Both bugs are small, and neither changes a total.
+
+### Bugs, worst first
+
+**1. The Products filters treat one supplier or category as two, if its capitals differ.**
+
+- Input: on the example, edit Sutures and type `NORTHSTAR` as the current supplier. Under Products,
+  open the Supplier filter and tick Northstar.
+- Right: there's one Northstar, with 8 products. README.md says "Names match whatever their case",
+  and the contracts go by that.
+- Seen: the filter offers "Northstar 7" and "NORTHSTAR 1". Ticking Northstar leaves out Sutures,
+  which are $372,750.00 a year of what its contract counts. An imported row whose category is
+  `SURGERY` likewise gives "Surgery 2" and "SURGERY 1".
+
+**2. In a German, French or Brazilian browser, a form refuses the very number that its advice gives.**
+
+- Input: with the browser's language set to de-DE, fr-FR or pt-BR, edit Saline flushes, type `1,200`
+  as the yearly quantity, and save. Or edit Northstar portfolio, and type `80,000` as a threshold.
+- Right: the number is taken, or the advice gives a form that would be. The ticket says to "say what
+  form is wanted", and the page writes its own figures with commas in those browsers too.
+- Seen: `1,200` is refused with "Enter a whole number, such as 1,200, with no unit", and `80,000` with
+  "Enter the threshold in dollars, such as 80,000". In German, `1.200` is refused as well, and Split
+  refuses `8,000` with "a whole number from 1 to 13,999". `1200` works, but nothing says so.
+
+### For the owner to decide
+
+- **Past 16 open cards, a limit that the best plan fits within can still hide it.** Three cards, each
+  10,000 a year at $10, are offered by Bolt at $10 from today, for $1,000 each. Bolt pays 10% from
+  $250,000. Fourteen more such cards are offered elsewhere at $12. The plan is the three, for
+  +$86,340.00, but with "At most" 3 its gain is $0.00. It does say "This may not be the best plan."
+- **An import with the last four cells blank erases an offer that's on the board.** Such a row for IV
+  start kits ends their trial and drops their offer, and the page only says "Added 0 products and
+  updated 1." For Isolation gowns it also undoes the switch, and the total falls to +$9,688.00. That
+  notice mentions only the approval. Should an import say which offers and switches it removes?
+- **Moving a card out of Switched and back offers today's date, and not the one that it had.** Move
+  Isolation gowns to Approved and back, and accept the date. January 1 becomes January 9, and the
+  total goes from +$25,766.80 to +$25,358.99. The form doesn't mention the earlier date.
+- If two CSV files are dropped on Import together, one is read, and nothing is said of the other.
+- A dialog that vanished because another tab removed its product comes back by itself, on whatever
+  screen is showing, if that tab then clicks Undo.
