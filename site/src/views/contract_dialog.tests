@@ -1,4 +1,4 @@
-import test_tabs { BrowserTab, css }
+import test_tabs { BrowserTab, css, open_tab }
 import ../clinic { alerts, open_clinic, switch, totals }
 
 with test_tabs
@@ -96,4 +96,27 @@ test "a threshold or a rebate that's refused says what form is wanted, until it'
 
   expect tab.texts(css(".tiers li"))
     == ["2.5% from $50,000", "10% from $80,000", "25% from 80% share"]
+}
+
+test "a tier that can't be read is kept when another is added, and stops the save" {
+  tab = open_tab("/")
+  tab.click("Contracts")
+  tab.click("Edit Northstar portfolio")
+  tab.type("Threshold 2", "$2,100,000")
+  tab.type("Rebate 2", "4.5%")
+  tab.click("Add a tier")
+  tab.type("Threshold 3", "3,000,000")
+  tab.type("Rebate 3", "5")
+  expect tab.value("Threshold 2") == "$2,100,000" and tab.value("Rebate 2") == "4.5%"
+  expect save(tab, []) == [threshold_advice(:spend), rate_advice]
+  expect tab.stored(:local, "plan") is none
+
+  tab.click("Add a tier")
+  expect save(tab, [("Threshold 2", "2,100,000"), ("Rebate 2", "4.5")]).is_empty()
+  expect tab.texts(css(".contract:first-child .tiers li"))
+    == ["1.5% from $1,400,000", "4.5% from $2,100,000", "5% from $3,000,000"]
+  tab.click("Board")
+  expect totals(tab)[0] == "+$24,775.77"
+  expect tab.texts(css("#product-9 :is(.signed, .loses)"))
+    == ["−$38,146.22", "Loses the 4.5% tier of Northstar portfolio"]
 }

@@ -1,4 +1,4 @@
-import test_tabs { BrowserTab, css }
+import test_tabs { BrowserTab, css, open_tab }
 import ../clinic { alerts, cards, open_clinic, open_plan, pick, switch, totals }
 import ../rules/contract { Tier }
 import ../rules/helpers { deal, plan_of }
@@ -125,4 +125,21 @@ test "a removed product stops counting, and Undo brings it back" {
   expect tab.texts(css(".standing b")) == ["$1,024.80", "$0.00"]
   tab.click("Undo")
   expect tab.texts(css(".standing b")) == ["$10,000.00", "$0.00"]
+}
+
+test "numbers that can't be read are kept when a supplier is clicked, and stop the save" {
+  tab = open_tab("/")
+  pick(tab, "Saline flushes", "Edit")
+  tab.type("Yearly quantity", "1,200 boxes")
+  tab.click("Current supplier")
+  tab.type("Current price per unit ($)", "$8.40")
+  tab.click("New supplier")
+  expect tab.value("Yearly quantity") == "1,200 boxes"
+  expect tab.value("Current price per unit ($)") == "$8.40"
+  expect not tab.screen().contains("This page has changed")
+
+  tab.click("Save product")
+  expect alerts(tab) == [quantity_advice, amount_advice]
+  tab.click("Cancel")
+  expect tab.is_disabled("Undo")
 }
