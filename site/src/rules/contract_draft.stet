@@ -29,10 +29,6 @@ pub fn ContractDraft.of(contract: Contract) -> ContractDraft {
   }
 }
 
-pub fn ContractDraft.add_tier(edit self) {
-  @tiers.push(TierDraft { id: (@tiers.last()?.id else 0) + 1 })
-}
-
 pub fn ContractDraft.finish(self) -> Contract {
   name = Name.of(@name) else fail Mistake("Give the contract a name.")
   supplier = Name.of(@supplier) else fail Mistake("Name the supplier.")

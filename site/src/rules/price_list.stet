@@ -9,7 +9,7 @@ import ./money { Amount, Usd }
 import ./name { as_seen }
 import ./plan { Plan }
 import ./product { Product }
-import ./product_draft { ProductDraft }
+import ./product_draft { OfferDraft, ProductDraft }
 
 pub const headings: List<Text> = [
   "Name", "Category", "Yearly quantity", "Unit", "Supplier", "Price",
@@ -53,7 +53,6 @@ pub fn read(text: Str) -> List<Details> {
 }
 
 fn read_row(row: csv.Reader) -> Details {
-  offer_cells = ["new supplier", "replacement item", "new price", "switching cost"]
   draft = ProductDraft {
     name: cell(row, "name"),
     category: cell(row, "category"),
@@ -61,14 +60,22 @@ fn read_row(row: csv.Reader) -> Details {
     unit: cell(row, "unit"),
     supplier: cell(row, "supplier"),
     price: amount(cell(row, "price")),
-    has_offer: offer_cells.any(column => not cell(row, column).is_empty()),
-    new_supplier: cell(row, "new supplier"),
-    new_item: cell(row, "replacement item"),
-    new_price: amount(cell(row, "new price")),
-    switching_cost: amount(cell(row, "switching cost")),
+    offer: read_offer(row),
   }
 
   draft.finish()
+}
+
+// A row whose four cells are blank has none.
+fn read_offer(row: csv.Reader) -> OfferDraft? {
+  offer = OfferDraft {
+    supplier: cell(row, "new supplier"),
+    item: cell(row, "replacement item"),
+    price: amount(cell(row, "new price")),
+    switching_cost: amount(cell(row, "switching cost")),
+  }
+
+  if offer == (OfferDraft {}) { none } else { offer }
 }
 
 fn cell(row: csv.Reader, column: Str) -> Text {

@@ -4,6 +4,13 @@ import ./mistake { Mistake }
 import ./money { Amount }
 import ./name { Name }
 
+pub data OfferDraft {
+  supplier: Text = "",
+  item: Text = "",
+  price: Amount? = none,
+  switching_cost: Amount? = none,
+}
+
 pub data ProductDraft {
   name: Text = "",
   category: Text = "",
@@ -11,11 +18,7 @@ pub data ProductDraft {
   unit: Text = "",
   supplier: Text = "",
   price: Amount? = none,
-  has_offer: Bool = true,
-  new_supplier: Text = "",
-  new_item: Text = "",
-  new_price: Amount? = none,
-  switching_cost: Amount? = none,
+  offer: OfferDraft? = OfferDraft {},
 }
 
 pub fn ProductDraft.of(details: Details) -> ProductDraft {
@@ -26,11 +29,12 @@ pub fn ProductDraft.of(details: Details) -> ProductDraft {
     unit: details.unit,
     supplier: details.supplier.text,
     price: details.price,
-    has_offer: details.offer is not none,
-    new_supplier: details.offer?.supplier.text else "",
-    new_item: details.offer?.item.text else "",
-    new_price: details.offer?.price,
-    switching_cost: details.offer?.switching_cost,
+    offer: details.offer.map(offer => OfferDraft {
+      supplier: offer.supplier.text,
+      item: offer.item.text,
+      price: offer.price,
+      switching_cost: offer.switching_cost,
+    }),
   }
 }
 
@@ -40,7 +44,7 @@ pub fn ProductDraft.finish(self) -> Details {
   quantity = @quantity else fail Mistake("Give the yearly quantity.")
   supplier = Name.of(@supplier) else fail Mistake("Name the current supplier.")
   price = @price else fail Mistake("Give the current price.")
-  offer: Offer? = if @has_offer { @offer() } else { none }
+  offer: Offer? = if @offer is some(draft) { draft.finish() } else { none }
   if not is_within_limit(quantity, price) or not is_within_limit(quantity, offer?.price else 0) {
     fail Mistake("That comes to over $1,000,000,000 a year. Check the quantity and the prices.")
   }
@@ -49,11 +53,11 @@ pub fn ProductDraft.finish(self) -> Details {
 }
 
 // A blank switching cost isn't taken for zero, since forgetting it would flatter the saving.
-fn ProductDraft.offer(self) -> Offer {
+fn OfferDraft.finish(self) -> Offer {
   Offer {
-    supplier: Name.of(@new_supplier) else fail Mistake("Name the new supplier."),
-    item: Name.of(@new_item) else fail Mistake("Name the replacement item."),
-    price: @new_price else fail Mistake("Give the new price."),
+    supplier: Name.of(@supplier) else fail Mistake("Name the new supplier."),
+    item: Name.of(@item) else fail Mistake("Name the replacement item."),
+    price: @price else fail Mistake("Give the new price."),
     switching_cost: @switching_cost else fail Mistake("Give the switching cost, even if it's 0."),
   }
 }

@@ -1,6 +1,6 @@
+import editing { Draft }
 import icons { Icon }
 import locale
-import time { Date }
 import widgets/dialog
 import ../popups
 import ../rules/landing { Landing }
@@ -8,7 +8,9 @@ import ../rules/mistake { Mistake }
 import ../rules/name { Name }
 import ../rules/product { Approval, Product }
 import ../session
-import ./form { FormDialog }
+import ./form { DateInput, FormDialog }
+
+const date_advice = "Give the date of the approval."
 
 // Shows a product's approval, or asks for one.
 pub view ApprovalDialog(product: Product, landing: Landing?) {
@@ -32,7 +34,7 @@ view Subject(product: Product) {
 
 view ApprovalForm(product: Product, landing: Landing?) {
   var approver = ""
-  var approved_on: Date? = session.today
+  var approved_on = Draft.of(session.today)
   var reference = ""
   var problem: Text? = none
 
@@ -41,7 +43,7 @@ view ApprovalForm(product: Product, landing: Landing?) {
 
   fn record() {
     by = Name.of(@approver) else fail Mistake("Say who gave the approval.")
-    day = @approved_on else fail Mistake("Give the date of the approval.")
+    day = @approved_on.value() else fail Mistake(date_advice)
     approval = Approval { by, on: day, reference: @reference.trim(), covers: @subject else return }
     (id, today) = (product.id, copy session.today)
     approved = Landing { stage: :approved, before: landing?.before }
@@ -64,12 +66,14 @@ view ApprovalForm(product: Product, landing: Landing?) {
       <input autofocus placeholder="A clinician or a committee" value={edit @approver}/>
     </label>
     <div class="fields">
-      <label>"Date of approval" <input type="date" value={edit @approved_on}/></label>
+      <label>"Date of approval" <DateInput day={edit @approved_on} on.refuse={@problem = date_advice}/></label>
       <label>
         "Reference (optional)" <input placeholder="Minute or form number" value={edit @reference}/>
       </label>
     </div>
-    view buttons() { <button class="primary">"Record approval"</button> }
+    view buttons() {
+      <button class="primary">"Record approval"</button>
+    }
   </FormDialog>
 }
 

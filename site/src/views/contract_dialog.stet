@@ -1,17 +1,21 @@
+import editing { Draft }
 import icons { Icon }
 import ../popups
 import ../rules/contract { Basis, Contract }
 import ../rules/contract_draft { ContractDraft, TierDraft }
 import ../session
-import ./form { Advice, FormDialog, NameField, refuse }
+import ./form { Advice, FormDialog, NameField, must_read, refuse }
 
 // Edits a contract, or adds one if it's given none.
 pub view ContractDialog(contract: Contract?) {
-  var draft = if contract is some(known) { ContractDraft.of(known) } else { ContractDraft {} }
+  var draft = Draft.of(contract.map(it => ContractDraft.of(it)) else ContractDraft {})
   var problem: Text? = none
 
+  live basis = @draft.basis.value() else panic("one is always chosen")
+
   fn save() {
-    (finished, replacing) = (@draft.finish(), copy contract)
+    typed = @draft.value() else panic("a number that can't be read stops the form")
+    (finished, replacing) = (typed.finish(), copy contract)
     session.change(plan => plan.put_contract(finished, replacing: replacing))
     popups.close()
   }
@@ -24,7 +28,7 @@ pub view ContractDialog(contract: Contract?) {
   >
     <div class="fields">
       <label>"Name" <input autofocus value={edit @draft.name}/></label>
-      <NameField label="Supplier" text={edit @draft.supplier} known={session.plan.suppliers()}/>
+      <NameField label="Supplier" entry={edit @draft.supplier} known={session.plan.suppliers()}/>
     </div>
     <div class="fields">
       <label>
@@ -36,35 +40,40 @@ pub view ContractDialog(contract: Contract?) {
       </label>
       <NameField
         label="Category"
-        hint={if @draft.basis == :spend { "All categories" } else { "" }}
-        text={edit @draft.category}
+        hint={if @basis == :spend { "All categories" } else { "" }}
+        entry={edit @draft.category}
         known={session.plan.categories()}
       />
     </div>
-    if not @draft.category.is_blank() {
+    if not @draft.category.text().is_blank() {
       <label>
         <input type="checkbox" checked={edit @draft.is_bundled}/>
         "It's paid on everything from this supplier, and not just this category"
       </label>
     }
-    <Tiers draft={edit @draft}/>
+    <Tiers tiers={edit @draft.tiers} basis={@basis}/>
     view buttons() { <button class="primary">"Save contract"</button> }
   </FormDialog>
 }
 
-view Tiers(edit draft: ContractDraft) {
+view Tiers(edit tiers: Draft<List<TierDraft>>, basis: Basis) {
+  fn add_tier() {
+    id = (@tiers.last()?.id.value() else 0) + 1
+    @tiers.push(Draft.of(TierDraft { id }))
+  }
+
   <fieldset tabindex="-1">
     <legend>"Tiers"</legend>
     <small class="muted">"The highest tier that's met is paid from the first dollar."</small>
-    for at, tier in @draft.tiers {
+    for at, tier in @tiers {
       <TierFields
-        tier={edit @draft.tiers[at]}
+        tier={edit @tiers[at]}
         number={at + 1}
-        basis={@draft.basis}
-        on.remove={@draft.tiers.retain(other => other.id != tier.id)}
+        basis={basis}
+        on.remove={@tiers.retain(other => other.id != tier.id)}
       />
     }
-    <button type="button" class="small" on.click={@draft.add_tier()}>
+    <button type="button" class="small" on.click={add_tier()}>
       <Icon name={icons.plus}/>"Add a tier"
     </button>
   </fieldset>
@@ -77,7 +86,7 @@ table threshold_advice(basis: Basis) -> Str {
 
 const rate_advice = "Enter the rebate as a percentage, such as 2.5, with no % sign and at most two decimal places. It can be from 0 to 100."
 
-view TierFields(edit tier: TierDraft, number: Int, basis: Basis, on.remove) {
+view TierFields(edit tier: Draft<TierDraft>, number: Int, basis: Basis, on.remove) {
   var is_threshold_refused = false
   var is_rate_refused = false
 
@@ -91,6 +100,7 @@ view TierFields(edit tier: TierDraft, number: Int, basis: Basis, on.remove) {
         inputmode="decimal"
         aria-label="Threshold {number}"
         value={edit @tier.threshold}
+        pattern={must_read(@tier.threshold.is_on(), @tier.threshold.value())}
         on.invalid.prevent={refuse("threshold-{number}", edit @is_threshold_refused)}
         on.input={@is_threshold_refused = false}
       />
@@ -103,6 +113,7 @@ view TierFields(edit tier: TierDraft, number: Int, basis: Basis, on.remove) {
         inputmode="decimal"
         aria-label="Rebate {number}"
         value={edit @tier.rate}
+        pattern={must_read(@tier.rate.is_on(), @tier.rate.value())}
         on.invalid.prevent={refuse("rebate-{number}", edit @is_rate_refused)}
         on.input={@is_rate_refused = false}
       />

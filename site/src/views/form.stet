@@ -1,5 +1,8 @@
-// What the dialogs' forms have in common.
+// What the dialogs' forms have in common. Each ties its numbers and dates to a Draft, which holds
+// whatever is typed. A plain var can't, so its field would be emptied when the page next changed.
+import editing { Draft }
 import text_search
+import time { Date }
 import widgets/combobox { Combobox }
 import widgets/dialog
 import ../popups
@@ -28,7 +31,8 @@ pub view FormDialog(
 
 // A field for a supplier or a category. It offers those on the board, since a contract only finds
 // its products if they use the same name.
-pub view NameField(label: Str, edit text: Text, known: [Text], hint: Str = "") {
+pub view NameField(label: Str, edit entry: Draft<Text>, known: [Text], hint: Str = "") {
+  live text = @entry.text()
   live matches = known.filter(name => text_search.contains(name, @text.trim()) and name != @text)
 
   <label>
@@ -39,17 +43,37 @@ pub view NameField(label: Str, edit text: Text, known: [Text], hint: Str = "") {
       options={@matches}
       no_options=""
       placeholder={hint}
-      on.input={@text = value}
-      on.pick={@text = value}
+      on.input={@entry.set(value)}
+      on.pick={@entry.set(value)}
     >
       view row(name) { {name} }
     </Combobox>
   </label>
 }
 
-// Text that a number's field can't read stops the form before it's sent, and the browser would only
-// say that it isn't valid. So the field calls this in its place, and shows Advice until it's
-// edited.
+// A form's one date. If that's half typed, the browser stops the form, and `on.refuse` is called in
+// place of its message.
+pub view DateInput(edit day: Draft<Date>, on.refuse, ...input) {
+  <input
+    id="form-date"
+    type="date"
+    value={edit @day}
+    on.invalid.prevent={
+      on.refuse()
+      Window.focus("form-date")
+    }
+    ...
+  />
+}
+
+// The `pattern` for a number's field. While that has text but no number, it's one that nothing
+// matches, so the browser marks the field and stops the form before it's sent.
+pub fn must_read<T>(has_text: Bool, number: T?) -> Text? {
+  if has_text and number is none { "(?!)" } else { none }
+}
+
+// The browser would only say that such text isn't valid. So the field calls this in its place, and
+// shows Advice until it's edited.
 pub fn refuse(field: HtmlName, edit is_refused: Bool) {
   is_refused = true
   Window.focus(field)

@@ -1,22 +1,25 @@
+import editing { Draft }
 import ../popups
 import ../rules/details { Quantity }
 import ../rules/money { Amount }
 import ../rules/product { Product }
-import ../rules/product_draft { ProductDraft }
+import ../rules/product_draft { OfferDraft, ProductDraft }
 import ../session
-import ./form { Advice, FormDialog, NameField, refuse }
+import ./form { Advice, FormDialog, NameField, must_read, refuse }
 
 // Edits a product, or adds one if it's given none.
 pub view ProductDialog(product: Product?) {
-  var draft = if product is some(known) { ProductDraft.of(known.details) } else { ProductDraft {} }
+  var draft = Draft.of(product.map(it => ProductDraft.of(it.details)) else ProductDraft {})
   var opened = copy product
   var problem: Text? = none
 
   live suppliers = session.plan.suppliers()
-  live voids_approval = product is some(known) and would_void(known, @draft)
+  live voids_approval =
+    product is some(known) and @draft.value() is some(typed) and would_void(known, typed)
 
   fn save() {
-    details = @draft.finish()
+    typed = @draft.value() else panic("a number that can't be read stops the form")
+    details = typed.finish()
     (original, today) = (copy @opened, copy session.today)
     session.change(plan => match original {
       some(seen) => plan.revise(seen.id, seen.details, details)
@@ -34,24 +37,24 @@ pub view ProductDialog(product: Product?) {
   >
     <div class="fields">
       <label>"Name" <input autofocus placeholder="Exam gloves" value={edit @draft.name}/></label>
-      <NameField label="Category" text={edit @draft.category} known={session.plan.categories()}/>
+      <NameField label="Category" entry={edit @draft.category} known={session.plan.categories()}/>
     </div>
     <div class="fields">
       <QuantityField quantity={edit @draft.quantity}/>
       <label>"Unit (optional)" <input placeholder="box" value={edit @draft.unit}/></label>
     </div>
     <div class="fields">
-      <NameField label="Current supplier" text={edit @draft.supplier} known={@suppliers}/>
+      <NameField label="Current supplier" entry={edit @draft.supplier} known={@suppliers}/>
       <AmountField id="price" label="Current price per unit ($)" amount={edit @draft.price}/>
     </div>
     <fieldset>
       <legend>
         <label>
-          <input type="checkbox" checked={edit @draft.has_offer}/>"A replacement is on offer"
+          <input type="checkbox" checked={edit @draft.offer}/>"A replacement is on offer"
         </label>
       </legend>
-      if @draft.has_offer {
-        <OfferFields draft={edit @draft} suppliers={@suppliers}/>
+      if @draft.offer.is_on() {
+        <OfferFields draft={edit @draft.offer} suppliers={@suppliers}/>
       } else {
         <small class="muted">
           "It can't be switched, but its spending counts toward thresholds."
@@ -67,13 +70,13 @@ pub view ProductDialog(product: Product?) {
   </FormDialog>
 }
 
-view OfferFields(edit draft: ProductDraft, suppliers: [Text]) {
+view OfferFields(edit draft: Draft<OfferDraft?>, suppliers: [Text]) {
   <div class="fields">
-    <NameField label="New supplier" text={edit @draft.new_supplier} known={suppliers}/>
-    <label>"Replacement item" <input value={edit @draft.new_item}/></label>
+    <NameField label="New supplier" entry={edit @draft.supplier} known={suppliers}/>
+    <label>"Replacement item" <input value={edit @draft.item}/></label>
   </div>
   <div class="fields">
-    <AmountField id="new-price" label="New price per unit ($)" amount={edit @draft.new_price}/>
+    <AmountField id="new-price" label="New price per unit ($)" amount={edit @draft.price}/>
     <AmountField
       id="switching-cost"
       label="Switching cost ($)"
@@ -86,7 +89,7 @@ view OfferFields(edit draft: ProductDraft, suppliers: [Text]) {
 const quantity_advice =
   "Enter a whole number, such as 1,200, with no unit. It can be from 0 to 1,000,000,000."
 
-view QuantityField(edit quantity: Quantity?) {
+view QuantityField(edit quantity: Draft<Quantity?>) {
   var is_refused = false
 
   <label>
@@ -96,6 +99,7 @@ view QuantityField(edit quantity: Quantity?) {
       inputmode="numeric"
       aria-label="Yearly quantity"
       value={edit @quantity}
+      pattern={must_read(@quantity.is_on(), @quantity.value())}
       on.invalid.prevent={refuse("quantity", edit @is_refused)}
       on.input={@is_refused = false}
     />
@@ -105,7 +109,7 @@ view QuantityField(edit quantity: Quantity?) {
 
 const amount_advice = "Enter dollars and whole cents, such as 8.40, with no $ sign and at most two decimal places. It can be from 0 to 1,000,000,000."
 
-view AmountField(id: HtmlName, label: Str, edit amount: Amount?, ...input) {
+view AmountField(id: HtmlName, label: Str, edit amount: Draft<Amount?>, ...input) {
   var is_refused = false
 
   <label>
@@ -115,6 +119,7 @@ view AmountField(id: HtmlName, label: Str, edit amount: Amount?, ...input) {
       inputmode="decimal"
       aria-label={label}
       value={edit @amount}
+      pattern={must_read(@amount.is_on(), @amount.value())}
       on.invalid.prevent={refuse(id, edit @is_refused)}
       on.input={@is_refused = false}
       ...

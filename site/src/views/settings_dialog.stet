@@ -1,3 +1,4 @@
+import editing { Draft }
 import time { Date }
 import ../popups
 import ../rules/mistake { Mistake }
@@ -5,16 +6,18 @@ import ../rules/name { Name }
 import ../rules/plan { Heading, Plan }
 import ../rules/year { FirstDay }
 import ../session
-import ./form { FormDialog }
+import ./form { DateInput, FormDialog }
+
+const date_advice = "Give the day that the contract year starts."
 
 // Names a board and sets its year. With `is_new`, it's an empty one in place of the current one.
 pub view SettingsDialog(is_new: Bool) {
   var title = if is_new { "" } else { copy session.plan.title }
-  var starts: Date? = session.plan.first_day
+  var starts = Draft<Date>.of(session.plan.first_day)
   var opened = session.plan.heading()
   var problem: Text? = none
 
-  live counted_again = if not is_new and @starts is some(day) {
+  live counted_again = if not is_new and @starts.value() is some(day) {
     session.plan.counted_again(day)
   } else {
     0
@@ -22,7 +25,7 @@ pub view SettingsDialog(is_new: Bool) {
 
   fn save() {
     name = Name.of(@title) else fail Mistake("Give the board a name.")
-    day = @starts else fail Mistake("Give the day that the contract year starts.")
+    day = @starts.value() else fail Mistake(date_advice)
     first_day = FirstDay.of(day) else fail Mistake("That date's year looks wrong.")
     if is_new {
       session.replace_plan(Plan(name.text, first_day))
@@ -42,7 +45,11 @@ pub view SettingsDialog(is_new: Bool) {
     <label>"Name" <input autofocus placeholder="Your hospital group" value={edit @title}/></label>
     <label>
       "Contract year starts"
-      <input type="date" aria-label="Contract year starts" value={edit @starts}/>
+      <DateInput
+        aria-label="Contract year starts"
+        day={edit @starts}
+        on.refuse={@problem = date_advice}
+      />
       <small>"Every contract is measured over the twelve months from this day."</small>
     </label>
     if @counted_again > 0 {

@@ -1,3 +1,4 @@
+import editing { Draft }
 import ../popups
 import ../rules/details { Quantity }
 import ../rules/mistake { Mistake }
@@ -5,19 +6,19 @@ import ../rules/name { as_seen, named }
 import ../rules/plan { Problem }
 import ../rules/product { Product }
 import ../session
-import ./form { FormDialog }
+import ./form { FormDialog, must_read }
 
 // The product is as it was when the form opened.
 pub view SplitDialog(product: Product) {
   var new_name = ""
-  var new_quantity: Quantity? = none
+  var new_quantity = Draft<Quantity?>.blank()
   var problem: Text? = none
 
   live wrong_quantity = Problem.not_a_part(product.details.quantity)
 
   fn split() {
     if as_seen(@new_name).is_empty() { fail Mistake("Give the new card a name.") }
-    quantity = @new_quantity else fail @wrong_quantity
+    quantity = @new_quantity.value() else fail @wrong_quantity
     (seen, name) = (copy product, named(@new_name))
     session.change(plan => plan.split(seen.id, seen.details, name, quantity))
     popups.close()
@@ -35,6 +36,7 @@ pub view SplitDialog(product: Product) {
         id="split-quantity"
         inputmode="numeric"
         value={edit @new_quantity}
+        pattern={must_read(@new_quantity.is_on(), @new_quantity.value())}
         on.invalid.prevent={
           @problem = "{@wrong_quantity}"
           Window.focus("split-quantity")

@@ -1,3 +1,4 @@
+import editing { Draft }
 import icons { Icon }
 import locale
 import time { Date }
@@ -10,19 +11,21 @@ import ../rules/timing { best_from, options }
 import ../rules/warnings { close_calls, tiers_lost }
 import ../session
 import ./figures { LostTiers, Span }
-import ./form { FormDialog }
+import ./form { DateInput, FormDialog }
 import ./timing_chart { TimingChart }
+
+const date_advice = "Give the date of the switch."
 
 // Asks for the date of a switch. With a landing it makes the switch, and otherwise it only redates.
 pub view TimingDialog(product: Product, landing: Landing?) {
-  var switch_on: Date? = product.expected_on(session.today)
+  var switch_on = Draft.of(product.expected_on(session.today))
   var problem: Text? = none
 
   live all_options = options(session.outlook, product)
   live title = if landing is none { "Date for {product.name()}" } else { "Switch {product.name()}" }
 
   fn save() {
-    day = @switch_on else fail Mistake("Give the date of the switch.")
+    day = @switch_on.value() else fail Mistake(date_advice)
     if landing is none and product.stage != :switched and day < session.today {
       fail Mistake("A planned date can't be in the past.")
     }
@@ -43,20 +46,23 @@ pub view TimingDialog(product: Product, landing: Landing?) {
     on.submit={save() catch error { @problem = "{error}" }}
   >
     <div class="when">
-      <label>"Date of the switch" <input type="date" autofocus value={edit @switch_on}/></label>
+      <label>
+        "Date of the switch"
+        <DateInput autofocus day={edit @switch_on} on.refuse={@problem = date_advice}/>
+      </label>
       if best_from(@all_options, session.today) is some(best) {
-        <button type="button" on.click={@switch_on = best.day}>
+        <button type="button" on.click={@switch_on.set(best.day)}>
           "Best for this year: {locale.date(best.day, style: :month_and_day)}"
         </button>
       }
     </div>
     <TimingChart
       options={@all_options}
-      chosen={@switch_on}
+      chosen={@switch_on.value()}
       today={session.today}
-      on.choose={@switch_on = value}
+      on.choose={@switch_on.set(value)}
     />
-    if @switch_on is some(day) { <Consequences product={product} day={day}/> }
+    if @switch_on.value() is some(day) { <Consequences product={product} day={day}/> }
     view buttons() {
       <button class="primary">
         if landing is none { "Save date" } else { "Switch" }
