@@ -1,5 +1,5 @@
-import test_tabs { BrowserTab, css }
-import ../clinic { alerts, clinic, open_clinic, open_plan, switch, totals, ward }
+import test_tabs { BrowserTab, css, open_tab }
+import ../clinic { alerts, cards, clinic, open_clinic, open_plan, pick, switch, totals, ward }
 import ../rules/contract { Contract, Tier }
 import ../rules/details { Details, Offer }
 import ../rules/helpers { day, deal, plan_of, start_year, supply }
@@ -148,4 +148,33 @@ test "a share that a rival's dearer replacement thins is a close call" {
 test "a close share isn't flagged if the switch leaves as much to spare, or wins its tier" {
   prices: List<Amount> = [19, 20, 30]
   for price in prices { expect flags_for_masks(price, 19).is_empty() }
+}
+
+test "a form that was left open doesn't change the date of a switch that another tab has made" {
+  set_time_limit(120s)
+  for save in ["Save date", "Switch"] {
+    (tab, other) = (open_tab("/", browser: save), open_tab("/", browser: save))
+    if save == "Switch" {
+      pick(tab, "Exam gloves", "Move to Switched")
+    } else {
+      tab.click("Change the date for Exam gloves")
+    }
+
+    switch(other, "Exam gloves", on: "2028-01-01")
+    tab.click(save)
+    expect totals(other)[0] == "+$24,500.54"
+    expect other.texts(css("#product-9 footer button"))[0] == "Jan 1, 2028"
+    expect alerts(tab)
+      == ["Another tab has changed this since you opened it. Cancel, and open it again."]
+  }
+}
+
+test "another tab's change to another card doesn't stop a date" {
+  (tab, other) = (open_tab("/"), open_tab("/"))
+  tab.click("Change the date for Exam gloves")
+  pick(other, "Saline flushes", "Move to On trial")
+  tab.type("Date of the switch", "2027-05-01")
+  tab.click("Save date")
+  expect other.texts(css("#product-9 footer button"))[0] == "May 1, 2027"
+  expect cards(tab, "on_trial").has("Saline flushes") and tab.count(css("dialog")) == 0
 }
