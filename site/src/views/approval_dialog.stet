@@ -66,7 +66,9 @@ view ApprovalForm(product: Product, landing: Landing?) {
       <input autofocus placeholder="A clinician or a committee" value={edit @approver}/>
     </label>
     <div class="fields">
-      <label>"Date of approval" <DateInput day={edit @approved_on} on.refuse={@problem = date_advice}/></label>
+      <label>
+        "Date of approval" <DateInput day={edit @approved_on} on.refuse={@problem = date_advice}/>
+      </label>
       <label>
         "Reference (optional)" <input placeholder="Minute or form number" value={edit @reference}/>
       </label>

@@ -3,7 +3,7 @@ import icons { Icon }
 import locale
 import time { Date }
 import ../popups
-import ../rules/landing { Landing }
+import ../rules/landing { Landing, save_date }
 import ../rules/mistake { Mistake }
 import ../rules/money { dollars, percent }
 import ../rules/product { Product }
@@ -19,6 +19,7 @@ const date_advice = "Give the date of the switch."
 // Asks for the date of a switch. With a landing it makes the switch, and otherwise it only redates.
 pub view TimingDialog(product: Product, landing: Landing?) {
   var switch_on = Draft.of(product.expected_on(session.today))
+  var opened = copy product
   var problem: Text? = none
 
   live all_options = options(session.outlook, product)
@@ -30,12 +31,8 @@ pub view TimingDialog(product: Product, landing: Landing?) {
       fail Mistake("A planned date can't be in the past.")
     }
 
-    (id, place) = (product.id, copy landing)
-    session.change(plan => match place {
-      some(it) => it.apply(edit plan, id, switch_on: day)
-      none => plan.redate(id, day)
-    })
-
+    (seen, place) = (copy @opened, copy landing)
+    session.change(plan => save_date(edit plan, seen, place, day))
     popups.close()
   }
 
