@@ -82,6 +82,13 @@ pub fn save_date(edit plan: Plan, seen: Product, landing: Landing?, day: Date) {
   spec is_untouched = any product in was.products { identical(product, seen) }
   claim if is_untouched and seen.refusal(stage, day) is none { never fails }
 
+  card = plan.product(seen.id) else fail Problem.gone
+  if card.stage != seen.stage or card.switch_on != seen.switch_on {
+    // If it has lost its approval, then opening the form again wouldn't help.
+    if landing is some(it) and card.refusal(it.stage, day) is some(refusal) { fail refusal }
+    fail Problem.changed
+  }
+
   match landing {
     some(it) => it.apply(edit plan, seen.id, switch_on: day)
     none => plan.redate(seen.id, day)

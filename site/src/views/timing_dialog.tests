@@ -1,3 +1,4 @@
+import json
 import test_tabs { BrowserTab, css, open_tab }
 import ../clinic { alerts, cards, clinic, open_clinic, open_plan, pick, switch, totals, ward }
 import ../rules/contract { Contract, Tier }
@@ -5,6 +6,7 @@ import ../rules/details { Details, Offer }
 import ../rules/helpers { day, deal, plan_of, start_year, supply }
 import ../rules/money { Amount }
 import ../rules/name { named }
+import ../rules/product { Stage }
 
 with test_tabs
 
@@ -177,4 +179,18 @@ test "another tab's change to another card doesn't stop a date" {
   tab.click("Save date")
   expect other.texts(css("#product-9 footer button"))[0] == "May 1, 2027"
   expect cards(tab, "on_trial").has("Saline flushes") and tab.count(css("dialog")) == 0
+}
+
+test "a form is refused if just the column or just the date has changed, though it hasn't heard" {
+  (stage, on) = each((Stage.on_trial, "2027-03-01"), (Stage.approved, "2027-06-01"))
+  tab = open_gloves()
+  var plan = clinic()
+  plan.move(1, stage, day(on))
+  tab.store(:local, "plan", json.encode(plan), is_heard: false)
+  tab.type("Date of the switch", "2027-05-01")
+  tab.click("Save date")
+  expect alerts(tab)
+    == ["Another tab has changed this since you opened it. Cancel, and open it again."]
+  expect tab.value("Date of the switch") == "2027-05-01"
+  expect tab.stored(:local, "plan") == json.encode(plan)
 }
