@@ -4,7 +4,7 @@ import ./clinic { alerts, cards, from_file_menu, open_clinic, switch, totals }
 
 with test_tabs
 
-fn give_file(tab: BrowserTab, name: Str, text: Str) {
+pub fn give_file(tab: BrowserTab, name: Str, text: Str) {
   tab.add_file(name, "text/plain", text.bytes)
   tab.drop_files(css(".drop-zone"), [name])
 }
