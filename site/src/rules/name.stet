@@ -6,8 +6,22 @@ import unicode
 // their keys.
 pub type Name { pub readonly text: Text, pub readonly key: Text }
 
+// Whether any of it can be seen, so that it isn't only spaces and invisible marks.
+pub fn shows(text: Str) -> Bool { not unicode.trim_where(text, is_unseen).is_empty() }
+
+const braille_blank = '\u{2800}'
+
+fn is_unseen(char: Char) -> Bool {
+  char.is_space()
+    or unicode.is_default_ignorable(char)
+    or unicode.category(char) is :control | :format
+    or char == braille_blank
+}
+
 // Returns none for a blank.
 pub fn Name.of(typed: Str) -> Name? {
+  claim if result is some(name) { shows(name.text) }
+
   text = unicode.trim(typed).words().list().join(" ")
   if text.is_empty() { return none }
   Name { key: key_of(text), text }

@@ -32,3 +32,29 @@ test "names match just when they read the same, however they were pasted" (seed:
     }
   }
 }
+
+// More that doesn't show: a byte-order mark, a Hangul filler, a variation selector, a tag, two
+// control codes, an annotation mark and a Braille blank.
+const rarer: List<Text> = [
+  "\u{feff}",
+  "\u{3164}",
+  "\u{fe0f}",
+  "\u{e0041}",
+  "\u{1}",
+  "\u{7f}",
+  "\u{fff9}",
+  "\u{2800}",
+]
+
+// Text that looks blank.
+pub fn nothing_seen(picks: [u8]) -> Text {
+  choices = spaces + unseen + rarer
+  picks.map(pick => choices[Int(pick) % choices.size]).join("")
+}
+
+test "text is a name just if some of it shows" (before: List<u8>, after: List<u8>) {
+  for middle in ["", "a", "7", "-", "é", "李", "ع", "✓"] {
+    typed = nothing_seen(before) + middle + nothing_seen(after)
+    expect (Name.of(typed) is none) == middle.is_empty()
+  }
+}

@@ -4,7 +4,7 @@ import time { Date }
 import ./choice { Choice }
 import ./contract { Contract }
 import ./details { Details, Quantity }
-import ./name { Name, distinct_texts }
+import ./name { Name, distinct_texts, shows }
 import ./product { Approval, Product, Stage }
 import ./saving { Saving }
 import ./truth
@@ -318,6 +318,9 @@ pub fn Plan.approve(edit self, id: Int, approval: Approval, today: Date) {
       }
     }
   }
+
+  // No approval is recorded without a name that shows.
+  claim if succeeds { shows(approval.by.text) }
 
   @products[@position(id)].approve(approval, today)
 }

@@ -2,7 +2,7 @@ import ./contract { Tier }
 import ./helpers { day, deal, plan_of, supply }
 import ./landing { Landing }
 import ./model { board_from }
-import ./name { named }
+import ./name { named, nothing_seen }
 
 fn three_products() -> Plan {
   plan_of(
@@ -122,6 +122,18 @@ test "a board reads back, whatever its approved product is called" (name: Text) 
   if Name.of(name) is none { return }
   plan = plan_of([supply(name, 1, 2, 3)], [])
   expect json.try_decode<Plan>(json.encode(plan)) == plan
+}
+
+test "a board that was saved with any of its names invisible keeps its total" (picks: List<u8>) {
+  var plan = three_products()
+  plan.move(1, :switched, day("2027-04-01"))
+  saved = json.encode(plan)
+  unseen = json.encode("\u{200b}{nothing_seen(picks)}")
+  for name in ["Dr. Okafor", "Gloves", "Acme", "Acme deal"] {
+    opened = json.try_decode<Plan>(saved.replace("\"{name}\"", unseen)) else panic("it was refused")
+    expect opened != plan and opened.saving() == plan.saving()
+    expect json.try_decode<Plan>(json.encode(opened)) == opened
+  }
 }
 
 test "the largest plan adds up without overflow" {

@@ -1,5 +1,6 @@
 import ./helpers { supply }
 import ./model { board_from }
+import ./name { nothing_seen }
 
 fn advice(rows: Str) -> Text {
   _ = read("{headings.join(",")}\n{rows}") catch error { return "{error}" }
@@ -60,4 +61,19 @@ test "no text makes the reader panic" (text: Text, cell: Text) {
   _ = advice(text)
   _ = advice("A,B,\"{cell}\",,C,1,,,,")
   _ = advice("A,B,1,,C,\"{cell}\",,,,")
+}
+
+// The products that a row gives with this in one of its cells, or why it's refused.
+fn answer(row: Str, column: Int, text: Str) -> Text {
+  var cells = row.split(',').list().map(it => "{it}")
+  cells[column] = "\"{text}\""
+  write(read("{headings.join(",")}\n{cells.join(",")}")) catch error { "{error}" }
+}
+
+test "a cell that looks blank gets the same answer as one that is" (picks: List<u8>) {
+  for row in ["A,B,1,box,C,2,D,E,3,4", "A,B,1,box,C,2,,,,", ",,,,,,,,,"] {
+    for column in 0..headings.size {
+      expect answer(row, column, nothing_seen(picks)) == answer(row, column, "")
+    }
+  }
 }

@@ -3,7 +3,7 @@ import json { Json }
 import time { Date }
 import ./choice { Choice }
 import ./details { Details, Quantity, Substitution }
-import ./name { Name }
+import ./name { Name, shows }
 import ./truth
 
 pub table Stage | label: Str | needs_approval: Bool {
@@ -130,6 +130,8 @@ pub fn Product.approve(edit self, approval: Approval, today: Date) {
   claim if succeeds {
     identical(self, Product { ..old self, approval }) and approval.on <= today
   }
+
+  claim if succeeds { shows(approval.by.text) }
 
   if @approval is not none { fail Refusal.already_approved }
   if @details.substitution() != approval.covers { fail Refusal.approval_for_another }
