@@ -18,11 +18,17 @@ fn is_unseen(char: Char) -> Bool {
     or char == braille_blank
 }
 
-// Returns none for a blank.
+// Returns none for a blank, or for what looks like one.
 pub fn Name.of(typed: Str) -> Name? {
   claim if result is some(name) { shows(name.text) }
 
-  text = unicode.trim(typed).words().list().join(" ")
+  name = try as_saved(typed)
+  if shows(name.text) { name } else { none }
+}
+
+// An older board may have a name that doesn't show, and still has to open with the same total.
+fn as_saved(written: Str) -> Name? {
+  text = unicode.trim(written).words().list().join(" ")
   if text.is_empty() { return none }
   Name { key: key_of(text), text }
 }
@@ -63,7 +69,7 @@ pub Name is StandIn {
 
   rejection = "can't be blank"
 
-  fn from_stand_in(take text: Text) -> Name? { Name.of(text) }
+  fn from_stand_in(take text: Text) -> Name? { as_saved(text) }
 }
 
 expect named(" acme   MEDICAL ").matches(named("Acme Medical"))

@@ -6,7 +6,7 @@ import unicode
 import ./details { Details, Quantity }
 import ./mistake { Mistake }
 import ./money { Amount, Usd }
-import ./name { as_seen }
+import ./name { as_seen, shows }
 import ./plan { Plan }
 import ./product { Product }
 import ./product_draft { OfferDraft, ProductDraft }
@@ -39,7 +39,7 @@ pub fn read(text: Str) -> List<Details> {
 
   var products = List<Details>(), names = Set<Text>()
   while rows.next() {
-    if rows.row.all(cell => unicode.trim(cell).is_empty()) { continue }
+    if not rows.row.any(cell => shows(cell)) { continue }
     details = read_row(rows) catch mistake { fail Mistake("Line {rows.line}: {mistake}") }
     if not names.add(details.name.key) {
       fail Mistake("Line {rows.line}: “{details.name.text}” is in the file twice.")
@@ -79,7 +79,8 @@ fn read_offer(row: csv.Reader) -> OfferDraft? {
 }
 
 fn cell(row: csv.Reader, column: Str) -> Text {
-  unicode.trim(csv.unescape_formula(row.get(column) else panic("the columns were checked")))
+  text = csv.unescape_formula(row.get(column) else panic("the columns were checked"))
+  if shows(text) { unicode.trim(text) } else { "" }
 }
 
 fn quantity(text: Str) -> Quantity? {

@@ -19,6 +19,7 @@ pub type Refusal =
   | no_offer
   | not_approved
   | before_approval
+  | no_approver
   | approval_in_future
   | approval_for_another
   | already_approved
@@ -31,6 +32,7 @@ table explain(refusal: Refusal) -> Str {
   :no_offer             => "This product has no replacement on offer. Edit it to add one."
   :not_approved         => "This product's clinical approval has to be recorded first."
   :before_approval      => "A switch can't be dated before its clinical approval."
+  :no_approver          => "Say who gave the approval."
   :approval_in_future   => "An approval can't be dated in the future."
   :approval_for_another => "The replacement has changed since this approval was begun."
   :already_approved     => "This product already has an approval."
@@ -135,6 +137,7 @@ pub fn Product.approve(edit self, approval: Approval, today: Date) {
 
   if @approval is not none { fail Refusal.already_approved }
   if @details.substitution() != approval.covers { fail Refusal.approval_for_another }
+  if not shows(approval.by.text) { fail Refusal.no_approver }
   if approval.on > today { fail Refusal.approval_in_future }
   @approval = approval
 }

@@ -48,3 +48,10 @@ test "a planned date that has passed is taken as today, and a real one is kept" 
   expect Product(1, gloves(), day("2027-09-01")).expected_on(today) == day("2027-09-01")
   expect switched(1, gloves(), "2027-03-01").expected_on(today) == day("2027-03-01")
 }
+
+test "an approver whose name doesn't show is refused, though an older board may have one" {
+  nobody = json.try_decode<Name>("\"\u{200b}\"") else panic("it was refused")
+  var product = Product(1, gloves(), day("2027-03-01"))
+  approval = Approval { ..approval_of(gloves()), by: nobody }
+  expect product.approve(approval, day("2027-03-01")) fails :no_approver
+}

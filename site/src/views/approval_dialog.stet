@@ -6,7 +6,7 @@ import ../popups
 import ../rules/landing { Landing }
 import ../rules/mistake { Mistake }
 import ../rules/name { Name }
-import ../rules/product { Approval, Product }
+import ../rules/product { Approval, Product, Refusal }
 import ../session
 import ./form { DateInput, FormDialog }
 
@@ -42,7 +42,7 @@ view ApprovalForm(product: Product, landing: Landing?) {
   var subject = product.details.substitution()
 
   fn record() {
-    by = Name.of(@approver) else fail Mistake("Say who gave the approval.")
+    by = Name.of(@approver) else fail Refusal.no_approver
     day = @approved_on.value() else fail Mistake(date_advice)
     approval = Approval { by, on: day, reference: @reference.trim(), covers: @subject else return }
     (id, today) = (product.id, copy session.today)

@@ -3,6 +3,7 @@ import icons { Icon }
 import ../popups
 import ../rules/contract { Basis, Contract }
 import ../rules/contract_draft { ContractDraft, TierDraft }
+import ../rules/name { shows }
 import ../session
 import ./form { Advice, FormDialog, NameField, must_read, refuse }
 
@@ -45,7 +46,7 @@ pub view ContractDialog(contract: Contract?) {
         known={session.plan.categories()}
       />
     </div>
-    if not @draft.category.text().is_blank() {
+    if shows(@draft.category.text()) {
       <label>
         <input type="checkbox" checked={edit @draft.is_bundled}/>
         "It's paid on everything from this supplier, and not just this category"

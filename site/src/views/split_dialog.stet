@@ -2,7 +2,7 @@ import editing { Draft }
 import ../popups
 import ../rules/details { Quantity }
 import ../rules/mistake { Mistake }
-import ../rules/name { as_seen, named }
+import ../rules/name { Name }
 import ../rules/plan { Problem }
 import ../rules/product { Product }
 import ../session
@@ -17,9 +17,9 @@ pub view SplitDialog(product: Product) {
   live wrong_quantity = Problem.not_a_part(product.details.quantity)
 
   fn split() {
-    if as_seen(@new_name).is_empty() { fail Mistake("Give the new card a name.") }
+    name = Name.of(@new_name) else fail Mistake("Give the new card a name.")
     quantity = @new_quantity.value() else fail @wrong_quantity
-    (seen, name) = (copy product, named(@new_name))
+    seen = copy product
     session.change(plan => plan.split(seen.id, seen.details, name, quantity))
     popups.close()
   }
