@@ -1,5 +1,10 @@
-import test_tabs { css, open_tab }
-import ./clinic { alerts, cards, pick }
+import json
+import test_tabs { BrowserTab, css, open_tab }
+import ./clinic { alerts, cards, clinic, open_clinic, pick }
+import ./rules/details { Details }
+import ./rules/helpers { approval_of, day, plan_of, supply }
+import ./rules/name { named }
+import ./rules/plan { Plan }
 
 with test_tabs
 
@@ -35,5 +40,104 @@ test "an approval is kept, and refused, if another tab removes its product, and 
   for each_tab in [tab, other] {
     expect cards(each_tab, "on_trial").has("IV start kits") and each_tab.count(css("dialog")) == 0
     expect each_tab.count(css("#product-7 .approval")) == 0
+  }
+}
+
+// Each form that's about one product on the clinic's board, and something to type in it.
+table Form | product: Str | save: Str         | field: Str               | text: Str {
+  details  | "Pumps"      | "Save product"    | "New price per unit ($)" | "9.00"
+  date     | "Gloves"     | "Save date"       | "Date of the switch"     | "2027-05-01"
+  switch   | "Gloves"     | "Switch"          | "Date of the switch"     | "2027-05-01"
+  approval | "Pumps"      | "Record approval" | "Approved by"            | "Infusion committee"
+  split    | "Pumps"      | "Split product"   | "New card's name"        | "Pumps East"
+}
+
+fn Form.fill_in(self, tab: BrowserTab) {
+  match self {
+    :details => pick(tab, @product, "Edit")
+    :date => tab.click("Change the date for {@product}")
+    :switch => pick(tab, @product, "Move to Switched")
+    :approval => pick(tab, @product, "Move to Approved")
+    :split => {
+      pick(tab, @product, "Split")
+      tab.type("New card's yearly quantity", "100")
+    }
+  }
+
+  tab.type(@field, @text)
+}
+
+// What another tab may do to that product.
+type Change = rename | recapitalize | remove | open_another_board | reprice | redate | switch
+
+fn Change.apply(self, edit plan: Plan, name: Str) {
+  card = copy (plan.product_named(named(name)) else panic("it's on the board"))
+  (id, was) = (card.id, card.details)
+  match self {
+    :rename => plan.revise(id, was, Details { ..was, name: named("{name} XL") })
+    :recapitalize => plan.revise(id, was, Details { ..was, name: named(name.upper_ascii()) })
+    :remove => plan.remove(id)
+    :open_another_board => plan = plan_of([supply("Gowns", 5, 2, 3), supply("Caps", 5, 2, 3)], [])
+    :reprice => plan.revise(id, was, Details { ..was, price: 30 })
+    :redate => plan.redate(id, day("2027-09-01"))
+    :switch => {
+      if card.approval is none { plan.approve(id, approval_of(was), day("2027-03-01")) }
+      plan.move(id, :switched, day("2027-09-01"))
+    }
+  }
+}
+
+table refusal(form: Form, change: Change) -> Str? {
+  _                  | :remove            => gone
+  _                  | :rename or :recapitalize or :open_another_board => changed
+  :details or :split | :reprice           => changed
+  :date or :switch   | :redate or :switch => changed
+  :approval          | :switch            => "This product already has an approval."
+  else                                    => none
+}
+
+// The form's text, as the board now has it.
+fn Form.saved_in(self, plan: Plan) -> Text? {
+  card = try plan.product_named(named(@product))
+  match self {
+    :details => card.details.offer?.price.text()
+    :date | :switch => "{card.switch_on}"
+    :approval => card.approval?.by.text
+    :split => plan.product_named(named(@text))?.name()
+  }
+}
+
+test "whatever another tab does to its product, a form saves what was typed, or keeps it and says why" {
+  set_time_limit(300s)
+  tab = open_clinic()
+  for form in Form.all {
+    for change in Change.all {
+      var plan = clinic()
+      tab.store(:local, "plan", json.encode(plan))
+      form.fill_in(tab)
+      change.apply(edit plan, form.product)
+      tab.store(:local, "plan", json.encode(plan))
+      expect tab.value(form.field) == form.text
+
+      tab.click(form.save)
+      saved = json.decode<Plan>(tab.stored(:local, "plan") else "")
+      if refusal(form, change) is some(reason) {
+        expect alerts(tab) == [reason] and tab.value(form.field) == form.text and saved == plan
+        tab.click("Cancel")
+      } else {
+        expect form.saved_in(saved) == form.text
+        (theirs, now) =
+          (plan.product_named(named(form.product)), saved.product_named(named(form.product)))
+        expect if change == :reprice {
+          now?.details == theirs?.details
+        } else {
+          now?.switch_on == theirs?.switch_on
+        }
+      }
+
+      // It stays closed, even when its product is as it was.
+      tab.store(:local, "plan", json.encode(clinic()))
+      expect tab.count(css("dialog")) == 0
+    }
   }
 }
