@@ -7,9 +7,9 @@ import ./session
 pub fn ask(id: Int, landing: Landing) {
   product = copy (session.plan.product(id) else return)
   match product.refusal(landing.stage, product.expected_on(session.today)) {
-    some(:not_approved) => popups.show(:approval(id, landing))
+    some(:not_approved) => popups.show(:approval(product, landing))
     none if landing.stage == :switched and product.stage != :switched =>
-      popups.show(:timing(id, landing))
+      popups.show(:timing(product, landing))
     else => session.change_or_warn(plan => landing.apply(edit plan, id))
   }
 }

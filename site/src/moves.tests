@@ -153,10 +153,14 @@ test "an approval isn't recorded for a replacement that another tab put in meanw
   expect cards(other, "approved") == ["Gloves"]
 }
 
-test "a form starts over if another tab opens a board where its id is another product" {
+test "a form is kept, and refused, if another tab opens a board where its id is another product" {
   tab = open_clinic()
   pick(tab, "Gloves", "Edit")
   expect tab.value("Name") == "Gloves"
-  tab.store(:local, "plan", json.encode(plan_of([supply("Gowns", 1, 2, 3)], [])))
-  expect tab.value("Name") == "Gowns"
+  gowns = json.encode(plan_of([supply("Gowns", 1, 2, 3)], []))
+  tab.store(:local, "plan", gowns)
+  tab.click("Save product")
+  expect tab.value("Name") == "Gloves" and tab.stored(:local, "plan") == gowns
+  expect alerts(tab)
+    == ["Another tab has changed this since you opened it. Cancel, and open it again."]
 }

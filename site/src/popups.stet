@@ -3,12 +3,14 @@ import ./rules/contract { Contract }
 import ./rules/landing { Landing }
 import ./rules/product { Product }
 
-// A dialog that has a landing was opened by moving a card, and finishes that move.
+// A dialog holds its product or contract as that was when it opened, so that nothing another tab
+// does can close it or start it over. One that has a landing was opened by moving a card, and
+// finishes that move.
 pub type Popup =
-  | approval(id: Int, landing: Landing?)
-  | timing(id: Int, landing: Landing?)
+  | approval(original: Product, landing: Landing?)
+  | timing(original: Product, landing: Landing?)
   | new_product
-  | product(id: Int)
+  | product(original: Product)
   | split(original: Product)
   | contract(original: Contract?)
   | import_products

@@ -141,3 +141,36 @@ test "whatever another tab does to its product, a form saves what was typed, or 
     }
   }
 }
+
+test "an approval on show isn't withdrawn once another tab has changed it, or renamed or removed its card" {
+  tab = open_clinic()
+  var (renamed, removed, approved_again) = (clinic(), clinic(), clinic())
+  Change.recapitalize.apply(edit renamed, "Gloves")
+  removed.remove(1)
+  approved_again.withdraw_approval(1)
+  approved_again.approve(1, approval_of(clinic().products[0].details), day("2027-03-01"))
+  for (plan, reason) in [(renamed, changed), (removed, gone), (approved_again, changed)] {
+    tab.store(:local, "plan", json.encode(clinic()))
+    tab.click("Approval of Gloves")
+    expect tab.count(css("dialog .warning")) == 0
+    tab.store(:local, "plan", json.encode(plan))
+    expect tab.count(css("dialog .warning")) == 1
+    tab.click("Withdraw approval")
+    expect alerts(tab) == [reason] and tab.stored(:local, "plan") == json.encode(plan)
+    tab.click("Close")
+  }
+}
+
+test "a date form's figures follow the board, and go with its product" {
+  tab = open_clinic()
+  tab.click("Change the date for Gloves")
+  var plan = clinic()
+  Change.reprice.apply(edit plan, "Gloves")
+  tab.store(:local, "plan", json.encode(plan))
+
+  // Each of 3,660 boxes now saves $21.
+  expect tab.texts(css(".span dd"))[0] == "+$76,860.00"
+  plan.remove(1)
+  tab.store(:local, "plan", json.encode(plan))
+  expect tab.count(css("dialog :is(.span, figure)")) == 0 and tab.is_visible("Save date")
+}

@@ -8,7 +8,7 @@ import ./example { example }
 import ./rules/horizon { Horizon }
 import ./rules/pairs { find_pairs, partners_in }
 import ./rules/plan { Plan, Problem }
-import ./rules/product { Refusal }
+import ./rules/product { Product, Refusal }
 import ./rules/warnings { find_warnings }
 
 fn local_today() -> Date { locale.local_date(Clock.now()) else time.date(Clock.now()) }
@@ -40,6 +40,11 @@ pub live next_year = @horizon.next_year
 pub live warnings = find_warnings(@horizon, @today)
 pub live pairs = find_pairs(@outlook, @switches)
 pub live partners = partners_in(@pairs)
+
+// For a dialog to show. It's none once the product has been renamed or removed.
+pub fn card_for(seen: Product) -> Product? {
+  @plan.card_for(seen) catch _ { return none }
+}
 
 // Every change goes through here. It's made to the newest saved plan, whole or not at all.
 pub fn change<R: Owned, E>(make_change: pure fn(edit Plan) -> R fails E) -> R fails E {

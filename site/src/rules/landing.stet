@@ -58,10 +58,13 @@ pub fn Landing.apply(self, edit plan: Plan, id: Int, switch_on: Date? = none) {
 pub fn save_date(edit plan: Plan, seen: Product, landing: Landing?, day: Date) {
   spec was = old plan
   spec is_as_seen = any product in was.products {
-    product.id == seen.id and product.stage == seen.stage and product.switch_on == seen.switch_on
+    product.id == seen.id
+      and product.details.name == seen.details.name
+      and product.stage == seen.stage
+      and product.switch_on == seen.switch_on
   }
 
-  // It never writes over a column or a date that has been set since.
+  // It never writes over a column or a date that has been set since, or dates a renamed product.
   claim if succeeds { is_as_seen }
   claim if fails { identical(plan, was) }
 
@@ -82,7 +85,7 @@ pub fn save_date(edit plan: Plan, seen: Product, landing: Landing?, day: Date) {
   spec is_untouched = any product in was.products { identical(product, seen) }
   claim if is_untouched and seen.refusal(stage, day) is none { never fails }
 
-  card = plan.product(seen.id) else fail Problem.gone
+  card = plan.card_for(seen)
   if card.stage != seen.stage or card.switch_on != seen.switch_on {
     // If it has lost its approval, then opening the form again wouldn't help.
     if landing is some(it) and card.refusal(it.stage, day) is some(refusal) { fail refusal }

@@ -190,6 +190,20 @@ pub fn Plan.product(self, id: Int) -> read Product? {
   @products.first_where(product => product.id == id)
 }
 
+// The card that a form was opened for, as it now stands. It has to have its name as well as its id,
+// since another tab may have renamed it, or opened a board on which that id is another product.
+pub fn Plan.card_for(self, seen: Product) -> Product {
+  claim succeeds == any product in @products {
+    product.id == seen.id and product.details.name == seen.details.name
+  }
+
+  claim if succeeds { result.id == seen.id and any product in @products { identical(product, result) } }
+
+  card = @products[@position(seen.id)]
+  if card.details.name != seen.details.name { fail Problem.changed }
+  card
+}
+
 pub fn Plan.product_named(self, name: Name) -> read Product? {
   @products.first_where(product => product.details.name.matches(name))
 }

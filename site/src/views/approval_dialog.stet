@@ -6,13 +6,14 @@ import ../popups
 import ../rules/landing { Landing }
 import ../rules/mistake { Mistake }
 import ../rules/name { Name }
+import ../rules/plan { Problem }
 import ../rules/product { Approval, Product, Refusal }
 import ../session
 import ./form { DateInput, FormDialog }
 
 const date_advice = "Give the date of the approval."
 
-// Shows a product's approval, or asks for one.
+// Shows a product's approval, or asks for one. The product is as it was when the dialog opened.
 pub view ApprovalDialog(product: Product, landing: Landing?) {
   if product.approval is some(approval) {
     <Recorded product={product} approval={approval}/>
@@ -38,21 +39,21 @@ view ApprovalForm(product: Product, landing: Landing?) {
   var reference = ""
   var problem: Text? = none
 
-  // Another tab may change the replacement while this form is being filled in.
-  var subject = product.details.substitution()
-
   fn record() {
     by = Name.of(@approver) else fail Refusal.no_approver
     day = @approved_on.value() else fail Mistake(date_advice)
-    approval = Approval { by, on: day, reference: @reference.trim(), covers: @subject else return }
-    (id, today) = (product.id, copy session.today)
+    covers = product.details.substitution() else fail Refusal.no_offer
+    approval = Approval { by, on: day, reference: @reference.trim(), covers }
+    (seen, today) = (copy product, copy session.today)
     approved = Landing { stage: :approved, before: landing?.before }
-    session.change(plan => {
+    card = session.change(plan => {
+      id = plan.card_for(seen).id
       plan.approve(id, approval, today)
       approved.apply(edit plan, id)
+      plan.card_for(seen)
     })
 
-    if landing?.stage == :switched { popups.show(:timing(id, landing)) } else { popups.close() }
+    if landing?.stage == :switched { popups.show(:timing(card, landing)) } else { popups.close() }
   }
 
   <FormDialog
@@ -80,10 +81,18 @@ view ApprovalForm(product: Product, landing: Landing?) {
 }
 
 view Recorded(product: Product, approval: Approval) {
+  var problem: Text? = none
+
+  live card = session.card_for(product)
+
   fn withdraw() {
+    seen = copy product
+    session.change(plan => {
+      if plan.card_for(seen).approval != seen.approval { fail Problem.changed }
+      plan.withdraw_approval(seen.id)
+    })
+
     popups.close()
-    id = product.id
-    session.change_or_warn(plan => plan.withdraw_approval(id))
   }
 
   <dialog.Dialog aria-label="Clinical approval" on.close={popups.close()}>
@@ -94,11 +103,15 @@ view Recorded(product: Product, approval: Approval) {
         "Approved by {approval.by.text} on {locale.date(approval.on)}."
         if not approval.reference.is_empty() { " Reference: {approval.reference}" }
       </p>
-      if product.stage.needs_approval {
+      if @problem is some(text) {
+        <p class="alert danger" role="alert">{text}</p>
+      } else if @card?.approval != approval {
+        <p class="alert warning" role="status">"Another tab has changed this since you opened it."</p>
+      } else if @card?.stage.needs_approval == true {
         <small class="muted">"Withdrawing it puts the product back on trial."</small>
       }
       <footer>
-        <button type="button" class="danger" on.click={withdraw()}>"Withdraw approval"</button>
+        <button type="button" class="danger" on.click={withdraw() catch error { @problem = "{error}" }}>"Withdraw approval"</button>
         <button autofocus>"Close"</button>
       </footer>
     </form>

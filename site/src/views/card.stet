@@ -29,7 +29,7 @@ pub view Card(product: Product) {
         <button
           class="link"
           aria-label="Change the date for {product.name()}"
-          on.click={popups.show(:timing(product.id, none))}
+          on.click={popups.show(:timing(product, none))}
         >
           <Icon name={icons.calendar}/>{locale.date(switch.on)}
         </button>
@@ -37,7 +37,7 @@ pub view Card(product: Product) {
           <button
             class="link approval"
             aria-label="Approval of {product.name()}"
-            on.click={popups.show(:approval(product.id, none))}
+            on.click={popups.show(:approval(product, none))}
           >
             <Icon name={icons.badge_check}/>{approval.by.text}
           </button>
@@ -81,7 +81,7 @@ pub view CardMenu(product: Product) {
         </menus.MenuItem>
       }
     }
-    <menus.MenuItem on.click={popups.show(:product(product.id))}>"Edit"</menus.MenuItem>
+    <menus.MenuItem on.click={popups.show(:product(product))}>"Edit"</menus.MenuItem>
     if product.details.quantity >= 2 {
       <menus.MenuItem on.click={popups.show(:split(product))}>"Split"</menus.MenuItem>
     }

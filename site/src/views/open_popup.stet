@@ -1,6 +1,4 @@
 import ../popups
-import ../rules/product { Product }
-import ../session
 import ./approval_dialog { ApprovalDialog }
 import ./contract_dialog { ContractDialog }
 import ./file_dialog { ImportDialog, OpenDialog }
@@ -10,20 +8,13 @@ import ./settings_dialog { SettingsDialog }
 import ./split_dialog { SplitDialog }
 import ./timing_dialog { TimingDialog }
 
-// Draws the dialog that's open. One about a product goes if another tab removes that product,
-// except that a split's stays, to say why it's refused.
+// Draws the dialog that's open.
 pub view OpenPopup() {
   match popups.current {
-    some(:approval(id, landing)) => if session.plan.product(id) is some(product) {
-      <ApprovalDialog key={identity(product)} product={product} landing={landing}/>
-    }
-    some(:timing(id, landing)) => if session.plan.product(id) is some(product) {
-      <TimingDialog key={identity(product)} product={product} landing={landing}/>
-    }
+    some(:approval(original, landing)) => <ApprovalDialog product={original} landing={landing}/>
+    some(:timing(original, landing)) => <TimingDialog product={original} landing={landing}/>
     some(:new_product) => <ProductDialog product={none}/>
-    some(:product(id)) => if session.plan.product(id) is some(product) {
-      <ProductDialog key={identity(product)} product={product}/>
-    }
+    some(:product(original)) => <ProductDialog product={original}/>
     some(:split(original)) => <SplitDialog product={original}/>
     some(:contract(original)) => <ContractDialog contract={original}/>
     some(:import_products) => <ImportDialog/>
@@ -34,6 +25,3 @@ pub view OpenPopup() {
     none => {}
   }
 }
-
-// Another tab may open a different board, in which the same id is another product.
-fn identity(product: Product) -> Text { "{product.id} {product.details.name.key}" }

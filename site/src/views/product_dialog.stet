@@ -7,20 +7,19 @@ import ../rules/product_draft { OfferDraft, ProductDraft }
 import ../session
 import ./form { Advice, FormDialog, NameField, must_read, refuse }
 
-// Edits a product, or adds one if it's given none.
+// Edits a product, which is as it was when the form opened, or adds one if it's given none.
 pub view ProductDialog(product: Product?) {
   var draft = Draft.of(product.map(it => ProductDraft.of(it.details)) else ProductDraft {})
-  var opened = copy product
   var problem: Text? = none
 
   live suppliers = session.plan.suppliers()
   live voids_approval =
-    product is some(known) and @draft.value() is some(typed) and would_void(known, typed)
+    product is some(seen) and session.card_for(seen) is some(known) and @draft.value() is some(typed) and would_void(known, typed)
 
   fn save() {
     typed = @draft.value() else panic("a number that can't be read stops the form")
     details = typed.finish()
-    (original, today) = (copy @opened, copy session.today)
+    (original, today) = (copy product, copy session.today)
     session.change(plan => match original {
       some(seen) => plan.revise(seen.id, seen.details, details)
       none => _ = plan.add(details, today)

@@ -46,7 +46,7 @@ pub view SplitDialog(product: Product) {
     <small class="muted">
       "The old card keeps the rest of its {product.details.quantity.with_commas()} a year. Any switching cost is shared by quantity."
     </small>
-    if session.plan.product(product.id) is some(now) and now.approval is not none {
+    if session.card_for(product) is some(now) and now.approval is not none {
       <ApprovalWarning product={now}/>
     }
     view buttons() { <button class="primary">"Split product"</button> }

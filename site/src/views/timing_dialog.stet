@@ -17,12 +17,13 @@ import ./timing_chart { TimingChart }
 const date_advice = "Give the date of the switch."
 
 // Asks for the date of a switch. With a landing it makes the switch, and otherwise it only redates.
+// The product is as it was when the form opened, but the figures follow the board.
 pub view TimingDialog(product: Product, landing: Landing?) {
   var switch_on = Draft.of(product.expected_on(session.today))
-  var opened = copy product
   var problem: Text? = none
 
-  live all_options = options(session.outlook, product)
+  live card = session.card_for(product)
+  live all_options = if @card is some(card) { options(session.outlook, card) } else { [] }
   live title = if landing is none { "Date for {product.name()}" } else { "Switch {product.name()}" }
 
   fn save() {
@@ -31,7 +32,7 @@ pub view TimingDialog(product: Product, landing: Landing?) {
       fail Mistake("A planned date can't be in the past.")
     }
 
-    (seen, place) = (copy @opened, copy landing)
+    (seen, place) = (copy product, copy landing)
     session.change(plan => save_date(edit plan, seen, place, day))
     popups.close()
   }
@@ -53,13 +54,15 @@ pub view TimingDialog(product: Product, landing: Landing?) {
         </button>
       }
     </div>
-    <TimingChart
-      options={@all_options}
-      chosen={@switch_on.value()}
-      today={session.today}
-      on.choose={@switch_on.set(value)}
-    />
-    if @switch_on.value() is some(day) { <Consequences product={product} day={day}/> }
+    if @card is some(card) {
+      <TimingChart
+        options={@all_options}
+        chosen={@switch_on.value()}
+        today={session.today}
+        on.choose={@switch_on.set(value)}
+      />
+      if @switch_on.value() is some(day) { <Consequences product={card} day={day}/> }
+    }
     view buttons() {
       <button class="primary">
         if landing is none { "Save date" } else { "Switch" }
