@@ -9,7 +9,7 @@ pub fn give_file(tab: BrowserTab, name: Str, text: Str) {
   tab.drop_files(css(".drop-zone"), [name])
 }
 
-fn last_download(tab: BrowserTab) -> Text { tab.downloads().last()?.text() else "" }
+pub fn last_download(tab: BrowserTab) -> Text { tab.downloads().last()?.text() else "" }
 
 test "an edited export updates prices, adds products and voids a changed approval, in one step" {
   tab = open_clinic()

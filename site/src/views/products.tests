@@ -1,5 +1,7 @@
-import test_tabs { css }
-import ../clinic { open_clinic, switch }
+import test_tabs { BrowserTab, css, open_tab }
+import ../clinic { open_clinic, pick, switch }
+import ../files { give_file, last_download }
+import ../rules/price_list
 
 with test_tabs
 
@@ -15,4 +17,49 @@ test "the table lists each product, and sorts by its true saving" {
   tab.click(css("th button", showing: "True saving"))
   expect tab.texts(css("tbody b")) == ["Gloves", "Tubes", "Pumps", "Packs"]
   expect tab.texts(css("tbody .signed")) == ["−$4,986.40", "−$1,098.00", "+$2,919.50"]
+}
+
+const entry = "label:has([type=checkbox])"
+
+// A filter's entries, each with its count.
+fn entries(tab: BrowserTab, filter: Str) -> List<Text> {
+  tab.click("Filter by {filter}")
+  texts = tab.texts(css(entry))
+  tab.press("escape")
+  texts
+}
+
+// Ticks or unticks an entry, and returns the products that are then listed.
+fn toggle(tab: BrowserTab, filter: Str, text: Str) -> List<Text> {
+  tab.click(css("button[aria-label^='Filter by {filter}']"))
+  tab.click(css(entry, text: text))
+  tab.press("escape")
+  tab.texts(css("tbody b"))
+}
+
+test "a filter has one entry for a name, and each product keeps its spelling" {
+  tab = open_tab("/")
+  pick(tab, "Sutures", "Edit")
+  tab.type("Current supplier", "NORTHSTAR")
+  tab.click("Save product")
+  tab.click("Products")
+  tab.click("Import CSV")
+  give_file(
+    tab,
+    "drapes.csv",
+    "{price_list.headings.join(",")}\nDrapes,SURGERY,100,box,Cole,5.00,,,,",
+  )
+  expect entries(tab, "Supplier") == ["Cole 1", "Corvane 3", "Northstar 8", "Verano 1"]
+  shown = toggle(tab, "Supplier", "Northstar 8")
+  expect shown.size == 8 and shown.last() == "Sutures"
+  expect tab.texts(css("tbody tr:last-child td"))[3] == "NORTHSTAR"
+
+  expect toggle(tab, "Supplier", "Northstar 8").size == 13
+  expect entries(tab, "Category")
+    == ["Apparel 2", "Gloves 2", "IV therapy 3", "Surgery 3", "Wound care 3"]
+  expect tab.texts(css("tbody tr:first-child td"))[..2] == ["Drapes", "SURGERY"]
+  tab.click("Export CSV")
+  exported = last_download(tab).replace("\"", "")
+  expect exported.contains("Sutures,Surgery,4200,box,NORTHSTAR,")
+  expect exported.contains("Drapes,SURGERY,")
 }
