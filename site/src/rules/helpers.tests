@@ -1,5 +1,7 @@
 // Short ways to write the data that the rules' tests need.
+import random
 import time { Date }
+import unicode
 import ./contract { Basis, Contract, Tier }
 import ./details { Details, Offer, Quantity }
 import ./money { Amount }
@@ -81,4 +83,46 @@ pub fn plan_of(products: [Details], contracts: [Contract]) -> Plan {
 
   for contract in contracts { plan.put_contract(contract) }
   plan
+}
+
+// What pasted text has between its words: a space, a tab, a line break, and the no-break, narrow,
+// thin and ideographic spaces.
+const spaces: List<Text> = [" ", "\t", "\n", "\u{a0}", "\u{202f}", "\u{2009}", "\u{3000}"]
+
+// And what it has that doesn't show: a zero-width space, a soft hyphen, a word joiner and two marks
+// of direction.
+const unseen: List<Text> = ["", "\u{200b}", "\u{ad}", "\u{2060}", "\u{200e}", "\u{202c}"]
+
+// These words, with some of both kinds of thing around and between their letters.
+pub fn pasted(words: Str, seed: u32) -> Text {
+  var rng = random.new(seed), text = ""
+  for letter in " {words} ".chars {
+    text.add(unseen[rng.below(unseen.size)])
+    if letter == ' ' {
+      for _ in 0..=rng.below(2) { text.add(spaces[rng.below(spaces.size)]) }
+    } else {
+      text.add(if rng.below(2) == 0 { "{letter}" } else { unicode.upper("{letter}") })
+    }
+  }
+
+  text
+}
+
+// More that doesn't show: a byte-order mark, a Hangul filler, a variation selector, a tag, two
+// control codes, an annotation mark and a Braille blank.
+const rarer: List<Text> = [
+  "\u{feff}",
+  "\u{3164}",
+  "\u{fe0f}",
+  "\u{e0041}",
+  "\u{1}",
+  "\u{7f}",
+  "\u{fff9}",
+  "\u{2800}",
+]
+
+// Text that looks blank.
+pub fn nothing_seen(picks: [u8]) -> Text {
+  choices = spaces + unseen + rarer
+  picks.map(pick => choices[Int(pick) % choices.size]).join("")
 }

@@ -197,7 +197,9 @@ pub fn Plan.card_for(self, seen: Product) -> Product {
     product.id == seen.id and product.details.name == seen.details.name
   }
 
-  claim if succeeds { result.id == seen.id and any product in @products { identical(product, result) } }
+  claim if succeeds {
+    result.id == seen.id and any product in @products { identical(product, result) }
+  }
 
   card = @products[@position(seen.id)]
   if card.details.name != seen.details.name { fail Problem.changed }

@@ -1,8 +1,8 @@
 import ./contract { Tier }
-import ./helpers { day, deal, plan_of, supply }
+import ./helpers { day, deal, nothing_seen, plan_of, supply }
 import ./landing { Landing }
 import ./model { board_from }
-import ./name { named, nothing_seen }
+import ./name { named }
 
 fn three_products() -> Plan {
   plan_of(

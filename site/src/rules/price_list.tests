@@ -1,6 +1,5 @@
-import ./helpers { supply }
+import ./helpers { nothing_seen, supply }
 import ./model { board_from }
-import ./name { nothing_seen }
 
 fn advice(rows: Str) -> Text {
   _ = read("{headings.join(",")}\n{rows}") catch error { return "{error}" }

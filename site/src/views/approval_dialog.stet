@@ -106,12 +106,20 @@ view Recorded(product: Product, approval: Approval) {
       if @problem is some(text) {
         <p class="alert danger" role="alert">{text}</p>
       } else if @card?.approval != approval {
-        <p class="alert warning" role="status">"Another tab has changed this since you opened it."</p>
+        <p class="alert warning" role="status">
+          "Another tab has changed this since you opened it."
+        </p>
       } else if @card?.stage.needs_approval == true {
         <small class="muted">"Withdrawing it puts the product back on trial."</small>
       }
       <footer>
-        <button type="button" class="danger" on.click={withdraw() catch error { @problem = "{error}" }}>"Withdraw approval"</button>
+        <button
+          type="button"
+          class="danger"
+          on.click={withdraw() catch error { @problem = "{error}" }}
+        >
+          "Withdraw approval"
+        </button>
         <button autofocus>"Close"</button>
       </footer>
     </form>

@@ -13,8 +13,10 @@ pub view ProductDialog(product: Product?) {
   var problem: Text? = none
 
   live suppliers = session.plan.suppliers()
-  live voids_approval =
-    product is some(seen) and session.card_for(seen) is some(known) and @draft.value() is some(typed) and would_void(known, typed)
+  live voids_approval = product is some(seen)
+    and session.card_for(seen) is some(known)
+    and @draft.value() is some(typed)
+    and would_void(known, typed)
 
   fn save() {
     typed = @draft.value() else panic("a number that can't be read stops the form")

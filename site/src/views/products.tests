@@ -1,6 +1,9 @@
 import test_tabs { BrowserTab, css, open_tab }
-import ../clinic { open_clinic, pick, switch }
+import ../clinic { open_clinic, open_plan, pick, switch }
 import ../files { give_file, last_download }
+import ../rules/details { Details }
+import ../rules/helpers { pasted, plan_of, supply }
+import ../rules/name { named }
 import ../rules/price_list
 
 with test_tabs
@@ -32,7 +35,7 @@ fn entries(tab: BrowserTab, filter: Str) -> List<Text> {
 // Ticks or unticks an entry, and returns the products that are then listed.
 fn toggle(tab: BrowserTab, filter: Str, text: Str) -> List<Text> {
   tab.click(css("button[aria-label^='Filter by {filter}']"))
-  tab.click(css(entry, text: text))
+  tab.click(css(entry, showing: text))
   tab.press("escape")
   tab.texts(css("tbody b"))
 }
@@ -62,4 +65,29 @@ test "a filter has one entry for a name, and each product keeps its spelling" {
   exported = last_download(tab).replace("\"", "")
   expect exported.contains("Sutures,Surgery,4200,box,NORTHSTAR,")
   expect exported.contains("Drapes,SURGERY,")
+}
+
+test "each filter's entries are the names that differ, however they were pasted" {
+  set_time_limit(120s)
+
+  // These have 4, 3 and 2 products, which tells their entries apart.
+  names = [("Acme Medical", 4), ("Acme Médical", 3), ("Acme, Inc.", 2)]
+  var products = List<Details>()
+  for (name, count) in names {
+    for at in 0..count {
+      spelling = pasted(name, u32(products.size))
+      details = supply("{name} {at}", 1, 1, 1, category: spelling)
+      products.push(Details { ..details, supplier: named(spelling) })
+    }
+  }
+
+  tab = open_plan(plan_of(products, []))
+  tab.click("Products")
+  for filter in ["Supplier", "Category"] {
+    expect entries(tab, filter).size == names.size
+    for (name, count) in names {
+      expect toggle(tab, filter, " {count}") == List.filled_by(count, at => "{name} {at}")
+      expect toggle(tab, filter, " {count}").size == products.size
+    }
+  }
 }
