@@ -58,11 +58,13 @@ pub fn Name.matches(self, other: Name) -> Bool { @key == other.key }
 pub fn Name.alphabetical(self) -> (Text, Text) { (text_search.fold(@key), @key) }
 
 // One spelling of each name, in alphabetical order.
-pub fn distinct_texts(names: [Name]) -> List<Text> {
-  var spellings = Map<Text, Text>()
-  for name in names.sorted_by(name => name.key) { _ = spellings.get_or_insert(name.key, name.text) }
+pub fn distinct_names(names: [Name]) -> List<Name> {
+  var spellings = Map<Text, Name>()
+  for name in names.sorted_by(name => name.key) { _ = spellings.get_or_insert(name.key, name) }
   spellings.values()
 }
+
+pub fn distinct_texts(names: [Name]) -> List<Text> { distinct_names(names).map(name => name.text) }
 
 pub Name is StandIn {
   fn stand_in(self) -> Text { @text }

@@ -1,10 +1,12 @@
 // Every product in one table, to sort, search and filter.
 import fields
 import icons { Icon }
-import extra/data_table { DataTable }
+import locale
+import extra/data_table { Column, DataTable, FilterOption }
 import ../files
 import ../popups
 import ../rules/money { Cents, dollars }
+import ../rules/name { Name, distinct_names }
 import ../rules/outlook { Switch }
 import ../rules/product { Product }
 import ../session
@@ -15,10 +17,12 @@ data Row {
   id: Int,
   name: Text,
   category: Text,
+  category_key: Text,
   stage: Text,
   quantity: Int,
   unit: Text,
   supplier: Text,
+  supplier_key: Text,
   price: Cents,
   spend: Cents,
   new_supplier: Text?,
@@ -35,10 +39,12 @@ fn row_for(product: Product, switches: [Switch]) -> Row {
     id: product.id,
     name: product.name(),
     category: details.category.text,
+    category_key: details.category.key,
     stage: product.stage.label,
     quantity: details.quantity,
     unit: details.unit,
     supplier: details.supplier.text,
+    supplier_key: details.supplier.key,
     price: details.price.units,
     spend: details.yearly_spend(),
     new_supplier: details.offer?.supplier.text,
@@ -48,11 +54,20 @@ fn row_for(product: Product, switches: [Switch]) -> Row {
   }
 }
 
+// It filters by the names' keys, so that names which match are one entry, as they are to a
+// contract.
+fn name_column(field: Str, label: Str, names: [Name]) -> Column {
+  var options =
+    distinct_names(names).map(name => FilterOption { value: name.key, label: name.text })
+  locale.sort_by(edit options, option => option.label)
+  data_table.column("{field}_key", label, options: options, also_shows: [field])
+}
+
 live columns = [
   data_table.column("name", "Product", cell_class: "card-top"),
-  data_table.column("category", "Category", filter: true),
+  name_column("category", "Category", session.plan.products.map(it => it.details.category)),
   data_table.column("stage", "Stage", filter: true),
-  data_table.column("supplier", "Supplier", filter: true),
+  name_column("supplier", "Supplier", session.plan.products.map(it => it.details.supplier)),
   data_table.column("quantity", "Yearly quantity"),
   data_table.column("price", "Price", searchable: false),
   data_table.column("spend", "Yearly spending", searchable: false),
@@ -71,6 +86,8 @@ pub view Products() {
       view cell(row, field) {
         match field {
           "name" => <b>{row.name}</b>
+          "category_key" => "{row.category}"
+          "supplier_key" => "{row.supplier}"
           "quantity" => {
             "{row.quantity.with_commas()} " <small class="muted">{row.unit}</small>
           }

@@ -1,4 +1,4 @@
-import test_tabs { BrowserTab, css, open_tab }
+import test_tabs { BrowserTab, css, open_tab, wait }
 import ../clinic { open_clinic, open_plan, pick, switch }
 import ../files { give_file, last_download }
 import ../rules/details { Details }
@@ -32,7 +32,7 @@ fn entries(tab: BrowserTab, filter: Str) -> List<Text> {
   texts
 }
 
-// Ticks or unticks an entry, and returns the products that are then listed.
+// Ticks or unticks the entry that has this text, and returns the products that are then listed.
 fn toggle(tab: BrowserTab, filter: Str, text: Str) -> List<Text> {
   tab.click(css("button[aria-label^='Filter by {filter}']"))
   tab.click(css(entry, showing: text))
@@ -53,11 +53,11 @@ test "a filter has one entry for a name, and each product keeps its spelling" {
     "{price_list.headings.join(",")}\nDrapes,SURGERY,100,box,Cole,5.00,,,,",
   )
   expect entries(tab, "Supplier") == ["Cole 1", "Corvane 3", "Northstar 8", "Verano 1"]
-  shown = toggle(tab, "Supplier", "Northstar 8")
+  shown = toggle(tab, "Supplier", "Northstar")
   expect shown.size == 8 and shown.last() == "Sutures"
   expect tab.texts(css("tbody tr:last-child td"))[3] == "NORTHSTAR"
 
-  expect toggle(tab, "Supplier", "Northstar 8").size == 13
+  expect toggle(tab, "Supplier", "Northstar").size == 13
   expect entries(tab, "Category")
     == ["Apparel 2", "Gloves 2", "IV therapy 3", "Surgery 3", "Wound care 3"]
   expect tab.texts(css("tbody tr:first-child td"))[..2] == ["Drapes", "SURGERY"]
@@ -86,8 +86,27 @@ test "each filter's entries are the names that differ, however they were pasted"
   for filter in ["Supplier", "Category"] {
     expect entries(tab, filter).size == names.size
     for (name, count) in names {
-      expect toggle(tab, filter, " {count}") == List.filled_by(count, at => "{name} {at}")
-      expect toggle(tab, filter, " {count}").size == products.size
+      expect toggle(tab, filter, "{count}") == List.filled_by(count, at => "{name} {at}")
+      expect toggle(tab, filter, "{count}").size == products.size
     }
   }
+}
+
+test "an entry stays ticked when the spelling that it showed goes, and the search finds its name" {
+  tab = open_clinic()
+  tab.click("Products")
+  pick(tab, "Gloves", "Edit")
+  tab.type("Current supplier", "ACME")
+  tab.click("Save product")
+  pick(tab, "Packs", "Edit")
+  tab.type("Current supplier", "Cole")
+  tab.click("Save product")
+  expect toggle(tab, "Supplier", "ACME") == ["Gloves", "Pumps", "Tubes"]
+  pick(tab, "Gloves", "Remove")
+  expect tab.texts(css("tbody b")) == ["Pumps", "Tubes"]
+  expect toggle(tab, "Supplier", "Acme") == ["Packs", "Pumps", "Tubes"]
+
+  tab.type("Search", "COLE")
+  wait(1s)
+  expect tab.texts(css("tbody b")) == ["Packs"]
 }
