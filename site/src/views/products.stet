@@ -33,18 +33,23 @@ data Row {
 
 Row is fields.Fields
 
+// An older board's name may not show, and then its key is empty, which no filter would find.
+fn filter_key(name: Name) -> Text {
+  if name.key.is_empty() { "\u{200b}" } else { name.key }
+}
+
 fn row_for(product: Product, switches: [Switch]) -> Row {
   details = product.details
   Row {
     id: product.id,
     name: product.name(),
     category: details.category.text,
-    category_key: details.category.key,
+    category_key: filter_key(details.category),
     stage: product.stage.label,
     quantity: details.quantity,
     unit: details.unit,
     supplier: details.supplier.text,
-    supplier_key: details.supplier.key,
+    supplier_key: filter_key(details.supplier),
     price: details.price.units,
     spend: details.yearly_spend(),
     new_supplier: details.offer?.supplier.text,
@@ -58,7 +63,7 @@ fn row_for(product: Product, switches: [Switch]) -> Row {
 // contract.
 fn name_column(field: Str, label: Str, names: [Name]) -> Column {
   var options =
-    distinct_names(names).map(name => FilterOption { value: name.key, label: name.text })
+    distinct_names(names).map(name => FilterOption { value: filter_key(name), label: name.text })
   locale.sort_by(edit options, option => option.label)
   data_table.column("{field}_key", label, options: options, also_shows: [field])
 }

@@ -1,5 +1,6 @@
+import json
 import test_tabs { BrowserTab, css, open_tab, wait }
-import ../clinic { open_clinic, open_plan, pick, switch }
+import ../clinic { clinic, open_clinic, open_plan, pick, switch }
 import ../files { give_file, last_download }
 import ../rules/details { Details }
 import ../rules/helpers { pasted, plan_of, supply }
@@ -109,4 +110,11 @@ test "an entry stays ticked when the spelling that it showed goes, and the searc
   tab.type("Search", "COLE")
   wait(1s)
   expect tab.texts(css("tbody b")) == ["Packs"]
+}
+
+test "an older board's category that doesn't show has its entry" {
+  tab = open_clinic()
+  tab.store(:local, "plan", json.encode(clinic()).replace("Infusion", "\u{200b}"))
+  tab.click("Products")
+  expect toggle(tab, "Category", "2") == ["Pumps", "Tubes"]
 }
