@@ -77,3 +77,18 @@ test "a split can fill the board, and then another is refused" with test_tabs {
   expect alerts(tab) == ["A board holds up to 500 products."]
   expect tab.stored(:local, "plan") == saved
 }
+
+test "the largest board can be filtered, and a product edited" with test_tabs {
+  set_time_limit(180s)
+  tab = open_plan(largest_plan())
+  tab.click("Products")
+  tab.click("Filter by Category")
+  tab.click(css("label:has([type=checkbox])", showing: "Group 24"))
+  tab.press("escape")
+  expect tab.count(css("tbody tr")) == 20
+
+  pick(tab, "Item 24", "Edit")
+  tab.type("Category", "GROUP 0")
+  tab.click("Save product")
+  expect tab.count(css("tbody tr")) == 19
+}
