@@ -24,8 +24,30 @@ downloads a statement of the total, line by line.
 
 Beside the board are the thresholds that are lost, close, at risk or going, over the three years
 that the totals count, and the pairs of switches that only pay together. The last 100 changes can be
-undone, until the page is reloaded or another tab changes the board. If another tab edits what
-you're editing, your form is refused, and has to be opened again.
+undone, until the page is reloaded or another tab changes the board.
+
+## Forms and names
+
+A form saves all that you typed, or keeps it and says why it saved nothing.
+
+- A number or a date that can't be read stays in its field, whatever else you click, and saving is
+  refused with that field's advice. Picking a date from the chart or its button does replace it.
+- A tier that's wholly blank is ignored. So are a replacement's fields while its box is unticked.
+- If another tab edits what you're editing, your form is refused, and has to be opened again. So a
+  product's form never writes over a date or details that another tab set after it opened.
+- "Save date" and "Switch" are refused if another tab has changed that card's column or date. Changes
+  to other cards don't stop them, and nor does a new price or quantity.
+- If another tab renames or removes a product, its Edit, date and approval forms stay open, keep what
+  was typed, and refuse to save. The approval form does too if another tab records one first.
+- A dialog that shows an approval won't withdraw it after a rename or a removal, or once another tab
+  has withdrawn or replaced it.
+- A change that the other tab has undone stops nothing. A form that you've closed stays closed.
+- A name that's only invisible marks and spaces counts as a blank, wherever it's typed or imported,
+  and so does any such cell of a CSV file. So no approval can be recorded without a name that shows.
+- A board that was saved with such a name still opens, with the same total and approvals. The name
+  counts as a blank when its own form is next saved.
+- Under Products, the Supplier and Category filters have one entry for names that match, under one of
+  their spellings. Each product keeps the spelling that was typed.
 
 ## Splitting a product
 
@@ -102,6 +124,8 @@ is right, but not that one always comes. Three things are only tested throughout
 - Proved: every approved or switched product has an approval for the product, supplier and item that
   are on its card now, and no switch is dated before its approval. An approved product is never
   refused a switch from that day on.
+- Proved: no approval is recorded unless its approver's name shows. Which characters count as
+  invisible is only tested, and a saved board may already have an approval without such a name.
 - Proved: within a board, only recording an approval adds one, and only moving or redating a card
   makes a switch. An import never approves, switches or redates anything. It only changes the cards
   that it names, and only withdraws an approval if the replacement has changed. That it does take in
@@ -119,8 +143,12 @@ is right, but not that one always comes. Three things are only tested throughout
   card as it was, and changing a contract leaves them all.
 - Proved: removing a contract removes that one, and leaves the others as they were.
 - Proved: an edit of a product, a contract, or the board's name and year never writes over anything
-  but what its form began with. This doesn't cover the date form, which can write over a date that
-  another tab has just set.
+  but what its form began with.
+- Proved: the date form only saves if its card has the name, column and date that the form began
+  with. It then gives that card its date, and leaves every other as it was. A change to another card
+  never stops it.
+- Only tested: that a form stays open with its text, the reason that it gives, and that an approval
+  is refused after a rename.
 
 **A split keeps the whole quantity and switching cost, and changes no other card.**
 - Proved: the two cards' quantities and switching costs add up exactly to what the one card had. The
@@ -221,6 +249,13 @@ and the largest board.
 - A tie between plans compares names a character at a time, so "Item 10" comes before "Item 2". An
   accented letter sorts with its plain one. Two cards of one name, which only a hand-edited or very
   old file can have, go in the order that they were added.
+- An imported row replaces all of a product's details. Four blank offer cells remove its offer, and
+  any trial, approval or switch. A row from before a split restores the old card's whole quantity.
+- A card that's moved out of Switched and back is offered today's date, if its own has passed.
+- If a browser's language has a decimal comma, numbers may have to be typed without thousands
+  separators.
+- If the browser's storage is full, a form's change is made in that tab alone, and a notice says that
+  it couldn't be saved. Save the board to a file before you reload.
 - An export writes codes such as 007 and 3-4 as they are, and a spreadsheet may turn them into a
   number or a date. Imported again, such a product would be added twice, and such a replacement
   would lose its approval.
