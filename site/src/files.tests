@@ -84,3 +84,15 @@ test "the statement shows every line of the total" {
     "True saving | Clinic | 2027-03-01 to 2028-02-29 | -500.00",
   ]
 }
+
+test "a file that isn't UTF-8 is refused, and leaves nothing to undo" {
+  tab = open_tab("/")
+  tab.click("Products")
+  tab.click("Import CSV")
+  sheet = concat(["{price_list.headings.join(",")}\nCr", [u8(0xe8)], "me,Skin,1,,Cole,5,,,,"])
+  tab.add_file("prices.csv", "text/csv", sheet)
+  tab.drop_files(css(".drop-zone"), ["prices.csv"])
+  expect alerts(tab) == ["That file isn't UTF-8 text. From Excel, save a sheet as “CSV UTF-8”."]
+  tab.click("Cancel")
+  expect tab.is_disabled("Undo")
+}

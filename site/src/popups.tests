@@ -174,3 +174,30 @@ test "a date form's figures follow the board, and go with its product" {
   tab.store(:local, "plan", json.encode(plan))
   expect tab.count(css("dialog :is(.span, figure)")) == 0 and tab.is_visible("Save date")
 }
+
+test "a form that was refused is accepted once the other tab has undone its change" {
+  (tab, other) = (open_tab("/"), open_tab("/"))
+  pick(tab, "Saline flushes", "Edit")
+  tab.type("New price per unit ($)", "9.00")
+  pick(other, "Saline flushes", "Remove")
+  tab.click("Save product")
+  expect alerts(tab) == [gone]
+
+  other.click("Undo")
+  tab.click("Save product")
+  expect tab.count(css("dialog")) == 0 and tab.texts(css("#product-2 .signed")) == ["+$18,599.90"]
+}
+
+test "a contract's form is kept, and refused, if another tab removes the contract" {
+  (tab, other) = (open_tab("/"), open_tab("/"))
+  tab.click("Contracts")
+  tab.click("Edit Corvane IV loyalty")
+  tab.type("Rebate 2", "7")
+  other.click("Contracts")
+  other.click("Remove Corvane IV loyalty")
+  tab.click("Save contract")
+  expect alerts(tab) == [gone] and tab.value("Rebate 2") == "7"
+  for each_tab in [tab, other] {
+    expect each_tab.texts(css(".contract h2")) == ["Northstar portfolio", "Verano wound care"]
+  }
+}

@@ -226,3 +226,14 @@ test "nothing is switched if another tab has just changed the board" {
   wait(100ms)
   expect tab.is_visible("The plan is to switch nothing more.")
 }
+
+test "a plan's switches can't be made while the next plan is being worked out" {
+  tab = planning(open_tab("/"))
+  choose(tab, "Cards", "Approved only")
+  choose(tab, "Choice for Exam gloves", "Include")
+  tab.type("At most", "1")
+  expect tab.is_visible("Working it out…") and tab.is_disabled("Make these switches")
+  wait(100ms)
+  expect not tab.is_visible("Working it out…") and tab.is_enabled("Make these switches")
+  expect picked(tab) == ["Exam gloves"] and figures(tab)[..2] == ["−$568.67", "+$24,953.43"]
+}

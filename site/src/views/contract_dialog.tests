@@ -120,3 +120,19 @@ test "a tier that can't be read is kept when another is added, and stops the sav
   expect tab.texts(css("#product-9 :is(.signed, .loses)"))
     == ["−$38,146.22", "Loses the 4.5% tier of Northstar portfolio"]
 }
+
+test "a refused threshold keeps its text and its advice when the tier above it is removed" {
+  tab = open_tab("/")
+  tab.click("Contracts")
+  tab.click("Edit Northstar portfolio")
+  expect save(tab, [("Threshold 2", "$2,100,000")]) == [threshold_advice(:spend)]
+  tab.click("Remove tier 1")
+  expect tab.value("Threshold 1") == "$2,100,000" and alerts(tab) == [threshold_advice(:spend)]
+  expect save(tab, []) == [threshold_advice(:spend)] and tab.is_focused("Threshold 1")
+
+  tab.type("Threshold 1", "2,100,000")
+  expect alerts(tab).is_empty() and save(tab, []).is_empty()
+  expect tab.texts(css(".contract:first-child .tiers li")) == ["4% from $2,100,000"]
+  tab.click("Board")
+  expect tab.texts(css("#product-9 .signed")) == ["−$55,770.75"]
+}

@@ -1,5 +1,5 @@
-import test_tabs { BrowserTab, css }
-import ../clinic { from_file_menu, open_plan, totals, ward }
+import test_tabs { BrowserTab, css, open_tab }
+import ../clinic { alerts, from_file_menu, open_plan, totals, ward }
 import ../rules/helpers { day }
 
 with test_tabs
@@ -42,4 +42,14 @@ test "an empty board has nothing to count again" {
   tab = open_plan(plan)
   from_file_menu(tab, "Start an empty board…")
   expect notes_for(tab, "2028-03-01").is_empty()
+}
+
+test "a year before 1900 or after 2999 is refused, and leaves nothing to undo" {
+  tab = open_tab("/")
+  from_file_menu(tab, "Name and contract year…")
+  tab.type("Contract year starts", each("1899-12-31", "3000-01-01"))
+  tab.click("Save")
+  expect alerts(tab) == ["That date's year looks wrong."]
+  tab.click("Cancel")
+  expect tab.is_disabled("Undo")
 }

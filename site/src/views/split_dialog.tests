@@ -186,3 +186,27 @@ test "when two tabs split one card, only the first split is made" {
     == ["Another tab has changed this since you opened it. Cancel, and open it again."]
   expect cards(other, "staying") == ["Pumps", "Pumps West", "Tubes", "Packs"]
 }
+
+test "what's split off an approved card goes on trial, and the total stays" {
+  tab = open_tab("/")
+  pick(tab, "Exam gloves", "Split")
+  expect tab.texts(css("dialog .warning"))
+    == ["The approval stays with the old card. The new one goes under On trial, and needs its own."]
+
+  submit(tab, "Exam gloves East", "13,000")
+  expect cards(tab, "on_trial").has("Exam gloves East")
+  expect cards(tab, "approved") == ["Exam gloves", "Film dressings"]
+  expect totals(tab)[0] == "+$25,766.80"
+}
+
+test "a quantity that can't be read is refused first, and that's said until the next try" {
+  tab = open_tab("/")
+  pick(tab, "Saline flushes", "Split")
+  submit(tab, "", "half")
+  reason = "The quantity must be a whole number from 1 to 13,999, so that each card has at least 1."
+  expect alerts(tab) == [reason] and tab.is_focused(quantity_field)
+  tab.type(quantity_field, "100")
+  expect alerts(tab) == [reason]
+  tab.click("Split product")
+  expect alerts(tab) == ["Give the new card a name."]
+}

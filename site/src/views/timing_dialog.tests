@@ -194,3 +194,18 @@ test "a form is refused if just the column or just the date has changed, though 
   expect tab.value("Date of the switch") == "2027-05-01"
   expect tab.stored(:local, "plan") == json.encode(plan)
 }
+
+test "the year's last day moves some units, and the next day only bears the switching cost" {
+  tab = open_tab("/")
+  tab.click("Change the date for Exam gloves")
+  for (on, this_year, three_years, is_after) in [
+    ("2028-02-29", "−$6,412.81", "−$38,824.31", false),
+    ("2028-03-01", "−$6,500.00", "−$38,911.50", true),
+  ] {
+    tab.type("Date of the switch", on)
+    expect tab.texts(css(".span .signed")) == [this_year, three_years]
+    expect tab.texts(css("dialog .flag")) == ["Loses the 4% tier of Northstar portfolio next year"]
+    expect tab.is_visible("That's after this contract year, which still bears the switching cost.")
+      == is_after
+  }
+}
