@@ -85,6 +85,17 @@ pub fn plan_of(products: [Details], contracts: [Contract]) -> Plan {
   plan
 }
 
+// Acme sells $10,000 in all, and pays 5% on $8,000 or more.
+pub fn hospital() -> Plan {
+  plan_of(
+    [
+      supply("Gloves", 300, 10, 9), supply("Masks", 170, 10, 9), supply("Caps", 50, 10, 9),
+      supply("Gowns", 480, 10, 9),
+    ],
+    [deal("Acme", [Tier { threshold: 8000, rate: 5 }])],
+  )
+}
+
 // What pasted text has between its words: a space, a tab, a line break, and the no-break, narrow,
 // thin and ideographic spaces.
 const spaces: List<Text> = [" ", "\t", "\n", "\u{a0}", "\u{202f}", "\u{2009}", "\u{3000}"]

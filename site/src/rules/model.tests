@@ -5,7 +5,9 @@ import time { Date }
 import ./brief { Brief, Goal, Scope, Wish }
 import ./contract { Basis, Contract, Tier }
 import ./details { Details, Offer }
-import ./helpers { approval_of, day, first_day }
+import ./drop { Drop }
+import ./helpers { approval_of, day, deal, first_day }
+import ./horizon { When }
 import ./money { Amount, Percent, Usd }
 import ./name { Name, named }
 import ./plan { Plan }
@@ -187,6 +189,17 @@ pub fn model_rebates(plan: Plan, dates: Dates, year: Int = 0) -> List<Int> {
 // A contract's rate falling in one of the years, and how much less it pays.
 pub data Fall { contract: Contract, year: Int, from: Int, to: Int, cost: Int }
 
+// Puts a drop that the rules found in that form, so that the two can be compared.
+pub fn as_fall(drop: Drop, when: When) -> Fall {
+  Fall {
+    contract: drop.contract,
+    year: Int(when),
+    from: drop.from.units,
+    to: drop.to.units,
+    cost: drop.cost,
+  }
+}
+
 // Each rate that's lower with the second set of switches than with the first.
 pub fn model_falls(plan: Plan, from: Dates, to: Dates, year: Int) -> List<Fall> {
   (before, after) = (invoices(plan, from, year), invoices(plan, to, year))
@@ -345,4 +358,14 @@ pub fn model_best(plan: Plan, brief: Brief) -> List<Int>? {
 
 pub fn toggled(set: [Int], id: Int) -> List<Int> {
   if set.has(id) { set.filter(it => it != id) } else { set + [id] }
+}
+
+// A share with a tier every five points, so that most boards are close to one.
+pub fn ladder() -> Contract {
+  tiers = List.filled_by(19, at => {
+    level = Percent.of(Usd.units(5_00 * (at + 1))) else panic("that's in range")
+    Tier { threshold: level, rate: level }
+  })
+
+  deal("Acme", tiers, basis: :share, category: "Gloves")
 }

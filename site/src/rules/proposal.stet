@@ -3,6 +3,7 @@ import time { Date }
 import ./brief { Brief, Goal }
 import ./choice { Choice }
 import ./horizon { Horizon }
+import ./losses { Loss, are_losses, tiers_lost_with }
 import ./money { Cents }
 import ./outlook { three_year_saving, three_years_with }
 import ./plan { Plan, Problem }
@@ -13,7 +14,6 @@ import ./search {
   picked_ids,
 }
 import ./truth
-import ./warnings { Loss, are_losses, tiers_lost_with }
 import ./year { Year }
 
 pub type Proposal {

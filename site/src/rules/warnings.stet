@@ -1,233 +1,21 @@
 // Thresholds that have been lost, or are about to be.
 import time { Date }
 import ./choice { Choice }
+import ./close_call { CloseCall }
 import ./contract { Contract, Tally, Tier }
+import ./drop { Drop, drop_between, rate_on }
 import ./horizon { Horizon, When }
-import ./money { Cents, Percent, hundred_percent }
+import ./money { Cents, hundred_percent }
 import ./outlook {
-  Outlook, Switch, added_counted, added_rebated, added_whole, one_switch, switch_differs,
-  tally_ahead, unchanged,
+  Outlook, Switch, added_counted, added_rebated, added_whole, switch_differs, tally_ahead,
+  unchanged,
 }
 import ./product { Product }
-import ./saving { Books, rebate_on }
+import ./saving { rebate_on }
 import ./truth
 import ./year { Year }
 
 part proofs/warnings
-
-// A contract's rate before and after some change, and how much less it then pays.
-pub data Drop { contract: Contract, from: Percent, to: Percent, cost: Cents }
-
-// The rate really falls from one board and year to the other, and these are the figures.
-spec fn Drop.is_between(
-  self,
-  contract: Contract,
-  before: [Choice],
-  year: Year,
-  after: [Choice],
-  later: Year,
-) -> Bool {
-  identical(@contract, contract)
-    and @to < @from
-    and @from.units == truth.rate(contract, before, year)
-    and @to.units == truth.rate(contract, after, later)
-    and @cost == truth.rebate(contract, before, year) - truth.rebate(contract, after, later)
-}
-
-fn drop_between(contract: Contract, before: Tally, after: Tally) -> Drop? {
-  claim (result is not none) == (contract.rate(after) < contract.rate(before))
-  claim (result is not none) == (rate_on(contract, after) < rate_on(contract, before))
-  claim if result is some(drop) { drop.is_from(contract, before, after) }
-
-  (from, to) = (contract.rate(before), contract.rate(after))
-  if to >= from { return none }
-  Drop { contract, from, to, cost: contract.rebate(before) - contract.rebate(after) }
-}
-
-// The contracts whose rates are lower with this switch than without it.
-fn drops_caused(outlook: Outlook, switch: Switch) -> List<Drop> {
-  spec year = outlook.year
-  spec without = truth.board_with(outlook.products, switch.product.id, none)
-  spec with_it = truth.board_with(outlook.products, switch.product.id, switch.on)
-  claim if outlook.has_priced(switch) {
-    every contract in outlook.contracts {
-      if truth.rate(contract, with_it, year) < truth.rate(contract, without, year) {
-        any drop in result { drop.is_between(contract, without, year, with_it, year) }
-      }
-    }
-  }
-
-  claim if outlook.has_priced(switch) {
-    every drop in result { drop.is_between(drop.contract, without, year, with_it, year) }
-  }
-
-  (before, after) = (switch.without, switch.books_with())
-  prove if outlook.has_priced(switch) { after.are_for(with_it, outlook.contracts, year) } by {
-    one_switch(outlook, switch.product, switch.on, switch.change, before, after)
-  }
-
-  drops_between(outlook.contracts, before, after)
-}
-
-fn drops_between(contracts: [Contract], before: Books, after: Books) -> List<Drop> {
-  require before.tallies.size >= contracts.size and after.tallies.size >= contracts.size
-  claim every drop in result {
-    any at, contract in contracts {
-      drop.is_from(contract, before.tallies[at], after.tallies[at])
-    }
-  }
-
-  claim every at, contract in contracts {
-    (was, now) = (before.tallies[at], after.tallies[at])
-    if rate_on(contract, now) < rate_on(contract, was) {
-      any drop in result { drop.is_from(contract, was, now) }
-    }
-  }
-
-  var drops = List<Drop>()
-  for at, contract in contracts {
-    if drop_between(contract, before.tallies[at], after.tallies[at]) is some(drop) {
-      drops.push(drop)
-    }
-  }
-
-  drops
-}
-
-// A tier that a switch or a set of them loses, and the year in which it does.
-pub data Loss { when: When, drop: Drop }
-
-// What a card and its date dialog flag. A later year's loss is left out if an earlier one for that
-// contract falls as low.
-pub fn tiers_lost(horizon: Horizon, product: Product, on: Date) -> List<Loss> {
-  spec without = truth.board_with(horizon.this_year.products, product.id, none)
-  spec with_it = truth.board_with(horizon.this_year.products, product.id, on)
-  claim if horizon.this_year.has(product) { are_real(result, horizon, without, with_it) }
-
-  // A rate never falls before a flag says so, or further than one says.
-  claim if horizon.this_year.has(product) {
-    every when: When { cover_losses(result, horizon, when, without, with_it) }
-  }
-
-  claim has_no_repeats(result)
-
-  var losses = List<Loss>()
-  for years_done, when in When.all {
-    invariant if horizon.this_year.has(product) { are_real(losses, horizon, without, with_it) }
-    invariant if horizon.this_year.has(product) {
-      every done: When {
-        if done.offset < years_done { cover_losses(losses, horizon, done, without, with_it) }
-      }
-    }
-
-    outlook = horizon.outlook(when)
-    drops = drops_caused(outlook, outlook.switch(product, on))
-    losses = with_losses(losses, drops, when)
-  }
-
-  losses
-}
-
-// The same flags, for going from the board as it stands to another.
-pub fn tiers_lost_with(horizon: Horizon, board: [Choice]) -> List<Loss> {
-  spec now = truth.board(horizon.this_year.products)
-  claim are_losses(result, horizon, now, board)
-
-  var losses = List<Loss>()
-  for years_done, when in When.all {
-    invariant are_real(losses, horizon, now, board)
-    invariant every done: When {
-      if done.offset < years_done { cover_losses(losses, horizon, done, now, board) }
-    }
-
-    outlook = horizon.outlook(when)
-    losses = with_losses(losses, drops_with(outlook, board), when)
-  }
-
-  losses
-}
-
-fn drops_with(outlook: Outlook, board: [Choice]) -> List<Drop> {
-  spec year = outlook.year
-  spec now = truth.board(outlook.products)
-  claim every drop in result { drop.is_between(drop.contract, now, year, board, year) }
-  claim every contract in outlook.contracts {
-    if truth.rate(contract, board, year) < truth.rate(contract, now, year) {
-      any drop in result { drop.is_between(contract, now, year, board, year) }
-    }
-  }
-
-  drops_between(outlook.contracts, outlook.now, Books.of(board, outlook.contracts, outlook.year))
-}
-
-// Adds a later year's drops, but for those that say nothing new.
-fn with_losses(earlier: [Loss], drops: [Drop], when: When) -> List<Loss> {
-  proved require has_no_repeats(earlier) and every it in earlier { it.when.offset < when.offset }
-  claim has_no_repeats(result)
-  claim every loss in earlier {
-    any it in result { identical(it, loss) }
-  }
-
-  claim every loss in result {
-    (any it in earlier { identical(it, loss) })
-      or loss.when == when and any drop in drops { identical(drop, loss.drop) }
-  }
-
-  claim every drop in drops {
-    any it in result {
-      it.drop.contract == drop.contract and it.when.offset <= when.offset and it.drop.to <= drop.to
-    }
-  }
-
-  earlier
-    + drops
-      .filter(
-        drop => not earlier.any(it => it.drop.contract == drop.contract and it.drop.to <= drop.to)
-      )
-      .map(drop => Loss { when, drop })
-}
-
-// Every flag is true, no fall lacks one, and none repeats another.
-pub spec fn are_losses(losses: [Loss], horizon: Horizon, from: [Choice], to: [Choice]) -> Bool {
-  are_real(losses, horizon, from, to)
-    and (every when: When { cover_losses(losses, horizon, when, from, to) })
-    and has_no_repeats(losses)
-}
-
-spec fn are_real(losses: [Loss], horizon: Horizon, without: [Choice], with_it: [Choice]) -> Bool {
-  every loss in losses {
-    year = horizon.outlook(loss.when).year
-    loss.drop.is_between(loss.drop.contract, without, year, with_it, year)
-  }
-}
-
-spec fn cover_losses(
-  losses: [Loss],
-  horizon: Horizon,
-  when: When,
-  without: [Choice],
-  with_it: [Choice],
-) -> Bool {
-  year = horizon.outlook(when).year
-  every contract in horizon.this_year.contracts {
-    rate = truth.rate(contract, with_it, year)
-    if rate < truth.rate(contract, without, year) {
-      any it in losses {
-        it.drop.contract == contract and it.when.offset <= when.offset and it.drop.to.units <= rate
-      }
-    }
-  }
-}
-
-spec fn has_no_repeats(losses: [Loss]) -> Bool {
-  every loss in losses {
-    every earlier in losses {
-      if earlier.when.offset < loss.when.offset and earlier.drop.contract == loss.drop.contract {
-        loss.drop.to < earlier.drop.to
-      }
-    }
-  }
-}
 
 pub type Cause =
   | lost  // By the switches that have been made.
@@ -240,9 +28,6 @@ pub type Cause =
   | thin_margin(room: Cents)  // If this much more spending moves.
 
 pub data Warning { cause: Cause, drop: Drop }
-
-// A threshold is close when less than a twentieth of the spending that meets it is spare.
-const close_fraction = 20
 
 // What a warning says is so.
 spec fn Warning.is_true(self, contract: Contract, horizon: Horizon, today: Date) -> Bool {
@@ -304,16 +89,6 @@ spec fn are_names_of(names: [Text], products: [Product], dropped: [Int]) -> Bool
         truth.goes_ahead(it, dropped) and it.details.name.text == name
       }
     }
-}
-
-// The rate is kept if `room` goes to a rival, and falls with one cent more.
-spec fn Drop.is_close(self, room: Cents, contract: Contract, ours: Int, everyone: Int) -> Bool {
-  identical(@contract, contract)
-    and 0 <= room * 20 < ours
-    and @from.units == truth.rate_at(contract, ours, everyone)
-    and @from.units == truth.rate_at(contract, ours - room, everyone)
-    and @to.units == truth.rate_at(contract, ours - room - 1, everyone)
-    and @to < @from
 }
 
 // The contract has a warning if its rate has fallen, falls in a later year, or would fall if a
@@ -496,8 +271,8 @@ fn warnings_for(at: Size, horizon: Horizon, risks: [Warning]) -> List<Warning> {
   warnings.extend(risks)
   if drop_between(contract, now, next) is some(drop) {
     warnings.push(Warning { cause: :next_year, drop })
-  } else if risks.is_empty() and thin_margin(contract, now) is some(warning) {
-    warnings.push(warning)
+  } else if risks.is_empty() and CloseCall.of(contract, now) is some(call) {
+    warnings.push(Warning { cause: :thin_margin(call.room), drop: call.drop })
   }
 
   if drop_between(contract, next, last) is some(drop) {
@@ -644,43 +419,4 @@ fn worst_group(
   }
 
   worst
-}
-
-// The thresholds that this switch would leave only just met, by taking spending from their supplier
-// or by thinning a share. Yearly quantities are estimates, so a date that's best on paper may be
-// one to keep clear of.
-pub fn close_calls(switch: Switch, contracts: [Contract]) -> List<Warning> {
-  books = switch.books_with()
-  var warnings = List<Warning>()
-  for at, contract in contracts {
-    (before, after) = (switch.without.tallies[at], books.tallies[at])
-    if after.counted >= before.counted and not is_thinner(contract, before, after) { continue }
-    if thin_margin(contract, after) is some(warning) { warnings.push(warning) }
-  }
-
-  warnings
-}
-
-// The same tier is met, with less to spare.
-fn is_thinner(contract: Contract, before: Tally, after: Tally) -> Bool {
-  tier = contract.tier(after) else return false
-  contract.tier(before) == tier and contract.room(tier, after) < contract.room(tier, before)
-}
-
-fn thin_margin(contract: Contract, now: Tally) -> Warning? {
-  spec moved = now.counted.ceil_div(20)
-  claim if result is some(warning) {
-    warning.cause is :thin_margin(room)
-      and warning.drop.is_close(room, contract, now.counted, now.whole)
-  }
-
-  claim if now.counted > 0
-      and truth.rate_at(contract, now.counted - moved, now.whole) < rate_on(contract, now) {
-    result is not none
-  }
-
-  room = contract.room(try contract.tier(now), now)
-  if room * close_fraction >= now.counted { return none }
-  just_under = Tally { ..now, counted: now.counted - room - 1, rebated: now.rebated - room - 1 }
-  Warning { cause: :thin_margin(room), drop: try drop_between(contract, now, just_under) }
 }

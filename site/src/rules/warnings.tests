@@ -2,12 +2,11 @@ import json
 import time
 import ./contract { Tier }
 import ./details { Details, Offer }
-import ./helpers { day, deal, plan_of, supply }
+import ./helpers { day, deal, hospital, plan_of, supply }
 import ./model {
-  Fall, board_from, dates_of, model_falls, model_losses, model_rates, model_rebates, model_spare,
+  as_fall, board_from, dates_of, ladder, model_falls, model_losses, model_rates, model_spare,
   model_spending, model_today, with_only,
 }
-import ./money { Usd }
 import ./name { named }
 import ./plan { Plan }
 
@@ -17,17 +16,6 @@ fn warnings_of(plan: Plan, today: time.Date) -> List<Warning> {
 
 fn causes(plan: Plan) -> List<(Cause, Cents)> {
   warnings_of(plan, day("2027-01-01")).map(warning => (warning.cause, warning.drop.cost))
-}
-
-// Acme sells $10,000 in all, and pays 5% on $8,000 or more.
-fn hospital() -> Plan {
-  plan_of(
-    [
-      supply("Gloves", 300, 10, 9), supply("Masks", 170, 10, 9), supply("Caps", 50, 10, 9),
-      supply("Gowns", 480, 10, 9),
-    ],
-    [deal("Acme", [Tier { threshold: 8000, rate: 5 }])],
-  )
 }
 
 test "a threshold is threatened by a trial, and then lost by its switch" {
@@ -115,89 +103,6 @@ test "a thin margin is pointed out with nothing in progress" {
   var plan = hospital()
   plan.move(2, :switched, day("2027-01-01"))
   expect causes(plan) == [(:thin_margin(300_00), 415_00)]
-}
-
-test "a date isn't a close call for a threshold that the switch leaves alone" {
-  var plan = hospital()
-  plan.put_contract(Contract {
-    ..deal("Acme", [Tier { threshold: 990, rate: 5 }], category: "Surgery"),
-    name: named("Packs"),
-  })
-
-  _ = plan.add(supply("Packs", 100, 10, 9, category: "Surgery"), day("2027-01-01"))
-  outlook = Outlook.of(plan)
-
-  // The gloves leave Acme exactly $8,000. The packs are close too, but not for this reason.
-  calls = close_calls(outlook.switch(plan.products[0], day("2027-01-01")), plan.contracts)
-  expect calls.map(it => (it.cause, it.drop.cost)) == [(:thin_margin(0), 400_00)]
-}
-
-fn as_fall(drop: Drop, when: When) -> Fall {
-  Fall {
-    contract: drop.contract,
-    year: Int(when),
-    from: drop.from.units,
-    to: drop.to.units,
-    cost: drop.cost,
-  }
-}
-
-test "each switch's flags are the model's, in all three years" {
-  set_time_limit(120s)
-  var seen = [0, 0, 0]
-  for seed in 0..500 {
-    plan = board_from(u32(seed))
-    horizon = Horizon.of(plan)
-    for switch in horizon.this_year.switches(model_today()) {
-      ids = [switch.product.id]
-      losses = tiers_lost(horizon, switch.product, switch.on)
-      expect losses.map(it => as_fall(it.drop, it.when))
-        == model_losses(plan, with_only(plan, [], ids), with_only(plan, ids, ids))
-      for loss in losses { seen[Int(loss.when)] += 1 }
-    }
-  }
-
-  expect seen.all(count => count >= 30)
-}
-
-// A share with a tier every five points, so that most boards are close to one.
-fn ladder() -> Contract {
-  tiers = List.filled_by(19, at => {
-    level = Percent.of(Usd.units(5_00 * (at + 1))) else panic("that's in range")
-    Tier { threshold: level, rate: level }
-  })
-
-  deal("Acme", tiers, basis: :share, category: "Gloves")
-}
-
-test "the close calls are the model's" {
-  set_time_limit(120s)
-  var thinned_shares = 0
-  for seed in 0..1000 {
-    var plan = board_from(u32(seed))
-    plan.put_contract(ladder())
-    for switch in Outlook.of(plan).switches(model_today()) {
-      ids = [switch.product.id]
-      (without, with_it) = (with_only(plan, [], ids), with_only(plan, ids, ids))
-      (before, after) = (model_rates(plan, without), model_rates(plan, with_it))
-      var calls = List<(Contract, Int, Cause)>()
-      for at, contract in plan.contracts {
-        (spending, spare) =
-          (model_spending(plan, with_it, contract), model_spare(plan, with_it, contract))
-        if spare * 100 >= spending * 5 { continue }
-        takes_spending = spending < model_spending(plan, without, contract)
-        thins = before[at] == after[at] and spare < model_spare(plan, without, contract)
-        if takes_spending or thins { calls.push((contract, after[at], :thin_margin(spare))) }
-        if thins and not takes_spending { thinned_shares += 1 }
-      }
-
-      expect close_calls(switch, plan.contracts)
-          .map(it => (it.drop.contract, it.drop.from.units, it.cause))
-        == calls
-    }
-  }
-
-  expect thinned_shares >= 30
 }
 
 test "a warning is given just when the model's rate falls" (seed: u32) {

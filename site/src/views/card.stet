@@ -5,10 +5,10 @@ import widgets/toasts
 import ../moves
 import ../popups
 import ../rules/landing { Landing }
+import ../rules/losses { tiers_lost }
 import ../rules/money { dollars }
 import ../rules/outlook { Switch }
 import ../rules/product { Product, Stage }
-import ../rules/warnings { tiers_lost }
 import ../session
 import ./figures { LostTiers, Parts, Signed }
 import ./words { some_of }

@@ -1,8 +1,8 @@
 // The small pieces that show money.
 import icons { Icon }
+import ../rules/losses { Loss }
 import ../rules/money { Cents, percent, signed }
 import ../rules/saving { Saving }
-import ../rules/warnings { Loss }
 import ./words { in_year }
 
 pub view Signed(amount: Cents) {

@@ -3,12 +3,13 @@ import icons { Icon }
 import locale
 import time { Date }
 import ../popups
+import ../rules/close_call { close_calls }
 import ../rules/landing { Landing, save_date }
+import ../rules/losses { tiers_lost }
 import ../rules/mistake { Mistake }
 import ../rules/money { dollars, percent }
 import ../rules/product { Product }
 import ../rules/timing { best_from, options }
-import ../rules/warnings { close_calls, tiers_lost }
 import ../session
 import ./figures { LostTiers, Span }
 import ./form { DateInput, FormDialog }
@@ -82,11 +83,10 @@ view Consequences(product: Product, day: Date) {
     <Span title="Three years in all" saving={@three_years}/>
   </div>
   <LostTiers losses={@losses.filter(it => it.when == :this_year)}/>
-  for at, warning in close_calls(@this_year, session.plan.contracts) key at {
-    :thin_margin(room) = warning.cause else continue
+  for at, call in close_calls(@this_year, session.plan.contracts) key at {
     <p class="flag close">
       <Icon name={icons.gauge}/>
-      "Keeps the {percent(warning.drop.from.units)} tier of {warning.drop.contract.name.text} with only {dollars(room)} to spare"
+      "Keeps the {percent(call.drop.from.units)} tier of {call.drop.contract.name.text} with only {dollars(call.room)} to spare"
     </p>
   }
   <LostTiers losses={@losses.filter(it => it.when != :this_year)}/>

@@ -1,17 +1,5 @@
 part of warnings
 
-spec fn rate_on(contract: Contract, tally: Tally) -> Int {
-  truth.rate_at(contract, tally.counted, tally.whole)
-}
-
-spec fn Drop.is_from(self, contract: Contract, before: Tally, after: Tally) -> Bool {
-  identical(@contract, contract)
-    and @to < @from
-    and @from.units == rate_on(contract, before)
-    and @to.units == rate_on(contract, after)
-    and @cost == rebate_on(contract, before) - rebate_on(contract, after)
-}
-
 spec fn Warning.is_group(
   self,
   contract: Contract,
