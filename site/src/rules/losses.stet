@@ -4,7 +4,7 @@ import ./choice { Choice }
 import ./contract { Contract }
 import ./drop { Drop, drop_between, rate_on }
 import ./horizon { Horizon, When }
-import ./outlook { Outlook, Switch, one_switch }
+import ./outlook { Outlook, one_switch }
 import ./product { Product }
 import ./saving { Books }
 import ./truth
@@ -14,92 +14,81 @@ part specs/losses
 // A tier that a switch or a set of them loses, and the year in which it does.
 pub data Loss { when: When, drop: Drop }
 
-// What a card and its date dialog flag. A later year's loss is left out if an earlier one for that
-// contract falls as low.
+// One year's books, before some switches and after them.
+data Shift { before: Books, after: Books }
+
+// What a card and its date form flag.
 pub fn tiers_lost(horizon: Horizon, product: Product, on: Date) -> List<Loss> {
   spec without = truth.board_with(horizon.this_year.products, product.id, none)
   spec with_it = truth.board_with(horizon.this_year.products, product.id, on)
-  claim if horizon.this_year.has(product) { are_real(result, horizon, without, with_it) }
-
-  // A rate never falls before a flag says so, or further than one says.
-  claim if horizon.this_year.has(product) {
-    every when: When { cover_losses(result, horizon, when, without, with_it) }
-  }
-
+  claim if horizon.this_year.has(product) { are_losses(result, horizon, without, with_it) }
   claim has_no_repeats(result)
 
-  var losses = List<Loss>()
-  for years_done, when in When.all {
-    invariant if horizon.this_year.has(product) { are_real(losses, horizon, without, with_it) }
-    invariant if horizon.this_year.has(product) {
-      every done: When {
-        if done.offset < years_done { cover_losses(losses, horizon, done, without, with_it) }
-      }
-    }
-
-    outlook = horizon.outlook(when)
-    drops = drops_caused(outlook, outlook.switch(product, on))
-    losses = with_losses(losses, drops, when)
-  }
-
-  losses
+  shifts = When.all.map(when => Shift.by_switch(horizon.outlook(when), product, on))
+  losses_in(horizon, shifts, proof_only(without), proof_only(with_it))
 }
 
-// The same flags, for going from the board as it stands to another.
+// What the best plan flags, for going from the board as it stands to another.
 pub fn tiers_lost_with(horizon: Horizon, board: [Choice]) -> List<Loss> {
   spec now = truth.board(horizon.this_year.products)
   claim are_losses(result, horizon, now, board)
 
+  shifts = When.all.map(when => Shift.to(horizon.outlook(when), board))
+  losses_in(horizon, shifts, proof_only(now), proof_only(board))
+}
+
+// Every card asks for this, so it doesn't add up the whole board again.
+fn Shift.by_switch(outlook: Outlook, product: Product, on: Date) -> Shift {
+  spec without = truth.board_with(outlook.products, product.id, none)
+  spec with_it = truth.board_with(outlook.products, product.id, on)
+  claim if outlook.has(product) { result.is_between(without, with_it, outlook) }
+
+  switch = outlook.switch(product, on)
+  after = switch.books_with()
+  prove if outlook.has(product) { after.are_for(with_it, outlook.contracts, outlook.year) } by {
+    one_switch(outlook, product, on, switch.change, switch.without, after)
+  }
+
+  Shift { before: switch.without, after }
+}
+
+fn Shift.to(outlook: Outlook, board: [Choice]) -> Shift {
+  claim result.is_between(truth.board(outlook.products), board, outlook)
+
+  Shift { before: outlook.now, after: Books.of(board, outlook.contracts, outlook.year) }
+}
+
+// `shifts` has one for each year. A later year's loss is left out if an earlier one for that
+// contract falls as low.
+fn losses_in(
+  horizon: Horizon,
+  shifts: [Shift],
+  _from: ProofOnly<[Choice]>,
+  _to: ProofOnly<[Choice]>,
+) -> List<Loss> {
+  proved require shifts.size == When.all.size
+  spec are_true = every when: When {
+    shifts[when.offset].is_between(_from, _to, horizon.outlook(when))
+  }
+
+  claim if are_true { are_losses(result, horizon, _from, _to) }
+  claim has_no_repeats(result)
+
   var losses = List<Loss>()
   for years_done, when in When.all {
-    invariant are_real(losses, horizon, now, board)
-    invariant every done: When {
-      if done.offset < years_done { cover_losses(losses, horizon, done, now, board) }
+    invariant if are_true { are_real(losses, horizon, _from, _to) }
+    invariant if are_true {
+      every done: When {
+        if done.offset < years_done { cover_losses(losses, horizon, done, _from, _to) }
+      }
     }
 
-    outlook = horizon.outlook(when)
-    losses = with_losses(losses, drops_with(outlook, board), when)
+    shift = shifts[years_done]
+    drops = drops_between(horizon.this_year.contracts, shift.before, shift.after)
+    losses = with_losses(losses, drops, when)
   }
 
   losses
-}
-
-// The contracts whose rates are lower with this switch than without it.
-fn drops_caused(outlook: Outlook, switch: Switch) -> List<Drop> {
-  spec year = outlook.year
-  spec without = truth.board_with(outlook.products, switch.product.id, none)
-  spec with_it = truth.board_with(outlook.products, switch.product.id, switch.on)
-  claim if outlook.has_priced(switch) {
-    every contract in outlook.contracts {
-      if truth.rate(contract, with_it, year) < truth.rate(contract, without, year) {
-        any drop in result { drop.is_between(contract, without, year, with_it, year) }
-      }
-    }
-  }
-
-  claim if outlook.has_priced(switch) {
-    every drop in result { drop.is_between(drop.contract, without, year, with_it, year) }
-  }
-
-  (before, after) = (switch.without, switch.books_with())
-  prove if outlook.has_priced(switch) { after.are_for(with_it, outlook.contracts, year) } by {
-    one_switch(outlook, switch.product, switch.on, switch.change, before, after)
-  }
-
-  drops_between(outlook.contracts, before, after)
-}
-
-fn drops_with(outlook: Outlook, board: [Choice]) -> List<Drop> {
-  spec year = outlook.year
-  spec now = truth.board(outlook.products)
-  claim every drop in result { drop.is_between(drop.contract, now, year, board, year) }
-  claim every contract in outlook.contracts {
-    if truth.rate(contract, board, year) < truth.rate(contract, now, year) {
-      any drop in result { drop.is_between(contract, now, year, board, year) }
-    }
-  }
-
-  drops_between(outlook.contracts, outlook.now, Books.of(board, outlook.contracts, outlook.year))
 }
 
 fn drops_between(contracts: [Contract], before: Books, after: Books) -> List<Drop> {

@@ -14,6 +14,7 @@ spec fn are_real(losses: [Loss], horizon: Horizon, without: [Choice], with_it: [
   }
 }
 
+// A rate never falls before a flag says so, or further than one says.
 spec fn cover_losses(
   losses: [Loss],
   horizon: Horizon,
@@ -40,4 +41,10 @@ spec fn has_no_repeats(losses: [Loss]) -> Bool {
       }
     }
   }
+}
+
+// These are the true books of those two boards, in this outlook's year.
+spec fn Shift.is_between(self, from: [Choice], to: [Choice], outlook: Outlook) -> Bool {
+  @before.are_for(from, outlook.contracts, outlook.year)
+    and @after.are_for(to, outlook.contracts, outlook.year)
 }
