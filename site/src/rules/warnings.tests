@@ -87,7 +87,7 @@ test "a share is at risk if nothing would be spent in its category" {
 test "a late switch keeps the threshold this year, and loses it next year" {
   var plan = hospital()
   plan.move(1, :switched, day("2027-10-20"))  // 73 days are a fifth of the year, or $600.
-  expect causes(plan) == [(:next_year, 470_00)]
+  expect causes(plan) == [(:goes_next_year, 470_00)]
 }
 
 test "one card's risk doesn't hide another's later one, even if a file gave them one name" {
@@ -113,9 +113,9 @@ test "a warning is given just when the model's rate falls" (seed: u32) {
   for at, contract in plan.contracts {
     own = warnings.filter(it => it.drop.contract == contract)
     expect own.any(it => it.cause == :lost) == (now[at] < model_rates(plan, Map())[at])
-    expect own.any(it => it.cause == :next_year)
+    expect own.any(it => it.cause == :goes_next_year)
       == (model_rates(plan, dates_of(plan), year: 1)[at] < now[at])
-    expect own.any(it => it.cause == :year_after_next)
+    expect own.any(it => it.cause == :goes_year_after_next)
       == (model_rates(plan, dates_of(plan), year: 2)[at]
         < model_rates(plan, dates_of(plan), year: 1)[at])
     for product in pending {
@@ -214,7 +214,7 @@ test "a tier is close just when the model says so, whatever comes in the later y
     (warnings, dates) = (warnings_of(plan, model_today()), dates_of(plan))
     for contract in plan.contracts {
       own = warnings.filter(it => it.drop.contract == contract and it.cause != :lost)
-      is_hidden = own.any(it => it.cause == :next_year or risk_of(it) is some((:this_year, _)))
+      is_hidden = own.any(it => it.cause == :goes_next_year or risk_of(it) is some((:this_year, _)))
       spare = model_spare(plan, dates, contract)
       is_close = spare * 100 < model_spending(plan, dates, contract) * 5 and not is_hidden
       expect own.any(it => it.cause == :thin_margin(spare)) == is_close

@@ -31,8 +31,8 @@ fn headline(warning: Warning) -> Text {
   verdict = match warning.cause {
     :lost => "is lost"
     :by_one(when, _, _) | :by_several(when, _) => "is at risk{in_year(when)}"
-    :next_year => "goes next year"
-    :year_after_next => "goes the year after next"
+    :goes_next_year => "goes next year"
+    :goes_year_after_next => "goes the year after next"
     :thin_margin(_) => "is close"
   }
 
@@ -50,8 +50,8 @@ fn explanation(warning: Warning) -> Text {
     :by_one(when, _, product) =>
       "Switch {product} as planned and{in_year(when)} it pays {fall}, which is {less}."
     :by_several(when, products) => "Switch {some_of(products, :conjunction)} as planned and{in_year(when)} it pays {fall}, which is {less}."
-    :next_year => "Next year it pays {fall}, which is {less} than this year."
-    :year_after_next => "The year after next it pays {fall}, which is {less} than next year."
+    :goes_next_year => "Next year it pays {fall}, which is {less} than this year."
+    :goes_year_after_next => "The year after next it pays {fall}, which is {less} than next year."
     :thin_margin(room) =>
       "There's {dollars(room)} to spare. Past that it pays {fall}, which is {less}."
   }

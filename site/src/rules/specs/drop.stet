@@ -1,3 +1,4 @@
+// What the claims about a drop mean.
 part of drop
 
 // The rate really falls from one board and year to the other, and these are the figures.

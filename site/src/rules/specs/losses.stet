@@ -1,3 +1,4 @@
+// What it takes for a list of flags to be right.
 part of losses
 
 // Every flag is true, no fall lacks one, and none repeats another.
