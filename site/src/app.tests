@@ -1,5 +1,6 @@
 import test_tabs { css, open_blank_tab, open_tab }
-import ./clinic { alerts, from_file_menu, open_clinic, pick, switch, totals }
+import ./testing/boards { open_clinic }
+import ./testing/steps { alerts, from_file_menu, pick, switch, totals }
 
 with test_tabs
 

@@ -1,7 +1,6 @@
 // The proofs stop where the page draws a figure. So these tests open generated boards, and compare
 // what's on the screen with the model.
 import test_tabs { BrowserTab, css }
-import ./clinic { open_plan, totals }
 import ./rules/model {
   Dates, board_from, dates_of, model_losses, model_pairs, model_rates, model_rebates, model_saving,
   with_only,
@@ -9,6 +8,8 @@ import ./rules/model {
 import ./rules/money { dollars, percent, signed }
 import ./rules/plan { Plan }
 import ./rules/product { Product }
+import ./testing/boards { open_plan }
+import ./testing/steps { totals }
 
 with test_tabs
 

@@ -1,15 +1,9 @@
 import csv
-import test_tabs { BrowserTab, css, open_tab }
-import ./clinic { alerts, cards, from_file_menu, open_clinic, switch, totals }
+import test_tabs { css, open_tab }
+import ./testing/boards { open_clinic }
+import ./testing/steps { alerts, cards, from_file_menu, give_file, last_download, switch, totals }
 
 with test_tabs
-
-pub fn give_file(tab: BrowserTab, name: Str, text: Str) {
-  tab.add_file(name, "text/plain", text.bytes)
-  tab.drop_files(css(".drop-zone"), [name])
-}
-
-pub fn last_download(tab: BrowserTab) -> Text { tab.downloads().last()?.text() else "" }
 
 test "an edited export updates prices, adds products and voids a changed approval, in one step" {
   tab = open_clinic()

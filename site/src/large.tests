@@ -1,14 +1,14 @@
 // The largest board that's allowed, with every product crossing several contracts.
 import json
 import test_tabs { css, open_blank_tab, wait }
-import ./clinic { alerts, cards, open_plan, pick, totals }
 import ./rules/contract { Contract, Tier }
 import ./rules/helpers { day, deal, plan_of, start_year, supply }
 import ./rules/money { Amount, signed }
 import ./rules/name { named }
 import ./rules/plan { Plan, max_products }
 import ./rules/product { Stage }
-import ./views/split_dialog { split_off }
+import ./testing/boards { open_plan }
+import ./testing/steps { alerts, cards, pick, split_off, totals }
 
 fn largest_plan() -> Plan {
   products = List.filled_by(max_products, at => {

@@ -1,7 +1,8 @@
 import json
 import test_tabs { BrowserTab, css, open_tab, wait }
-import ./clinic { alerts, cards, open_clinic, pick, switch, totals }
 import ./rules/helpers { plan_of, supply }
+import ./testing/boards { open_clinic }
+import ./testing/steps { alerts, cards, pick, switch, totals }
 
 with test_tabs
 

@@ -1,9 +1,10 @@
 import json
 import test_tabs { BrowserTab, open_tab, wait }
-import ./clinic { from_file_menu, open_plan, pick, ward }
 import ./rules/helpers { day, supply }
-import ./views/best_plan { choose, effects, figures, picked, planning, rivals }
-import ./views/split_dialog { split_off }
+import ./testing/boards { open_plan, rivals, ward }
+import ./testing/steps {
+  choose, effects, from_file_menu, pick, picked, plan_figures, split_off, to_best_plan,
+}
 
 with test_tabs
 
@@ -14,7 +15,7 @@ fn choices(tab: BrowserTab, product: Str = "Masks") -> List<Text> {
 }
 
 fn with_choices_made() -> BrowserTab {
-  tab = planning(open_plan(rivals()))
+  tab = to_best_plan(open_plan(rivals()))
   choose(tab, "Goal", "This year")
   choose(tab, "Cards", "Approved only")
   choose(tab, "At most", "1")
@@ -39,10 +40,10 @@ test "the choices outlast changes to the board, but aren't saved, and go with a 
   tab.click("Board")
   pick(tab, "Masks", "Remove")
   tab.click("Undo")
-  expect choices(planning(tab)) == made
+  expect choices(to_best_plan(tab)) == made
 
   tab.reload()
-  expect choices(planning(tab)) == defaults
+  expect choices(to_best_plan(tab)) == defaults
 }
 
 test "the choices go when another board is opened, and when that's undone" {
@@ -66,7 +67,7 @@ test "the choices go when another tab opens a board, but not when it changes thi
 }
 
 test "a product doesn't inherit the choice for one whose adding was undone" {
-  tab = planning(open_plan(rivals()))
+  tab = to_best_plan(open_plan(rivals()))
   for name in ["Caps", "Gowns"] {
     var plan = rivals()
     _ = plan.add(supply(name, 100, 10, 9), day("2027-03-01"))
@@ -80,12 +81,12 @@ test "a product doesn't inherit the choice for one whose adding was undone" {
 
 test "a card that's split keeps its choice, and the new one is open" {
   set_time_limit(120s)
-  tab = planning(open_plan(ward()))
+  tab = to_best_plan(open_plan(ward()))
   expect tab.is_visible("The plan is to switch nothing more.")
   choose(tab, "Choice for Gloves", "Leave out")
   tab.click("Board")
   split_off(tab, "Gloves", "Gloves East", "2000")
-  expect picked(planning(tab)) == ["Gloves East"] and figures(tab)[1] == "+$6,000.00"
+  expect picked(to_best_plan(tab)) == ["Gloves East"] and plan_figures(tab)[1] == "+$6,000.00"
   expect tab.value("Choice for Gloves") == "leave_out"
   expect tab.value("Choice for Gloves East") == "open"
   expect effects(tab)[0] == "Gloves If added −$14,040.00"
@@ -95,6 +96,6 @@ test "a card that's split keeps its choice, and the new one is open" {
   tab.click("Board")
   tab.click("Undo")
   split_off(tab, "Gloves", "Gloves West", "1000")
-  expect planning(tab).value("Choice for Gloves West") == "open"
+  expect to_best_plan(tab).value("Choice for Gloves West") == "open"
   expect tab.value("Choice for Gloves") == "leave_out"
 }

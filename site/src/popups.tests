@@ -1,10 +1,11 @@
 import json
 import test_tabs { BrowserTab, css, open_tab }
-import ./clinic { alerts, cards, clinic, open_clinic, pick }
 import ./rules/details { Details }
 import ./rules/helpers { approval_of, day, plan_of, supply }
 import ./rules/name { named }
 import ./rules/plan { Plan }
+import ./testing/boards { clinic, open_clinic }
+import ./testing/steps { alerts, cards, pick }
 
 with test_tabs
 

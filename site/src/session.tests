@@ -1,5 +1,6 @@
 import test_tabs { BrowserTab, css, open_tab, wait }
-import ./clinic { alerts, cards, from_file_menu, open_clinic, pick, switch, totals }
+import ./testing/boards { open_clinic }
+import ./testing/steps { alerts, cards, from_file_menu, pick, switch, totals }
 
 with test_tabs
 

@@ -1,9 +1,10 @@
 import test_tabs { BrowserTab, css }
-import ../clinic { clinic, open_clinic, open_plan, pick, switch, ward }
 import ../rules/contract { Contract, Tier }
 import ../rules/details { Details, Offer }
 import ../rules/helpers { day, deal, supply }
 import ../rules/name { named }
+import ../testing/boards { clinic, open_clinic, open_plan, ward }
+import ../testing/steps { pick, switch }
 
 with test_tabs
 

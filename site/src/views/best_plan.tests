@@ -1,39 +1,20 @@
 import json
 import test_tabs { BrowserTab, css, open_tab, wait }
-import ../clinic { cards, open_plan, pick, switch, totals, ward }
 import ../rules/contract { Contract, Tier }
 import ../rules/details { Details }
 import ../rules/helpers { day, deal, plan_of, start_year, supply }
 import ../rules/plan { Plan }
+import ../testing/boards { open_plan, rivals, ward }
+import ../testing/steps {
+  cards, choose, effects, pick, picked, plan_figures, switch, to_best_plan, totals,
+}
 
 with test_tabs
-
-pub fn planning(tab: BrowserTab) -> BrowserTab {
-  tab.click("Best plan")
-  wait(100ms)
-  tab
-}
-
-pub fn choose(tab: BrowserTab, field: Str, option: Str) {
-  tab.type(field, option)
-  wait(100ms)
-}
-
-pub fn picked(tab: BrowserTab) -> List<Text> { tab.texts(css(".picked b")) }
-
-// The totals for this year and for three years, and then the gain.
-pub fn figures(tab: BrowserTab) -> List<Text> {
-  tab.texts(css(".span .signed")) + tab.texts(css(".plan-gain .signed"))
-}
-
-pub fn effects(tab: BrowserTab) -> List<Text> {
-  tab.texts(css("tbody :is(b, .effect > *)")).chunks(3).map(row => row.join(" "))
-}
 
 fn offered(tab: BrowserTab) -> List<Text> { tab.texts(css(".proposal button")) }
 
 // A board whose year starts today, and whose products all have their approvals.
-pub fn board_of(products: [Details], contracts: [Contract] = []) -> Plan {
+fn board_of(products: [Details], contracts: [Contract] = []) -> Plan {
   var plan = plan_of(products, contracts)
   start_year(edit plan, "2027-03-01")
   plan
@@ -42,7 +23,7 @@ pub fn board_of(products: [Details], contracts: [Contract] = []) -> Plan {
 const four: List<Text> = ["Film dressings", "Foam dressings", "IV start kits", "Saline flushes"]
 
 test "the example's best plan switches all six cards, and loses two tiers" {
-  tab = planning(open_tab("/"))
+  tab = to_best_plan(open_tab("/"))
   expect tab.texts(css(".picked li > *")).join(" | ")
     == [
       "Exam gloves | Apr 1, 2027",
@@ -52,7 +33,7 @@ test "the example's best plan switches all six cards, and loses two tiers" {
       "Saline flushes | Needs approval | Apr 1, 2027",
       "Surgical gloves | Needs approval | Apr 1, 2027",
     ].join(" | ")
-  expect figures(tab) == ["+$43,308.18", "+$213,652.28", "+$129,951.88"]
+  expect plan_figures(tab) == ["+$43,308.18", "+$213,652.28", "+$129,951.88"]
   expect tab.texts(css(".span dd"))
     == ["+$148,923.40", "−$75,315.22", "−$30,300.00", "+$467,513.40", "−$223,561.12", "−$30,300.00"]
   expect tab.texts(css(".loses"))
@@ -61,9 +42,9 @@ test "the example's best plan switches all six cards, and loses two tiers" {
 }
 
 test "the goal of this year leaves out the exam gloves, and so can the buyer" {
-  tab = planning(open_tab("/"))
+  tab = to_best_plan(open_tab("/"))
   choose(tab, "Goal", "This year")
-  expect picked(tab) == four and figures(tab) == ["+$48,569.12", "+$185,601.72", "+$22,802.32"]
+  expect picked(tab) == four and plan_figures(tab) == ["+$48,569.12", "+$185,601.72", "+$22,802.32"]
   expect effects(tab)[0] == "Exam gloves If added −$2,486.60"
 
   choose(tab, "Goal", "Three years")
@@ -72,78 +53,73 @@ test "the goal of this year leaves out the exam gloves, and so can the buyer" {
 }
 
 test "only the chosen columns are considered, even if a card from another was included" {
-  tab = planning(open_tab("/"))
+  tab = to_best_plan(open_tab("/"))
   choose(tab, "Choice for Saline flushes", "Include")
   choose(tab, "Cards", "On trial and approved")
   expect picked(tab) == ["Exam gloves", "Film dressings", "Foam dressings", "IV start kits"]
-  expect figures(tab)[1] == "+$166,505.95" and effects(tab).size == 4
+  expect plan_figures(tab)[1] == "+$166,505.95" and effects(tab).size == 4
 
   choose(tab, "Cards", "Approved only")
   expect tab.is_visible("The plan is to switch nothing more.") and picked(tab).is_empty()
-  expect figures(tab) == ["+$25,766.80", "+$83,700.40", "$0.00"] and effects(tab).size == 2
+  expect plan_figures(tab) == ["+$25,766.80", "+$83,700.40", "$0.00"] and effects(tab).size == 2
   expect offered(tab).is_empty()
 }
 
 test "the limit counts the cards that are included, and there's no plan if they're too many" {
-  tab = planning(open_tab("/"))
+  tab = to_best_plan(open_tab("/"))
   choose(tab, "At most", "2")
-  expect picked(tab) == ["IV start kits", "Saline flushes"] and figures(tab)[1] == "+$156,534.38"
+  expect picked(tab) == ["IV start kits", "Saline flushes"]
+    and plan_figures(tab)[1] == "+$156,534.38"
 
   choose(tab, "At most", "3")
   choose(tab, "Choice for Exam gloves", "Include")
   expect picked(tab) == ["Exam gloves", "Film dressings", "Foam dressings"]
-  expect figures(tab)[1] == "+$129,984.64"
+  expect plan_figures(tab)[1] == "+$129,984.64"
 
   choose(tab, "At most", "0")
   expect tab.texts(css(".proposal [role=alert]"))
     == ["There's no plan, since you've included 1 card and allowed at most 0."]
-  expect figures(tab).is_empty() and picked(tab).is_empty()
+  expect plan_figures(tab).is_empty() and picked(tab).is_empty()
   choose(tab, "Choice for Exam gloves", "Open")
   expect tab.is_visible("The plan is to switch nothing more.")
 
   choose(tab, "At most", "2.5")
-  expect figures(tab).is_empty() and tab.has_text(css(".proposal"), "has to be a whole number")
-}
-
-// Either switch pays, but both together lose Acme's rebate.
-pub fn rivals() -> Plan {
-  var plan = ward([("Masks", 1500), ("Gloves", 1500)])
-  for id in [1, 2] { plan.move(id, :approved, day("2027-03-01")) }
-  plan
+  expect plan_figures(tab).is_empty() and tab.has_text(css(".proposal"), "has to be a whole number")
 }
 
 test "of two cards that tie, the first by name is picked, whichever is on top" {
   for on_top in [1, 2] {
     var plan = rivals()
     plan.reorder(3 - on_top, none)
-    tab = planning(open_plan(plan))
-    expect picked(tab) == ["Gloves"] and figures(tab)[1] == "+$4,500.00"
+    tab = to_best_plan(open_plan(plan))
+    expect picked(tab) == ["Gloves"] and plan_figures(tab)[1] == "+$4,500.00"
     expect effects(tab) == ["Gloves If dropped −$4,500.00", "Masks If added −$16,500.00"]
     tab.close()
   }
 }
 
 test "with 17 open cards it may not be the best plan, and with 16 it is" {
-  tab = planning(open_plan(board_of(List.filled_by(17, at => supply("Item {at}", 100, 10, 9)))))
-  expect picked(tab).size == 17 and figures(tab)[1] == "+$5,100.00"
+  tab = to_best_plan(open_plan(board_of(List.filled_by(17, at => supply("Item {at}", 100, 10, 9)))))
+  expect picked(tab).size == 17 and plan_figures(tab)[1] == "+$5,100.00"
   expect tab.is_visible("This may not be the best plan.")
 
   choose(tab, "Choice for Item 3", "Leave out")
   expect picked(tab).size == 16 and not picked(tab).has("Item 3")
-  expect figures(tab)[1] == "+$4,800.00" and not tab.is_visible("This may not be the best plan.")
+  expect plan_figures(tab)[1] == "+$4,800.00"
+    and not tab.is_visible("This may not be the best plan.")
 }
 
 test "a tier that the plan loses in a later year is flagged, whatever the goal" {
   var plan = ward()
   plan.redate(1, day("2028-01-01"))
-  tab = planning(open_plan(plan))
+  tab = to_best_plan(open_plan(plan))
   choose(tab, "Goal", "This year")
   expect tab.texts(css(".loses")) == ["Loses the 10% tier of Acme deal next year"]
 }
 
 test "the plan follows another tab's changes, and the calendar" {
   set_time_limit(120s)
-  tab = planning(open_plan(rivals()))
+  tab = to_best_plan(open_plan(rivals()))
   choose(tab, "Cards", "Approved only")
   other = open_tab("/")
   pick(other, "Gloves", "Move to On trial")
@@ -154,11 +130,11 @@ test "the plan follows another tab's changes, and the calendar" {
 
   switch(other, "Masks")
   wait(1s)
-  expect picked(tab).is_empty() and figures(tab) == ["+$1,500.00", "+$4,500.00", "$0.00"]
+  expect picked(tab).is_empty() and plan_figures(tab) == ["+$1,500.00", "+$4,500.00", "$0.00"]
 }
 
 test "an answer is marked while it's out of date, and the last of several quick choices wins" {
-  tab = planning(open_tab("/"))
+  tab = to_best_plan(open_tab("/"))
   expect not tab.is_visible("Working it out…") and tab.count(css("[aria-busy=true]")) == 0
   tab.type("At most", "1")
   expect tab.is_visible("Working it out…") and tab.count(css("[aria-busy=true]")) == 7
@@ -169,7 +145,7 @@ test "an answer is marked while it's out of date, and the last of several quick 
 }
 
 test "starting the trials moves only the staying cards that need approval, and is one step" {
-  tab = planning(open_tab("/"))
+  tab = to_best_plan(open_tab("/"))
   expect offered(tab) == ["Start the trials"]
   tab.click("Start the trials")
   expect cards(tab, "on_trial")
@@ -179,7 +155,7 @@ test "starting the trials moves only the staying cards that need approval, and i
   expect totals(tab)[0] == "+$25,766.80"
 
   // The same cards still need approval, and there's no trial left to start.
-  expect picked(planning(tab)).size == 6 and offered(tab).is_empty()
+  expect picked(to_best_plan(tab)).size == 6 and offered(tab).is_empty()
   tab.click("Board")
   tab.click("Undo")
   expect cards(tab, "staying")[..2] == ["Surgical gloves", "Saline flushes"]
@@ -187,7 +163,7 @@ test "starting the trials moves only the staying cards that need approval, and i
 }
 
 test "making the switches leaves the card that isn't in the plan" {
-  tab = planning(open_plan(rivals()))
+  tab = to_best_plan(open_plan(rivals()))
   expect offered(tab) == ["Make these switches"]
   tab.click("Make these switches")
   expect cards(tab, "switched") == ["Gloves"] and cards(tab, "approved") == ["Masks"]
@@ -200,9 +176,9 @@ test "three cards that only pay together are switched from today, and undone in 
     deal("Bolt", [Tier { threshold: 30_000, rate: 10 }]),
   ])
   for id in 1..=3 { plan.move(id, :approved, day("2027-02-01")) }
-  tab = planning(open_plan(plan))
+  tab = to_best_plan(open_plan(plan))
   expect picked(tab) == names and tab.texts(css(".day")).all(it => it == "Mar 1, 2027")
-  expect figures(tab) == ["+$1,650.00", "+$4,950.00", "+$4,950.00"]
+  expect plan_figures(tab) == ["+$1,650.00", "+$4,950.00", "+$4,950.00"]
 
   tab.click("Make these switches")
   expect cards(tab, "switched") == names
@@ -214,7 +190,7 @@ test "three cards that only pay together are switched from today, and undone in 
 }
 
 test "nothing is switched if another tab has just changed the board" {
-  tab = planning(open_plan(rivals()))
+  tab = to_best_plan(open_plan(rivals()))
   var changed = rivals()
   changed.move(1, :switched, day("2027-03-01"))
   tab.store(:local, "plan", json.encode(changed), is_heard: false)
@@ -228,12 +204,12 @@ test "nothing is switched if another tab has just changed the board" {
 }
 
 test "a plan's switches can't be made while the next plan is being worked out" {
-  tab = planning(open_tab("/"))
+  tab = to_best_plan(open_tab("/"))
   choose(tab, "Cards", "Approved only")
   choose(tab, "Choice for Exam gloves", "Include")
   tab.type("At most", "1")
   expect tab.is_visible("Working it out…") and tab.is_disabled("Make these switches")
   wait(100ms)
   expect not tab.is_visible("Working it out…") and tab.is_enabled("Make these switches")
-  expect picked(tab) == ["Exam gloves"] and figures(tab)[..2] == ["−$568.67", "+$24,953.43"]
+  expect picked(tab) == ["Exam gloves"] and plan_figures(tab)[..2] == ["−$568.67", "+$24,953.43"]
 }

@@ -1,5 +1,6 @@
 import test_tabs { BrowserTab, css, open_tab }
-import ../clinic { alerts, open_clinic, switch, totals }
+import ../testing/boards { open_clinic }
+import ../testing/steps { alerts, switch, totals }
 
 with test_tabs
 

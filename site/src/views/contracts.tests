@@ -1,7 +1,8 @@
 import test_tabs { BrowserTab, css, open_tab }
-import ../clinic { clinic, open_clinic, open_plan, switch, totals, ward }
 import ../rules/contract { Tier }
 import ../rules/helpers { day, deal }
+import ../testing/boards { clinic, open_clinic, open_plan, ward }
+import ../testing/steps { switch, totals }
 
 with test_tabs
 

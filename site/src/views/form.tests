@@ -1,5 +1,6 @@
 import test_tabs { BrowserTab, css, open_blank_tab }
-import ../clinic { alerts, from_file_menu, open_clinic, pick }
+import ../testing/boards { open_clinic }
+import ../testing/steps { alerts, from_file_menu, pick }
 
 with test_tabs
 

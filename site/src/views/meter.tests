@@ -1,7 +1,8 @@
 import test_tabs { BrowserTab, css }
-import ../clinic { cards, open_clinic, open_plan, switch, totals }
 import ../rules/contract { Tier }
 import ../rules/helpers { deal, plan_of, supply }
+import ../testing/boards { open_clinic, open_plan }
+import ../testing/steps { cards, switch, totals }
 
 with test_tabs
 

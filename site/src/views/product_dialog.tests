@@ -1,7 +1,8 @@
 import test_tabs { BrowserTab, css, open_tab }
-import ../clinic { alerts, cards, open_clinic, open_plan, pick, switch, totals }
 import ../rules/contract { Tier }
 import ../rules/helpers { deal, plan_of }
+import ../testing/boards { open_clinic, open_plan }
+import ../testing/steps { alerts, cards, pick, switch, totals }
 
 with test_tabs
 

@@ -1,11 +1,11 @@
 import json
 import test_tabs { BrowserTab, css, open_tab, wait }
-import ../clinic { clinic, open_clinic, open_plan, pick, switch }
-import ../files { give_file, last_download }
 import ../rules/details { Details }
 import ../rules/helpers { pasted, plan_of, supply }
 import ../rules/name { named }
 import ../rules/price_list
+import ../testing/boards { clinic, open_clinic, open_plan }
+import ../testing/steps { give_file, last_download, pick, switch }
 
 with test_tabs
 

@@ -1,6 +1,7 @@
 import test_tabs { BrowserTab, css, open_tab }
-import ../clinic { alerts, from_file_menu, open_plan, totals, ward }
 import ../rules/helpers { day }
+import ../testing/boards { open_plan, ward }
+import ../testing/steps { alerts, from_file_menu, totals }
 
 with test_tabs
 

@@ -1,6 +1,7 @@
 import test_tabs { BrowserTab, css, open_tab }
-import ../clinic { alerts, cards, open_clinic, open_plan, pick, switch, totals }
 import ../rules/helpers { plan_of, supply }
+import ../testing/boards { open_clinic, open_plan }
+import ../testing/steps { alerts, cards, pick, split_off, switch, totals }
 
 with test_tabs
 
@@ -15,11 +16,6 @@ fn fill_in(tab: BrowserTab, name: Str, quantity: Str) {
 fn submit(tab: BrowserTab, name: Str, quantity: Str) {
   fill_in(tab, name, quantity)
   tab.click("Split product")
-}
-
-pub fn split_off(tab: BrowserTab, product: Str, name: Str, quantity: Str) {
-  pick(tab, product, "Split")
-  submit(tab, name, quantity)
 }
 
 fn typed(tab: BrowserTab) -> List<Text> { [tab.value(name_field), tab.value(quantity_field)] }

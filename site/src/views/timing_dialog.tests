@@ -1,12 +1,13 @@
 import json
 import test_tabs { BrowserTab, css, open_tab }
-import ../clinic { alerts, cards, clinic, open_clinic, open_plan, pick, switch, totals, ward }
 import ../rules/contract { Contract, Tier }
 import ../rules/details { Details, Offer }
 import ../rules/helpers { day, deal, plan_of, start_year, supply }
 import ../rules/money { Amount }
 import ../rules/name { named }
 import ../rules/product { Stage }
+import ../testing/boards { clinic, open_clinic, open_plan, ward }
+import ../testing/steps { alerts, cards, pick, switch, totals }
 
 with test_tabs
 

@@ -1,8 +1,7 @@
 // A name that doesn't show, wherever one is typed or imported.
 import test_tabs { css, open_tab }
-import ./clinic { alerts, cards, pick, switch, totals }
-import ./files { give_file }
 import ./rules/price_list
+import ./testing/steps { alerts, cards, give_file, pick, switch, totals }
 
 with test_tabs
 

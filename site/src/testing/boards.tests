@@ -1,11 +1,11 @@
-// A small board whose figures can be worked out by hand, and steps that the page tests share. The
-// page's clock starts on March 1, 2027, and so does this board's year, which has 366 days.
+// Small boards that the page tests share, whose figures can be worked out by hand. The page's clock
+// starts on March 1, 2027, and so does each of these boards' years, which has 366 days.
 import json
-import test_tabs { BrowserTab, css, open_blank_tab }
-import ./rules/contract { Tier }
-import ./rules/details { Details, Quantity }
-import ./rules/helpers { approval_of, day, deal, first_day, plan_of, start_year, supply }
-import ./rules/plan { Plan }
+import test_tabs { BrowserTab, open_blank_tab }
+import ../rules/contract { Tier }
+import ../rules/details { Details, Quantity }
+import ../rules/helpers { approval_of, day, deal, first_day, plan_of, start_year, supply }
+import ../rules/plan { Plan }
 
 // Acme sells $100,000 a year: $36,600 of gloves, $7,320 each of pumps and tubes, and the rest in
 // packs. It pays 2% from $50,000 and 10% from $80,000. Bolt pays 25% from a 90% share of Infusion.
@@ -46,6 +46,13 @@ pub fn ward(offered: [(Str, Quantity)] = [("Gloves", 3660)]) -> Plan {
   plan
 }
 
+// Either switch pays, but both together lose Acme's rebate.
+pub fn rivals() -> Plan {
+  var plan = ward([("Masks", 1500), ("Gloves", 1500)])
+  for id in [1, 2] { plan.move(id, :approved, day("2027-03-01")) }
+  plan
+}
+
 pub fn open_clinic() -> BrowserTab { open_plan(clinic()) }
 
 pub fn open_plan(plan: Plan) -> BrowserTab {
@@ -53,35 +60,4 @@ pub fn open_plan(plan: Plan) -> BrowserTab {
   tab.store(:local, "plan", json.encode(plan))
   tab.visit("/")
   tab
-}
-
-// The true saving, and then its prices, rebates and switching costs.
-pub fn totals(tab: BrowserTab) -> List<Text> { tab.texts(css(".sum dd")) }
-
-pub fn cards(tab: BrowserTab, stage: Str) -> List<Text> {
-  tab.texts(css("[data-stage={stage}] h3"))
-}
-
-pub fn alerts(tab: BrowserTab) -> List<Text> { tab.texts(css("dialog [role=alert]")) }
-
-pub fn pick(tab: BrowserTab, product: Str, item: Str) {
-  tab.click("More for {product}")
-  tab.click(css("[role=menuitem]", text: item))
-}
-
-// Switches a product, and records its approval on the way if that's asked for.
-pub fn switch(tab: BrowserTab, product: Str, on: Str = "2027-03-01") {
-  pick(tab, product, "Move to Switched")
-  if tab.is_visible("Approved by") {
-    tab.type("Approved by", "Dr. Lund")
-    tab.click("Record approval")
-  }
-
-  tab.type("Date of the switch", on)
-  tab.click("Switch")
-}
-
-pub fn from_file_menu(tab: BrowserTab, item: Str) {
-  tab.click("File")
-  tab.click(item)
 }
