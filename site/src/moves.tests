@@ -1,6 +1,4 @@
-import json
-import test_tabs { BrowserTab, css, open_tab, wait }
-import ./rules/helpers { plan_of, supply }
+import test_tabs { BrowserTab, css, wait }
 import ./testing/boards { open_clinic }
 import ./testing/steps { alerts, cards, pick, switch, totals }
 
@@ -117,17 +115,6 @@ test "the order of the moves doesn't change the total" {
   }
 }
 
-test "an approval that's withdrawn in another tab stops a switch that was under way" {
-  tab = open_clinic()
-  pick(tab, "Gloves", "Move to Switched")
-  other = open_tab("/")
-  other.click("Approval of Gloves")
-  other.click("Withdraw approval")
-  tab.click("Switch")
-  expect alerts(tab) == ["This product's clinical approval has to be recorded first."]
-  expect cards(tab, "switched").is_empty() and cards(other, "switched").is_empty()
-}
-
 test "an approval keeps the day that's given, and allows a switch from then" {
   tab = open_clinic()
   pick(tab, "Pumps", "Move to Switched")
@@ -139,29 +126,4 @@ test "an approval keeps the day that's given, and allows a switch from then" {
   expect cards(tab, "switched") == ["Pumps"]
   tab.click("Approval of Pumps")
   expect tab.texts(css(".record")) == ["Approved by Dr. Lund on Feb 3, 2027."]
-}
-
-test "an approval isn't recorded for a replacement that another tab put in meanwhile" {
-  tab = open_clinic()
-  pick(tab, "Pumps", "Move to Approved")
-  tab.type("Approved by", "Dr. Lund")
-  other = open_tab("/")
-  pick(other, "Pumps", "Edit")
-  other.type("Replacement item", "Untested pumps")
-  other.click("Save product")
-  tab.click("Record approval")
-  expect alerts(tab) == ["The replacement has changed since this approval was begun."]
-  expect cards(other, "approved") == ["Gloves"]
-}
-
-test "a form is kept, and refused, if another tab opens a board where its id is another product" {
-  tab = open_clinic()
-  pick(tab, "Gloves", "Edit")
-  expect tab.value("Name") == "Gloves"
-  gowns = json.encode(plan_of([supply("Gowns", 1, 2, 3)], []))
-  tab.store(:local, "plan", gowns)
-  tab.click("Save product")
-  expect tab.value("Name") == "Gloves" and tab.stored(:local, "plan") == gowns
-  expect alerts(tab)
-    == ["Another tab has changed this since you opened it. Cancel, and open it again."]
 }

@@ -34,6 +34,13 @@ pub fn split_off(tab: BrowserTab, product: Str, name: Str, quantity: Str) {
   tab.click("Split product")
 }
 
+pub fn quantity_of(tab: BrowserTab, product: Str) -> Text {
+  pick(tab, product, "Edit")
+  quantity = tab.value("Yearly quantity")
+  tab.click("Cancel")
+  quantity
+}
+
 pub fn from_file_menu(tab: BrowserTab, item: Str) {
   tab.click("File")
   tab.click(item)

@@ -1,41 +1,10 @@
-import test_tabs { BrowserTab, css, open_blank_tab }
+// What every form does with a number or a date that it can't read.
+import test_tabs { css, open_blank_tab }
 import ../testing/boards { open_clinic }
-import ../testing/steps { alerts, from_file_menu, pick }
+import ../testing/forms { Form }
+import ../testing/steps { alerts, pick }
 
 with test_tabs
-
-// Each form that reads a number or a date.
-table Form | save: Str {
-  product  | "Save product"
-  contract | "Save contract"
-  split    | "Split product"
-  approval | "Record approval"
-  date     | "Save date"
-  switch   | "Switch"
-  heading  | "Save"
-}
-
-// Opens it, and fills in what it needs to be saved.
-fn Form.open(self, tab: BrowserTab) {
-  match self {
-    :product => pick(tab, "Gloves", "Edit")
-    :contract => {
-      tab.click("Contracts")
-      tab.click("Edit Acme deal")
-    }
-    :split => {
-      pick(tab, "Gloves", "Split")
-      tab.type("New card's name", "Gloves East")
-    }
-    :approval => {
-      pick(tab, "Pumps", "Move to Approved")
-      tab.type("Approved by", "Dr. Lund")
-    }
-    :date => tab.click("Change the date for Gloves")
-    :switch => pick(tab, "Gloves", "Move to Switched")
-    :heading => from_file_menu(tab, "Name and contract year…")
-  }
-}
 
 const has_offer = "A replacement is on offer"
 

@@ -1,20 +1,16 @@
 import test_tabs { BrowserTab, css, open_tab }
 import ../rules/helpers { plan_of, supply }
 import ../testing/boards { open_clinic, open_plan }
-import ../testing/steps { alerts, cards, pick, split_off, switch, totals }
+import ../testing/steps { alerts, cards, pick, quantity_of, split_off, switch, totals }
 
 with test_tabs
 
 const name_field = "New card's name"
 const quantity_field = "New card's yearly quantity"
 
-fn fill_in(tab: BrowserTab, name: Str, quantity: Str) {
+fn submit(tab: BrowserTab, name: Str, quantity: Str) {
   tab.type(name_field, name)
   tab.type(quantity_field, quantity)
-}
-
-fn submit(tab: BrowserTab, name: Str, quantity: Str) {
-  fill_in(tab, name, quantity)
   tab.click("Split product")
 }
 
@@ -23,13 +19,6 @@ fn typed(tab: BrowserTab) -> List<Text> { [tab.value(name_field), tab.value(quan
 // A card's figure, and then its prices, rebates and switching cost.
 fn figures(tab: BrowserTab, id: Int) -> List<Text> {
   tab.texts(css("#product-{id} :is(.signed, dd)"))
-}
-
-fn quantity_of(tab: BrowserTab, product: Str) -> Text {
-  pick(tab, product, "Edit")
-  quantity = tab.value("Yearly quantity")
-  tab.click("Cancel")
-  quantity
 }
 
 test "8,000 of the saline flushes keep their tier, and one Undo takes the split back" {
@@ -127,60 +116,6 @@ test "what's split off a switched card leaves the total, until it has its own ap
 
   switch(tab, "Gloves East")
   expect tab.is_visible("Approval of Gloves East") and totals(tab)[0] == "−$5,572.00"
-}
-
-test "a split is refused if another tab has edited the product, even if that renamed it" {
-  set_time_limit(120s)
-  for (field, text, name, quantity) in [
-    ("Yearly quantity", "9000", "Saline flushes", "9000"),
-    ("Name", "Flushes", "Flushes", "14000"),
-  ] {
-    (tab, other) = (open_tab("/", browser: field), open_tab("/", browser: field))
-    pick(tab, "Saline flushes", "Split")
-    fill_in(tab, "North", "8000")
-    pick(other, "Saline flushes", "Edit")
-    other.type(field, text)
-    other.click("Save product")
-    saved = other.stored(:local, "plan")
-
-    tab.click("Split product")
-    expect alerts(tab)
-      == ["Another tab has changed this since you opened it. Cancel, and open it again."]
-    expect typed(tab) == ["North", "8000"] and tab.stored(:local, "plan") == saved
-    tab.click("Cancel")
-    expect cards(tab, "staying").size == 6 and quantity_of(tab, name) == quantity
-  }
-}
-
-test "the form stays to say so if another tab has removed the product" {
-  (tab, other) = (open_clinic(), open_tab("/"))
-  pick(tab, "Pumps", "Split")
-  fill_in(tab, "Pumps East", "100")
-  pick(other, "Pumps", "Remove")
-  tab.click("Split product")
-  expect alerts(tab) == ["That has been removed, perhaps in another tab."]
-  expect typed(tab) == ["Pumps East", "100"] and cards(other, "staying") == ["Tubes", "Packs"]
-}
-
-test "a card that another tab has switched meanwhile is split as it now stands" {
-  (tab, other) = (open_clinic(), open_tab("/"))
-  pick(tab, "Pumps", "Split")
-  expect tab.count(css("dialog .warning")) == 0
-  switch(other, "Pumps", on: "2027-05-01")
-  expect tab.count(css("dialog .warning")) == 1
-  submit(tab, "Pumps East", "100")
-  expect cards(other, "switched") == ["Pumps"] and cards(other, "on_trial") == ["Pumps East"]
-  expect other.texts(css("#product-5 footer")) == ["May 1, 2027"]
-}
-
-test "when two tabs split one card, only the first split is made" {
-  (tab, other) = (open_clinic(), open_tab("/"))
-  pick(tab, "Pumps", "Split")
-  split_off(other, "Pumps", "Pumps West", "100")
-  submit(tab, "Pumps East", "100")
-  expect alerts(tab)
-    == ["Another tab has changed this since you opened it. Cancel, and open it again."]
-  expect cards(other, "staying") == ["Pumps", "Pumps West", "Tubes", "Packs"]
 }
 
 test "what's split off an approved card goes on trial, and the total stays" {

@@ -1,13 +1,11 @@
-import json
 import test_tabs { BrowserTab, css, open_tab }
 import ../rules/contract { Contract, Tier }
 import ../rules/details { Details, Offer }
 import ../rules/helpers { day, deal, plan_of, start_year, supply }
 import ../rules/money { Amount }
 import ../rules/name { named }
-import ../rules/product { Stage }
 import ../testing/boards { clinic, open_clinic, open_plan, ward }
-import ../testing/steps { alerts, cards, pick, switch, totals }
+import ../testing/steps { alerts, switch, totals }
 
 with test_tabs
 
@@ -151,49 +149,6 @@ test "a share that a rival's dearer replacement thins is a close call" {
 test "a close share isn't flagged if the switch leaves as much to spare, or wins its tier" {
   prices: List<Amount> = [19, 20, 30]
   for price in prices { expect flags_for_masks(price, 19).is_empty() }
-}
-
-test "a form that was left open doesn't change the date of a switch that another tab has made" {
-  set_time_limit(120s)
-  for save in ["Save date", "Switch"] {
-    (tab, other) = (open_tab("/", browser: save), open_tab("/", browser: save))
-    if save == "Switch" {
-      pick(tab, "Exam gloves", "Move to Switched")
-    } else {
-      tab.click("Change the date for Exam gloves")
-    }
-
-    switch(other, "Exam gloves", on: "2028-01-01")
-    tab.click(save)
-    expect totals(other)[0] == "+$24,500.54"
-    expect other.texts(css("#product-9 footer button"))[0] == "Jan 1, 2028"
-    expect alerts(tab)
-      == ["Another tab has changed this since you opened it. Cancel, and open it again."]
-  }
-}
-
-test "another tab's change to another card doesn't stop a date" {
-  (tab, other) = (open_tab("/"), open_tab("/"))
-  tab.click("Change the date for Exam gloves")
-  pick(other, "Saline flushes", "Move to On trial")
-  tab.type("Date of the switch", "2027-05-01")
-  tab.click("Save date")
-  expect other.texts(css("#product-9 footer button"))[0] == "May 1, 2027"
-  expect cards(tab, "on_trial").has("Saline flushes") and tab.count(css("dialog")) == 0
-}
-
-test "a form is refused if just the column or just the date has changed, though it hasn't heard" {
-  (stage, on) = each((Stage.on_trial, "2027-03-01"), (Stage.approved, "2027-06-01"))
-  tab = open_gloves()
-  var plan = clinic()
-  plan.move(1, stage, day(on))
-  tab.store(:local, "plan", json.encode(plan), is_heard: false)
-  tab.type("Date of the switch", "2027-05-01")
-  tab.click("Save date")
-  expect alerts(tab)
-    == ["Another tab has changed this since you opened it. Cancel, and open it again."]
-  expect tab.value("Date of the switch") == "2027-05-01"
-  expect tab.stored(:local, "plan") == json.encode(plan)
 }
 
 test "the year's last day moves some units, and the next day only bears the switching cost" {
