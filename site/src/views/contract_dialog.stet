@@ -5,7 +5,8 @@ import ../rules/contract { Basis, Contract }
 import ../rules/contract_draft { ContractDraft, TierDraft }
 import ../rules/name { shows }
 import ../session
-import ./form { Advice, FormDialog, NameField, must_read, refuse }
+import ./form { FormDialog, NameField }
+import ./numbers { Advice, AmountInput, PercentInput, all_read }
 
 // Edits a contract, or adds one if it's given none.
 pub view ContractDialog(contract: Contract?) {
@@ -15,8 +16,7 @@ pub view ContractDialog(contract: Contract?) {
   live basis = @draft.basis.value() else panic("one is always chosen")
 
   fn save() {
-    typed = @draft.value() else panic("a number that can't be read stops the form")
-    (finished, replacing) = (typed.finish(), copy contract)
+    (finished, replacing) = (all_read(@draft.value()).finish(), copy contract)
     session.change(plan => plan.put_contract(finished, replacing: replacing))
     popups.close()
   }
@@ -96,27 +96,21 @@ view TierFields(edit tier: Draft<TierDraft>, number: Int, basis: Basis, on.remov
   <div class="tier">
     "From"
     <div class="input">
-      <input
+      <AmountInput
         id="threshold-{number}"
-        inputmode="decimal"
         aria-label="Threshold {number}"
-        value={edit @tier.threshold}
-        pattern={must_read(@tier.threshold.is_on(), @tier.threshold.value())}
-        on.invalid.prevent={refuse("threshold-{number}", edit @is_threshold_refused)}
-        on.input={@is_threshold_refused = false}
+        draft={edit @tier.threshold}
+        on.refusal={@is_threshold_refused = value}
       />
       <span>{@unit}</span>
     </div>
     "pays"
     <div class="input">
-      <input
+      <PercentInput
         id="rebate-{number}"
-        inputmode="decimal"
         aria-label="Rebate {number}"
-        value={edit @tier.rate}
-        pattern={must_read(@tier.rate.is_on(), @tier.rate.value())}
-        on.invalid.prevent={refuse("rebate-{number}", edit @is_rate_refused)}
-        on.input={@is_rate_refused = false}
+        draft={edit @tier.rate}
+        on.refusal={@is_rate_refused = value}
       />
       <span>"%"</span>
     </div>

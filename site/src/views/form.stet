@@ -65,18 +65,3 @@ pub view DateInput(edit day: Draft<Date>, on.refuse, ...input) {
     ...
   />
 }
-
-// The `pattern` for a number's field. While that has text but no number, it's one that nothing
-// matches, so the browser marks the field and stops the form before it's sent.
-pub fn must_read<T>(has_text: Bool, number: T?) -> Text? {
-  if has_text and number is none { "(?!)" } else { none }
-}
-
-// The browser would only say that such text isn't valid. So the field calls this in its place, and
-// shows Advice until it's edited.
-pub fn refuse(field: HtmlName, edit is_refused: Bool) {
-  is_refused = true
-  Window.focus(field)
-}
-
-pub view Advice(text: Str) { <small class="danger" role="alert">{text}</small> }

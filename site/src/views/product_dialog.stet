@@ -5,7 +5,8 @@ import ../rules/money { Amount }
 import ../rules/product { Product }
 import ../rules/product_draft { OfferDraft, ProductDraft }
 import ../session
-import ./form { Advice, FormDialog, NameField, must_read, refuse }
+import ./form { FormDialog, NameField }
+import ./numbers { Advice, AmountInput, QuantityInput, all_read }
 
 // Edits a product, which is as it was when the form opened, or adds one if it's given none.
 pub view ProductDialog(product: Product?) {
@@ -19,8 +20,7 @@ pub view ProductDialog(product: Product?) {
     and would_void(known, typed)
 
   fn save() {
-    typed = @draft.value() else panic("a number that can't be read stops the form")
-    details = typed.finish()
+    details = all_read(@draft.value()).finish()
     (original, today) = (copy product, copy session.today)
     session.change(plan => match original {
       some(seen) => plan.revise(seen.id, seen.details, details)
@@ -95,14 +95,11 @@ view QuantityField(edit quantity: Draft<Quantity?>) {
 
   <label>
     "Yearly quantity"
-    <input
+    <QuantityInput
       id="quantity"
-      inputmode="numeric"
       aria-label="Yearly quantity"
-      value={edit @quantity}
-      pattern={must_read(@quantity.is_on(), @quantity.value())}
-      on.invalid.prevent={refuse("quantity", edit @is_refused)}
-      on.input={@is_refused = false}
+      draft={edit @quantity}
+      on.refusal={@is_refused = value}
     />
     if @is_refused { <Advice text={quantity_advice}/> }
   </label>
@@ -110,19 +107,16 @@ view QuantityField(edit quantity: Draft<Quantity?>) {
 
 const amount_advice = "Enter dollars and whole cents, such as 8.40, with no $ sign and at most two decimal places. It can be from 0 to 1,000,000,000."
 
-view AmountField(id: HtmlName, label: Str, edit amount: Draft<Amount?>, ...input) {
+view AmountField(id: HtmlName, label: Str, edit amount: Draft<Amount?>, ...AmountInput) {
   var is_refused = false
 
   <label>
     {label}
-    <input
+    <AmountInput
       id={id}
-      inputmode="decimal"
       aria-label={label}
-      value={edit @amount}
-      pattern={must_read(@amount.is_on(), @amount.value())}
-      on.invalid.prevent={refuse(id, edit @is_refused)}
-      on.input={@is_refused = false}
+      draft={edit @amount}
+      on.refusal={@is_refused = value}
       ...
     />
     if @is_refused { <Advice text={amount_advice}/> }

@@ -6,7 +6,8 @@ import ../rules/name { Name }
 import ../rules/plan { Problem }
 import ../rules/product { Product }
 import ../session
-import ./form { FormDialog, must_read }
+import ./form { FormDialog }
+import ./numbers { QuantityInput }
 
 // The product is as it was when the form opened.
 pub view SplitDialog(product: Product) {
@@ -32,15 +33,10 @@ pub view SplitDialog(product: Product) {
     <label>"New card's name" <input autofocus value={edit @new_name}/></label>
     <label>
       "New card's yearly quantity"
-      <input
+      <QuantityInput
         id="split-quantity"
-        inputmode="numeric"
-        value={edit @new_quantity}
-        pattern={must_read(@new_quantity.is_on(), @new_quantity.value())}
-        on.invalid.prevent={
-          @problem = "{@wrong_quantity}"
-          Window.focus("split-quantity")
-        }
+        draft={edit @new_quantity}
+        on.refusal={if value { @problem = "{@wrong_quantity}" }}
       />
     </label>
     <small class="muted">
