@@ -32,11 +32,11 @@ fn Change.apply(self, edit plan: Plan, name: Str) {
   card = copy (plan.product_named(named(name)) else panic("it's on the board"))
   (id, was) = (card.id, card.details)
   match self {
-    :rename => plan.revise(id, was, Details { ..was, name: named("{name} XL") })
-    :recapitalize => plan.revise(id, was, Details { ..was, name: named(name.upper_ascii()) })
+    :rename => plan.revise(card, Details { ..was, name: named("{name} XL") })
+    :recapitalize => plan.revise(card, Details { ..was, name: named(name.upper_ascii()) })
     :remove => plan.remove(id)
     :open_another_board => plan = plan_of([supply("Gowns", 5, 2, 3), supply("Caps", 5, 2, 3)], [])
-    :reprice => plan.revise(id, was, Details { ..was, price: 30 })
+    :reprice => plan.revise(card, Details { ..was, price: 30 })
     :redate => plan.redate(id, day("2027-09-01"))
     :switch => {
       if card.approval is none { plan.approve(id, approval_of(was), day("2027-03-01")) }
@@ -291,7 +291,7 @@ test "an approval on show isn't withdrawn once another tab has changed it, or re
   var (renamed, removed, approved_again) = (clinic(), clinic(), clinic())
   Change.recapitalize.apply(edit renamed, "Gloves")
   removed.remove(1)
-  approved_again.withdraw_approval(1)
+  approved_again.withdraw_approval(clinic().products[0])
   approved_again.approve(1, approval_of(clinic().products[0].details), day("2027-03-01"))
   for (plan, reason) in [(renamed, changed), (removed, gone), (approved_again, changed)] {
     tab.store(:local, "plan", json.encode(clinic()))

@@ -3,16 +3,16 @@ import ./rules/contract { Contract }
 import ./rules/landing { Landing }
 import ./rules/product { Product }
 
-// A dialog holds its product or contract as that was when it opened, so that nothing another tab
+// `seen` is a dialog's product or contract as that was when it opened, so that nothing another tab
 // does can close it or start it over. One that has a landing was opened by moving a card, and
 // finishes that move.
 pub type Popup =
-  | approval(original: Product, landing: Landing?)
-  | timing(original: Product, landing: Landing?)
+  | approval(seen: Product, landing: Landing?)
+  | timing(seen: Product, landing: Landing?)
   | new_product
-  | product(original: Product)
-  | split(original: Product)
-  | contract(original: Contract?)
+  | product(seen: Product)
+  | split(seen: Product)
+  | contract(seen: Contract?)
   | import_products
   | open_board
   | new_board

@@ -47,6 +47,7 @@ pub fn card_for(seen: Product) -> Product? {
 }
 
 // Every change goes through here. It's made to the newest saved plan, whole or not at all.
+// `make_change` can't read a view's parameters or vars, so a form passes `seen` to its handler.
 pub fn change<R: Owned, E>(make_change: pure fn(edit Plan) -> R fails E) -> R fails E {
   (before, answer) = @store.change(plan => {
     before = copy plan

@@ -53,51 +53,6 @@ pub fn Landing.apply(self, edit plan: Plan, id: Int, switch_on: Date? = none) {
   proof board_follows_cards(plan.products, moved)
 }
 
-// What the date form does, given its card as it was `seen` when the form opened. With a landing it
-// puts the card down there, and otherwise it only redates it.
-pub fn save_date(edit plan: Plan, seen: Product, landing: Landing?, day: Date) {
-  spec was = old plan
-  spec is_as_seen = any product in was.products {
-    product.id == seen.id
-      and product.details.name == seen.details.name
-      and product.stage == seen.stage
-      and product.switch_on == seen.switch_on
-  }
-
-  // It never writes over a column or a date that has been set since, or dates a renamed product.
-  claim if succeeds { is_as_seen }
-  claim if fails { identical(plan, was) }
-
-  // That card gets the date, and every other card is just as it was.
-  spec stage = landing?.stage else seen.stage
-  claim plan.has_terms_of(was) and plan.products.size == was.products.size
-  claim if succeeds {
-    every product in was.products {
-      if product.id == seen.id {
-        any now in plan.products { now.is_moved(product, stage, day) }
-      } else {
-        any now in plan.products { identical(now, product) }
-      }
-    }
-  }
-
-  // Nothing that has happened to another card stops it.
-  spec is_untouched = any product in was.products { identical(product, seen) }
-  claim if is_untouched and seen.refusal(stage, day) is none { never fails }
-
-  card = plan.card_for(seen)
-  if card.stage != seen.stage or card.switch_on != seen.switch_on {
-    // If it has lost its approval, then opening the form again wouldn't help.
-    if landing is some(it) and card.refusal(it.stage, day) is some(refusal) { fail refusal }
-    fail Problem.changed
-  }
-
-  match landing {
-    some(it) => it.apply(edit plan, seen.id, switch_on: day)
-    none => plan.redate(seen.id, day)
-  }
-}
-
 proof fn board_follows_cards(one: [Product], other: [Product]) {
   require is_permutation(one, other)
 

@@ -4,11 +4,14 @@ import time { Date }
 import ./choice { Choice }
 import ./contract { Contract }
 import ./details { Details, Quantity }
+import ./landing { Landing }
 import ./name { Name, distinct_texts, shows }
-import ./product { Approval, Product, Stage }
+import ./product { Approval, Product, Refusal, Stage }
 import ./saving { Saving }
 import ./truth
 import ./year { FirstDay, Year }
+
+part edits
 
 pub const max_products = 500
 
@@ -134,19 +137,6 @@ pub fn Plan.new(title: Str, first_day: FirstDay) -> Plan {
 
 pub fn Plan.heading(self) -> Heading { Heading { title: @title, first_day: @first_day } }
 
-// A form saves all of its fields, and another tab may have changed one since it was opened. So this
-// and the other edits are given what was `seen` then, and never write over anything else.
-pub fn Plan.set_heading(edit self, seen: Heading, heading: Heading) {
-  claim succeeds == (old @title == seen.title and old @first_day == seen.first_day)
-  claim if fails { identical(self, old self) }
-  claim if succeeds {
-    identical(self, Plan { ..old self, title: heading.title, first_day: heading.first_day })
-  }
-
-  if @heading() != seen { fail Problem.changed }
-  (@title, @first_day) = (heading.title, heading.first_day)
-}
-
 // Moving the year on doesn't start afresh. This is how many switches would be counted again, if the
 // year started on this day.
 pub fn Plan.counted_again(self, starts: Date) -> Int {
@@ -188,22 +178,6 @@ pub proof fn same_choices_give_same_total(one: Plan, other: Plan) {
 
 pub fn Plan.product(self, id: Int) -> read Product? {
   @products.first_where(product => product.id == id)
-}
-
-// The card that a form was opened for, as it now stands. It has to have its name as well as its id,
-// since another tab may have renamed it, or opened a board on which that id is another product.
-pub fn Plan.card_for(self, seen: Product) -> Product {
-  claim succeeds == any product in @products {
-    product.id == seen.id and product.details.name == seen.details.name
-  }
-
-  claim if succeeds {
-    result.id == seen.id and any product in @products { identical(product, result) }
-  }
-
-  card = @products[@position(seen.id)]
-  if card.details.name != seen.details.name { fail Problem.changed }
-  card
 }
 
 pub fn Plan.product_named(self, name: Name) -> read Product? {
@@ -255,68 +229,6 @@ pub fn Plan.add(edit self, details: Details, switch_on: Date) -> Int {
   @next_id - 1
 }
 
-pub fn Plan.revise(edit self, id: Int, seen: Details, details: Details) {
-  claim if fails { identical(self, old self) }
-  claim @differs_only_in(old self, id)
-  claim if succeeds {
-    every at, product in old @products {
-      if product.id == id {
-        product.details == seen and @products[at].is_revised(product, details)
-      }
-    }
-  }
-
-  at = @position(id)
-  if @products[at].details != seen { fail Problem.changed }
-  if @product_named(details.name) is some(other) and other.id != id {
-    fail Problem.name_taken(details.name.text)
-  }
-
-  @products[at].revise(details)
-}
-
-// Gives some of a product's quantity to a new card, which comes just after it.
-pub fn Plan.split(edit self, id: Int, seen: Details, name: Name, quantity: Quantity) {
-  spec was = old @products
-  claim succeeds
-    == (was.size < 500
-      and 1 <= quantity < seen.quantity
-      and (any product in was { product.id == id and product.details == seen })
-      and every product in was { product.details.name.key != name.key })
-
-  claim if fails { identical(self, old self) }
-  claim @has_terms_of(old self)
-  claim if succeeds {
-    @products.size == was.size + 1 and every at, product in was {
-      if product.id == id {
-        added = @products[at + 1]
-        product.is_split_into(@products[at], added)
-          and added.details.name == name
-          and added.details.quantity == quantity
-      }
-    }
-  }
-
-  // Every other card is just as it was, and in the same order.
-  claim if succeeds {
-    every at, product in was {
-      if product.id == id {
-        identical(@products[..at], was[..at]) and identical(@products[at + 2..], was[at + 1..])
-      }
-    }
-  }
-
-  at = @position(id)
-  if @products[at].details != seen { fail Problem.changed }
-  if @products.size >= max_products { fail Problem.full }
-  if @product_named(name) is not none { fail Problem.name_taken(name.text) }
-  if not (1 <= quantity < seen.quantity) { fail Problem.not_a_part(seen.quantity) }
-
-  added = @products[at].split_off(@next_id, name, quantity)
-  @products.insert(at + 1, added)
-  @next_id += 1
-}
-
 pub fn Plan.remove(edit self, id: Int) {
   claim @has_terms_of(old self)
   claim identical(@products, (old @products).filter(product => product.id != id))
@@ -339,15 +251,6 @@ pub fn Plan.approve(edit self, id: Int, approval: Approval, today: Date) {
   claim if succeeds { shows(approval.by.text) }
 
   @products[@position(id)].approve(approval, today)
-}
-
-pub fn Plan.withdraw_approval(edit self, id: Int) {
-  claim @differs_only_in(old self, id)
-  claim every at, product in old @products {
-    if product.id == id { @products[at].is_withdrawn(product) }
-  }
-
-  @products[@position(id)].withdraw_approval()
 }
 
 pub fn Plan.move(edit self, id: Int, stage: Stage, switch_on: Date) {
@@ -395,24 +298,6 @@ pub fn Plan.reorder(edit self, id: Int, before: Int?) {
   product = @products.remove(@position(id))
   at = @products.find_where(other => other.id == before) else @products.size
   @products.insert(at, product)
-}
-
-// Adds a contract, or puts it in place of one that was seen.
-pub fn Plan.put_contract(edit self, contract: Contract, replacing: Contract? = none) {
-  claim identical(self, Plan { ..old self, contracts: @contracts })
-  claim if fails { identical(self, old self) } else { @contracts.has(contract) }
-
-  // No terms are lost but those that were seen.
-  claim every at, was in old @contracts { replacing == was or identical(@contracts[at], was) }
-
-  at = if replacing is some(seen) { @contract_position(seen.name) } else { @contracts.size }
-  if replacing is some(seen) and @contracts[at] != seen { fail Problem.changed }
-  if @contracts.find_where(other => other.name.matches(contract.name)) is some(found)
-      and found != at {
-    fail Problem.name_taken(contract.name.text)
-  }
-
-  if at < @contracts.size { @contracts[at] = contract } else { @contracts.push(contract) }
 }
 
 pub fn Plan.remove_contract(edit self, name: Name) {

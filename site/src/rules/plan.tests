@@ -1,6 +1,5 @@
 import ./contract { Tier }
 import ./helpers { day, deal, nothing_seen, plan_of, supply }
-import ./landing { Landing }
 import ./model { board_from }
 import ./name { named }
 
@@ -50,17 +49,13 @@ test "a card goes before another, or last" {
 test "names aren't shared, however they're spelled" {
   var plan = three_products()
   expect plan.add(supply("GOWNS ", 1, 1, 1), day("2027-01-01")) fails Problem.name_taken(_)
-  expect plan.revise(
-    1,
-    plan.products[0].details,
-    supply("gowns", 1, 1, 1),
-  ) fails Problem.name_taken(_)
-  plan.revise(3, plan.products[2].details, supply("gowns", 1, 1, 1))
+  expect plan.revise(plan.products[0], supply("gowns", 1, 1, 1)) fails Problem.name_taken(_)
+  plan.revise(plan.products[2], supply("gowns", 1, 1, 1))
 
   acme = deal("ACME", [Tier { threshold: 1, rate: 1 }])
   expect plan.put_contract(acme) fails Problem.name_taken(_)
-  expect plan.put_contract(acme, replacing: plan.contracts[1]) fails Problem.name_taken(_)
-  plan.put_contract(acme, replacing: plan.contracts[0])
+  expect plan.put_contract(acme, seen: plan.contracts[1]) fails Problem.name_taken(_)
+  plan.put_contract(acme, seen: plan.contracts[0])
   expect plan.contracts.map(contract => contract.name.text) == ["ACME deal", "Bolt deal"]
 }
 
@@ -148,7 +143,7 @@ test "the largest plan adds up without overflow" {
 
 fn split_first(edit plan: Plan, name: Str, quantity: Quantity) {
   first = copy plan.products[0]
-  plan.split(first.id, first.details, named(name), quantity)
+  plan.split(first, named(name), quantity)
 }
 
 // Each card's quantity and switching cost.
@@ -189,11 +184,12 @@ test "a card that's split off has no approval, and the old one keeps its own" {
 
 test "a split that's refused changes nothing" {
   var plan = three_products()
-  seen = copy plan.products[0].details
+  (details, on) = (copy plan.products[0].details, day("2027-01-01"))
+  (edited, removed) = (Product(1, Details { ..details, unit: "case" }, on), Product(4, details, on))
   expect split_first(edit plan, "East", each(0, 1003, 1004)) fails Problem.not_a_part(1003)
   expect split_first(edit plan, each("exam  GLOVES", "Gowns"), 1) fails Problem.name_taken(_)
-  expect plan.split(1, Details { ..seen, unit: "case" }, named("East"), 1) fails Problem.changed
-  expect plan.split(4, seen, named("East"), 1) fails Problem.gone
+  expect plan.split(edited, named("East"), 1) fails Problem.changed
+  expect plan.split(removed, named("East"), 1) fails Problem.gone
   expect plan == three_products()
 }
 
@@ -202,7 +198,7 @@ test "a split board reads back, and only a switched card's split moves its total
   for product in whole.products.filter(it => it.details.quantity >= 2) {
     var plan = copy whole
     quantity = 1 + Int(seed) % (product.details.quantity - 1)
-    plan.split(product.id, product.details, named("East"), quantity)
+    plan.split(product, named("East"), quantity)
     expect json.try_decode<Plan>(json.encode(plan)) == plan
     expect product.stage == :switched or plan.saving() == whole.saving()
   }

@@ -144,7 +144,7 @@ pub fn merge(edit plan: Plan, products: [Details], today: Date) -> Merged {
 
     if plan.product_named(details.name) is some(known) {
       if known.would_lose_approval(details) { merged.approvals_lost += 1 }
-      plan.revise(known.id, known.details, details)
+      plan.revise(known, details)
       merged.updated += 1
     } else {
       _ = plan.add(details, today)

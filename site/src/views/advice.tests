@@ -227,7 +227,7 @@ test "a lower rate that pays more says so" {
   tiers: List<Tier> = [Tier { threshold: 0, rate: 9 }, Tier { threshold: 90, rate: 10 }]
   plan.put_contract(
     deal("Bolt", tiers, basis: :share, category: "Apparel", is_bundled: true),
-    replacing: plan.contracts[0],
+    seen: plan.contracts[0],
   )
   for (name, quantity) in [("Masks", 100), ("Caps", 50)] {
     details = Details {

@@ -6,19 +6,19 @@ import ../popups
 import ../rules/landing { Landing }
 import ../rules/mistake { Mistake }
 import ../rules/name { Name }
-import ../rules/plan { Problem }
+import ../rules/plan { SignOff, record_approval }
 import ../rules/product { Approval, Product, Refusal }
 import ../session
 import ./form { DateInput, FormDialog }
 
 const date_advice = "Give the date of the approval."
 
-// Shows a product's approval, or asks for one. The product is as it was when the dialog opened.
-pub view ApprovalDialog(product: Product, landing: Landing?) {
-  if product.approval is some(approval) {
-    <Recorded product={product} approval={approval}/>
+// Shows a product's approval, or asks for one.
+pub view ApprovalDialog(seen: Product, landing: Landing?) {
+  if seen.approval is some(approval) {
+    <Recorded seen={seen} approval={approval}/>
   } else {
-    <ApprovalForm product={product} landing={landing}/>
+    <ApprovalForm seen={seen} landing={landing}/>
   }
 }
 
@@ -33,35 +33,27 @@ view Subject(product: Product) {
   }
 }
 
-view ApprovalForm(product: Product, landing: Landing?) {
+view ApprovalForm(seen: Product, landing: Landing?) {
   var approver = ""
   var approved_on = Draft.of(session.today)
   var reference = ""
   var problem: Text? = none
 
-  fn record() {
+  fn record(seen: Product) {
     by = Name.of(@approver) else fail Refusal.no_approver
     day = @approved_on.value() else fail Mistake(date_advice)
-    covers = product.details.substitution() else fail Refusal.no_offer
-    approval = Approval { by, on: day, reference: @reference.trim(), covers }
-    (seen, today) = (copy product, copy session.today)
-    approved = Landing { stage: :approved, before: landing?.before }
-    card = session.change(plan => {
-      id = plan.card_for(seen).id
-      plan.approve(id, approval, today)
-      approved.apply(edit plan, id)
-      plan.card_for(seen)
-    })
-
+    sign_off = SignOff { by, on: day, reference: @reference.trim() }
+    (before, today) = (landing?.before, copy session.today)
+    card = session.change(plan => record_approval(edit plan, seen, sign_off, before, today))
     if landing?.stage == :switched { popups.show(:timing(card, landing)) } else { popups.close() }
   }
 
   <FormDialog
     title="Record the clinical approval"
     problem={@problem}
-    on.submit={record() catch error { @problem = "{error}" }}
+    on.submit={record(seen) catch error { @problem = "{error}" }}
   >
-    <Subject product={product}/>
+    <Subject product={seen}/>
     <label>
       "Approved by"
       <input autofocus placeholder="A clinician or a committee" value={edit @approver}/>
@@ -80,25 +72,20 @@ view ApprovalForm(product: Product, landing: Landing?) {
   </FormDialog>
 }
 
-view Recorded(product: Product, approval: Approval) {
+view Recorded(seen: Product, approval: Approval) {
   var problem: Text? = none
 
-  live card = session.card_for(product)
+  live card = session.card_for(seen)
 
-  fn withdraw() {
-    seen = copy product
-    session.change(plan => {
-      if plan.card_for(seen).approval != seen.approval { fail Problem.changed }
-      plan.withdraw_approval(seen.id)
-    })
-
+  fn withdraw(seen: Product) {
+    session.change(plan => plan.withdraw_approval(seen))
     popups.close()
   }
 
   <dialog.Dialog aria-label="Clinical approval" on.close={popups.close()}>
     <form on.submit={popups.close()}>
       <h2>"Clinical approval"</h2>
-      <Subject product={product}/>
+      <Subject product={seen}/>
       <p class="record">
         "Approved by {approval.by.text} on {locale.date(approval.on)}."
         if not approval.reference.is_empty() { " Reference: {approval.reference}" }
@@ -116,7 +103,7 @@ view Recorded(product: Product, approval: Approval) {
         <button
           type="button"
           class="danger"
-          on.click={withdraw() catch error { @problem = "{error}" }}
+          on.click={withdraw(seen) catch error { @problem = "{error}" }}
         >
           "Withdraw approval"
         </button>

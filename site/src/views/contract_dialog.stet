@@ -9,23 +9,23 @@ import ./form { FormDialog, NameField }
 import ./numbers { Advice, AmountInput, PercentInput, all_read }
 
 // Edits a contract, or adds one if it's given none.
-pub view ContractDialog(contract: Contract?) {
-  var draft = Draft.of(contract.map(it => ContractDraft.of(it)) else ContractDraft {})
+pub view ContractDialog(seen: Contract?) {
+  var draft = Draft.of(seen.map(it => ContractDraft.of(it)) else ContractDraft {})
   var problem: Text? = none
 
   live basis = @draft.basis.value() else panic("one is always chosen")
 
-  fn save() {
-    (finished, replacing) = (all_read(@draft.value()).finish(), copy contract)
-    session.change(plan => plan.put_contract(finished, replacing: replacing))
+  fn save(seen: Contract?) {
+    contract = all_read(@draft.value()).finish()
+    session.change(plan => plan.put_contract(contract, seen: seen))
     popups.close()
   }
 
   <FormDialog
     class="roomy"
-    title={if contract is none { "Add a contract" } else { "Edit contract" }}
+    title={if seen is none { "Add a contract" } else { "Edit contract" }}
     problem={@problem}
-    on.submit={save() catch error { @problem = "{error}" }}
+    on.submit={save(seen) catch error { @problem = "{error}" }}
   >
     <div class="fields">
       <label>"Name" <input autofocus value={edit @draft.name}/></label>

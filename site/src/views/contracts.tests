@@ -59,7 +59,7 @@ test "a bundled contract is measured on its category, and paid on everything" {
   var plan = clinic()
   bundled =
     deal("Acme", [Tier { threshold: 30_000, rate: 3 }], category: "Gloves", is_bundled: true)
-  plan.put_contract(bundled, replacing: plan.contracts[0])
+  plan.put_contract(bundled, seen: plan.contracts[0])
   tab = open_plan(plan)
   tab.click("Contracts")
   expect tab.texts(css(".terms"))[0]

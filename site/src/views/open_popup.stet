@@ -11,12 +11,12 @@ import ./timing_dialog { TimingDialog }
 // Draws the dialog that's open.
 pub view OpenPopup() {
   match popups.current {
-    some(:approval(original, landing)) => <ApprovalDialog product={original} landing={landing}/>
-    some(:timing(original, landing)) => <TimingDialog product={original} landing={landing}/>
-    some(:new_product) => <ProductDialog product={none}/>
-    some(:product(original)) => <ProductDialog product={original}/>
-    some(:split(original)) => <SplitDialog product={original}/>
-    some(:contract(original)) => <ContractDialog contract={original}/>
+    some(:approval(seen, landing)) => <ApprovalDialog seen={seen} landing={landing}/>
+    some(:timing(seen, landing)) => <TimingDialog seen={seen} landing={landing}/>
+    some(:new_product) => <ProductDialog seen={none}/>
+    some(:product(seen)) => <ProductDialog seen={seen}/>
+    some(:split(seen)) => <SplitDialog seen={seen}/>
+    some(:contract(seen)) => <ContractDialog seen={seen}/>
     some(:import_products) => <ImportDialog/>
     some(:open_board) => <OpenDialog/>
     some(:new_board) => <SettingsDialog is_new/>

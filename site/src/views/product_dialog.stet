@@ -8,22 +8,22 @@ import ../session
 import ./form { FormDialog, NameField }
 import ./numbers { Advice, AmountInput, QuantityInput, all_read }
 
-// Edits a product, which is as it was when the form opened, or adds one if it's given none.
-pub view ProductDialog(product: Product?) {
-  var draft = Draft.of(product.map(it => ProductDraft.of(it.details)) else ProductDraft {})
+// Edits a product, or adds one if it's given none.
+pub view ProductDialog(seen: Product?) {
+  var draft = Draft.of(seen.map(it => ProductDraft.of(it.details)) else ProductDraft {})
   var problem: Text? = none
 
   live suppliers = session.plan.suppliers()
-  live voids_approval = product is some(seen)
-    and session.card_for(seen) is some(known)
+  live voids_approval = seen is some(it)
+    and session.card_for(it) is some(card)
     and @draft.value() is some(typed)
-    and would_void(known, typed)
+    and would_void(card, typed)
 
-  fn save() {
+  fn save(seen: Product?) {
     details = all_read(@draft.value()).finish()
-    (original, today) = (copy product, copy session.today)
-    session.change(plan => match original {
-      some(seen) => plan.revise(seen.id, seen.details, details)
+    today = copy session.today
+    session.change(plan => match seen {
+      some(it) => plan.revise(it, details)
       none => _ = plan.add(details, today)
     })
 
@@ -32,9 +32,9 @@ pub view ProductDialog(product: Product?) {
 
   <FormDialog
     class="roomy"
-    title={if product is none { "Add a product" } else { "Edit product" }}
+    title={if seen is none { "Add a product" } else { "Edit product" }}
     problem={@problem}
-    on.submit={save() catch error { @problem = "{error}" }}
+    on.submit={save(seen) catch error { @problem = "{error}" }}
   >
     <div class="fields">
       <label>"Name" <input autofocus placeholder="Exam gloves" value={edit @draft.name}/></label>

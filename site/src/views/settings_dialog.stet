@@ -14,7 +14,7 @@ const date_advice = "Give the day that the contract year starts."
 pub view SettingsDialog(is_new: Bool) {
   var title = if is_new { "" } else { copy session.plan.title }
   var starts = Draft<Date>.of(session.plan.first_day)
-  var opened = session.plan.heading()
+  var seen = session.plan.heading()
   var problem: Text? = none
 
   live counted_again = if not is_new and @starts.value() is some(day) {
@@ -23,14 +23,13 @@ pub view SettingsDialog(is_new: Bool) {
     0
   }
 
-  fn save() {
+  fn save(seen: Heading) {
     name = Name.of(@title) else fail Mistake("Give the board a name.")
     day = @starts.value() else fail Mistake(date_advice)
     first_day = FirstDay.of(day) else fail Mistake("That date's year looks wrong.")
     if is_new {
       session.replace_plan(Plan(name.text, first_day))
     } else {
-      seen = copy @opened
       session.change(plan => plan.set_heading(seen, Heading { title: name.text, first_day }))
     }
 
@@ -40,7 +39,7 @@ pub view SettingsDialog(is_new: Bool) {
   <FormDialog
     title={if is_new { "Start an empty board" } else { "Name and contract year" }}
     problem={@problem}
-    on.submit={save() catch error { @problem = "{error}" }}
+    on.submit={save(@seen) catch error { @problem = "{error}" }}
   >
     <label>"Name" <input autofocus placeholder="Your hospital group" value={edit @title}/></label>
     <label>

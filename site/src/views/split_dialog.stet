@@ -9,26 +9,24 @@ import ../session
 import ./form { FormDialog }
 import ./numbers { QuantityInput }
 
-// The product is as it was when the form opened.
-pub view SplitDialog(product: Product) {
+pub view SplitDialog(seen: Product) {
   var new_name = ""
   var new_quantity = Draft<Quantity?>.blank()
   var problem: Text? = none
 
-  live wrong_quantity = Problem.not_a_part(product.details.quantity)
+  live wrong_quantity = Problem.not_a_part(seen.details.quantity)
 
-  fn split() {
+  fn split(seen: Product) {
     name = Name.of(@new_name) else fail Mistake("Give the new card a name.")
     quantity = @new_quantity.value() else fail @wrong_quantity
-    seen = copy product
-    session.change(plan => plan.split(seen.id, seen.details, name, quantity))
+    session.change(plan => plan.split(seen, name, quantity))
     popups.close()
   }
 
   <FormDialog
-    title="Split {product.name()}"
+    title="Split {seen.name()}"
     problem={@problem}
-    on.submit={split() catch error { @problem = "{error}" }}
+    on.submit={split(seen) catch error { @problem = "{error}" }}
   >
     <label>"New card's name" <input autofocus value={edit @new_name}/></label>
     <label>
@@ -40,10 +38,10 @@ pub view SplitDialog(product: Product) {
       />
     </label>
     <small class="muted">
-      "The old card keeps the rest of its {product.details.quantity.with_commas()} a year. Any switching cost is shared by quantity."
+      "The old card keeps the rest of its {seen.details.quantity.with_commas()} a year. Any switching cost is shared by quantity."
     </small>
-    if session.card_for(product) is some(now) and now.approval is not none {
-      <ApprovalWarning product={now}/>
+    if session.card_for(seen) is some(card) and card.approval is not none {
+      <ApprovalWarning product={card}/>
     }
     view buttons() { <button class="primary">"Split product"</button> }
   </FormDialog>

@@ -4,10 +4,11 @@ import locale
 import time { Date }
 import ../popups
 import ../rules/close_call { close_calls }
-import ../rules/landing { Landing, save_date }
+import ../rules/landing { Landing }
 import ../rules/losses { tiers_lost }
 import ../rules/mistake { Mistake }
 import ../rules/money { dollars, percent }
+import ../rules/plan { save_date }
 import ../rules/product { Product }
 import ../rules/timing { best_from, options }
 import ../session
@@ -18,23 +19,22 @@ import ./timing_chart { TimingChart }
 const date_advice = "Give the date of the switch."
 
 // Asks for the date of a switch. With a landing it makes the switch, and otherwise it only redates.
-// The product is as it was when the form opened, but the figures follow the board.
-pub view TimingDialog(product: Product, landing: Landing?) {
-  var switch_on = Draft.of(product.expected_on(session.today))
+// Its figures follow the board, and not the product as it was seen.
+pub view TimingDialog(seen: Product, landing: Landing?) {
+  var switch_on = Draft.of(seen.expected_on(session.today))
   var problem: Text? = none
 
-  live card = session.card_for(product)
+  live card = session.card_for(seen)
   live all_options = if @card is some(card) { options(session.outlook, card) } else { [] }
-  live title = if landing is none { "Date for {product.name()}" } else { "Switch {product.name()}" }
+  live title = if landing is none { "Date for {seen.name()}" } else { "Switch {seen.name()}" }
 
-  fn save() {
+  fn save(seen: Product, landing: Landing?) {
     day = @switch_on.value() else fail Mistake(date_advice)
-    if landing is none and product.stage != :switched and day < session.today {
+    if landing is none and seen.stage != :switched and day < session.today {
       fail Mistake("A planned date can't be in the past.")
     }
 
-    (seen, place) = (copy product, copy landing)
-    session.change(plan => save_date(edit plan, seen, place, day))
+    session.change(plan => save_date(edit plan, seen, landing, day))
     popups.close()
   }
 
@@ -42,7 +42,7 @@ pub view TimingDialog(product: Product, landing: Landing?) {
     class="roomy"
     title={@title}
     problem={@problem}
-    on.submit={save() catch error { @problem = "{error}" }}
+    on.submit={save(seen, landing) catch error { @problem = "{error}" }}
   >
     <div class="when">
       <label>
