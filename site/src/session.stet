@@ -33,12 +33,10 @@ pub live is_unreadable = @store.is_unreadable
 pub live can_undo = @history.can_undo()
 pub live can_redo = @history.can_redo()
 pub live horizon = Horizon.of(@plan)
-pub live outlook = @horizon.this_year
-pub live switches = @outlook.switches(@today)
-pub live forecast = @outlook.forecast(@switches)
-pub live next_year = @horizon.next_year
+pub live switches = @horizon.this_year.switches(@today)
+pub live forecast = @horizon.this_year.forecast(@switches)
 pub live warnings = find_warnings(@horizon, @today)
-pub live pairs = find_pairs(@outlook, @switches)
+pub live pairs = find_pairs(@horizon.this_year, @switches)
 pub live partners = partners_in(@pairs)
 
 // For a dialog to show. It's none once the product has been renamed or removed.

@@ -1,7 +1,12 @@
 // The three years that the totals count, and that the warnings cover.
+import time { Date }
+import ./choice { Choice }
 import ./outlook { Outlook }
 import ./plan { Plan }
-import ./year { Year }
+import ./product { Product }
+import ./saving { Saving }
+import ./truth
+import ./year { FirstDay, Year }
 
 pub table When    | offset: u8 {
   this_year       | 0
@@ -37,4 +42,44 @@ pub fn Horizon.outlook(self, when: When) -> read Outlook {
     :next_year => @next_year
     :year_after_next => @year_after_next
   }
+}
+
+// What a switch adds over the three years.
+pub fn Horizon.saving_from(self, product: Product, on: Date) -> Saving {
+  spec without = truth.board_with(@this_year.products, product.id, none)
+  spec with_it = truth.board_with(@this_year.products, product.id, on)
+  spec years = [@this_year.year, @next_year.year, @year_after_next.year]
+  claim if @this_year.has(product) {
+    result.is_over(without, with_it, @this_year.contracts, years)
+  }
+
+  @this_year.switch(product, on).saving
+    .and_later(@next_year.switch(product, on).saving)
+    .and_later(@year_after_next.switch(product, on).saving)
+}
+
+// The years that a three-year total is claimed to be for.
+pub spec fn three_years_from(first_day: FirstDay) -> [Year] {
+  [Year(first_day), Year(first_day, offset: 1), Year(first_day, offset: 2)]
+}
+
+// The plan's saving over its first three years, which shows up a loss that a late date only delays.
+pub fn three_year_saving(plan: Plan) -> Saving {
+  spec board = truth.board(plan.products)
+  spec years = three_years_from(plan.first_day)
+  claim result.is_over(truth.unswitched(board), board, plan.contracts, years)
+
+  three_years_with(plan, plan.choices())
+}
+
+// The same, with these choices in place of the plan's own.
+pub fn three_years_with(plan: Plan, choices: [Choice]) -> Saving {
+  spec years = three_years_from(plan.first_day)
+  claim result.is_over(truth.unswitched(choices), choices, plan.contracts, years)
+
+  // A sum over the years is the sum of each one's.
+  prove identical(years, [years[0]] + [years[1]] + [years[2]])
+  Saving.of(choices, plan.contracts, plan.year())
+    .and_later(Saving.of(choices, plan.contracts, Year(plan.first_day, offset: 1)))
+    .and_later(Saving.of(choices, plan.contracts, Year(plan.first_day, offset: 2)))
 }

@@ -41,27 +41,6 @@ pub fn Outlook.of(plan: Plan, offset: u8 = 0) -> Outlook {
   }
 }
 
-// The plan's saving over its first three years, which shows up a loss that a late date only delays.
-pub fn three_year_saving(plan: Plan) -> Saving {
-  spec board = truth.board(plan.products)
-  spec first = plan.first_day
-  spec years = [Year(first), Year(first, offset: 1), Year(first, offset: 2)]
-  claim result.is_over(truth.unswitched(board), board, plan.contracts, years)
-
-  three_years_with(plan, plan.choices())
-}
-
-// The same, with these choices in place of the plan's own.
-pub fn three_years_with(plan: Plan, choices: [Choice]) -> Saving {
-  spec first = plan.first_day
-  spec years = [Year(first), Year(first, offset: 1), Year(first, offset: 2)]
-  claim result.is_over(truth.unswitched(choices), choices, plan.contracts, years)
-
-  Saving.of(choices, plan.contracts, plan.year())
-    .and_later(Saving.of(choices, plan.contracts, Year(plan.first_day, offset: 1)))
-    .and_later(Saving.of(choices, plan.contracts, Year(plan.first_day, offset: 2)))
-}
-
 // The difference that switching one product on this day makes to the books.
 pub fn Outlook.change(self, details: Details, on: Date) -> Books {
   claim result.are_change(details, on, @contracts, @year)
@@ -76,6 +55,10 @@ pub data Switch { product: Product, on: Date, change: Books, without: Books, sav
 pub fn Switch.is_made(self) -> Bool { @product.stage == :switched }
 
 pub fn Switch.books_with(self) -> Books { @without.plus(@change) }
+
+pub spec fn Outlook.has_plan_of(self, other: Outlook) -> Bool {
+  identical(@products, other.products) and identical(@contracts, other.contracts)
+}
 
 pub spec fn Outlook.has(self, product: Product) -> Bool {
   any own in @products { identical(own, product) }
@@ -228,27 +211,4 @@ pub proof fn saving_with_is_true(outlook: Outlook, books: Books, board: [Choice]
   // True books give true rebates, on both sides.
   rebates_add_up(outlook.before, before, outlook.contracts, outlook.year)
   rebates_add_up(books, board, outlook.contracts, outlook.year)
-}
-
-// What a switch adds over this outlook's year and the two that follow it.
-pub fn Outlook.three_years_of(
-  self,
-  product: Product,
-  on: Date,
-  second: Outlook,
-  third: Outlook,
-) -> Saving {
-  spec without = truth.board_with(@products, product.id, none)
-  spec with_it = truth.board_with(@products, product.id, on)
-  claim if @has(product) and second.has_plan_of(self) and third.has_plan_of(self) {
-    result.is_over(without, with_it, @contracts, [@year, second.year, third.year])
-  }
-
-  @switch(product, on).saving
-    .and_later(second.switch(product, on).saving)
-    .and_later(third.switch(product, on).saving)
-}
-
-pub spec fn Outlook.has_plan_of(self, other: Outlook) -> Bool {
-  identical(@products, other.products) and identical(@contracts, other.contracts)
 }

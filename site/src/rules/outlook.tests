@@ -1,7 +1,7 @@
 import csv
 import ./contract { Tier }
 import ./helpers { day, deal, plan_of, supply }
-import ./horizon { Horizon }
+import ./horizon { Horizon, three_year_saving }
 import ./model { board_from, dates_of, model_saving, model_today, offered_ids, with_only }
 import ./pairs { find_pairs }
 import ./plan { max_products }

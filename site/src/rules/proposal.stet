@@ -2,10 +2,9 @@
 import time { Date }
 import ./brief { Brief, Goal }
 import ./choice { Choice }
-import ./horizon { Horizon }
+import ./horizon { Horizon, three_year_saving, three_years_from, three_years_with }
 import ./losses { Loss, are_losses, tiers_lost_with }
 import ./money { Cents }
-import ./outlook { three_year_saving, three_years_with }
 import ./plan { Plan, Problem }
 import ./product { Product, Refusal }
 import ./saving { Saving, net_is_true_over }
@@ -39,9 +38,8 @@ pub type Proposal {
   )
 
 spec fn are_totals(this_year: Saving, three_years: Saving, board: [Choice], plan: Plan) -> Bool {
-  first = plan.first_day
-  years = [Year(first), Year(first, offset: 1), Year(first, offset: 2)]
-  this_year.is_between(truth.unswitched(board), board, plan.contracts, Year(first))
+  years = three_years_from(plan.first_day)
+  this_year.is_between(truth.unswitched(board), board, plan.contracts, Year(plan.first_day))
     and three_years.is_over(truth.unswitched(board), board, plan.contracts, years)
 }
 

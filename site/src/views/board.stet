@@ -21,7 +21,7 @@ live board = sortable.board(
 // unless that would change them.
 pub live preview: Books? = if @board.planned is some(move)
     and session.switches.first_where(it => it.product.id == move.id) is some(switch) {
-  session.outlook.preview(switch, Stage.all[move.to.list])
+  session.horizon.this_year.preview(switch, Stage.all[move.to.list])
 } else {
   none
 }

@@ -29,14 +29,14 @@ pub view Contracts() {
 }
 
 view Sheet(contract: Contract, at: Size) {
-  live before = session.outlook.before.tallies[at]
-  live now = session.outlook.now.tallies[at]
+  live before = session.horizon.this_year.before.tallies[at]
+  live now = session.horizon.this_year.now.tallies[at]
   live forecast = session.forecast.tallies[at]
   live rows: List<Row> = [
     row(contract, "Before any switch", @before),
     row(contract, "Now", @now),
     row(contract, "If all goes ahead", @forecast),
-    row(contract, "Next year, as switched", session.next_year.now.tallies[at]),
+    row(contract, "Next year, as switched", session.horizon.next_year.now.tallies[at]),
     row(
       contract,
       "The year after next, as switched",

@@ -19,8 +19,8 @@ pub view Meters() {
 }
 
 view Standing(contract: Contract, at: Size) {
-  live before = session.outlook.before.tallies[at]
-  live now = (board.preview else session.outlook.now).tallies[at]
+  live before = session.horizon.this_year.before.tallies[at]
+  live now = (board.preview else session.horizon.this_year.now).tallies[at]
 
   <div class="standing">
     <header>

@@ -4,7 +4,7 @@ import ../popups
 import ../session
 
 pub view Notices() {
-  live year = session.outlook.year
+  live year = session.horizon.this_year.year
 
   if session.is_unreadable {
     <p class="notice problem" role="alert">

@@ -1,6 +1,6 @@
 import ../popups
+import ../rules/horizon { three_year_saving }
 import ../rules/money { signed }
-import ../rules/outlook { three_year_saving }
 import ../session
 import ./board
 import ./figures { Signed }
@@ -9,7 +9,7 @@ import ./figures { Signed }
 pub view Summary() {
   live total = session.plan.saving()
   live saving = if board.preview is some(books) {
-    session.outlook.saving_with(books)
+    session.horizon.this_year.saving_with(books)
   } else {
     @total
   }
@@ -34,7 +34,7 @@ pub view Summary() {
       <dl class="outlook">
         <div>
           <dt>"If all that's on trial or approved goes ahead"</dt>
-          <dd>{signed(session.outlook.saving_with(session.forecast).net())}</dd>
+          <dd>{signed(session.horizon.this_year.saving_with(session.forecast).net())}</dd>
         </div>
         <div>
           <dt>"What's switched, over three years"</dt>

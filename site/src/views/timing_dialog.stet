@@ -25,7 +25,7 @@ pub view TimingDialog(seen: Product, landing: Landing?) {
   var problem: Text? = none
 
   live card = session.card_for(seen)
-  live all_options = if @card is some(card) { options(session.outlook, card) } else { [] }
+  live all_options = if @card is some(card) { options(session.horizon.this_year, card) } else { [] }
   live title = if landing is none { "Date for {seen.name()}" } else { "Switch {seen.name()}" }
 
   fn save(seen: Product, landing: Landing?) {
@@ -73,9 +73,8 @@ pub view TimingDialog(seen: Product, landing: Landing?) {
 }
 
 view Consequences(product: Product, day: Date) {
-  live this_year = session.outlook.switch(product, day)
-  live three_years =
-    session.outlook.three_years_of(product, day, session.next_year, session.horizon.year_after_next)
+  live this_year = session.horizon.this_year.switch(product, day)
+  live three_years = session.horizon.saving_from(product, day)
   live losses = tiers_lost(session.horizon, product, day)
 
   <div class="consequences">
@@ -90,7 +89,7 @@ view Consequences(product: Product, day: Date) {
     </p>
   }
   <LostTiers losses={@losses.filter(it => it.when != :this_year)}/>
-  if day >= session.outlook.year.next_starts {
+  if day >= session.horizon.this_year.year.next_starts {
     <small class="muted">
       "That's after this contract year, which still bears the switching cost."
     </small>
