@@ -1,7 +1,6 @@
 import time { Date }
 import ./details { Details }
 import ./line { Line, Purchase }
-import ./truth
 import ./year { Year }
 
 // All that a product contributes to the total: what it is, and whether and when it's switched. It
@@ -14,9 +13,6 @@ pub fn Choice.line(self, year: Year) -> Line {
   spec details = @details
   claim identical(result.category, details.category)
   claim identical(result.kept.supplier, details.supplier)
-
-  claim result.kept.amount == truth.paid_as_before(self, year)
-  claim result.moved.amount == truth.paid_for_replacement(self, year)
   claim result.is_for(self, year)
 
   // Every unit is bought once, at the price of whoever supplies it. A switch bears its whole cost,

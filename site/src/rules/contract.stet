@@ -177,10 +177,6 @@ pub fn Contract.tier(self, tally: Tally) -> Tier? {
   @tiers.last_where(tier => @reaches(tier, tally))
 }
 
-pub fn Contract.next_tier(self, tally: Tally) -> Tier? {
-  @tiers.first_where(tier => not @reaches(tier, tally))
-}
-
 // How much spending can move to another supplier, at the same price, before this tier is lost. If
 // it's negative, that much has to move to this supplier to reach it.
 pub fn Contract.room(self, tier: Tier, tally: Tally) -> Cents {

@@ -1,5 +1,4 @@
 // Pairs of switches that only pay together.
-import time { Date }
 import ./choice { Choice }
 import ./contract { Contract, Tally }
 import ./outlook { Outlook, Switch, one_choice }

@@ -137,6 +137,8 @@ pub fn Product.approve(edit self, approval: Approval, today: Date) {
 
   if @approval is not none { fail Refusal.already_approved }
   if @details.substitution() != approval.covers { fail Refusal.approval_for_another }
+
+  // `Name.of` refuses such a name, but one that's read from an older board doesn't go through it.
   if not shows(approval.by.text) { fail Refusal.no_approver }
   if approval.on > today { fail Refusal.approval_in_future }
   @approval = approval
