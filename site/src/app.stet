@@ -6,7 +6,7 @@ import widgets/tooltips
 import ./session
 import ./views/advice { Pairs, Warnings }
 import ./views/best_plan { BestPlan }
-import ./views/board { Board, Welcome }
+import ./views/columns { Columns, Welcome }
 import ./views/contracts { Contracts }
 import ./views/meter { Meters }
 import ./views/notices { Notices }
@@ -60,7 +60,7 @@ view Workspace() {
   <div class="workspace">
     <div class="stack">
       <Summary/>
-      if session.plan.products.is_empty() { <Welcome/> } else { <Board/> }
+      if session.board.products.is_empty() { <Welcome/> } else { <Columns/> }
     </div>
     <aside class="rail"><Warnings/><Pairs/><Meters/></aside>
   </div>

@@ -1,10 +1,10 @@
 // The board that a first visit shows. Its hospitals, people, suppliers and prices are made up.
 import time { Date }
+import ./rules/board { Board }
 import ./rules/contract { Contract, Tier }
 import ./rules/details { Details, Offer, Quantity }
 import ./rules/money { Amount }
 import ./rules/name { Name, named }
-import ./rules/plan { Plan }
 import ./rules/product { Approval, Stage }
 import ./rules/year { FirstDay }
 
@@ -81,19 +81,19 @@ pub fn start_of_month(today: Date) -> FirstDay {
 }
 
 // Its year begins this month, so that the example never goes out of date.
-pub fn example(today: Date) -> Plan {
-  var plan = Plan("Riverbend Health (example)", start_of_month(today))
+pub fn example(today: Date) -> Board {
+  var board = Board("Riverbend Health (example)", start_of_month(today))
   {
-    for supply in Supply.all { add(edit plan, supply, today) }
-    for contract in contracts() { plan.put_contract(contract) }
+    for supply in Supply.all { add(edit board, supply, today) }
+    for contract in contracts() { board.put_contract(contract) }
   } catch _ {
     panic("the example breaks a rule")
   }
 
-  plan
+  board
 }
 
-fn add(edit plan: Plan, supply: Supply, today: Date) {
+fn add(edit board: Board, supply: Supply, today: Date) {
   details = Details {
     name: named(supply.title),
     category: named(supply.category),
@@ -105,16 +105,16 @@ fn add(edit plan: Plan, supply: Supply, today: Date) {
   }
 
   stage = stage_of(supply)
-  switch_on = plan.year().day(if stage == :switched { 0 } else { 31 })
-  id = plan.add(details, switch_on)
+  switch_on = board.year().day(if stage == :switched { 0 } else { 31 })
+  id = board.add(details, switch_on)
   if stage.needs_approval and details.substitution() is some(covers) {
-    on = plan.year().day(-7 - id)
-    plan.approve(
+    on = board.year().day(-7 - id)
+    board.approve(
       id,
       Approval { by: named("Dr. A. Okafor"), on, reference: "VAC-{100 + id}", covers },
       today,
     )
   }
 
-  plan.move(id, stage, switch_on)
+  board.move(id, stage, switch_on)
 }

@@ -2,8 +2,8 @@
 import browser
 import json
 import widgets/toasts
+import ./rules/board { Board }
 import ./rules/mistake { Mistake }
-import ./rules/plan { Plan }
 import ./rules/price_list
 import ./rules/statement
 import ./session
@@ -12,16 +12,16 @@ import ./session
 fn download_sheet(name: Str, text: Str) { Files.download(File(["\u{feff}{text}"], name)) }
 
 pub fn download_statement() {
-  download_sheet("savings-{session.today}.csv", statement.write(session.plan))
+  download_sheet("savings-{session.today}.csv", statement.write(session.board))
 }
 
 pub fn download_products() {
-  download_sheet("products.csv", price_list.write(session.plan.products.map(it => it.details)))
+  download_sheet("products.csv", price_list.write(session.board.products.map(it => it.details)))
 }
 
 pub fn import_products(text: Str) {
   (products, today) = (price_list.read(text), copy session.today)
-  merged = session.change(plan => price_list.merge(edit plan, products, today))
+  merged = session.change(board => price_list.merge(edit board, products, today))
   toasts.show(
     "Added {merged.added.with_noun("product", "products")} and updated {merged.updated}.",
     kind: :success,
@@ -33,13 +33,13 @@ pub fn import_products(text: Str) {
 }
 
 pub fn download_board() {
-  Files.download(File([json.encode(session.plan)], "conversion-board-{session.today}.json"))
+  Files.download(File([json.encode(session.board)], "conversion-board-{session.today}.json"))
 }
 
 pub fn open_board(text: Str) {
-  plan = json.try_decode<Plan>(text) else fail Mistake(
+  board = json.try_decode<Board>(text) else fail Mistake(
     "That isn't a saved board, or it's been changed so that it breaks the board's rules."
   )
-  session.replace_plan(plan)
-  toasts.show("Opened {plan.title}.", kind: :success)
+  session.replace_board(board)
+  toasts.show("Opened {board.title}.", kind: :success)
 }

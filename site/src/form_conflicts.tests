@@ -2,10 +2,10 @@
 // the forms alike, and the rest are grouped by form.
 import json
 import test_tabs { css, open_tab }
+import ./rules/board { Board }
 import ./rules/details { Details }
-import ./rules/helpers { approval_of, day, plan_of, supply }
+import ./rules/helpers { approval_of, board_of, day, supply }
 import ./rules/name { named }
-import ./rules/plan { Plan }
 import ./rules/product { Stage }
 import ./testing/boards { clinic, open_clinic }
 import ./testing/forms { Form }
@@ -28,19 +28,19 @@ const entries: List<(Form, Text, Text, Text)> = [
 // What another tab may do to that product.
 type Change = rename | recapitalize | remove | open_another_board | reprice | redate | switch
 
-fn Change.apply(self, edit plan: Plan, name: Str) {
-  card = copy (plan.product_named(named(name)) else panic("it's on the board"))
+fn Change.apply(self, edit board: Board, name: Str) {
+  card = copy (board.product_named(named(name)) else panic("it's on the board"))
   (id, was) = (card.id, card.details)
   match self {
-    :rename => plan.revise(card, Details { ..was, name: named("{name} XL") })
-    :recapitalize => plan.revise(card, Details { ..was, name: named(name.upper_ascii()) })
-    :remove => plan.remove(id)
-    :open_another_board => plan = plan_of([supply("Gowns", 5, 2, 3), supply("Caps", 5, 2, 3)], [])
-    :reprice => plan.revise(card, Details { ..was, price: 30 })
-    :redate => plan.redate(id, day("2027-09-01"))
+    :rename => board.revise(card, Details { ..was, name: named("{name} XL") })
+    :recapitalize => board.revise(card, Details { ..was, name: named(name.upper_ascii()) })
+    :remove => board.remove(id)
+    :open_another_board => board = board_of([supply("Gowns", 5, 2, 3), supply("Caps", 5, 2, 3)], [])
+    :reprice => board.revise(card, Details { ..was, price: 30 })
+    :redate => board.redate(id, day("2027-09-01"))
     :switch => {
-      if card.approval is none { plan.approve(id, approval_of(was), day("2027-03-01")) }
-      plan.move(id, :switched, day("2027-09-01"))
+      if card.approval is none { board.approve(id, approval_of(was), day("2027-03-01")) }
+      board.move(id, :switched, day("2027-09-01"))
     }
   }
 }
@@ -55,11 +55,11 @@ table refusal(form: Form, change: Change) -> Str? {
 }
 
 // What the board now has in place of that field.
-fn saved_by(form: Form, plan: Plan, product: Str, text: Str) -> Text? {
-  card = try plan.product_named(named(product))
+fn saved_by(form: Form, board: Board, product: Str, text: Str) -> Text? {
+  card = try board.product_named(named(product))
   match form {
     :product => card.details.offer?.price.text()
-    :split => plan.product_named(named(text))?.name()
+    :split => board.product_named(named(text))?.name()
     :approval => card.approval?.by.text
     :date | :switch => "{card.switch_on}"
     :contract | :heading => none
@@ -71,22 +71,22 @@ test "whatever another tab does to its product, a form saves what was typed, or 
   tab = open_clinic()
   for (form, product, field, text) in entries {
     for change in Change.all {
-      var plan = clinic()
-      tab.store(:local, "plan", json.encode(plan))
+      var board = clinic()
+      tab.store(:local, "plan", json.encode(board))
       form.open(tab, card: product)
       tab.type(field, text)
-      change.apply(edit plan, product)
-      tab.store(:local, "plan", json.encode(plan))
+      change.apply(edit board, product)
+      tab.store(:local, "plan", json.encode(board))
       expect tab.value(field) == text
 
       tab.click(form.save)
-      saved = json.decode<Plan>(tab.stored(:local, "plan") else "")
+      saved = json.decode<Board>(tab.stored(:local, "plan") else "")
       if refusal(form, change) is some(reason) {
-        expect alerts(tab) == [reason] and tab.value(field) == text and saved == plan
+        expect alerts(tab) == [reason] and tab.value(field) == text and saved == board
         tab.click("Cancel")
       } else {
         expect saved_by(form, saved, product, text) == text
-        (theirs, now) = (plan.product_named(named(product)), saved.product_named(named(product)))
+        (theirs, now) = (board.product_named(named(product)), saved.product_named(named(product)))
         expect if change == :reprice {
           now?.details == theirs?.details
         } else {
@@ -191,7 +191,7 @@ test "a form is kept, and refused, if another tab opens a board where its id is 
   tab = open_clinic()
   pick(tab, "Gloves", "Edit")
   expect tab.value("Name") == "Gloves"
-  gowns = json.encode(plan_of([supply("Gowns", 1, 2, 3)], []))
+  gowns = json.encode(board_of([supply("Gowns", 1, 2, 3)], []))
   tab.store(:local, "plan", gowns)
   tab.click("Save product")
   expect tab.value("Name") == "Gloves" and tab.stored(:local, "plan") == gowns
@@ -293,14 +293,14 @@ test "an approval on show isn't withdrawn once another tab has changed it, or re
   removed.remove(1)
   approved_again.withdraw_approval(clinic().products[0])
   approved_again.approve(1, approval_of(clinic().products[0].details), day("2027-03-01"))
-  for (plan, reason) in [(renamed, changed), (removed, gone), (approved_again, changed)] {
+  for (board, reason) in [(renamed, changed), (removed, gone), (approved_again, changed)] {
     tab.store(:local, "plan", json.encode(clinic()))
     tab.click("Approval of Gloves")
     expect tab.count(css("dialog .warning")) == 0
-    tab.store(:local, "plan", json.encode(plan))
+    tab.store(:local, "plan", json.encode(board))
     expect tab.count(css("dialog .warning")) == 1
     tab.click("Withdraw approval")
-    expect alerts(tab) == [reason] and tab.stored(:local, "plan") == json.encode(plan)
+    expect alerts(tab) == [reason] and tab.stored(:local, "plan") == json.encode(board)
     tab.click("Close")
   }
 }
@@ -334,14 +334,14 @@ test "a form is refused if just the column or just the date has changed, though 
   (stage, on) = each((Stage.on_trial, "2027-03-01"), (Stage.approved, "2027-06-01"))
   tab = open_clinic()
   Form.date.open(tab)
-  var plan = clinic()
-  plan.move(1, stage, day(on))
-  tab.store(:local, "plan", json.encode(plan), is_heard: false)
+  var board = clinic()
+  board.move(1, stage, day(on))
+  tab.store(:local, "plan", json.encode(board), is_heard: false)
   tab.type("Date of the switch", "2027-05-01")
   tab.click("Save date")
   expect alerts(tab) == [changed]
   expect tab.value("Date of the switch") == "2027-05-01"
-  expect tab.stored(:local, "plan") == json.encode(plan)
+  expect tab.stored(:local, "plan") == json.encode(board)
 }
 
 test "an approval that's withdrawn in another tab stops a switch that was under way" {
@@ -358,14 +358,14 @@ test "an approval that's withdrawn in another tab stops a switch that was under 
 test "a date form's figures follow the board, and go with its product" {
   tab = open_clinic()
   tab.click("Change the date for Gloves")
-  var plan = clinic()
-  Change.reprice.apply(edit plan, "Gloves")
-  tab.store(:local, "plan", json.encode(plan))
+  var board = clinic()
+  Change.reprice.apply(edit board, "Gloves")
+  tab.store(:local, "plan", json.encode(board))
 
   // Each of 3,660 boxes now saves $21.
   expect tab.texts(css(".span dd"))[0] == "+$76,860.00"
-  plan.remove(1)
-  tab.store(:local, "plan", json.encode(plan))
+  board.remove(1)
+  tab.store(:local, "plan", json.encode(board))
   expect tab.count(css("dialog :is(.span, figure)")) == 0 and tab.is_visible("Save date")
 }
 

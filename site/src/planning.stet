@@ -22,8 +22,8 @@ task start_afresh {
 
 // If adding a product is undone, the next one gets its id, and mustn't get its wish too.
 task forget_freed_ids {
-  restart on session.plan.next_id
+  restart on session.board.next_id
 
-  next_id = session.plan.next_id
+  next_id = session.board.next_id
   @brief.wishes.retain((id, _) => id < next_id)
 }

@@ -1,7 +1,7 @@
 import json
 import test_tabs { BrowserTab, open_tab, wait }
 import ./rules/helpers { day, supply }
-import ./testing/boards { open_plan, rivals, ward }
+import ./testing/boards { open_with, rivals, ward }
 import ./testing/steps {
   choose, effects, from_file_menu, pick, picked, plan_figures, split_off, to_best_plan,
 }
@@ -15,7 +15,7 @@ fn choices(tab: BrowserTab, product: Str = "Masks") -> List<Text> {
 }
 
 fn with_choices_made() -> BrowserTab {
-  tab = to_best_plan(open_plan(rivals()))
+  tab = to_best_plan(open_with(rivals()))
   choose(tab, "Goal", "This year")
   choose(tab, "Cards", "Approved only")
   choose(tab, "At most", "1")
@@ -67,11 +67,11 @@ test "the choices go when another tab opens a board, but not when it changes thi
 }
 
 test "a product doesn't inherit the choice for one whose adding was undone" {
-  tab = to_best_plan(open_plan(rivals()))
+  tab = to_best_plan(open_with(rivals()))
   for name in ["Caps", "Gowns"] {
-    var plan = rivals()
-    _ = plan.add(supply(name, 100, 10, 9), day("2027-03-01"))
-    tab.store(:local, "plan", json.encode(plan))
+    var board = rivals()
+    _ = board.add(supply(name, 100, 10, 9), day("2027-03-01"))
+    tab.store(:local, "plan", json.encode(board))
     expect choices(tab, product: name) == defaults
     choose(tab, "Choice for {name}", "Include")
     tab.store(:local, "plan", json.encode(rivals()))
@@ -81,7 +81,7 @@ test "a product doesn't inherit the choice for one whose adding was undone" {
 
 test "a card that's split keeps its choice, and the new one is open" {
   set_time_limit(120s)
-  tab = to_best_plan(open_plan(ward()))
+  tab = to_best_plan(open_with(ward()))
   expect tab.is_visible("The plan is to switch nothing more.")
   choose(tab, "Choice for Gloves", "Leave out")
   tab.click("Board")

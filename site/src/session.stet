@@ -1,38 +1,39 @@
-// The plan that's open, and all that's worked out from it.
+// The board that's open, and all that's worked out from it.
 import locale
 import storage
 import time { Date }
 import extra/undo { History }
 import widgets/toasts
 import ./example { example }
+import ./rules/board { Board, Problem }
 import ./rules/horizon { Horizon }
 import ./rules/pairs { find_pairs, partners_in }
-import ./rules/plan { Plan, Problem }
 import ./rules/product { Product, Refusal }
 import ./rules/warnings { find_warnings }
 
 fn local_today() -> Date { locale.local_date(Clock.now()) else time.date(Clock.now()) }
 
 pub var today = local_today()
-var first_plan = example(local_today())
+var first_board = example(local_today())
 
-data Step { plan: Plan, board_number: Int }
+data Step { board: Board, board_number: Int }
 
 var history = History<Step>.new(max_steps: 100)
 
-// Undoing past another tab's change would erase it, so the history ends there.
-live store = storage.slot("plan", @first_plan, on.outside_change: @history.clear())
+// Undoing past another tab's change would erase it, so the history ends there. The slot's name is
+// the one that browsers already have their boards under.
+live store = storage.slot("plan", @first_board, on.outside_change: @history.clear())
 
 // A board has no id, so this is how every tab can tell that another one has been opened.
 live numbering = storage.slot("board_number", 0)
 
 pub live board_number: Int = @numbering.value
-pub live plan: Plan = @store.value
+pub live board: Board = @store.value
 pub live is_first_visit = @store.found is none
 pub live is_unreadable = @store.is_unreadable
 pub live can_undo = @history.can_undo()
 pub live can_redo = @history.can_redo()
-pub live horizon = Horizon.of(@plan)
+pub live horizon = Horizon.of(@board)
 pub live switches = @horizon.this_year.switches(@today)
 pub live forecast = @horizon.this_year.forecast(@switches)
 pub live warnings = find_warnings(@horizon, @today)
@@ -41,32 +42,32 @@ pub live partners = partners_in(@pairs)
 
 // For a dialog to show. It's none once the product has been renamed or removed.
 pub fn card_for(seen: Product) -> Product? {
-  @plan.card_for(seen) catch _ { return none }
+  @board.card_for(seen) catch _ { return none }
 }
 
-// Every change goes through here. It's made to the newest saved plan, whole or not at all.
+// Every change goes through here. It's made to the newest saved board, whole or not at all.
 // `make_change` can't read a view's parameters or vars, so a form passes `seen` to its handler.
-pub fn change<R: Owned, E>(make_change: pure fn(edit Plan) -> R fails E) -> R fails E {
-  (before, answer) = @store.change(plan => {
-    before = copy plan
-    (before, make_change(edit plan))
+pub fn change<R: Owned, E>(make_change: pure fn(edit Board) -> R fails E) -> R fails E {
+  (before, answer) = @store.change(board => {
+    before = copy board
+    (before, make_change(edit board))
   })
 
   if before != @store.value {
-    @history.record(Step { plan: before, board_number: @board_number })
+    @history.record(Step { board: before, board_number: @board_number })
   }
 
   answer
 }
 
 // Makes a change that has no form to show a refusal in.
-pub fn change_or_warn(make_change: pure fn(edit Plan) fails Problem | Refusal) {
+pub fn change_or_warn(make_change: pure fn(edit Board) fails Problem | Refusal) {
   change(make_change) catch error { toasts.show("{error}", kind: :warning) }
 }
 
 // Puts another board in this one's place, as a step that can be undone.
-pub fn replace_plan(other: Plan) {
-  change(plan => plan = other)
+pub fn replace_board(other: Board) {
+  change(board => board = other)
   @numbering.change(number => number += 1)
 }
 
@@ -82,11 +83,11 @@ pub fn redo() {
 
 fn newest_step() -> Step {
   @store.read_again()
-  Step { plan: @store.value, board_number: @board_number }
+  Step { board: @store.value, board_number: @board_number }
 }
 
 fn restore(step: Step) {
-  @store.set(step.plan)
+  @store.set(step.board)
   if step.board_number != @board_number { @numbering.set(step.board_number) }
 }
 

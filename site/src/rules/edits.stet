@@ -8,11 +8,11 @@
 //   withdraw_approval  its name or its approval
 //   put_contract       any of the contract's terms
 //   set_heading        the board's name or year
-part of plan
+part of board
 
 // The card that a form was opened for, as it now stands. It has to have its name as well as its id,
 // since another tab may have renamed it, or opened a board on which that id is another product.
-pub fn Plan.card_for(self, seen: Product) -> Product {
+pub fn Board.card_for(self, seen: Product) -> Product {
   claim succeeds == any product in @products {
     product.id == seen.id and product.details.name == seen.details.name
   }
@@ -26,7 +26,7 @@ pub fn Plan.card_for(self, seen: Product) -> Product {
   card
 }
 
-pub fn Plan.revise(edit self, seen: Product, details: Details) {
+pub fn Board.revise(edit self, seen: Product, details: Details) {
   claim if fails { identical(self, old self) }
   claim @differs_only_in(old self, seen.id)
   claim if succeeds {
@@ -47,7 +47,7 @@ pub fn Plan.revise(edit self, seen: Product, details: Details) {
 }
 
 // Gives some of a product's quantity to a new card, which comes just after it.
-pub fn Plan.split(edit self, seen: Product, name: Name, quantity: Quantity) {
+pub fn Board.split(edit self, seen: Product, name: Name, quantity: Quantity) {
   spec was = old @products
   claim succeeds
     == (was.size < 500
@@ -90,8 +90,8 @@ pub fn Plan.split(edit self, seen: Product, name: Name, quantity: Quantity) {
 
 // With a landing it puts the card down there, and otherwise it only redates it. It isn't a method,
 // since no method but `move` and `redate` may make a switch.
-pub fn save_date(edit plan: Plan, seen: Product, landing: Landing?, day: Date) {
-  spec was = old plan
+pub fn save_date(edit board: Board, seen: Product, landing: Landing?, day: Date) {
+  spec was = old board
   spec is_as_seen = any product in was.products {
     product.id == seen.id
       and product.details.name == seen.details.name
@@ -101,17 +101,17 @@ pub fn save_date(edit plan: Plan, seen: Product, landing: Landing?, day: Date) {
 
   // It never writes over a column or a date that has been set since, or dates a renamed product.
   claim if succeeds { is_as_seen }
-  claim if fails { identical(plan, was) }
+  claim if fails { identical(board, was) }
 
   // That card gets the date, and every other card is just as it was.
   spec stage = landing?.stage else seen.stage
-  claim plan.has_terms_of(was) and plan.products.size == was.products.size
+  claim board.has_terms_of(was) and board.products.size == was.products.size
   claim if succeeds {
     every product in was.products {
       if product.id == seen.id {
-        any now in plan.products { now.is_moved(product, stage, day) }
+        any now in board.products { now.is_moved(product, stage, day) }
       } else {
-        any now in plan.products { identical(now, product) }
+        any now in board.products { identical(now, product) }
       }
     }
   }
@@ -120,7 +120,7 @@ pub fn save_date(edit plan: Plan, seen: Product, landing: Landing?, day: Date) {
   spec is_untouched = any product in was.products { identical(product, seen) }
   claim if is_untouched and seen.refusal(stage, day) is none { never fails }
 
-  card = plan.card_for(seen)
+  card = board.card_for(seen)
   if card.stage != seen.stage or card.switch_on != seen.switch_on {
     // If it has lost its approval, then opening the form again wouldn't help.
     if landing is some(it) and card.refusal(it.stage, day) is some(refusal) { fail refusal }
@@ -128,8 +128,8 @@ pub fn save_date(edit plan: Plan, seen: Product, landing: Landing?, day: Date) {
   }
 
   match landing {
-    some(it) => it.apply(edit plan, seen.id, switch_on: day)
-    none => plan.redate(seen.id, day)
+    some(it) => it.apply(edit board, seen.id, switch_on: day)
+    none => board.redate(seen.id, day)
   }
 }
 
@@ -139,7 +139,7 @@ pub data SignOff { by: Name, on: Date, reference: Text }
 // Approves the replacement that was seen, puts the card under Approved, above the one whose id is
 // `before`, and returns it. It isn't a method, since no method but `approve` may add an approval.
 pub fn record_approval(
-  edit plan: Plan,
+  edit board: Board,
   seen: Product,
   sign_off: SignOff,
   before: Int?,
@@ -147,7 +147,7 @@ pub fn record_approval(
 ) -> Product {
   // It never approves a renamed product or another replacement, or writes over an approval.
   claim if succeeds {
-    any product in old plan.products {
+    any product in old board.products {
       product.id == seen.id
         and product.details.name == seen.details.name
         and product.details.substitution() == seen.details.substitution()
@@ -157,13 +157,13 @@ pub fn record_approval(
 
   covers = seen.details.substitution() else fail Refusal.no_offer
   approval = Approval { by: sign_off.by, on: sign_off.on, reference: sign_off.reference, covers }
-  id = plan.card_for(seen).id
-  plan.approve(id, approval, today)
-  Landing { stage: :approved, before }.apply(edit plan, id)
-  plan.card_for(seen)
+  id = board.card_for(seen).id
+  board.approve(id, approval, today)
+  Landing { stage: :approved, before }.apply(edit board, id)
+  board.card_for(seen)
 }
 
-pub fn Plan.withdraw_approval(edit self, seen: Product) {
+pub fn Board.withdraw_approval(edit self, seen: Product) {
   claim succeeds == any product in old @products {
     product.id == seen.id
       and product.details.name == seen.details.name
@@ -183,8 +183,8 @@ pub fn Plan.withdraw_approval(edit self, seen: Product) {
 }
 
 // Adds a contract, or puts it in place of the one that was seen.
-pub fn Plan.put_contract(edit self, contract: Contract, seen: Contract? = none) {
-  claim identical(self, Plan { ..old self, contracts: @contracts })
+pub fn Board.put_contract(edit self, contract: Contract, seen: Contract? = none) {
+  claim identical(self, Board { ..old self, contracts: @contracts })
   claim if fails { identical(self, old self) } else { @contracts.has(contract) }
 
   // No terms are lost but those that were seen.
@@ -200,11 +200,11 @@ pub fn Plan.put_contract(edit self, contract: Contract, seen: Contract? = none) 
   if at < @contracts.size { @contracts[at] = contract } else { @contracts.push(contract) }
 }
 
-pub fn Plan.set_heading(edit self, seen: Heading, heading: Heading) {
+pub fn Board.set_heading(edit self, seen: Heading, heading: Heading) {
   claim succeeds == (old @title == seen.title and old @first_day == seen.first_day)
   claim if fails { identical(self, old self) }
   claim if succeeds {
-    identical(self, Plan { ..old self, title: heading.title, first_day: heading.first_day })
+    identical(self, Board { ..old self, title: heading.title, first_day: heading.first_day })
   }
 
   if @heading() != seen { fail Problem.changed }

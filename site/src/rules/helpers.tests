@@ -2,11 +2,11 @@
 import random
 import time { Date }
 import unicode
+import ./board { Board, Heading }
 import ./contract { Basis, Contract, Tier }
 import ./details { Details, Offer, Quantity }
 import ./money { Amount }
 import ./name { Name, named }
-import ./plan { Heading, Plan }
 import ./product { Approval, Product }
 import ./year { FirstDay }
 
@@ -69,25 +69,25 @@ pub fn deal(
 
 pub fn first_day(text: Str) -> FirstDay { FirstDay.of(day(text)) else panic("that's out of range") }
 
-pub fn start_year(edit plan: Plan, on: Str) {
-  plan.set_heading(plan.heading(), Heading { title: plan.title, first_day: first_day(on) })
+pub fn start_year(edit board: Board, on: Str) {
+  board.set_heading(board.heading(), Heading { title: board.title, first_day: first_day(on) })
 }
 
-// A plan for 2027. Its products have ids from 1, and are staying, though each has its approval.
-pub fn plan_of(products: [Details], contracts: [Contract]) -> Plan {
-  var plan = Plan("Test", first_day("2027-01-01"))
+// A board for 2027. Its products have ids from 1, and are staying, though each has its approval.
+pub fn board_of(products: [Details], contracts: [Contract]) -> Board {
+  var board = Board("Test", first_day("2027-01-01"))
   for details in products {
-    id = plan.add(details, day("2027-01-01"))
-    if details.offer is not none { plan.approve(id, approval_of(details), day("2027-01-01")) }
+    id = board.add(details, day("2027-01-01"))
+    if details.offer is not none { board.approve(id, approval_of(details), day("2027-01-01")) }
   }
 
-  for contract in contracts { plan.put_contract(contract) }
-  plan
+  for contract in contracts { board.put_contract(contract) }
+  board
 }
 
 // Acme sells $10,000 in all, and pays 5% on $8,000 or more.
-pub fn hospital() -> Plan {
-  plan_of(
+pub fn hospital() -> Board {
+  board_of(
     [
       supply("Gloves", 300, 10, 9), supply("Masks", 170, 10, 9), supply("Caps", 50, 10, 9),
       supply("Gowns", 480, 10, 9),

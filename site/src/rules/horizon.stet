@@ -1,8 +1,8 @@
 // The three years that the totals count, and that the warnings cover.
 import time { Date }
+import ./board { Board }
 import ./choice { Choice }
 import ./outlook { Outlook }
-import ./plan { Plan }
 import ./product { Product }
 import ./saving { Saving }
 import ./truth
@@ -14,25 +14,25 @@ pub table When    | offset: u8 {
   year_after_next | 2
 }
 
-// One plan's outlook for each of those years.
+// One board's outlook for each of those years.
 pub type Horizon {
   pub readonly this_year: Outlook,
   pub readonly next_year: Outlook,
   pub readonly year_after_next: Outlook,
 }
-  claim @next_year.has_plan_of(@this_year) and @year_after_next.has_plan_of(@this_year)
+  claim @next_year.has_board_of(@this_year) and @year_after_next.has_board_of(@this_year)
 
-pub fn Horizon.of(plan: Plan) -> Horizon {
-  claim identical(result.this_year.products, plan.products)
-  claim identical(result.this_year.contracts, plan.contracts)
-  claim result.outlook(:this_year).year == Year(plan.first_day)
-  claim result.outlook(:next_year).year == Year(plan.first_day, offset: 1)
-  claim result.outlook(:year_after_next).year == Year(plan.first_day, offset: 2)
+pub fn Horizon.of(board: Board) -> Horizon {
+  claim identical(result.this_year.products, board.products)
+  claim identical(result.this_year.contracts, board.contracts)
+  claim result.outlook(:this_year).year == Year(board.first_day)
+  claim result.outlook(:next_year).year == Year(board.first_day, offset: 1)
+  claim result.outlook(:year_after_next).year == Year(board.first_day, offset: 2)
 
   Horizon {
-    this_year: Outlook.of(plan),
-    next_year: Outlook.of(plan, offset: 1),
-    year_after_next: Outlook.of(plan, offset: 2),
+    this_year: Outlook.of(board),
+    next_year: Outlook.of(board, offset: 1),
+    year_after_next: Outlook.of(board, offset: 2),
   }
 }
 
@@ -63,23 +63,23 @@ pub spec fn three_years_from(first_day: FirstDay) -> [Year] {
   [Year(first_day), Year(first_day, offset: 1), Year(first_day, offset: 2)]
 }
 
-// The plan's saving over its first three years, which shows up a loss that a late date only delays.
-pub fn three_year_saving(plan: Plan) -> Saving {
-  spec board = truth.board(plan.products)
-  spec years = three_years_from(plan.first_day)
-  claim result.is_over(truth.unswitched(board), board, plan.contracts, years)
+// A board's saving over its first three years, which shows up a loss that a late date only delays.
+pub fn three_year_saving(board: Board) -> Saving {
+  spec now = truth.board(board.products)
+  spec years = three_years_from(board.first_day)
+  claim result.is_over(truth.unswitched(now), now, board.contracts, years)
 
-  three_years_with(plan, plan.choices())
+  three_years_with(board, board.choices())
 }
 
-// The same, with these choices in place of the plan's own.
-pub fn three_years_with(plan: Plan, choices: [Choice]) -> Saving {
-  spec years = three_years_from(plan.first_day)
-  claim result.is_over(truth.unswitched(choices), choices, plan.contracts, years)
+// The same, with these choices in place of the board's own.
+pub fn three_years_with(board: Board, choices: [Choice]) -> Saving {
+  spec years = three_years_from(board.first_day)
+  claim result.is_over(truth.unswitched(choices), choices, board.contracts, years)
 
   // A sum over the years is the sum of each one's.
   prove identical(years, [years[0]] + [years[1]] + [years[2]])
-  Saving.of(choices, plan.contracts, plan.year())
-    .and_later(Saving.of(choices, plan.contracts, Year(plan.first_day, offset: 1)))
-    .and_later(Saving.of(choices, plan.contracts, Year(plan.first_day, offset: 2)))
+  Saving.of(choices, board.contracts, board.year())
+    .and_later(Saving.of(choices, board.contracts, Year(board.first_day, offset: 1)))
+    .and_later(Saving.of(choices, board.contracts, Year(board.first_day, offset: 2)))
 }

@@ -1,6 +1,6 @@
 // Where a card is put down, whether by dragging, by the keys or from its menu.
 import time { Date }
-import ./plan { Plan, Problem }
+import ./board { Board, Problem }
 import ./product { Product, Stage }
 import ./truth
 
@@ -8,20 +8,20 @@ import ./truth
 pub data Landing { stage: Stage, before: Int? }
 
 // The card keeps its date unless it's given another.
-pub fn Landing.apply(self, edit plan: Plan, id: Int, switch_on: Date? = none) {
-  spec was = old plan
-  claim if fails { identical(plan, was) }
-  claim plan.has_terms_of(was) and plan.products.size == was.products.size
+pub fn Landing.apply(self, edit board: Board, id: Int, switch_on: Date? = none) {
+  spec was = old board
+  claim if fails { identical(board, was) }
+  claim board.has_terms_of(was) and board.products.size == was.products.size
 
   // That card gets its stage and date, and every other card is just as it was.
   claim if succeeds {
     every product in was.products {
       if product.id == id {
-        any now in plan.products {
+        any now in board.products {
           now.is_moved(product, @stage, switch_on else product.switch_on)
         }
       } else {
-        any now in plan.products { identical(now, product) }
+        any now in board.products { identical(now, product) }
       }
     }
   }
@@ -31,7 +31,7 @@ pub fn Landing.apply(self, edit plan: Plan, id: Int, switch_on: Date? = none) {
     every product in was.products {
       on = if @stage == :switched { some(switch_on else product.switch_on) } else { none }
       product.id != id
-        or is_permutation(truth.board(plan.products), truth.board_with(was.products, id, on))
+        or is_permutation(truth.board(board.products), truth.board_with(was.products, id, on))
     }
   }
 
@@ -44,13 +44,13 @@ pub fn Landing.apply(self, edit plan: Plan, id: Int, switch_on: Date? = none) {
 
   claim if is_cleared { never fails }
 
-  planned = plan.product(id)?.switch_on else fail Problem.gone
-  plan.move(id, @stage, switch_on else planned)
+  planned = board.product(id)?.switch_on else fail Problem.gone
+  board.move(id, @stage, switch_on else planned)
   spec made_on = if @stage == :switched { some(switch_on else planned) } else { none }
-  prove identical(truth.board(plan.products), truth.board_with(was.products, id, made_on))
-  spec moved = plan.products
-  plan.reorder(id, @before)
-  proof board_follows_cards(plan.products, moved)
+  prove identical(truth.board(board.products), truth.board_with(was.products, id, made_on))
+  spec moved = board.products
+  board.reorder(id, @before)
+  proof board_follows_cards(board.products, moved)
 }
 
 proof fn board_follows_cards(one: [Product], other: [Product]) {

@@ -4,13 +4,13 @@ test "each switch's flags are the model's, in all three years" {
   set_time_limit(120s)
   var seen = [0, 0, 0]
   for seed in 0..500 {
-    plan = board_from(u32(seed))
-    horizon = Horizon.of(plan)
+    board = board_from(u32(seed))
+    horizon = Horizon.of(board)
     for switch in horizon.this_year.switches(model_today()) {
       ids = [switch.product.id]
       losses = tiers_lost(horizon, switch.product, switch.on)
       expect losses.map(it => as_fall(it.drop, it.when))
-        == model_losses(plan, with_only(plan, [], ids), with_only(plan, ids, ids))
+        == model_losses(board, with_only(board, [], ids), with_only(board, ids, ids))
       for loss in losses { seen[Int(loss.when)] += 1 }
     }
   }

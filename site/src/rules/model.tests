@@ -2,6 +2,7 @@
 // boards to compare it on. Their thresholds sit where a switch or two will cross them.
 import random
 import time { Date }
+import ./board { Board }
 import ./brief { Brief, Goal, Scope, Wish }
 import ./contract { Basis, Contract, Tier }
 import ./details { Details, Offer }
@@ -10,7 +11,6 @@ import ./helpers { approval_of, day, deal, first_day }
 import ./horizon { When }
 import ./money { Amount, Percent, Usd }
 import ./name { Name, named }
-import ./plan { Plan }
 import ./product { Stage }
 
 // A page test's clock starts on this day too.
@@ -49,35 +49,35 @@ fn Dice.category(edit self) -> Name { @spelling(["Gloves", "Gloves", "Gowns"]) }
 
 // Makes a board that has up to three contracts. Its ids have a gap, and its cards are out of their
 // order.
-pub fn board_from(seed: u32, products: Size = 7) -> Plan {
+pub fn board_from(seed: u32, products: Size = 7) -> Board {
   var dice = Dice { rng: random.new(seed), is_round: seed % 3 == 0 }
-  var plan = Plan("Generated", first_day(dice.pick(first_days)))
-  for at in 0..=products { add_product(edit plan, edit dice, at) }
-  plan.reorder(1 + dice.rng.below(8), 1)
-  plan.reorder(1 + dice.rng.below(8), none)
-  plan.remove(1 + dice.rng.below(8))
+  var board = Board("Generated", first_day(dice.pick(first_days)))
+  for at in 0..=products { add_product(edit board, edit dice, at) }
+  board.reorder(1 + dice.rng.below(8), 1)
+  board.reorder(1 + dice.rng.below(8), none)
+  board.remove(1 + dice.rng.below(8))
   for at in 0..dice.pick([0, 1, 1, 2, 2, 2, 3, 3, 3]) {
-    plan.put_contract(some_contract(edit dice, at, spending: products / 7 * 2000_00))
+    board.put_contract(some_contract(edit dice, at, spending: products / 7 * 2000_00))
   }
 
-  plan
+  board
 }
 
-fn add_product(edit plan: Plan, edit dice: Dice, at: Int) {
+fn add_product(edit board: Board, edit dice: Dice, at: Int) {
   details = some_details(edit dice, at)
-  on = plan.year().day(dice.pick([-30, 0, 0, 0, 45, 200, 364, 365, 400, 800]))
-  id = plan.add(details, on)
+  on = board.year().day(dice.pick([-30, 0, 0, 0, 45, 200, 364, 365, 400, 800]))
+  id = board.add(details, on)
   if details.offer is none { return }
 
   stage = dice.pick(Stage.all)
   if stage != :switched and dice.is_one_in(8) {
     // It was recorded on a device whose clock is ahead.
-    plan.approve(id, approval_of(details, on: "2027-04-01"), day("2027-04-01"))
+    board.approve(id, approval_of(details, on: "2027-04-01"), day("2027-04-01"))
   } else if stage.needs_approval or dice.is_one_in(2) {
-    plan.approve(id, approval_of(details), model_today())
+    board.approve(id, approval_of(details), model_today())
   }
 
-  plan.move(id, stage, on)
+  board.move(id, stage, on)
 }
 
 fn some_details(edit dice: Dice, at: Int) -> Details {
@@ -124,8 +124,8 @@ data Invoice { supplier: Text, category: Text, cents: Int }
 // The day on which each switched product is switched, by its id.
 pub type Dates = Map<Int, Date>
 
-pub fn dates_of(plan: Plan) -> Dates {
-  Map.of(plan.products.filter(it => it.stage == :switched), it => (it.id, it.switch_on))
+pub fn dates_of(board: Board) -> Dates {
+  Map.of(board.products.filter(it => it.stage == :switched), it => (it.id, it.switch_on))
 }
 
 // The generated names differ only in their case.
@@ -136,11 +136,11 @@ fn anniversary(first: Date, years: Int) -> Date {
 }
 
 // `year` is 0 for the contract year, and 1 for the next.
-fn invoices(plan: Plan, dates: Dates, year: Int) -> List<Invoice> {
-  var calendar = anniversary(plan.first_day, year).through(anniversary(plan.first_day, year + 1))
+fn invoices(board: Board, dates: Dates, year: Int) -> List<Invoice> {
+  var calendar = anniversary(board.first_day, year).through(anniversary(board.first_day, year + 1))
   _ = calendar.pop()
   var found = List<Invoice>()
-  for product in plan.products {
+  for product in board.products {
     it = product.details
     var moved = 0
     if dates.get(product.id) is some(on) and it.offer is some(offer) {
@@ -176,14 +176,14 @@ fn earned(contract: Contract, bills: [Invoice]) -> (Int, Int) {
   (rate, (base * rate * 2 / 10_000 + 1) / 2)
 }
 
-pub fn model_rates(plan: Plan, dates: Dates, year: Int = 0) -> List<Int> {
-  bills = invoices(plan, dates, year)
-  plan.contracts.map(contract => earned(contract, bills).0)
+pub fn model_rates(board: Board, dates: Dates, year: Int = 0) -> List<Int> {
+  bills = invoices(board, dates, year)
+  board.contracts.map(contract => earned(contract, bills).0)
 }
 
-pub fn model_rebates(plan: Plan, dates: Dates, year: Int = 0) -> List<Int> {
-  bills = invoices(plan, dates, year)
-  plan.contracts.map(contract => earned(contract, bills).1)
+pub fn model_rebates(board: Board, dates: Dates, year: Int = 0) -> List<Int> {
+  bills = invoices(board, dates, year)
+  board.contracts.map(contract => earned(contract, bills).1)
 }
 
 // A contract's rate falling in one of the years, and how much less it pays.
@@ -201,9 +201,9 @@ pub fn as_fall(drop: Drop, when: When) -> Fall {
 }
 
 // Each rate that's lower with the second set of switches than with the first.
-pub fn model_falls(plan: Plan, from: Dates, to: Dates, year: Int) -> List<Fall> {
-  (before, after) = (invoices(plan, from, year), invoices(plan, to, year))
-  plan.contracts
+pub fn model_falls(board: Board, from: Dates, to: Dates, year: Int) -> List<Fall> {
+  (before, after) = (invoices(board, from, year), invoices(board, to, year))
+  board.contracts
     .map(contract => {
       (was, now) = (earned(contract, before), earned(contract, after))
       Fall { contract, year, from: was.0, to: now.0, cost: was.1 - now.1 }
@@ -212,26 +212,26 @@ pub fn model_falls(plan: Plan, from: Dates, to: Dates, year: Int) -> List<Fall> 
 }
 
 // Those of all three years, but for one where an earlier year's falls as low.
-pub fn model_losses(plan: Plan, from: Dates, to: Dates) -> List<Fall> {
-  falls = [0, 1, 2].flat_map(year => model_falls(plan, from, to, year))
+pub fn model_losses(board: Board, from: Dates, to: Dates) -> List<Fall> {
+  falls = [0, 1, 2].flat_map(year => model_falls(board, from, to, year))
   falls.filter(fall => {
     not falls.any(it => it.contract == fall.contract and it.year < fall.year and it.to <= fall.to)
   })
 }
 
 // What this year's invoices would have under a contract, with its supplier.
-pub fn model_spending(plan: Plan, dates: Dates, contract: Contract) -> Int {
-  invoices(plan, dates, 0)
+pub fn model_spending(board: Board, dates: Dates, contract: Contract) -> Int {
+  invoices(board, dates, 0)
     .filter(bill => contract.category is none or contract.category.map(plain) == bill.category)
     .filter(bill => bill.supplier == plain(contract.supplier))
     .sum(bill => bill.cents)
 }
 
 // The most of that which could go to a rival with the rate as it is, found by trying amounts.
-pub fn model_spare(plan: Plan, dates: Dates, contract: Contract) -> Int {
-  bills = invoices(plan, dates, 0)
+pub fn model_spare(board: Board, dates: Dates, contract: Contract) -> Int {
+  bills = invoices(board, dates, 0)
   category = contract.category.map(plain) else ""
-  var kept = 0, lost = model_spending(plan, dates, contract) + 1
+  var kept = 0, lost = model_spending(board, dates, contract) + 1
   while lost - kept > 1 {
     cents = (kept + lost) / 2
     moved = bills + [
@@ -244,18 +244,18 @@ pub fn model_spare(plan: Plan, dates: Dates, contract: Contract) -> Int {
   kept
 }
 
-fn year_cost(plan: Plan, dates: Dates, year: Int) -> Int {
-  bills = invoices(plan, dates, year)
-  bills.sum(bill => bill.cents) - plan.contracts.sum(contract => earned(contract, bills).1)
+fn year_cost(board: Board, dates: Dates, year: Int) -> Int {
+  bills = invoices(board, dates, year)
+  bills.sum(bill => bill.cents) - board.contracts.sum(contract => earned(contract, bills).1)
 }
 
-pub fn model_saving(plan: Plan, dates: Dates, years: Int = 1) -> Int {
+pub fn model_saving(board: Board, dates: Dates, years: Int = 1) -> Int {
   var total = 0
   for year in 0..years {
-    total += year_cost(plan, Map(), year) - year_cost(plan, dates, year)
+    total += year_cost(board, Map(), year) - year_cost(board, dates, year)
   }
 
-  for product in plan.products {
+  for product in board.products {
     if dates.has(product.id) { total -= product.details.offer?.switching_cost.units else 0 }
   }
 
@@ -263,9 +263,9 @@ pub fn model_saving(plan: Plan, dates: Dates, years: Int = 1) -> Int {
 }
 
 // The dates, with just these of the given products switched, each on the day that's expected.
-pub fn with_only(plan: Plan, switched: [Int], among: [Int]) -> Dates {
-  var dates = dates_of(plan)
-  for product in plan.products {
+pub fn with_only(board: Board, switched: [Int], among: [Int]) -> Dates {
+  var dates = dates_of(board)
+  for product in board.products {
     if not among.has(product.id) { continue }
     _ = dates.swap_remove(product.id)
     if not switched.has(product.id) { continue }
@@ -282,21 +282,21 @@ pub fn with_only(plan: Plan, switched: [Int], among: [Int]) -> Dates {
 }
 
 // The ids of the products that could be switched, in order.
-pub fn offered_ids(plan: Plan) -> List<Int> {
-  plan.products.filter(it => it.details.offer is not none).map(it => it.id).sorted()
+pub fn offered_ids(board: Board) -> List<Int> {
+  board.products.filter(it => it.details.offer is not none).map(it => it.id).sorted()
 }
 
 // Each pair's two ids, its figures for each alone, and its figure for both.
-pub fn model_pairs(plan: Plan) -> List<(Int, Int, Int, Int, Int)> {
+pub fn model_pairs(board: Board) -> List<(Int, Int, Int, Int, Int)> {
   var found = List<(Int, Int, Int, Int, Int)>()
-  ids = offered_ids(plan)
+  ids = offered_ids(board)
   for at, second in ids {
     for first in ids[..at] {
       both = [first, second]
-      neither = model_saving(plan, with_only(plan, [], both))
-      first_alone = model_saving(plan, with_only(plan, [first], both)) - neither
-      second_alone = model_saving(plan, with_only(plan, [second], both)) - neither
-      together = model_saving(plan, with_only(plan, both, both)) - neither
+      neither = model_saving(board, with_only(board, [], both))
+      first_alone = model_saving(board, with_only(board, [first], both)) - neither
+      second_alone = model_saving(board, with_only(board, [second], both)) - neither
+      together = model_saving(board, with_only(board, both, both)) - neither
       if first_alone <= 0 and second_alone <= 0 and together > 0 {
         found.push((first, second, first_alone, second_alone, together))
       }
@@ -307,53 +307,55 @@ pub fn model_pairs(plan: Plan) -> List<(Int, Int, Int, Int, Int)> {
 }
 
 // Some choices for the best plan, which may name cards that aren't considered.
-pub fn brief_from(seed: u32, plan: Plan) -> Brief {
+pub fn brief_from(seed: u32, board: Board) -> Brief {
   var dice = Dice { rng: random.new(Int(seed) + 1), is_round: false }
   var brief = Brief {
     goal: dice.pick(Goal.all),
     scope: dice.pick([Scope.every_offer, :every_offer, :in_progress, :approved_only]),
-    at_most: if dice.is_one_in(2) { dice.rng.below(plan.products.size / 2 + 1) } else { none },
+    at_most: if dice.is_one_in(2) { dice.rng.below(board.products.size / 2 + 1) } else { none },
   }
 
-  for id in plan.products.map(it => it.id).sorted() {
+  for id in board.products.map(it => it.id).sorted() {
     if dice.is_one_in(4) { brief.wishes[id] = dice.pick(Wish.all) }
   }
 
   brief
 }
 
-pub fn model_considered(plan: Plan, brief: Brief) -> List<Int> {
+pub fn model_considered(board: Board, brief: Brief) -> List<Int> {
   columns: List<Stage> = match brief.scope {
     :every_offer => [:staying, :on_trial, :approved]
     :in_progress => [:on_trial, :approved]
     :approved_only => [:approved]
   }
 
-  offered_ids(plan).filter(id => plan.products.any(it => it.id == id and columns.has(it.stage)))
+  offered_ids(board).filter(id => board.products.any(it => it.id == id and columns.has(it.stage)))
 }
 
-pub fn model_keeps(plan: Plan, brief: Brief, set: [Int]) -> Bool {
-  considered = model_considered(plan, brief)
+pub fn model_keeps(board: Board, brief: Brief, set: [Int]) -> Bool {
+  considered = model_considered(board, brief)
   set.size <= (brief.at_most else set.size)
     and set.all(id => considered.has(id) and brief.wishes.get(id) != :leave_out)
     and considered.all(id => set.has(id) or brief.wishes.get(id) != :include)
 }
 
 // The whole board's total for the goal, with these switched too.
-pub fn model_total(plan: Plan, goal: Goal, set: [Int]) -> Int {
-  model_saving(plan, with_only(plan, set, set), years: if goal == :this_year { 1 } else { 3 })
+pub fn model_total(board: Board, goal: Goal, set: [Int]) -> Int {
+  model_saving(board, with_only(board, set, set), years: if goal == :this_year { 1 } else { 3 })
 }
 
 // The better of two sets has the lower rank.
-pub fn model_rank(plan: Plan, goal: Goal, set: [Int]) -> (Int, Int, List<Text>) {
-  names = plan.products.filter(it => set.has(it.id)).map(it => plain(it.details.name))
-  (-model_total(plan, goal, set), set.size, names.sorted())
+pub fn model_rank(board: Board, goal: Goal, set: [Int]) -> (Int, Int, List<Text>) {
+  names = board.products.filter(it => set.has(it.id)).map(it => plain(it.details.name))
+  (-model_total(board, goal, set), set.size, names.sorted())
 }
 
-pub fn model_best(plan: Plan, brief: Brief) -> List<Int>? {
+pub fn model_best(board: Board, brief: Brief) -> List<Int>? {
   var sets: List<List<Int>> = [[]]
-  for id in model_considered(plan, brief) { sets = sets + sets.map(set => set + [id]) }
-  sets.filter(set => model_keeps(plan, brief, set)).min_by(set => model_rank(plan, brief.goal, set))
+  for id in model_considered(board, brief) { sets = sets + sets.map(set => set + [id]) }
+  sets
+    .filter(set => model_keeps(board, brief, set))
+    .min_by(set => model_rank(board, brief.goal, set))
 }
 
 pub fn toggled(set: [Int], id: Int) -> List<Int> {

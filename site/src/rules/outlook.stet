@@ -1,9 +1,9 @@
-// Where a plan stands, and what each further switch would do to it.
+// Where a board stands, and what each further switch would do to it.
 import time { Date }
+import ./board { Board }
 import ./choice { Choice }
 import ./contract { Contract, Tally }
 import ./details { Details }
-import ./plan { Plan }
 import ./product { Product, Stage }
 import ./saving { Books, Saving, rebates_add_up, undone }
 import ./truth
@@ -26,18 +26,18 @@ pub type Outlook {
   }
 
 // `offset` looks that many years ahead, with the same prices, quantities and contracts.
-pub fn Outlook.of(plan: Plan, offset: u8 = 0) -> Outlook {
-  claim identical(result.products, plan.products) and identical(result.contracts, plan.contracts)
-  claim result.year == Year(plan.first_day, offset: offset)
+pub fn Outlook.of(board: Board, offset: u8 = 0) -> Outlook {
+  claim identical(result.products, board.products) and identical(result.contracts, board.contracts)
+  claim result.year == Year(board.first_day, offset: offset)
 
-  year = Year(plan.first_day, offset: offset)
-  choices = plan.choices()
+  year = Year(board.first_day, offset: offset)
+  choices = board.choices()
   Outlook {
     year,
-    products: plan.products,
-    contracts: plan.contracts,
-    before: Books.of(undone(choices), plan.contracts, year),
-    now: Books.of(choices, plan.contracts, year),
+    products: board.products,
+    contracts: board.contracts,
+    before: Books.of(undone(choices), board.contracts, year),
+    now: Books.of(choices, board.contracts, year),
   }
 }
 
@@ -56,7 +56,7 @@ pub fn Switch.is_made(self) -> Bool { @product.stage == :switched }
 
 pub fn Switch.books_with(self) -> Books { @without.plus(@change) }
 
-pub spec fn Outlook.has_plan_of(self, other: Outlook) -> Bool {
+pub spec fn Outlook.has_board_of(self, other: Outlook) -> Bool {
   identical(@products, other.products) and identical(@contracts, other.contracts)
 }
 

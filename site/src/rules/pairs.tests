@@ -1,11 +1,11 @@
 import time
+import ./board { Board }
 import ./contract { Tier }
-import ./helpers { day, deal, plan_of, supply }
+import ./helpers { board_of, day, deal, supply }
 import ./model { board_from, model_pairs, model_today }
-import ./plan { Plan }
 
-fn pairs_in(plan: Plan, today: time.Date) -> List<(Int, Int, Int, Int, Int)> {
-  outlook = Outlook.of(plan)
+fn pairs_in(board: Board, today: time.Date) -> List<(Int, Int, Int, Int, Int)> {
+  outlook = Outlook.of(board)
   find_pairs(outlook, outlook.switches(today)).map(pair => {
     (
       pair.first.id,
@@ -19,7 +19,7 @@ fn pairs_in(plan: Plan, today: time.Date) -> List<(Int, Int, Int, Int, Int)> {
 
 test "two switches that unlock a rebate are a pair, before, between and after" {
   today = day("2027-01-01")
-  var plan = plan_of(
+  var board = board_of(
     [
       supply("Pumps", 100, 10, 10, switching_cost: 30),
       supply("Tubes", 100, 10, 10.20),
@@ -29,20 +29,20 @@ test "two switches that unlock a rebate are a pair, before, between and after" {
   )
 
   expected = [(1, 2, -30_00, -20_00, 51_00)]
-  expect pairs_in(plan, today) == expected
-  plan.move(2, :switched, today)
-  expect pairs_in(plan, today) == expected
-  plan.move(1, :switched, today)
-  expect pairs_in(plan, today) == expected
+  expect pairs_in(board, today) == expected
+  board.move(2, :switched, today)
+  expect pairs_in(board, today) == expected
+  board.move(1, :switched, today)
+  expect pairs_in(board, today) == expected
 }
 
 test "the pairs are those that trying every two products finds" {
   set_time_limit(120s)
   var pairs_seen = 0
   for seed in 0..3000 {
-    plan = board_from(u32(seed))
-    expected = model_pairs(plan)
-    expect pairs_in(plan, model_today()) == expected
+    board = board_from(u32(seed))
+    expected = model_pairs(board)
+    expect pairs_in(board, model_today()) == expected
     pairs_seen += expected.size
   }
 

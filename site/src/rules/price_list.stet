@@ -3,11 +3,11 @@
 import csv
 import time { Date }
 import unicode
+import ./board { Board }
 import ./details { Details, Quantity }
 import ./mistake { Mistake }
 import ./money { Amount, Usd }
 import ./name { as_seen, shows }
-import ./plan { Plan }
 import ./product { Product }
 import ./product_draft { OfferDraft, ProductDraft }
 
@@ -108,11 +108,11 @@ fn ungrouped(number: Str) -> Text {
 
 pub data Merged { added: Int = 0, updated: Int = 0, approvals_lost: Int = 0 }
 
-// All that these rows may have done to a plan.
-spec fn is_merged(plan: Plan, was: Plan, rows: [Details]) -> Bool {
-  plan.has_terms_of(was)
-    and plan.products.size >= was.products.size
-    and every at, product in plan.products {
+// All that these rows may have done to a board.
+spec fn is_merged(board: Board, was: Board, rows: [Details]) -> Bool {
+  board.has_terms_of(was)
+    and board.products.size >= was.products.size
+    and every at, product in board.products {
       if at < was.products.size {
         is_updated(product, was.products[at], rows)
       } else {
@@ -134,20 +134,20 @@ spec fn is_updated(product: Product, was: Product, rows: [Details]) -> Bool {
 }
 
 // Updates the products that have the same names, and adds the rest.
-pub fn merge(edit plan: Plan, products: [Details], today: Date) -> Merged {
+pub fn merge(edit board: Board, products: [Details], today: Date) -> Merged {
   // An import never approves or switches anything, or changes a date.
-  claim is_merged(plan, old plan, products)
+  claim is_merged(board, old board, products)
 
   var merged = Merged {}
   for details in products {
-    invariant is_merged(plan, old plan, products)
+    invariant is_merged(board, old board, products)
 
-    if plan.product_named(details.name) is some(known) {
+    if board.product_named(details.name) is some(known) {
       if known.would_lose_approval(details) { merged.approvals_lost += 1 }
-      plan.revise(known, details)
+      board.revise(known, details)
       merged.updated += 1
     } else {
-      _ = plan.add(details, today)
+      _ = board.add(details, today)
       merged.added += 1
     }
   }

@@ -73,7 +73,7 @@ pub fn Product.choice(self) -> Choice {
   Choice { details: @details, switched_on: if @stage == :switched { @switch_on } else { none } }
 }
 
-// The day to assume when asking what a switch would save. A plan that has slipped starts today.
+// The day to assume when asking what a switch would save. One that has slipped is today.
 pub fn Product.expected_on(self, today: Date) -> Date {
   claim result == truth.expected_day(self, today)
 

@@ -1,11 +1,12 @@
-// The best plan, with the figures that the board would show if it were carried out.
+// A Proposal is what the page calls a plan: the best set of switches, with the figures that the
+// board would show if they were made.
 import time { Date }
+import ./board { Board, Problem }
 import ./brief { Brief, Goal }
 import ./choice { Choice }
 import ./horizon { Horizon, three_year_saving, three_years_from, three_years_with }
 import ./losses { Loss, are_losses, tiers_lost_with }
 import ./money { Cents }
-import ./plan { Plan, Problem }
 import ./product { Product, Refusal }
 import ./saving { Saving, net_is_true_over }
 import ./search {
@@ -17,7 +18,7 @@ import ./year { Year }
 
 pub type Proposal {
   // The board, the choices and the day that it's for.
-  pub readonly plan: Plan,
+  pub readonly board: Board,
   pub readonly brief: Brief,
   today: Date,
   // Every card that's considered, by name.
@@ -29,69 +30,71 @@ pub type Proposal {
   pub readonly gain: Cents,
   pub readonly losses: List<Loss>,
 }
-  claim are_considered(@cards, @plan, @brief, @today)
+  claim are_considered(@cards, @board, @brief, @today)
   claim are_totals(
     @this_year,
     @three_years,
-    truth.board_with_all(@plan.products, picked_ids(@cards), @today),
-    @plan,
+    truth.board_with_all(@board.products, picked_ids(@cards), @today),
+    @board,
   )
 
-spec fn are_totals(this_year: Saving, three_years: Saving, board: [Choice], plan: Plan) -> Bool {
-  years = three_years_from(plan.first_day)
-  this_year.is_between(truth.unswitched(board), board, plan.contracts, Year(plan.first_day))
-    and three_years.is_over(truth.unswitched(board), board, plan.contracts, years)
+spec fn are_totals(this_year: Saving, three_years: Saving, then: [Choice], board: Board) -> Bool {
+  years = three_years_from(board.first_day)
+  this_year.is_between(truth.unswitched(then), then, board.contracts, Year(board.first_day))
+    and three_years.is_over(truth.unswitched(then), then, board.contracts, years)
 }
 
 // It's none if more cards are included than there's room for.
-pub fn Proposal.of(plan: Plan, brief: Brief, today: Date) -> Proposal? {
-  spec years = brief.goal.years(plan.first_day)
-  spec open = plan.products.count(it => brief.may_pick(it) and not brief.must_pick(it))
+pub fn Proposal.of(board: Board, brief: Brief, today: Date) -> Proposal? {
+  spec years = brief.goal.years(board.first_day)
+  spec open = board.products.count(it => brief.may_pick(it) and not brief.must_pick(it))
   claim (result is none)
-    == not brief.is_within_limit(plan.products.count(it => brief.must_pick(it)))
+    == not brief.is_within_limit(board.products.count(it => brief.must_pick(it)))
   claim if result is some(it) {
-    identical(it.plan, plan)
+    identical(it.board, board)
       and identical(it.brief, brief)
       and it.today == today
       and it.is_exact == (open <= 16)
-      and is_best(picked_ids(it.cards), plan, brief, years, today)
-      and have_true_effects(it.cards, plan, years, today)
+      and is_best(picked_ids(it.cards), board, brief, years, today)
+      and have_true_effects(it.cards, board, years, today)
   }
 
   // The gain and the flags compare the board as it stands with the one that the plan would leave.
   claim if result is some(it) {
-    (now, then) =
-      (truth.board(plan.products), truth.board_with_all(plan.products, picked_ids(it.cards), today))
+    (now, then) = (
+      truth.board(board.products),
+      truth.board_with_all(board.products, picked_ids(it.cards), today),
+    )
     it.gain
-        == truth.cost_over(now, plan.contracts, years)
-          - truth.cost_over(then, plan.contracts, years)
-      and are_losses(it.losses, Horizon.of(plan), now, then)
+        == truth.cost_over(now, board.contracts, years)
+          - truth.cost_over(then, board.contracts, years)
+      and are_losses(it.losses, Horizon.of(board), now, then)
   }
 
   // Unless she includes a card, following the plan never leaves her worse off.
-  claim if result is some(it) and not plan.products.any(product => brief.must_pick(product)) {
+  claim if result is some(it) and not board.products.any(product => brief.must_pick(product)) {
     it.gain >= 0
   }
 
-  cards = try best_set(plan, brief, today)
+  cards = try best_set(board, brief, today)
   ids = ids_in(cards)
-  choices = plan.products.map(product => product.choice_if(ids.has(product.id), today))
-  prove identical(choices, truth.board_with_all(plan.products, picked_ids(cards), today))
-  prove identical(truth.unswitched(choices), truth.unswitched(truth.board(plan.products)))
-  this_year = Saving.of(choices, plan.contracts, plan.year())
-  three_years = three_years_with(plan, choices)
-  gain = gain_for(brief.goal, this_year, three_years, proof_only(choices), plan)
-  proof never_worse(ids, plan, brief, years, today)
+  choices = board.products.map(product => product.choice_if(ids.has(product.id), today))
+  prove identical(choices, truth.board_with_all(board.products, picked_ids(cards), today))
+  prove identical(truth.unswitched(choices), truth.unswitched(truth.board(board.products)))
+  this_year = Saving.of(choices, board.contracts, board.year())
+  three_years = three_years_with(board, choices)
+  gain = gain_for(brief.goal, this_year, three_years, proof_only(choices), board)
+  proof never_worse(ids, board, brief, years, today)
   Proposal {
-    plan,
+    board,
     brief,
     today,
     cards,
-    is_exact: is_exact(plan.products, brief),
+    is_exact: is_exact(board.products, brief),
     this_year,
     three_years,
     gain,
-    losses: tiers_lost_with(Horizon.of(plan), choices),
+    losses: tiers_lost_with(Horizon.of(board), choices),
   }
 }
 
@@ -105,27 +108,27 @@ fn gain_for(
   goal: Goal,
   this_year: Saving,
   three_years: Saving,
-  _board: ProofOnly<[Choice]>,
-  plan: Plan,
+  _then: ProofOnly<[Choice]>,
+  board: Board,
 ) -> Cents {
-  spec now = truth.board(plan.products)
-  spec years = goal.years(plan.first_day)
-  proved require are_totals(this_year, three_years, _board, plan)
-  proved require identical(truth.unswitched(_board), truth.unswitched(now))
+  spec now = truth.board(board.products)
+  spec years = goal.years(board.first_day)
+  proved require are_totals(this_year, three_years, _then, board)
+  proved require identical(truth.unswitched(_then), truth.unswitched(now))
   claim result
-    == truth.cost_over(now, plan.contracts, years) - truth.cost_over(_board, plan.contracts, years)
+    == truth.cost_over(now, board.contracts, years) - truth.cost_over(_then, board.contracts, years)
 
-  (with_plan, as_it_stands) = match goal {
-    :three_years => (three_years, three_year_saving(plan))
-    :this_year => (this_year, plan.saving())
+  (with_proposal, as_it_stands) = match goal {
+    :three_years => (three_years, three_year_saving(board))
+    :this_year => (this_year, board.saving())
   }
 
   proof {
-    net_is_true_over(with_plan, truth.unswitched(now), _board, plan.contracts, years)
-    net_is_true_over(as_it_stands, truth.unswitched(now), now, plan.contracts, years)
+    net_is_true_over(with_proposal, truth.unswitched(now), _then, board.contracts, years)
+    net_is_true_over(as_it_stands, truth.unswitched(now), now, board.contracts, years)
   }
 
-  with_plan.net() - as_it_stands.net()
+  with_proposal.net() - as_it_stands.net()
 }
 
 pub fn Proposal.picked(self) -> List<Candidate> { @cards.filter(card => card.is_picked) }
@@ -143,105 +146,105 @@ fn is_untried(product: Product) -> Bool { product.stage == :staying and product.
 
 // It's all or nothing, since half a plan can lose money. So can a plan for another board, and
 // another tab may just have changed this one.
-pub fn Proposal.make_switches(self, edit plan: Plan) {
+pub fn Proposal.make_switches(self, edit board: Board) {
   spec ids = picked_ids(@cards)
   claim succeeds
-    == (old plan == @plan and every product in @plan.products {
+    == (old board == @board and every product in @board.products {
       if ids.has(product.id) { product.approval is not none }
     })
 
-  claim if fails { identical(plan, old plan) }
-  claim if succeeds { are_switched(plan, @plan, ids, @today) }
+  claim if fails { identical(board, old board) }
+  claim if succeeds { are_switched(board, @board, ids, @today) }
 
   // The board then shows the totals that were promised, to the cent.
-  claim if succeeds and plan.saving() returns total { total == @this_year }
-  claim if succeeds and three_year_saving(plan) returns total { total == @three_years }
+  claim if succeeds and board.saving() returns total { total == @this_year }
+  claim if succeeds and three_year_saving(board) returns total { total == @three_years }
 
-  if plan != @plan { fail Problem.plan_outdated }
+  if board != @board { fail Problem.proposal_outdated }
   if not @is_approved() { fail Refusal.not_approved }
-  switch_all(edit plan, ids_in(@cards), @today)
+  switch_all(edit board, ids_in(@cards), @today)
 }
 
-fn switch_all(edit plan: Plan, ids: [Int], today: Date) {
-  spec was = old plan
-  proved require every it in plan.products {
+fn switch_all(edit board: Board, ids: [Int], today: Date) {
+  spec was = old board
+  proved require every it in board.products {
     if ids.has(it.id) { it.approval is not none }
   }
 
   claim never fails
-  claim are_switched(plan, was, ids, today)
-  claim identical(truth.board(plan.products), truth.board_with_all(was.products, ids, today))
+  claim are_switched(board, was, ids, today)
+  claim identical(truth.board(board.products), truth.board_with_all(was.products, ids, today))
 
-  for at in 0..plan.products.size {
+  for at in 0..board.products.size {
     invariant every index, product in was.products {
       if index < at and ids.has(product.id) {
-        plan.products[index].is_moved(product, :switched, truth.expected_day(product, today))
+        board.products[index].is_moved(product, :switched, truth.expected_day(product, today))
       } else {
-        identical(plan.products[index], product)
+        identical(board.products[index], product)
       }
     }
 
-    (id, on) = (plan.products[at].id, plan.products[at].expected_on(today))
-    if ids.has(id) { plan.move(id, :switched, on) }
+    (id, on) = (board.products[at].id, board.products[at].expected_on(today))
+    if ids.has(id) { board.move(id, :switched, on) }
   }
 }
 
 // Those cards are switched, each on the day that's expected, and nothing else is different.
-spec fn are_switched(plan: Plan, was: Plan, ids: [Int], today: Date) -> Bool {
-  plan.has_terms_of(was)
-    and plan.products.size == was.products.size
+spec fn are_switched(board: Board, was: Board, ids: [Int], today: Date) -> Bool {
+  board.has_terms_of(was)
+    and board.products.size == was.products.size
     and every at, product in was.products {
       if ids.has(product.id) {
-        plan.products[at].is_moved(product, :switched, truth.expected_day(product, today))
+        board.products[at].is_moved(product, :switched, truth.expected_day(product, today))
       } else {
-        identical(plan.products[at], product)
+        identical(board.products[at], product)
       }
     }
 }
 
-pub fn Proposal.start_trials(self, edit plan: Plan) {
-  claim succeeds == (old plan == @plan)
-  claim if fails { identical(plan, old plan) }
-  claim if succeeds { are_on_trial(plan, @plan, picked_ids(@cards)) }
+pub fn Proposal.start_trials(self, edit board: Board) {
+  claim succeeds == (old board == @board)
+  claim if fails { identical(board, old board) }
+  claim if succeeds { are_on_trial(board, @board, picked_ids(@cards)) }
 
-  if plan != @plan { fail Problem.plan_outdated }
-  try_all(edit plan, ids_in(@cards))
+  if board != @board { fail Problem.proposal_outdated }
+  try_all(edit board, ids_in(@cards))
 }
 
-fn try_all(edit plan: Plan, ids: [Int]) {
-  spec was = old plan
-  proved require every it in plan.products {
+fn try_all(edit board: Board, ids: [Int]) {
+  spec was = old board
+  proved require every it in board.products {
     if ids.has(it.id) { it.details.offer is not none }
   }
 
   claim never fails
-  claim are_on_trial(plan, was, ids)
+  claim are_on_trial(board, was, ids)
 
-  for at in 0..plan.products.size {
+  for at in 0..board.products.size {
     invariant every index, it in was.products {
       if index < at and ids.has(it.id) and is_untried(it) {
-        plan.products[index].is_moved(it, :on_trial, it.switch_on)
+        board.products[index].is_moved(it, :on_trial, it.switch_on)
       } else {
-        identical(plan.products[index], it)
+        identical(board.products[index], it)
       }
     }
 
-    product = copy plan.products[at]
+    product = copy board.products[at]
     if ids.has(product.id) and is_untried(product) {
-      plan.move(product.id, :on_trial, product.switch_on)
+      board.move(product.id, :on_trial, product.switch_on)
     }
   }
 }
 
 // Those of the cards that were staying with no approval are on trial, and nothing else has changed.
-spec fn are_on_trial(plan: Plan, was: Plan, ids: [Int]) -> Bool {
-  plan.has_terms_of(was)
-    and plan.products.size == was.products.size
+spec fn are_on_trial(board: Board, was: Board, ids: [Int]) -> Bool {
+  board.has_terms_of(was)
+    and board.products.size == was.products.size
     and every at, product in was.products {
       if ids.has(product.id) and product.stage == :staying and product.approval is none {
-        plan.products[at].is_moved(product, :on_trial, product.switch_on)
+        board.products[at].is_moved(product, :on_trial, product.switch_on)
       } else {
-        identical(plan.products[at], product)
+        identical(board.products[at], product)
       }
     }
 }

@@ -4,16 +4,16 @@ import ./model {
 
 test "a plan's totals, gain and flags are the model's" (seed: u32) {
   set_time_limit(120s)
-  plan = board_from(seed)
-  brief = brief_from(seed, plan)
-  proposal = Proposal.of(plan, brief, model_today()) else return
+  board = board_from(seed)
+  brief = brief_from(seed, board)
+  proposal = Proposal.of(board, brief, model_today()) else return
   ids = proposal.picked().map(card => card.product.id)
   expect proposal.is_exact
-  expect proposal.this_year.net() == model_total(plan, :this_year, ids)
-  expect proposal.three_years.net() == model_total(plan, :three_years, ids)
-  expect proposal.gain == model_total(plan, brief.goal, ids) - model_total(plan, brief.goal, [])
+  expect proposal.this_year.net() == model_total(board, :this_year, ids)
+  expect proposal.three_years.net() == model_total(board, :three_years, ids)
+  expect proposal.gain == model_total(board, brief.goal, ids) - model_total(board, brief.goal, [])
 
-  falls = model_losses(plan, dates_of(plan), with_only(plan, ids, ids))
+  falls = model_losses(board, dates_of(board), with_only(board, ids, ids))
   expect proposal.losses.map(it => (it.drop.contract, Int(it.when.offset), it.drop.from.units))
     == falls.map(it => (it.contract, it.year, it.from))
 }
@@ -23,25 +23,25 @@ test "a plan is made whole, with the totals that it promised, or not at all" (se
   was = board_from(seed)
   proposal = Proposal.of(was, brief_from(seed, was), model_today()) else return
   ids = proposal.picked().map(card => card.product.id)
-  var plan = copy was
+  var board = copy was
   if was.products.any(it => ids.has(it.id) and it.approval is none) {
-    expect proposal.make_switches(edit plan) fails Refusal.not_approved
-    expect plan == was
+    expect proposal.make_switches(edit board) fails Refusal.not_approved
+    expect board == was
     return
   }
 
-  proposal.make_switches(edit plan)
-  expect dates_of(plan) == with_only(was, ids, ids)
-  expect plan.saving() == proposal.this_year and three_year_saving(plan) == proposal.three_years
-  for at, product in was.products { expect ids.has(product.id) or plan.products[at] == product }
+  proposal.make_switches(edit board)
+  expect dates_of(board) == with_only(was, ids, ids)
+  expect board.saving() == proposal.this_year and three_year_saving(board) == proposal.three_years
+  for at, product in was.products { expect ids.has(product.id) or board.products[at] == product }
 }
 
 test "starting the trials changes nothing but some cards' columns" (seed: u32) {
   set_time_limit(120s)
   was = board_from(seed)
   proposal = Proposal.of(was, brief_from(seed, was), model_today()) else return
-  var plan = copy was, wanted = copy was
-  proposal.start_trials(edit plan)
+  var board = copy was, wanted = copy was
+  proposal.start_trials(edit board)
   for it in was.products {
     is_picked = proposal.picked().any(card => card.product.id == it.id)
     if is_picked and it.stage == :staying and it.approval is none {
@@ -49,5 +49,5 @@ test "starting the trials changes nothing but some cards' columns" (seed: u32) {
     }
   }
 
-  expect plan == wanted
+  expect board == wanted
 }

@@ -1,11 +1,11 @@
 // Finds the set of switches that leaves the lowest cost.
 import time { Date }
+import ./board { Board }
 import ./brief { Brief }
 import ./choice { Choice }
 import ./contract { Contract }
 import ./money { Cents }
 import ./outlook { one_choice }
-import ./plan { Plan }
 import ./product { Product }
 import ./saving { Books, cost_ignores_order, rebates_add_up, rebates_on }
 import ./truth
@@ -30,25 +30,26 @@ pub spec fn picked_ids(cards: [Candidate]) -> [Int] {
 }
 
 // What the goal's years really cost, with these products switched too.
-pub spec fn cost_with(ids: [Int], plan: Plan, years: [Year], today: Date) -> Int {
+pub spec fn cost_with(ids: [Int], board: Board, years: [Year], today: Date) -> Int {
   opaque
-  truth.cost_over(truth.board_with_all(plan.products, ids, today), plan.contracts, years)
+  truth.cost_over(truth.board_with_all(board.products, ids, today), board.contracts, years)
 }
 
 // If the other set keeps her choices, it saves less, or as much with no fewer switches.
 pub spec fn is_unbeaten_by(
   ids: [Int],
   other: [Int],
-  plan: Plan,
+  board: Board,
   brief: Brief,
   years: [Year],
   today: Date,
 ) -> Bool {
-  (cost, other_cost) = (cost_with(ids, plan, years, today), cost_with(other, plan, years, today))
-  if brief.is_kept_by(other, plan.products) {
+  (cost, other_cost) = (cost_with(ids, board, years, today), cost_with(other, board, years, today))
+  if brief.is_kept_by(other, board.products) {
     cost < other_cost
       or cost == other_cost
-        and plan.products.count(it => ids.has(it.id)) <= plan.products.count(it => other.has(it.id))
+        and board.products.count(it => ids.has(it.id))
+          <= board.products.count(it => other.has(it.id))
   }
 }
 
@@ -61,35 +62,40 @@ pub spec fn is_rival(other: [Int], ids: [Int], products: [Product], brief: Brief
     or every it in products { other.has(it.id) == brief.must_pick(it) }
 }
 
-pub spec fn is_best(ids: [Int], plan: Plan, brief: Brief, years: [Year], today: Date) -> Bool {
-  brief.is_kept_by(ids, plan.products) and every other: [Int] {
-    if is_rival(other, ids, plan.products, brief) {
-      is_unbeaten_by(ids, other, plan, brief, years, today)
+pub spec fn is_best(ids: [Int], board: Board, brief: Brief, years: [Year], today: Date) -> Bool {
+  brief.is_kept_by(ids, board.products) and every other: [Int] {
+    if is_rival(other, ids, board.products, brief) {
+      is_unbeaten_by(ids, other, board, brief, years, today)
     }
   }
 }
 
 // These are just the cards that are considered, each on the day that its own figure assumes.
-pub spec fn are_considered(cards: [Candidate], plan: Plan, brief: Brief, today: Date) -> Bool {
+pub spec fn are_considered(cards: [Candidate], board: Board, brief: Brief, today: Date) -> Bool {
   (every card in cards {
     brief.is_about(card.product)
       and card.on == truth.expected_day(card.product, today)
       and card.is_picked == picked_ids(cards).has(card.product.id)
-      and any product in plan.products { identical(product, card.product) }
+      and any product in board.products { identical(product, card.product) }
   })
-    and every product in plan.products {
+    and every product in board.products {
       if brief.is_about(product) {
         any card in cards { identical(card.product, product) }
       }
     }
 }
 
-pub spec fn have_true_effects(cards: [Candidate], plan: Plan, years: [Year], today: Date) -> Bool {
+pub spec fn have_true_effects(
+  cards: [Candidate],
+  board: Board,
+  years: [Year],
+  today: Date,
+) -> Bool {
   ids = picked_ids(cards)
   every card in cards {
     card.effect
-      == cost_with(ids, plan, years, today)
-        - cost_with(added_or_dropped(ids, card.product.id), plan, years, today)
+      == cost_with(ids, board, years, today)
+        - cost_with(added_or_dropped(ids, card.product.id), board, years, today)
   }
 }
 
@@ -99,44 +105,48 @@ pub spec fn added_or_dropped(ids: [Int], id: Int) -> [Int] {
 
 // Lists the cards that are considered, by name, with the best set picked. It's none if more are
 // included than there's room for.
-pub fn best_set(plan: Plan, brief: Brief, today: Date) -> List<Candidate>? {
-  spec goal = brief.goal.years(plan.first_day)
+pub fn best_set(board: Board, brief: Brief, today: Date) -> List<Candidate>? {
+  spec goal = brief.goal.years(board.first_day)
   claim (result is none)
-    == not brief.is_within_limit(plan.products.count(it => brief.must_pick(it)))
-  claim if result is some(cards) { are_considered(cards, plan, brief, today) }
-  claim if result is some(cards) { is_best(picked_ids(cards), plan, brief, goal, today) }
-  claim if result is some(cards) { have_true_effects(cards, plan, goal, today) }
+    == not brief.is_within_limit(board.products.count(it => brief.must_pick(it)))
+  claim if result is some(cards) { are_considered(cards, board, brief, today) }
+  claim if result is some(cards) { is_best(picked_ids(cards), board, brief, goal, today) }
+  claim if result is some(cards) { have_true_effects(cards, board, goal, today) }
 
-  search =
-    Search(by_name(by_id(plan.products)), plan.contracts, brief.goal.years(plan.first_day), today)
+  search = Search(
+    by_name(by_id(board.products)),
+    board.contracts,
+    brief.goal.years(board.first_day),
+    today,
+  )
   best = try search.best(brief)
   cards = search.candidates(best, brief)
   proof {
-    cards_are_picks(search, plan, brief, best, cards)
-    answer_is_best(search, plan, brief, best, picked_ids(cards))
-    effects_are_true(search, plan, brief, best, cards)
+    cards_are_picks(search, board, brief, best, cards)
+    answer_is_best(search, board, brief, best, picked_ids(cards))
+    effects_are_true(search, board, brief, best, cards)
   }
 
   cards
 }
 
 // Unless she includes a card, the plan never costs more than doing nothing.
-pub proof fn never_worse(ids: [Int], plan: Plan, brief: Brief, years: [Year], today: Date) {
-  require is_best(ids, plan, brief, years, today)
+pub proof fn never_worse(ids: [Int], board: Board, brief: Brief, years: [Year], today: Date) {
+  require is_best(ids, board, brief, years, today)
 
-  claim if not plan.products.any(it => brief.must_pick(it)) {
-    truth.cost_over(truth.board_with_all(plan.products, ids, today), plan.contracts, years)
-      <= truth.cost_over(truth.board(plan.products), plan.contracts, years)
+  claim if not board.products.any(it => brief.must_pick(it)) {
+    truth.cost_over(truth.board_with_all(board.products, ids, today), board.contracts, years)
+      <= truth.cost_over(truth.board(board.products), board.contracts, years)
   }
 
-  if not plan.products.any(it => brief.must_pick(it)) {
-    prove identical(truth.board_with_all(plan.products, [], today), truth.board(plan.products))
-    prove brief.is_kept_by([], plan.products) and is_rival([], ids, plan.products, brief)
+  if not board.products.any(it => brief.must_pick(it)) {
+    prove identical(truth.board_with_all(board.products, [], today), truth.board(board.products))
+    prove brief.is_kept_by([], board.products) and is_rival([], ids, board.products, brief)
   }
 }
 
 // The same cards give the same plan, in whatever order they were moved.
-pub proof fn order_is_ignored(one: Plan, other: Plan, brief: Brief, today: Date) {
+pub proof fn order_is_ignored(one: Board, other: Board, brief: Brief, today: Date) {
   require identical(one.first_day, other.first_day) and identical(one.contracts, other.contracts)
   require is_permutation(one.products, other.products)
 

@@ -1,8 +1,8 @@
 // The total, line by line, for whoever has to check it.
 import csv
+import ./board { Board }
 import ./money { Cents, Usd, dollars, percent }
 import ./outlook { Outlook }
-import ./plan { Plan }
 import ./product { Product }
 import ./truth
 import ./year { Year }
@@ -10,38 +10,38 @@ import ./year { Year }
 data Entry { kind: Text, item: Text, note: Text, amount: Cents }
 
 // Rebates are listed by contract and not by product, which is why these add up to the total.
-fn entries(plan: Plan) -> List<Entry> {
-  spec year = Year(plan.first_day)
-  spec board = truth.board(plan.products)
-  spec unswitched = truth.unswitched(board)
+fn entries(board: Board) -> List<Entry> {
+  spec year = Year(board.first_day)
+  spec now = truth.board(board.products)
+  spec unswitched = truth.unswitched(now)
   claim result.sum(entry => entry.amount)
-    == truth.cost(unswitched, plan.contracts, year) - truth.cost(board, plan.contracts, year)
+    == truth.cost(unswitched, board.contracts, year) - truth.cost(now, board.contracts, year)
 
   // It ends with each contract's change.
-  claim result.size >= plan.contracts.size
-  claim every at, contract in plan.contracts {
-    entry = result[result.size - plan.contracts.size + at]
+  claim result.size >= board.contracts.size
+  claim every at, contract in board.contracts {
+    entry = result[result.size - board.contracts.size + at]
     entry.item == contract.name.text
       and entry.amount
-        == truth.rebate(contract, board, year) - truth.rebate(contract, unswitched, year)
+        == truth.rebate(contract, now, year) - truth.rebate(contract, unswitched, year)
   }
 
-  outlook = Outlook.of(plan)
-  by_name = plan.products.sorted_by(product => product.details.name.key)
+  outlook = Outlook.of(board)
+  by_name = board.products.sorted_by(product => product.details.name.key)
   var found = by_name.flat_map(product => product_entries(product, outlook.year))
-  proof own_savings_add_up(plan.products, year)
+  proof own_savings_add_up(board.products, year)
   spec start = found.size
-  for at, contract in plan.contracts {
+  for at, contract in board.contracts {
     invariant found.size == start + at
     invariant found.sum(entry => entry.amount)
       == by_name.sum(product => own_saving(product, year))
-        + truth.rebates(board, plan.contracts[..at], year)
-        - truth.rebates(unswitched, plan.contracts[..at], year)
+        + truth.rebates(now, board.contracts[..at], year)
+        - truth.rebates(unswitched, board.contracts[..at], year)
     invariant every done in 0..at {
-      found[start + done].item == plan.contracts[done].name.text
+      found[start + done].item == board.contracts[done].name.text
         and found[start + done].amount
-          == truth.rebate(plan.contracts[done], board, year)
-            - truth.rebate(plan.contracts[done], unswitched, year)
+          == truth.rebate(board.contracts[done], now, year)
+            - truth.rebate(board.contracts[done], unswitched, year)
     }
 
     (before, now) = (outlook.before.tallies[at], outlook.now.tallies[at])
@@ -104,14 +104,14 @@ proof fn own_savings_add_up(products: [Product], year: Year) {
   if products.size > 0 { own_savings_add_up(products[..products.size - 1], year) }
 }
 
-pub fn write(plan: Plan) -> Text {
-  year = plan.year()
+pub fn write(board: Board) -> Text {
+  year = board.year()
   note = "{year.starts} to {year.last_day()}"
-  total = Entry { kind: "True saving", item: plan.title, note, amount: plan.saving().net() }
+  total = Entry { kind: "True saving", item: board.title, note, amount: board.saving().net() }
 
   var sheet = csv.Writer.for_people(',')
   sheet.write_row(["Kind", "Item", "Note", "Amount"])
-  for entry in entries(plan) + [total] {
+  for entry in entries(board) + [total] {
     sheet.write_row([entry.kind, entry.item, entry.note, Usd.units(entry.amount).text()])
   }
 

@@ -86,7 +86,7 @@ pub spec fn rebate_at(contract: Contract, ours: Int, everyone: Int, paid_on: Int
   (paid_on * rate_at(contract, ours, everyone) + 5_000).floor_div(10_000)
 }
 
-// From here on, a board is a choice for each of its products.
+// From here on, a board is just a choice for each of its products, which is all that a cost needs.
 
 pub spec fn all_counted(contract: Contract, board: [Choice], year: Year) -> Int {
   board.sum(choice => counted(contract, choice, year))

@@ -1,37 +1,37 @@
 import json
 import time
+import ./board { Board }
 import ./contract { Tier }
 import ./details { Details, Offer }
-import ./helpers { day, deal, hospital, plan_of, supply }
+import ./helpers { board_of, day, deal, hospital, supply }
 import ./model {
   as_fall, board_from, dates_of, ladder, model_falls, model_losses, model_rates, model_spare,
   model_spending, model_today, with_only,
 }
 import ./name { named }
-import ./plan { Plan }
 
-fn warnings_of(plan: Plan, today: time.Date) -> List<Warning> {
-  find_warnings(Horizon.of(plan), today)
+fn warnings_of(board: Board, today: time.Date) -> List<Warning> {
+  find_warnings(Horizon.of(board), today)
 }
 
-fn causes(plan: Plan) -> List<(Cause, Cents)> {
-  warnings_of(plan, day("2027-01-01")).map(warning => (warning.cause, warning.drop.cost))
+fn causes(board: Board) -> List<(Cause, Cents)> {
+  warnings_of(board, day("2027-01-01")).map(warning => (warning.cause, warning.drop.cost))
 }
 
 test "a threshold is threatened by a trial, and then lost by its switch" {
-  var plan = hospital()
-  expect causes(plan).is_empty()
-  plan.move(1, :on_trial, day("2027-01-01"))
-  expect causes(plan) == [(:by_one(:this_year, 1, "Gloves"), 500_00)]
-  plan.move(1, :switched, day("2027-01-01"))
-  expect causes(plan) == [(:lost, 500_00)]
+  var board = hospital()
+  expect causes(board).is_empty()
+  board.move(1, :on_trial, day("2027-01-01"))
+  expect causes(board) == [(:by_one(:this_year, 1, "Gloves"), 500_00)]
+  board.move(1, :switched, day("2027-01-01"))
+  expect causes(board) == [(:lost, 500_00)]
 }
 
 test "two small switches can lose what neither does alone" {
-  var plan = hospital()
-  plan.move(3, :approved, day("2027-01-01"))
-  plan.move(2, :on_trial, day("2027-01-01"))
-  expect causes(plan) == [(:by_several(:this_year, ["Masks", "Caps"]), 500_00)]
+  var board = hospital()
+  board.move(3, :approved, day("2027-01-01"))
+  board.move(2, :on_trial, day("2027-01-01"))
+  expect causes(board) == [(:by_several(:this_year, ["Masks", "Caps"]), 500_00)]
 }
 
 // The same product, bought from Bolt now and offered by Acme.
@@ -41,7 +41,7 @@ fn coming_to_acme(details: Details) -> Details {
 }
 
 test "a trial that would bring spending back doesn't hide the risk, since it may fail" {
-  var plan = plan_of(
+  var board = board_of(
     [
       supply("Gloves", 1500, 10, 9),
       supply("Masks", 1500, 10, 9),
@@ -50,28 +50,28 @@ test "a trial that would bring spending back doesn't hide the risk, since it may
     ],
     [deal("Acme", [Tier { threshold: 80_000, rate: 10 }])],
   )
-  plan.move(1, :approved, day("2027-01-01"))
-  plan.move(2, :approved, day("2027-01-01"))
-  plan.move(4, :on_trial, day("2027-01-01"))
-  expect causes(plan) == [(:by_several(:this_year, ["Gloves", "Masks"]), 10_000_00)]
+  board.move(1, :approved, day("2027-01-01"))
+  board.move(2, :approved, day("2027-01-01"))
+  board.move(4, :on_trial, day("2027-01-01"))
+  expect causes(board) == [(:by_several(:this_year, ["Gloves", "Masks"]), 10_000_00)]
 }
 
 test "a share is put at risk by a rival's higher price, and not by its lower one" {
   rival = Details { ..supply("Masks", 100, 10, 19), supplier: named("Cole") }
   cheaper = Details { ..supply("Caps", 100, 10, 2), supplier: named("Cole") }
-  var plan = plan_of(
+  var board = board_of(
     [supply("Gloves", 100, 10, 10), rival, cheaper, supply("Gowns", 700, 10, 10)],
     [deal("Acme", [Tier { threshold: 68, rate: 10 }], basis: :share, category: "Gloves")],
   )
-  for id in 1..=3 { plan.move(id, :on_trial, day("2027-01-01")) }
+  for id in 1..=3 { board.move(id, :on_trial, day("2027-01-01")) }
 
   // Acme would have $7,000 of $10,900, or 64%. With the caps too, it's $7,000 of $10,100, or 69%.
-  expect causes(plan) == [(:by_several(:this_year, ["Gloves", "Masks"]), 800_00)]
+  expect causes(board) == [(:by_several(:this_year, ["Gloves", "Masks"]), 800_00)]
 }
 
 test "a share is at risk if nothing would be spent in its category" {
   free = ["Gloves", "Masks"].map(name => supply(name, 100, 10, 0))
-  var plan = plan_of(free + [supply("Gowns", 100, 10, 10, category: "Apparel")], [
+  var board = board_of(free + [supply("Gowns", 100, 10, 10, category: "Apparel")], [
     deal(
       "Acme",
       [Tier { threshold: 0, rate: 10 }],
@@ -80,46 +80,46 @@ test "a share is at risk if nothing would be spent in its category" {
       is_bundled: true,
     ),
   ])
-  for id in 1..=2 { plan.move(id, :on_trial, day("2027-01-01")) }
-  expect causes(plan) == [(:by_several(:this_year, ["Gloves", "Masks"]), 300_00)]
+  for id in 1..=2 { board.move(id, :on_trial, day("2027-01-01")) }
+  expect causes(board) == [(:by_several(:this_year, ["Gloves", "Masks"]), 300_00)]
 }
 
 test "a late switch keeps the threshold this year, and loses it next year" {
-  var plan = hospital()
-  plan.move(1, :switched, day("2027-10-20"))  // 73 days are a fifth of the year, or $600.
-  expect causes(plan) == [(:goes_next_year, 470_00)]
+  var board = hospital()
+  board.move(1, :switched, day("2027-10-20"))  // 73 days are a fifth of the year, or $600.
+  expect causes(board) == [(:goes_next_year, 470_00)]
 }
 
 test "one card's risk doesn't hide another's later one, even if a file gave them one name" {
-  var plan = hospital()
-  plan.move(1, :approved, day("2027-01-01"))
-  plan.move(4, :approved, day("2028-01-01"))
-  edited = json.encode(plan).replace("Gowns", "Gloves").replace("gowns", "gloves")
-  expect causes(json.decode<Plan>(edited))
+  var board = hospital()
+  board.move(1, :approved, day("2027-01-01"))
+  board.move(4, :approved, day("2028-01-01"))
+  edited = json.encode(board).replace("Gowns", "Gloves").replace("gowns", "gloves")
+  expect causes(json.decode<Board>(edited))
     == [(:by_one(:this_year, 1, "Gloves"), 500_00), (:by_one(:next_year, 4, "Gloves"), 500_00)]
 }
 
 test "a thin margin is pointed out with nothing in progress" {
-  var plan = hospital()
-  plan.move(2, :switched, day("2027-01-01"))
-  expect causes(plan) == [(:thin_margin(300_00), 415_00)]
+  var board = hospital()
+  board.move(2, :switched, day("2027-01-01"))
+  expect causes(board) == [(:thin_margin(300_00), 415_00)]
 }
 
 test "a warning is given just when the model's rate falls" (seed: u32) {
-  plan = board_from(seed)
-  warnings = warnings_of(plan, model_today())
-  now = model_rates(plan, dates_of(plan))
-  pending = plan.products.filter(it => it.stage is :on_trial | :approved)
-  for at, contract in plan.contracts {
+  board = board_from(seed)
+  warnings = warnings_of(board, model_today())
+  now = model_rates(board, dates_of(board))
+  pending = board.products.filter(it => it.stage is :on_trial | :approved)
+  for at, contract in board.contracts {
     own = warnings.filter(it => it.drop.contract == contract)
-    expect own.any(it => it.cause == :lost) == (now[at] < model_rates(plan, Map())[at])
+    expect own.any(it => it.cause == :lost) == (now[at] < model_rates(board, Map())[at])
     expect own.any(it => it.cause == :goes_next_year)
-      == (model_rates(plan, dates_of(plan), year: 1)[at] < now[at])
+      == (model_rates(board, dates_of(board), year: 1)[at] < now[at])
     expect own.any(it => it.cause == :goes_year_after_next)
-      == (model_rates(plan, dates_of(plan), year: 2)[at]
-        < model_rates(plan, dates_of(plan), year: 1)[at])
+      == (model_rates(board, dates_of(board), year: 2)[at]
+        < model_rates(board, dates_of(board), year: 1)[at])
     for product in pending {
-      alone = model_rates(plan, with_only(plan, [product.id], [product.id]))[at]
+      alone = model_rates(board, with_only(board, [product.id], [product.id]))[at]
       expect own.any(it => it.cause == :by_one(:this_year, product.id, product.name()))
         == (alone < now[at])
     }
@@ -146,12 +146,12 @@ test "the worst that any of the switches in progress can do together gets its wa
   when = each(When.all)
   var groups_seen = 0
   for seed in 0..2000 {
-    plan = board_from(u32(seed))
-    warnings = warnings_of(plan, model_today())
-    pending = plan.products.filter(it => it.stage is :on_trial | :approved).map(it => it.id)
+    board = board_from(u32(seed))
+    warnings = warnings_of(board, model_today())
+    pending = board.products.filter(it => it.stage is :on_trial | :approved).map(it => it.id)
     outcomes =
-      subsets(pending).map(ids => model_rates(plan, with_only(plan, ids, ids), year: Int(when)))
-    for at, contract in plan.contracts {
+      subsets(pending).map(ids => model_rates(board, with_only(board, ids, ids), year: Int(when)))
+    for at, contract in board.contracts {
       own = warnings.filter(it => it.drop.contract == contract)
       earlier = own.filter(it => risk_of(it) is some((year, _)) and Int(year) < Int(when))
       risks = own.filter(it => risk_of(it) is some((year, _)) and year == when)
@@ -174,9 +174,9 @@ test "the worst that any of the switches in progress can do together gets its wa
 test "a card's risks are those of the model, with no repeats" {
   set_time_limit(120s)
   for seed in 0..1000 {
-    plan = board_from(u32(seed))
-    warnings = warnings_of(plan, model_today())
-    for product in plan.products {
+    board = board_from(u32(seed))
+    warnings = warnings_of(board, model_today())
+    for product in board.products {
       ids = if product.stage is :on_trial | :approved { [product.id][..] } else { [] }
       risks = warnings.filter_map(it => {
         :by_one(when, id, _) = it.cause else return none
@@ -184,7 +184,7 @@ test "a card's risks are those of the model, with no repeats" {
       })
 
       expect risks.sorted_by(it => (it.year, it.contract.name.text[..]))
-        == model_losses(plan, dates_of(plan), with_only(plan, ids, ids))
+        == model_losses(board, dates_of(board), with_only(board, ids, ids))
     }
   }
 }
@@ -192,14 +192,14 @@ test "a card's risks are those of the model, with no repeats" {
 test "switching the products that a warning names does just what it says" {
   set_time_limit(120s)
   for seed in 0..2000 {
-    plan = board_from(u32(seed))
-    for warning in warnings_of(plan, model_today()) {
+    board = board_from(u32(seed))
+    for warning in warnings_of(board, model_today()) {
       (when, names) = risk_of(warning) else continue
-      ids = plan.products
+      ids = board.products
         .filter(it => it.stage is :on_trial | :approved and names.has(it.name()))
         .map(it => it.id)
       expect ids.size == names.size
-      expect model_falls(plan, dates_of(plan), with_only(plan, ids, ids), Int(when))
+      expect model_falls(board, dates_of(board), with_only(board, ids, ids), Int(when))
         .has(as_fall(warning.drop, when))
     }
   }
@@ -209,14 +209,14 @@ test "a tier is close just when the model says so, whatever comes in the later y
   set_time_limit(120s)
   var with_later_warnings = 0
   for seed in 0..1000 {
-    var plan = board_from(u32(seed))
-    plan.put_contract(ladder())
-    (warnings, dates) = (warnings_of(plan, model_today()), dates_of(plan))
-    for contract in plan.contracts {
+    var board = board_from(u32(seed))
+    board.put_contract(ladder())
+    (warnings, dates) = (warnings_of(board, model_today()), dates_of(board))
+    for contract in board.contracts {
       own = warnings.filter(it => it.drop.contract == contract and it.cause != :lost)
       is_hidden = own.any(it => it.cause == :goes_next_year or risk_of(it) is some((:this_year, _)))
-      spare = model_spare(plan, dates, contract)
-      is_close = spare * 100 < model_spending(plan, dates, contract) * 5 and not is_hidden
+      spare = model_spare(board, dates, contract)
+      is_close = spare * 100 < model_spending(board, dates, contract) * 5 and not is_hidden
       expect own.any(it => it.cause == :thin_margin(spare)) == is_close
       if is_close and own.size > 1 { with_later_warnings += 1 }
     }

@@ -3,7 +3,7 @@ import ../rules/contract { Contract, Tier }
 import ../rules/details { Details, Offer }
 import ../rules/helpers { day, deal, supply }
 import ../rules/name { named }
-import ../testing/boards { clinic, open_clinic, open_plan, ward }
+import ../testing/boards { clinic, open_clinic, open_with, ward }
 import ../testing/steps { pick, switch }
 
 with test_tabs
@@ -48,9 +48,9 @@ test "a switch that's partway through next year isn't said to have run for all o
 }
 
 test "a switch that's made late in next year loses its tier the year after" {
-  var plan = ward()
-  plan.move(1, :switched, day("2028-11-01"))
-  tab = open_plan(plan)
+  var board = ward()
+  board.move(1, :switched, day("2028-11-01"))
+  tab = open_with(board)
   expect tab.texts(css(".outlook dd"))[1] == "−$1,477.00"
   expect warnings(tab) == [
     "Acme deal: 10% goes the year after next",
@@ -59,9 +59,9 @@ test "a switch that's made late in next year loses its tier the year after" {
 }
 
 test "a switch that's planned late is a risk to next year, which goes once it's switched" {
-  var plan = ward()
-  plan.move(1, :approved, day("2027-11-01"))
-  tab = open_plan(plan)
+  var board = ward()
+  board.move(1, :approved, day("2027-11-01"))
+  tab = open_with(board)
   flags: List<Text> = ["Loses the 10% tier of Acme deal next year"]
   expect tab.texts(css("#product-1 .signed")) == ["+$1,210.00"]
   expect tab.texts(css("#product-1 .flag")) == flags
@@ -79,9 +79,9 @@ test "a switch that's planned late is a risk to next year, which goes once it's 
 }
 
 fn warnings_if_approved_for(on: Str) -> List<Text> {
-  var plan = ward()
-  plan.move(1, :approved, day(on))
-  tab = open_plan(plan)
+  var board = ward()
+  board.move(1, :approved, day(on))
+  tab = open_with(board)
   shown = warnings(tab)
   tab.close()
   shown
@@ -100,10 +100,10 @@ test "a risk is given once, for its first year, and not beyond the third" {
 }
 
 test "two late switches are a risk to next year, though neither card is flagged" {
-  var plan = ward(offered: [("Gloves", 1500), ("Masks", 1500)])
-  plan.move(1, :approved, day("2027-11-01"))
-  plan.move(2, :on_trial, day("2027-11-01"))
-  tab = open_plan(plan)
+  var board = ward(offered: [("Gloves", 1500), ("Masks", 1500)])
+  board.move(1, :approved, day("2027-11-01"))
+  board.move(2, :on_trial, day("2027-11-01"))
+  tab = open_with(board)
   expect tab.count(css(".product .flag")) == 0
   expect warnings(tab) == [
     "Acme deal: 10% is at risk next year",
@@ -112,27 +112,27 @@ test "two late switches are a risk to next year, though neither card is flagged"
 }
 
 test "a later year's risk takes its place by amount, and doesn't hide that a tier is close" {
-  var plan = ward(offered: [("Gloves", 1700), ("Masks", 1000)])
-  plan.move(1, :switched, day("2027-03-01"))
-  plan.move(2, :approved, day("2028-03-01"))
-  expect warnings(open_plan(plan)) == [
+  var board = ward(offered: [("Gloves", 1700), ("Masks", 1000)])
+  board.move(1, :switched, day("2027-03-01"))
+  board.move(2, :approved, day("2028-03-01"))
+  expect warnings(open_with(board)) == [
     "Acme deal: 10% is close",
     "There's $3,000.00 to spare. Past that it pays nothing, which is $8,300.00 less.",
     "Acme deal: 10% is at risk next year",
     "Switch Masks as planned and next year it pays nothing, which is $8,300.00 less.",
   ]
 
-  plan.put_contract(Contract {
+  board.put_contract(Contract {
     ..deal("Acme", [Tier { threshold: 90_000, rate: 1 }]),
     name: named("A"),
   })
 
-  plan.put_contract(Contract {
+  board.put_contract(Contract {
     ..deal("Acme", [Tier { threshold: 75_000, rate: 20 }]),
     name: named("B"),
   })
 
-  expect open_plan(plan).texts(css(".warning-note b")) == [
+  expect open_with(board).texts(css(".warning-note b")) == [
     "A: 1% is lost",
     "B: 20% is at risk next year",
     "Acme deal: 10% is close",
@@ -198,17 +198,17 @@ test "a threshold can be close, or at risk from two switches together" {
 }
 
 test "what's lost comes first, then the most that's at stake, and the rest can be shown" {
-  var plan = clinic()
+  var board = clinic()
   for (name, tier) in [
     ("A", Tier { threshold: 70_000, rate: 3 }),
     ("B", Tier { threshold: 99_000, rate: 1 }),
     ("C", Tier { threshold: 70_000, rate: 20 }),
     ("D", Tier { threshold: 70_000, rate: 2 }),
   ] {
-    plan.put_contract(Contract { ..deal("Acme", [tier]), name: named(name) })
+    board.put_contract(Contract { ..deal("Acme", [tier]), name: named(name) })
   }
 
-  tab = open_plan(plan)
+  tab = open_with(board)
   switch(tab, "Pumps")
   first: List<Text> = [
     "B: 1% is lost",
@@ -222,12 +222,12 @@ test "what's lost comes first, then the most that's at stake, and the rest can b
 }
 
 test "a lower rate that pays more says so" {
-  var plan = clinic()
-  plan.remove_contract(named("Acme deal"))
+  var board = clinic()
+  board.remove_contract(named("Acme deal"))
   tiers: List<Tier> = [Tier { threshold: 0, rate: 9 }, Tier { threshold: 90, rate: 10 }]
-  plan.put_contract(
+  board.put_contract(
     deal("Bolt", tiers, basis: :share, category: "Apparel", is_bundled: true),
-    seen: plan.contracts[0],
+    seen: board.contracts[0],
   )
   for (name, quantity) in [("Masks", 100), ("Caps", 50)] {
     details = Details {
@@ -235,7 +235,7 @@ test "a lower rate that pays more says so" {
       supplier: named("Bolt"),
     }
 
-    _ = plan.add(
+    _ = board.add(
       Details {
         ..details,
         offer: details.offer.map(it => Offer { ..it, supplier: named("Cole") }),
@@ -244,7 +244,7 @@ test "a lower rate that pays more says so" {
     )
   }
 
-  tab = open_plan(plan)
+  tab = open_with(board)
   for product in ["Caps", "Gloves"] { switch(tab, product) }
 
   // Bolt paid 10% of $1,500. It has lost a third of the apparel, and pays 9% of $1,000 + $32,940.

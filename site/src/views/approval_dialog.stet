@@ -3,10 +3,10 @@ import icons { Icon }
 import locale
 import widgets/dialog
 import ../popups
+import ../rules/board { SignOff, record_approval }
 import ../rules/landing { Landing }
 import ../rules/mistake { Mistake }
 import ../rules/name { Name }
-import ../rules/plan { SignOff, record_approval }
 import ../rules/product { Approval, Product, Refusal }
 import ../session
 import ./form { DateInput, FormDialog }
@@ -44,7 +44,7 @@ view ApprovalForm(seen: Product, landing: Landing?) {
     day = @approved_on.value() else fail Mistake(date_advice)
     sign_off = SignOff { by, on: day, reference: @reference.trim() }
     (before, today) = (landing?.before, copy session.today)
-    card = session.change(plan => record_approval(edit plan, seen, sign_off, before, today))
+    card = session.change(board => record_approval(edit board, seen, sign_off, before, today))
     if landing?.stage == :switched { popups.show(:timing(card, landing)) } else { popups.close() }
   }
 
@@ -78,7 +78,7 @@ view Recorded(seen: Product, approval: Approval) {
   live card = session.card_for(seen)
 
   fn withdraw(seen: Product) {
-    session.change(plan => plan.withdraw_approval(seen))
+    session.change(board => board.withdraw_approval(seen))
     popups.close()
   }
 

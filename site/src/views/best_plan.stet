@@ -4,9 +4,9 @@ import time { Date }
 import worker
 import widgets/toasts
 import ../planning
+import ../rules/board { Board }
 import ../rules/brief { Brief, Goal, Scope, read_limit }
 import ../rules/mistake { Mistake }
-import ../rules/plan { Plan }
 import ../rules/product { Stage }
 import ../rules/proposal { Proposal }
 import ../rules/search { most_for_exact }
@@ -14,7 +14,7 @@ import ../session
 import ./candidates { Candidates }
 import ./figures { LostTiers, Signed, Span }
 
-data Question { plan: Plan, brief: Brief, at_most: Text, today: Date }
+data Question { board: Board, brief: Brief, at_most: Text, today: Date }
 type Answer = found(Proposal) | refused(Mistake)
 
 pub view BestPlan(on.act) {
@@ -22,7 +22,7 @@ pub view BestPlan(on.act) {
   var answer: Answer? = none
 
   live question = Question {
-    plan: session.plan,
+    board: session.board,
     brief: planning.brief,
     at_most: planning.at_most,
     today: session.today,
@@ -73,8 +73,8 @@ pub view BestPlan(on.act) {
 fn Question.answer(self) -> Answer {
   limit = read_limit(@at_most) catch mistake { return :refused(mistake) }
   brief = Brief { ..@brief, at_most: limit }
-  if Proposal.of(@plan, brief, @today) is some(proposal) { return :found(proposal) }
-  included = brief.count(@plan.products, :include).with_noun("card", "cards")
+  if Proposal.of(@board, brief, @today) is some(proposal) { return :found(proposal) }
+  included = brief.count(@board.products, :include).with_noun("card", "cards")
   :refused(
     Mistake(
       "There's no plan, since you've included {included} and allowed at most {@at_most.trim()}."
@@ -151,11 +151,11 @@ view Found(proposal: Proposal, is_stale: Bool, on.act) {
 view Actions(proposal: Proposal, is_stale: Bool, on.act) {
   fn act(stage: Stage, moved: Int) {
     shown = copy proposal
-    session.change(plan => {
+    session.change(board => {
       if stage == :switched {
-        shown.make_switches(edit plan)
+        shown.make_switches(edit board)
       } else {
-        shown.start_trials(edit plan)
+        shown.start_trials(edit board)
       }
     }) catch error {
       toasts.show("{error}", kind: :warning)

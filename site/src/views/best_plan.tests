@@ -1,10 +1,10 @@
 import json
 import test_tabs { BrowserTab, css, open_tab, wait }
+import ../rules/board { Board }
 import ../rules/contract { Contract, Tier }
 import ../rules/details { Details }
-import ../rules/helpers { day, deal, plan_of, start_year, supply }
-import ../rules/plan { Plan }
-import ../testing/boards { open_plan, rivals, ward }
+import ../rules/helpers { board_of, day, deal, start_year, supply }
+import ../testing/boards { open_with, rivals, ward }
 import ../testing/steps {
   cards, choose, effects, pick, picked, plan_figures, switch, to_best_plan, totals,
 }
@@ -14,10 +14,10 @@ with test_tabs
 fn offered(tab: BrowserTab) -> List<Text> { tab.texts(css(".proposal button")) }
 
 // A board whose year starts today, and whose products all have their approvals.
-fn board_of(products: [Details], contracts: [Contract] = []) -> Plan {
-  var plan = plan_of(products, contracts)
-  start_year(edit plan, "2027-03-01")
-  plan
+fn from_today(products: [Details], contracts: [Contract] = []) -> Board {
+  var board = board_of(products, contracts)
+  start_year(edit board, "2027-03-01")
+  board
 }
 
 const four: List<Text> = ["Film dressings", "Foam dressings", "IV start kits", "Saline flushes"]
@@ -89,9 +89,9 @@ test "the limit counts the cards that are included, and there's no plan if they'
 
 test "of two cards that tie, the first by name is picked, whichever is on top" {
   for on_top in [1, 2] {
-    var plan = rivals()
-    plan.reorder(3 - on_top, none)
-    tab = to_best_plan(open_plan(plan))
+    var board = rivals()
+    board.reorder(3 - on_top, none)
+    tab = to_best_plan(open_with(board))
     expect picked(tab) == ["Gloves"] and plan_figures(tab)[1] == "+$4,500.00"
     expect effects(tab) == ["Gloves If dropped −$4,500.00", "Masks If added −$16,500.00"]
     tab.close()
@@ -99,7 +99,9 @@ test "of two cards that tie, the first by name is picked, whichever is on top" {
 }
 
 test "with 17 open cards it may not be the best plan, and with 16 it is" {
-  tab = to_best_plan(open_plan(board_of(List.filled_by(17, at => supply("Item {at}", 100, 10, 9)))))
+  tab = to_best_plan(
+    open_with(from_today(List.filled_by(17, at => supply("Item {at}", 100, 10, 9))))
+  )
   expect picked(tab).size == 17 and plan_figures(tab)[1] == "+$5,100.00"
   expect tab.is_visible("This may not be the best plan.")
 
@@ -110,16 +112,16 @@ test "with 17 open cards it may not be the best plan, and with 16 it is" {
 }
 
 test "a tier that the plan loses in a later year is flagged, whatever the goal" {
-  var plan = ward()
-  plan.redate(1, day("2028-01-01"))
-  tab = to_best_plan(open_plan(plan))
+  var board = ward()
+  board.redate(1, day("2028-01-01"))
+  tab = to_best_plan(open_with(board))
   choose(tab, "Goal", "This year")
   expect tab.texts(css(".loses")) == ["Loses the 10% tier of Acme deal next year"]
 }
 
 test "the plan follows another tab's changes, and the calendar" {
   set_time_limit(120s)
-  tab = to_best_plan(open_plan(rivals()))
+  tab = to_best_plan(open_with(rivals()))
   choose(tab, "Cards", "Approved only")
   other = open_tab("/")
   pick(other, "Gloves", "Move to On trial")
@@ -163,7 +165,7 @@ test "starting the trials moves only the staying cards that need approval, and i
 }
 
 test "making the switches leaves the card that isn't in the plan" {
-  tab = to_best_plan(open_plan(rivals()))
+  tab = to_best_plan(open_with(rivals()))
   expect offered(tab) == ["Make these switches"]
   tab.click("Make these switches")
   expect cards(tab, "switched") == ["Gloves"] and cards(tab, "approved") == ["Masks"]
@@ -172,11 +174,11 @@ test "making the switches leaves the card that isn't in the plan" {
 
 test "three cards that only pay together are switched from today, and undone in one step" {
   names: List<Text> = ["Caps", "Gowns", "Masks"]
-  var plan = board_of(names.map(name => supply(name, 1000, 10, 10.50)), [
+  var board = from_today(names.map(name => supply(name, 1000, 10, 10.50)), [
     deal("Bolt", [Tier { threshold: 30_000, rate: 10 }]),
   ])
-  for id in 1..=3 { plan.move(id, :approved, day("2027-02-01")) }
-  tab = to_best_plan(open_plan(plan))
+  for id in 1..=3 { board.move(id, :approved, day("2027-02-01")) }
+  tab = to_best_plan(open_with(board))
   expect picked(tab) == names and tab.texts(css(".day")).all(it => it == "Mar 1, 2027")
   expect plan_figures(tab) == ["+$1,650.00", "+$4,950.00", "+$4,950.00"]
 
@@ -186,11 +188,11 @@ test "three cards that only pay together are switched from today, and undone in 
     == List.filled(3, Text("Mar 1, 2027"))
   expect totals(tab)[0] == "+$1,650.00" and tab.texts(css(".outlook dd"))[1] == "+$4,950.00"
   tab.click("Undo")
-  expect tab.stored(:local, "plan") == json.encode(plan) and tab.is_disabled("Undo")
+  expect tab.stored(:local, "plan") == json.encode(board) and tab.is_disabled("Undo")
 }
 
 test "nothing is switched if another tab has just changed the board" {
-  tab = to_best_plan(open_plan(rivals()))
+  tab = to_best_plan(open_with(rivals()))
   var changed = rivals()
   changed.move(1, :switched, day("2027-03-01"))
   tab.store(:local, "plan", json.encode(changed), is_heard: false)

@@ -32,7 +32,7 @@ live columns = [
 ]
 
 pub view Candidates(cards: [Candidate], is_stale: Bool) {
-  live rows = session.plan.products
+  live rows = session.board.products
     .filter(product => planning.brief.considers(product))
     .map(product => row_for(product, cards))
   live table = data_table.table(@rows, row => "{row.id}", @columns, default_sort: "name")

@@ -91,5 +91,5 @@ pub view CardMenu(product: Product) {
 
 fn remove(id: Int, name: Str) {
   toasts.show("Removed {name}. Undo brings it back.")
-  session.change_or_warn(plan => plan.remove(id))
+  session.change_or_warn(board => board.remove(id))
 }

@@ -17,7 +17,7 @@ pub view ContractDialog(seen: Contract?) {
 
   fn save(seen: Contract?) {
     contract = all_read(@draft.value()).finish()
-    session.change(plan => plan.put_contract(contract, seen: seen))
+    session.change(board => board.put_contract(contract, seen: seen))
     popups.close()
   }
 
@@ -29,7 +29,7 @@ pub view ContractDialog(seen: Contract?) {
   >
     <div class="fields">
       <label>"Name" <input autofocus value={edit @draft.name}/></label>
-      <NameField label="Supplier" entry={edit @draft.supplier} known={session.plan.suppliers()}/>
+      <NameField label="Supplier" entry={edit @draft.supplier} known={session.board.suppliers()}/>
     </div>
     <div class="fields">
       <label>
@@ -43,7 +43,7 @@ pub view ContractDialog(seen: Contract?) {
         label="Category"
         hint={if @basis == :spend { "All categories" } else { "" }}
         entry={edit @draft.category}
-        known={session.plan.categories()}
+        known={session.board.categories()}
       />
     </div>
     if shows(@draft.category.text()) {

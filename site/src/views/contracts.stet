@@ -12,7 +12,7 @@ import ./meter { Legend, Meter }
 import ./words { level, terms }
 
 pub view Contracts() {
-  if session.plan.contracts.is_empty() {
+  if session.board.contracts.is_empty() {
     <div class="empty">
       <Icon name={icons.file_text}/>
       <h2>"No contracts yet"</h2>
@@ -20,7 +20,7 @@ pub view Contracts() {
     </div>
   } else {
     <div class="contracts">
-      for at, contract in session.plan.contracts key contract.name.key {
+      for at, contract in session.board.contracts key contract.name.key {
         <Sheet contract={contract} at={at}/>
       }
     </div>
@@ -76,7 +76,7 @@ view Sheet(contract: Contract, at: Size) {
         </li>
       }
     </ul>
-    if not session.plan.has_products_for(contract) {
+    if not session.board.has_products_for(contract) {
       <p class="alert warning">
         "No product on the board comes under this contract. Check its supplier and category."
       </p>
@@ -88,7 +88,7 @@ view Sheet(contract: Contract, at: Size) {
 
 fn remove(name: Name) {
   toasts.show("Removed {name.text}. Undo brings it back.")
-  session.change_or_warn(plan => plan.remove_contract(name))
+  session.change_or_warn(board => board.remove_contract(name))
 }
 
 data Row { when: Text, measure: Text, rate: Text, paid_on: Text, rebate: Text }

@@ -1,7 +1,7 @@
 import test_tabs { BrowserTab, css, open_tab }
 import ../rules/contract { Tier }
 import ../rules/helpers { day, deal }
-import ../testing/boards { clinic, open_clinic, open_plan, ward }
+import ../testing/boards { clinic, open_clinic, open_with, ward }
 import ../testing/steps { switch, totals }
 
 with test_tabs
@@ -37,7 +37,7 @@ test "each contract shows its terms and its working" {
 }
 
 test "a switch that's dated two years ahead shows only in the last row" {
-  tab = open_plan(ward())
+  tab = open_with(ward())
   switch(tab, "Gloves", on: "2029-03-01")
   tab.click("Contracts")
   expect working(tab, 1)[3..] == [
@@ -56,11 +56,11 @@ test "no figure is cut off when two contracts are side by side" {
 }
 
 test "a bundled contract is measured on its category, and paid on everything" {
-  var plan = clinic()
+  var board = clinic()
   bundled =
     deal("Acme", [Tier { threshold: 30_000, rate: 3 }], category: "Gloves", is_bundled: true)
-  plan.put_contract(bundled, seen: plan.contracts[0])
-  tab = open_plan(plan)
+  board.put_contract(bundled, seen: board.contracts[0])
+  tab = open_with(board)
   tab.click("Contracts")
   expect tab.texts(css(".terms"))[0]
     == "Earned by spending with Acme on Gloves. Paid on what's bought from Acme in every category."
@@ -68,10 +68,10 @@ test "a bundled contract is measured on its category, and paid on everything" {
 }
 
 test "removing the second contract leaves the first as it was, and its rebate in the total" {
-  var plan = ward()
-  plan.put_contract(deal("Bolt", [Tier { threshold: 1000, rate: 5 }]))
-  plan.move(1, :switched, day("2027-03-01"))
-  tab = open_plan(plan)
+  var board = ward()
+  board.put_contract(deal("Bolt", [Tier { threshold: 1000, rate: 5 }]))
+  board.move(1, :switched, day("2027-03-01"))
+  tab = open_with(board)
   expect totals(tab)[0] == "−$1,216.00"
 
   tab.click("Contracts")

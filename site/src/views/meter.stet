@@ -2,15 +2,15 @@
 import ../rules/contract { Contract, Tally, Tier }
 import ../rules/money { dollars, hundred_percent, percent }
 import ../session
-import ./board
+import ./columns
 import ./figures { Signed }
 import ./words { level }
 
 pub view Meters() {
   <section aria-label="Contracts">
     <h2>"Rebates this year"</h2>
-    for at, contract in session.plan.contracts key at { <Standing contract={contract} at={at}/> }
-    if session.plan.contracts.is_empty() {
+    for at, contract in session.board.contracts key at { <Standing contract={contract} at={at}/> }
+    if session.board.contracts.is_empty() {
       <p class="status-line">"There are no contracts yet, so no rebates are counted."</p>
     } else {
       <Legend/>
@@ -20,7 +20,7 @@ pub view Meters() {
 
 view Standing(contract: Contract, at: Size) {
   live before = session.horizon.this_year.before.tallies[at]
-  live now = (board.preview else session.horizon.this_year.now).tallies[at]
+  live now = (columns.preview else session.horizon.this_year.now).tallies[at]
 
   <div class="standing">
     <header>

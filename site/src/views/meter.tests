@@ -1,7 +1,7 @@
 import test_tabs { BrowserTab, css }
 import ../rules/contract { Tier }
-import ../rules/helpers { deal, plan_of, supply }
-import ../testing/boards { open_clinic, open_plan }
+import ../rules/helpers { board_of, deal, supply }
+import ../testing/boards { open_clinic, open_with }
 import ../testing/steps { cards, switch, totals }
 
 with test_tabs
@@ -69,7 +69,7 @@ test "the labels of close tiers keep clear of each other, and of what's above th
     Tier { threshold: 2_050_000, rate: 10.5 },
     Tier { threshold: 2_100_000, rate: 20.75 },
   ]
-  tab = open_plan(plan_of([supply("Gloves", 206_000, 10, 9)], [deal("Acme", tiers)]))
+  tab = open_with(board_of([supply("Gloves", 206_000, 10, 9)], [deal("Acme", tiers)]))
   for width in [1280, 320] {
     tab.resize(width, 800)
     for (screen, above) in [("Contracts", ".tiers"), ("Board", ".standing header")] {

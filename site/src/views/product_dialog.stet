@@ -13,7 +13,7 @@ pub view ProductDialog(seen: Product?) {
   var draft = Draft.of(seen.map(it => ProductDraft.of(it.details)) else ProductDraft {})
   var problem: Text? = none
 
-  live suppliers = session.plan.suppliers()
+  live suppliers = session.board.suppliers()
   live voids_approval = seen is some(it)
     and session.card_for(it) is some(card)
     and @draft.value() is some(typed)
@@ -22,9 +22,9 @@ pub view ProductDialog(seen: Product?) {
   fn save(seen: Product?) {
     details = all_read(@draft.value()).finish()
     today = copy session.today
-    session.change(plan => match seen {
-      some(it) => plan.revise(it, details)
-      none => _ = plan.add(details, today)
+    session.change(board => match seen {
+      some(it) => board.revise(it, details)
+      none => _ = board.add(details, today)
     })
 
     popups.close()
@@ -38,7 +38,7 @@ pub view ProductDialog(seen: Product?) {
   >
     <div class="fields">
       <label>"Name" <input autofocus placeholder="Exam gloves" value={edit @draft.name}/></label>
-      <NameField label="Category" entry={edit @draft.category} known={session.plan.categories()}/>
+      <NameField label="Category" entry={edit @draft.category} known={session.board.categories()}/>
     </div>
     <div class="fields">
       <QuantityField quantity={edit @draft.quantity}/>

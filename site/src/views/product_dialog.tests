@@ -1,7 +1,7 @@
 import test_tabs { BrowserTab, css, open_tab }
 import ../rules/contract { Tier }
-import ../rules/helpers { deal, plan_of }
-import ../testing/boards { open_clinic, open_plan }
+import ../rules/helpers { board_of, deal }
+import ../testing/boards { open_clinic, open_with }
 import ../testing/steps { alerts, cards, pick, switch, totals }
 
 with test_tabs
@@ -34,7 +34,7 @@ test "a new product counts toward its supplier's contract, however that's spelle
 }
 
 test "a supplier that's pasted with a no-break space still loses its rebate" {
-  tab = open_plan(plan_of([], [deal("Acme Medical", [Tier { threshold: 5_000, rate: 10 }])]))
+  tab = open_with(board_of([], [deal("Acme Medical", [Tier { threshold: 5_000, rate: 10 }])]))
   fill_in_masks(tab)
   tab.type("Current supplier", "Acme\u{a0}Medical")
   tab.type("Switching cost ($)", "0")

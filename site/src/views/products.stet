@@ -70,9 +70,9 @@ fn name_column(field: Str, label: Str, names: [Name]) -> Column {
 
 live columns = [
   data_table.column("name", "Product", cell_class: "card-top"),
-  name_column("category", "Category", session.plan.products.map(it => it.details.category)),
+  name_column("category", "Category", session.board.products.map(it => it.details.category)),
   data_table.column("stage", "Stage", filter: true),
-  name_column("supplier", "Supplier", session.plan.products.map(it => it.details.supplier)),
+  name_column("supplier", "Supplier", session.board.products.map(it => it.details.supplier)),
   data_table.column("quantity", "Yearly quantity"),
   data_table.column("price", "Price", searchable: false),
   data_table.column("spend", "Yearly spending", searchable: false),
@@ -83,7 +83,7 @@ live columns = [
 ]
 
 pub view Products() {
-  live rows = session.plan.products.map(product => row_for(product, session.switches))
+  live rows = session.board.products.map(product => row_for(product, session.switches))
   live table = data_table.table(@rows, row => "{row.id}", @columns, default_sort: "name")
 
   <div class="sheet">
@@ -103,7 +103,7 @@ pub view Products() {
           }
           "new_price" => if row.new_price is some(price) { {dollars(price)} }
           "saving" => if row.saving is some(saving) { <Signed amount={saving}/> }
-          "actions" => if session.plan.product(row.id) is some(product) {
+          "actions" => if session.board.product(row.id) is some(product) {
             <CardMenu product={product}/>
           }
           else => "{@table.cell_text(row, field)}"

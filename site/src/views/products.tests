@@ -1,10 +1,10 @@
 import json
 import test_tabs { BrowserTab, css, open_tab, wait }
 import ../rules/details { Details }
-import ../rules/helpers { pasted, plan_of, supply }
+import ../rules/helpers { board_of, pasted, supply }
 import ../rules/name { named }
 import ../rules/price_list
-import ../testing/boards { clinic, open_clinic, open_plan }
+import ../testing/boards { clinic, open_clinic, open_with }
 import ../testing/steps { give_file, last_download, pick, switch }
 
 with test_tabs
@@ -82,7 +82,7 @@ test "each filter's entries are the names that differ, however they were pasted"
     }
   }
 
-  tab = open_plan(plan_of(products, []))
+  tab = open_with(board_of(products, []))
   tab.click("Products")
   for filter in ["Supplier", "Category"] {
     expect entries(tab, filter).size == names.size

@@ -1,9 +1,9 @@
 import editing { Draft }
 import time { Date }
 import ../popups
+import ../rules/board { Board, Heading }
 import ../rules/mistake { Mistake }
 import ../rules/name { Name }
-import ../rules/plan { Heading, Plan }
 import ../rules/year { FirstDay }
 import ../session
 import ./form { DateInput, FormDialog }
@@ -12,13 +12,13 @@ const date_advice = "Give the day that the contract year starts."
 
 // Names a board and sets its year. With `is_new`, it's an empty one in place of the current one.
 pub view SettingsDialog(is_new: Bool) {
-  var title = if is_new { "" } else { copy session.plan.title }
-  var starts = Draft<Date>.of(session.plan.first_day)
-  var seen = session.plan.heading()
+  var title = if is_new { "" } else { copy session.board.title }
+  var starts = Draft<Date>.of(session.board.first_day)
+  var seen = session.board.heading()
   var problem: Text? = none
 
   live counted_again = if not is_new and @starts.value() is some(day) {
-    session.plan.counted_again(day)
+    session.board.counted_again(day)
   } else {
     0
   }
@@ -28,9 +28,9 @@ pub view SettingsDialog(is_new: Bool) {
     day = @starts.value() else fail Mistake(date_advice)
     first_day = FirstDay.of(day) else fail Mistake("That date's year looks wrong.")
     if is_new {
-      session.replace_plan(Plan(name.text, first_day))
+      session.replace_board(Board(name.text, first_day))
     } else {
-      session.change(plan => plan.set_heading(seen, Heading { title: name.text, first_day }))
+      session.change(board => board.set_heading(seen, Heading { title: name.text, first_day }))
     }
 
     popups.close()
@@ -62,7 +62,7 @@ pub view SettingsDialog(is_new: Bool) {
     }
     if is_new and not session.is_first_visit {
       <p class="alert warning">
-        "This takes the place of “{session.plan.title}”. To keep that, cancel and save it to a file first."
+        "This takes the place of “{session.board.title}”. To keep that, cancel and save it to a file first."
       </p>
     }
     view buttons() {

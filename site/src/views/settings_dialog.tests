@@ -1,6 +1,6 @@
 import test_tabs { BrowserTab, css, open_tab }
 import ../rules/helpers { day }
-import ../testing/boards { open_plan, ward }
+import ../testing/boards { open_with, ward }
 import ../testing/steps { alerts, from_file_menu, totals }
 
 with test_tabs
@@ -13,9 +13,9 @@ fn notes_for(tab: BrowserTab, starts: Str) -> List<Text> {
 const one = "1 switch dated before this day will be counted again, with its switching cost."
 
 test "a later year says that a switch will be counted again, and can still be saved" {
-  var plan = ward()
-  plan.move(1, :switched, day("2027-11-01"))
-  tab = open_plan(plan)
+  var board = ward()
+  board.move(1, :switched, day("2027-11-01"))
+  tab = open_with(board)
   from_file_menu(tab, "Name and contract year…")
   expect notes_for(tab, "2027-11-01").is_empty()
   expect notes_for(tab, "").is_empty()
@@ -25,11 +25,11 @@ test "a later year says that a switch will be counted again, and can still be sa
 }
 
 test "only switched cards are counted, and only when the year is moved on" {
-  var plan = ward(offered: [("Gloves", 100), ("Masks", 100), ("Caps", 100)])
-  plan.move(1, :switched, day("2027-01-01"))
-  plan.move(2, :switched, day("2027-11-01"))
-  plan.move(3, :approved, day("2027-04-01"))
-  tab = open_plan(plan)
+  var board = ward(offered: [("Gloves", 100), ("Masks", 100), ("Caps", 100)])
+  board.move(1, :switched, day("2027-01-01"))
+  board.move(2, :switched, day("2027-11-01"))
+  board.move(3, :approved, day("2027-04-01"))
+  tab = open_with(board)
   from_file_menu(tab, "Name and contract year…")
   for starts in ["2027-03-01", "2027-02-28"] { expect notes_for(tab, starts).is_empty() }
   expect notes_for(tab, "2027-03-02") == [one]
@@ -38,9 +38,9 @@ test "only switched cards are counted, and only when the year is moved on" {
 }
 
 test "an empty board has nothing to count again" {
-  var plan = ward()
-  plan.move(1, :switched, day("2027-11-01"))
-  tab = open_plan(plan)
+  var board = ward()
+  board.move(1, :switched, day("2027-11-01"))
+  tab = open_with(board)
   from_file_menu(tab, "Start an empty board…")
   expect notes_for(tab, "2028-03-01").is_empty()
 }

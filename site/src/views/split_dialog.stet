@@ -1,9 +1,9 @@
 import editing { Draft }
 import ../popups
+import ../rules/board { Problem }
 import ../rules/details { Quantity }
 import ../rules/mistake { Mistake }
 import ../rules/name { Name }
-import ../rules/plan { Problem }
 import ../rules/product { Product }
 import ../session
 import ./form { FormDialog }
@@ -19,7 +19,7 @@ pub view SplitDialog(seen: Product) {
   fn split(seen: Product) {
     name = Name.of(@new_name) else fail Mistake("Give the new card a name.")
     quantity = @new_quantity.value() else fail @wrong_quantity
-    session.change(plan => plan.split(seen, name, quantity))
+    session.change(board => board.split(seen, name, quantity))
     popups.close()
   }
 

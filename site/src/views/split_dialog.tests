@@ -1,6 +1,6 @@
 import test_tabs { BrowserTab, css, open_tab }
-import ../rules/helpers { plan_of, supply }
-import ../testing/boards { open_clinic, open_plan }
+import ../rules/helpers { board_of, supply }
+import ../testing/boards { open_clinic, open_with }
 import ../testing/steps { alerts, cards, pick, quantity_of, split_off, switch, totals }
 
 with test_tabs
@@ -93,7 +93,7 @@ test "a card that's left with 1 can't be split again" {
 }
 
 test "a quantity of 2 is split from the table too, and the odd cent goes to the new card" {
-  tab = open_plan(plan_of([supply("Caps", 2, 10, 8, switching_cost: 100.01)], []))
+  tab = open_with(board_of([supply("Caps", 2, 10, 8, switching_cost: 100.01)], []))
   tab.click("Products")
   split_off(tab, "Caps", "Caps East", "1")
   tab.click("Board")

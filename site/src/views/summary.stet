@@ -2,23 +2,23 @@ import ../popups
 import ../rules/horizon { three_year_saving }
 import ../rules/money { signed }
 import ../session
-import ./board
+import ./columns
 import ./figures { Signed }
 
 // The board's total, and the sum that gives it.
 pub view Summary() {
-  live total = session.plan.saving()
-  live saving = if board.preview is some(books) {
+  live total = session.board.saving()
+  live saving = if columns.preview is some(books) {
     session.horizon.this_year.saving_with(books)
   } else {
     @total
   }
 
-  <section class="summary" class.previewing={board.preview is not none} aria-label="Savings">
+  <section class="summary" class.previewing={columns.preview is not none} aria-label="Savings">
     <dl class="sum">
       <div class="total">
         <dt>
-          if board.preview is none {
+          if columns.preview is none {
             "True saving this contract year"
           } else {
             "If you drop it here"
@@ -38,7 +38,7 @@ pub view Summary() {
         </div>
         <div>
           <dt>"What's switched, over three years"</dt>
-          <dd>{signed(three_year_saving(session.plan).net())}</dd>
+          <dd>{signed(three_year_saving(session.board).net())}</dd>
         </div>
       </dl>
       <button class="link" on.click={popups.show(:help)}>"How it's worked out"</button>

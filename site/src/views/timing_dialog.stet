@@ -3,12 +3,12 @@ import icons { Icon }
 import locale
 import time { Date }
 import ../popups
+import ../rules/board { save_date }
 import ../rules/close_call { close_calls }
 import ../rules/landing { Landing }
 import ../rules/losses { tiers_lost }
 import ../rules/mistake { Mistake }
 import ../rules/money { dollars, percent }
-import ../rules/plan { save_date }
 import ../rules/product { Product }
 import ../rules/timing { best_from, options }
 import ../session
@@ -34,7 +34,7 @@ pub view TimingDialog(seen: Product, landing: Landing?) {
       fail Mistake("A planned date can't be in the past.")
     }
 
-    session.change(plan => save_date(edit plan, seen, landing, day))
+    session.change(board => save_date(edit board, seen, landing, day))
     popups.close()
   }
 
@@ -82,7 +82,7 @@ view Consequences(product: Product, day: Date) {
     <Span title="Three years in all" saving={@three_years}/>
   </div>
   <LostTiers losses={@losses.filter(it => it.when == :this_year)}/>
-  for at, call in close_calls(@this_year, session.plan.contracts) key at {
+  for at, call in close_calls(@this_year, session.board.contracts) key at {
     <p class="flag close">
       <Icon name={icons.gauge}/>
       "Keeps the {percent(call.drop.from.units)} tier of {call.drop.contract.name.text} with only {dollars(call.room)} to spare"

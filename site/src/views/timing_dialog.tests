@@ -1,10 +1,10 @@
 import test_tabs { BrowserTab, css, open_tab }
 import ../rules/contract { Contract, Tier }
 import ../rules/details { Details, Offer }
-import ../rules/helpers { day, deal, plan_of, start_year, supply }
+import ../rules/helpers { board_of, day, deal, start_year, supply }
 import ../rules/money { Amount }
 import ../rules/name { named }
-import ../testing/boards { clinic, open_clinic, open_plan, ward }
+import ../testing/boards { clinic, open_clinic, open_with, ward }
 import ../testing/steps { alerts, switch, totals }
 
 with test_tabs
@@ -78,10 +78,10 @@ test "a switch that has been made can be given the earlier day that it really ha
 }
 
 test "neither the date that's offered nor the best one has passed" {
-  var plan = clinic()
-  start_year(edit plan, "2026-07-01")
-  plan.redate(1, day("2027-02-16"))
-  tab = open_plan(plan)
+  var board = clinic()
+  start_year(edit board, "2026-07-01")
+  board.redate(1, day("2027-02-16"))
+  tab = open_with(board)
   tab.click("Change the date for Gloves")
   expect tab.value("Date of the switch") == "2027-03-01"
 
@@ -106,9 +106,9 @@ test "a card and its dialog flag a tier once, for the first year that loses it" 
     ("2027-11-01", "Loses the 10% tier of Acme deal next year"),
     ("2028-11-01", "Loses the 10% tier of Acme deal the year after next"),
   ] {
-    var plan = ward()
-    plan.move(1, :approved, day(on))
-    tab = open_plan(plan)
+    var board = ward()
+    board.move(1, :approved, day(on))
+    tab = open_with(board)
     expect tab.texts(css("#product-1 .flag")) == [flag]
     tab.click("Change the date for Gloves")
     expect tab.texts(css("dialog .flag")) == [flag]
@@ -125,15 +125,15 @@ fn flags_for_masks(price: Amount, offered: Amount) -> List<Text> {
   masks = supply("Masks", 1000, price, offered)
   offer = masks.offer.map(it => Offer { ..it, supplier: named("Cole") })
   share = deal("Acme", [Tier { threshold: 80, rate: 10 }], basis: :share, category: "Gloves")
-  var plan = plan_of(
+  var board = board_of(
     [
       Details { ..supply("Packs", 8100, 10, 0), offer: none },
       Details { ..masks, supplier: named("Bolt"), offer },
     ],
     [Contract { ..share, name: named("Acme share") }],
   )
-  start_year(edit plan, "2027-03-01")
-  tab = open_plan(plan)
+  start_year(edit board, "2027-03-01")
+  tab = open_with(board)
   tab.click("Change the date for Masks")
   tab.type("Date of the switch", "2027-03-01")
   flags = tab.texts(css("dialog .flag"))

@@ -16,14 +16,14 @@ pub table Screen | label: Str {
 }
 
 pub view TopBar(edit screen: Screen) {
-  live year = session.plan.year()
+  live year = session.board.year()
 
   <header class="top">
     <span class="logo"><Icon name={icons.arrow_right_left}/></span>
     <hgroup>
       <h1>"Supplier Conversion Board"</h1>
       <p>
-        "{session.plan.title} · "
+        "{session.board.title} · "
         <span>"{locale.date(@year.starts)} to {locale.date(@year.last_day())}"</span>
       </p>
     </hgroup>
@@ -79,7 +79,7 @@ view FileMenu() {
 
     detail = "It takes the place of the board that's here now."
     if await dialog.confirm("Load the example?", detail: detail, accept: "Load it") {
-      session.replace_plan(example(session.today))
+      session.replace_board(example(session.today))
     }
   }
 

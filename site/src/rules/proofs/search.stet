@@ -250,25 +250,25 @@ spec fn Search.lists(self, cards: [Candidate], best: Trial, brief: Brief, done: 
 
 // The rest carries all that over to the board's own order, and to sets of ids.
 
-spec fn Search.is_for(self, plan: Plan) -> Bool {
-  is_permutation(@products, plan.products) and identical(@contracts, plan.contracts)
+spec fn Search.is_for(self, board: Board) -> Bool {
+  is_permutation(@products, board.products) and identical(@contracts, board.contracts)
 }
 
 spec fn Search.picks(self, ids: [Int]) -> [Bool] { @products.map(it => ids.has(it.id)) }
 
-proof fn same_set(search: Search, plan: Plan, brief: Brief, ids: [Int]) {
-  require search.is_for(plan)
+proof fn same_set(search: Search, board: Board, brief: Brief, ids: [Int]) {
+  require search.is_for(board)
 
   spec picks = search.picks(ids)
 
-  claim search.true_cost(picks) == cost_with(ids, plan, search.years, search.today)
-  claim size_of(picks) == plan.products.count(it => ids.has(it.id))
-  claim brief.is_kept_by(ids, plan.products)
+  claim search.true_cost(picks) == cost_with(ids, board, search.years, search.today)
+  claim size_of(picks) == board.products.count(it => ids.has(it.id))
+  claim brief.is_kept_by(ids, board.products)
     == (search.allows(picks, brief) and brief.is_within_limit(size_of(picks)))
 
   sorted = truth.board_with_all(search.products, ids, search.today)
-  board = truth.board_with_all(plan.products, ids, search.today)
-  years_ignore_order(sorted, board, plan.contracts, search.years)
+  choices = truth.board_with_all(board.products, ids, search.today)
+  years_ignore_order(sorted, choices, board.contracts, search.years)
 }
 
 proof fn years_ignore_order(one: [Choice], other: [Choice], contracts: [Contract], years: [Year]) {
@@ -282,8 +282,8 @@ proof fn years_ignore_order(one: [Choice], other: [Choice], contracts: [Contract
   }
 }
 
-proof fn ids_differ(search: Search, plan: Plan) {
-  require search.is_for(plan)
+proof fn ids_differ(search: Search, board: Board) {
+  require search.is_for(board)
 
   claim every later in 0..search.products.size {
     every earlier in 0..later { search.products[earlier].id != search.products[later].id }
@@ -292,73 +292,73 @@ proof fn ids_differ(search: Search, plan: Plan) {
 
 proof fn cards_are_picks(
   search: Search,
-  plan: Plan,
+  board: Board,
   brief: Brief,
   best: Trial,
   cards: [Candidate],
 ) {
-  require search.is_for(plan) and search.allows(best.picks, brief)
+  require search.is_for(board) and search.allows(best.picks, brief)
   require search.lists(cards, best, brief, search.products.size)
 
   claim search.picks(picked_ids(cards)) == best.picks
-  claim are_considered(cards, plan, brief, search.today)
+  claim are_considered(cards, board, brief, search.today)
 
-  ids_differ(search, plan)
+  ids_differ(search, board)
   prove every at, product in search.products { picked_ids(cards).has(product.id) == best.picks[at] }
 }
 
 proof fn effects_are_true(
   search: Search,
-  plan: Plan,
+  board: Board,
   brief: Brief,
   best: Trial,
   cards: [Candidate],
 ) {
-  require search.is_for(plan)
+  require search.is_for(board)
     and search.has_priced(best)
     and search.picks(picked_ids(cards)) == best.picks
   require search.lists(cards, best, brief, search.products.size)
 
-  claim have_true_effects(cards, plan, search.years, search.today)
+  claim have_true_effects(cards, board, search.years, search.today)
 
   ids = picked_ids(cards)
-  ids_differ(search, plan)
-  same_set(search, plan, brief, ids)
+  ids_differ(search, board)
+  same_set(search, board, brief, ids)
   prove every at, product in search.products {
     search.true_cost(flip(best.picks, at))
-      == cost_with(added_or_dropped(ids, product.id), plan, search.years, search.today)
+      == cost_with(added_or_dropped(ids, product.id), board, search.years, search.today)
   } by {
     prove search.picks(added_or_dropped(ids, product.id)) == flip(best.picks, at)
-    same_set(search, plan, brief, added_or_dropped(ids, product.id))
+    same_set(search, board, brief, added_or_dropped(ids, product.id))
   }
 }
 
-proof fn answer_is_best(search: Search, plan: Plan, brief: Brief, best: Trial, ids: [Int]) {
-  require search.is_for(plan) and search.is_answer(best, brief) and search.picks(ids) == best.picks
+proof fn answer_is_best(search: Search, board: Board, brief: Brief, best: Trial, ids: [Int]) {
+  require search.is_for(board) and search.is_answer(best, brief) and search.picks(ids) == best.picks
 
-  claim is_best(ids, plan, brief, search.years, search.today)
+  claim is_best(ids, board, brief, search.years, search.today)
 
-  same_set(search, plan, brief, ids)
+  same_set(search, board, brief, ids)
   prove every other: [Int] {
-    if is_rival(other, ids, plan.products, brief) {
-      is_unbeaten_by(ids, other, plan, brief, search.years, search.today)
+    if is_rival(other, ids, board.products, brief) {
+      is_unbeaten_by(ids, other, board, brief, search.years, search.today)
     }
   } by {
-    same_set(search, plan, brief, other)
-    holds_against_rival(search, plan, brief, best, ids, other)
+    same_set(search, board, brief, other)
+    holds_against_rival(search, board, brief, best, ids, other)
   }
 }
 
 proof fn holds_against_rival(
   search: Search,
-  plan: Plan,
+  board: Board,
   brief: Brief,
   best: Trial,
   ids: [Int],
   other: [Int],
 ) {
-  require search.is_for(plan) and search.is_answer(best, brief) and search.picks(ids) == best.picks
-  require is_rival(other, ids, plan.products, brief)
+  require search.is_for(board) and search.is_answer(best, brief) and search.picks(ids) == best.picks
+  require is_rival(other, ids, board.products, brief)
 
   spec picks = search.picks(other)
 
@@ -398,7 +398,7 @@ proof fn three_differ(
 }
 
 // No two products have one id, so there's only one way to sort them.
-proof fn one_order(one: Plan, other: Plan, sorted: [Product], also_sorted: [Product]) {
+proof fn one_order(one: Board, other: Board, sorted: [Product], also_sorted: [Product]) {
   require is_permutation(one.products, other.products)
   require is_permutation(sorted, one.products) and is_permutation(also_sorted, other.products)
   require every at in 1..sorted.size { sorted[at - 1].id <= sorted[at].id }

@@ -18,7 +18,7 @@ pub const max_products = 500
 pub type Problem =
   | gone
   | changed
-  | plan_outdated
+  | proposal_outdated
   | full
   | name_taken(name: Text)
   | not_a_part(whole: Quantity)
@@ -28,7 +28,7 @@ pub Problem is Shown {
     match self {
       :gone => "That has been removed, perhaps in another tab."
       :changed => "Another tab has changed this since you opened it. Cancel, and open it again."
-      :plan_outdated =>
+      :proposal_outdated =>
         "The board has changed since that plan was worked out, so nothing was moved."
       :full => "A board holds up to {max_products} products."
       :name_taken(name) => "“{name}” is already on the board."
@@ -40,7 +40,7 @@ pub Problem is Shown {
 // A board's name, and the day that its contract year starts.
 pub data Heading { title: Text, first_day: FirstDay }
 
-pub type Plan {
+pub type Board {
   pub readonly title: Text,
   pub readonly first_day: FirstDay,
   // These are in the order of their cards.
@@ -63,11 +63,11 @@ pub type Plan {
   claim every method except [approve] { has_no_new_approval(@products, old @products) }
   claim every method except [move, redate] { has_no_new_switch(@products, old @products) }
 
-pub Plan is Json {
+pub Board is Json {
   is_saved = true
   version = 2
 
-  fn upgrade(take old: PlanV1) -> Plan {
+  fn upgrade(take old: BoardV1) -> Board {
     var contracts = List<Contract>()
     for contract in old.contracts {
       var name = copy contract.name
@@ -75,7 +75,7 @@ pub Plan is Json {
       contracts.push(Contract { ..contract, name })
     }
 
-    Plan {
+    Board {
       title: old.title,
       first_day: old.first_day,
       products: old.products,
@@ -86,7 +86,7 @@ pub Plan is Json {
 }
 
 // Two of its contracts may have names that differ only by an odd space or an invisible mark.
-type PlanV1 {
+type BoardV1 {
   title: Text,
   first_day: FirstDay,
   products: List<Product>,
@@ -100,14 +100,14 @@ type PlanV1 {
     every earlier in 0..later { @products[earlier].id != @products[later].id }
   }
 
-pub PlanV1 is Json
+pub BoardV1 is Json
 
-pub spec fn Plan.has_terms_of(self, was: Plan) -> Bool {
+pub spec fn Board.has_terms_of(self, was: Board) -> Bool {
   @title == was.title and @first_day == was.first_day and identical(@contracts, was.contracts)
 }
 
 // Nothing is different but the card that has this id.
-pub spec fn Plan.differs_only_in(self, was: Plan, id: Int) -> Bool {
+pub spec fn Board.differs_only_in(self, was: Board, id: Int) -> Bool {
   @has_terms_of(was)
     and @products.size == was.products.size
     and every at, product in was.products { product.id == id or identical(@products[at], product) }
@@ -131,15 +131,15 @@ spec fn has_no_new_switch(now: [Product], was: [Product]) -> Bool {
   }
 }
 
-pub fn Plan.new(title: Str, first_day: FirstDay) -> Plan {
-  Plan { title, first_day, products: [], contracts: [], next_id: 1 }
+pub fn Board.new(title: Str, first_day: FirstDay) -> Board {
+  Board { title, first_day, products: [], contracts: [], next_id: 1 }
 }
 
-pub fn Plan.heading(self) -> Heading { Heading { title: @title, first_day: @first_day } }
+pub fn Board.heading(self) -> Heading { Heading { title: @title, first_day: @first_day } }
 
 // Moving the year on doesn't start afresh. This is how many switches would be counted again, if the
 // year started on this day.
-pub fn Plan.counted_again(self, starts: Date) -> Int {
+pub fn Board.counted_again(self, starts: Date) -> Int {
   spec earlier = truth.board(@products).count(it => it.switched_on is some(day) and day < starts)
   claim result == (if starts > @first_day { earlier } else { 0 })
 
@@ -147,23 +147,23 @@ pub fn Plan.counted_again(self, starts: Date) -> Int {
   @products.count(product => product.stage == :switched and product.switch_on < starts)
 }
 
-pub fn Plan.year(self) -> Year { Year(@first_day) }
+pub fn Board.year(self) -> Year { Year(@first_day) }
 
-pub fn Plan.choices(self) -> List<Choice> {
+pub fn Board.choices(self) -> List<Choice> {
   claim identical(result, truth.board(@products))
 
   @products.map(product => product.choice())
 }
 
 // The board's total, for the contract year.
-pub fn Plan.saving(self) -> Saving {
-  spec board = truth.board(@products)
-  claim result.is_between(truth.unswitched(board), board, @contracts, Year(@first_day))
+pub fn Board.saving(self) -> Saving {
+  spec now = truth.board(@products)
+  claim result.is_between(truth.unswitched(now), now, @contracts, Year(@first_day))
 
   Saving.of(@choices(), @contracts, @year())
 }
 
-pub proof fn same_choices_give_same_total(one: Plan, other: Plan) {
+pub proof fn same_choices_give_same_total(one: Board, other: Board) {
   require identical(one.first_day, other.first_day) and identical(one.contracts, other.contracts)
   require is_permutation(one.choices(), other.choices())
 
@@ -176,15 +176,15 @@ pub proof fn same_choices_give_same_total(one: Plan, other: Plan) {
   }
 }
 
-pub fn Plan.product(self, id: Int) -> read Product? {
+pub fn Board.product(self, id: Int) -> read Product? {
   @products.first_where(product => product.id == id)
 }
 
-pub fn Plan.product_named(self, name: Name) -> read Product? {
+pub fn Board.product_named(self, name: Name) -> read Product? {
   @products.first_where(product => product.details.name.matches(name))
 }
 
-pub fn Plan.suppliers(self) -> List<Text> {
+pub fn Board.suppliers(self) -> List<Text> {
   distinct_texts(
     @products.map(product => product.details.supplier)
       + @products.filter_map(product => product.details.offer?.supplier)
@@ -192,7 +192,7 @@ pub fn Plan.suppliers(self) -> List<Text> {
   )
 }
 
-pub fn Plan.categories(self) -> List<Text> {
+pub fn Board.categories(self) -> List<Text> {
   distinct_texts(
     @products.map(product => product.details.category)
       + @contracts.filter_map(contract => contract.category)
@@ -201,7 +201,7 @@ pub fn Plan.categories(self) -> List<Text> {
 
 // Whether anything is bought or offered that this contract would count. If not, a name in it is
 // probably misspelled.
-pub fn Plan.has_products_for(self, contract: Contract) -> Bool {
+pub fn Board.has_products_for(self, contract: Contract) -> Bool {
   @products.any(product => {
     details = product.details
     is_offered = details.offer is some(offer) and offer.supplier.matches(contract.supplier)
@@ -211,11 +211,11 @@ pub fn Plan.has_products_for(self, contract: Contract) -> Bool {
 }
 
 // Another tab may have removed a product that this one still shows.
-fn Plan.position(self, id: Int) -> Size {
+fn Board.position(self, id: Int) -> Size {
   @products.find_where(product => product.id == id) else fail Problem.gone
 }
 
-pub fn Plan.add(edit self, details: Details, switch_on: Date) -> Int {
+pub fn Board.add(edit self, details: Details, switch_on: Date) -> Int {
   claim if fails { identical(self, old self) }
   claim @has_terms_of(old self)
   claim if succeeds {
@@ -229,14 +229,14 @@ pub fn Plan.add(edit self, details: Details, switch_on: Date) -> Int {
   @next_id - 1
 }
 
-pub fn Plan.remove(edit self, id: Int) {
+pub fn Board.remove(edit self, id: Int) {
   claim @has_terms_of(old self)
   claim identical(@products, (old @products).filter(product => product.id != id))
 
   _ = @products.remove(@position(id))
 }
 
-pub fn Plan.approve(edit self, id: Int, approval: Approval, today: Date) {
+pub fn Board.approve(edit self, id: Int, approval: Approval, today: Date) {
   claim if fails { identical(self, old self) }
   claim @differs_only_in(old self, id)
   claim if succeeds {
@@ -253,10 +253,10 @@ pub fn Plan.approve(edit self, id: Int, approval: Approval, today: Date) {
   @products[@position(id)].approve(approval, today)
 }
 
-pub fn Plan.move(edit self, id: Int, stage: Stage, switch_on: Date) {
+pub fn Board.move(edit self, id: Int, stage: Stage, switch_on: Date) {
   // A move sets one card's stage and date, and leaves no other trace.
   claim if fails { identical(self, old self) }
-  claim identical(self, Plan { ..old self, products: @products })
+  claim identical(self, Board { ..old self, products: @products })
   claim @products.size == old @products.size
   claim if succeeds {
     every at, product in old @products {
@@ -278,7 +278,7 @@ pub fn Plan.move(edit self, id: Int, stage: Stage, switch_on: Date) {
   @products[@position(id)].move(stage, switch_on)
 }
 
-pub fn Plan.redate(edit self, id: Int, switch_on: Date) {
+pub fn Board.redate(edit self, id: Int, switch_on: Date) {
   claim if fails { identical(self, old self) }
   claim @differs_only_in(old self, id)
   claim if succeeds {
@@ -291,17 +291,17 @@ pub fn Plan.redate(edit self, id: Int, switch_on: Date) {
 }
 
 // Puts a card just before another, or last.
-pub fn Plan.reorder(edit self, id: Int, before: Int?) {
+pub fn Board.reorder(edit self, id: Int, before: Int?) {
   claim is_permutation(@products, old @products)
-  claim identical(self, Plan { ..old self, products: @products })
+  claim identical(self, Board { ..old self, products: @products })
 
   product = @products.remove(@position(id))
   at = @products.find_where(other => other.id == before) else @products.size
   @products.insert(at, product)
 }
 
-pub fn Plan.remove_contract(edit self, name: Name) {
-  claim identical(self, Plan { ..old self, contracts: @contracts })
+pub fn Board.remove_contract(edit self, name: Name) {
+  claim identical(self, Board { ..old self, contracts: @contracts })
 
   // The contract of that name goes, and the others keep their terms and their order.
   claim identical(@contracts, (old @contracts).filter(contract => contract.name.key != name.key))
@@ -310,6 +310,6 @@ pub fn Plan.remove_contract(edit self, name: Name) {
   _ = @contracts.remove(@contract_position(name))
 }
 
-fn Plan.contract_position(self, name: Name) -> Size {
+fn Board.contract_position(self, name: Name) -> Size {
   @contracts.find_where(contract => contract.name.matches(name)) else fail Problem.gone
 }

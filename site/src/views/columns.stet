@@ -8,7 +8,7 @@ import ../rules/saving { Books }
 import ../session
 import ./card { Card }
 
-live columns = Stage.all.map(stage => session.plan.products.filter(it => it.stage == stage))
+live columns = Stage.all.map(stage => session.board.products.filter(it => it.stage == stage))
 
 live board = sortable.board(
   @columns,
@@ -33,7 +33,7 @@ table hint(stage: Stage) -> Str {
   :switched => "Counts toward the saving"
 }
 
-pub view Board() {
+pub view Columns() {
   <div class="board">
     for at, stage in Stage.all key stage {
       <section class="column" data-stage={stage.name}>
